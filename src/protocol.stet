@@ -1,0 +1,25 @@
+// The wire format. Each request and each reply is one JSON object on one line.
+import json { Json }
+import ./recipe { Declaration }
+import ./refusal { Refusal }
+
+pub const max_line_size = 1 << 20
+
+pub type Request = declare(Declaration)
+pub Request is Json { tag = :member("op") }
+
+// The line isn't JSON at all, so the client may be speaking some other protocol.
+pub data NotJson {}
+
+pub fn parse(line: [u8]) -> Request fails Refusal | NotJson {
+  json.decode_strict<Request>(line) catch e {
+    if e.cause is :not_json { fail NotJson {} }
+    fail Refusal(:bad_request, e.public_message())
+  }
+}
+
+pub const ok = `{"ok":true}`
+
+pub fn refused(refusal: Refusal) -> Text {
+  json.object().put("ok", false).put("error", refusal.code).put("message", refusal.message).finish()
+}

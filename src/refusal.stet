@@ -1,0 +1,14 @@
+// Why a request wasn't carried out. Nothing has changed, except perhaps after `unavailable`.
+import json { Json }
+
+pub type Code =
+  | bad_request  // The request is malformed, or contradicts its recipe.
+  | too_large    // It's over one of the size limits.
+  | full         // There's no room for more data.
+  | unavailable  // Saving failed, and the change may or may not have been made.
+
+pub Code is Json
+
+pub data Refusal { code: Code, message: Text }
+
+pub fn Refusal.new(code: Code, message: Str) -> Refusal { Refusal { code, message } }

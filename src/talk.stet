@@ -1,0 +1,69 @@
+// Handles one connection. A request is answered only once its change is on disk.
+import error
+import net
+import server/listener
+import server/rules
+import ./protocol { NotJson, Request }
+import ./refusal { Refusal }
+import ./state { database }
+
+pub const options: listener.Options = listener.Options {
+  idle_timeout: 10m,
+  request_read_timeout: 30s,
+  shutdown_timeout: 4s,
+  files_per_connection: 0,
+}
+
+pub fn handle_connection(edit connection: listener.Connection) {
+  loop {
+    connection.mark_idle()  // A shutdown doesn't wait for a connection that is between requests.
+    line = connection.read_line(protocol.max_line_size)
+    reply = respond(protocol.parse(line)) catch e {
+      match e {
+        // The client's later lines mustn't run as requests.
+        NotJson(_) => return connection.send(refusal_line(:bad_request, "the line isn't JSON"))
+        Refusal(refusal) => protocol.refused(refusal)
+        error.Error(failure) => protocol.refused(storage_refusal(failure))
+      }
+    }
+
+    connection.send("{reply}\n")
+  }
+}
+
+fn respond(request: Request) -> Text {
+  match request {
+    :declare(declaration) => {
+      recipe = declaration.to_recipe()
+      database.change(
+        rules.no_caller(),
+        (state, _) => state.recipes.put(declaration.recipe, recipe),
+      )
+      protocol.ok
+    }
+  }
+}
+
+fn storage_refusal(failure: error.Error) -> Refusal {
+  if failure.status == 507 and failure.had_no_effect() {
+    return Refusal(:full, "the server has no room for more data")
+  }
+
+  Log.line("can't save a change: {failure}")
+  Refusal(:unavailable, "the change may or may not have been saved, so send it again")
+}
+
+fn refusal_line(code: refusal.Code, message: Str) -> Text {
+  "{protocol.refused(Refusal(code, message))}\n"
+}
+
+// The listener calls this whenever a connection ends, unless handle_connection returned normally.
+pub fn send_goodbye(socket: net.Conn, reason: listener.EndReason) {
+  line = match reason {
+    :full => refusal_line(:full, "the server has no room for this connection")
+    :too_long => refusal_line(:too_large, "a line can have at most {protocol.max_line_size} bytes")
+    :draining | :idle | :stopped(_) | :closed | :aborted => return
+  }
+
+  _ = Net.write(socket, line)
+}
