@@ -1,0 +1,115 @@
+// Decides whether a set of parts satisfies its recipe. A set keeps a running tally, so that adding
+// a part or merging two sets doesn't have to read their other parts.
+import ./recipe { Count, Name, Need, Recipe }
+
+// What a part adds to its set: itself, and the counts that it announces for other needs.
+pub data Contribution { kind: Name, counts: Map<Name, Count> }
+
+// How many parts one need has, and how many have been announced for it.
+pub data Progress { arrived: Size, announced: Size }
+
+// The progress of each need, in the recipe's order.
+pub data Tally { needs: List<Progress> }
+
+// ## What it means to satisfy a recipe
+
+spec fn arrived(need: Need, parts: [Contribution]) -> Int {
+  parts.count(part => need.kinds.has(part.kind))
+}
+
+spec fn announced(need: Need, parts: [Contribution]) -> Int {
+  parts.sum(part => part.counts.get(need.name) else 0)
+}
+
+spec fn is_filled(need: Need, parts: [Contribution]) -> Bool {
+  wanted = if need.quantity is :fixed(count) { count } else { announced(need, parts) }
+  arrived(need, parts) == wanted or (need.or_more and arrived(need, parts) > wanted)
+}
+
+spec fn satisfies(parts: [Contribution], recipe: Recipe) -> Bool {
+  every need in recipe.needs { is_filled(need, parts) }
+}
+
+spec fn Tally.describes(self, recipe: Recipe, parts: [Contribution]) -> Bool {
+  @needs.size == recipe.needs.size and every index in 0..@needs.size {
+    @needs[index].arrived == arrived(recipe.needs[index], parts)
+      and @needs[index].announced == announced(recipe.needs[index], parts)
+  }
+}
+
+// ## Counting
+
+pub fn Tally.of(recipe: Recipe, parts: [Contribution]) -> Tally {
+  claim result.describes(recipe, parts)
+
+  Tally {
+    needs: recipe.needs.map(need => Progress {
+      arrived: parts.count(part => need.kinds.has(part.kind)),
+      announced: parts.sum(part => Int(part.counts.get(need.name) else 0)),
+    }),
+  }
+}
+
+pub fn Tally.plus(self, other: Tally) -> Tally {
+  require @needs.size == other.needs.size
+
+  Tally {
+    needs: List.filled_by(@needs.size, index => Progress {
+      arrived: @needs[index].arrived + other.needs[index].arrived,
+      announced: @needs[index].announced + other.needs[index].announced,
+    }),
+  }
+}
+
+// Adding tallies counts the parts of both sets, each once.
+pub proof fn merging_counts_every_part(
+  recipe: Recipe,
+  a: Tally,
+  a_parts: [Contribution],
+  b: Tally,
+  b_parts: [Contribution],
+) {
+  require a.describes(recipe, a_parts), b.describes(recipe, b_parts)
+  claim if a.plus(b) returns merged { merged.describes(recipe, a_parts + b_parts) }
+}
+
+// ## Completion
+
+fn Progress.wanted(self, need: Need) -> Size {
+  match need.quantity {
+    :fixed(count) => count
+    :announced_by(_) => @announced
+  }
+}
+
+fn Progress.is_short(self, need: Need) -> Bool { @arrived < @wanted(need) }
+
+fn Progress.is_over(self, need: Need) -> Bool { @arrived > @wanted(need) and not need.or_more }
+
+pub fn Tally.is_complete(self, recipe: Recipe) -> Bool {
+  require @needs.size == recipe.needs.size
+
+  for index, need in recipe.needs {
+    if @needs[index].is_short(need) or @needs[index].is_over(need) { return false }
+  }
+
+  true
+}
+
+// A set is complete exactly when its parts satisfy the recipe.
+pub proof fn complete_means_satisfied(recipe: Recipe, tally: Tally, parts: [Contribution]) {
+  require tally.describes(recipe, parts)
+  claim tally.is_complete(recipe) == satisfies(parts, recipe)
+}
+
+// If any one part says that there are five lines, a complete set never has fewer.
+pub proof fn no_announced_part_is_absent(recipe: Recipe, tally: Tally, parts: [Contribution]) {
+  require tally.describes(recipe, parts), tally.is_complete(recipe)
+  claim every need in recipe.needs {
+    every part in parts {
+      if need.quantity is :announced_by(_) and part.counts.get(need.name) is some(count) {
+        parts.count(other => need.kinds.has(other.kind)) >= count
+      }
+    }
+  }
+}
