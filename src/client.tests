@@ -29,3 +29,26 @@ pub fn field(reply: Str, name: Str) -> Text {
   document = json.parse_object(reply) else return reply
   document.at(name).as_text() else reply
 }
+
+// A request to put a part of an order, with an empty body.
+pub fn part(kind: Str, id: Str, keys: [Str]) -> Text {
+  json.object()
+    .put("op", "put")
+    .put("recipe", "order")
+    .put("kind", kind)
+    .put("id", id)
+    .put("keys", keys)
+    .finish()
+}
+
+pub fn header(id: Str, keys: [Str], lines: Int) -> Text {
+  with_member(part("header", id, keys), `"counts":{"line":` + "{lines}}")
+}
+
+pub fn with_member(request: Str, member: Str) -> Text { "{request.trim_suffix("}")},{member}}" }
+
+// Puts a part, and returns its status.
+pub fn put(request: Str) -> Text { field(send("producer", request), "status") }
+
+// Sends a request, and returns the code that it's refused with.
+pub fn refusal(request: Str) -> Text { field(send("producer", request), "error") }

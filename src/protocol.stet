@@ -1,11 +1,13 @@
 // The wire format. Each request and each reply is one JSON object on one line.
 import json { Json }
+import ./assembly { Placement }
+import ./part { Submission }
 import ./recipe { Declaration }
 import ./refusal { Refusal }
 
 pub const max_line_size = 1 << 20
 
-pub type Request = declare(Declaration)
+pub type Request = declare(Declaration) | put(Submission)
 pub Request is Json { tag = :member("op") }
 
 // The line isn't JSON at all, so the client may be speaking some other protocol.
@@ -19,6 +21,15 @@ pub fn parse(line: [u8]) -> Request fails Refusal | NotJson {
 }
 
 pub const ok = `{"ok":true}`
+
+pub fn placed(placement: Placement) -> Text {
+  reply = json.object().put("ok", true)
+  match placement {
+    :held => reply.put("status", "held").finish()
+    :complete(set) => reply.put("status", "complete").put("set", set).finish()
+    :late => reply.put("status", "late").finish()
+  }
+}
 
 pub fn refused(refusal: Refusal) -> Text {
   json.object().put("ok", false).put("error", refusal.code).put("message", refusal.message).finish()

@@ -2,10 +2,12 @@
 import json { Json }
 
 pub type Code =
-  | bad_request  // The request is malformed, or contradicts its recipe.
-  | too_large    // It's over one of the size limits.
-  | full         // There's no room for more data.
-  | unavailable  // Saving failed, and the change may or may not have been made.
+  | bad_request     // The request is malformed, or contradicts its recipe.
+  | unknown_recipe  // No recipe has that name.
+  | conflict        // It contradicts what's already stored.
+  | too_large       // It's over one of the size limits.
+  | full            // There's no room for more data.
+  | unavailable     // Saving failed, and the change may or may not have been made.
 
 pub Code is Json
 

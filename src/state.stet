@@ -1,11 +1,52 @@
-// The stored tables.
+// The stored tables. A part names the set that it's in, and a set is either open or closed.
 import server/saved_state
 import server/store
-import ./recipe { Name, Recipe }
+import ./part { Identifier, PartKey }
+import ./recipe { Count, Name, Recipe }
+import ./refusal { Refusal }
+import ./tally { Tally }
 
 const max_recipes = 10_000
 
-pub type State { pub recipes: store.Table<Name, Recipe> = store.Table(max_rows: max_recipes) }
+pub type SetId = Text
+
+// ## Parts
+
+// The body is kept in a table of its own, so that moving a part to another set doesn't rewrite it.
+pub data Part { set: SetId, keys: List<Identifier>, counts: Map<Name, Count>, received_at: Moment }
+
+pub data Body { json: Text }
+
+pub data PartIndexes { set: store.Index<SetId>, link: store.Index<(Name, Identifier)> }
+
+pub PartIndexes is store.Indexes<PartKey, Part> {
+  fn add_keys(edit self, id: PartKey, part: Part) {
+    @set.add(part.set)
+    for key in part.keys { @link.add((id.0, key)) }
+  }
+}
+
+// ## Sets
+
+pub data OpenSet { recipe: Name, tally: Tally, part_count: Size }
+
+pub data OpenSetIndexes { recipe: store.Index<Name> }
+
+pub OpenSetIndexes is store.Indexes<SetId, OpenSet> {
+  fn add_keys(edit self, _id: SetId, set: OpenSet) { @recipe.add(set.recipe) }
+}
+
+pub data ClosedSet { recipe: Name, closed_at: Moment }
+
+// ## The tables
+
+pub data State {
+  recipes: store.Table<Name, Recipe> = store.Table(max_rows: max_recipes),
+  parts: store.Table<PartKey, Part, store.InMemory, PartIndexes> = store.Table(),
+  bodies: store.Table<PartKey, Body> = store.Table(),
+  open_sets: store.Table<SetId, OpenSet, store.InMemory, OpenSetIndexes> = store.Table(),
+  closed_sets: store.Table<SetId, ClosedSet> = store.Table(),
+}
 
 pub State is store.Tables
 
@@ -13,4 +54,20 @@ pub const database = saved_state.Database<State>.new()
 
 pub State is saved_state.Stored {
   fn rules(_before: State, _after: State, edit _tx: saved_state.Tx) {}
+}
+
+pub fn State.recipe(self, name: Name) -> Recipe fails Refusal {
+  @recipes.get(name) else fail Refusal(:unknown_recipe, "there's no recipe named {name}")
+}
+
+// Returns a set's parts in the order of their kinds, and then of their ids.
+pub fn State.parts_of(self, set: SetId) -> List<PartKey> {
+  @parts.all_with_key(it => it.set, set).keys()
+}
+
+// All the parts that have a key are in the same set, so any one of them will do.
+pub fn State.set_with_key(self, recipe: Name, key: Identifier) -> SetId? {
+  var linked = @parts.all_with_key(it => it.link, (recipe, key))
+  row = try linked.next()
+  row.value().set
 }

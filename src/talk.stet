@@ -3,9 +3,11 @@ import error
 import net
 import server/listener
 import server/rules
+import server/saved_state
+import ./assembly
 import ./protocol { NotJson, Request }
 import ./refusal { Refusal }
-import ./state { database }
+import ./state { State, database }
 
 pub const options: listener.Options = listener.Options {
   idle_timeout: 10m,
@@ -35,13 +37,16 @@ fn respond(request: Request) -> Text {
   match request {
     :declare(declaration) => {
       recipe = declaration.to_recipe()
-      database.change(
-        rules.no_caller(),
-        (state, _) => state.recipes.put(declaration.recipe, recipe),
-      )
+      change((state, _) => assembly.declare(edit state, declaration.recipe, recipe))
       protocol.ok
     }
+    :put(submission) =>
+      protocol.placed(change((state, tx) => assembly.add_part(edit state, edit tx, submission)))
   }
+}
+
+fn change<T: Copy + Owned>(apply: saved_state.Edit<State, T, Refusal>) -> T {
+  database.change(rules.no_caller(), apply)
 }
 
 fn storage_refusal(failure: error.Error) -> Refusal {

@@ -1,0 +1,82 @@
+// Puts parts into sets, and closes the sets. Each public function is one change to the store, which
+// is discarded if it fails.
+import server/saved_state { Tx }
+import ./part { Identifier, Submission }
+import ./recipe { Name, Recipe }
+import ./refusal { Refusal }
+import ./state { Body, ClosedSet, OpenSet, Part, SetId, State }
+import ./tally { Tally }
+
+// Where a part is now.
+pub type Placement = held | complete(SetId) | late
+
+// An open set's tally only makes sense under the recipe that it was counted by.
+pub fn declare(edit state: State, name: Name, recipe: Recipe) fails Refusal {
+  if state.recipes.get(name) == recipe { return }
+  if state.open_sets.count_by(it => it.recipe, name) > 0 {
+    fail Refusal(:conflict, "{name} can't be changed while it has open sets")
+  }
+
+  state.recipes.put(name, recipe)
+}
+
+pub fn add_part(edit state: State, edit tx: Tx, submission: Submission) -> Placement fails Refusal {
+  recipe = state.recipe(submission.recipe)
+  part.check_fits(submission.contribution(), recipe)
+  if state.parts.has(submission.key()) { fail Refusal(:conflict, "that id is taken") }
+
+  linked = linked_sets(state, submission)
+  if linked.any(id => state.closed_sets.has(id)) { return :late }
+
+  // The largest set keeps its id, so a part moves at most log2(max_set_parts) times.
+  id = linked.max_by(id => open_set(state, id).part_count) else tx.new_id()
+  var set = OpenSet {
+    recipe: submission.recipe,
+    tally: Tally.of(recipe, [submission.contribution()]),
+    part_count: 1,
+  }
+
+  for other in linked {
+    set = merged(set, open_set(state, other))
+    state.open_sets.remove(other)
+    if other != id { move_parts(edit state, other, id) }
+  }
+
+  save_part(edit state, submission, id, tx.now)
+  if not set.tally.is_complete(recipe) {
+    state.open_sets.insert(id, set)
+    return :held
+  }
+
+  state.closed_sets.insert(id, ClosedSet { recipe: set.recipe, closed_at: tx.now })
+  :complete(id)
+}
+
+// Returns each set that has one of the part's keys, once.
+fn linked_sets(state: State, submission: Submission) -> List<SetId> {
+  Set.of(submission.keys.filter_map(key => state.set_with_key(submission.recipe, key))).keys()
+}
+
+fn open_set(state: State, id: SetId) -> OpenSet {
+  state.open_sets.get(id) else panic("a part's set is open if it isn't closed")
+}
+
+fn merged(a: OpenSet, b: OpenSet) -> OpenSet {
+  OpenSet {
+    recipe: a.recipe,
+    tally: a.tally.plus(b.tally),
+    part_count: a.part_count + b.part_count,
+  }
+}
+
+fn move_parts(edit state: State, from: SetId, to: SetId) {
+  for key in state.parts_of(from) {
+    _ = state.parts.update(key, part => { part.set = to })
+  }
+}
+
+fn save_part(edit state: State, submission: Submission, set: SetId, now: Moment) {
+  part = Part { set, keys: submission.distinct_keys(), counts: submission.counts, received_at: now }
+  state.parts.insert(submission.key(), part)
+  state.bodies.insert(submission.key(), Body { json: submission.body_text() })
+}

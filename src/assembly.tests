@@ -1,0 +1,83 @@
+// Producers' requests, against the real main.
+import tasks
+import server/scenarios
+import ./client {
+  field, header, ok, order_recipe, part, put, refusal, send, with_member, with_server,
+}
+
+with scenarios
+
+test "an order is complete when its last part arrives" {
+  with_server(() => {
+    expect put(part("line", "1", ["order:7"])) == "held"
+    expect put(header("1", ["order:7"], 2)) == "held"
+    expect put(part(each("payment", "approval"), "1", ["order:7"])) == "held"
+    expect put(part("line", "2", ["order:8"])) == "held"
+    expect put(part("line", "3", ["order:7"])) == "complete"
+  })
+}
+
+test "the linking part may come last, and link several sets" {
+  with_server(() => {
+    expect put(part("line", "1", ["cart:1"])) == "held"
+    expect put(part("line", "2", ["cart:2", "gift:5"])) == "held"
+    expect put(part("payment", "1", ["invoice:9"])) == "held"
+    expect put(header("1", ["cart:1", "cart:2", "gift:5", "invoice:9"], 2)) == "complete"
+  })
+}
+
+test "a merged set keeps the keys of both" {
+  with_server(() => {
+    expect put(part("line", "1", ["a", "b"])) == "held"
+    expect put(part("line", "2", ["c", "d"])) == "held"
+    expect put(header("1", ["b", "c"], 3)) == "held"
+    expect put(part("line", "3", ["a"])) == "held"
+    expect put(part("payment", "1", ["d"])) == "complete"
+  })
+}
+
+test "recipes don't share keys or ids" {
+  with_server(() => {
+    expect send("admin", order_recipe.replace("order", "refund")) == ok
+    expect put(header("1", ["k"], 0)) == "held"
+    expect put(part("payment", "1", ["k"]).replace("order", "refund")) == "held"
+    expect put(part("payment", "1", ["k"])) == "complete"
+  })
+}
+
+test "a part that doesn't fit its recipe is refused" {
+  with_server(() => {
+    expect refusal(part("line", "1", ["k"]).replace("order", "other")) == "unknown_recipe"
+    expect refusal(part("funding", "1", ["k"])) == "bad_request"
+    expect refusal(part("line", "1", [])) == "bad_request"
+    expect refusal(part("line", "1", [""])) == "bad_request"
+    expect refusal(part("header", "1", ["k"])) == "bad_request"
+    expect refusal(header("1", ["k"], each(-1, 10_001))) == "bad_request"
+    expect refusal(with_member(part("line", "1", ["k"]), `"counts":{"line":1}`)) == "bad_request"
+  })
+}
+
+test "a recipe can only be changed while it has no open sets" {
+  with_server(() => {
+    slower = order_recipe.replace("60000", "70000")
+    expect put(header("1", ["k"], 0)) == "held"
+    expect send("admin", order_recipe) == ok
+    expect refusal(slower) == "conflict"
+    expect put(part("payment", "1", ["k"])) == "complete"
+    expect send("admin", slower) == ok
+  })
+}
+
+test "when a payment and an approval race, exactly one completes the order" {
+  with_server(() => {
+    expect put(header("1", ["k"], 0)) == "held"
+    statuses = simulate(only: [], () => {
+      tasks.map(
+        ["payment", "approval"],
+        kind => field(send(kind, part(kind, "1", ["k"])), "status"),
+      )
+    })
+
+    expect statuses.sorted() == ["complete", "late"]
+  })
+}

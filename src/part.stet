@@ -1,0 +1,72 @@
+// A part as its producer sends it, and the check that it fits its recipe.
+import json { Json }
+import ./recipe { Count, Name, Need, Recipe }
+import ./refusal { Refusal }
+import ./tally { Contribution }
+
+const max_keys = 1_000
+
+// A part's id, or a key that links parts.
+pub type Identifier = Text
+  where 1 <= it.size <= 128 and it.bytes.all(byte => byte >= ' '),
+    "must be 1 to 128 bytes, with no control characters"
+
+pub type Keys = List<Identifier> where 1 <= it.size <= max_keys, "must have 1 to 1000 keys"
+
+// A part is known by its recipe, kind and id, so that two services can't take each other's ids.
+pub type PartKey = (Name, Name, Identifier)
+
+pub data Submission is Json {
+  recipe: Name,
+  kind: Name,
+  id: Identifier,
+  keys: Keys,
+  counts: Map<Name, Count> = Map(),
+  body: json.RawJson?,
+}
+
+pub fn Submission.key(self) -> PartKey { (@recipe, @kind, @id) }
+
+pub fn Submission.contribution(self) -> Contribution {
+  Contribution { kind: @kind, counts: @counts }
+}
+
+pub fn Submission.distinct_keys(self) -> List<Identifier> { Set.of(@keys).keys().sorted() }
+
+// In JSON a bare CR can only be white space, but some consumers would take it for the end of a
+// line.
+pub fn Submission.body_text(self) -> Text { (@body?.text() else "null").replace("\r", " ") }
+
+// Refuses a part that the recipe has no place for, or that doesn't give exactly the counts that
+// are its to announce. A count that was left out would otherwise be taken for 0.
+pub fn check_fits(part: Contribution, recipe: Recipe) fails Refusal {
+  claim succeeds
+    == (recipe.needs.first_where(need => need.kinds.has(part.kind)) is some(own)
+      and every need in recipe.needs {
+        if is_announced_by(need, own) { part.counts.has(need.name) }
+      }
+      and every name, _ in part.counts {
+        any need in recipe.needs { need.name == name and is_announced_by(need, own) }
+      })
+
+  own_need = recipe.needs.first_where(need => need.kinds.has(part.kind))
+    else fail Refusal(:bad_request, "the recipe has no kind named {part.kind}")
+
+  for need in recipe.needs {
+    if need.quantity == :announced_by(own_need.name) and not part.counts.has(need.name) {
+      fail Refusal(:bad_request, "a part of kind {part.kind} must give a count for {need.name}")
+    }
+  }
+
+  for name, _ in part.counts {
+    if not recipe.needs.any(
+      need => need.name == name and need.quantity == :announced_by(own_need.name)
+    ) {
+      fail Refusal(:bad_request, "a part of kind {part.kind} can't give a count for {name}")
+    }
+  }
+}
+
+spec fn is_announced_by(need: Need, announcer: Need) -> Bool {
+  need.quantity is :announced_by(name) and name == announcer.name
+}
