@@ -1,6 +1,7 @@
 // Puts parts into sets, and closes the sets. Each public function is one change to the store, which
 // is discarded if it fails.
 import server/saved_state { Tx }
+import ./delivery { Delivery }
 import ./part { Identifier, Submission }
 import ./recipe { Name, Recipe }
 import ./refusal { Refusal }
@@ -48,7 +49,12 @@ pub fn add_part(edit state: State, edit tx: Tx, submission: Submission) -> Place
     return :held
   }
 
-  state.closed_sets.insert(id, ClosedSet { recipe: set.recipe, closed_at: tx.now })
+  state.closed_sets.insert(id, ClosedSet {
+    recipe: set.recipe,
+    closed_at: tx.now,
+    delivery: Delivery(tx.now),
+  })
+
   :complete(id)
 }
 

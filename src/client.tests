@@ -52,3 +52,39 @@ pub fn put(request: Str) -> Text { field(send("producer", request), "status") }
 
 // Sends a request, and returns the code that it's refused with.
 pub fn refusal(request: Str) -> Text { field(send("producer", request), "error") }
+
+// Puts an order with no lines, whose parts have this id and key.
+pub fn put_order(id: Str) {
+  expect put(header(id, [id], 0)) == "held"
+  expect put(part("payment", id, [id])) == "complete"
+}
+
+// A request to take from one of the order recipe's queues, with a lease of 30 seconds.
+pub fn take_request(queue: Str) -> Text { `{"op":"take","recipe":"order","queue":"` + queue + `"}` }
+
+pub fn take_from(queue: Str) -> Text { send("consumer", take_request(queue)) }
+
+pub const nothing = `{"ok":true,"delivery":null}`
+
+// Returns a member of the delivery in a reply to `take`, as JSON.
+pub fn delivered(reply: Str, name: Str) -> Text {
+  json.parse(reply).at("delivery").at(name).json() catch _ { reply }
+}
+
+// Returns the parts in a reply to `take`, as in "header/1 line/1".
+pub fn part_names(reply: Str) -> Text {
+  {
+    document = json.parse(reply)
+    parts = document.at("delivery").at("parts").items()
+    parts.map(part => "{part.at("kind").text()}/{part.at("id").text()}").join(" ")
+  } catch _ {
+    reply
+  }
+}
+
+// A request about the delivery in a reply to `take`.
+pub fn about(op: Str, reply: Str) -> Text {
+  `{"op":"` + op + `","receipt":` + delivered(reply, "receipt") + "}"
+}
+
+pub fn ack(reply: Str) -> Text { send("consumer", about("ack", reply)) }

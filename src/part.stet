@@ -33,9 +33,8 @@ pub fn Submission.contribution(self) -> Contribution {
 
 pub fn Submission.distinct_keys(self) -> List<Identifier> { Set.of(@keys).keys().sorted() }
 
-// In JSON a bare CR can only be white space, but some consumers would take it for the end of a
-// line.
-pub fn Submission.body_text(self) -> Text { (@body?.text() else "null").replace("\r", " ") }
+// The body as it was written, less any white space between its tokens.
+pub fn Submission.body_text(self) -> Text { @body?.json() else "null" }
 
 // Refuses a part that the recipe has no place for, or that doesn't give exactly the counts that
 // are its to announce. A count that was left out would otherwise be taken for 0.

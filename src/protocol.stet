@@ -2,13 +2,18 @@
 import json { Json }
 import ./assembly { Placement }
 import ./part { Submission }
+import ./queues { Ack, Parcel, Take }
 import ./recipe { Declaration }
 import ./refusal { Refusal }
 
 pub const max_line_size = 1 << 20
 
-pub type Request = declare(Declaration) | put(Submission)
-pub Request is Json { tag = :member("op") }
+pub type Request = declare(Declaration) | put(Submission) | take_next(Take) | ack(Ack)
+
+pub Request is Json {
+  tag = :member("op")
+  take_next as "take"
+}
 
 // The line isn't JSON at all, so the client may be speaking some other protocol.
 pub data NotJson {}
@@ -29,6 +34,10 @@ pub fn placed(placement: Placement) -> Text {
     :complete(set) => reply.put("status", "complete").put("set", set).finish()
     :late => reply.put("status", "late").finish()
   }
+}
+
+pub fn taken(parcel: Parcel?) -> Text {
+  json.object().put("ok", true).put("delivery", parcel).finish()
 }
 
 pub fn refused(refusal: Refusal) -> Text {

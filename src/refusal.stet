@@ -5,6 +5,7 @@ pub type Code =
   | bad_request     // The request is malformed, or contradicts its recipe.
   | unknown_recipe  // No recipe has that name.
   | conflict        // It contradicts what's already stored.
+  | stale_receipt   // The set has been taken again since, or the receipt was never given.
   | too_large       // It's over one of the size limits.
   | full            // There's no room for more data.
   | unavailable     // Saving failed, and the change may or may not have been made.

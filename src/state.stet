@@ -1,6 +1,8 @@
 // The stored tables. A part names the set that it's in, and a set is either open or closed.
+import json { Json }
 import server/saved_state
 import server/store
+import ./delivery { Delivery, Receipt }
 import ./part { Identifier, PartKey }
 import ./recipe { Count, Name, Recipe }
 import ./refusal { Refusal }
@@ -36,7 +38,23 @@ pub OpenSetIndexes is store.Indexes<SetId, OpenSet> {
   fn add_keys(edit self, _id: SetId, set: OpenSet) { @recipe.add(set.recipe) }
 }
 
-pub data ClosedSet { recipe: Name, closed_at: Moment }
+pub type Queue = | bundles
+pub Queue is Json
+
+pub data ClosedSet { recipe: Name, closed_at: Moment, delivery: Delivery }
+
+// `ready` has each recipe's queues, by name, in the order that their sets can be taken.
+pub data ClosedSetIndexes {
+  ready: store.Index<(Name, Text, Moment)>,
+  receipt: store.Index<Receipt>,
+}
+
+pub ClosedSetIndexes is store.Indexes<SetId, ClosedSet> {
+  fn add_keys(edit self, _id: SetId, set: ClosedSet) {
+    if set.delivery.ready_at() is some(time) { @ready.add((set.recipe, Queue.bundles.name, time)) }
+    if set.delivery.receipt() is some(receipt) { @receipt.add_unique(receipt) }
+  }
+}
 
 // ## The tables
 
@@ -45,7 +63,7 @@ pub data State {
   parts: store.Table<PartKey, Part, store.InMemory, PartIndexes> = store.Table(),
   bodies: store.Table<PartKey, Body> = store.Table(),
   open_sets: store.Table<SetId, OpenSet, store.InMemory, OpenSetIndexes> = store.Table(),
-  closed_sets: store.Table<SetId, ClosedSet> = store.Table(),
+  closed_sets: store.Table<SetId, ClosedSet, store.InMemory, ClosedSetIndexes> = store.Table(),
 }
 
 pub State is store.Tables

@@ -6,6 +6,7 @@ import server/rules
 import server/saved_state
 import ./assembly
 import ./protocol { NotJson, Request }
+import ./queues
 import ./refusal { Refusal }
 import ./state { State, database }
 
@@ -42,6 +43,12 @@ fn respond(request: Request) -> Text {
     }
     :put(submission) =>
       protocol.placed(change((state, tx) => assembly.add_part(edit state, edit tx, submission)))
+    :take_next(wanted) =>
+      protocol.taken(change((state, tx) => queues.take_next(edit state, edit tx, wanted)))
+    :ack(ack) => {
+      change((state, tx) => queues.acknowledge(edit state, edit tx, ack.receipt))
+      protocol.ok
+    }
   }
 }
 

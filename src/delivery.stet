@@ -1,0 +1,70 @@
+// Who has a closed set, and until when. Other modules can't write a Delivery's fields.
+import server/store
+
+// Proves to the server that a consumer was the last to take a set.
+pub type Receipt = Text
+
+// A lease that has run out is still `leased`, so that nothing has to happen when it ends, and its
+// holder can still acknowledge the set if nobody else has taken it.
+pub type Custody =
+  | queued(ready_at: Moment)
+  | leased(receipt: Receipt, until: Moment)
+  | acknowledged(receipt: Receipt, at: Moment)
+
+pub type Delivery { pub readonly custody: Custody, pub readonly attempts: Size = 0 }
+  // An acknowledgment is final.
+  claim every method {
+    if old @custody is :acknowledged(_, _) { self == old self }
+  }
+
+pub Delivery is store.Row
+
+pub fn Delivery.new(now: Moment) -> Delivery { Delivery { custody: :queued(now) } }
+
+// When a consumer may next take the set, or none if nobody ever may.
+pub fn Delivery.ready_at(self) -> Moment? {
+  match @custody {
+    :queued(ready_at) => ready_at
+    :leased(_, until) => until
+    :acknowledged(_, _) => none
+  }
+}
+
+pub fn Delivery.receipt(self) -> Receipt? {
+  match @custody {
+    :queued(_) => none
+    :leased(receipt, _) | :acknowledged(receipt, _) => receipt
+  }
+}
+
+pub fn Delivery.is_acknowledged(self) -> Bool { @custody is :acknowledged(_, _) }
+
+// Returns false if the set isn't ready.
+pub fn Delivery.lease(edit self, receipt: Receipt, now: Moment, until: Moment) -> Bool {
+  // Nobody is given a set during another consumer's lease, and anybody can have it afterward.
+  claim if old @custody is :leased(_, end) { result == (now >= end) }
+  claim if old @custody is :queued(ready_at) { result == (now >= ready_at) }
+  claim if old @custody is :acknowledged(_, _) { not result }
+  claim if result { @custody == :leased(receipt, until) } else { self == old self }
+
+  ready_at = @ready_at() else return false
+  if now < ready_at { return false }
+  @custody = :leased(receipt, until)
+  @attempts += 1
+  true
+}
+
+// Returns false unless `receipt` is the latest. Repeating an acknowledgment changes nothing.
+pub fn Delivery.acknowledge(edit self, receipt: Receipt, now: Moment) -> Bool {
+  // Only the last consumer to take a set can acknowledge it, and it always can.
+  claim result
+    == (old @custody is :leased(latest, _) | :acknowledged(latest, _) and latest == receipt)
+  claim if result { @custody is :acknowledged(_, _) } else { self == old self }
+
+  if @is_leased_with(receipt) { @custody = :acknowledged(receipt, now) }
+  @receipt() == receipt
+}
+
+fn Delivery.is_leased_with(self, receipt: Receipt) -> Bool {
+  @custody is :leased(latest, _) and latest == receipt
+}

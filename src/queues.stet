@@ -1,0 +1,89 @@
+// Hands closed sets to consumers. Each function that edits is one change to the store, which is
+// discarded if it fails.
+import json { Json }
+import server/saved_state { Tx }
+import ./delivery { Receipt }
+import ./part { Identifier, PartKey }
+import ./recipe { Count, Name, PositiveMilliseconds }
+import ./refusal { Refusal }
+import ./state { ClosedSet, Queue, SetId, State }
+
+pub data Take is Json {
+  recipe: Name,
+  queue: Queue = :bundles,
+  lease_ms: PositiveMilliseconds = 30_000,
+}
+
+pub data Ack is Json { receipt: Identifier }
+
+pub data DeliveredPart is Json {
+  kind: Name,
+  id: Identifier,
+  keys: List<Identifier>,
+  counts: Map<Name, Count>,
+  received_at: Moment,
+  body: json.RawJson,
+}
+
+// What a consumer is given.
+pub data Parcel is Json {
+  set: SetId,
+  receipt: Receipt,
+  attempt: Size,
+  closed_at: Moment,
+  parts: List<DeliveredPart>,
+}
+
+// Returns the set that's next in a queue, which may not be ready yet.
+pub fn front(state: State, recipe: Name, queue: Queue) -> (SetId, ClosedSet)? {
+  var sets = state.closed_sets.all_by(it => it.ready).under((recipe, queue.name))
+  row = try sets.next()
+  (row.key(), row.value())
+}
+
+// Leases the set that has been ready longest.
+pub fn take_next(edit state: State, edit tx: Tx, request: Take) -> Parcel? fails Refusal {
+  tx.allow_when_full()  // Consumers have to go on, since it's they who free the room.
+  _ = state.recipe(request.recipe)
+  (id, next) = try front(state, request.recipe, request.queue)
+  var set = next
+  receipt = tx.new_id()
+  if not set.delivery.lease(receipt, tx.now, tx.now + Duration.from_ms(request.lease_ms)) {
+    return none
+  }
+
+  state.closed_sets.put(id, set)
+
+  Parcel {
+    set: id,
+    receipt,
+    attempt: set.delivery.attempts,
+    closed_at: set.closed_at,
+    parts: state.parts_of(id).map(key => delivered_part(state, key)),
+  }
+}
+
+fn delivered_part(state: State, key: PartKey) -> DeliveredPart {
+  part = state.parts.get(key) else panic("an indexed part exists")
+  body = state.bodies.get(key) else panic("a body is kept until its set is acknowledged")
+  DeliveredPart {
+    kind: key.1,
+    id: key.2,
+    keys: part.keys,
+    counts: part.counts,
+    received_at: part.received_at,
+    body: json.RawJson.read_json(body.json) else panic("a body is JSON"),
+  }
+}
+
+// The parts' bodies are dropped. The rest stays, to recognize latecomers by.
+pub fn acknowledge(edit state: State, edit tx: Tx, receipt: Receipt) fails Refusal {
+  tx.allow_when_full()
+  (id, found) = state.closed_sets.find(it => it.receipt, receipt) else fail stale_receipt()
+  var set = found
+  if not set.delivery.acknowledge(receipt, tx.now) { fail stale_receipt() }
+  state.closed_sets.put(id, set)
+  for key in state.parts_of(id) { state.bodies.remove(key) }
+}
+
+fn stale_receipt() -> Refusal { Refusal(:stale_receipt, "no set is held under that receipt") }

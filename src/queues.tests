@@ -1,0 +1,90 @@
+// Consumers' requests, against the real main.
+import tasks
+import server/scenarios { wait }
+import ./client {
+  ack, delivered, field, header, nothing, ok, part_names, put, put_order, refusal, send, take_from,
+  take_request, with_member, with_server,
+}
+
+with scenarios
+
+test "a bundle isn't delivered until it's complete, and has its parts as they were sent" {
+  with_server(() => {
+    body = `{"total":1.10,"big":123456789012345678901234567890,"name":"Zoë\\n"}`
+    expect put(with_member(header("h", ["z", "a", "z"], 0), `"body":` + body)) == "held"
+    expect take_from("bundles") == nothing
+
+    completion = send("producer", client.part("approval", "c", ["a"]))
+    bundle = take_from("bundles")
+    expect delivered(bundle, "set") == json.quote(field(completion, "set"))
+    expect part_names(bundle) == "approval/c header/h"
+    expect bundle.contains(`"id":"h","keys":["a","z"],"counts":{"line":0},`)
+    expect bundle.contains(`"body":` + body)
+  })
+}
+
+test "a carriage return in a body doesn't reach the consumer" {
+  with_server(() => {
+    expect put(with_member(header("h", ["k"], 0), "\"body\":[1,\r2]")) == "held"
+    expect put(client.part("payment", "p", ["k"])) == "complete"
+    expect take_from("bundles").contains(`"body":[1,2]`)
+  })
+}
+
+test "bundles are delivered in the order that they were completed" {
+  with_server(() => {
+    expect put(header("1", ["1"], 0)) == "held"
+    put_order("2")
+    expect put(client.part("payment", "1", ["1"])) == "complete"
+    expect part_names(take_from("bundles")) == "header/2 payment/2"
+    expect part_names(take_from("bundles")) == "header/1 payment/1"
+    expect take_from("bundles") == nothing
+  })
+}
+
+test "when a lease runs out, the same parts are delivered again under a new receipt" {
+  with_server(() => {
+    put_order("1")
+    first = take_from("bundles")
+    wait(29s)
+    expect take_from("bundles") == nothing
+
+    wait(1s)
+    second = take_from("bundles")
+    expect delivered(second, "set") == delivered(first, "set")
+    expect delivered(second, "parts") == delivered(first, "parts")
+    expect (delivered(first, "attempt"), delivered(second, "attempt")) == ("1", "2")
+    expect field(ack(first), "error") == "stale_receipt"
+    expect ack(second) == ok
+  })
+}
+
+test "an acknowledgment is final, may be repeated, and may be late if nobody else took the bundle" {
+  with_server(() => {
+    put_order("1")
+    bundle = take_from("bundles")
+    wait(each(0s, 40s))
+    expect ack(bundle) == ok
+    expect ack(bundle) == ok
+    wait(40s)
+    expect take_from("bundles") == nothing
+  })
+}
+
+test "an unknown recipe or receipt is refused" {
+  with_server(() => {
+    expect refusal(`{"op":"take","recipe":"other"}`) == "unknown_recipe"
+    expect refusal(`{"op":"ack","receipt":"guess"}`) == "stale_receipt"
+  })
+}
+
+test "consumers that ask at once get different bundles" {
+  with_server(() => {
+    for id in ["1", "2"] { put_order(id) }
+    replies = simulate(only: [], () => {
+      tasks.map_index(3, i => part_names(send("consumer-{i}", take_request("bundles"))))
+    })
+
+    expect replies.sorted() == ["header/1 payment/1", "header/2 payment/2", nothing]
+  })
+}
