@@ -5,7 +5,7 @@ import ./delivery { Delivery }
 import ./part { Identifier, Submission }
 import ./recipe { Name, Recipe }
 import ./refusal { Refusal }
-import ./state { Body, ClosedSet, OpenSet, Part, SetId, State }
+import ./state { Body, ClosedSet, OpenSet, Outcome, Part, SetId, State }
 import ./tally { Tally }
 
 // Where a part is now.
@@ -26,7 +26,9 @@ pub fn add_part(edit state: State, edit tx: Tx, submission: Submission) -> Place
   part.check_fits(submission.contribution(), recipe)
   if state.parts.has(submission.key()) { fail Refusal(:conflict, "that id is taken") }
 
+  // The timer may be behind, as after a restart, and that mustn't let a part in after the deadline.
   linked = linked_sets(state, submission)
+  for id in linked { expire_if_due(edit state, id, tx.now) }
   if linked.any(id => state.closed_sets.has(id)) { return :late }
 
   // The largest set keeps its id, so a part moves at most log2(max_set_parts) times.
@@ -35,6 +37,7 @@ pub fn add_part(edit state: State, edit tx: Tx, submission: Submission) -> Place
     recipe: submission.recipe,
     tally: Tally.of(recipe, [submission.contribution()]),
     part_count: 1,
+    deadline: tx.now + Duration.from_ms(recipe.timeout_ms),
   }
 
   for other in linked {
@@ -49,13 +52,26 @@ pub fn add_part(edit state: State, edit tx: Tx, submission: Submission) -> Place
     return :held
   }
 
-  state.closed_sets.insert(id, ClosedSet {
-    recipe: set.recipe,
-    closed_at: tx.now,
-    delivery: Delivery(tx.now),
-  })
-
+  close(edit state, id, set.recipe, :complete, tx.now)
   :complete(id)
+}
+
+// Moves an open set to the expired queue, if its deadline has come.
+pub fn expire_if_due(edit state: State, id: SetId, now: Moment) {
+  set = state.open_sets.get(id) else return
+  if now < set.deadline { return }
+  recipe = state.recipes.get(set.recipe) else panic("a recipe is never removed")
+  state.open_sets.remove(id)
+  close(edit state, id, set.recipe, :expired(set.tally.shortfall(recipe)), now)
+}
+
+fn close(edit state: State, id: SetId, recipe: Name, outcome: Outcome, now: Moment) {
+  state.closed_sets.insert(id, ClosedSet {
+    recipe,
+    outcome,
+    closed_at: now,
+    delivery: Delivery(now),
+  })
 }
 
 // Returns each set that has one of the part's keys, once.
@@ -72,6 +88,7 @@ fn merged(a: OpenSet, b: OpenSet) -> OpenSet {
     recipe: a.recipe,
     tally: a.tally.plus(b.tally),
     part_count: a.part_count + b.part_count,
+    deadline: min(a.deadline, b.deadline),
   }
 }
 

@@ -7,6 +7,7 @@ import ./part { Identifier, PartKey }
 import ./recipe { Count, Name, PositiveMilliseconds }
 import ./refusal { Refusal }
 import ./state { ClosedSet, Queue, SetId, State }
+import ./tally { Mismatch }
 
 pub data Take is Json {
   recipe: Name,
@@ -31,6 +32,8 @@ pub data Parcel is Json {
   receipt: Receipt,
   attempt: Size,
   closed_at: Moment,
+  missing: List<Mismatch>? = none,  // only for an expired set
+  surplus: List<Mismatch>? = none,  // only for an expired set
   parts: List<DeliveredPart>,
 }
 
@@ -53,13 +56,25 @@ pub fn take_next(edit state: State, edit tx: Tx, request: Take) -> Parcel? fails
   }
 
   state.closed_sets.put(id, set)
+  parcel(state, id, set, receipt)
+}
 
-  Parcel {
+fn parcel(state: State, id: SetId, set: ClosedSet, receipt: Receipt) -> Parcel {
+  common = Parcel {
     set: id,
     receipt,
     attempt: set.delivery.attempts,
     closed_at: set.closed_at,
     parts: state.parts_of(id).map(key => delivered_part(state, key)),
+  }
+
+  match set.outcome {
+    :complete => common
+    :expired(shortfall) => Parcel {
+      ..common,
+      missing: shortfall.missing,
+      surplus: shortfall.surplus,
+    }
   }
 }
 

@@ -6,7 +6,7 @@ import ./delivery { Delivery, Receipt }
 import ./part { Identifier, PartKey }
 import ./recipe { Count, Name, Recipe }
 import ./refusal { Refusal }
-import ./tally { Tally }
+import ./tally { Shortfall, Tally }
 
 const max_recipes = 10_000
 
@@ -30,18 +30,30 @@ pub PartIndexes is store.Indexes<PartKey, Part> {
 
 // ## Sets
 
-pub data OpenSet { recipe: Name, tally: Tally, part_count: Size }
+pub data OpenSet { recipe: Name, tally: Tally, part_count: Size, deadline: Moment }
 
-pub data OpenSetIndexes { recipe: store.Index<Name> }
+pub data OpenSetIndexes { recipe: store.Index<Name>, expires: store.Due }
 
 pub OpenSetIndexes is store.Indexes<SetId, OpenSet> {
-  fn add_keys(edit self, _id: SetId, set: OpenSet) { @recipe.add(set.recipe) }
+  fn add_keys(edit self, _id: SetId, set: OpenSet) {
+    @recipe.add(set.recipe)
+    @expires.add(set.deadline)
+  }
 }
 
-pub type Queue = | bundles
+pub type Queue = bundles | expired
 pub Queue is Json
 
-pub data ClosedSet { recipe: Name, closed_at: Moment, delivery: Delivery }
+pub type Outcome = complete | expired(Shortfall)
+
+pub fn Outcome.queue(self) -> Queue {
+  match self {
+    :complete => :bundles
+    :expired(_) => :expired
+  }
+}
+
+pub data ClosedSet { recipe: Name, outcome: Outcome, closed_at: Moment, delivery: Delivery }
 
 // `ready` has each recipe's queues, by name, in the order that their sets can be taken.
 pub data ClosedSetIndexes {
@@ -51,7 +63,10 @@ pub data ClosedSetIndexes {
 
 pub ClosedSetIndexes is store.Indexes<SetId, ClosedSet> {
   fn add_keys(edit self, _id: SetId, set: ClosedSet) {
-    if set.delivery.ready_at() is some(time) { @ready.add((set.recipe, Queue.bundles.name, time)) }
+    if set.delivery.ready_at() is some(time) {
+      @ready.add((set.recipe, set.outcome.queue().name, time))
+    }
+
     if set.delivery.receipt() is some(receipt) { @receipt.add_unique(receipt) }
   }
 }

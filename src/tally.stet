@@ -1,5 +1,6 @@
 // Decides whether a set of parts satisfies its recipe. A set keeps a running tally, so that adding
 // a part or merging two sets doesn't have to read their other parts.
+import json { Json }
 import ./recipe { Count, Name, Need, Recipe }
 
 // What a part adds to its set: itself, and the counts that it announces for other needs.
@@ -112,4 +113,37 @@ pub proof fn no_announced_part_is_absent(recipe: Recipe, tally: Tally, parts: [C
       }
     }
   }
+}
+
+// ## What an expired set lacks
+
+// A need that has too few parts or too many. `needed` is none if the count isn't known yet, because
+// some of the parts that announce it haven't arrived.
+pub data Mismatch is Json { need: Name, kinds: List<Name>, have: Size, needed: Size? }
+
+pub data Shortfall is Json { missing: List<Mismatch> = [], surplus: List<Mismatch> = [] }
+
+pub fn Tally.shortfall(self, recipe: Recipe) -> Shortfall {
+  require @needs.size == recipe.needs.size
+
+  // An expired set always has a reason, and a complete one never does.
+  claim (result.missing.is_empty() and result.surplus.is_empty()) == @is_complete(recipe)
+
+  var shortfall = Shortfall {}
+  for index, need in recipe.needs {
+    progress = @needs[index]
+
+    // An announcer comes before the needs that it announces, so it has been listed by now.
+    is_known = not (need.quantity is :announced_by(announcer)
+      and shortfall.missing.any(mismatch => mismatch.need == announcer))
+    needed: Size? = if is_known { progress.wanted(need) } else { none }
+    mismatch = Mismatch { need: need.name, kinds: need.kinds, have: progress.arrived, needed }
+    if progress.is_short(need) or not is_known {
+      shortfall.missing.push(mismatch)
+    } else if progress.is_over(need) {
+      shortfall.surplus.push(mismatch)
+    }
+  }
+
+  shortfall
 }

@@ -71,3 +71,32 @@ test "counts from several parts add up" {
   expect not completes(shipment(), [manifest, pallet, pallet, plain("box")])
   expect completes(shipment(), [manifest, pallet, pallet, plain("box"), plain("box")])
 }
+
+// Words a shortfall as in "missing line 1/2, surplus header 2/1".
+fn lacks(recipe: Recipe, parts: [Contribution]) -> Text {
+  shortfall = tally_of(recipe, parts).shortfall(recipe)
+  missing = shortfall.missing.map(mismatch => "missing {describe(mismatch)}")
+  surplus = shortfall.surplus.map(mismatch => "surplus {describe(mismatch)}")
+  (missing + surplus).join(", ")
+}
+
+fn describe(mismatch: Mismatch) -> Text {
+  needed = if mismatch.needed is some(count) { "{count}" } else { "?" }
+  "{mismatch.need} {mismatch.have}/{needed}"
+}
+
+test "a shortfall lists each need that has too few parts or too many" {
+  line = plain("line")
+  expect lacks(order(), [header(3), line]) == "missing line 1/3, missing funding 0/1"
+  expect lacks(order(), [header(1), line, line]) == "missing funding 0/1, surplus line 2/1"
+  expect lacks(order(), [header(0), header(0), plain("payment"), plain("payment")])
+    == "surplus header 2/1"
+}
+
+test "a count is unknown until all of its announcers have arrived" {
+  expect lacks(order(), [plain("line"), plain("payment")]) == "missing header 0/1, missing line 1/?"
+  expect lacks(shipment(), [announcing("pallet", "box", 1), plain("box")])
+    == "missing manifest 0/1, missing pallet 1/?, missing box 1/?"
+  expect lacks(shipment(), [announcing("manifest", "pallet", 2), announcing("pallet", "box", 1)])
+    == "missing pallet 1/2, missing box 0/?"
+}

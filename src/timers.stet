@@ -1,0 +1,15 @@
+// The changes that happen by themselves, when their time comes.
+import server/jobs
+import ./assembly
+import ./state { database }
+
+pub fn run() {
+  jobs.when_due(
+    database,
+    state => state.open_sets.times(it => it.expires),
+    (state, tx, id) => {
+      tx.allow_when_full()  // A set's room can't be freed until it has expired.
+      assembly.expire_if_due(edit state, id, tx.now)
+    },
+  )
+}
