@@ -5,11 +5,11 @@ import ./delivery { Delivery }
 import ./part { Identifier, Submission }
 import ./recipe { Name, Recipe }
 import ./refusal { Refusal }
-import ./state { Body, ClosedSet, OpenSet, Outcome, Part, SetId, State }
+import ./state { Body, ClosedSet, MissedSet, OpenSet, Outcome, Part, SetId, State }
 import ./tally { Tally }
 
-// Where a part is now.
-pub type Placement = held | complete(SetId) | late
+// Where a part is now. An open set's id isn't given out, since a merge may end it.
+pub type Placement = held | complete(SetId) | expired(SetId) | late(SetId)
 
 // An open set's tally only makes sense under the recipe that it was counted by.
 pub fn declare(edit state: State, name: Name, recipe: Recipe) fails Refusal {
@@ -29,8 +29,25 @@ pub fn add_part(edit state: State, edit tx: Tx, submission: Submission) -> Place
   // The timer may be behind, as after a restart, and that mustn't let a part in after the deadline.
   linked = linked_sets(state, submission)
   for id in linked { expire_if_due(edit state, id, tx.now) }
-  if linked.any(id => state.closed_sets.has(id)) { return :late }
 
+  missed = linked.filter_map(id => missed_set(state, id))
+  set = if missed.is_empty() {
+    join_sets(edit state, edit tx, submission, recipe, linked)
+  } else {
+    report_latecomer(edit state, edit tx, submission, missed)
+  }
+
+  placement(state, set)
+}
+
+// Makes one set of the part and all the open sets that it links, and returns its id.
+fn join_sets(
+  edit state: State,
+  edit tx: Tx,
+  submission: Submission,
+  recipe: Recipe,
+  linked: [SetId],
+) -> SetId {
   // The largest set keeps its id, so a part moves at most log2(max_set_parts) times.
   id = linked.max_by(id => open_set(state, id).part_count) else tx.new_id()
   var set = OpenSet {
@@ -46,14 +63,40 @@ pub fn add_part(edit state: State, edit tx: Tx, submission: Submission) -> Place
     if other != id { move_parts(edit state, other, id) }
   }
 
-  save_part(edit state, submission, id, tx.now)
-  if not set.tally.is_complete(recipe) {
+  save_part(edit state, submission, id, tx.now, is_late: false)
+  if set.tally.is_complete(recipe) {
+    close(edit state, id, set.recipe, :complete, tx.now)
+  } else {
     state.open_sets.insert(id, set)
-    return :held
   }
 
-  close(edit state, id, set.recipe, :complete, tx.now)
-  :complete(id)
+  id
+}
+
+fn report_latecomer(
+  edit state: State,
+  edit tx: Tx,
+  submission: Submission,
+  missed: List<MissedSet>,
+) -> SetId {
+  id = tx.new_id()
+  save_part(edit state, submission, id, tx.now, is_late: true)
+  close(edit state, id, submission.recipe, :late(missed), tx.now)
+  id
+}
+
+fn missed_set(state: State, id: SetId) -> MissedSet? {
+  set = try state.closed_sets.get(id)
+  MissedSet { set: id, queue: set.outcome.queue(), closed_at: set.closed_at }
+}
+
+fn placement(state: State, id: SetId) -> Placement {
+  set = state.closed_sets.get(id) else return :held
+  match set.outcome {
+    :complete => :complete(id)
+    :expired(_) => :expired(id)
+    :late(_) => :late(id)
+  }
 }
 
 // Moves an open set to the expired queue, if its deadline has come.
@@ -98,8 +141,15 @@ fn move_parts(edit state: State, from: SetId, to: SetId) {
   }
 }
 
-fn save_part(edit state: State, submission: Submission, set: SetId, now: Moment) {
-  part = Part { set, keys: submission.distinct_keys(), counts: submission.counts, received_at: now }
+fn save_part(edit state: State, submission: Submission, set: SetId, now: Moment, is_late: Bool) {
+  part = Part {
+    set,
+    keys: submission.distinct_keys(),
+    counts: submission.counts,
+    received_at: now,
+    is_late,
+  }
+
   state.parts.insert(submission.key(), part)
   state.bodies.insert(submission.key(), Body { json: submission.body_text() })
 }

@@ -1,8 +1,10 @@
 // Producers' requests, against the real main.
 import tasks
 import server/scenarios
+import server/scenarios { wait }
 import ./client {
-  field, header, ok, order_recipe, part, put, refusal, send, with_member, with_server,
+  ack, delivered, nothing, part_names, put_order, take_from, field, header, ok, order_recipe, part,
+  put, refusal, send, with_member, with_server,
 }
 
 with scenarios
@@ -79,5 +81,51 @@ test "when a payment and an approval race, exactly one completes the order" {
     })
 
     expect statuses.sorted() == ["complete", "late"]
+  })
+}
+
+// ## Latecomers
+
+test "a latecomer is reported with the bundle that it missed, which doesn't change" {
+  with_server(() => {
+    put_order("1")
+    first = take_from("bundles")
+    expect put(part("approval", "9", ["1"])) == "late"
+
+    wait(31s)
+    second = take_from("bundles")
+    expect delivered(second, "parts") == delivered(first, "parts")
+
+    report = take_from("late")
+    expect part_names(report) == "approval/9"
+    expect delivered(report, "late_for")
+      == `[{"set":`
+        + delivered(first, "set")
+        + `,"queue":"bundles","closed_at":`
+        + delivered(first, "closed_at")
+        + "}]"
+    expect ack(report) == ok
+
+    wait(2m)
+    expect take_from(each("expired", "late")) == nothing
+  })
+}
+
+test "a part is still late once its set has been acknowledged" {
+  with_server(() => {
+    expect put(part("line", "1", ["k"])) == "held"
+    wait(61s)
+    expect ack(take_from("expired")) == ok
+    expect put(header("1", ["k"], 1)) == "late"
+    expect delivered(take_from("late"), "late_for").contains(`"queue":"expired"`)
+  })
+}
+
+test "a latecomer links nothing, so an open set with one of its keys can still complete" {
+  with_server(() => {
+    put_order("1")
+    expect put(part("payment", "2", ["open"])) == "held"
+    expect put(part("approval", "1", ["1", "open", "unused"])) == "late"
+    expect put(header("2", ["open", "unused"], 0)) == "complete"
   })
 }

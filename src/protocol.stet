@@ -32,7 +32,8 @@ pub fn placed(placement: Placement) -> Text {
   match placement {
     :held => reply.put("status", "held").finish()
     :complete(set) => reply.put("status", "complete").put("set", set).finish()
-    :late => reply.put("status", "late").finish()
+    :expired(set) => reply.put("status", "expired").put("set", set).finish()
+    :late(set) => reply.put("status", "late").put("set", set).finish()
   }
 }
 

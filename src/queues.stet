@@ -6,7 +6,7 @@ import ./delivery { Receipt }
 import ./part { Identifier, PartKey }
 import ./recipe { Count, Name, PositiveMilliseconds }
 import ./refusal { Refusal }
-import ./state { ClosedSet, Queue, SetId, State }
+import ./state { ClosedSet, MissedSet, Queue, SetId, State }
 import ./tally { Mismatch }
 
 pub data Take is Json {
@@ -32,8 +32,9 @@ pub data Parcel is Json {
   receipt: Receipt,
   attempt: Size,
   closed_at: Moment,
-  missing: List<Mismatch>? = none,  // only for an expired set
-  surplus: List<Mismatch>? = none,  // only for an expired set
+  missing: List<Mismatch>? = none,    // only for an expired set
+  surplus: List<Mismatch>? = none,    // only for an expired set
+  late_for: List<MissedSet>? = none,  // only for a latecomer
   parts: List<DeliveredPart>,
 }
 
@@ -70,6 +71,7 @@ fn parcel(state: State, id: SetId, set: ClosedSet, receipt: Receipt) -> Parcel {
 
   match set.outcome {
     :complete => common
+    :late(missed) => Parcel { ..common, late_for: missed }
     :expired(shortfall) => Parcel {
       ..common,
       missing: shortfall.missing,

@@ -15,7 +15,13 @@ pub type SetId = Text
 // ## Parts
 
 // The body is kept in a table of its own, so that moving a part to another set doesn't rewrite it.
-pub data Part { set: SetId, keys: List<Identifier>, counts: Map<Name, Count>, received_at: Moment }
+pub data Part {
+  set: SetId,
+  keys: List<Identifier>,
+  counts: Map<Name, Count>,
+  received_at: Moment,
+  is_late: Bool,
+}
 
 pub data Body { json: Text }
 
@@ -24,6 +30,9 @@ pub data PartIndexes { set: store.Index<SetId>, link: store.Index<(Name, Identif
 pub PartIndexes is store.Indexes<PartKey, Part> {
   fn add_keys(edit self, id: PartKey, part: Part) {
     @set.add(part.set)
+
+    // A latecomer may have an open set's key too, and mustn't make that set look closed.
+    if part.is_late { return }
     for key in part.keys { @link.add((id.0, key)) }
   }
 }
@@ -41,15 +50,20 @@ pub OpenSetIndexes is store.Indexes<SetId, OpenSet> {
   }
 }
 
-pub type Queue = bundles | expired
+pub type Queue = bundles | expired | late
 pub Queue is Json
 
-pub type Outcome = complete | expired(Shortfall)
+// A set that had already closed when a latecomer came for it.
+pub data MissedSet is Json { set: SetId, queue: Queue, closed_at: Moment }
+
+// A latecomer is kept as a closed set of one part, so that it's delivered as the others are.
+pub type Outcome = complete | expired(Shortfall) | late(List<MissedSet>)
 
 pub fn Outcome.queue(self) -> Queue {
   match self {
     :complete => :bundles
     :expired(_) => :expired
+    :late(_) => :late
   }
 }
 
@@ -98,7 +112,7 @@ pub fn State.parts_of(self, set: SetId) -> List<PartKey> {
   @parts.all_with_key(it => it.set, set).keys()
 }
 
-// All the parts that have a key are in the same set, so any one of them will do.
+// Latecomers aside, all the parts that have a key are in the same set, so any one of them will do.
 pub fn State.set_with_key(self, recipe: Name, key: Identifier) -> SetId? {
   var linked = @parts.all_with_key(it => it.link, (recipe, key))
   row = try linked.next()
