@@ -11,6 +11,8 @@ import ./tally { Tally }
 // Where a part is now. An open set's id isn't given out, since a merge may end it.
 pub type Placement = held | complete(SetId) | expired(SetId) | late(SetId)
 
+pub data Answer { placement: Placement, is_duplicate: Bool }
+
 // An open set's tally only makes sense under the recipe that it was counted by.
 pub fn declare(edit state: State, name: Name, recipe: Recipe) fails Refusal {
   if state.recipes.get(name) == recipe { return }
@@ -21,10 +23,18 @@ pub fn declare(edit state: State, name: Name, recipe: Recipe) fails Refusal {
   state.recipes.put(name, recipe)
 }
 
-pub fn add_part(edit state: State, edit tx: Tx, submission: Submission) -> Placement fails Refusal {
+pub fn add_part(edit state: State, edit tx: Tx, submission: Submission) -> Answer fails Refusal {
+  // A retry is recognized first, since the recipe may have changed since its set closed.
+  if state.parts.get(submission.key()) is some(earlier) {
+    if not repeats(submission, earlier) {
+      fail Refusal(:conflict, "a different {submission.kind} already has that id")
+    }
+
+    return Answer { placement: placement(state, earlier.set), is_duplicate: true }
+  }
+
   recipe = state.recipe(submission.recipe)
   part.check_fits(submission.contribution(), recipe)
-  if state.parts.has(submission.key()) { fail Refusal(:conflict, "that id is taken") }
 
   // The timer may be behind, as after a restart, and that mustn't let a part in after the deadline.
   linked = linked_sets(state, submission)
@@ -37,7 +47,13 @@ pub fn add_part(edit state: State, edit tx: Tx, submission: Submission) -> Place
     report_latecomer(edit state, edit tx, submission, missed)
   }
 
-  placement(state, set)
+  Answer { placement: placement(state, set), is_duplicate: false }
+}
+
+fn repeats(submission: Submission, earlier: Part) -> Bool {
+  submission.distinct_keys() == earlier.keys
+    and submission.counts == earlier.counts
+    and submission.body_hash() == earlier.body_hash
 }
 
 // Makes one set of the part and all the open sets that it links, and returns its id.
@@ -146,6 +162,7 @@ fn save_part(edit state: State, submission: Submission, set: SetId, now: Moment,
     set,
     keys: submission.distinct_keys(),
     counts: submission.counts,
+    body_hash: submission.body_hash(),
     received_at: now,
     is_late,
   }

@@ -129,3 +129,50 @@ test "a latecomer links nothing, so an open set with one of its keys can still c
     expect put(header("2", ["open", "unused"], 0)) == "complete"
   })
 }
+
+// ## Retries
+
+test "a part that's sent again counts once" {
+  with_server(() => {
+    expect put(header("1", ["k"], 2)) == "held"
+    expect put(part("payment", "1", ["k"])) == "held"
+    expect send("a", part("line", "1", ["k", "x"]))
+      == `{"ok":true,"duplicate":false,"status":"held"}`
+    expect send("b", part("line", "1", ["x", "k"]))
+      == `{"ok":true,"duplicate":true,"status":"held"}`
+    expect put(part("line", "2", ["k"])) == "complete"
+    expect part_names(take_from("bundles")) == "header/1 line/1 line/2 payment/1"
+  })
+}
+
+test "a retry isn't a latecomer, and is told where its part went" {
+  with_server(() => {
+    put_order("1")
+    expect ack(take_from("bundles")) == ok
+    expect put(part("line", "2", ["2"])) == "held"
+    wait(61s)
+
+    expect put(header("1", ["1"], 0)) == "complete"
+    expect put(part("line", "2", ["2"])) == "expired"
+    expect take_from("late") == nothing
+  })
+}
+
+test "a latecomer that's sent again is reported once" {
+  with_server(() => {
+    put_order("1")
+    for _ in 0..2 { expect put(part("line", "1", ["1"])) == "late" }
+    expect part_names(take_from("late")) == "line/1"
+    expect take_from("late") == nothing
+  })
+}
+
+test "an id can't be used for a different part" {
+  with_server(() => {
+    expect put(with_member(header("1", ["k"], 1), `"body":[1, 2]`)) == "held"
+    expect put(with_member(header("1", ["k"], 1), `"body":[1,2]`)) == "held"
+    expect refusal(with_member(header("1", ["k"], 1), `"body":[1,3]`)) == "conflict"
+    expect refusal(with_member(header("1", ["k"], 2), `"body":[1,2]`)) == "conflict"
+    expect refusal(with_member(header("1", ["j"], 1), `"body":[1,2]`)) == "conflict"
+  })
+}

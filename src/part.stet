@@ -1,5 +1,6 @@
 // A part as its producer sends it, and the check that it fits its recipe.
 import json { Json }
+import sha256
 import ./recipe { Count, Name, Need, Recipe }
 import ./refusal { Refusal }
 import ./tally { Contribution }
@@ -35,6 +36,8 @@ pub fn Submission.distinct_keys(self) -> List<Identifier> { Set.of(@keys).keys()
 
 // The body as it was written, less any white space between its tokens.
 pub fn Submission.body_text(self) -> Text { @body?.json() else "null" }
+
+pub fn Submission.body_hash(self) -> [u8; 32] { sha256.sha256(@body_text()) }
 
 // Refuses a part that the recipe has no place for, or that doesn't give exactly the counts that
 // are its to announce. A count that was left out would otherwise be taken for 0.

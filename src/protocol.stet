@@ -1,6 +1,6 @@
 // The wire format. Each request and each reply is one JSON object on one line.
 import json { Json }
-import ./assembly { Placement }
+import ./assembly { Answer }
 import ./part { Submission }
 import ./queues { Ack, Parcel, Take }
 import ./recipe { Declaration }
@@ -27,9 +27,9 @@ pub fn parse(line: [u8]) -> Request fails Refusal | NotJson {
 
 pub const ok = `{"ok":true}`
 
-pub fn placed(placement: Placement) -> Text {
-  reply = json.object().put("ok", true)
-  match placement {
+pub fn placed(answer: Answer) -> Text {
+  reply = json.object().put("ok", true).put("duplicate", answer.is_duplicate)
+  match answer.placement {
     :held => reply.put("status", "held").finish()
     :complete(set) => reply.put("status", "complete").put("set", set).finish()
     :expired(set) => reply.put("status", "expired").put("set", set).finish()

@@ -19,6 +19,7 @@ pub data Part {
   set: SetId,
   keys: List<Identifier>,
   counts: Map<Name, Count>,
+  body_hash: [u8; 32],  // to recognize a retry by, after the body has been dropped
   received_at: Moment,
   is_late: Bool,
 }

@@ -1,0 +1,69 @@
+// These run many times, each with a different fault inside `simulate`: a crash, a power loss, a
+// full disk or a failed sync, at each write in turn.
+import tasks
+import server/scenarios { move_clock, power_loss, start, wait }
+import ./client {
+  ack, delivered, field, header, nothing, ok, order_recipe, take_request, with_member, part,
+  part_names, put, put_order, send, take_from, with_server,
+}
+
+with scenarios
+
+test "whatever fails during a merge, producers that retry get one whole bundle" {
+  with_server(() => {
+    // After a disk fault, the simulation waits a minute, so the set needs longer than that.
+    expect send("admin", order_recipe.replace("60000", "3600000")) == ok
+    expect put(part("line", "1", ["a"])) == "held"
+    requests = [part("payment", "1", ["b"]), header("1", ["a", "b"], 1)]
+    first_replies = simulate(() => tasks.map_index(2, i => send("first-{i}", requests[i])))
+
+    for i, request in requests {
+      retry = send("retry", request)
+      expect retry.starts_with(`{"ok":true`)
+
+      // A part that was confirmed has been kept.
+      if first_replies[i].starts_with(`{"ok":true`) { expect retry.contains(`"duplicate":true`) }
+    }
+
+    power_loss()
+    start([])
+    wait(2h, jumps: 2)
+    expect part_names(take_from("bundles")) == "header/1 line/1 payment/1"
+    for queue in ["bundles", "expired", "late"] { expect take_from(queue) == nothing }
+  })
+}
+
+test "whatever fails, a bundle comes back the same until it's acknowledged, and never afterward" {
+  with_server(() => {
+    put_order("1")
+    first = send("consumer", with_member(take_request("bundles"), `"lease_ms":3600000`))
+    reply = simulate(() => ack(first))
+
+    power_loss()
+    start([])
+    expect send("other", take_request("bundles")) == nothing  // The lease is still running.
+    move_clock(1h)
+    second = send("other", take_request("bundles"))
+    if reply == ok { expect second == nothing }
+    if second != nothing {
+      expect delivered(second, "parts") == delivered(first, "parts")
+    }
+  })
+}
+
+test "whatever fails at the deadline, the last part is in a bundle or is late, and not both" {
+  with_server(() => {
+    last = part("payment", "1", ["k"])
+    expect put(header("1", ["k"], 0)) == "held"
+    wait(59_800ms)
+    simulate(() => {
+      _ = send("first", last)
+      wait(1s)
+    })
+
+    status = field(send("retry", last), "status")
+    contents = ["bundles", "expired", "late"].map(queue => part_names(take_from(queue)))
+    expect (status, contents) == ("complete", ["header/1 payment/1", nothing, nothing])
+      or (status, contents) == ("late", [nothing, "header/1", "payment/1"])
+  })
+}
