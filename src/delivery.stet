@@ -65,6 +65,27 @@ pub fn Delivery.acknowledge(edit self, receipt: Receipt, now: Moment) -> Bool {
   @receipt() == receipt
 }
 
+// Gives the set back, to be taken again from `ready_at`. Returns false unless it's leased under
+// `receipt`, which is then no longer valid.
+pub fn Delivery.give_back(edit self, receipt: Receipt, ready_at: Moment) -> Bool {
+  claim result == (old @custody is :leased(latest, _) and latest == receipt)
+  claim if result { @custody == :queued(ready_at) } else { self == old self }
+
+  if not @is_leased_with(receipt) { return false }
+  @custody = :queued(ready_at)
+  true
+}
+
+// Moves the end of the lease. Returns false unless the set is leased under `receipt`.
+pub fn Delivery.extend(edit self, receipt: Receipt, until: Moment) -> Bool {
+  claim result == (old @custody is :leased(latest, _) and latest == receipt)
+  claim if result { @custody == :leased(receipt, until) } else { self == old self }
+
+  if not @is_leased_with(receipt) { return false }
+  @custody = :leased(receipt, until)
+  true
+}
+
 fn Delivery.is_leased_with(self, receipt: Receipt) -> Bool {
   @custody is :leased(latest, _) and latest == receipt
 }

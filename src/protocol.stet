@@ -2,13 +2,19 @@
 import json { Json }
 import ./assembly { Answer }
 import ./part { Submission }
-import ./queues { Ack, Parcel, Take }
+import ./queues { Ack, Extend, Nack, Parcel, Take }
 import ./recipe { Declaration }
 import ./refusal { Refusal }
 
 pub const max_line_size = 1 << 20
 
-pub type Request = declare(Declaration) | put(Submission) | take_next(Take) | ack(Ack)
+pub type Request =
+  | declare(Declaration)
+  | put(Submission)
+  | take_next(Take)
+  | ack(Ack)
+  | nack(Nack)
+  | extend(Extend)
 
 pub Request is Json {
   tag = :member("op")

@@ -2,9 +2,9 @@
 // discarded if it fails.
 import json { Json }
 import server/saved_state { Tx }
-import ./delivery { Receipt }
+import ./delivery { Delivery, Receipt }
 import ./part { Identifier, PartKey }
-import ./recipe { Count, Name, PositiveMilliseconds }
+import ./recipe { Count, Milliseconds, Name, PositiveMilliseconds }
 import ./refusal { Refusal }
 import ./state { ClosedSet, MissedSet, Queue, SetId, State }
 import ./tally { Mismatch }
@@ -16,6 +16,10 @@ pub data Take is Json {
 }
 
 pub data Ack is Json { receipt: Identifier }
+
+pub data Nack is Json { receipt: Identifier, delay_ms: Milliseconds = 0 }
+
+pub data Extend is Json { receipt: Identifier, lease_ms: PositiveMilliseconds }
 
 pub data DeliveredPart is Json {
   kind: Name,
@@ -93,14 +97,40 @@ fn delivered_part(state: State, key: PartKey) -> DeliveredPart {
   }
 }
 
-// The parts' bodies are dropped. The rest stays, to recognize latecomers by.
+// The parts' bodies are dropped. The rest stays, to recognize latecomers and retries by.
 pub fn acknowledge(edit state: State, edit tx: Tx, receipt: Receipt) fails Refusal {
   tx.allow_when_full()
-  (id, found) = state.closed_sets.find(it => it.receipt, receipt) else fail stale_receipt()
-  var set = found
-  if not set.delivery.acknowledge(receipt, tx.now) { fail stale_receipt() }
-  state.closed_sets.put(id, set)
+  id = edit_delivery(edit state, receipt, delivery => delivery.acknowledge(receipt, tx.now))
   for key in state.parts_of(id) { state.bodies.remove(key) }
 }
 
-fn stale_receipt() -> Refusal { Refusal(:stale_receipt, "no set is held under that receipt") }
+pub fn give_back(edit state: State, edit tx: Tx, request: Nack) fails Refusal {
+  tx.allow_when_full()
+  ready_at = tx.now + Duration.from_ms(request.delay_ms)
+  _ = edit_delivery(
+    edit state,
+    request.receipt,
+    delivery => delivery.give_back(request.receipt, ready_at),
+  )
+}
+
+pub fn extend(edit state: State, edit tx: Tx, request: Extend) fails Refusal {
+  tx.allow_when_full()
+  until = tx.now + Duration.from_ms(request.lease_ms)
+  _ = edit_delivery(
+    edit state,
+    request.receipt,
+    delivery => delivery.extend(request.receipt, until),
+  )
+}
+
+// Applies `step` to the delivery that has this receipt, and returns its set's id.
+fn edit_delivery(edit state: State, receipt: Receipt, step: fn(edit Delivery) -> Bool) -> SetId
+    fails Refusal {
+  stale = Refusal(:stale_receipt, "no set is held under that receipt")
+  (id, found) = state.closed_sets.find(it => it.receipt, receipt) else fail stale
+  var set = found
+  if not step(edit set.delivery) { fail stale }
+  state.closed_sets.put(id, set)
+  id
+}

@@ -2,8 +2,8 @@
 import tasks
 import server/scenarios { wait }
 import ./client {
-  ack, delivered, field, header, nothing, ok, part_names, put, put_order, refusal, send, take_from,
-  take_request, with_member, with_server,
+  about, ack, delivered, field, header, nothing, ok, part_names, put, put_order, refusal, send,
+  take_from, take_request, with_member, with_server,
 }
 
 with scenarios
@@ -67,6 +67,42 @@ test "an acknowledgment is final, may be repeated, and may be late if nobody els
     expect ack(bundle) == ok
     expect ack(bundle) == ok
     wait(40s)
+    expect take_from("bundles") == nothing
+  })
+}
+
+test "a bundle that's given back goes to the end of the queue, and its receipt is void" {
+  with_server(() => {
+    for id in ["1", "2"] { put_order(id) }
+    first = take_from("bundles")
+    expect send("consumer", about("nack", first)) == ok
+    expect field(ack(first), "error") == "stale_receipt"
+    expect part_names(take_from("bundles")) == "header/2 payment/2"
+    expect delivered(take_from("bundles"), "parts") == delivered(first, "parts")
+  })
+}
+
+test "a bundle can be held for longer, or given back with a delay" {
+  with_server(() => {
+    put_order("1")
+    first = take_from("bundles")
+    (op, time) = each(("extend", `"lease_ms":90000`), ("nack", `"delay_ms":90000`))
+    expect send("consumer", with_member(about(op, first), time)) == ok
+    wait(89s)
+    expect take_from("bundles") == nothing
+    wait(1s)
+    expect delivered(take_from("bundles"), "attempt") == "2"
+    expect refusal(with_member(about(op, first), time)) == "stale_receipt"
+  })
+}
+
+test "an acknowledged bundle can't be brought back" {
+  with_server(() => {
+    put_order("1")
+    bundle = take_from("bundles")
+    expect ack(bundle) == ok
+    expect refusal(about("nack", bundle)) == "stale_receipt"
+    expect refusal(with_member(about("extend", bundle), `"lease_ms":1`)) == "stale_receipt"
     expect take_from("bundles") == nothing
   })
 }

@@ -5,7 +5,7 @@ pub type Code =
   | bad_request     // The request is malformed, or contradicts its recipe.
   | unknown_recipe  // No recipe has that name.
   | conflict        // It contradicts what's already stored.
-  | stale_receipt   // The set has been taken again since, or the receipt was never given.
+  | stale_receipt   // No set is held under that receipt any longer.
   | too_large       // It's over one of the size limits.
   | full            // There's no room for more data.
   | unavailable     // Saving failed, and the change may or may not have been made.

@@ -49,6 +49,14 @@ fn respond(request: Request) -> Text {
       change((state, tx) => queues.acknowledge(edit state, edit tx, ack.receipt))
       protocol.ok
     }
+    :nack(nack) => {
+      change((state, tx) => queues.give_back(edit state, edit tx, nack))
+      protocol.ok
+    }
+    :extend(extension) => {
+      change((state, tx) => queues.extend(edit state, edit tx, extension))
+      protocol.ok
+    }
   }
 }
 
