@@ -13,6 +13,7 @@ pub data Take is Json {
   recipe: Name,
   queue: Queue = :bundles,
   lease_ms: PositiveMilliseconds = 30_000,
+  wait_ms: Milliseconds = 0,
 }
 
 pub data Ack is Json { receipt: Identifier }
@@ -57,6 +58,7 @@ pub fn take_next(edit state: State, edit tx: Tx, request: Take) -> Parcel? fails
   var set = next
   receipt = tx.new_id()
   if not set.delivery.lease(receipt, tx.now, tx.now + Duration.from_ms(request.lease_ms)) {
+    tx.rollback()  // Otherwise the unused receipt would cost a write.
     return none
   }
 

@@ -6,9 +6,10 @@ import server/rules
 import server/saved_state
 import ./assembly
 import ./protocol { NotJson, Request }
-import ./queues
+import ./queues { Parcel, Take }
 import ./refusal { Refusal }
 import ./state { State, database }
+import ./waiting
 
 pub const options: listener.Options = listener.Options {
   idle_timeout: 10m,
@@ -21,12 +22,13 @@ pub fn handle_connection(edit connection: listener.Connection) {
   loop {
     connection.mark_idle()  // A shutdown doesn't wait for a connection that is between requests.
     line = connection.read_line(protocol.max_line_size)
-    reply = respond(protocol.parse(line)) catch e {
+    reply = respond(edit connection, protocol.parse(line)) catch e {
       match e {
         // The client's later lines mustn't run as requests.
         NotJson(_) => return connection.send(refusal_line(:bad_request, "the line isn't JSON"))
         Refusal(refusal) => protocol.refused(refusal)
         error.Error(failure) => protocol.refused(storage_refusal(failure))
+        listener.EndReason(reason) => fail reason
       }
     }
 
@@ -34,7 +36,7 @@ pub fn handle_connection(edit connection: listener.Connection) {
   }
 }
 
-fn respond(request: Request) -> Text {
+fn respond(edit connection: listener.Connection, request: Request) -> Text {
   match request {
     :declare(declaration) => {
       recipe = declaration.to_recipe()
@@ -43,8 +45,7 @@ fn respond(request: Request) -> Text {
     }
     :put(submission) =>
       protocol.placed(change((state, tx) => assembly.add_part(edit state, edit tx, submission)))
-    :take_next(wanted) =>
-      protocol.taken(change((state, tx) => queues.take_next(edit state, edit tx, wanted)))
+    :take_next(wanted) => protocol.taken(take_or_wait(edit connection, wanted))
     :ack(ack) => {
       change((state, tx) => queues.acknowledge(edit state, edit tx, ack.receipt))
       protocol.ok
@@ -56,6 +57,16 @@ fn respond(request: Request) -> Text {
     :extend(extension) => {
       change((state, tx) => queues.extend(edit state, edit tx, extension))
       protocol.ok
+    }
+  }
+}
+
+fn take_or_wait(edit connection: listener.Connection, request: Take) -> Parcel? {
+  deadline = Clock.monotonic() + Duration.from_ms(request.wait_ms)
+  loop {
+    parcel = change((state, tx) => queues.take_next(edit state, edit tx, request))
+    if parcel is not none or not waiting.until_ready(edit connection, request, deadline) {
+      return parcel
     }
   }
 }

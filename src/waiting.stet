@@ -1,0 +1,40 @@
+// Lets a consumer wait for a set. Waiting takes nothing, so a consumer that leaves meanwhile costs
+// no set an attempt.
+import server/listener
+import ./queues { Take }
+import ./state { State, database }
+
+// A shutdown doesn't wake a waiting connection, so it has to look this often.
+const max_sleep = 1s
+
+// Returns true once the queue has a set that's ready, though another consumer may get to it first.
+// Returns false at the deadline, at a shutdown, or if the client has stopped sending.
+pub fn until_ready(
+  edit connection: listener.Connection,
+  request: Take,
+  deadline: MonotonicTime,
+) -> Bool {
+  loop {
+    time_left = deadline - Clock.monotonic()
+    if time_left <= 0s or listener.is_draining() { return false }
+
+    // The replies to earlier requests mustn't wait for this one.
+    connection.flush()
+
+    var sleep = min(time_left, max_sleep)
+    ready_at = next_ready_at(database.state(), request)
+    if ready_at is some(time) {
+      now = Clock.now()
+      if time <= now { return true }
+      sleep = min(sleep, time - now)
+    }
+
+    news = database.watch(state => next_ready_at(state, request) != ready_at)
+    if connection.wait_for(news.key, sleep, () => news.is_due()) is :peer_closed { return false }
+  }
+}
+
+fn next_ready_at(state: State, request: Take) -> Moment? {
+  (_, set) = try queues.front(state, request.recipe, request.queue)
+  set.delivery.ready_at()
+}

@@ -1,0 +1,86 @@
+// Consumers that against the real main.
+import tasks
+import server/scenarios { checkpoint, close, send_sigterm, wait, write_bytes }
+import ./client {
+  delivered, header, nothing, ok, order_recipe, part, part_names, put, put_order, take_from,
+  take_request, with_member, with_server,
+}
+
+with scenarios
+
+fn waiting_request(queue: Str) -> Text {
+  with_member(take_request(queue), `"wait_ms":100000`) + "\n"
+}
+
+// Sends text, and returns what arrives before the timeout.
+fn listen(connection: Str, text: Str, timeout: Duration) -> Text {
+  write_bytes(connection, text, timeout).bytes().utf8_lossy().trim_end()
+}
+
+test "a waiting consumer gets a bundle as soon as it's complete" {
+  with_server(() => {
+    expect put(header("1", ["k"], 0)) == "held"
+    expect listen("a", waiting_request("bundles"), 5s) == ""
+    expect put(part("payment", "1", ["k"])) == "complete"
+    expect part_names(listen("a", "", 10ms)) == "header/1 payment/1"
+  })
+}
+
+test "a waiting consumer gets a set when it expires" {
+  with_server(() => {
+    expect put(header("1", ["k"], 0)) == "held"
+    expect listen("a", waiting_request("expired"), 59s) == ""
+    expect part_names(listen("a", "", 1s)) == "header/1"
+  })
+}
+
+test "a waiting consumer gets a bundle when another's lease runs out" {
+  with_server(() => {
+    put_order("1")
+    _ = take_from("bundles")
+    expect listen("a", waiting_request("bundles"), 29_500ms) == ""
+    expect delivered(listen("a", "", 500ms), "attempt") == "2"
+  })
+}
+
+test "a wait ends with nothing, and doesn't hold up earlier replies" {
+  with_server(() => {
+    expect listen("a", "{order_recipe}\n{waiting_request("bundles")}", 1s) == ok
+    expect listen("a", "", 99s) == ""
+    expect listen("a", "", 2s) == nothing
+  })
+}
+
+test "a consumer that leaves while it waits takes nothing" {
+  with_server(() => {
+    expect listen("a", waiting_request("bundles"), 1s) == ""
+    close("a")
+    put_order("1")
+    expect delivered(take_from("bundles"), "attempt") == "1"
+  })
+}
+
+test "one bundle goes to one of several waiting consumers, and the others go on waiting" {
+  with_server(() => {
+    for i in 0..3 {
+      expect listen("c{i}", waiting_request("bundles"), 10ms) == ""
+    }
+
+    replies = simulate(only: [], () => {
+      put_order("1")
+      tasks.map_index(3, i => part_names(listen("c{i}", "", 2s)))
+    })
+
+    expect replies.sorted() == ["", "", "header/1 payment/1"]
+  })
+}
+
+test "a shutdown answers a waiting consumer" {
+  with_server(() => {
+    expect listen("a", waiting_request("bundles"), 1s) == ""
+    since = checkpoint()
+    send_sigterm()
+    expect listen("a", "", 1s) == nothing
+    expect since.exit_codes() == [0]
+  })
+}
