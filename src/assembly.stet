@@ -119,18 +119,33 @@ fn placement(state: State, id: SetId) -> Placement {
 pub fn expire_if_due(edit state: State, id: SetId, now: Moment) {
   set = state.open_sets.get(id) else return
   if now < set.deadline { return }
-  recipe = state.recipes.get(set.recipe) else panic("a recipe is never removed")
+  shortfall = set.tally.shortfall(declared_recipe(state, set.recipe))
   state.open_sets.remove(id)
-  close(edit state, id, set.recipe, :expired(set.tally.shortfall(recipe)), now)
+  close(edit state, id, set.recipe, :expired(shortfall), now)
+}
+
+// Frees a closed set's keys and its parts' ids, if it has been remembered for long enough.
+pub fn forget_if_due(edit state: State, id: SetId, now: Moment) {
+  set = state.closed_sets.get(id) else return
+  forget_at = set.forget_at() else return
+  if now < forget_at { return }
+  for key in state.parts_of(id) { state.parts.remove(key) }
+  state.closed_sets.remove(id)
 }
 
 fn close(edit state: State, id: SetId, recipe: Name, outcome: Outcome, now: Moment) {
+  remember_ms = declared_recipe(state, recipe).remember_ms
   state.closed_sets.insert(id, ClosedSet {
     recipe,
     outcome,
     closed_at: now,
     delivery: Delivery(now),
+    remember_ms,
   })
+}
+
+fn declared_recipe(state: State, name: Name) -> Recipe {
+  state.recipes.get(name) else panic("a recipe is never removed")
 }
 
 // Returns each set that has one of the part's keys, once.

@@ -5,7 +5,8 @@ import ./refusal { Refusal }
 pub const max_set_parts = 10_000
 const max_needs = 64
 const max_kinds = 16
-const max_ms = 366 * 24 * 3_600_000
+const day_ms = 24 * 3_600_000
+const max_ms = 366 * day_ms
 
 const name_bytes = ascii_set_where(c => c is 'a'..='z' | 'A'..='Z' | '0'..='9' | '_' | '-' | '.')
 
@@ -25,7 +26,11 @@ pub type Quantity = fixed(Count) | announced_by(Name)
 // One line of a recipe. A part of any of `kinds` counts toward it.
 pub data Need { name: Name, kinds: List<Name>, quantity: Quantity, or_more: Bool }
 
-pub data Recipe { needs: List<Need>, timeout_ms: PositiveMilliseconds }
+pub data Recipe {
+  needs: List<Need>,
+  timeout_ms: PositiveMilliseconds,  // from a set's first part to its deadline
+  remember_ms: Milliseconds,  // from a set's acknowledgment until its keys and ids are free again
+}
 
 // ## Declaring
 
@@ -42,6 +47,7 @@ pub data Declaration is Json {
   recipe: Name,
   needs: List<DeclaredNeed>,
   timeout_ms: PositiveMilliseconds,
+  remember_ms: Milliseconds = day_ms,
 }
 
 // Refuses a recipe that's ambiguous, or that no set could satisfy.
@@ -58,7 +64,7 @@ pub fn Declaration.to_recipe(self) -> Recipe fails Refusal {
     fail Refusal(:bad_request, "a set can have at most {max_set_parts} parts")
   }
 
-  Recipe { needs, timeout_ms: @timeout_ms }
+  Recipe { needs, timeout_ms: @timeout_ms, remember_ms: @remember_ms }
 }
 
 fn DeclaredNeed.to_need(self, earlier: [Need]) -> Need fails Refusal {

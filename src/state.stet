@@ -3,8 +3,9 @@ import json { Json }
 import server/saved_state
 import server/store
 import ./delivery { Delivery, Receipt }
+import ./invariants
 import ./part { Identifier, PartKey }
-import ./recipe { Count, Name, Recipe }
+import ./recipe { Count, Milliseconds, Name, Recipe }
 import ./refusal { Refusal }
 import ./tally { Shortfall, Tally }
 
@@ -68,12 +69,25 @@ pub fn Outcome.queue(self) -> Queue {
   }
 }
 
-pub data ClosedSet { recipe: Name, outcome: Outcome, closed_at: Moment, delivery: Delivery }
+pub data ClosedSet {
+  recipe: Name,
+  outcome: Outcome,
+  closed_at: Moment,
+  delivery: Delivery,
+  remember_ms: Milliseconds,
+}
+
+// Returns none until the set has been acknowledged.
+pub fn ClosedSet.forget_at(self) -> Moment? {
+  :acknowledged(_, at) = @delivery.custody else return none
+  at + Duration.from_ms(@remember_ms)
+}
 
 // `ready` has each recipe's queues, by name, in the order that their sets can be taken.
 pub data ClosedSetIndexes {
   ready: store.Index<(Name, Text, Moment)>,
   receipt: store.Index<Receipt>,
+  forgotten: store.Due,
 }
 
 pub ClosedSetIndexes is store.Indexes<SetId, ClosedSet> {
@@ -83,6 +97,7 @@ pub ClosedSetIndexes is store.Indexes<SetId, ClosedSet> {
     }
 
     if set.delivery.receipt() is some(receipt) { @receipt.add_unique(receipt) }
+    @forgotten.add(set.forget_at())
   }
 }
 
@@ -101,7 +116,9 @@ pub State is store.Tables
 pub const database = saved_state.Database<State>.new()
 
 pub State is saved_state.Stored {
-  fn rules(_before: State, _after: State, edit _tx: saved_state.Tx) {}
+  fn rules(before: State, after: State, edit tx: saved_state.Tx) {
+    invariants.guard(before, after, edit tx)
+  }
 }
 
 pub fn State.recipe(self, name: Name) -> Recipe fails Refusal {

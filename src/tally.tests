@@ -13,6 +13,7 @@ fn order() -> Recipe {
   Recipe {
     needs: [need("header", :fixed(1)), need("line", :announced_by("header")), funding],
     timeout_ms: 1,
+    remember_ms: 1,
   }
 }
 
@@ -25,6 +26,7 @@ fn shipment() -> Recipe {
       need("box", :announced_by("pallet")),
     ],
     timeout_ms: 1,
+    remember_ms: 1,
   }
 }
 

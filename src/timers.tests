@@ -1,7 +1,7 @@
 // What happens as time passes, against the real main.
-import server/scenarios { kill, move_clock, start, wait }
+import server/scenarios { close, kill, move_clock, start, stored_rows, wait }
 import ./client {
-  ack, delivered, header, nothing, ok, part, part_names, put, take_from, with_server,
+  ack, delivered, header, nothing, ok, part, part_names, put, put_order, take_from, with_server,
 }
 
 with scenarios
@@ -67,5 +67,21 @@ test "a set whose deadline passes while the server is down expires when it start
     start([])
     wait(1s)
     expect part_names(take_from("expired")) == "header/1"
+  })
+}
+
+test "a set is remembered for a day after its acknowledgment, and then nothing is left of it" {
+  with_server(() => {
+    put_order("1")
+    close("producer")  // The server would close it for being idle.
+    wait(48h, jumps: 2)
+    expect ack(take_from("bundles")) == ok
+    expect stored_rows("bodies").is_empty()
+
+    wait(1439m, jumps: 2)
+    expect put(header("1", ["1"], 0)) == "complete"
+    wait(2m)
+    for table in ["parts", "open_sets", "closed_sets"] { expect stored_rows(table).is_empty() }
+    put_order("1")
   })
 }

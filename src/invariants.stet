@@ -1,0 +1,129 @@
+// The rules that every change to the store has to follow. A change that breaks one isn't saved.
+// They look only at the rows, and share no code with assembly or the tally, so that one mistake
+// can't be in both.
+import server/saved_state { Tx }
+import ./recipe { Name }
+import ./state { ClosedSet, Part, SetId, State }
+
+pub fn guard(before: State, after: State, edit tx: Tx) {
+  tx.guard_rule("each part is in exactly one set", parts_have_one_set(before, after))
+  tx.guard_rule(
+    "a part is kept as it was sent until it's acknowledged",
+    parts_are_kept(before, after),
+  )
+  tx.guard_rule(
+    "parts that share a key are in the same set",
+    linked_parts_are_together(before, after),
+  )
+  tx.guard_rule("nothing joins or leaves a closed set", closed_sets_keep_their_parts(before, after))
+  tx.guard_rule("a closed set's outcome is final", outcomes_are_final(before, after))
+  tx.guard_rule("a bundle satisfies its recipe", bundles_are_complete(before, after))
+}
+
+fn parts_have_one_set(before: State, after: State) -> Bool {
+  after.parts.all_new_values(before.parts, part => part.set, id => is_sound(after, id))
+    and after.open_sets.all_changes(before.open_sets, (id, _, _) => is_sound(after, id))
+    and after.closed_sets.all_changes(before.closed_sets, (id, _, _) => is_sound(after, id))
+}
+
+// A set that has parts is either open or closed, and one that has none doesn't exist.
+fn is_sound(state: State, id: SetId) -> Bool {
+  is_open = state.open_sets.has(id)
+  is_closed = state.closed_sets.has(id)
+  if state.parts.count_by(it => it.set, id) > 0 {
+    is_open != is_closed
+  } else {
+    not is_open and not is_closed
+  }
+}
+
+fn parts_are_kept(before: State, after: State) -> Bool {
+  rows_are_kept = after.parts.all_changes(
+    before.parts,
+    (key, old_part, new_part) => match (old_part, new_part) {
+      (none, _) => after.bodies.has(key)
+      (some(was), some(now)) => now == Part { ..was, set: now.set }
+      (some(was), none) => is_acknowledged(before, was.set)
+    },
+  )
+
+  bodies_are_kept = after.bodies.all_changes(before.bodies, (key, old_body, new_body) => {
+    old_body is none
+      or (new_body is none
+        and after.parts.get(key) is some(part)
+        and is_acknowledged(after, part.set))
+  })
+
+  rows_are_kept and bodies_are_kept
+}
+
+fn is_acknowledged(state: State, id: SetId) -> Bool {
+  state.closed_sets.get(id) is some(set) and set.delivery.is_acknowledged()
+}
+
+fn linked_parts_are_together(before: State, after: State) -> Bool {
+  // A merge empties each set that it takes parts from, so only a new part can be left apart.
+  after.parts.all_changes(before.parts, (key, old_part, new_part) => match (old_part, new_part) {
+    (none, some(part)) => part.is_late or part.keys.all(link => {
+      before.parts
+        .all_with_key(it => it.link, (key.0, link))
+        .limit(1)
+        .keys()
+        .all(other => { after.parts.get(other)?.set == part.set })
+    })
+    (some(was), some(_)) => after.parts.count_by(it => it.set, was.set) == 0
+    (_, none) => true
+  })
+}
+
+fn closed_sets_keep_their_parts(before: State, after: State) -> Bool {
+  after.parts.all_changes(before.parts, (_, old_part, new_part) => match (old_part, new_part) {
+    (none, some(now)) => not before.closed_sets.has(now.set)
+    (some(was), some(now)) =>
+      not before.closed_sets.has(was.set) and not before.closed_sets.has(now.set)
+    (some(was), none) => not after.closed_sets.has(was.set)
+    (none, none) => true
+  })
+}
+
+fn outcomes_are_final(before: State, after: State) -> Bool {
+  after.closed_sets.all_changes(
+    before.closed_sets,
+    (_, old_set, new_set) => match (old_set, new_set) {
+      (none, _) => true
+      (some(was), some(now)) => not was.delivery.is_acknowledged()
+        and now == ClosedSet { ..was, delivery: now.delivery }
+      (some(was), none) => was.delivery.is_acknowledged()
+    },
+  )
+}
+
+fn bundles_are_complete(before: State, after: State) -> Bool {
+  after.closed_sets.all_changes(before.closed_sets, (id, old_set, new_set) => {
+    if old_set is none and new_set is some(set) and set.outcome is :complete {
+      satisfies_recipe(after, id, set.recipe)
+    } else {
+      true
+    }
+  })
+}
+
+// Counts the set's parts afresh, from their rows.
+fn satisfies_recipe(state: State, id: SetId, recipe_name: Name) -> Bool {
+  recipe = state.recipes.get(recipe_name) else return false
+  var arrived = Map<Name, Int>(), announced = Map<Name, Int>()
+  for row in state.parts.all_with_key(it => it.set, id) {
+    arrived.increment(row.key().1)
+    for need, count in row.value().counts { announced.get_or_insert(need, 0) += count }
+  }
+
+  recipe.needs.all(need => {
+    have = need.kinds.sum(kind => arrived.get(kind) else 0)
+    needed: Int = match need.quantity {
+      :fixed(count) => count
+      :announced_by(_) => announced.get(need.name) else 0
+    }
+
+    have == needed or (need.or_more and have > needed)
+  })
+}
