@@ -3,10 +3,13 @@
 import server/saved_state { Tx }
 import ./delivery { Delivery }
 import ./part { Identifier, Submission }
-import ./recipe { Name, Recipe }
+import ./recipe { Name, Recipe, max_set_parts }
 import ./refusal { Refusal }
 import ./state { Body, ClosedSet, MissedSet, OpenSet, Outcome, Part, SetId, State }
 import ./tally { Tally }
+
+// This keeps a merge within what one change may write, and a bundle within what one reply can hold.
+const max_set_weight = 16 << 20
 
 // Where a part is now. An open set's id isn't given out, since a merge may end it.
 pub type Placement = held | complete(SetId) | expired(SetId) | late(SetId)
@@ -23,7 +26,10 @@ pub fn declare(edit state: State, name: Name, recipe: Recipe) fails Refusal {
   state.recipes.put(name, recipe)
 }
 
-pub fn add_part(edit state: State, edit tx: Tx, submission: Submission) -> Answer fails Refusal {
+// `quota` is the most weight that one recipe may store, so that one team's backlog can't stop the
+// rest.
+pub fn add_part(edit state: State, edit tx: Tx, submission: Submission, quota: Size) -> Answer
+    fails Refusal {
   // A retry is recognized first, since the recipe may have changed since its set closed.
   if state.parts.get(submission.key()) is some(earlier) {
     if not repeats(submission, earlier) {
@@ -35,6 +41,9 @@ pub fn add_part(edit state: State, edit tx: Tx, submission: Submission) -> Answe
 
   recipe = state.recipe(submission.recipe)
   part.check_fits(submission.contribution(), recipe)
+  if state.weight_of(submission.recipe) + submission.weight() > quota {
+    fail Refusal(:full, "{submission.recipe} has used up its quota")
+  }
 
   // The timer may be behind, as after a restart, and that mustn't let a part in after the deadline.
   linked = linked_sets(state, submission)
@@ -70,18 +79,26 @@ fn join_sets(
     recipe: submission.recipe,
     tally: Tally.of(recipe, [submission.contribution()]),
     part_count: 1,
+    weight: submission.weight(),
     deadline: tx.now + Duration.from_ms(recipe.timeout_ms),
   }
 
+  for other in linked { set = merged(set, open_set(state, other)) }
+  if set.part_count > max_set_parts or set.weight > max_set_weight {
+    fail Refusal(
+      :too_large,
+      "a set can have at most {max_set_parts} parts and weigh {max_set_weight} bytes",
+    )
+  }
+
   for other in linked {
-    set = merged(set, open_set(state, other))
     state.open_sets.remove(other)
     if other != id { move_parts(edit state, other, id) }
   }
 
   save_part(edit state, submission, id, tx.now, is_late: false)
   if set.tally.is_complete(recipe) {
-    close(edit state, id, set.recipe, :complete, tx.now)
+    close(edit state, id, set.recipe, set.weight, :complete, tx.now)
   } else {
     state.open_sets.insert(id, set)
   }
@@ -97,7 +114,7 @@ fn report_latecomer(
 ) -> SetId {
   id = tx.new_id()
   save_part(edit state, submission, id, tx.now, is_late: true)
-  close(edit state, id, submission.recipe, :late(missed), tx.now)
+  close(edit state, id, submission.recipe, submission.weight(), :late(missed), tx.now)
   id
 }
 
@@ -121,7 +138,7 @@ pub fn expire_if_due(edit state: State, id: SetId, now: Moment) {
   if now < set.deadline { return }
   shortfall = set.tally.shortfall(declared_recipe(state, set.recipe))
   state.open_sets.remove(id)
-  close(edit state, id, set.recipe, :expired(shortfall), now)
+  close(edit state, id, set.recipe, set.weight, :expired(shortfall), now)
 }
 
 // Frees a closed set's keys and its parts' ids, if it has been remembered for long enough.
@@ -133,11 +150,12 @@ pub fn forget_if_due(edit state: State, id: SetId, now: Moment) {
   state.closed_sets.remove(id)
 }
 
-fn close(edit state: State, id: SetId, recipe: Name, outcome: Outcome, now: Moment) {
+fn close(edit state: State, id: SetId, recipe: Name, weight: Size, outcome: Outcome, now: Moment) {
   remember_ms = declared_recipe(state, recipe).remember_ms
   state.closed_sets.insert(id, ClosedSet {
     recipe,
     outcome,
+    weight,
     closed_at: now,
     delivery: Delivery(now),
     remember_ms,
@@ -162,6 +180,7 @@ fn merged(a: OpenSet, b: OpenSet) -> OpenSet {
     recipe: a.recipe,
     tally: a.tally.plus(b.tally),
     part_count: a.part_count + b.part_count,
+    weight: a.weight + b.weight,
     deadline: min(a.deadline, b.deadline),
   }
 }

@@ -1,4 +1,5 @@
 // Producers' requests, against the real main.
+import json
 import tasks
 import server/scenarios
 import server/scenarios { wait }
@@ -174,5 +175,30 @@ test "an id can't be used for a different part" {
     expect refusal(with_member(header("1", ["k"], 1), `"body":[1,3]`)) == "conflict"
     expect refusal(with_member(header("1", ["k"], 2), `"body":[1,2]`)) == "conflict"
     expect refusal(with_member(header("1", ["j"], 1), `"body":[1,2]`)) == "conflict"
+  })
+}
+
+// ## Limits
+
+// With one key, such a part weighs a quarter of a mebibyte.
+fn with_large_body(request: Str) -> Text {
+  with_member(request, `"body":` + json.quote("x".repeat((1 << 18) - 2 * 256 - 2)))
+}
+
+test "a recipe that has used up its quota stops only its own new parts, until some are acknowledged" {
+  with_server(() => {
+    for id in 1..=4 {
+      expect put(with_large_body(part("line", "{id}", ["k"]))) == "held"
+    }
+
+    expect refusal(part("line", "5", ["j"])) == "full"
+    expect put(with_large_body(part("line", "4", ["k"]))) == "held"
+
+    expect send("admin", order_recipe.replace("order", "refund")) == ok
+    expect put(part("line", "5", ["j"]).replace("order", "refund")) == "held"
+
+    wait(61s)
+    expect ack(take_from("expired")) == ok
+    expect put(part("line", "5", ["j"])) == "held"
   })
 }

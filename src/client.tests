@@ -10,9 +10,9 @@ pub const order_recipe = `{"op":"declare","recipe":"order","timeout_ms":60000,"n
   + `{"name":"header"},{"name":"line","count_from":"header"},`
   + `{"name":"funding","kinds":["payment","approval"],"or_more":true}]}`
 
-// Starts a server that has the order recipe, and runs `scenario` against it.
+// Starts a server that has the order recipe and a quota of 1 MiB, and runs `scenario` against it.
 pub fn with_server(scenario: fn()) {
-  scenarios.run(main.main, settings: ["--listen", "127.0.0.1:8090"], () => {
+  scenarios.run(main.main, settings: ["--listen", "127.0.0.1:8090", "--quota-mb", "1"], () => {
     expect send("admin", order_recipe) == ok
     scenario()
   })

@@ -11,7 +11,7 @@ const open_line: PartKey = ("order", "line", "open")
 const bundled_header: PartKey = ("order", "header", "bundled")
 
 fn submit(edit tables: State, edit tx: Tx, request: Str) {
-  _ = assembly.add_part(edit tables, edit tx, json.decode<Submission>(request))
+  _ = assembly.add_part(edit tables, edit tx, json.decode<Submission>(request), 1 << 30)
 }
 
 fn set_of(tables: State, key: PartKey) -> SetId {

@@ -1,4 +1,4 @@
-// assembler --listen HOST:PORT [--data DIR]
+// assembler --listen HOST:PORT [--data DIR] [--quota-mb N]
 //
 // A queue that holds related messages until their set is complete. README.md has the protocol.
 import cli
@@ -11,18 +11,21 @@ import ./state { database }
 import ./talk
 import ./timers
 
+type Megabytes = Int where 1 <= it <= 1 << 30
+
 data Options is cli.Cli {
-  listen: net.Address,  // where clients connect
-  data: cli.File?,      // the folder that holds the queues (data by default)
+  listen: net.Address,          // where clients connect
+  data: cli.File?,              // the folder that holds the queues (data by default)
+  quota_mb: Megabytes = 1_024,  // how much one recipe may store
 }
 
-fn serve(address: net.Address) {
+fn serve(address: net.Address, quota: Size) {
   has_listened = listener.serve(
     address.host,
     address.port,
     talk.options,
     port => Console.line("listening on {address.line_with_port(port)}"),
-    connection => talk.handle_connection(edit connection),
+    connection => talk.handle_connection(edit connection, quota),
     talk.send_goodbye,
     background: timers.run,
   )
@@ -36,6 +39,6 @@ fn main() {
   options = cli.read<Options>("assembler")
   data: Path = options.data?.path() else "data"
   with saved_state.Store = database.open_in(data) {
-    database.upkeep().run(() => serve(options.listen))
+    database.upkeep().run(() => serve(options.listen, options.quota_mb << 20))
   }
 }

@@ -41,3 +41,11 @@ test "a shutdown doesn't wait for an idle client" {
     expect checkpoint().at - since.at < 1000
   })
 }
+
+test "a line that's too long is refused, and closes the connection" {
+  with_server(() => {
+    reply = write_bytes("a", "x".repeat((1 << 20) + 1) + "\n", 5s)
+    expect field(reply.bytes().utf8_lossy(), "error") == "too_large"
+    expect reply.is_closed()
+  })
+}

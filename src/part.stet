@@ -6,6 +6,7 @@ import ./refusal { Refusal }
 import ./tally { Contribution }
 
 const max_keys = 1_000
+const item_weight = 256  // for the part itself, and for each of its keys and counts
 
 // A part's id, or a key that links parts.
 pub type Identifier = Text
@@ -38,6 +39,13 @@ pub fn Submission.distinct_keys(self) -> List<Identifier> { Set.of(@keys).keys()
 pub fn Submission.body_text(self) -> Text { @body?.json() else "null" }
 
 pub fn Submission.body_hash(self) -> [u8; 32] { sha256.sha256(@body_text()) }
+
+// A part's *weight* is what it counts for in the size limits: its body's bytes, and this overhead.
+pub fn overhead(keys: [Identifier], counts: Map<Name, Count>) -> Size {
+  item_weight * (1 + keys.size + counts.size)
+}
+
+pub fn Submission.weight(self) -> Size { @body_text().size + overhead(@distinct_keys(), @counts) }
 
 // Refuses a part that the recipe has no place for, or that doesn't give exactly the counts that
 // are its to announce. A count that was left out would otherwise be taken for 0.

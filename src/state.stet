@@ -27,21 +27,32 @@ pub data Part {
 
 pub data Body { json: Text }
 
-pub data PartIndexes { set: store.Index<SetId>, link: store.Index<(Name, Identifier)> }
+pub data PartIndexes {
+  set: store.Index<SetId>,
+  link: store.Index<(Name, Identifier)>,
+  recipe: store.Index<Name>,
+}
 
 pub PartIndexes is store.Indexes<PartKey, Part> {
-  fn add_keys(edit self, id: PartKey, part: Part) {
-    @set.add(part.set)
+  fn add_keys(edit self, id: PartKey, row: Part) {
+    @set.add(row.set)
+    @recipe.add_amount(id.0, part.overhead(row.keys, row.counts))
 
     // A latecomer may have an open set's key too, and mustn't make that set look closed.
-    if part.is_late { return }
-    for key in part.keys { @link.add((id.0, key)) }
+    if row.is_late { return }
+    for key in row.keys { @link.add((id.0, key)) }
   }
+}
+
+pub data BodyIndexes { recipe: store.Index<Name> }
+
+pub BodyIndexes is store.Indexes<PartKey, Body> {
+  fn add_keys(edit self, id: PartKey, body: Body) { @recipe.add_amount(id.0, body.json.size) }
 }
 
 // ## Sets
 
-pub data OpenSet { recipe: Name, tally: Tally, part_count: Size, deadline: Moment }
+pub data OpenSet { recipe: Name, tally: Tally, part_count: Size, weight: Size, deadline: Moment }
 
 pub data OpenSetIndexes { recipe: store.Index<Name>, expires: store.Due }
 
@@ -72,6 +83,7 @@ pub fn Outcome.queue(self) -> Queue {
 pub data ClosedSet {
   recipe: Name,
   outcome: Outcome,
+  weight: Size,
   closed_at: Moment,
   delivery: Delivery,
   remember_ms: Milliseconds,
@@ -106,7 +118,7 @@ pub ClosedSetIndexes is store.Indexes<SetId, ClosedSet> {
 pub data State {
   recipes: store.Table<Name, Recipe> = store.Table(max_rows: max_recipes),
   parts: store.Table<PartKey, Part, store.InMemory, PartIndexes> = store.Table(),
-  bodies: store.Table<PartKey, Body> = store.Table(),
+  bodies: store.Table<PartKey, Body, store.InMemory, BodyIndexes> = store.Table(),
   open_sets: store.Table<SetId, OpenSet, store.InMemory, OpenSetIndexes> = store.Table(),
   closed_sets: store.Table<SetId, ClosedSet, store.InMemory, ClosedSetIndexes> = store.Table(),
 }
@@ -123,6 +135,11 @@ pub State is saved_state.Stored {
 
 pub fn State.recipe(self, name: Name) -> Recipe fails Refusal {
   @recipes.get(name) else fail Refusal(:unknown_recipe, "there's no recipe named {name}")
+}
+
+// The weight of all that's stored for a recipe, including the parts that are only remembered.
+pub fn State.weight_of(self, recipe: Name) -> Size {
+  @parts.sum_by(it => it.recipe, recipe) + @bodies.sum_by(it => it.recipe, recipe)
 }
 
 // Returns a set's parts in the order of their kinds, and then of their ids.

@@ -18,11 +18,11 @@ pub const options: listener.Options = listener.Options {
   files_per_connection: 0,
 }
 
-pub fn handle_connection(edit connection: listener.Connection) {
+pub fn handle_connection(edit connection: listener.Connection, quota: Size) {
   loop {
     connection.mark_idle()  // A shutdown doesn't wait for a connection that is between requests.
     line = connection.read_line(protocol.max_line_size)
-    reply = respond(edit connection, protocol.parse(line)) catch e {
+    reply = respond(edit connection, protocol.parse(line), quota) catch e {
       match e {
         // The client's later lines mustn't run as requests.
         NotJson(_) => return connection.send(refusal_line(:bad_request, "the line isn't JSON"))
@@ -36,15 +36,16 @@ pub fn handle_connection(edit connection: listener.Connection) {
   }
 }
 
-fn respond(edit connection: listener.Connection, request: Request) -> Text {
+fn respond(edit connection: listener.Connection, request: Request, quota: Size) -> Text {
   match request {
     :declare(declaration) => {
       recipe = declaration.to_recipe()
       change((state, _) => assembly.declare(edit state, declaration.recipe, recipe))
       protocol.ok
     }
-    :put(submission) =>
-      protocol.placed(change((state, tx) => assembly.add_part(edit state, edit tx, submission)))
+    :put(submission) => protocol.placed(
+      change((state, tx) => assembly.add_part(edit state, edit tx, submission, quota))
+    )
     :take_next(wanted) => protocol.taken(take_or_wait(edit connection, wanted))
     :ack(ack) => {
       change((state, tx) => queues.acknowledge(edit state, edit tx, ack.receipt))
@@ -64,6 +65,11 @@ fn respond(edit connection: listener.Connection, request: Request) -> Text {
 fn take_or_wait(edit connection: listener.Connection, request: Take) -> Parcel? {
   deadline = Clock.monotonic() + Duration.from_ms(request.wait_ms)
   loop {
+    // The reply is copied a few times as it's built.
+    if queues.front(database.state(), request.recipe, request.queue) is some((_, next)) {
+      connection.reserve_memory(4 * next.weight)
+    }
+
     parcel = change((state, tx) => queues.take_next(edit state, edit tx, request))
     if parcel is not none or not waiting.until_ready(edit connection, request, deadline) {
       return parcel

@@ -1,0 +1,148 @@
+#!/usr/bin/env python3
+"""Runs the largest requests and sets that the limits allow through the built server."""
+import json
+import os
+import socket
+import subprocess
+import time
+from concurrent.futures import ThreadPoolExecutor
+
+PORT = int(os.environ["PORT"])
+MAX_LINE = 1 << 20
+MAX_PARTS = 10_000
+MAX_WEIGHT = 16 << 20
+ITEM_WEIGHT = 256
+
+
+class Client:
+    def __init__(self):
+        self.file = socket.create_connection(("127.0.0.1", PORT), timeout=60).makefile("rwb")
+
+    def call(self, **request):
+        self.file.write(encode(request) + b"\n")
+        self.file.flush()
+        return json.loads(self.file.readline())
+
+
+def encode(value):
+    return json.dumps(value, separators=(",", ":")).encode()
+
+
+def start():
+    command = [os.environ["PROGRAM"], "--listen", f"127.0.0.1:{PORT}"]
+    server = subprocess.Popen(command, stdout=subprocess.PIPE)
+    assert server.stdout.readline().startswith(b"listening")
+    return server
+
+
+def declare(recipe, needs):
+    reply = Client().call(op="declare", recipe=recipe, needs=needs, timeout_ms=600_000, remember_ms=0)
+    assert reply["ok"], reply
+
+
+def put(part):
+    reply = Client().call(op="put", **part)
+    return reply.get("status") or reply["error"]
+
+
+def hold_all(parts):
+    """Puts the parts from 50 producers at once."""
+
+    def hold(share):
+        client = Client()
+        for part in share:
+            reply = client.call(op="put", **part)
+            assert reply.get("status") == "held", reply
+
+    with ThreadPoolExecutor(50) as pool:
+        list(pool.map(hold, [parts[i::50] for i in range(50)]))
+
+
+def consume(recipe, parts):
+    """Expects one bundle of exactly these parts, and waits until the server has forgotten it."""
+    client = Client()
+    delivery = client.call(op="take", recipe=recipe)["delivery"]
+
+    def contents(some):
+        return sorted((part["id"], sorted(part["keys"]), part.get("body")) for part in some)
+
+    assert contents(delivery["parts"]) == contents(parts)
+    assert client.call(op="ack", receipt=delivery["receipt"])["ok"]
+    for _ in range(600):
+        if client.call(op="put", **parts[0])["duplicate"] is False:
+            return
+        time.sleep(0.05)
+    raise AssertionError("the set wasn't forgotten")
+
+
+def most_parts():
+    """The last part links 999 sets, which then have as many parts as one set may."""
+    declare("many", [{"name": "header"}, {"name": "line", "count_from": "header"}])
+    line = dict(recipe="many", kind="line")
+    lines = [dict(line, id=f"{i}", keys=[f"{i % 999}"], body=i) for i in range(MAX_PARTS - 1)]
+    hold_all(lines + [dict(line, id="extra", keys=["extra"])])
+
+    keys = [f"{i}" for i in range(999)]
+    header = dict(recipe="many", kind="header", id="h", keys=keys, counts={"line": len(lines)})
+    assert put(dict(header, keys=keys + ["extra"])) == "too_large"
+    assert put(header) == "complete"
+    return "many", lines + [header]
+
+
+def most_keys():
+    """The last part merges a set that's nearly all keys, with the longest names and the most escapes."""
+    recipe, kind = "r" * 64, "k" * 64
+    count = MAX_WEIGHT // (1001 * ITEM_WEIGHT)
+    declare(recipe, [{"name": kind, "count": count + 1}])
+
+    def part(name, keys):
+        return dict(recipe=recipe, kind=kind, id=name.ljust(128, '"'), keys=[key.ljust(128, '"') for key in keys])
+
+    parts = [part(f"{i}", [f"{i}.{j}" for j in range(1000)]) for i in range(count)]
+    hold_all(parts)
+    link = part("link", [f"{i}.0" for i in range(count)])
+    assert put(link) == "complete"
+    return recipe, parts + [link]
+
+
+def most_bytes():
+    """Each request is as long as a line may be, until the set weighs exactly as much as it may."""
+    declare("heavy", [{"name": "page", "count": 16}])
+
+    def page(number, size):
+        return dict(recipe="heavy", kind="page", id=f"{number:02}", keys=["k"], body="x" * size)
+
+    longest = MAX_LINE - len(encode(dict(page(0, 0), op="put")))
+    pages = [page(number, longest) for number in range(15)]
+    hold_all(pages)
+
+    overhead = 2 * ITEM_WEIGHT + len('""')
+    room = MAX_WEIGHT - 15 * (longest + overhead) - overhead
+    assert put(page(15, room + 1)) == "too_large"
+    assert put(page(15, room)) == "complete"
+    return "heavy", pages + [page(15, room)]
+
+
+def largest_recipe():
+    """One part announces a count for each of the other 63 needs."""
+    needs = [{"name": f"n{i}", "kinds": [f"{i}.{j}".ljust(64, "k") for j in range(16)]} for i in range(64)]
+    declare("wide", needs[:1] + [dict(need, count_from="n0") for need in needs[1:]])
+    counts = {need["name"]: 0 for need in needs[1:]}
+    part = dict(recipe="wide", kind=needs[0]["kinds"][15], id="1", keys=["k"], counts=counts)
+    assert put(part) == "complete"
+    return "wide", [part]
+
+
+server = start()
+try:
+    bundles = [build() for build in (most_parts, most_keys, most_bytes, largest_recipe)]
+    server.kill()
+    server.wait()
+    server = start()
+    for recipe, parts in bundles:
+        consume(recipe, parts)
+
+    server.terminate()
+    assert server.wait(30) == 0
+finally:
+    server.kill()
