@@ -2,7 +2,7 @@
 import json { Json }
 import ./assembly { Answer }
 import ./part { Submission }
-import ./queues { Ack, Extend, Nack, Parcel, Take }
+import ./queues { Ack, Backlog, Extend, Nack, Parcel, Stats, Take }
 import ./recipe { Declaration }
 import ./refusal { Refusal }
 
@@ -15,6 +15,7 @@ pub type Request =
   | ack(Ack)
   | nack(Nack)
   | extend(Extend)
+  | stats(Stats)
 
 pub Request is Json {
   tag = :member("op")
@@ -45,6 +46,10 @@ pub fn placed(answer: Answer) -> Text {
 
 pub fn taken(parcel: Parcel?) -> Text {
   json.object().put("ok", true).put("delivery", parcel).finish()
+}
+
+pub fn counted(backlog: Backlog) -> Text {
+  json.object().put("ok", true).put("stats", backlog).finish()
 }
 
 pub fn refused(refusal: Refusal) -> Text {

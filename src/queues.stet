@@ -22,6 +22,11 @@ pub data Nack is Json { receipt: Identifier, delay_ms: Milliseconds = 0 }
 
 pub data Extend is Json { receipt: Identifier, lease_ms: PositiveMilliseconds }
 
+pub data Stats is Json { recipe: Name }
+
+// How many sets a recipe has. A queue's count includes the sets that are leased.
+pub data Backlog is Json { open: Int, bundles: Size, expired: Size, late: Size, weight: Size }
+
 pub data DeliveredPart is Json {
   kind: Name,
   id: Identifier,
@@ -48,6 +53,21 @@ pub fn front(state: State, recipe: Name, queue: Queue) -> (SetId, ClosedSet)? {
   var sets = state.closed_sets.all_by(it => it.ready).under((recipe, queue.name))
   row = try sets.next()
   (row.key(), row.value())
+}
+
+pub fn backlog(state: State, recipe: Name) -> Backlog fails Refusal {
+  _ = state.recipe(recipe)
+  Backlog {
+    open: state.open_sets.count_by(it => it.recipe, recipe),
+    bundles: length(state, recipe, :bundles),
+    expired: length(state, recipe, :expired),
+    late: length(state, recipe, :late),
+    weight: state.weight_of(recipe),
+  }
+}
+
+fn length(state: State, recipe: Name, queue: Queue) -> Size {
+  state.closed_sets.all_by(it => it.ready).under((recipe, queue.name)).count()
 }
 
 // Leases the set that has been ready longest.

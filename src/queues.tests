@@ -124,3 +124,19 @@ test "consumers that ask at once get different bundles" {
     expect replies.sorted() == ["header/1 payment/1", "header/2 payment/2", nothing]
   })
 }
+
+test "stats counts the sets that are open, or haven't been acknowledged" {
+  with_server(() => {
+    for id in ["1", "2", "3"] { put_order(id) }
+    expect ack(take_from("bundles")) == ok
+    _ = take_from("bundles")
+    expect put(client.part("line", "1", ["1"])) == "late"
+    expect put(client.part("line", "2", ["open"])) == "held"
+
+    // There are 8 parts, 8 keys and 3 counts, and 6 bodies of "null" are left.
+    expect send("admin", `{"op":"stats","recipe":"order"}`)
+      == `{"ok":true,"stats":{"open":1,"bundles":2,"expired":0,"late":1,"weight":`
+        + "{19 * 256 + 6 * 4}}}"
+    expect refusal(`{"op":"stats","recipe":"other"}`) == "unknown_recipe"
+  })
+}

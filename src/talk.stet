@@ -59,6 +59,7 @@ fn respond(edit connection: listener.Connection, request: Request, quota: Size) 
       change((state, tx) => queues.extend(edit state, edit tx, extension))
       protocol.ok
     }
+    :stats(stats) => protocol.counted(queues.backlog(database.state(), stats.recipe))
   }
 }
 
