@@ -3,6 +3,7 @@ import json { Json }
 
 pub type Code =
   | bad_request     // The request is malformed, or contradicts its recipe.
+  | denied          // The client hasn't signed in.
   | unknown_recipe  // No recipe has that name.
   | conflict        // It contradicts what's already stored.
   | stale_receipt   // No set is held under that receipt any longer.

@@ -1,6 +1,7 @@
 // Handles one connection. A request is answered only once its change is on disk.
 import error
 import net
+import server/config
 import server/listener
 import server/rules
 import server/saved_state
@@ -8,6 +9,7 @@ import ./assembly
 import ./protocol { NotJson, Request }
 import ./queues { Parcel, Take }
 import ./refusal { Refusal }
+import ./sign_in
 import ./state { State, database }
 import ./waiting
 
@@ -18,7 +20,19 @@ pub const options: listener.Options = listener.Options {
   files_per_connection: 0,
 }
 
-pub fn handle_connection(edit connection: listener.Connection, quota: Size) {
+pub fn handle_connection(
+  edit connection: listener.Connection,
+  tokens: config.Tokens?,
+  quota: Size,
+) {
+  if tokens is some(accepted) {
+    sign_in.check_first_line(edit connection, accepted) catch Refusal(refusal) {
+      return connection.send("{protocol.refused(refusal)}\n")
+    }
+
+    connection.send("{protocol.ok}\n")
+  }
+
   loop {
     connection.mark_idle()  // A shutdown doesn't wait for a connection that is between requests.
     line = connection.read_line(protocol.max_line_size)
@@ -99,7 +113,7 @@ fn refusal_line(code: refusal.Code, message: Str) -> Text {
 pub fn send_goodbye(socket: net.Conn, reason: listener.EndReason) {
   line = match reason {
     :full => refusal_line(:full, "the server has no room for this connection")
-    :too_long => refusal_line(:too_large, "a line can have at most {protocol.max_line_size} bytes")
+    :too_long => refusal_line(:too_large, "the line is too long")
     :draining | :idle | :stopped(_) | :closed | :aborted => return
   }
 
