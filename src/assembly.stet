@@ -8,7 +8,7 @@ import ./refusal { Refusal }
 import ./state { Body, ClosedSet, MissedSet, OpenSet, Outcome, Part, SetId, State }
 import ./tally { Tally }
 
-// This keeps a merge within what one change may write, and a bundle within what one reply can hold.
+// This keeps a merge within what one change may write.
 const max_set_weight = 16 << 20
 
 // Where a part is now. An open set's id isn't given out, since a merge may end it.
@@ -98,7 +98,7 @@ fn join_sets(
 
   save_part(edit state, submission, id, tx.now, is_late: false)
   if set.tally.is_complete(recipe) {
-    close(edit state, id, set.recipe, set.weight, :complete, tx.now)
+    close(edit state, id, set.recipe, :complete, tx.now)
   } else {
     state.open_sets.insert(id, set)
   }
@@ -114,7 +114,7 @@ fn report_latecomer(
 ) -> SetId {
   id = tx.new_id()
   save_part(edit state, submission, id, tx.now, is_late: true)
-  close(edit state, id, submission.recipe, submission.weight(), :late(missed), tx.now)
+  close(edit state, id, submission.recipe, :late(missed), tx.now)
   id
 }
 
@@ -138,7 +138,7 @@ pub fn expire_if_due(edit state: State, id: SetId, now: Moment) {
   if now < set.deadline { return }
   shortfall = set.tally.shortfall(declared_recipe(state, set.recipe))
   state.open_sets.remove(id)
-  close(edit state, id, set.recipe, set.weight, :expired(shortfall), now)
+  close(edit state, id, set.recipe, :expired(shortfall), now)
 }
 
 // Frees a closed set's keys and its parts' ids, if it has been remembered for long enough.
@@ -150,12 +150,11 @@ pub fn forget_if_due(edit state: State, id: SetId, now: Moment) {
   state.closed_sets.remove(id)
 }
 
-fn close(edit state: State, id: SetId, recipe: Name, weight: Size, outcome: Outcome, now: Moment) {
+fn close(edit state: State, id: SetId, recipe: Name, outcome: Outcome, now: Moment) {
   remember_ms = declared_recipe(state, recipe).remember_ms
   state.closed_sets.insert(id, ClosedSet {
     recipe,
     outcome,
-    weight,
     closed_at: now,
     delivery: Delivery(now),
     remember_ms,

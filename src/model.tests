@@ -186,7 +186,7 @@ fn World.take_from(edit self, queue: Queue) -> Bool {
   expect (taken is none) == ready.is_empty()
   parcel = taken else return false
 
-  delivered = parcel.parts.map(part => "{part.kind}/{part.id}").sorted()
+  delivered = @delivered_names(parcel)
   edit set = @model.closed.first_where(set => names(set.messages) == delivered)
     else panic("the model has no such set")
   expect ready.has(set) and ready.all(other => set.ready_at <= other.ready_at)
@@ -196,6 +196,15 @@ fn World.take_from(edit self, queue: Queue) -> Bool {
   set.receipt = parcel.receipt
   @receipts.insert(0, parcel.receipt)
   true
+}
+
+fn World.delivered_names(self, parcel: Parcel) -> List<Text> {
+  var delivered = List<Text>(), last: part.PartKey? = none
+  loop {
+    (key, found, _) = queues.part_after(@tables, parcel.set, last) else return delivered.sorted()
+    delivered.push("{found.kind}/{found.id}")
+    last = key
+  }
 }
 
 fn reported_faults(parcel: Parcel) -> (List<Text>, List<Text>) {

@@ -33,10 +33,9 @@ pub data DeliveredPart is Json {
   keys: List<Identifier>,
   counts: Map<Name, Count>,
   received_at: Moment,
-  body: json.RawJson,
 }
 
-// What a consumer is given.
+// What a consumer is told about a set, before its parts.
 pub data Parcel is Json {
   set: SetId,
   receipt: Receipt,
@@ -45,7 +44,6 @@ pub data Parcel is Json {
   missing: List<Mismatch>? = none,    // only for an expired set
   surplus: List<Mismatch>? = none,    // only for an expired set
   late_for: List<MissedSet>? = none,  // only for a latecomer
-  parts: List<DeliveredPart>,
 }
 
 // Returns the set that's next in a queue, which may not be ready yet.
@@ -83,17 +81,11 @@ pub fn take_next(edit state: State, edit tx: Tx, request: Take) -> Parcel? fails
   }
 
   state.closed_sets.put(id, set)
-  parcel(state, id, set, receipt)
+  parcel(id, set, receipt)
 }
 
-fn parcel(state: State, id: SetId, set: ClosedSet, receipt: Receipt) -> Parcel {
-  common = Parcel {
-    set: id,
-    receipt,
-    attempt: set.delivery.attempts,
-    closed_at: set.closed_at,
-    parts: state.parts_of(id).map(key => delivered_part(state, key)),
-  }
+fn parcel(id: SetId, set: ClosedSet, receipt: Receipt) -> Parcel {
+  common = Parcel { set: id, receipt, attempt: set.delivery.attempts, closed_at: set.closed_at }
 
   match set.outcome {
     :complete => common
@@ -106,17 +98,28 @@ fn parcel(state: State, id: SetId, set: ClosedSet, receipt: Receipt) -> Parcel {
   }
 }
 
-fn delivered_part(state: State, key: PartKey) -> DeliveredPart {
-  part = state.parts.get(key) else panic("an indexed part exists")
+pub data AlreadyAcknowledged {}
+
+// Returns a closed set's next part and its body, or none after the last.
+pub fn part_after(state: State, id: SetId, last: PartKey?) -> (PartKey, DeliveredPart, Text)?
+    fails AlreadyAcknowledged {
+  set = state.closed_sets.get(id) else fail AlreadyAcknowledged {}
+  if set.delivery.is_acknowledged() { fail AlreadyAcknowledged {} }
+
+  var rest = state.parts.all_with_key(it => it.set, id)
+  if last is some(key) { rest = rest.after(key) }
+  row = try rest.next()
+  (key, part) = (row.key(), row.value())
   body = state.bodies.get(key) else panic("a body is kept until its set is acknowledged")
-  DeliveredPart {
+  delivered = DeliveredPart {
     kind: key.1,
     id: key.2,
     keys: part.keys,
     counts: part.counts,
     received_at: part.received_at,
-    body: json.RawJson.read_json(body.json) else panic("a body is JSON"),
   }
+
+  (key, delivered, body.json)
 }
 
 // The parts' bodies are dropped. The rest stays, to recognize latecomers and retries by.

@@ -83,7 +83,6 @@ pub fn Outcome.queue(self) -> Queue {
 pub data ClosedSet {
   recipe: Name,
   outcome: Outcome,
-  weight: Size,
   closed_at: Moment,
   delivery: Delivery,
   remember_ms: Milliseconds,

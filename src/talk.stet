@@ -9,6 +9,7 @@ import ./assembly
 import ./protocol { NotJson, Request }
 import ./queues { Parcel, Take }
 import ./refusal { Refusal }
+import ./sending
 import ./sign_in
 import ./state { State, database }
 import ./waiting
@@ -50,6 +51,7 @@ pub fn handle_connection(
   }
 }
 
+// Returns the reply, or what's left of it to send.
 fn respond(edit connection: listener.Connection, request: Request, quota: Size) -> Text {
   match request {
     :declare(declaration) => {
@@ -60,7 +62,10 @@ fn respond(edit connection: listener.Connection, request: Request, quota: Size) 
     :put(submission) => protocol.placed(
       change((state, tx) => assembly.add_part(edit state, edit tx, submission, quota))
     )
-    :take_next(wanted) => protocol.taken(take_or_wait(edit connection, wanted))
+    :take_next(wanted) => {
+      parcel = take_or_wait(edit connection, wanted) else return protocol.no_delivery
+      sending.stream_delivery(edit connection, parcel)
+    }
     :ack(ack) => {
       change((state, tx) => queues.acknowledge(edit state, edit tx, ack.receipt))
       protocol.ok
@@ -80,11 +85,6 @@ fn respond(edit connection: listener.Connection, request: Request, quota: Size) 
 fn take_or_wait(edit connection: listener.Connection, request: Take) -> Parcel? {
   deadline = Clock.monotonic() + Duration.from_ms(request.wait_ms)
   loop {
-    // The reply is copied a few times as it's built.
-    if queues.front(database.state(), request.recipe, request.queue) is some((_, next)) {
-      connection.reserve_memory(4 * next.weight)
-    }
-
     parcel = change((state, tx) => queues.take_next(edit state, edit tx, request))
     if parcel is not none or not waiting.until_ready(edit connection, request, deadline) {
       return parcel

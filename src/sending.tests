@@ -1,0 +1,40 @@
+// Large deliveries, against the real main.
+import json
+import server/scenarios { wait, write_bytes }
+import ./client { ack, header, ok, part_names, put, take_request, with_member, with_server }
+
+with scenarios
+
+fn put_large_order() {
+  expect put(header("1", ["k"], 4)) == "held"
+  for id in 1..=4 {
+    body = json.quote("{id}".repeat(200_000))
+    expect put(with_member(client.part("line", "{id}", ["k"]), `"body":` + body)) == "held"
+  }
+
+  expect put(client.part("payment", "1", ["k"])) == "complete"
+}
+
+test "a slow consumer gets all of a bundle, unless another acknowledges it first" {
+  with_server(() => {
+    // This consumer reads nothing more for now, so the server stalls partway through its reply.
+    request = with_member(take_request("bundles"), `"wait_ms":60000`)
+    expect write_bytes("slow", "{request}\n", 1s).bytes() == ""
+    put_large_order()
+    wait(31s)
+
+    second = client.take_from("bundles")
+    expect part_names(second) == "header/1 line/1 line/2 line/3 line/4 payment/1"
+    for id in 1..=4 { expect second.contains(json.quote("{id}".repeat(200_000))) }
+
+    is_acknowledged = each(false, true)
+    if is_acknowledged { expect ack(second) == ok }
+    reply = write_bytes("slow", "", 5s)
+    first = reply.bytes().utf8_lossy()
+    if is_acknowledged {
+      expect reply.is_closed() and not first.contains("\n")
+    } else {
+      expect client.delivered(first, "parts") == client.delivered(second, "parts")
+    }
+  })
+}
