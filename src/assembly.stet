@@ -2,7 +2,7 @@
 // is discarded if it fails.
 import server/saved_state { Tx }
 import ./delivery { Delivery }
-import ./part { Identifier, Submission }
+import ./part { Identifier, PartKey, Submission }
 import ./recipe { Name, Recipe, max_set_parts }
 import ./refusal { Refusal }
 import ./state { Body, ClosedSet, MissedSet, OpenSet, Outcome, Part, SetId, State }
@@ -10,6 +10,8 @@ import ./tally { Tally }
 
 // This keeps a merge within what one change may write.
 const max_set_weight = 16 << 20
+
+const keys_per_batch = 500
 
 // Where a part is now. An open set's id isn't given out, since a merge may end it.
 pub type Placement = held | complete(SetId) | expired(SetId) | late(SetId)
@@ -141,13 +143,25 @@ pub fn expire_if_due(edit state: State, id: SetId, now: Moment) {
   close(edit state, id, set.recipe, :expired(shortfall), now)
 }
 
-// Frees a closed set's keys and its parts' ids, if it has been remembered for long enough.
+// Frees a closed set's keys and its parts' ids, if it has been remembered for long enough. A large
+// set takes several calls, since this has to work when memory is short.
 pub fn forget_if_due(edit state: State, id: SetId, now: Moment) {
-  set = state.closed_sets.get(id) else return
+  var set = state.closed_sets.get(id) else return
   forget_at = set.forget_at() else return
   if now < forget_at { return }
-  for key in state.parts_of(id) { state.parts.remove(key) }
-  state.closed_sets.remove(id)
+
+  var batch = List<PartKey>(), key_count = 0
+  for row in state.parts.all_with_key(it => it.set, id) {
+    batch.push(row.key())
+    key_count += row.value().keys.size
+    if key_count >= keys_per_batch { break }
+  }
+
+  for key in batch { state.parts.remove(key) }
+  if state.parts.count_by(it => it.set, id) == 0 { return state.closed_sets.remove(id) }
+
+  set.remember_ms += 1  // A timer's step has to move its row's time.
+  state.closed_sets.put(id, set)
 }
 
 fn close(edit state: State, id: SetId, recipe: Name, outcome: Outcome, now: Moment) {

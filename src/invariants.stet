@@ -3,7 +3,7 @@
 // can't be in both.
 import server/saved_state { Tx }
 import ./recipe { Name }
-import ./state { ClosedSet, Part, SetId, State }
+import ./state { Part, SetId, State }
 
 pub fn guard(before: State, after: State, edit tx: Tx) {
   tx.guard_rule("each part is in exactly one set", parts_have_one_set(before, after))
@@ -81,8 +81,7 @@ fn closed_sets_keep_their_parts(before: State, after: State) -> Bool {
     (none, some(now)) => not before.closed_sets.has(now.set)
     (some(was), some(now)) =>
       not before.closed_sets.has(was.set) and not before.closed_sets.has(now.set)
-    (some(was), none) => not after.closed_sets.has(was.set)
-    (none, none) => true
+    (_, none) => true  // `parts_are_kept` allows this only after the acknowledgment.
   })
 }
 
@@ -91,8 +90,9 @@ fn outcomes_are_final(before: State, after: State) -> Bool {
     before.closed_sets,
     (_, old_set, new_set) => match (old_set, new_set) {
       (none, _) => true
-      (some(was), some(now)) => not was.delivery.is_acknowledged()
-        and now == ClosedSet { ..was, delivery: now.delivery }
+      (some(was), some(now)) => (now.recipe, now.outcome, now.closed_at)
+          == (was.recipe, was.outcome, was.closed_at)
+        and (now.delivery == was.delivery or not was.delivery.is_acknowledged())
       (some(was), none) => was.delivery.is_acknowledged()
     },
   )

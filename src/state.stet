@@ -5,7 +5,7 @@ import server/store
 import ./delivery { Delivery, Receipt }
 import ./invariants
 import ./part { Identifier, PartKey }
-import ./recipe { Count, Milliseconds, Name, Recipe }
+import ./recipe { Count, Name, Recipe }
 import ./refusal { Refusal }
 import ./tally { Shortfall, Tally }
 
@@ -85,7 +85,7 @@ pub data ClosedSet {
   outcome: Outcome,
   closed_at: Moment,
   delivery: Delivery,
-  remember_ms: Milliseconds,
+  remember_ms: Size,
 }
 
 // Returns none until the set has been acknowledged.

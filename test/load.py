@@ -34,12 +34,12 @@ class Client:
         raise AssertionError("the server doesn't answer")
 
 
-def start(data, **environment):
+def start(data, remember_ms=3_600_000, **environment):
     command = [os.environ["PROGRAM"], "--listen", f"127.0.0.1:{PORT}", "--data", data]
     server = subprocess.Popen(command, stdout=subprocess.PIPE, env=dict(os.environ, **environment))
     servers.append(server)
     assert server.stdout.readline().startswith(b"listening")
-    reply = Client().call(op="declare", recipe="order", needs=NEEDS, timeout_ms=3_600_000)
+    reply = Client().call(op="declare", recipe="order", needs=NEEDS, timeout_ms=3_600_000, remember_ms=remember_ms)
     assert reply["ok"], reply
     return server
 
@@ -104,6 +104,28 @@ def each_order_comes_once_despite_a_kill():
     assert server.wait(30) == 0
 
 
+def a_large_set_is_forgotten_when_memory_is_full():
+    server = start("stuck", remember_ms=0, STET_MEMORY=str(64 << 20))
+    client, parts = Client(), order("large", 30)
+    for number, part in enumerate(parts):
+        part["keys"] += [f"{number}.{i}".ljust(128, "x") for i in range(998)]
+        assert client.call(**part)["ok"]
+
+    assert client.call(op="declare", recipe="other", needs=NEEDS, timeout_ms=3_600_000)["ok"]
+    for part in order("filler", 5000, "x" * 20_000):
+        if not (reply := client.call(**dict(part, recipe="other", keys=[part["id"]])))["ok"]:
+            break
+    assert reply["error"] == "full", reply
+
+    assert consume() == [names(parts)]
+    deadline = time.monotonic() + 30
+    while stats()["weight"] > 0:
+        assert time.monotonic() < deadline, "the set wasn't forgotten"
+        time.sleep(0.05)
+    server.terminate()
+    assert server.wait(30) == 0
+
+
 def consumers_are_served_when_memory_is_full():
     server = start("full", STET_MEMORY=str(256 << 20))
     client, complete = Client(), []
@@ -128,6 +150,7 @@ servers = []
 try:
     each_order_comes_once_despite_a_kill()
     consumers_are_served_when_memory_is_full()
+    a_large_set_is_forgotten_when_memory_is_full()
 finally:
     for each_server in servers:
         each_server.kill()

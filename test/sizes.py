@@ -58,7 +58,7 @@ def hold_all(parts):
         list(pool.map(hold, [parts[i::50] for i in range(50)]))
 
 
-def consume(recipe, parts):
+def consume(recipe, parts, left_over=0):
     """Expects one bundle of exactly these parts, and waits until the server has forgotten it."""
     client = Client()
     delivery = client.call(op="take", recipe=recipe)["delivery"]
@@ -69,7 +69,7 @@ def consume(recipe, parts):
     assert contents(delivery["parts"]) == contents(parts)
     assert client.call(op="ack", receipt=delivery["receipt"])["ok"]
     for _ in range(600):
-        if client.call(op="put", **parts[0])["duplicate"] is False:
+        if client.call(op="stats", recipe=recipe)["stats"]["weight"] == left_over:
             return
         time.sleep(0.05)
     raise AssertionError("the set wasn't forgotten")
@@ -86,7 +86,7 @@ def most_parts():
     header = dict(recipe="many", kind="header", id="h", keys=keys, counts={"line": len(lines)})
     assert put(dict(header, keys=keys + ["extra"])) == "too_large"
     assert put(header) == "complete"
-    return "many", lines + [header]
+    return "many", lines + [header], 2 * ITEM_WEIGHT + len("null")  # The extra line stays open.
 
 
 def most_keys():
@@ -139,8 +139,8 @@ try:
     server.kill()
     server.wait()
     server = start()
-    for recipe, parts in bundles:
-        consume(recipe, parts)
+    for bundle in bundles:
+        consume(*bundle)
 
     server.terminate()
     assert server.wait(30) == 0
