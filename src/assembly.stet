@@ -49,7 +49,11 @@ pub fn add_part(edit state: State, edit tx: Tx, submission: Submission, quota: S
 
   // The timer may be behind, as after a restart, and that mustn't let a part in after the deadline.
   linked = linked_sets(state, submission)
-  for id in linked { expire_if_due(edit state, id, tx.now) }
+  for id in linked {
+    invariant keeps_closed_sets(old state, state)
+
+    expire_if_due(edit state, id, tx.now)
+  }
 
   missed = linked.filter_map(id => missed_set(state, id))
   set = if missed.is_empty() {
@@ -59,6 +63,12 @@ pub fn add_part(edit state: State, edit tx: Tx, submission: Submission, quota: S
   }
 
   Answer { placement: placement(state, set), is_duplicate: false }
+}
+
+spec fn keeps_closed_sets(before: State, after: State) -> Bool {
+  every id: SetId {
+    if before.closed_sets.row(id) is some(set) { after.closed_sets.row(id) == set }
+  }
 }
 
 fn repeats(submission: Submission, earlier: Part) -> Bool {
@@ -136,6 +146,8 @@ fn placement(state: State, id: SetId) -> Placement {
 
 // Moves an open set to the expired queue, if its deadline has come.
 pub fn expire_if_due(edit state: State, id: SetId, now: Moment) {
+  claim keeps_closed_sets(old state, state)
+
   set = state.open_sets.get(id) else return
   if now < set.deadline { return }
   shortfall = set.tally.shortfall(declared_recipe(state, set.recipe))

@@ -1,26 +1,10 @@
 // The rules that every change to the store has to follow. A change that breaks one isn't saved.
 // They look only at the rows, and share no code with assembly or the tally, so that one mistake
 // can't be in both.
-import server/saved_state { Tx }
 import ./recipe { Name }
 import ./state { Part, SetId, State }
 
-pub fn guard(before: State, after: State, edit tx: Tx) {
-  tx.guard_rule("each part is in exactly one set", parts_have_one_set(before, after))
-  tx.guard_rule(
-    "a part is kept as it was sent until it's acknowledged",
-    parts_are_kept(before, after),
-  )
-  tx.guard_rule(
-    "parts that share a key are in the same set",
-    linked_parts_are_together(before, after),
-  )
-  tx.guard_rule("nothing joins or leaves a closed set", closed_sets_keep_their_parts(before, after))
-  tx.guard_rule("a closed set's outcome is final", outcomes_are_final(before, after))
-  tx.guard_rule("a bundle satisfies its recipe", bundles_are_complete(before, after))
-}
-
-fn parts_have_one_set(before: State, after: State) -> Bool {
+pub fn parts_have_one_set(before: State, after: State) -> Bool {
   after.parts.all_new_values(before.parts, part => part.set, id => is_sound(after, id))
     and after.open_sets.all_changes(before.open_sets, (id, _, _) => is_sound(after, id))
     and after.closed_sets.all_changes(before.closed_sets, (id, _, _) => is_sound(after, id))
@@ -37,7 +21,7 @@ fn is_sound(state: State, id: SetId) -> Bool {
   }
 }
 
-fn parts_are_kept(before: State, after: State) -> Bool {
+pub fn parts_are_kept(before: State, after: State) -> Bool {
   rows_are_kept = after.parts.all_changes(
     before.parts,
     (key, old_part, new_part) => match (old_part, new_part) {
@@ -61,7 +45,7 @@ fn is_acknowledged(state: State, id: SetId) -> Bool {
   state.closed_sets.get(id) is some(set) and set.delivery.is_acknowledged()
 }
 
-fn linked_parts_are_together(before: State, after: State) -> Bool {
+pub fn linked_parts_are_together(before: State, after: State) -> Bool {
   // A merge empties each set that it takes parts from, so only a new part can be left apart.
   after.parts.all_changes(before.parts, (key, old_part, new_part) => match (old_part, new_part) {
     (none, some(part)) => part.is_late or part.keys.all(link => {
@@ -76,7 +60,7 @@ fn linked_parts_are_together(before: State, after: State) -> Bool {
   })
 }
 
-fn closed_sets_keep_their_parts(before: State, after: State) -> Bool {
+pub fn closed_sets_keep_their_parts(before: State, after: State) -> Bool {
   after.parts.all_changes(before.parts, (_, old_part, new_part) => match (old_part, new_part) {
     (none, some(now)) => not before.closed_sets.has(now.set)
     (some(was), some(now)) =>
@@ -85,7 +69,7 @@ fn closed_sets_keep_their_parts(before: State, after: State) -> Bool {
   })
 }
 
-fn outcomes_are_final(before: State, after: State) -> Bool {
+pub fn outcomes_are_final(before: State, after: State) -> Bool {
   after.closed_sets.all_changes(
     before.closed_sets,
     (_, old_set, new_set) => match (old_set, new_set) {
@@ -98,7 +82,7 @@ fn outcomes_are_final(before: State, after: State) -> Bool {
   )
 }
 
-fn bundles_are_complete(before: State, after: State) -> Bool {
+pub fn bundles_are_complete(before: State, after: State) -> Bool {
   after.closed_sets.all_changes(before.closed_sets, (id, old_set, new_set) => {
     if old_set is none and new_set is some(set) and set.outcome is :complete {
       satisfies_recipe(after, id, set.recipe)

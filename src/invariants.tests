@@ -1,5 +1,6 @@
 // These tests break each rule on purpose, which the requests never do.
 import json
+import server/saved_state { Tx }
 import ./assembly
 import ./client
 import ./part { PartKey, Submission }

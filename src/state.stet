@@ -128,7 +128,23 @@ pub const database = saved_state.Database<State>.new()
 
 pub State is saved_state.Stored {
   fn rules(before: State, after: State, edit tx: saved_state.Tx) {
-    invariants.guard(before, after, edit tx)
+    have_one_set = invariants.parts_have_one_set(before, after)
+    tx.guard_rule("each part is in exactly one set", have_one_set)
+
+    are_kept = invariants.parts_are_kept(before, after)
+    tx.guard_rule("a part is kept as it was sent until it's acknowledged", are_kept)
+
+    are_together = invariants.linked_parts_are_together(before, after)
+    tx.guard_rule("parts that share a key are in the same set", are_together)
+
+    keep_their_parts = invariants.closed_sets_keep_their_parts(before, after)
+    tx.guard_rule("nothing joins or leaves a closed set", keep_their_parts)
+
+    are_final = invariants.outcomes_are_final(before, after)
+    kept_outcomes = tx.keeps_rule("a closed set's outcome is final", are_final)
+    proved require kept_outcomes
+
+    tx.guard_rule("a bundle satisfies its recipe", invariants.bundles_are_complete(before, after))
   }
 }
 
