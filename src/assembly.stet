@@ -50,7 +50,7 @@ pub fn add_part(edit state: State, edit tx: Tx, submission: Submission, quota: S
   // The timer may be behind, as after a restart, and that mustn't let a part in after the deadline.
   linked = linked_sets(state, submission)
   for id in linked {
-    invariant keeps_closed_sets(old state, state)
+    invariant keeps_closed_sets(old state, state) and identical(state.parts, old state.parts)
 
     expire_if_due(edit state, id, tx.now)
   }
@@ -63,12 +63,6 @@ pub fn add_part(edit state: State, edit tx: Tx, submission: Submission, quota: S
   }
 
   Answer { placement: placement(state, set), is_duplicate: false }
-}
-
-spec fn keeps_closed_sets(before: State, after: State) -> Bool {
-  every id: SetId {
-    if before.closed_sets.row(id) is some(set) { after.closed_sets.row(id) == set }
-  }
 }
 
 fn repeats(submission: Submission, earlier: Part) -> Bool {
@@ -85,8 +79,12 @@ fn join_sets(
   recipe: Recipe,
   linked: [SetId],
 ) -> SetId {
+  proved require every id in linked { state.closed_sets.row(id) is none }
+  claim keeps_closed_sets(old state, state)
+  claim only_edits_open_sets(old state, state)
+
   // The largest set keeps its id, so a part moves at most log2(max_set_parts) times.
-  id = linked.max_by(id => open_set(state, id).part_count) else tx.new_id()
+  id = linked.max_by(id => open_set(state, id).part_count) else new_set_id(state, edit tx)
   var set = OpenSet {
     recipe: submission.recipe,
     tally: Tally.of(recipe, [submission.contribution()]),
@@ -103,7 +101,10 @@ fn join_sets(
     )
   }
 
+  prove state.closed_sets.row(id) is none
   for other in linked {
+    invariant only_edits_open_sets(old state, state)
+
     state.open_sets.remove(other)
     if other != id { move_parts(edit state, other, id) }
   }
@@ -124,9 +125,15 @@ fn report_latecomer(
   submission: Submission,
   missed: List<MissedSet>,
 ) -> SetId {
-  id = tx.new_id()
+  id = new_set_id(state, edit tx)
   save_part(edit state, submission, id, tx.now, is_late: true)
   close(edit state, id, submission.recipe, :late(missed), tx.now)
+  id
+}
+
+fn new_set_id(state: State, edit tx: Tx) -> SetId {
+  id = tx.new_id()
+  if state.closed_sets.has(id) { panic("a new id isn't in use") }
   id
 }
 
@@ -147,6 +154,7 @@ fn placement(state: State, id: SetId) -> Placement {
 // Moves an open set to the expired queue, if its deadline has come.
 pub fn expire_if_due(edit state: State, id: SetId, now: Moment) {
   claim keeps_closed_sets(old state, state)
+  claim identical(state.parts, old state.parts)
 
   set = state.open_sets.get(id) else return
   if now < set.deadline { return }
@@ -211,8 +219,15 @@ fn merged(a: OpenSet, b: OpenSet) -> OpenSet {
 }
 
 fn move_parts(edit state: State, from: SetId, to: SetId) {
+  claim only_moves(old state, state, from, to)
+
   for key in state.parts_of(from) {
-    _ = state.parts.update(key, part => { part.set = to })
+    invariant only_moves(old state, state, from, to)
+
+    var moved = state.parts.get(key) else panic("an indexed part exists")
+    if moved.set != from { panic("a part is indexed under its own set") }
+    moved.set = to
+    state.parts.put(key, moved)
   }
 }
 
@@ -228,4 +243,34 @@ fn save_part(edit state: State, submission: Submission, set: SetId, now: Moment,
 
   state.parts.insert(submission.key(), part)
   state.bodies.insert(submission.key(), Body { json: submission.body_text() })
+}
+
+// ## What the proofs of the store's rules need to know
+
+spec fn keeps_closed_sets(before: State, after: State) -> Bool {
+  every id: SetId {
+    if before.closed_sets.row(id) is some(set) { after.closed_sets.row(id) == set }
+  }
+}
+
+// Each part that was added or moved is in a set that wasn't closed, and didn't come from one that
+// was.
+spec fn only_edits_open_sets(before: State, after: State) -> Bool {
+  every key: PartKey {
+    identical(after.parts.row(key), before.parts.row(key))
+      or (after.parts.row(key) is some(now)
+        and before.closed_sets.row(now.set) is none
+        and if before.parts.row(key) is some(was) {
+          before.closed_sets.row(was.set) is none
+        } else {
+          true
+        })
+  }
+}
+
+spec fn only_moves(before: State, after: State, from: SetId, to: SetId) -> Bool {
+  every key: PartKey {
+    identical(after.parts.row(key), before.parts.row(key))
+      or (before.parts.row(key)?.set == from and after.parts.row(key)?.set == to)
+  }
 }

@@ -138,7 +138,8 @@ pub State is saved_state.Stored {
     tx.guard_rule("parts that share a key are in the same set", are_together)
 
     keep_their_parts = invariants.closed_sets_keep_their_parts(before, after)
-    tx.guard_rule("nothing joins or leaves a closed set", keep_their_parts)
+    kept_parts = tx.keeps_rule("nothing joins or leaves a closed set", keep_their_parts)
+    proved require kept_parts
 
     are_final = invariants.outcomes_are_final(before, after)
     kept_outcomes = tx.keeps_rule("a closed set's outcome is final", are_final)

@@ -129,6 +129,15 @@ pub fn Tally.shortfall(self, recipe: Recipe) -> Shortfall {
   // An expired set always has a reason, and a complete one never does.
   claim (result.missing.is_empty() and result.surplus.is_empty()) == @is_complete(recipe)
 
+  // Each need that's short of parts is listed as missing, with how many it has.
+  claim every index in 0..@needs.size {
+    if @needs[index].is_short(recipe.needs[index]) {
+      any listed in result.missing {
+        listed.need == recipe.needs[index].name and listed.have == @needs[index].arrived
+      }
+    }
+  }
+
   var shortfall = Shortfall {}
   for index, need in recipe.needs {
     progress = @needs[index]
