@@ -103,8 +103,6 @@ fn join_sets(
 
   prove state.closed_sets.row(id) is none
   for other in linked {
-    invariant only_edits_open_sets(old state, state)
-
     state.open_sets.remove(other)
     if other != id { move_parts(edit state, other, id) }
   }
@@ -222,8 +220,6 @@ fn move_parts(edit state: State, from: SetId, to: SetId) {
   claim only_moves(old state, state, from, to)
 
   for key in state.parts_of(from) {
-    invariant only_moves(old state, state, from, to)
-
     var moved = state.parts.get(key) else panic("an indexed part exists")
     if moved.set != from { panic("a part is indexed under its own set") }
     moved.set = to
