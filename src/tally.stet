@@ -123,6 +123,10 @@ pub data Mismatch is Json { need: Name, kinds: List<Name>, have: Size, needed: S
 
 pub data Shortfall is Json { missing: List<Mismatch> = [], surplus: List<Mismatch> = [] }
 
+spec fn has_too_few(need: Need, progress: Progress) -> Bool {
+  progress.arrived < if need.quantity is :fixed(count) { count } else { progress.announced }
+}
+
 pub fn Tally.shortfall(self, recipe: Recipe) -> Shortfall {
   require @needs.size == recipe.needs.size
 
@@ -131,7 +135,7 @@ pub fn Tally.shortfall(self, recipe: Recipe) -> Shortfall {
 
   // Each need that's short of parts is listed as missing, with how many it has.
   claim every index in 0..@needs.size {
-    if @needs[index].is_short(recipe.needs[index]) {
+    if has_too_few(recipe.needs[index], @needs[index]) {
       any listed in result.missing {
         listed.need == recipe.needs[index].name and listed.have == @needs[index].arrived
       }
