@@ -14,3 +14,18 @@ SPEC.md is a short brief. These are the choices that its owner is most likely to
 5. **Latecomers are reported separately.** A part that comes after its set has closed goes to the late queue, and starts no new set.
 6. **A bundle is mine while I hold it, and stays until I acknowledge it.** Nobody else gets it during my lease, and nobody gets it after my acknowledgment.
 7. **An expired set says exactly what it lacked,** and no set expires before its deadline.
+
+## Other rules
+- A set is released the moment that it's satisfied. So with `or_more`, an extra part is in the bundle if it came before then, and is late otherwise.
+- A part is late if any of its keys belongs to a closed set. It links nothing: an open set that it also names stays open, and its unused keys stay free.
+- A part that arrives exactly at the deadline is late. Time that the server is down counts toward deadlines and leases, which follow the machine's clock.
+- Reusing a part's id with other keys, counts or body is a `conflict`. The order of keys and counts doesn't matter, and nor does white space, but the order of a body's members does.
+- A part that would take its set over a size limit is refused, and the set stays as it was.
+- A bundle's parts are in the order of their kinds and then their ids, as text. Keys are sorted, without repeats. A body is passed on as it was written, less its white space.
+- A body that repeats a member's name, or is nested very deeply, is refused, and so is a request with a member that isn't known.
+- A lease doesn't end when its connection does, and any connection may use its receipt. A receipt still works after its lease, until someone else takes the set.
+- A set is redelivered without limit, behind those that were ready before it. `attempt` lets a consumer give up on one.
+- A waiting `take` ends with no delivery if the client closes its sending side, or the server shuts down. Waiting consumers aren't served in any particular order.
+- If a set is acknowledged while a slow consumer, whose lease has run out, is still being sent it, that consumer's connection is reset.
+- A connection is closed after a line that isn't JSON or is too long, a failed sign-in, or ten minutes of silence between requests.
+- A recipe is never removed.
