@@ -1,33 +1,121 @@
-// Compares assembly and the queues with a slow model of orders, which is written from SPEC.md and
-// README.md. The model keeps no open sets, and searches the waiting parts for links at each step.
+// Compares assembly and the queues with a slow model, which is written from SPEC.md and README.md.
+// The model keeps no open sets, and searches the waiting parts for links at each step.
 import json
 import random
 import server/saved_state
 import ./assembly
-import ./client
 import ./part { Submission }
 import ./queues { Parcel }
 import ./recipe { Declaration }
 import ./state { Queue, State }
+import ./tally { Mismatch }
 import ./refusal
 
-// In milliseconds, and short, so that steps often fall exactly on a deadline.
-const timeout = 9
+// Times are in milliseconds, and short, so that steps often fall exactly on a deadline.
 const lease = 3
-const remember = 4
 
 type Few = Int where 0 <= it < 4
+type Team = red | blue  // Each has a recipe of its own, under its name.
 type Kind = header | line | payment | approval
-data Message { kind: Kind, id: Few, key: Few, other_key: Few, lines: Few }
 
-// `ack` and `nack` name a receipt by how many were given out after it.
-type Step = put(Message) | wait(Few) | run_timers | take_from(Queue) | ack(Few) | nack(Few)
+// A part that's to be sent. If its recipe has it announce any counts, they're made from `count`.
+data Draft { team: Team, kind: Kind, id: Few, key: Few, other_key: Few, count: Few }
+
+// `resend`, `ack` and `nack` name a part or a receipt by how many came after it.
+type Step =
+  | declare(Team, Shape)
+  | put(Draft)
+  | resend(Few)
+  | wait(Few)
+  | run_timers
+  | take_from(Team, Queue)
+  | ack(Few)
+  | nack(Few)
+
+// ## Recipes
+
+// They all use the same kinds, so that a part means something else once its recipe has changed.
+table Shape  | timeout: Int | remember: Int {
+  order      | 9            | 4
+  pair       | 6            | 0
+  two_levels | 12           | 2
+  open_ended | 10           | 7
+}
+
+data Want is json.Json {
+  name: Text,
+  kinds: List<Text>,
+  count: Int? = none,
+  count_from: Text? = none,
+  or_more: Bool = false,
+}
+
+fn Shape.wants(self) -> List<Want> {
+  header = Want { name: "header", kinds: ["header"], count: 1 }
+  line = Want { name: "line", kinds: ["line"], count_from: "header" }
+  funding = Want { name: "funding", kinds: ["payment", "approval"] }
+  match self {
+    :order => [header, line, Want { ..funding, count: 1, or_more: true }]
+    :pair => [Want { ..funding, count: 2 }, header]
+    :two_levels => [header, line, Want { ..funding, count_from: "line" }]
+    :open_ended => [
+      Want { ..header, count: 2, or_more: true },
+      Want { ..line, or_more: true },
+      Want { ..funding, count_from: "header" },
+    ]
+  }
+}
+
+fn Shape.need_of(self, kind: Kind) -> Text? {
+  @wants().first_where(want => want.kinds.has(kind.name))?.name
+}
+
+// Returns the needs that a part of this kind has to give counts for.
+fn Shape.announced_by(self, kind: Kind) -> List<Text> {
+  own = @need_of(kind) else return []
+  @wants().filter(want => want.count_from == own).map(want => want.name)
+}
+
+// A line of an expired set's report: the need, its kinds, how many it has and how many it needed.
+type Fault = (Text, List<Text>, Int, Int?)
+
+fn have(want: Want, messages: [Message]) -> Int {
+  messages.count(message => want.kinds.has(message.kind.name))
+}
+
+// Returns none while some of the parts that announce the count haven't come.
+fn Shape.needed(self, want: Want, messages: [Message]) -> Int? {
+  announcer = @wants().first_where(other => want.count_from == other.name) else return want.count
+  if have(announcer, messages) < try @needed(announcer, messages) { return none }
+  messages.sum(message => message.counts.get(want.name) else 0)
+}
+
+// Returns the needs that have too few parts, and those that have too many.
+fn Shape.faults(self, messages: [Message]) -> (List<Fault>, List<Fault>) {
+  var missing = List<Fault>(), surplus = List<Fault>()
+  for want in @wants() {
+    count = have(want, messages)
+    needed = @needed(want, messages)
+    fault: Fault = (want.name, want.kinds, count, needed)
+    match needed {
+      some(exact) if count == exact => {}
+      some(exact) if count > exact => if not want.or_more { surplus.push(fault) }
+      else => missing.push(fault)
+    }
+  }
+
+  (missing, surplus)
+}
 
 // ## The model
+
+data Message { team: Team, kind: Kind, id: Int, keys: List<Text>, counts: Map<Text, Int> }
 
 data Held { message: Message, since: Int }
 
 data Closed {
+  team: Team,
+  shape: Shape,
   queue: Queue,
   messages: List<Message>,
   ready_at: Int,
@@ -35,63 +123,82 @@ data Closed {
   acknowledged_at: Int? = none,
 }
 
-data Model { now: Int = 0, held: List<Held> = [], closed: List<Closed> = [] }
+data Model {
+  now: Int = 0,
+  shapes: [Shape; 2] = [:order, :order],
+  held: List<Held> = [],
+  closed: List<Closed> = [],
+}
 
-fn Message.name(self) -> Text { "{@kind.name}/{@id}" }
+fn Message.name(self) -> Text { "{@team.name}/{@kind.name}/{@id}" }
 
-fn Message.keys(self) -> Set<Int> { Set.of([Int(@key), @other_key]) }
-
-fn Message.shares_key(self, other: Message) -> Bool { @keys().has_any(other.keys()) }
+fn Message.shares_key(self, other: Message) -> Bool {
+  @team == other.team and @keys.any(key => other.keys.has(key))
+}
 
 fn Message.says_same(self, other: Message) -> Bool {
-  @keys() == other.keys() and (@kind is not :header or @lines == other.lines)
+  Set.of(@keys) == Set.of(other.keys) and @counts == other.counts
 }
 
 fn names(messages: [Message]) -> List<Text> { messages.map(message => message.name()).sorted() }
 
-// Returns the needs that have too few parts, and those that have too many.
-fn faults(messages: [Message]) -> (List<Text>, List<Text>) {
-  headers = messages.filter(message => message.kind is :header)
-  announced = headers.sum(header => Int(header.lines))
-  lines = messages.count(message => message.kind is :line)
-  var missing = List<Text>(), surplus = List<Text>()
-  if headers.size == 0 { missing.push("header") }
-  if headers.size > 1 { surplus.push("header") }
-  if headers.size == 0 or lines < announced { missing.push("line") }
-  if headers.size > 0 and lines > announced { surplus.push("line") }
-  if not messages.any(message => message.kind is :payment | :approval) { missing.push("funding") }
-  (missing, surplus)
+fn Model.shape(self, team: Team) -> Shape { @shapes[Int(team)] }
+
+// Returns false if it's refused.
+fn Model.declare(edit self, team: Team, shape: Shape) -> Bool {
+  if shape != @shape(team) and @held.any(held => held.message.team == team) { return false }
+  @shapes[Int(team)] = shape
+  true
+}
+
+fn Model.message(self, draft: Draft) -> Message {
+  var counts = Map<Text, Int>()
+  for index, need in @shape(draft.team).announced_by(draft.kind) {
+    counts[need] = draft.count >> index
+  }
+
+  keys: List<Text> = ["key{draft.key}", "key{draft.other_key}"]
+  Message { team: draft.team, kind: draft.kind, id: draft.id, keys, counts }
 }
 
 // Returns the held parts that a message is linked to, directly or through others.
 fn Model.linked_to(self, message: Message) -> List<Held> {
   var found = @held.filter(held => held.message.shares_key(message))
-  for _ in 0..@held.size {
-    found = @held.filter(held => found.any(other => other.message.shares_key(held.message)))
+  loop {
+    wider = @held.filter(held => found.any(other => other.message.shares_key(held.message)))
+    if wider.size == found.size { return found }
+    found = wider
   }
-
-  found
 }
 
 fn Model.close(edit self, queue: Queue, take messages: List<Message>) {
+  team = messages[0].team
   @held.retain(held => not messages.has(held.message))
-  @closed.push(Closed { queue, messages, ready_at: @now })
+  @closed.push(Closed { team, shape: @shape(team), queue, messages, ready_at: @now })
 }
 
 // Expires each set that's overdue and has a part that's `wanted`.
 fn Model.expire(edit self, wanted: fn(Message) -> Bool) {
   for held in copy @held {
+    if not wanted(held.message) { continue }
     set = @linked_to(held.message)
-    if wanted(held.message) and set.any(part => @now >= part.since + timeout) {
+    if set.any(part => @now >= part.since + @shape(held.message.team).timeout) {
       @close(:expired, set.map(part => part.message))
     }
   }
 }
 
+// Returns the reply's status, or the code that the part is refused with.
 fn Model.put(edit self, message: Message) -> Text {
   known = @held.map(held => held.message) + @closed.flat_map(set => set.messages)
   if known.first_where(other => other.name() == message.name()) is some(earlier) {
     return if earlier.says_same(message) { "duplicate" } else { "conflict" }
+  }
+
+  shape = @shape(message.team)
+  if shape.need_of(message.kind) is none
+      or message.counts.keys() != shape.announced_by(message.kind) {
+    return "bad_request"
   }
 
   @expire(other => other.shares_key(message))
@@ -104,7 +211,7 @@ fn Model.put(edit self, message: Message) -> Text {
 
   @held.push(Held { message, since: @now })
   set = @linked_to(message).map(held => held.message)
-  (missing, surplus) = faults(set)
+  (missing, surplus) = shape.faults(set)
   if missing.size + surplus.size > 0 { return "held" }
   @close(:bundles, set)
   "complete"
@@ -116,7 +223,9 @@ type World {
   tx: saved_state.Tx,
   model: Model = Model {},
   tables: State = State {},
+  sent: List<Message> = [],
   receipts: List<Text> = [],
+  deliveries: Set<(Text, Text)> = Set(),  // the names of each shape and queue that has had one
 }
 
 // Two fake Txs with the same time would make the same ids, so one is kept until the time moves.
@@ -138,20 +247,44 @@ fn World.change<T: Owned>(
   outcome
 }
 
+// Makes a change, and returns false if it's refused.
+fn World.accepts(
+  edit self,
+  apply: fn(edit State, edit saved_state.Tx) fails refusal.Refusal,
+) -> Bool {
+  @change(apply) catch _ { return false }
+  true
+}
+
+fn World.declare(edit self, team: Team, shape: Shape) {
+  request = json.object()
+    .put("recipe", team.name)
+    .put("needs", shape.wants())
+    .put("timeout_ms", shape.timeout)
+    .put("remember_ms", shape.remember)
+    .finish()
+  declared = json.decode<Declaration>(request)
+  recipe = declared.to_recipe()
+  expect @accepts((tables, _) => assembly.declare(edit tables, declared.recipe, recipe))
+    == @model.declare(team, shape)
+}
+
 fn World.put(edit self, message: Message) {
-  keys: List<Str> = [["a", "b", "c", "d"][message.key], ["a", "b", "c", "d"][message.other_key]]
-  request = if message.kind is :header {
-    client.header("{message.id}", keys, message.lines)
-  } else {
-    client.part(message.kind.name, "{message.id}", keys)
-  }
+  request = json.object()
+    .put("recipe", message.team.name)
+    .put("kind", message.kind.name)
+    .put("id", "{message.id}")
+    .put("keys", message.keys)
+    .put("counts", message.counts)
+    .finish()
+  submission = json.decode<Submission>(request)
+  @sent.insert(0, message)
 
   expected = @model.put(message)
-  submission = json.decode<Submission>(request)
   answer = @change(
     (tables, tx) => assembly.add_part(edit tables, edit tx, submission, 1 << 30)
   ) catch e {
-    expect (e.code, expected) == (:conflict, "conflict")
+    expect e.code.name == expected
     return
   }
 
@@ -168,7 +301,9 @@ fn World.put(edit self, message: Message) {
 fn World.run_timers(edit self) {
   now = @model.now
   @model.expire(_ => true)
-  @model.closed.retain(set => not (set.acknowledged_at is some(at) and now >= at + remember))
+  @model.closed.retain(
+    set => not (set.acknowledged_at is some(at) and now >= at + set.shape.remember)
+  )
   @change((tables, tx) => {
     for id in tables.open_sets.all().keys() { assembly.expire_if_due(edit tables, id, tx.now) }
     for id in tables.closed_sets.all().keys() { assembly.forget_if_due(edit tables, id, tx.now) }
@@ -176,12 +311,14 @@ fn World.run_timers(edit self) {
 }
 
 // Returns false if the queue had nothing ready.
-fn World.take_from(edit self, queue: Queue) -> Bool {
+fn World.take_from(edit self, team: Team, queue: Queue) -> Bool {
   now = @model.now
   ready = @model.closed.filter(
-    set => set.queue == queue and set.acknowledged_at is none and set.ready_at <= now
+    set => (set.team, set.queue) == (team, queue)
+      and set.acknowledged_at is none
+      and set.ready_at <= now
   )
-  request = queues.Take { recipe: "order", queue, lease_ms: lease }
+  request = queues.Take { recipe: team.name, queue, lease_ms: lease }
   taken = @change((tables, tx) => queues.take_next(edit tables, edit tx, request))
   expect (taken is none) == ready.is_empty()
   parcel = taken else return false
@@ -190,11 +327,14 @@ fn World.take_from(edit self, queue: Queue) -> Bool {
   edit set = @model.closed.first_where(set => names(set.messages) == delivered)
     else panic("the model has no such set")
   expect ready.has(set) and ready.all(other => set.ready_at <= other.ready_at)
-  if queue is :expired { expect reported_faults(parcel) == faults(set.messages) }
+  if queue is :expired {
+    expect reported_faults(parcel) == set.shape.faults(set.messages)
+  }
 
   set.ready_at = now + lease
   set.receipt = parcel.receipt
   @receipts.insert(0, parcel.receipt)
+  @deliveries.add((set.shape.name, queue.name))
   true
 }
 
@@ -202,25 +342,28 @@ fn World.delivered_names(self, parcel: Parcel) -> List<Text> {
   var delivered = List<Text>(), last: part.PartKey? = none
   loop {
     (key, found, _) = queues.part_after(@tables, parcel.set, last) else return delivered.sorted()
-    delivered.push("{found.kind}/{found.id}")
+    delivered.push("{key.0}/{found.kind}/{found.id}")
     last = key
   }
 }
 
-fn reported_faults(parcel: Parcel) -> (List<Text>, List<Text>) {
+fn reported_faults(parcel: Parcel) -> (List<Fault>, List<Fault>) {
   (some(missing), some(surplus)) = (parcel.missing, parcel.surplus) else panic("there's no report")
-  (missing.map(each => Text(each.need)), surplus.map(each => Text(each.need)))
+  (missing.map(as_fault), surplus.map(as_fault))
+}
+
+fn as_fault(line: Mismatch) -> Fault {
+  (
+    Text(line.need),
+    line.kinds.map(kind => Text(kind)),
+    line.have,
+    line.needed.map(count => Int(count)),
+  )
 }
 
 fn World.ack(edit self, receipt: Text) {
   now = @model.now
-  was_accepted = {
-    @change((tables, tx) => queues.acknowledge(edit tables, edit tx, receipt))
-    true
-  } catch _ {
-    false
-  }
-
+  was_accepted = @accepts((tables, tx) => queues.acknowledge(edit tables, edit tx, receipt))
   expect was_accepted == @model.closed.any(set => set.receipt == receipt)
   for edit set in @model.closed {
     if set.receipt == receipt { set.acknowledged_at = set.acknowledged_at else now }
@@ -230,13 +373,7 @@ fn World.ack(edit self, receipt: Text) {
 fn World.nack(edit self, receipt: Text) {
   now = @model.now
   request = queues.Nack { receipt, delay_ms: 1 }
-  was_accepted = {
-    @change((tables, tx) => queues.give_back(edit tables, edit tx, request))
-    true
-  } catch _ {
-    false
-  }
-
+  was_accepted = @accepts((tables, tx) => queues.give_back(edit tables, edit tx, request))
   held_at = @model.closed.find_where(set => set.receipt == receipt and set.acknowledged_at is none)
   expect was_accepted == (held_at is not none)
   edit set = @model.closed[held_at else return]
@@ -245,62 +382,80 @@ fn World.nack(edit self, receipt: Text) {
 }
 
 // Takes the steps, and then lets everything expire and be consumed, which has to leave nothing.
-fn play(steps: [Step]) {
+fn play(red: Shape, blue: Shape, steps: [Step]) -> World {
   var world = World { tx: saved_state.fake_tx("", Moment.epoch()) }
-  declared = json.decode<Declaration>(client.order_recipe)
-  world.tables.recipes.put(
-    "order",
-    Declaration { ..declared, timeout_ms: timeout, remember_ms: remember }.to_recipe(),
-  )
-
+  world.declare(:red, red)
+  world.declare(:blue, blue)
   for step in steps {
     match step {
-      :put(message) => world.put(message)
+      :declare(team, shape) => world.declare(team, shape)
+      :put(draft) => world.put(world.model.message(draft))
+      :resend(age) => if world.sent.get(age) is some(message) { world.put(message) }
       :wait(ms) => world.wait(ms)
       :run_timers => world.run_timers()
-      :take_from(queue) => _ = world.take_from(queue)
+      :take_from(team, queue) => _ = world.take_from(team, queue)
       :ack(age) => world.ack(world.receipts.get(age) else "unknown")
       :nack(age) => world.nack(world.receipts.get(age) else "unknown")
     }
   }
 
-  world.wait(timeout)
+  world.wait(100)
   world.run_timers()
-  for queue in Queue.all {
-    while world.take_from(queue) { world.ack(world.receipts[0]) }
+  for team in Team.all {
+    for queue in Queue.all {
+      while world.take_from(team, queue) { world.ack(world.receipts[0]) }
+    }
   }
 
-  world.wait(remember)
+  world.wait(100)
   world.run_timers()
   expect world.model.held.is_empty() and world.model.closed.is_empty()
   expect world.tables.parts.size() + world.tables.bodies.size() == 0
+  world
 }
 
-test "the queues agree with the model" (steps: List<Step>) { play(steps) }
+test "the queues agree with the model" (red: Shape, blue: Shape, steps: List<Step>) {
+  _ = play(red, blue, steps)
+}
 
 // Generated lists are short, so these add runs in which ids and keys are forgotten and used again.
 test "the queues agree with the model over long runs" {
-  var rng = random.new(each(0..30))
-  play(List.filled_by(300, _ => random_step(edit rng)))
+  set_time_limit(120s)
+  shape = each(Shape.all)
+  var deliveries = Set<(Text, Text)>()
+  for seed in 0..30 {
+    var rng = random.new(seed)
+    deliveries.add_all(
+      play(shape, shape, List.filled_by(300, _ => random_step(edit rng))).deliveries
+    )
+  }
+
+  // Otherwise the runs could agree just because no set of this shape is ever completed.
+  for queue in Queue.all { expect deliveries.has((shape.name, queue.name)) }
 }
 
+// Red gets most of the steps, so that its sets grow, and only blue's recipe changes.
 fn random_step(edit rng: random.Rng) -> Step {
-  match rng.below(16) {
-    0..=4 => {
+  team: Team = if rng.below(4) == 0 { :blue } else { :red }
+  match rng.below(20) {
+    0..=6 => {
       key: Few = rng.below(4)
       other_key: Few = if rng.below(3) == 0 { rng.below(4) } else { key }
-      :put(Message {
+      :put(Draft {
+        team,
         kind: Kind.all[rng.below(4)],
         id: rng.below(4),
         key,
         other_key,
-        lines: rng.below(3),
+        count: rng.below(3),
       })
     }
-    5..=6 => :wait(rng.below(4))
-    7..=8 => :run_timers
-    9..=11 => :take_from(Queue.all[rng.below(3)])
-    12..=14 => :ack(rng.below(3))
+    7 => :resend(rng.below(4))
+    8 => :declare(:blue, Shape.all[rng.below(4)])
+    9..=10 => :wait(rng.below(4))
+    11..=12 => :run_timers
+    13..=15 => :take_from(team, Queue.all[rng.below(3)])
+    16..=18 => :ack(rng.below(3))
     else => :nack(rng.below(3))
   }
 }
