@@ -12,25 +12,25 @@ import ./tally { Mismatch }
 import ./refusal
 
 // Times are in milliseconds, and short, so that steps often fall exactly on a deadline.
-const lease = 3
-
+type Lease = Int where 1 <= it <= 6
 type Few = Int where 0 <= it < 4
 type Team = red | blue  // Each has a recipe of its own, under its name.
 type Kind = header | line | payment | approval
 
 // A part that's to be sent. If its recipe has it announce any counts, they're made from `count`.
-data Draft { team: Team, kind: Kind, id: Few, key: Few, other_key: Few, count: Few }
+data Draft { team: Team, kind: Kind, id: Few, key: Few, other_key: Few, count: Few, body: Bool }
 
-// `resend`, `ack` and `nack` name a part or a receipt by how many came after it.
+// `resend`, `ack`, `nack` and `extend` name a part or a receipt by how many came after it.
 type Step =
   | declare(Team, Shape)
   | put(Draft)
   | resend(Few)
   | wait(Few)
   | run_timers
-  | take_from(Team, Queue)
+  | take_from(Team, Queue, Lease)
   | ack(Few)
-  | nack(Few)
+  | nack(age: Few, delay: Few)
+  | extend(Few, Lease)
 
 // ## Recipes
 
@@ -109,16 +109,29 @@ fn Shape.faults(self, messages: [Message]) -> (List<Fault>, List<Fault>) {
 
 // ## The model
 
-data Message { team: Team, kind: Kind, id: Int, keys: List<Text>, counts: Map<Text, Int> }
+data Message {
+  team: Team,
+  kind: Kind,
+  id: Int,
+  keys: List<Text>,
+  counts: Map<Text, Int>,
+  body: Bool,
+  sent_at: Int,
+}
 
-data Held { message: Message, since: Int }
+// The number, the queue and the closing time of a set that a latecomer missed.
+type Missed = (Int, Queue, Int)
 
 data Closed {
+  number: Int,
   team: Team,
   shape: Shape,
   queue: Queue,
   messages: List<Message>,
+  late_for: List<Missed>,
+  closed_at: Int,
   ready_at: Int,
+  attempts: Int = 0,
   receipt: Text? = none,
   acknowledged_at: Int? = none,
 }
@@ -126,8 +139,9 @@ data Closed {
 data Model {
   now: Int = 0,
   shapes: [Shape; 2] = [:order, :order],
-  held: List<Held> = [],
+  held: List<Message> = [],
   closed: List<Closed> = [],
+  sets_closed: Int = 0,
 }
 
 fn Message.name(self) -> Text { "{@team.name}/{@kind.name}/{@id}" }
@@ -137,7 +151,7 @@ fn Message.shares_key(self, other: Message) -> Bool {
 }
 
 fn Message.says_same(self, other: Message) -> Bool {
-  Set.of(@keys) == Set.of(other.keys) and @counts == other.counts
+  Set.of(@keys) == Set.of(other.keys) and (@counts, @body) == (other.counts, other.body)
 }
 
 fn names(messages: [Message]) -> List<Text> { messages.map(message => message.name()).sorted() }
@@ -146,7 +160,7 @@ fn Model.shape(self, team: Team) -> Shape { @shapes[Int(team)] }
 
 // Returns false if it's refused.
 fn Model.declare(edit self, team: Team, shape: Shape) -> Bool {
-  if shape != @shape(team) and @held.any(held => held.message.team == team) { return false }
+  if shape != @shape(team) and @held.any(held => held.team == team) { return false }
   @shapes[Int(team)] = shape
   true
 }
@@ -158,39 +172,60 @@ fn Model.message(self, draft: Draft) -> Message {
   }
 
   keys: List<Text> = ["key{draft.key}", "key{draft.other_key}"]
-  Message { team: draft.team, kind: draft.kind, id: draft.id, keys, counts }
+  Message {
+    team: draft.team,
+    kind: draft.kind,
+    id: draft.id,
+    keys,
+    counts,
+    body: draft.body,
+    sent_at: @now,
+  }
 }
 
 // Returns the held parts that a message is linked to, directly or through others.
-fn Model.linked_to(self, message: Message) -> List<Held> {
-  var found = @held.filter(held => held.message.shares_key(message))
+fn Model.linked_to(self, message: Message) -> List<Message> {
+  var found = @held.filter(held => held.shares_key(message))
   loop {
-    wider = @held.filter(held => found.any(other => other.message.shares_key(held.message)))
+    wider = @held.filter(held => found.any(other => other.shares_key(held)))
     if wider.size == found.size { return found }
     found = wider
   }
 }
 
-fn Model.close(edit self, queue: Queue, take messages: List<Message>) {
+fn Model.close(
+  edit self,
+  queue: Queue,
+  take messages: List<Message>,
+  take late_for: List<Missed> = [],
+) {
   team = messages[0].team
-  @held.retain(held => not messages.has(held.message))
-  @closed.push(Closed { team, shape: @shape(team), queue, messages, ready_at: @now })
+  @held.retain(held => not messages.has(held))
+  @sets_closed += 1
+  @closed.push(Closed {
+    number: @sets_closed,
+    team,
+    shape: @shape(team),
+    queue,
+    messages,
+    late_for,
+    closed_at: @now,
+    ready_at: @now,
+  })
 }
 
 // Expires each set that's overdue and has a part that's `wanted`.
 fn Model.expire(edit self, wanted: fn(Message) -> Bool) {
   for held in copy @held {
-    if not wanted(held.message) { continue }
-    set = @linked_to(held.message)
-    if set.any(part => @now >= part.since + @shape(held.message.team).timeout) {
-      @close(:expired, set.map(part => part.message))
-    }
+    if not wanted(held) { continue }
+    set = @linked_to(held)
+    if set.any(part => @now >= part.sent_at + @shape(held.team).timeout) { @close(:expired, set) }
   }
 }
 
-// Returns the reply's status, or the code that the part is refused with.
+// Returns "new", "duplicate", or the code that the part is refused with.
 fn Model.put(edit self, message: Message) -> Text {
-  known = @held.map(held => held.message) + @closed.flat_map(set => set.messages)
+  known = @held + @closed.flat_map(set => set.messages)
   if known.first_where(other => other.name() == message.name()) is some(earlier) {
     return if earlier.says_same(message) { "duplicate" } else { "conflict" }
   }
@@ -202,19 +237,19 @@ fn Model.put(edit self, message: Message) -> Text {
   }
 
   @expire(other => other.shares_key(message))
-  if @closed.any(
+  missed = @closed.filter(
     set => set.queue is not :late and set.messages.any(other => other.shares_key(message))
-  ) {
-    @close(:late, [message])
-    return "late"
+  )
+  if missed.is_empty() {
+    @held.push(message)
+    set = @linked_to(message)
+    (missing, surplus) = shape.faults(set)
+    if missing.size + surplus.size == 0 { @close(:bundles, set) }
+  } else {
+    @close(:late, [message], missed.map(set => (set.number, set.queue, set.closed_at)))
   }
 
-  @held.push(Held { message, since: @now })
-  set = @linked_to(message).map(held => held.message)
-  (missing, surplus) = shape.faults(set)
-  if missing.size + surplus.size > 0 { return "held" }
-  @close(:bundles, set)
-  "complete"
+  "new"
 }
 
 // ## Both together
@@ -223,6 +258,7 @@ type World {
   tx: saved_state.Tx,
   model: Model = Model {},
   tables: State = State {},
+  set_ids: Map<Int, Text> = Map(),  // what the server calls each of the model's closed sets
   sent: List<Message> = [],
   receipts: List<Text> = [],
   deliveries: Set<(Text, Text)> = Set(),  // the names of each shape and queue that has had one
@@ -244,8 +280,16 @@ fn World.change<T: Owned>(
   saved_state.run_rules(@tables, draft, edit @tx)
   expect @tx.broken_rule is none
   @tables = draft
+  for set in @model.closed {
+    if not @set_ids.has(set.number) {
+      @set_ids[set.number] = @tables.parts.get(set.messages[0].key())?.set else "lost"
+    }
+  }
+
   outcome
 }
+
+fn Message.key(self) -> part.PartKey { (@team.name, @kind.name, "{@id}") }
 
 // Makes a change, and returns false if it's refused.
 fn World.accepts(
@@ -276,11 +320,12 @@ fn World.put(edit self, message: Message) {
     .put("id", "{message.id}")
     .put("keys", message.keys)
     .put("counts", message.counts)
+    .put("body", message.body)
     .finish()
   submission = json.decode<Submission>(request)
   @sent.insert(0, message)
 
-  expected = @model.put(message)
+  expected = @model.put(Message { ..message, sent_at: @model.now })
   answer = @change(
     (tables, tx) => assembly.add_part(edit tables, edit tx, submission, 1 << 30)
   ) catch e {
@@ -288,14 +333,18 @@ fn World.put(edit self, message: Message) {
     return
   }
 
-  status = match answer.placement {
-    :held => "held"
-    :complete(_) => "complete"
-    :expired(_) => "expired"
-    :late(_) => "late"
-  }
+  expect expected == if answer.is_duplicate { "duplicate" } else { "new" }
+  expect answer.placement == @expected_placement(message)
+}
 
-  expect expected == if answer.is_duplicate { "duplicate" } else { status }
+fn World.expected_placement(self, message: Message) -> assembly.Placement {
+  set = @model.closed.first_where(set => names(set.messages).has(message.name())) else return :held
+  id = @set_ids[set.number]
+  match set.queue {
+    :bundles => :complete(id)
+    :expired => :expired(id)
+    :late => :late(id)
+  }
 }
 
 fn World.run_timers(edit self) {
@@ -311,7 +360,7 @@ fn World.run_timers(edit self) {
 }
 
 // Returns false if the queue had nothing ready.
-fn World.take_from(edit self, team: Team, queue: Queue) -> Bool {
+fn World.take_from(edit self, team: Team, queue: Queue, lease: Lease) -> Bool {
   now = @model.now
   ready = @model.closed.filter(
     set => (set.team, set.queue) == (team, queue)
@@ -323,33 +372,55 @@ fn World.take_from(edit self, team: Team, queue: Queue) -> Bool {
   expect (taken is none) == ready.is_empty()
   parcel = taken else return false
 
-  delivered = @delivered_names(parcel)
-  edit set = @model.closed.first_where(set => names(set.messages) == delivered)
+  at = @model.closed.find_where(set => @set_ids[set.number] == parcel.set)
     else panic("the model has no such set")
-  expect ready.has(set) and ready.all(other => set.ready_at <= other.ready_at)
-  if queue is :expired {
-    expect reported_faults(parcel) == set.shape.faults(set.messages)
+  expected = @model.closed[at]
+  expect ready.has(expected) and ready.all(other => expected.ready_at <= other.ready_at)
+  @check_parts(parcel, expected)
+  @check_report(parcel, expected)
+
+  @model.closed[at] = Closed {
+    ..expected,
+    ready_at: now + lease,
+    attempts: expected.attempts + 1,
+    receipt: parcel.receipt,
   }
 
-  set.ready_at = now + lease
-  set.receipt = parcel.receipt
   @receipts.insert(0, parcel.receipt)
-  @deliveries.add((set.shape.name, queue.name))
+  @deliveries.add((expected.shape.name, queue.name))
   true
 }
 
-fn World.delivered_names(self, parcel: Parcel) -> List<Text> {
-  var delivered = List<Text>(), last: part.PartKey? = none
-  loop {
-    (key, found, _) = queues.part_after(@tables, parcel.set, last) else return delivered.sorted()
-    delivered.push("{key.0}/{found.kind}/{found.id}")
+// A delivery has each of the set's parts once, in order, and as it was sent.
+fn World.check_parts(self, parcel: Parcel, set: Closed) {
+  var last: part.PartKey? = none
+  for sent in set.messages.sorted_by(message => message.name()) {
+    (key, found, body) = queues.part_after(@tables, parcel.set, last) else panic("a part is lost")
+    expect key == sent.key() and found.kind == sent.kind.name and found.id == "{sent.id}"
+    expect "{found.keys}" == "{Set.of(sent.keys).keys().sorted()}"
+    expect json.encode(found.counts) == json.encode(sent.counts)
+    expect found.received_at.ms() == sent.sent_at and body == "{sent.body}"
     last = key
   }
+
+  expect queues.part_after(@tables, parcel.set, last) is none
 }
 
-fn reported_faults(parcel: Parcel) -> (List<Fault>, List<Fault>) {
-  (some(missing), some(surplus)) = (parcel.missing, parcel.surplus) else panic("there's no report")
-  (missing.map(as_fault), surplus.map(as_fault))
+fn World.check_report(self, parcel: Parcel, set: Closed) {
+  expect parcel.attempt == set.attempts + 1 and parcel.closed_at.ms() == set.closed_at
+
+  if set.queue is :expired {
+    (missing, surplus) = set.shape.faults(set.messages)
+    expect parcel.missing?.map(as_fault) == missing and parcel.surplus?.map(as_fault) == surplus
+  } else {
+    expect parcel.missing is none and parcel.surplus is none
+  }
+
+  expect (parcel.late_for is not none) == (set.queue is :late)
+  reported =
+    (parcel.late_for else []).map(missed => (missed.set, missed.queue, Int(missed.closed_at.ms())))
+  expected = set.late_for.map(((number, queue, at)) => (@set_ids[number], queue, at))
+  expect reported.sorted_by(missed => missed.0) == expected.sorted_by(missed => missed.0)
 }
 
 fn as_fault(line: Mismatch) -> Fault {
@@ -370,16 +441,26 @@ fn World.ack(edit self, receipt: Text) {
   }
 }
 
-fn World.nack(edit self, receipt: Text) {
+fn World.nack(edit self, receipt: Text, delay: Few) {
   now = @model.now
-  request = queues.Nack { receipt, delay_ms: 1 }
+  request = queues.Nack { receipt, delay_ms: delay }
   was_accepted = @accepts((tables, tx) => queues.give_back(edit tables, edit tx, request))
   held_at = @model.closed.find_where(set => set.receipt == receipt and set.acknowledged_at is none)
   expect was_accepted == (held_at is not none)
   edit set = @model.closed[held_at else return]
   set.receipt = none
-  set.ready_at = now + 1
+  set.ready_at = now + delay
 }
+
+fn World.extend(edit self, receipt: Text, lease: Lease) {
+  request = queues.Extend { receipt, lease_ms: lease }
+  was_accepted = @accepts((tables, tx) => queues.extend(edit tables, edit tx, request))
+  held_at = @model.closed.find_where(set => set.receipt == receipt and set.acknowledged_at is none)
+  expect was_accepted == (held_at is not none)
+  @model.closed[held_at else return].ready_at = @model.now + lease
+}
+
+fn World.receipt(self, age: Few) -> Text { @receipts.get(age) else "unknown" }
 
 // Takes the steps, and then lets everything expire and be consumed, which has to leave nothing.
 fn play(red: Shape, blue: Shape, steps: [Step]) -> World {
@@ -393,9 +474,10 @@ fn play(red: Shape, blue: Shape, steps: [Step]) -> World {
       :resend(age) => if world.sent.get(age) is some(message) { world.put(message) }
       :wait(ms) => world.wait(ms)
       :run_timers => world.run_timers()
-      :take_from(team, queue) => _ = world.take_from(team, queue)
-      :ack(age) => world.ack(world.receipts.get(age) else "unknown")
-      :nack(age) => world.nack(world.receipts.get(age) else "unknown")
+      :take_from(team, queue, lease) => _ = world.take_from(team, queue, lease)
+      :ack(age) => world.ack(world.receipt(age))
+      :nack(age, delay) => world.nack(world.receipt(age), delay)
+      :extend(age, lease) => world.extend(world.receipt(age), lease)
     }
   }
 
@@ -403,7 +485,7 @@ fn play(red: Shape, blue: Shape, steps: [Step]) -> World {
   world.run_timers()
   for team in Team.all {
     for queue in Queue.all {
-      while world.take_from(team, queue) { world.ack(world.receipts[0]) }
+      while world.take_from(team, queue, 1) { world.ack(world.receipt(0)) }
     }
   }
 
@@ -437,7 +519,7 @@ test "the queues agree with the model over long runs" {
 // Red gets most of the steps, so that its sets grow, and only blue's recipe changes.
 fn random_step(edit rng: random.Rng) -> Step {
   team: Team = if rng.below(4) == 0 { :blue } else { :red }
-  match rng.below(20) {
+  match rng.below(21) {
     0..=6 => {
       key: Few = rng.below(4)
       other_key: Few = if rng.below(3) == 0 { rng.below(4) } else { key }
@@ -448,14 +530,16 @@ fn random_step(edit rng: random.Rng) -> Step {
         key,
         other_key,
         count: rng.below(3),
+        body: rng.below(4) == 0,
       })
     }
     7 => :resend(rng.below(4))
     8 => :declare(:blue, Shape.all[rng.below(4)])
     9..=10 => :wait(rng.below(4))
     11..=12 => :run_timers
-    13..=15 => :take_from(team, Queue.all[rng.below(3)])
+    13..=15 => :take_from(team, Queue.all[rng.below(3)], 1 + rng.below(6))
     16..=18 => :ack(rng.below(3))
-    else => :nack(rng.below(3))
+    19 => :nack(rng.below(3), rng.below(4))
+    else => :extend(rng.below(3), 1 + rng.below(6))
   }
 }
