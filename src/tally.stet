@@ -127,8 +127,56 @@ spec fn has_too_few(need: Need, progress: Progress) -> Bool {
   progress.arrived < if need.quantity is :fixed(count) { count } else { progress.announced }
 }
 
+spec fn count_for(need: Need, progress: Progress) -> Size {
+  if need.quantity is :fixed(count) { count } else { progress.announced }
+}
+
+// Whether all the parts that announce a need's count have arrived, and all that announce theirs.
+spec fn Tally.knows_count(self, recipe: Recipe, index: Int) -> Bool {
+  decreases index
+
+  if not (0 <= index < min(@needs.size, recipe.needs.size)) { return false }
+  :announced_by(announcer) = recipe.needs[index].quantity else return true
+  every earlier in 0..index {
+    if recipe.needs[earlier].name == announcer {
+      @knows_count(recipe, earlier) and not has_too_few(recipe.needs[earlier], @needs[earlier])
+    }
+  }
+}
+
+// The lines of a report on the first `end` needs: those that are missing, and those in surplus.
+spec fn Tally.report(self, recipe: Recipe, end: Int) -> ([Mismatch], [Mismatch]) {
+  if not (0 < end <= min(@needs.size, recipe.needs.size)) { return ([], []) }
+  (missing, surplus) = @report(recipe, end - 1)
+  need = recipe.needs[end - 1]
+  progress = @needs[end - 1]
+  line = Mismatch {
+    need: need.name,
+    kinds: need.kinds,
+    have: progress.arrived,
+    needed: count_for(need, progress),
+  }
+
+  if not @knows_count(recipe, end - 1) {
+    (missing + [Mismatch { ..line, needed: none }], surplus)
+  } else if has_too_few(need, progress) {
+    (missing + [line], surplus)
+  } else if progress.arrived > count_for(need, progress) and not need.or_more {
+    (missing, surplus + [line])
+  } else {
+    (missing, surplus)
+  }
+}
+
+pub spec fn Shortfall.is_exact(self, recipe: Recipe, tally: Tally) -> Bool {
+  (missing, surplus) = tally.report(recipe, recipe.needs.size)
+  @missing == missing and @surplus == surplus
+}
+
 pub fn Tally.shortfall(self, recipe: Recipe) -> Shortfall {
   require @needs.size == recipe.needs.size
+
+  claim result.is_exact(recipe, self)
 
   // An expired set always has a reason, and a complete one never does.
   claim (result.missing.is_empty() and result.surplus.is_empty()) == @is_complete(recipe)
@@ -142,8 +190,26 @@ pub fn Tally.shortfall(self, recipe: Recipe) -> Shortfall {
     }
   }
 
+  // Nobody is sent looking for a part that came: a need that's said to lack a known number of parts
+  // has fewer, and one that's said to have too many has more.
+  claim every listed in result.missing {
+    if listed.needed is some(count) { listed.have < count }
+  }
+
+  claim every listed in result.surplus { listed.needed is some(count) and listed.have > count }
+
   var shortfall = Shortfall {}
   for index, need in recipe.needs {
+    invariant shortfall.missing == @report(recipe, index).0
+    invariant shortfall.surplus == @report(recipe, index).1
+    invariant every name: Name {
+      shortfall.missing.any(mismatch => mismatch.need == name) == any earlier in 0..index {
+        recipe.needs[earlier].name == name
+          and (not @knows_count(recipe, earlier)
+            or has_too_few(recipe.needs[earlier], @needs[earlier]))
+      }
+    }
+
     progress = @needs[index]
 
     // An announcer comes before the needs that it announces, so it has been listed by now.
