@@ -50,14 +50,48 @@ pub data Declaration is Json {
   remember_ms: Milliseconds = day_ms,
 }
 
+// A need has a name and kinds of its own, and can only take its count from an earlier need.
+spec fn Need.may_follow(self, earlier: [Need]) -> Bool {
+  every other in earlier {
+    other.name != @name and every kind in @kinds { not other.kinds.has(kind) }
+  } and if @quantity is :announced_by(name) { earlier.any(other => other.name == name) }
+}
+
+// Whether a need asks for what its team declared.
+spec fn Need.is_as_declared(self, declared: DeclaredNeed) -> Bool {
+  @name == declared.name
+    and @kinds == (declared.kinds else [declared.name])
+    and @or_more == declared.or_more
+    and match @quantity {
+      :fixed(count) => declared.count_from is none and count == (declared.count else 1)
+      :announced_by(name) => declared.count_from == name and declared.count is none
+    }
+}
+
 // Refuses a recipe that's ambiguous, or that no set could satisfy.
 pub fn Declaration.to_recipe(self) -> Recipe fails Refusal {
+  claim if succeeds {
+    every index, need in result.needs { need.may_follow(result.needs[..index]) }
+  }
+
+  claim if succeeds {
+    (result.timeout_ms, result.remember_ms) == (@timeout_ms, @remember_ms)
+      and result.needs.size == @needs.size
+      and every index, need in result.needs { need.is_as_declared(@needs[index]) }
+  }
+
   if not 1 <= @needs.size <= max_needs {
     fail Refusal(:bad_request, "a recipe has 1 to {max_needs} needs")
   }
 
   var needs = List<Need>()
-  for declared in @needs { needs.push(declared.to_need(needs)) }
+  for done, declared in @needs {
+    invariant needs.size == done
+    invariant every index, need in needs { need.is_as_declared(@needs[index]) }
+    invariant every index, need in needs { need.may_follow(needs[..index]) }
+
+    needs.push(declared.to_need(needs))
+  }
 
   fixed_parts = needs.sum(need => if need.quantity is :fixed(count) { count } else { 0 })
   if fixed_parts > max_set_parts {
@@ -68,6 +102,8 @@ pub fn Declaration.to_recipe(self) -> Recipe fails Refusal {
 }
 
 fn DeclaredNeed.to_need(self, earlier: [Need]) -> Need fails Refusal {
+  claim if succeeds { result.is_as_declared(self) and result.may_follow(earlier) }
+
   if earlier.any(need => need.name == @name) {
     fail Refusal(:bad_request, "two needs are named {@name}")
   }
