@@ -1,6 +1,7 @@
 // The rules that every change to the store has to follow. A change that breaks one isn't saved.
 // They look only at the rows, and share no code with assembly or the tally, so that one mistake
 // can't be in both.
+import ./delivery { Delivery }
 import ./recipe { Name }
 import ./state { Part, SetId, State }
 
@@ -80,6 +81,33 @@ pub fn outcomes_are_final(before: State, after: State) -> Bool {
       (some(was), none) => was.delivery.is_acknowledged()
     },
   )
+}
+
+// A rule can't see which receipt a request gave. The claims in queues.stet cover that.
+pub fn leases_are_honored(before: State, after: State, now: Moment) -> Bool {
+  after.closed_sets.all_changes(
+    before.closed_sets,
+    (_, old_set, new_set) => match (old_set, new_set) {
+      (none, some(set)) => set.delivery.custody == :queued(now) and set.delivery.attempts == 0
+      (some(was), some(set)) =>
+        set.delivery == was.delivery or is_fair_step(was.delivery, set.delivery, now)
+      (_, none) => true  // `outcomes_are_final` allows this only after the acknowledgment.
+    },
+  )
+}
+
+fn is_fair_step(was: Delivery, next: Delivery, now: Moment) -> Bool {
+  is_same_attempt = next.attempts == was.attempts
+  is_next_attempt = next.attempts - was.attempts == 1
+  match (was.custody, next.custody) {
+    (:queued(ready_at), :leased(_, _)) => is_next_attempt and now >= ready_at
+    (:leased(holder, until), :leased(receipt, _)) =>
+      (is_same_attempt and receipt == holder) or (is_next_attempt and now >= until)
+    (:leased(_, _), :queued(_)) => is_same_attempt
+    (:leased(holder, _), :acknowledged(receipt, at)) =>
+      is_same_attempt and receipt == holder and at == now
+    (:queued(_), :queued(_) | :acknowledged(_, _)) | (:acknowledged(_, _), _) => false
+  }
 }
 
 pub fn bundles_are_complete(before: State, after: State) -> Bool {

@@ -3,6 +3,7 @@ import json
 import server/saved_state { Tx }
 import ./assembly
 import ./client
+import ./delivery { Delivery }
 import ./part { PartKey, Submission }
 import ./recipe { Declaration }
 import ./tally
@@ -19,20 +20,33 @@ fn set_of(tables: State, key: PartKey) -> SetId {
   tables.parts.get(key)?.set else panic("no such part")
 }
 
-// Returns the rule that an edit breaks. It starts with one bundle, and one order that lacks only
-// its payment.
-fn rule_broken_by<E>(make_edit: fn(edit State, edit Tx) fails E) -> Text {
-  var before = State {}, tx = saved_state.fake_tx("", Moment.epoch())
-  before.recipes.put("order", json.decode<Declaration>(client.order_recipe).to_recipe())
-  submit(edit before, edit tx, client.header("bundled", ["bundled"], 0))
-  submit(edit before, edit tx, client.part("payment", "bundled", ["bundled"]))
-  submit(edit before, edit tx, client.header("open", ["open"], 1))
-  submit(edit before, edit tx, client.part("line", "open", ["open"]))
+fn at(time: Duration) -> Moment { Moment.epoch() + time }
 
-  var after = copy before
+// There's one bundle, and one order that lacks only its payment. Both began at the epoch.
+fn two_orders() -> State {
+  var tables = State {}, tx = saved_state.fake_tx("", at(0s))
+  tables.recipes.put("order", json.decode<Declaration>(client.order_recipe).to_recipe())
+  submit(edit tables, edit tx, client.header("bundled", ["bundled"], 0))
+  submit(edit tables, edit tx, client.part("payment", "bundled", ["bundled"]))
+  submit(edit tables, edit tx, client.header("open", ["open"], 1))
+  submit(edit tables, edit tx, client.part("line", "open", ["open"]))
+  tables
+}
+
+// Returns the rule that an edit breaks, if it's made at `time`.
+fn rule_broken_at<E>(
+  time: Duration,
+  before: State,
+  make_edit: fn(edit State, edit Tx) fails E,
+) -> Text {
+  var after = copy before, tx = saved_state.fake_tx("", at(time))
   make_edit(edit after, edit tx)
   saved_state.run_rules(before, after, edit tx)
   tx.broken_rule?.text() else "none"
+}
+
+fn rule_broken_by<E>(make_edit: fn(edit State, edit Tx) fails E) -> Text {
+  rule_broken_at(1s, two_orders(), make_edit)
 }
 
 // Adds a copy of the open order's line to a set, under another id.
@@ -40,6 +54,22 @@ fn add_line(edit tables: State, set: SetId, key: part.Identifier) {
   line = tables.parts.get(open_line) else panic("no such part")
   tables.parts.put(("order", "line", "extra"), Part { ..line, set, keys: [key] })
   tables.bodies.put(("order", "line", "extra"), state.Body { json: "null" })
+}
+
+fn closed_order(outcome: state.Outcome, now: Moment) -> state.ClosedSet {
+  state.ClosedSet {
+    recipe: "order",
+    outcome,
+    closed_at: now,
+    delivery: Delivery(now),
+    remember_ms: 24h.ms(),
+  }
+}
+
+fn close_open_order(edit tables: State, outcome: state.Outcome, now: Moment) {
+  id = set_of(tables, open_header)
+  tables.open_sets.remove(id)
+  tables.closed_sets.put(id, closed_order(outcome, now))
 }
 
 test "a fair change breaks no rule" {
@@ -99,9 +129,58 @@ test "a wrong tally can't release a bundle" {
     submit(edit tables, edit tx, client.part("payment", "1", ["open"]))
   }) == "a bundle satisfies its recipe"
 
-  expect rule_broken_by((tables, _) => {
-    id = set_of(tables, open_header)
-    tables.open_sets.remove(id)
-    tables.closed_sets.put(id, tables.closed_sets.all().values()[0])
-  }) == "a bundle satisfies its recipe"
+  expect rule_broken_by((tables, tx) => close_open_order(edit tables, :complete, tx.now))
+    == "a bundle satisfies its recipe"
+}
+
+// ## Leases
+
+fn edit_bundle(edit tables: State, make_edit: fn(edit state.ClosedSet)) {
+  expect tables.closed_sets.update(set_of(tables, bundled_header), make_edit)
+}
+
+// The bundle is Ann's for the first 30 seconds.
+fn leased_to_ann() -> State {
+  var tables = two_orders()
+  edit_bundle(edit tables, set => { expect set.delivery.lease("ann", at(0s), at(30s)) })
+  tables
+}
+
+// Returns the rule that's broken if the bundle's delivery is edited at `time`.
+fn rule_broken_by_delivery(time: Duration, before: State, step: fn(edit Delivery) -> Bool) -> Text {
+  rule_broken_at(time, before, (tables, _) => {
+    edit_bundle(edit tables, set => { expect step(edit set.delivery) })
+  })
+}
+
+const lease_rule = "a set has one holder at a time"
+
+test "a set can't be leased again until its lease has run out" {
+  (time, rule) = each((29_999ms, lease_rule), (30s, "none"))
+  expect rule_broken_by_delivery(time, leased_to_ann(), it => it.lease("bo", at(30s), at(60s)))
+    == rule
+}
+
+test "a set can't be leased during the delay that it was given back with" {
+  var tables = leased_to_ann()
+  edit_bundle(edit tables, set => { expect set.delivery.give_back("ann", at(10s)) })
+  (time, rule) = each((9_999ms, lease_rule), (10s, "none"))
+  expect rule_broken_by_delivery(time, tables, it => it.lease("bo", at(10s), at(60s))) == rule
+}
+
+test "a lease can't be wiped out, or acknowledged by someone who never held it" {
+  expect rule_broken_by_delivery(1s, leased_to_ann(), it => {
+    it = Delivery(at(1s))
+    true
+  }) == lease_rule
+
+  expect rule_broken_by_delivery(1s, each(two_orders(), leased_to_ann()), it => {
+    it = Delivery(at(0s))
+    it.lease("bo", at(1s), at(2s)) and it.acknowledge("bo", at(1s))
+  }) == lease_rule
+}
+
+test "an acknowledgment can't be backdated, which would have the set forgotten early" {
+  (time, rule) = each((0s, lease_rule), (1s, "none"))
+  expect rule_broken_by_delivery(1s, leased_to_ann(), it => it.acknowledge("ann", at(time))) == rule
 }

@@ -70,6 +70,24 @@ fn length(state: State, recipe: Name, queue: Queue) -> Size {
 
 // Leases the set that has been ready longest.
 pub fn take_next(edit state: State, edit tx: Tx, request: Take) -> Parcel? fails Refusal {
+  // The consumer is given a set from the queue that it asked for, for as long as it asked, and is
+  // told what's stored about it.
+  claim if succeeds and result is some(given) {
+    state.closed_sets.differs_only_at(old state.closed_sets, given.set)
+      and state.closed_sets.row(given.set) is some(set)
+      and set.delivery.custody
+        == :leased(given.receipt, tx.now + Duration.from_ms(request.lease_ms))
+      and given.describes(set)
+  }
+
+  claim if succeeds and result is some(given) {
+    state.closed_sets.row(given.set) is some(set)
+      and set.recipe == request.recipe
+      and set.outcome.queue() == request.queue
+  }
+
+  claim if succeeds and result is none { identical(state, old state) }
+
   tx.allow_when_full()  // Consumers have to go on, since it's they who free the room.
   _ = state.recipe(request.recipe)
   (id, next) = try front(state, request.recipe, request.queue)
@@ -124,12 +142,22 @@ pub fn part_after(state: State, id: SetId, last: PartKey?) -> (PartKey, Delivere
 
 // The parts' bodies are dropped. The rest stays, to recognize latecomers and retries by.
 pub fn acknowledge(edit state: State, edit tx: Tx, receipt: Receipt) fails Refusal {
+  claim only_edits_held_set(old state, state, receipt)
+  claim if succeeds {
+    any id: SetId {
+      state.closed_sets.row(id)?.delivery.custody is some(:acknowledged(holder, _))
+        and holder == receipt
+    }
+  }
+
   tx.allow_when_full()
   id = edit_delivery(edit state, receipt, delivery => delivery.acknowledge(receipt, tx.now))
   for key in state.parts_of(id) { state.bodies.remove(key) }
 }
 
 pub fn give_back(edit state: State, edit tx: Tx, request: Nack) fails Refusal {
+  claim only_edits_held_set(old state, state, request.receipt)
+
   tx.allow_when_full()
   ready_at = tx.now + Duration.from_ms(request.delay_ms)
   _ = edit_delivery(
@@ -140,6 +168,14 @@ pub fn give_back(edit state: State, edit tx: Tx, request: Nack) fails Refusal {
 }
 
 pub fn extend(edit state: State, edit tx: Tx, request: Extend) fails Refusal {
+  claim only_edits_held_set(old state, state, request.receipt)
+  claim if succeeds {
+    any id: SetId {
+      state.closed_sets.row(id)?.delivery.custody
+        == :leased(request.receipt, tx.now + Duration.from_ms(request.lease_ms))
+    }
+  }
+
   tx.allow_when_full()
   until = tx.now + Duration.from_ms(request.lease_ms)
   _ = edit_delivery(
@@ -158,4 +194,25 @@ fn edit_delivery(edit state: State, receipt: Receipt, step: fn(edit Delivery) ->
   if not step(edit set.delivery) { fail stale }
   state.closed_sets.put(id, set)
   id
+}
+
+// ## What the claims mean
+
+// A receipt gives no power over any set but the one that's leased under it.
+spec fn only_edits_held_set(before: State, after: State, receipt: Receipt) -> Bool {
+  every id: SetId {
+    after.closed_sets.row(id) == before.closed_sets.row(id)
+      or (before.closed_sets.row(id) is some(set)
+        and set.delivery.custody is :leased(holder, _)
+        and holder == receipt)
+  }
+}
+
+spec fn Parcel.describes(self, set: ClosedSet) -> Bool {
+  (@attempt, @closed_at) == (set.delivery.attempts, set.closed_at) and match set.outcome {
+    :complete => @missing is none and @surplus is none and @late_for is none
+    :expired(report) =>
+      @missing == report.missing and @surplus == report.surplus and @late_for is none
+    :late(missed) => @missing is none and @surplus is none and @late_for == missed
+  }
 }

@@ -145,6 +145,10 @@ pub State is saved_state.Stored {
     kept_outcomes = tx.keeps_rule("a closed set's outcome is final", are_final)
     proved require kept_outcomes
 
+    are_honored = invariants.leases_are_honored(before, after, tx.now)
+    kept_leases = tx.keeps_rule("a set has one holder at a time", are_honored)
+    proved require kept_leases
+
     tx.guard_rule("a bundle satisfies its recipe", invariants.bundles_are_complete(before, after))
   }
 }
