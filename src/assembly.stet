@@ -168,18 +168,26 @@ pub fn forget_if_due(edit state: State, id: SetId, now: Moment) {
   forget_at = set.forget_at() else return
   if now < forget_at { return }
 
+  for key in next_batch(state, id) { state.parts.remove(key) }
+  if state.parts.count_by(it => it.set, id) == 0 { return state.closed_sets.remove(id) }
+
+  set.remember_ms += 1  // A timer's step has to move its row's time.
+  state.closed_sets.put(id, set)
+}
+
+fn next_batch(state: State, id: SetId) -> List<PartKey> {
+  claim every key in result { state.parts.row(key)?.set == id }
+
   var batch = List<PartKey>(), key_count = 0
   for row in state.parts.all_with_key(it => it.set, id) {
+    invariant every key in batch { state.parts.row(key)?.set == id }
+
     batch.push(row.key())
     key_count += row.value().keys.size
     if key_count >= keys_per_batch { break }
   }
 
-  for key in batch { state.parts.remove(key) }
-  if state.parts.count_by(it => it.set, id) == 0 { return state.closed_sets.remove(id) }
-
-  set.remember_ms += 1  // A timer's step has to move its row's time.
-  state.closed_sets.put(id, set)
+  batch
 }
 
 fn close(edit state: State, id: SetId, recipe: Name, outcome: Outcome, now: Moment) {

@@ -3,7 +3,7 @@
 // can't be in both.
 import ./delivery { Delivery }
 import ./recipe { Name }
-import ./state { Part, SetId, State }
+import ./state { ClosedSet, Part, SetId, State }
 
 pub fn parts_have_one_set(before: State, after: State) -> Bool {
   after.parts.all_new_values(before.parts, part => part.set, id => is_sound(after, id))
@@ -108,6 +108,36 @@ fn is_fair_step(was: Delivery, next: Delivery, now: Moment) -> Bool {
       is_same_attempt and receipt == holder and at == now
     (:queued(_), :queued(_) | :acknowledged(_, _)) | (:acknowledged(_, _), _) => false
   }
+}
+
+// It's by these rows that a retry or a latecomer is recognized.
+pub fn sets_are_remembered(before: State, after: State, now: Moment) -> Bool {
+  parts_stay = after.parts.all_changes(
+    before.parts,
+    (_, old_part, new_part) => match (old_part, new_part) {
+      (some(was), none) => before.closed_sets.get(was.set) is some(set) and may_forget(set, now)
+      else => true
+    },
+  )
+
+  sets_stay = after.closed_sets.all_changes(
+    before.closed_sets,
+    (_, old_set, new_set) => match (old_set, new_set) {
+      (none, some(set)) =>
+        before.recipes.get(set.recipe) is some(recipe) and set.remember_ms == recipe.remember_ms
+      // Forgetting a large set puts off each of its later batches.
+      (some(was), some(set)) => set.remember_ms == was.remember_ms
+        or (set.remember_ms > was.remember_ms and may_forget(was, now))
+      (some(was), none) => may_forget(was, now)
+      (none, none) => true
+    },
+  )
+
+  parts_stay and sets_stay
+}
+
+fn may_forget(set: ClosedSet, now: Moment) -> Bool {
+  set.delivery.custody is :acknowledged(_, at) and now >= at + Duration.from_ms(set.remember_ms)
 }
 
 pub fn bundles_are_complete(before: State, after: State) -> Bool {

@@ -5,6 +5,7 @@ import ./assembly
 import ./client
 import ./delivery { Delivery }
 import ./part { PartKey, Submission }
+import ./queues
 import ./recipe { Declaration }
 import ./tally
 
@@ -183,4 +184,39 @@ test "a lease can't be wiped out, or acknowledged by someone who never held it" 
 test "an acknowledgment can't be backdated, which would have the set forgotten early" {
   (time, rule) = each((0s, lease_rule), (1s, "none"))
   expect rule_broken_by_delivery(1s, leased_to_ann(), it => it.acknowledge("ann", at(time))) == rule
+}
+
+// ## Forgetting
+
+// The bundle was acknowledged at the epoch, so it's to be remembered for the first day.
+fn acknowledged() -> State {
+  var tables = leased_to_ann(), tx = saved_state.fake_tx("", at(0s))
+  queues.acknowledge(edit tables, edit tx, "ann")
+  tables
+}
+
+const memory_rule = "a set is remembered for as long as its recipe says"
+
+test "an acknowledged set's parts can't go, one or all, until its time is up" {
+  (time, rule) = each((24h - 1ms, memory_rule), (24h, "none"))
+  expect rule_broken_at(time, acknowledged(), (tables, _) => tables.parts.remove(bundled_header))
+    == rule
+  expect rule_broken_at(time, acknowledged(), (tables, _) => {
+    assembly.forget_if_due(edit tables, set_of(tables, bundled_header), at(24h))
+  }) == rule
+}
+
+test "the time that a set is remembered for can't be cut, and can only grow once it's up" {
+  time = each(24h - 1ms, 24h)
+  change = each(-1, 1)
+  expect rule_broken_at(time, acknowledged(), (tables, _) => {
+    edit_bundle(edit tables, set => { set.remember_ms += change })
+  }) == if time == 24h and change > 0 { "none" } else { memory_rule }
+}
+
+test "a set can't close with another time than its recipe's" {
+  expect rule_broken_by((tables, tx) => {
+    submit(edit tables, edit tx, client.part("payment", "1", ["open"]))
+    _ = tables.closed_sets.update(set_of(tables, open_header), set => { set.remember_ms = 0 })
+  }) == memory_rule
 }

@@ -35,6 +35,12 @@ pub data PartIndexes {
 
 pub PartIndexes is store.Indexes<PartKey, Part> {
   fn add_keys(edit self, id: PartKey, row: Part) {
+    claim every set: SetId { @set.has(set) == ((old @set).has(set) or set == row.set) }
+    claim every link: (Name, Identifier) {
+      @link.has(link)
+        == ((old @link).has(link) or (not row.is_late and link.0 == id.0 and row.keys.has(link.1)))
+    }
+
     @set.add(row.set)
     @recipe.add_amount(id.0, part.overhead(row.keys, row.counts))
 
@@ -148,6 +154,11 @@ pub State is saved_state.Stored {
     are_honored = invariants.leases_are_honored(before, after, tx.now)
     kept_leases = tx.keeps_rule("a set has one holder at a time", are_honored)
     proved require kept_leases
+
+    are_remembered = invariants.sets_are_remembered(before, after, tx.now)
+    kept_memory =
+      tx.keeps_rule("a set is remembered for as long as its recipe says", are_remembered)
+    proved require kept_memory
 
     tx.guard_rule("a bundle satisfies its recipe", invariants.bundles_are_complete(before, after))
   }

@@ -1,7 +1,8 @@
 // What happens as time passes, against the real main.
 import server/scenarios { close, kill, move_clock, start, stored_rows, wait }
 import ./client {
-  ack, delivered, header, nothing, ok, part, part_names, put, put_order, take_from, with_server,
+  ack, delivered, header, nothing, ok, order_recipe, send, with_member, part, part_names, put,
+  put_order, take_from, with_server,
 }
 
 with scenarios
@@ -83,5 +84,27 @@ test "a set is remembered for a day after its acknowledgment, and then nothing i
     wait(2m)
     for table in ["parts", "open_sets", "closed_sets"] { expect stored_rows(table).is_empty() }
     put_order("1")
+  })
+}
+
+test "a set that's forgotten in batches is still whole just before its time, and then all goes" {
+  with_server(() => {
+    // Each line has enough keys to be a batch by itself.
+    lines = ["1", "2", "3"].map(id => {
+      keys = List.filled_by(500, index => if index == 0 { Text("k") } else { "{id}.{index}" })
+      part("line", id, keys.map(key => key[..]))
+    })
+
+    expect send("admin", with_member(order_recipe, `"remember_ms":10000`)) == ok
+    for line in lines { expect put(line) == "held" }
+    expect put(header("1", ["k"], 3)) == "held"
+    expect put(part("payment", "1", ["k"])) == "complete"
+    expect ack(take_from("bundles")) == ok
+
+    wait(9s)
+    for line in lines { expect put(line) == "complete" }
+    wait(5s)
+    for table in ["parts", "closed_sets"] { expect stored_rows(table).is_empty() }
+    expect put(lines[2]) == "held"
   })
 }
