@@ -140,6 +140,27 @@ fn may_forget(set: ClosedSet, now: Moment) -> Bool {
   set.delivery.custody is :acknowledged(_, at) and now >= at + Duration.from_ms(set.remember_ms)
 }
 
+// A set's deadline is worked out afresh, from when its parts arrived.
+pub fn deadlines_are_met(before: State, after: State, now: Moment) -> Bool {
+  after.closed_sets.all_changes(before.closed_sets, (id, old_set, new_set) => {
+    if old_set is none and new_set is some(set) and set.outcome is not :late(_) {
+      before.recipes.get(set.recipe) is some(recipe)
+        and (set.outcome is :expired(_))
+          == is_overdue(after, id, Duration.from_ms(recipe.timeout_ms), now)
+    } else {
+      true
+    }
+  })
+}
+
+fn is_overdue(state: State, id: SetId, timeout: Duration, now: Moment) -> Bool {
+  for row in state.parts.all_with_key(it => it.set, id) {
+    if now >= row.read(part => part.received_at) + timeout { return true }
+  }
+
+  false
+}
+
 pub fn bundles_are_complete(before: State, after: State) -> Bool {
   after.closed_sets.all_changes(before.closed_sets, (id, old_set, new_set) => {
     if old_set is none and new_set is some(set) and set.outcome is :complete {

@@ -220,3 +220,31 @@ test "a set can't close with another time than its recipe's" {
     _ = tables.closed_sets.update(set_of(tables, open_header), set => { set.remember_ms = 0 })
   }) == memory_rule
 }
+
+// ## Deadlines
+
+const deadline_rule = "a set can only complete before its deadline, or expire after it"
+
+// Only the parts' own times say when the deadline really is.
+fn with_stored_deadline(deadline: Duration) -> State {
+  var tables = two_orders()
+  expect tables.open_sets.update(set_of(tables, open_header), set => {
+    set.deadline = at(deadline)
+  })
+
+  tables
+}
+
+test "a wrong deadline can't expire a set early" {
+  (time, rule) = each((1m - 1ms, deadline_rule), (1m, "none"))
+  expect rule_broken_at(time, with_stored_deadline(1s), (tables, tx) => {
+    assembly.expire_if_due(edit tables, set_of(tables, open_header), tx.now)
+  }) == rule
+}
+
+test "a wrong deadline can't let an overdue set complete" {
+  (time, rule) = each((1m - 1ms, "none"), (1m, deadline_rule))
+  expect rule_broken_at(time, with_stored_deadline(1h), (tables, tx) => {
+    submit(edit tables, edit tx, client.part("payment", "1", ["open"]))
+  }) == rule
+}

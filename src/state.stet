@@ -160,6 +160,9 @@ pub State is saved_state.Stored {
       tx.keeps_rule("a set is remembered for as long as its recipe says", are_remembered)
     proved require kept_memory
 
+    are_on_time = invariants.deadlines_are_met(before, after, tx.now)
+    tx.guard_rule("a set can only complete before its deadline, or expire after it", are_on_time)
+
     tx.guard_rule("a bundle satisfies its recipe", invariants.bundles_are_complete(before, after))
   }
 }
