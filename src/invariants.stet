@@ -2,6 +2,7 @@
 // They look only at the rows, and share no code with assembly or the tally, so that one mistake
 // can't be in both.
 import ./delivery { Delivery }
+import ./part { Identifier }
 import ./recipe { Name }
 import ./state { ClosedSet, Part, SetId, State }
 
@@ -138,6 +139,26 @@ pub fn sets_are_remembered(before: State, after: State, now: Moment) -> Bool {
 
 fn may_forget(set: ClosedSet, now: Moment) -> Bool {
   set.delivery.custody is :acknowledged(_, at) and now >= at + Duration.from_ms(set.remember_ms)
+}
+
+pub fn latecomers_are_apart(before: State, after: State, now: Moment) -> Bool {
+  after.parts.all_changes(before.parts, (key, old_part, new_part) => {
+    (none, some(part)) = (old_part, new_part) else return true
+    is_reported = after.closed_sets.get(part.set) is some(set) and set.outcome is :late(_)
+    if part.keys.any(link => has_closed(before, key.0, link, now)) {
+      part.is_late and is_reported and after.parts.count_by(it => it.set, part.set) == 1
+    } else {
+      not part.is_late and not is_reported
+    }
+  })
+}
+
+// Whether a key belongs to a set that has closed, or whose deadline has come.
+fn has_closed(state: State, recipe: Name, key: Identifier, now: Moment) -> Bool {
+  var linked = state.parts.all_with_key(it => it.link, (recipe, key))
+  row = linked.next() else return false
+  deadline = state.open_sets.read(row.read(part => part.set), set => set.deadline) else return true
+  now >= deadline
 }
 
 // A set's deadline is worked out afresh, from when its parts arrived.

@@ -248,3 +248,61 @@ test "a wrong deadline can't let an overdue set complete" {
     submit(edit tables, edit tx, client.part("payment", "1", ["open"]))
   }) == rule
 }
+
+// ## Latecomers
+
+const late_rule = "latecomers, and only they, are reported as late"
+
+// Adds a part with this key to a set of its own, which is reported as late or else is open.
+fn add_alone(
+  edit tables: State,
+  now: Moment,
+  key: part.Identifier,
+  is_late: Bool,
+  is_reported: Bool,
+) {
+  add_line(edit tables, "alone", key)
+  _ = tables.parts.update(("order", "line", "extra"), part => { part.is_late = is_late })
+  if is_reported {
+    tables.closed_sets.put("alone", closed_order(:late([]), now))
+  } else {
+    tables.open_sets.put("alone", tables.open_sets.all().values()[0])
+  }
+}
+
+test "a latecomer can't start a new set" {
+  is_reported = each(false, true)
+  expect rule_broken_by(
+    (tables, tx) => add_alone(
+      edit tables,
+      tx.now,
+      "bundled",
+      is_late: true,
+      is_reported: is_reported,
+    )
+  ) == if is_reported { "none" } else { late_rule }
+}
+
+test "a part that's on time can't be called late" {
+  (key, is_late) = each(("open", true), ("new", true), ("new", false))
+  expect rule_broken_by(
+    (tables, tx) => add_alone(edit tables, tx.now, key, is_late, is_reported: true)
+  ) == late_rule
+}
+
+test "a part can't join a set whose deadline has come" {
+  (time, rule) = each((1m - 1ms, "none"), (1m, late_rule))
+  expect rule_broken_at(time, two_orders(), (tables, _) => {
+    add_line(edit tables, set_of(tables, open_line), "open")
+  }) == rule
+}
+
+test "a latecomer can't take an open set's parts with it" {
+  expect rule_broken_by((tables, tx) => {
+    add_alone(edit tables, tx.now, "bundled", is_late: true, is_reported: true)
+    tables.open_sets.remove(set_of(tables, open_header))
+    for key in [open_header, open_line] {
+      _ = tables.parts.update(key, part => { part.set = "alone" })
+    }
+  }) == late_rule
+}

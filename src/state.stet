@@ -163,6 +163,9 @@ pub State is saved_state.Stored {
     are_on_time = invariants.deadlines_are_met(before, after, tx.now)
     tx.guard_rule("a set can only complete before its deadline, or expire after it", are_on_time)
 
+    are_apart = invariants.latecomers_are_apart(before, after, tx.now)
+    tx.guard_rule("latecomers, and only they, are reported as late", are_apart)
+
     tx.guard_rule("a bundle satisfies its recipe", invariants.bundles_are_complete(before, after))
   }
 }
