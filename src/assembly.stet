@@ -7,6 +7,7 @@ import ./recipe { Name, Recipe, max_set_parts }
 import ./refusal { Refusal }
 import ./state { Body, ClosedSet, MissedSet, OpenSet, Outcome, Part, SetId, State }
 import ./tally { Tally }
+import ./validity { is_valid, keeps_valid }
 
 // This keeps a merge within what one change may write.
 const max_set_weight = 16 << 20
@@ -20,6 +21,8 @@ pub data Answer { placement: Placement, is_duplicate: Bool }
 
 // An open set's tally only makes sense under the recipe that it was counted by.
 pub fn declare(edit state: State, name: Name, recipe: Recipe) fails Refusal {
+  claim keeps_valid(old state, state)
+
   if state.recipes.get(name) == recipe { return }
   if state.open_sets.count_by(it => it.recipe, name) > 0 {
     fail Refusal(:conflict, "{name} can't be changed while it has open sets")
@@ -32,6 +35,17 @@ pub fn declare(edit state: State, name: Name, recipe: Recipe) fails Refusal {
 // rest.
 pub fn add_part(edit state: State, edit tx: Tx, submission: Submission, quota: Size) -> Answer
     fails Refusal {
+  claim if succeeds { keeps_valid(old state, state) }
+  claim keeps_closed_sets(old state, state)
+
+  // A part that's accepted is stored as it was sent, and a retry stores nothing.
+  claim if succeeds {
+    result.is_duplicate == ((old state.parts).row(submission.key()) is not none)
+  }
+
+  claim if succeeds and result.is_duplicate { identical(state, old state) }
+  claim if succeeds and not result.is_duplicate { is_stored(state, submission, tx.now) }
+
   // A retry is recognized first, since the recipe may have changed since its set closed.
   if state.parts.get(submission.key()) is some(earlier) {
     if not repeats(submission, earlier) {
@@ -51,6 +65,7 @@ pub fn add_part(edit state: State, edit tx: Tx, submission: Submission, quota: S
   linked = linked_sets(state, submission)
   for id in linked {
     invariant keeps_closed_sets(old state, state) and identical(state.parts, old state.parts)
+    invariant keeps_valid(old state, state)
 
     expire_if_due(edit state, id, tx.now)
   }
@@ -80,20 +95,16 @@ fn join_sets(
   linked: [SetId],
 ) -> SetId {
   proved require every id in linked { state.closed_sets.row(id) is none }
+  proved require state.parts.row(submission.key()) is none
+  proved require are_linked_sets(state, submission, linked)
   claim keeps_closed_sets(old state, state)
   claim only_edits_open_sets(old state, state)
+  claim if succeeds { keeps_valid(old state, state) }
+  claim if succeeds { is_stored(state, submission, tx.now) }
 
   // The largest set keeps its id, so a part moves at most log2(max_set_parts) times.
   id = linked.max_by(id => open_set(state, id).part_count) else new_set_id(state, edit tx)
-  var set = OpenSet {
-    recipe: submission.recipe,
-    tally: Tally.of(recipe, [submission.contribution()]),
-    part_count: 1,
-    weight: submission.weight(),
-    deadline: tx.now + Duration.from_ms(recipe.timeout_ms),
-  }
-
-  for other in linked { set = merged(set, open_set(state, other)) }
+  set = joined(state, submission, recipe, linked, tx.now)
   if set.part_count > max_set_parts or set.weight > max_set_weight {
     fail Refusal(
       :too_large,
@@ -102,11 +113,7 @@ fn join_sets(
   }
 
   prove state.closed_sets.row(id) is none
-  for other in linked {
-    state.open_sets.remove(other)
-    if other != id { move_parts(edit state, other, id) }
-  }
-
+  dissolve(edit state, linked, id)
   save_part(edit state, submission, id, tx.now, is_late: false)
   if set.tally.is_complete(recipe) {
     close(edit state, id, set.recipe, :complete, tx.now)
@@ -117,12 +124,61 @@ fn join_sets(
   id
 }
 
+// Returns the set that a part makes with the open sets that it links.
+fn joined(
+  state: State,
+  submission: Submission,
+  recipe: Recipe,
+  linked: [SetId],
+  now: Moment,
+) -> OpenSet {
+  claim result.recipe == submission.recipe
+
+  var set = OpenSet {
+    recipe: submission.recipe,
+    tally: Tally.of(recipe, [submission.contribution()]),
+    part_count: 1,
+    weight: submission.weight(),
+    deadline: now + Duration.from_ms(recipe.timeout_ms),
+  }
+
+  for other in linked {
+    invariant set.recipe == submission.recipe
+
+    set = merged(set, open_set(state, other))
+  }
+
+  set
+}
+
+// Removes some open sets, and moves all of their parts to the set `heir`.
+fn dissolve(edit state: State, sets: [SetId], heir: SetId) {
+  claim moves_parts(old state, state, sets, heir)
+  claim every id: SetId {
+    state.open_sets.row(id) == if sets.has(id) { none } else { (old state.open_sets).row(id) }
+  }
+
+  for done, id in sets {
+    invariant moves_parts(old state, state, sets[..done], heir)
+    invariant every other: SetId {
+      state.open_sets.row(other)
+        == if sets[..done].has(other) { none } else { (old state.open_sets).row(other) }
+    }
+
+    state.open_sets.remove(id)
+    if id != heir { move_parts(edit state, id, heir) }
+  }
+}
+
 fn report_latecomer(
   edit state: State,
   edit tx: Tx,
   submission: Submission,
   missed: List<MissedSet>,
 ) -> SetId {
+  claim keeps_valid(old state, state)
+  claim is_stored(state, submission, tx.now)
+
   id = new_set_id(state, edit tx)
   save_part(edit state, submission, id, tx.now, is_late: true)
   close(edit state, id, submission.recipe, :late(missed), tx.now)
@@ -131,7 +187,7 @@ fn report_latecomer(
 
 fn new_set_id(state: State, edit tx: Tx) -> SetId {
   id = tx.new_id()
-  if state.closed_sets.has(id) { panic("a new id isn't in use") }
+  if state.open_sets.has(id) or state.closed_sets.has(id) { panic("a new id isn't in use") }
   id
 }
 
@@ -151,6 +207,7 @@ fn placement(state: State, id: SetId) -> Placement {
 
 // Moves an open set to the expired queue, if its deadline has come.
 pub fn expire_if_due(edit state: State, id: SetId, now: Moment) {
+  claim keeps_valid(old state, state)
   claim keeps_closed_sets(old state, state)
   claim identical(state.parts, old state.parts)
 
@@ -164,6 +221,8 @@ pub fn expire_if_due(edit state: State, id: SetId, now: Moment) {
 // Frees a closed set's keys and its parts' ids, if it has been remembered for long enough. A large
 // set takes several calls, since this has to work when memory is short.
 pub fn forget_if_due(edit state: State, id: SetId, now: Moment) {
+  claim keeps_valid(old state, state)
+
   var set = state.closed_sets.get(id) else return
   forget_at = set.forget_at() else return
   if now < forget_at { return }
@@ -207,6 +266,8 @@ fn declared_recipe(state: State, name: Name) -> Recipe {
 
 // Returns each set that has one of the part's keys, once.
 fn linked_sets(state: State, submission: Submission) -> List<SetId> {
+  claim are_linked_sets(state, submission, result)
+
   Set.of(submission.keys.filter_map(key => state.set_with_key(submission.recipe, key))).keys()
 }
 
@@ -225,11 +286,22 @@ fn merged(a: OpenSet, b: OpenSet) -> OpenSet {
 }
 
 fn move_parts(edit state: State, from: SetId, to: SetId) {
-  claim only_moves(old state, state, from, to)
+  claim moves_parts(old state, state, [from], to)
 
-  for key in state.parts_of(from) {
+  keys = state.parts_of(from)
+  for done, key in keys {
+    invariant every other: PartKey {
+      identical(
+        state.parts.row(other),
+        if keys[..done].has(other) {
+          in_set((old state.parts).row(other), to)
+        } else {
+          (old state.parts).row(other)
+        },
+      )
+    }
+
     var moved = state.parts.get(key) else panic("an indexed part exists")
-    if moved.set != from { panic("a part is indexed under its own set") }
     moved.set = to
     state.parts.put(key, moved)
   }
@@ -272,9 +344,38 @@ spec fn only_edits_open_sets(before: State, after: State) -> Bool {
   }
 }
 
-spec fn only_moves(before: State, after: State, from: SetId, to: SetId) -> Bool {
+spec fn in_set(row: Part?, set: SetId) -> Part? {
+  if row is some(part) { Part { ..part, set } } else { none }
+}
+
+// All the parts of the sets `from` are now in the set `to`, and no other part has changed.
+spec fn moves_parts(before: State, after: State, from: [SetId], to: SetId) -> Bool {
   every key: PartKey {
-    identical(after.parts.row(key), before.parts.row(key))
-      or (before.parts.row(key)?.set == from and after.parts.row(key)?.set == to)
+    identical(
+      after.parts.row(key),
+      if before.parts.row(key) is some(part) and from.has(part.set) {
+        in_set(part, to)
+      } else {
+        before.parts.row(key)
+      },
+    )
+  }
+}
+
+spec fn is_stored(state: State, submission: Submission, now: Moment) -> Bool {
+  state.parts.row(submission.key()) is some(part)
+    and every key: Identifier { part.keys.has(key) == submission.keys.has(key) }
+    and identical(part.counts, submission.counts)
+    and part.received_at == now
+    and state.bodies.row(submission.key())?.json == submission.body_text()
+}
+
+// Each of the sets has one of the part's keys, and is listed once.
+spec fn are_linked_sets(state: State, submission: Submission, sets: [SetId]) -> Bool {
+  sets.all_distinct(id => id) and every id in sets {
+    any other: PartKey {
+      state.parts.row(other)?.set == id
+        and any key in submission.keys { state.has_link(other, submission.recipe, key) }
+    }
   }
 }

@@ -33,7 +33,11 @@ pub fn Submission.contribution(self) -> Contribution {
   Contribution { kind: @kind, counts: @counts }
 }
 
-pub fn Submission.distinct_keys(self) -> List<Identifier> { Set.of(@keys).keys().sorted() }
+pub fn Submission.distinct_keys(self) -> List<Identifier> {
+  claim every key: Identifier { result.has(key) == @keys.has(key) }
+
+  Set.of(@keys).keys().sorted()
+}
 
 // The body as it was written, less any white space between its tokens.
 pub fn Submission.body_text(self) -> Text { @body?.json() else "null" }

@@ -8,6 +8,7 @@ import ./recipe { Count, Milliseconds, Name, PositiveMilliseconds }
 import ./refusal { Refusal }
 import ./state { ClosedSet, MissedSet, Queue, SetId, State }
 import ./tally { Mismatch }
+import ./validity { keeps_valid }
 
 pub data Take is Json {
   recipe: Name,
@@ -48,6 +49,10 @@ pub data Parcel is Json {
 
 // Returns the set that's next in a queue, which may not be ready yet.
 pub fn front(state: State, recipe: Name, queue: Queue) -> (SetId, ClosedSet)? {
+  claim if result is some((id, set)) {
+    state.closed_sets.row(id) == set and set.recipe == recipe and set.outcome.queue() == queue
+  }
+
   var sets = state.closed_sets.all_by(it => it.ready).under((recipe, queue.name))
   row = try sets.next()
   (row.key(), row.value())
@@ -70,6 +75,8 @@ fn length(state: State, recipe: Name, queue: Queue) -> Size {
 
 // Leases the set that has been ready longest.
 pub fn take_next(edit state: State, edit tx: Tx, request: Take) -> Parcel? fails Refusal {
+  claim keeps_valid(old state, state)
+
   // The consumer is given a set from the queue that it asked for, for as long as it asked, and is
   // told what's stored about it.
   claim if succeeds and result is some(given) {
@@ -142,6 +149,7 @@ pub fn part_after(state: State, id: SetId, last: PartKey?) -> (PartKey, Delivere
 
 // The parts' bodies are dropped. The rest stays, to recognize latecomers and retries by.
 pub fn acknowledge(edit state: State, edit tx: Tx, receipt: Receipt) fails Refusal {
+  claim keeps_valid(old state, state)
   claim only_edits_held_set(old state, state, receipt)
   claim if succeeds {
     any id: SetId {
@@ -156,6 +164,7 @@ pub fn acknowledge(edit state: State, edit tx: Tx, receipt: Receipt) fails Refus
 }
 
 pub fn give_back(edit state: State, edit tx: Tx, request: Nack) fails Refusal {
+  claim keeps_valid(old state, state)
   claim only_edits_held_set(old state, state, request.receipt)
 
   tx.allow_when_full()
@@ -168,6 +177,7 @@ pub fn give_back(edit state: State, edit tx: Tx, request: Nack) fails Refusal {
 }
 
 pub fn extend(edit state: State, edit tx: Tx, request: Extend) fails Refusal {
+  claim keeps_valid(old state, state)
   claim only_edits_held_set(old state, state, request.receipt)
   claim if succeeds {
     any id: SetId {

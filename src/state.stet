@@ -8,6 +8,7 @@ import ./part { Identifier, PartKey }
 import ./recipe { Count, Name, Recipe }
 import ./refusal { Refusal }
 import ./tally { Shortfall, Tally }
+import ./validity
 
 const max_recipes = 10_000
 
@@ -138,7 +139,8 @@ pub State is saved_state.Stored {
     tx.guard_rule("each part is in exactly one set", have_one_set)
 
     are_kept = invariants.parts_are_kept(before, after)
-    tx.guard_rule("a part is kept as it was sent until it's acknowledged", are_kept)
+    kept_as_sent = tx.keeps_rule("a part is kept as it was sent until it's acknowledged", are_kept)
+    proved require kept_as_sent
 
     are_together = invariants.linked_parts_are_together(before, after)
     tx.guard_rule("parts that share a key are in the same set", are_together)
@@ -167,6 +169,11 @@ pub State is saved_state.Stored {
     tx.guard_rule("latecomers, and only they, are reported as late", are_apart)
 
     tx.guard_rule("a bundle satisfies its recipe", invariants.bundles_are_complete(before, after))
+
+    // Only the tests that break a rule on purpose skip this, as package.stet sees to.
+    if not tx.skips_proof {
+      proved require validity.keeps_valid(before, after)
+    }
   }
 }
 
@@ -181,11 +188,27 @@ pub fn State.weight_of(self, recipe: Name) -> Size {
 
 // Returns a set's parts in the order of their kinds, and then of their ids.
 pub fn State.parts_of(self, set: SetId) -> List<PartKey> {
+  claim every key: PartKey { result.has(key) == (@parts.row(key)?.set == set) }
+  claim result.all_distinct(key => key)
+
   @parts.all_with_key(it => it.set, set).keys()
+}
+
+// Whether a stored part links others by this key.
+pub spec fn State.has_link(self, id: PartKey, recipe: Name, key: Identifier) -> Bool {
+  @parts.row(id) is some(part) and not part.is_late and id.0 == recipe and part.keys.has(key)
 }
 
 // Latecomers aside, all the parts that have a key are in the same set, so any one of them will do.
 pub fn State.set_with_key(self, recipe: Name, key: Identifier) -> SetId? {
+  claim if result is some(id) {
+    any other: PartKey {
+      @has_link(other, recipe, key) and @parts.row(other)?.set == id
+    }
+  } else {
+    every other: PartKey { not @has_link(other, recipe, key) }
+  }
+
   var linked = @parts.all_with_key(it => it.link, (recipe, key))
   row = try linked.next()
   row.value().set
