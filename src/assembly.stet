@@ -38,6 +38,13 @@ pub fn add_part(edit state: State, edit tx: Tx, submission: Submission, quota: S
   claim if succeeds { keeps_valid(old state, state) }
   claim keeps_closed_sets(old state, state)
 
+  // Unrelated sets aren't mixed up: a part only moves if its set has one of the new part's keys.
+  claim every key: PartKey {
+    if (old state.parts).row(key) is some(was) and not identical(state.parts.row(key), some(was)) {
+      is_linked(old state, submission, was.set)
+    }
+  }
+
   // A part that's accepted is stored as it was sent, and a retry stores nothing.
   claim if succeeds {
     result.is_duplicate == ((old state.parts).row(submission.key()) is not none)
@@ -97,8 +104,18 @@ fn join_sets(
   proved require every id in linked { state.closed_sets.row(id) is none }
   proved require state.parts.row(submission.key()) is none
   proved require are_linked_sets(state, submission, linked)
+  proved require if validity.related_parts_are_together(state) {
+    has_each_linked_set(state, submission, linked)
+  }
+
   claim keeps_closed_sets(old state, state)
   claim only_edits_open_sets(old state, state)
+  claim every key: PartKey {
+    if (old state.parts).row(key) is some(was) and not linked.has(was.set) {
+      identical(state.parts.row(key), some(was))
+    }
+  }
+
   claim if succeeds { keeps_valid(old state, state) }
   claim if succeeds { is_stored(state, submission, tx.now) }
 
@@ -267,6 +284,9 @@ fn declared_recipe(state: State, name: Name) -> Recipe {
 // Returns each set that has one of the part's keys, once.
 fn linked_sets(state: State, submission: Submission) -> List<SetId> {
   claim are_linked_sets(state, submission, result)
+  claim if validity.related_parts_are_together(state) {
+    has_each_linked_set(state, submission, result)
+  }
 
   Set.of(submission.keys.filter_map(key => state.set_with_key(submission.recipe, key))).keys()
 }
@@ -370,12 +390,24 @@ spec fn is_stored(state: State, submission: Submission, now: Moment) -> Bool {
     and state.bodies.row(submission.key())?.json == submission.body_text()
 }
 
-// Each of the sets has one of the part's keys, and is listed once.
+// Whether a set has one of the part's keys.
+spec fn is_linked(state: State, submission: Submission, id: SetId) -> Bool {
+  any other: PartKey {
+    state.parts.row(other)?.set == id
+      and any key in submission.keys { state.has_link(other, submission.recipe, key) }
+  }
+}
+
 spec fn are_linked_sets(state: State, submission: Submission, sets: [SetId]) -> Bool {
-  sets.all_distinct(id => id) and every id in sets {
-    any other: PartKey {
-      state.parts.row(other)?.set == id
-        and any key in submission.keys { state.has_link(other, submission.recipe, key) }
+  sets.all_distinct(id => id) and every id in sets { is_linked(state, submission, id) }
+}
+
+spec fn has_each_linked_set(state: State, submission: Submission, sets: [SetId]) -> Bool {
+  every other: PartKey {
+    every key in submission.keys {
+      if state.has_link(other, submission.recipe, key) and state.parts.row(other) is some(part) {
+        sets.has(part.set)
+      }
     }
   }
 }

@@ -1,9 +1,11 @@
 // What's true of the tables between any two changes. A new server starts out that way, and
 // state.stet has every change prove that it keeps it so. None of this runs.
-import ./part { PartKey }
+import ./part { Identifier, PartKey }
 import ./state { Part, SetId, State }
 
-pub spec fn is_valid(state: State) -> Bool { each_part_has_one_set(state) }
+pub spec fn is_valid(state: State) -> Bool {
+  each_part_has_one_set(state) and related_parts_are_together(state)
+}
 
 pub proof fn a_new_server_is_valid() { claim is_valid(State {}) }
 
@@ -32,5 +34,21 @@ spec fn is_in_its_set(state: State, key: PartKey, part: Part) -> Bool {
       and (has_body or set.delivery.custody is :acknowledged(_, _))
   } else {
     state.open_sets.row(part.set)?.recipe == key.0 and not part.is_late and has_body
+  }
+}
+
+// ## Related parts stay together
+
+// Latecomers aside, any two parts that share a key are in the same set. So are the ends of any
+// chain of such parts.
+pub spec fn related_parts_are_together(state: State) -> Bool {
+  every a: PartKey {
+    every b: PartKey {
+      every key: Identifier {
+        if state.has_link(a, a.0, key) and state.has_link(b, a.0, key) {
+          state.parts.row(a)?.set == state.parts.row(b)?.set
+        }
+      }
+    }
   }
 }
