@@ -36,6 +36,10 @@ pub fn declare(edit state: State, name: Name, recipe: Recipe) fails Refusal {
 pub fn add_part(edit state: State, edit tx: Tx, submission: Submission, quota: Size) -> Answer
     fails Refusal {
   claim if succeeds { keeps_valid(old state, state) }
+  claim if succeeds and is_valid(old state) {
+    validity.sets_latecomers_apart(old state, state, tx.now)
+  }
+
   claim keeps_closed_sets(old state, state)
 
   // Unrelated sets aren't mixed up: a part only moves if its set has one of the new part's keys.
@@ -70,18 +74,31 @@ pub fn add_part(edit state: State, edit tx: Tx, submission: Submission, quota: S
 
   // The timer may be behind, as after a restart, and that mustn't let a part in after the deadline.
   linked = linked_sets(state, submission)
-  for id in linked {
-    invariant keeps_closed_sets(old state, state) and identical(state.parts, old state.parts)
-    invariant keeps_valid(old state, state)
-
-    expire_if_due(edit state, id, tx.now)
+  expire_those_due(edit state, linked, tx.now)
+  missed = linked.filter_map(id => missed_set(state, id))
+  prove missed.is_empty() == every id in linked { state.closed_sets.row(id) is none }
+  prove if is_valid(old state) {
+    missed.is_empty() == every id in linked { not validity.has_ended(old state, id, tx.now) }
   }
 
-  missed = linked.filter_map(id => missed_set(state, id))
+  proof linked_sets_tell_if_late(old state, submission, linked, tx.now)
+
   set = if missed.is_empty() {
     join_sets(edit state, edit tx, submission, recipe, linked)
   } else {
     report_latecomer(edit state, edit tx, submission, missed)
+  }
+
+  prove every key: PartKey {
+    key == submission.key()
+      or (state.parts.row(key) is none) == ((old state.parts).row(key) is none)
+  }
+
+  prove state.parts.row(submission.key()) is some(part)
+    and part.is_late != missed.is_empty()
+    and part.set == set
+  prove if is_valid(old state) and not missed.is_empty() {
+    validity.is_only_reported(old state, state, submission.key(), set)
   }
 
   Answer { placement: placement(state, set), is_duplicate: false }
@@ -110,6 +127,15 @@ fn join_sets(
 
   claim keeps_closed_sets(old state, state)
   claim only_edits_open_sets(old state, state)
+  claim if succeeds {
+    state.parts.row(submission.key()) is some(part) and not part.is_late and part.set == result
+  }
+
+  claim every key: PartKey {
+    key == submission.key()
+      or (state.parts.row(key) is none) == ((old state.parts).row(key) is none)
+  }
+
   claim every key: PartKey {
     if (old state.parts).row(key) is some(was) and not linked.has(was.set) {
       identical(state.parts.row(key), some(was))
@@ -195,6 +221,12 @@ fn report_latecomer(
 ) -> SetId {
   claim keeps_valid(old state, state)
   claim is_stored(state, submission, tx.now)
+  claim state.parts.differs_only_at(old state.parts, submission.key())
+  claim state.parts.row(submission.key()) is some(part) and part.is_late and part.set == result
+  claim keeps_closed_sets(old state, state)
+  claim if is_valid(old state) {
+    validity.is_only_reported(old state, state, submission.key(), result)
+  }
 
   id = new_set_id(state, edit tx)
   save_part(edit state, submission, id, tx.now, is_late: true)
@@ -222,11 +254,24 @@ fn placement(state: State, id: SetId) -> Placement {
   }
 }
 
+fn expire_those_due(edit state: State, sets: [SetId], now: Moment) {
+  claim keeps_valid(old state, state)
+  claim keeps_closed_sets(old state, state)
+  claim only_expires(old state, state, sets, now)
+
+  for done, id in sets {
+    invariant keeps_valid(old state, state) and keeps_closed_sets(old state, state)
+    invariant only_expires(old state, state, sets[..done], now)
+
+    expire_if_due(edit state, id, now)
+  }
+}
+
 // Moves an open set to the expired queue, if its deadline has come.
 pub fn expire_if_due(edit state: State, id: SetId, now: Moment) {
   claim keeps_valid(old state, state)
   claim keeps_closed_sets(old state, state)
-  claim identical(state.parts, old state.parts)
+  claim only_expires(old state, state, [id], now)
 
   set = state.open_sets.get(id) else return
   if now < set.deadline { return }
@@ -349,6 +394,20 @@ spec fn keeps_closed_sets(before: State, after: State) -> Bool {
   }
 }
 
+// Those of `sets` whose deadline has come have expired, and nothing else has changed.
+spec fn only_expires(before: State, after: State, sets: [SetId], now: Moment) -> Bool {
+  identical(after.parts, before.parts) and every id: SetId {
+    if sets.has(id) and before.open_sets.row(id) is some(was) and now >= was.deadline {
+      after.open_sets.row(id) is none
+        and after.closed_sets.row(id) is some(set)
+        and set.outcome is :expired(_)
+    } else {
+      after.open_sets.row(id) == before.open_sets.row(id)
+        and after.closed_sets.row(id) == before.closed_sets.row(id)
+    }
+  }
+}
+
 // Each part that was added or moved is in a set that wasn't closed, and didn't come from one that
 // was.
 spec fn only_edits_open_sets(before: State, after: State) -> Bool {
@@ -384,7 +443,7 @@ spec fn moves_parts(before: State, after: State, from: [SetId], to: SetId) -> Bo
 
 spec fn is_stored(state: State, submission: Submission, now: Moment) -> Bool {
   state.parts.row(submission.key()) is some(part)
-    and every key: Identifier { part.keys.has(key) == submission.keys.has(key) }
+    and identical(part.keys, submission.distinct_keys())
     and identical(part.counts, submission.counts)
     and part.received_at == now
     and state.bodies.row(submission.key())?.json == submission.body_text()
@@ -409,5 +468,18 @@ spec fn has_each_linked_set(state: State, submission: Submission, sets: [SetId])
         sets.has(part.set)
       }
     }
+  }
+}
+
+proof fn linked_sets_tell_if_late(
+  state: State,
+  submission: Submission,
+  linked: [SetId],
+  now: Moment,
+) {
+  require are_linked_sets(state, submission, linked)
+  claim if has_each_linked_set(state, submission, linked) {
+    validity.has_missed_a_set(state, submission.recipe, submission.distinct_keys(), now)
+      == any id in linked { validity.has_ended(state, id, now) }
   }
 }

@@ -173,6 +173,9 @@ pub State is saved_state.Stored {
     // Only the tests that break a rule on purpose skip this, as package.stet sees to.
     if not tx.skips_proof {
       proved require validity.keeps_valid(before, after)
+      proved require if validity.is_valid(before) {
+        validity.sets_latecomers_apart(before, after, tx.now)
+      }
     }
   }
 }

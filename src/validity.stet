@@ -1,6 +1,7 @@
 // What's true of the tables between any two changes. A new server starts out that way, and
 // state.stet has every change prove that it keeps it so. None of this runs.
 import ./part { Identifier, PartKey }
+import ./recipe { Name }
 import ./state { Part, SetId, State }
 
 pub spec fn is_valid(state: State) -> Bool {
@@ -51,4 +52,46 @@ pub spec fn related_parts_are_together(state: State) -> Bool {
       }
     }
   }
+}
+
+// ## Latecomers are reported separately
+
+// A new part is late exactly when one of its keys belongs to a set that has closed, or whose
+// deadline has come. It's then alone in a new entry of the late queue, and no set is opened or
+// grows.
+pub spec fn sets_latecomers_apart(before: State, after: State, now: Moment) -> Bool {
+  every key: PartKey {
+    if before.parts.row(key) is none and after.parts.row(key) is some(part) {
+      part.is_late == has_missed_a_set(before, key.0, part.keys, now)
+        and if part.is_late { is_only_reported(before, after, key, part.set) }
+    }
+  }
+}
+
+pub spec fn has_missed_a_set(state: State, recipe: Name, keys: [Identifier], now: Moment) -> Bool {
+  any other: PartKey {
+    state.parts.row(other) is some(part)
+      and any key in keys { state.has_link(other, recipe, key) }
+      and has_ended(state, part.set, now)
+  }
+}
+
+pub spec fn has_ended(state: State, id: SetId, now: Moment) -> Bool {
+  state.closed_sets.row(id) is not none
+    or (state.open_sets.row(id) is some(set) and now >= set.deadline)
+}
+
+pub spec fn is_only_reported(before: State, after: State, latecomer: PartKey, id: SetId) -> Bool {
+  before.closed_sets.row(id) is none
+    and after.closed_sets.row(id) is some(report)
+    and report.outcome is :late(_)
+    and every key: PartKey {
+      key == latecomer
+        or (identical(after.parts.row(key), before.parts.row(key))
+          and after.parts.row(key)?.set != id)
+    }
+    and every other: SetId {
+      after.open_sets.row(other) is none
+        or after.open_sets.row(other) == before.open_sets.row(other)
+    }
 }
