@@ -7,7 +7,7 @@ import ./recipe { Name, Recipe, max_set_parts }
 import ./refusal { Refusal }
 import ./state { Body, ClosedSet, MissedSet, OpenSet, Outcome, Part, SetId, State }
 import ./tally { Tally }
-import ./validity { is_valid, keeps_valid }
+import ./validity { closes_on_time, is_valid, keeps_valid, time_limit }
 
 // This keeps a merge within what one change may write.
 const max_set_weight = 16 << 20
@@ -40,6 +40,7 @@ pub fn add_part(edit state: State, edit tx: Tx, submission: Submission, quota: S
     validity.sets_latecomers_apart(old state, state, tx.now)
   }
 
+  claim if succeeds and is_valid(old state) { closes_on_time(old state, state, tx.now) }
   claim keeps_closed_sets(old state, state)
 
   // Unrelated sets aren't mixed up: a part only moves if its set has one of the new part's keys.
@@ -77,13 +78,12 @@ pub fn add_part(edit state: State, edit tx: Tx, submission: Submission, quota: S
   expire_those_due(edit state, linked, tx.now)
   missed = linked.filter_map(id => missed_set(state, id))
   prove missed.is_empty() == every id in linked { state.closed_sets.row(id) is none }
-  prove if is_valid(old state) {
-    missed.is_empty() == every id in linked { not validity.has_ended(old state, id, tx.now) }
-  }
-
+  prove missed.is_empty() == every id in linked { not validity.has_ended(old state, id, tx.now) }
   proof linked_sets_tell_if_late(old state, submission, linked, tx.now)
 
+  spec expired = state
   set = if missed.is_empty() {
+    prove identical(state, old state)
     join_sets(edit state, edit tx, submission, recipe, linked)
   } else {
     report_latecomer(edit state, edit tx, submission, missed)
@@ -99,6 +99,9 @@ pub fn add_part(edit state: State, edit tx: Tx, submission: Submission, quota: S
     and part.set == set
   prove if is_valid(old state) and not missed.is_empty() {
     validity.is_only_reported(old state, state, submission.key(), set)
+      and closes_on_time(old state, state, tx.now)
+  } by {
+    reporting_keeps_expiries(old state, expired, state, submission.key(), set, tx.now)
   }
 
   Answer { placement: placement(state, set), is_duplicate: false }
@@ -121,12 +124,15 @@ fn join_sets(
   proved require every id in linked { state.closed_sets.row(id) is none }
   proved require state.parts.row(submission.key()) is none
   proved require are_linked_sets(state, submission, linked)
+  proved require identical(state.recipes.row(submission.recipe), some(recipe))
+  proved require every id in linked { not validity.has_ended(state, id, tx.now) }
   proved require if validity.related_parts_are_together(state) {
     has_each_linked_set(state, submission, linked)
   }
 
   claim keeps_closed_sets(old state, state)
   claim only_edits_open_sets(old state, state)
+  claim if succeeds and is_valid(old state) { closes_on_time(old state, state, tx.now) }
   claim if succeeds {
     state.parts.row(submission.key()) is some(part) and not part.is_late and part.set == result
   }
@@ -158,12 +164,17 @@ fn join_sets(
   prove state.closed_sets.row(id) is none
   dissolve(edit state, linked, id)
   save_part(edit state, submission, id, tx.now, is_late: false)
+  prove if is_valid(old state) { validity.is_deadline_of(state, id, recipe, set.deadline) }
+  prove tx.now < set.deadline
   if set.tally.is_complete(recipe) {
     close(edit state, id, set.recipe, :complete, tx.now)
   } else {
     state.open_sets.insert(id, set)
   }
 
+  prove if is_valid(old state) { validity.each_part_has_one_set(state) }
+  prove if is_valid(old state) { validity.related_parts_are_together(state) }
+  prove if is_valid(old state) { validity.deadlines_are_right(state) }
   id
 }
 
@@ -176,6 +187,7 @@ fn joined(
   now: Moment,
 ) -> OpenSet {
   claim result.recipe == submission.recipe
+  claim is_earliest(result.deadline, now + Duration.from_ms(recipe.timeout_ms), state, linked)
 
   var set = OpenSet {
     recipe: submission.recipe,
@@ -185,8 +197,14 @@ fn joined(
     deadline: now + Duration.from_ms(recipe.timeout_ms),
   }
 
-  for other in linked {
+  for done, other in linked {
     invariant set.recipe == submission.recipe
+    invariant is_earliest(
+      set.deadline,
+      now + Duration.from_ms(recipe.timeout_ms),
+      state,
+      linked[..done],
+    )
 
     set = merged(set, open_set(state, other))
   }
@@ -223,7 +241,7 @@ fn report_latecomer(
   claim is_stored(state, submission, tx.now)
   claim state.parts.differs_only_at(old state.parts, submission.key())
   claim state.parts.row(submission.key()) is some(part) and part.is_late and part.set == result
-  claim keeps_closed_sets(old state, state)
+  claim keeps_closed_sets(old state, state) and only_closes(old state, state, result)
   claim if is_valid(old state) {
     validity.is_only_reported(old state, state, submission.key(), result)
   }
@@ -258,10 +276,20 @@ fn expire_those_due(edit state: State, sets: [SetId], now: Moment) {
   claim keeps_valid(old state, state)
   claim keeps_closed_sets(old state, state)
   claim only_expires(old state, state, sets, now)
+  claim if every id in sets { not validity.has_ended(old state, id, now) } {
+    identical(state, old state)
+  }
+
+  claim if is_valid(old state) { closes_on_time(old state, state, now) }
 
   for done, id in sets {
     invariant keeps_valid(old state, state) and keeps_closed_sets(old state, state)
     invariant only_expires(old state, state, sets[..done], now)
+    invariant if every other in sets { not validity.has_ended(old state, other, now) } {
+      identical(state, old state)
+    }
+
+    invariant if is_valid(old state) { closes_on_time(old state, state, now) }
 
     expire_if_due(edit state, id, now)
   }
@@ -272,6 +300,7 @@ pub fn expire_if_due(edit state: State, id: SetId, now: Moment) {
   claim keeps_valid(old state, state)
   claim keeps_closed_sets(old state, state)
   claim only_expires(old state, state, [id], now)
+  claim if is_valid(old state) { closes_on_time(old state, state, now) }
 
   set = state.open_sets.get(id) else return
   if now < set.deadline { return }
@@ -471,6 +500,20 @@ spec fn has_each_linked_set(state: State, submission: Submission, sets: [SetId])
   }
 }
 
+spec fn only_closes(before: State, after: State, id: SetId) -> Bool {
+  identical(after.recipes, before.recipes)
+    and after.closed_sets.differs_only_at(before.closed_sets, id)
+}
+
+// Whether a deadline is the earliest of `own` and those of some open sets.
+spec fn is_earliest(deadline: Moment, own: Moment, state: State, sets: [SetId]) -> Bool {
+  deadline <= own
+    and every id in sets {
+      state.open_sets.row(id) is some(set) and deadline <= set.deadline
+    }
+    and (deadline == own or any id in sets { state.open_sets.row(id)?.deadline == deadline })
+}
+
 proof fn linked_sets_tell_if_late(
   state: State,
   submission: Submission,
@@ -482,4 +525,19 @@ proof fn linked_sets_tell_if_late(
     validity.has_missed_a_set(state, submission.recipe, submission.distinct_keys(), now)
       == any id in linked { validity.has_ended(state, id, now) }
   }
+}
+
+// Reporting a latecomer doesn't disturb the sets that expired earlier in the same change.
+proof fn reporting_keeps_expiries(
+  before: State,
+  expired: State,
+  after: State,
+  key: PartKey,
+  id: SetId,
+  now: Moment,
+) {
+  require expired.parts.row(key) is none, after.parts.row(key)?.set == id
+  require validity.is_only_reported(expired, after, key, id), only_closes(expired, after, id)
+  require closes_on_time(before, expired, now)
+  claim closes_on_time(before, after, now)
 }

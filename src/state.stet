@@ -175,6 +175,7 @@ pub State is saved_state.Stored {
       proved require validity.keeps_valid(before, after)
       proved require if validity.is_valid(before) {
         validity.sets_latecomers_apart(before, after, tx.now)
+          and validity.closes_on_time(before, after, tx.now)
       }
     }
   }

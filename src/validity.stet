@@ -1,11 +1,11 @@
 // What's true of the tables between any two changes. A new server starts out that way, and
 // state.stet has every change prove that it keeps it so. None of this runs.
 import ./part { Identifier, PartKey }
-import ./recipe { Name }
+import ./recipe { Name, Recipe }
 import ./state { Part, SetId, State }
 
 pub spec fn is_valid(state: State) -> Bool {
-  each_part_has_one_set(state) and related_parts_are_together(state)
+  each_part_has_one_set(state) and related_parts_are_together(state) and deadlines_are_right(state)
 }
 
 pub proof fn a_new_server_is_valid() { claim is_valid(State {}) }
@@ -94,4 +94,46 @@ pub spec fn is_only_reported(before: State, after: State, latecomer: PartKey, id
       after.open_sets.row(other) is none
         or after.open_sets.row(other) == before.open_sets.row(other)
     }
+}
+
+// ## No set expires before its deadline
+
+// An open set's stored deadline is its recipe's timeout after its first part arrived.
+pub spec fn deadlines_are_right(state: State) -> Bool {
+  every id: SetId {
+    if state.open_sets.row(id) is some(set) {
+      state.recipes.row(set.recipe) is some(recipe)
+        and is_deadline_of(state, id, recipe, set.deadline)
+    }
+  }
+}
+
+pub spec fn is_deadline_of(state: State, id: SetId, recipe: Recipe, deadline: Moment) -> Bool {
+  every key: PartKey {
+    if state.parts.row(key) is some(part) and part.set == id {
+      deadline <= time_limit(part, recipe)
+    }
+  }
+    and any key: PartKey {
+      state.parts.row(key) is some(part) and part.set == id and deadline == time_limit(part, recipe)
+    }
+}
+
+pub spec fn time_limit(part: Part, recipe: Recipe) -> Moment {
+  part.received_at + Duration.from_ms(recipe.timeout_ms)
+}
+
+// A set only expires once one of its parts has waited for the whole timeout, and it's only released
+// if none has.
+pub spec fn closes_on_time(before: State, after: State, now: Moment) -> Bool {
+  every id: SetId {
+    if before.closed_sets.row(id) is none
+        and after.closed_sets.row(id) is some(set)
+        and set.outcome is not :late(_) {
+      after.recipes.row(set.recipe) is some(recipe)
+        and (set.outcome is :expired(_)) == any key: PartKey {
+          after.parts.row(key) is some(part) and part.set == id and now >= time_limit(part, recipe)
+        }
+    }
+  }
 }
