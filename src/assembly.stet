@@ -1,13 +1,14 @@
 // Puts parts into sets, and closes the sets. Each public function is one change to the store, which
 // is discarded if it fails.
 import server/saved_state { Tx }
+import ./counting { all_members, contents, contributions }
 import ./delivery { Delivery }
 import ./part { Identifier, PartKey, Submission }
 import ./recipe { Name, Recipe, max_set_parts }
 import ./refusal { Refusal }
 import ./state { Body, ClosedSet, MissedSet, OpenSet, Outcome, Part, SetId, State }
 import ./tally { Tally }
-import ./validity { closes_on_time, is_valid, keeps_valid, time_limit }
+import ./validity { closes_as_counted, closes_on_time, is_valid, keeps_valid, time_limit }
 
 // This keeps a merge within what one change may write.
 const max_set_weight = 16 << 20
@@ -41,6 +42,7 @@ pub fn add_part(edit state: State, edit tx: Tx, submission: Submission, quota: S
   }
 
   claim if succeeds and is_valid(old state) { closes_on_time(old state, state, tx.now) }
+  claim if succeeds and is_valid(old state) { closes_as_counted(old state, state) }
   claim keeps_closed_sets(old state, state)
 
   // Unrelated sets aren't mixed up: a part only moves if its set has one of the new part's keys.
@@ -100,6 +102,7 @@ pub fn add_part(edit state: State, edit tx: Tx, submission: Submission, quota: S
   prove if is_valid(old state) and not missed.is_empty() {
     validity.is_only_reported(old state, state, submission.key(), set)
       and closes_on_time(old state, state, tx.now)
+      and closes_as_counted(old state, state)
   } by {
     reporting_keeps_expiries(old state, expired, state, submission.key(), set, tx.now)
   }
@@ -133,6 +136,7 @@ fn join_sets(
   claim keeps_closed_sets(old state, state)
   claim only_edits_open_sets(old state, state)
   claim if succeeds and is_valid(old state) { closes_on_time(old state, state, tx.now) }
+  claim if succeeds and is_valid(old state) { closes_as_counted(old state, state) }
   claim if succeeds {
     state.parts.row(submission.key()) is some(part) and not part.is_late and part.set == result
   }
@@ -166,6 +170,25 @@ fn join_sets(
   save_part(edit state, submission, id, tx.now, is_late: false)
   prove if is_valid(old state) { validity.is_deadline_of(state, id, recipe, set.deadline) }
   prove tx.now < set.deadline
+  prove if is_valid(old state) { set.tally.describes(recipe, contents(state.parts, id)) } by {
+    prove have_right_tallies(old state, recipe, linked)
+    counting.tally_fits_merger(
+      recipe,
+      set.tally,
+      old state.parts,
+      state.parts,
+      submission.key(),
+      all_members(old state.parts, linked),
+      id,
+    )
+  }
+
+  prove if is_valid(old state) {
+    set.tally.is_complete(recipe) == tally.satisfies(contents(state.parts, id), recipe)
+  } by {
+    tally.complete_means_satisfied(recipe, set.tally, contents(state.parts, id))
+  }
+
   if set.tally.is_complete(recipe) {
     close(edit state, id, set.recipe, :complete, tx.now)
   } else {
@@ -175,6 +198,10 @@ fn join_sets(
   prove if is_valid(old state) { validity.each_part_has_one_set(state) }
   prove if is_valid(old state) { validity.related_parts_are_together(state) }
   prove if is_valid(old state) { validity.deadlines_are_right(state) }
+  prove if is_valid(old state) { validity.tallies_are_right(state) } by {
+    validity.other_tallies_stay_right(old state, state, id)
+  }
+
   id
 }
 
@@ -187,6 +214,13 @@ fn joined(
   now: Moment,
 ) -> OpenSet {
   claim result.recipe == submission.recipe
+  claim if have_right_tallies(state, recipe, linked) {
+    result.tally.describes(
+      recipe,
+      [submission.contribution()] + contributions(state.parts, all_members(state.parts, linked)),
+    )
+  }
+
   claim is_earliest(result.deadline, now + Duration.from_ms(recipe.timeout_ms), state, linked)
 
   var set = OpenSet {
@@ -199,6 +233,14 @@ fn joined(
 
   for done, other in linked {
     invariant set.recipe == submission.recipe
+    invariant if have_right_tallies(state, recipe, linked) {
+      set.tally.describes(
+        recipe,
+        [submission.contribution()]
+          + contributions(state.parts, all_members(state.parts, linked[..done])),
+      )
+    }
+
     invariant is_earliest(
       set.deadline,
       now + Duration.from_ms(recipe.timeout_ms),
@@ -206,7 +248,31 @@ fn joined(
       linked[..done],
     )
 
-    set = merged(set, open_set(state, other))
+    spec counted = [submission.contribution()]
+      + contributions(state.parts, all_members(state.parts, linked[..done]))
+    spec was = set
+    next = open_set(state, other)
+    set = merged(set, next)
+    prove identical(
+      all_members(state.parts, linked[..done + 1]),
+      all_members(state.parts, linked[..done]) + counting.members(state.parts, other),
+    )
+    prove identical(
+      [submission.contribution()]
+        + contributions(state.parts, all_members(state.parts, linked[..done + 1])),
+      counted + contents(state.parts, other),
+    )
+    prove if have_right_tallies(state, recipe, linked) {
+      set.tally.describes(recipe, counted + contents(state.parts, other))
+    } by {
+      tally.merging_counts_every_part(
+        recipe,
+        was.tally,
+        counted,
+        next.tally,
+        contents(state.parts, other),
+      )
+    }
   }
 
   set
@@ -249,6 +315,7 @@ fn report_latecomer(
   id = new_set_id(state, edit tx)
   save_part(edit state, submission, id, tx.now, is_late: true)
   close(edit state, id, submission.recipe, :late(missed), tx.now)
+  proof if is_valid(old state) { validity.other_tallies_stay_right(old state, state, id) }
   id
 }
 
@@ -280,7 +347,9 @@ fn expire_those_due(edit state: State, sets: [SetId], now: Moment) {
     identical(state, old state)
   }
 
-  claim if is_valid(old state) { closes_on_time(old state, state, now) }
+  claim if is_valid(old state) {
+    closes_on_time(old state, state, now) and closes_as_counted(old state, state)
+  }
 
   for done, id in sets {
     invariant keeps_valid(old state, state) and keeps_closed_sets(old state, state)
@@ -289,7 +358,9 @@ fn expire_those_due(edit state: State, sets: [SetId], now: Moment) {
       identical(state, old state)
     }
 
-    invariant if is_valid(old state) { closes_on_time(old state, state, now) }
+    invariant if is_valid(old state) {
+      closes_on_time(old state, state, now) and closes_as_counted(old state, state)
+    }
 
     expire_if_due(edit state, id, now)
   }
@@ -300,7 +371,9 @@ pub fn expire_if_due(edit state: State, id: SetId, now: Moment) {
   claim keeps_valid(old state, state)
   claim keeps_closed_sets(old state, state)
   claim only_expires(old state, state, [id], now)
-  claim if is_valid(old state) { closes_on_time(old state, state, now) }
+  claim if is_valid(old state) {
+    closes_on_time(old state, state, now) and closes_as_counted(old state, state)
+  }
 
   set = state.open_sets.get(id) else return
   if now < set.deadline { return }
@@ -319,6 +392,7 @@ pub fn forget_if_due(edit state: State, id: SetId, now: Moment) {
   if now < forget_at { return }
 
   for key in next_batch(state, id) { state.parts.remove(key) }
+  proof if is_valid(old state) { validity.other_tallies_stay_right(old state, state, id) }
   if state.parts.count_by(it => it.set, id) == 0 { return state.closed_sets.remove(id) }
 
   set.remember_ms += 1  // A timer's step has to move its row's time.
@@ -505,6 +579,12 @@ spec fn only_closes(before: State, after: State, id: SetId) -> Bool {
     and after.closed_sets.differs_only_at(before.closed_sets, id)
 }
 
+spec fn have_right_tallies(state: State, recipe: Recipe, sets: [SetId]) -> Bool {
+  every id in sets {
+    state.open_sets.row(id) is some(set) and set.tally.describes(recipe, contents(state.parts, id))
+  }
+}
+
 // Whether a deadline is the earliest of `own` and those of some open sets.
 spec fn is_earliest(deadline: Moment, own: Moment, state: State, sets: [SetId]) -> Bool {
   deadline <= own
@@ -538,6 +618,19 @@ proof fn reporting_keeps_expiries(
 ) {
   require expired.parts.row(key) is none, after.parts.row(key)?.set == id
   require validity.is_only_reported(expired, after, key, id), only_closes(expired, after, id)
-  require closes_on_time(before, expired, now)
+  require closes_on_time(before, expired, now), closes_as_counted(before, expired)
   claim closes_on_time(before, after, now)
+  claim closes_as_counted(before, after)
+
+  prove every other: SetId {
+    if before.closed_sets.row(other) is none { validity.has_right_outcome(before, after, other) }
+  } by {
+    if other != id
+        and after.closed_sets.row(other) is some(set)
+        and set.outcome is not :late(_)
+        and after.recipes.row(set.recipe) is some(recipe) {
+      prove validity.has_right_outcome(before, expired, other)
+      counting.set_stays_as_it_was(recipe, expired.parts, after.parts, other)
+    }
+  }
 }

@@ -176,6 +176,7 @@ pub State is saved_state.Stored {
       proved require if validity.is_valid(before) {
         validity.sets_latecomers_apart(before, after, tx.now)
           and validity.closes_on_time(before, after, tx.now)
+          and validity.closes_as_counted(before, after)
       }
     }
   }

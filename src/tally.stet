@@ -27,11 +27,11 @@ spec fn is_filled(need: Need, parts: [Contribution]) -> Bool {
   arrived(need, parts) == wanted or (need.or_more and arrived(need, parts) > wanted)
 }
 
-spec fn satisfies(parts: [Contribution], recipe: Recipe) -> Bool {
+pub spec fn satisfies(parts: [Contribution], recipe: Recipe) -> Bool {
   every need in recipe.needs { is_filled(need, parts) }
 }
 
-spec fn Tally.describes(self, recipe: Recipe, parts: [Contribution]) -> Bool {
+pub spec fn Tally.describes(self, recipe: Recipe, parts: [Contribution]) -> Bool {
   @needs.size == recipe.needs.size and every index in 0..@needs.size {
     @needs[index].arrived == arrived(recipe.needs[index], parts)
       and @needs[index].announced == announced(recipe.needs[index], parts)
@@ -72,6 +72,17 @@ pub proof fn merging_counts_every_part(
 ) {
   require a.describes(recipe, a_parts), b.describes(recipe, b_parts)
   claim if a.plus(b) returns merged { merged.describes(recipe, a_parts + b_parts) }
+}
+
+// The order that the parts came in makes no difference.
+pub proof fn order_is_ignored(recipe: Recipe, a: [Contribution], b: [Contribution]) {
+  require is_permutation(a, b)
+  claim satisfies(a, recipe) == satisfies(b, recipe)
+  claim every tally: Tally { tally.describes(recipe, a) == tally.describes(recipe, b) }
+
+  prove every need: Need {
+    arrived(need, a) == arrived(need, b) and announced(need, a) == announced(need, b)
+  }
 }
 
 // ## Completion

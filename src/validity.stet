@@ -1,11 +1,16 @@
 // What's true of the tables between any two changes. A new server starts out that way, and
 // state.stet has every change prove that it keeps it so. None of this runs.
+import ./counting { contents, has_same_parts }
 import ./part { Identifier, PartKey }
 import ./recipe { Name, Recipe }
 import ./state { Part, SetId, State }
+import ./tally { satisfies }
 
 pub spec fn is_valid(state: State) -> Bool {
-  each_part_has_one_set(state) and related_parts_are_together(state) and deadlines_are_right(state)
+  each_part_has_one_set(state)
+    and related_parts_are_together(state)
+    and deadlines_are_right(state)
+    and tallies_are_right(state)
 }
 
 pub proof fn a_new_server_is_valid() { claim is_valid(State {}) }
@@ -134,6 +139,66 @@ pub spec fn closes_on_time(before: State, after: State, now: Moment) -> Bool {
         and (set.outcome is :expired(_)) == any key: PartKey {
           after.parts.row(key) is some(part) and part.set == id and now >= time_limit(part, recipe)
         }
+    }
+  }
+}
+
+// ## No bundle is incomplete, and an expired set says exactly what it lacked
+
+// An open set's stored tally counts just the parts that are in it, and they don't yet satisfy its
+// recipe. So no set is held back once it's complete.
+pub spec fn tallies_are_right(state: State) -> Bool {
+  every id: SetId { has_right_tally(state, id) }
+}
+
+pub spec fn has_right_tally(state: State, id: SetId) -> Bool {
+  set = state.open_sets.row(id) else return true
+  state.recipes.row(set.recipe) is some(recipe)
+    and set.tally.describes(recipe, contents(state.parts, id))
+    and not satisfies(contents(state.parts, id), recipe)
+}
+
+// The parts of a new bundle satisfy its recipe, and an expired set's report is exact for its parts.
+pub spec fn closes_as_counted(before: State, after: State) -> Bool {
+  every id: SetId {
+    if before.closed_sets.row(id) is none { has_right_outcome(before, after, id) }
+  }
+}
+
+pub spec fn has_right_outcome(before: State, after: State, id: SetId) -> Bool {
+  set = after.closed_sets.row(id) else return true
+  if set.outcome is :late(_) { return true }
+  recipe = after.recipes.row(set.recipe) else return false
+  parts = contents(after.parts, id)
+  if set.outcome is :expired(report) {
+    before.open_sets.row(id) is some(was)
+      and was.tally.describes(recipe, parts)
+      and not satisfies(parts, recipe)
+      and report.is_exact(recipe, was.tally)
+  } else {
+    satisfies(parts, recipe)
+  }
+}
+
+// A change only has to look after the tallies of the sets that it touches.
+pub proof fn other_tallies_stay_right(before: State, after: State, edited: SetId) {
+  require tallies_are_right(before), identical(after.recipes, before.recipes)
+  require has_right_tally(after, edited)
+  require every id: SetId {
+    id == edited
+      or after.open_sets.row(id) is none
+      or (identical(after.open_sets.row(id), before.open_sets.row(id))
+        and has_same_parts(before.parts, after.parts, id))
+  }
+
+  claim tallies_are_right(after)
+
+  prove every id: SetId { has_right_tally(after, id) } by {
+    if id != edited
+        and after.open_sets.row(id) is some(set)
+        and before.recipes.row(set.recipe) is some(recipe) {
+      prove has_right_tally(before, id)
+      counting.set_stays_as_it_was(recipe, before.parts, after.parts, id)
     }
   }
 }
