@@ -23,6 +23,7 @@ pub data Answer { placement: Placement, is_duplicate: Bool }
 // An open set's tally only makes sense under the recipe that it was counted by.
 pub fn declare(edit state: State, name: Name, recipe: Recipe) fails Refusal {
   claim keeps_valid(old state, state)
+  claim if succeeds { state.recipes.row(name) == recipe }
 
   if state.recipes.get(name) == recipe { return }
   if state.open_sets.count_by(it => it.recipe, name) > 0 {
@@ -59,6 +60,12 @@ pub fn add_part(edit state: State, edit tx: Tx, submission: Submission, quota: S
 
   claim if succeeds and result.is_duplicate { identical(state, old state) }
   claim if succeeds and not result.is_duplicate { is_stored(state, submission, tx.now) }
+
+  // No count is taken for 0 because its announcer left it out.
+  claim if succeeds and not result.is_duplicate {
+    state.recipes.row(submission.recipe) is some(declared)
+      and part.fits(submission.contribution(), declared)
+  }
 
   // A retry is recognized first, since the recipe may have changed since its set closed.
   if state.parts.get(submission.key()) is some(earlier) {

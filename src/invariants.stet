@@ -6,6 +6,13 @@ import ./part { Identifier }
 import ./recipe { Name }
 import ./state { ClosedSet, Part, SetId, State }
 
+// The other rules judge a set by its recipe, which mustn't shift under it.
+pub fn recipes_hold_still(before: State, after: State) -> Bool {
+  after.recipes.all_changes(before.recipes, (name, _, new_recipe) => {
+    new_recipe is not none and before.open_sets.count_by(it => it.recipe, name) == 0
+  })
+}
+
 pub fn parts_have_one_set(before: State, after: State) -> Bool {
   after.parts.all_new_values(before.parts, part => part.set, id => is_sound(after, id))
     and after.open_sets.all_changes(before.open_sets, (id, _, _) => is_sound(after, id))

@@ -79,6 +79,17 @@ test "a fair change breaks no rule" {
   ]))) == "none"
 }
 
+test "a recipe can't be changed under an open set, or removed at all" {
+  rule = "a recipe stays, and doesn't change under an open set"
+  expect rule_broken_by((tables, _) => {
+    _ = tables.recipes.update("order", recipe => { recipe.needs[1].or_more = true })
+  }) == rule
+
+  var unused = two_orders()
+  unused.recipes.put("unused", unused.recipe("order"))
+  expect rule_broken_at(1s, unused, (tables, _) => tables.recipes.remove("unused")) == rule
+}
+
 test "a part can't be left without a set, or be in one that's both open and closed" {
   rule = "each part is in exactly one set"
   expect rule_broken_by((tables, _) => add_line(edit tables, "nowhere", "new")) == rule

@@ -54,14 +54,7 @@ pub fn Submission.weight(self) -> Size { @body_text().size + overhead(@distinct_
 // Refuses a part that the recipe has no place for, or that doesn't give exactly the counts that
 // are its to announce. A count that was left out would otherwise be taken for 0.
 pub fn check_fits(part: Contribution, recipe: Recipe) fails Refusal {
-  claim succeeds
-    == (recipe.needs.first_where(need => need.kinds.has(part.kind)) is some(own)
-      and every need in recipe.needs {
-        if is_announced_by(need, own) { part.counts.has(need.name) }
-      }
-      and every name, _ in part.counts {
-        any need in recipe.needs { need.name == name and is_announced_by(need, own) }
-      })
+  claim succeeds == fits(part, recipe)
 
   own_need = recipe.needs.first_where(need => need.kinds.has(part.kind))
     else fail Refusal(:bad_request, "the recipe has no kind named {part.kind}")
@@ -79,6 +72,16 @@ pub fn check_fits(part: Contribution, recipe: Recipe) fails Refusal {
       fail Refusal(:bad_request, "a part of kind {part.kind} can't give a count for {name}")
     }
   }
+}
+
+pub spec fn fits(part: Contribution, recipe: Recipe) -> Bool {
+  recipe.needs.first_where(need => need.kinds.has(part.kind)) is some(own)
+    and every need in recipe.needs {
+      if is_announced_by(need, own) { part.counts.has(need.name) }
+    }
+    and every name, _ in part.counts {
+      any need in recipe.needs { need.name == name and is_announced_by(need, own) }
+    }
 }
 
 spec fn is_announced_by(need: Need, announcer: Need) -> Bool {

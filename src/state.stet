@@ -135,6 +135,10 @@ pub const database = saved_state.Database<State>.new()
 
 pub State is saved_state.Stored {
   fn rules(before: State, after: State, edit tx: saved_state.Tx) {
+    hold_still = invariants.recipes_hold_still(before, after)
+    kept_recipes = tx.keeps_rule("a recipe stays, and doesn't change under an open set", hold_still)
+    proved require kept_recipes
+
     have_one_set = invariants.parts_have_one_set(before, after)
     tx.guard_rule("each part is in exactly one set", have_one_set)
 
