@@ -61,6 +61,12 @@ pub fn add_part(edit state: State, edit tx: Tx, submission: Submission, quota: S
   claim if succeeds and result.is_duplicate { identical(state, old state) }
   claim if succeeds and not result.is_duplicate { is_stored(state, submission, tx.now) }
 
+  // The producer is told where its part really is.
+  claim if succeeds {
+    state.parts.row(submission.key()) is some(stored)
+      and is_placement_of(state, stored.set, result.placement)
+  }
+
   // No count is taken for 0 because its announcer left it out.
   claim if succeeds and not result.is_duplicate {
     state.recipes.row(submission.recipe) is some(declared)
@@ -557,6 +563,16 @@ spec fn is_stored(state: State, submission: Submission, now: Moment) -> Bool {
     and identical(part.counts, submission.counts)
     and part.received_at == now
     and state.bodies.row(submission.key())?.json == submission.body_text()
+}
+
+spec fn is_placement_of(state: State, id: SetId, told: Placement) -> Bool {
+  outcome = state.closed_sets.row(id)?.outcome
+  match told {
+    :held => outcome is none
+    :complete(set) => set == id and outcome is some(:complete)
+    :expired(set) => set == id and outcome is some(:expired(_))
+    :late(set) => set == id and outcome is some(:late(_))
+  }
 }
 
 // Whether a set has one of the part's keys.

@@ -128,6 +128,16 @@ pub data AlreadyAcknowledged {}
 // Returns a closed set's next part and its body, or none after the last.
 pub fn part_after(state: State, id: SetId, last: PartKey?) -> (PartKey, DeliveredPart, Text)?
     fails AlreadyAcknowledged {
+  // Nothing more is read of a set once it's acknowledged.
+  claim succeeds
+    == (state.closed_sets.row(id) is some(row) and row.delivery.custody is not :acknowledged(_, _))
+
+  // It's one of the set's own parts, as it's stored. That none is skipped or repeated is only
+  // tested, since the prover didn't follow how `after` compares these keys.
+  claim if succeeds and result is some((found, shown, text)) {
+    state.parts.row(found)?.set == id and shown.describes(state, found, text)
+  }
+
   set = state.closed_sets.get(id) else fail AlreadyAcknowledged {}
   if set.delivery.is_acknowledged() { fail AlreadyAcknowledged {} }
 
@@ -225,4 +235,11 @@ spec fn Parcel.describes(self, set: ClosedSet) -> Bool {
       @missing == report.missing and @surplus == report.surplus and @late_for is none
     :late(missed) => @missing is none and @surplus is none and @late_for == missed
   }
+}
+
+spec fn DeliveredPart.describes(self, state: State, key: PartKey, body: Text) -> Bool {
+  state.parts.row(key) is some(part)
+    and (@kind, @id) == (key.1, key.2)
+    and (@keys, @counts, @received_at) == (part.keys, part.counts, part.received_at)
+    and state.bodies.row(key)?.json == body
 }
