@@ -176,12 +176,7 @@ pub State is saved_state.Stored {
 
     // Only the tests that break a rule on purpose skip this, as package.stet sees to.
     if not tx.skips_proof {
-      proved require validity.keeps_valid(before, after)
-      proved require if validity.is_valid(before) {
-        validity.sets_latecomers_apart(before, after, tx.now)
-          and validity.closes_on_time(before, after, tx.now)
-          and validity.closes_as_counted(before, after)
-      }
+      proved require validity.keeps_promises(before, after, tx.now)
     }
   }
 }

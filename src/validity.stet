@@ -19,6 +19,20 @@ pub spec fn keeps_valid(before: State, after: State) -> Bool {
   if is_valid(before) { is_valid(after) }
 }
 
+// Each set that a change closes gets the outcome that its parts call for.
+pub spec fn closes_rightly(before: State, after: State, now: Moment) -> Bool {
+  if is_valid(before) {
+    closes_on_time(before, after, now) and closes_as_counted(before, after)
+  }
+}
+
+// All that's asked of a change here.
+pub spec fn keeps_promises(before: State, after: State, now: Moment) -> Bool {
+  keeps_valid(before, after)
+    and closes_rightly(before, after, now)
+    and if is_valid(before) { sets_latecomers_apart(before, after, now) }
+}
+
 // ## No part is lost or doubled
 
 // A part names one set, which is of its own recipe, and is either open or closed. It has its body

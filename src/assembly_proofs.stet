@@ -1,0 +1,330 @@
+// The terms that assembly's claims use, and the lemmas behind them. None of this runs.
+part of assembly
+
+// ## Terms
+
+spec fn keeps_closed_sets(before: State, after: State) -> Bool {
+  every id: SetId {
+    if before.closed_sets.row(id) is some(set) { after.closed_sets.row(id) == set }
+  }
+}
+
+// Those of `sets` whose deadline has come have expired, and nothing else has changed.
+spec fn only_expires(before: State, after: State, sets: [SetId], now: Moment) -> Bool {
+  identical(after.parts, before.parts) and every id: SetId {
+    if sets.has(id) and before.open_sets.row(id) is some(was) and now >= was.deadline {
+      after.open_sets.row(id) is none
+        and after.closed_sets.row(id) is some(set)
+        and set.outcome is :expired(_)
+    } else {
+      after.open_sets.row(id) == before.open_sets.row(id)
+        and after.closed_sets.row(id) == before.closed_sets.row(id)
+    }
+  }
+}
+
+// Each part that was added or moved is in a set that wasn't closed, and didn't come from one that
+// was.
+spec fn only_edits_open_sets(before: State, after: State) -> Bool {
+  every key: PartKey {
+    identical(after.parts.row(key), before.parts.row(key))
+      or (after.parts.row(key) is some(now)
+        and before.closed_sets.row(now.set) is none
+        and if before.parts.row(key) is some(was) {
+          before.closed_sets.row(was.set) is none
+        } else {
+          true
+        })
+  }
+}
+
+spec fn in_set(row: Part?, set: SetId) -> Part? {
+  if row is some(part) { Part { ..part, set } } else { none }
+}
+
+// The parts with these keys are now in the set `to`, and no other part has changed.
+spec fn moves_keys(before: State, after: State, keys: [PartKey], to: SetId) -> Bool {
+  every key: PartKey {
+    identical(
+      after.parts.row(key),
+      if keys.has(key) { in_set(before.parts.row(key), to) } else { before.parts.row(key) },
+    )
+  }
+}
+
+// All the parts of the sets `from` are now in the set `to`, and no other part has changed.
+spec fn moves_parts(before: State, after: State, from: [SetId], to: SetId) -> Bool {
+  every key: PartKey {
+    identical(
+      after.parts.row(key),
+      if before.parts.row(key) is some(part) and from.has(part.set) {
+        in_set(part, to)
+      } else {
+        before.parts.row(key)
+      },
+    )
+  }
+}
+
+spec fn is_stored(state: State, submission: Submission, now: Moment) -> Bool {
+  state.parts.row(submission.key()) is some(part)
+    and identical(part.keys, submission.distinct_keys())
+    and identical(part.counts, submission.counts)
+    and part.received_at == now
+    and state.bodies.row(submission.key())?.json == submission.body_text()
+}
+
+spec fn is_placement_of(state: State, id: SetId, told: Placement) -> Bool {
+  outcome = state.closed_sets.row(id)?.outcome
+  match told {
+    :held => outcome is none
+    :complete(set) => set == id and outcome is some(:complete)
+    :expired(set) => set == id and outcome is some(:expired(_))
+    :late(set) => set == id and outcome is some(:late(_))
+  }
+}
+
+// Whether a set has one of the part's keys.
+spec fn is_linked(state: State, submission: Submission, id: SetId) -> Bool {
+  any other: PartKey {
+    state.parts.row(other)?.set == id
+      and any key in submission.keys { state.has_link(other, submission.recipe, key) }
+  }
+}
+
+// Whether these are the sets that have the part's keys, each listed once.
+spec fn are_linked_sets(state: State, submission: Submission, sets: [SetId]) -> Bool {
+  sets.all_distinct(id => id)
+    and every id in sets { is_linked(state, submission, id) }
+    and if validity.related_parts_are_together(state) {
+      has_each_linked_set(state, submission, sets)
+    }
+}
+
+spec fn has_each_linked_set(state: State, submission: Submission, sets: [SetId]) -> Bool {
+  every other: PartKey {
+    every key in submission.keys {
+      if state.has_link(other, submission.recipe, key) and state.parts.row(other) is some(part) {
+        sets.has(part.set)
+      }
+    }
+  }
+}
+
+spec fn only_moves_linked_parts(before: State, after: State, submission: Submission) -> Bool {
+  every key: PartKey {
+    if before.parts.row(key) is some(was) and not identical(after.parts.row(key), some(was)) {
+      is_linked(before, submission, was.set)
+    }
+  }
+}
+
+spec fn is_new_part(state: State, submission: Submission, recipe: Recipe) -> Bool {
+  state.parts.row(submission.key()) is none
+    and identical(state.recipes.row(submission.recipe), some(recipe))
+}
+
+// One part is now in `set`, and no other has come or gone.
+spec fn only_adds(before: State, after: State, added: PartKey, set: SetId, is_late: Bool) -> Bool {
+  after.parts.row(added) is some(part)
+    and (part.set, part.is_late) == (set, is_late)
+    and every key: PartKey {
+      key == added or (after.parts.row(key) is none) == (before.parts.row(key) is none)
+    }
+}
+
+spec fn removes_open_sets(before: State, after: State, sets: [SetId]) -> Bool {
+  every id: SetId {
+    after.open_sets.row(id) == if sets.has(id) { none } else { before.open_sets.row(id) }
+  }
+}
+
+spec fn only_closes(before: State, after: State, id: SetId) -> Bool {
+  identical(after.recipes, before.recipes)
+    and after.closed_sets.differs_only_at(before.closed_sets, id)
+}
+
+spec fn have_right_tallies(state: State, recipe: Recipe, sets: [SetId]) -> Bool {
+  every id in sets {
+    state.open_sets.row(id) is some(set) and set.tally.describes(recipe, contents(state.parts, id))
+  }
+}
+
+// Whether a tally counts a new part and all the parts of some open sets, given that theirs are
+// right.
+spec fn counts_all(
+  total: Tally,
+  state: State,
+  submission: Submission,
+  recipe: Recipe,
+  sets: [SetId],
+) -> Bool {
+  if have_right_tallies(state, recipe, sets) {
+    total.describes(recipe, merger(state, submission, sets))
+  }
+}
+
+spec fn merger(state: State, submission: Submission, sets: [SetId]) -> [Contribution] {
+  [submission.contribution()] + contributions(state.parts, all_members(state.parts, sets))
+}
+
+// The set `id` now has the new part and those of the linked sets, and no others.
+spec fn is_merged(
+  before: State,
+  after: State,
+  submission: Submission,
+  linked: [SetId],
+  id: SetId,
+  now: Moment,
+) -> Bool {
+  is_stored(after, submission, now)
+    and after.parts.row(submission.key())?.set == id
+    and every key: PartKey {
+      key == submission.key()
+        or if before.parts.row(key) is some(part) and linked.has(part.set) {
+          identical(after.parts.row(key), in_set(part, id))
+        } else {
+          after.parts.row(key)?.set != id
+        }
+    }
+}
+
+// Whether a deadline is the earliest of `own` and those of some open sets.
+spec fn is_earliest(deadline: Moment, own: Moment, state: State, sets: [SetId]) -> Bool {
+  deadline <= own
+    and every id in sets {
+      state.open_sets.row(id) is some(set) and deadline <= set.deadline
+    }
+    and (deadline == own or any id in sets { state.open_sets.row(id)?.deadline == deadline })
+}
+
+// ## Lemmas
+
+proof fn linked_sets_tell_if_late(
+  state: State,
+  submission: Submission,
+  linked: [SetId],
+  now: Moment,
+) {
+  require are_linked_sets(state, submission, linked)
+  claim if is_valid(state) {
+    validity.has_missed_a_set(state, submission.recipe, submission.distinct_keys(), now)
+      == any id in linked { has_ended(state, id, now) }
+  }
+}
+
+// Reporting a latecomer doesn't disturb the sets that expired earlier in the same change.
+proof fn reporting_keeps_expiries(
+  before: State,
+  expired: State,
+  after: State,
+  key: PartKey,
+  id: SetId,
+  now: Moment,
+) {
+  require expired.parts.row(key) is none, after.parts.row(key)?.set == id
+  require validity.is_only_reported(expired, after, key, id), only_closes(expired, after, id)
+  require validity.closes_on_time(before, expired, now), validity.closes_as_counted(before, expired)
+  claim validity.closes_on_time(before, after, now)
+  claim validity.closes_as_counted(before, after)
+
+  prove every other: SetId {
+    if before.closed_sets.row(other) is none { validity.has_right_outcome(before, after, other) }
+  } by {
+    if other != id
+        and after.closed_sets.row(other) is some(set)
+        and set.outcome is not :late(_)
+        and after.recipes.row(set.recipe) is some(recipe) {
+      prove validity.has_right_outcome(before, expired, other)
+      counting.set_stays_as_it_was(recipe, expired.parts, after.parts, other)
+    }
+  }
+}
+
+proof fn one_more_set_is_counted(
+  total: Tally,
+  state: State,
+  submission: Submission,
+  recipe: Recipe,
+  sets: [SetId],
+  id: SetId,
+) {
+  require counts_all(total, state, submission, recipe, sets)
+  claim if state.open_sets.row(id) is some(set)
+      and total.needs.size == set.tally.needs.size
+      and total.plus(set.tally) returns sum {
+    counts_all(sum, state, submission, recipe, sets + [id])
+  }
+
+  if have_right_tallies(state, recipe, sets + [id]) and state.open_sets.row(id) is some(next) {
+    prove have_right_tallies(state, recipe, sets)
+    prove identical(
+      all_members(state.parts, sets + [id]),
+      all_members(state.parts, sets) + members(state.parts, id),
+    )
+    prove identical(
+      merger(state, submission, sets + [id]),
+      merger(state, submission, sets) + contents(state.parts, id),
+    )
+    tally.merging_counts_every_part(
+      recipe,
+      total,
+      merger(state, submission, sets),
+      next.tally,
+      contents(state.parts, id),
+    )
+  }
+}
+
+proof fn merger_has_right_deadline(
+  before: State,
+  after: State,
+  submission: Submission,
+  recipe: Recipe,
+  linked: [SetId],
+  id: SetId,
+  set: OpenSet,
+  now: Moment,
+) {
+  require validity.deadlines_are_right(before), is_new_part(before, submission, recipe)
+  require every other in linked { before.open_sets.row(other)?.recipe == submission.recipe }
+  require is_merged(before, after, submission, linked, id, now)
+  require is_earliest(set.deadline, now + Duration.from_ms(recipe.timeout_ms), before, linked)
+  claim validity.is_deadline_of(after, id, recipe, set.deadline)
+
+  prove every other in linked {
+    before.open_sets.row(other) is some(was)
+      and validity.is_deadline_of(before, other, recipe, was.deadline)
+  }
+}
+
+proof fn merger_has_right_tally(
+  before: State,
+  after: State,
+  submission: Submission,
+  recipe: Recipe,
+  linked: [SetId],
+  id: SetId,
+  set: OpenSet,
+  now: Moment,
+) {
+  require validity.tallies_are_right(before), is_new_part(before, submission, recipe)
+  require every other in linked { before.open_sets.row(other)?.recipe == submission.recipe }
+  require linked.all_distinct(other => other), is_merged(before, after, submission, linked, id, now)
+  require counts_all(set.tally, before, submission, recipe, linked)
+  claim set.tally.describes(recipe, contents(after.parts, id))
+  claim set.tally.is_complete(recipe) == satisfies(contents(after.parts, id), recipe)
+
+  prove have_right_tallies(before, recipe, linked)
+
+  counting.tally_fits_merger(
+    recipe,
+    set.tally,
+    before.parts,
+    after.parts,
+    submission.key(),
+    all_members(before.parts, linked),
+    id,
+  )
+  tally.complete_means_satisfied(recipe, set.tally, contents(after.parts, id))
+}
