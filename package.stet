@@ -6,3 +6,8 @@ limits src/main.stet
   may read $BACKUP_SENT
   may edit $--data, data
   nobody may use saved_state.Tx.skip_proof
+
+  // The store's rules can't see a request's receipt, so only the code that's proved to check it may
+  // change who holds a set.
+  only src/queues may use src/delivery.Delivery.lease, src/delivery.Delivery.acknowledge
+  only src/queues may use src/delivery.Delivery.give_back, src/delivery.Delivery.extend
