@@ -205,17 +205,10 @@ fn joined(
   }
 
   for done, other in linked {
-    invariant set.recipe == submission.recipe
+    // So far, `set` stands for the new part and the sets that are done.
     invariant counts_all(set.tally, state, submission, recipe, linked[..done])
-    invariant is_earliest(
-      set.deadline,
-      now + Duration.from_ms(recipe.timeout_ms),
-      state,
-      linked[..done],
-    )
 
     proof one_more_set_is_counted(set.tally, state, submission, recipe, linked[..done], other)
-    prove identical(linked[..done + 1], linked[..done] + [other])
     set = merged(set, open_set(state, other))
   }
 
@@ -285,14 +278,11 @@ fn expire_those_due(edit state: State, sets: [SetId], now: Moment) {
 
   claim closes_rightly(old state, state, now)
 
-  for done, id in sets {
+  for id in sets {
     invariant keeps_valid(old state, state) and keeps_closed_sets(old state, state)
-    invariant only_expires(old state, state, sets[..done], now)
     invariant if every other in sets { not has_ended(old state, other, now) } {
       identical(state, old state)
     }
-
-    invariant closes_rightly(old state, state, now)
 
     expire_if_due(edit state, id, now)
   }

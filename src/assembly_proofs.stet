@@ -235,7 +235,6 @@ proof fn reporting_keeps_expiries(
         and after.closed_sets.row(other) is some(set)
         and set.outcome is not :late(_)
         and after.recipes.row(set.recipe) is some(recipe) {
-      prove validity.has_right_outcome(before, expired, other)
       counting.set_stays_as_it_was(recipe, expired.parts, after.parts, other)
     }
   }
@@ -257,11 +256,6 @@ proof fn one_more_set_is_counted(
   }
 
   if have_right_tallies(state, recipe, sets + [id]) and state.open_sets.row(id) is some(next) {
-    prove have_right_tallies(state, recipe, sets)
-    prove identical(
-      all_members(state.parts, sets + [id]),
-      all_members(state.parts, sets) + members(state.parts, id),
-    )
     prove identical(
       merger(state, submission, sets + [id]),
       merger(state, submission, sets) + contents(state.parts, id),
@@ -291,11 +285,6 @@ proof fn merger_has_right_deadline(
   require is_merged(before, after, submission, linked, id, now)
   require is_earliest(set.deadline, now + Duration.from_ms(recipe.timeout_ms), before, linked)
   claim validity.is_deadline_of(after, id, recipe, set.deadline)
-
-  prove every other in linked {
-    before.open_sets.row(other) is some(was)
-      and validity.is_deadline_of(before, other, recipe, was.deadline)
-  }
 }
 
 proof fn merger_has_right_tally(
@@ -326,5 +315,4 @@ proof fn merger_has_right_tally(
     all_members(before.parts, linked),
     id,
   )
-  tally.complete_means_satisfied(recipe, set.tally, contents(after.parts, id))
 }

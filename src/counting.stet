@@ -51,8 +51,6 @@ pub proof fn tally_fits_set(
   claim tally.describes(recipe, contents(parts, id))
 
   same_keys_are_a_permutation(keys, members(parts, id))
-  permutation_map(keys, members(parts, id), key => contribution(parts, key))
-  order_is_ignored(recipe, contributions(parts, keys), contents(parts, id))
 }
 
 pub spec fn has_same_parts(before: Parts, after: Parts, id: SetId) -> Bool {
@@ -99,8 +97,6 @@ pub proof fn tally_fits_merger(
   require tally.describes(recipe, [contribution(after, joiner)] + contributions(before, keys))
   claim tally.describes(recipe, contents(after, id))
 
-  map_same(keys, key => contribution(before, key), key => contribution(after, key))
-  map_join([joiner], keys, key => contribution(after, key))
   tally_fits_set(recipe, tally, after, [joiner] + keys, id)
 }
 

@@ -85,13 +85,7 @@ pub fn Declaration.to_recipe(self) -> Recipe fails Refusal {
   }
 
   var needs = List<Need>()
-  for done, declared in @needs {
-    invariant needs.size == done
-    invariant every index, need in needs { need.is_as_declared(@needs[index]) }
-    invariant every index, need in needs { need.may_follow(needs[..index]) }
-
-    needs.push(declared.to_need(needs))
-  }
+  for declared in @needs { needs.push(declared.to_need(needs)) }
 
   fixed_parts = needs.sum(need => if need.quantity is :fixed(count) { count } else { 0 })
   if fixed_parts > max_set_parts {

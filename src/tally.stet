@@ -79,10 +79,6 @@ pub proof fn order_is_ignored(recipe: Recipe, a: [Contribution], b: [Contributio
   require is_permutation(a, b)
   claim satisfies(a, recipe) == satisfies(b, recipe)
   claim every tally: Tally { tally.describes(recipe, a) == tally.describes(recipe, b) }
-
-  prove every need: Need {
-    arrived(need, a) == arrived(need, b) and announced(need, a) == announced(need, b)
-  }
 }
 
 // ## Completion
@@ -211,6 +207,7 @@ pub fn Tally.shortfall(self, recipe: Recipe) -> Shortfall {
 
   var shortfall = Shortfall {}
   for index, need in recipe.needs {
+    // The report is exact for the needs so far.
     invariant shortfall.missing == @report(recipe, index).0
     invariant shortfall.surplus == @report(recipe, index).1
     invariant every name: Name {

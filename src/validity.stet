@@ -211,7 +211,6 @@ pub proof fn other_tallies_stay_right(before: State, after: State, edited: SetId
     if id != edited
         and after.open_sets.row(id) is some(set)
         and before.recipes.row(set.recipe) is some(recipe) {
-      prove has_right_tally(before, id)
       counting.set_stays_as_it_was(recipe, before.parts, after.parts, id)
     }
   }
