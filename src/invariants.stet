@@ -148,14 +148,18 @@ fn may_forget(set: ClosedSet, now: Moment) -> Bool {
   set.delivery.custody is :acknowledged(_, at) and now >= at + Duration.from_ms(set.remember_ms)
 }
 
+// Only a latecomer's keys are looked up here. Any other part has to be in the set that has its
+// keys, which the rules above only allow while that set is open.
 pub fn latecomers_are_apart(before: State, after: State, now: Moment) -> Bool {
   after.parts.all_changes(before.parts, (key, old_part, new_part) => {
     (none, some(part)) = (old_part, new_part) else return true
-    is_reported = after.closed_sets.get(part.set) is some(set) and set.outcome is :late(_)
-    if part.keys.any(link => has_closed(before, key.0, link, now)) {
-      part.is_late and is_reported and after.parts.count_by(it => it.set, part.set) == 1
+    is_reported = after.closed_sets.read(part.set, set => set.outcome is :late(_)) == true
+    if part.is_late {
+      is_reported
+        and after.parts.count_by(it => it.set, part.set) == 1
+        and part.keys.any(link => has_closed(before, key.0, link, now))
     } else {
-      not part.is_late and not is_reported
+      not is_reported and after.open_sets.read(part.set, set => now >= set.deadline) != true
     }
   })
 }

@@ -294,6 +294,12 @@ test "a latecomer can't start a new set" {
   ) == if is_reported { "none" } else { late_rule }
 }
 
+test "a latecomer can't pass for a part that's on time" {
+  expect rule_broken_by((tables, tx) => {
+    add_alone(edit tables, tx.now, "bundled", is_late: false, is_reported: false)
+  }) == "parts that share a key are in the same set"
+}
+
 test "a part that's on time can't be called late" {
   (key, is_late) = each(("open", true), ("new", true), ("new", false))
   expect rule_broken_by(
