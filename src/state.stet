@@ -80,6 +80,10 @@ pub data MissedSet is Json { set: SetId, queue: Queue, closed_at: Moment }
 pub type Outcome = complete | expired(Shortfall) | late(List<MissedSet>)
 
 pub fn Outcome.queue(self) -> Queue {
+  // `take` and its claims both call this, so only these would notice a mistake in it.
+  claim (result is :bundles) == (self is :complete)
+  claim (result is :late) == (self is :late(_))
+
   match self {
     :complete => :bundles
     :expired(_) => :expired
@@ -174,7 +178,8 @@ pub State is saved_state.Stored {
 
     tx.guard_rule("a bundle satisfies its recipe", invariants.bundles_are_complete(before, after))
 
-    // Only the tests that break a rule on purpose skip this, as package.stet sees to.
+    // This is proved of every change, and never runs. It assumes that the saved rows are valid, so
+    // the guards above stay. Only the tests that break a rule on purpose skip it.
     if not tx.skips_proof {
       proved require validity.keeps_promises(before, after, tx.now)
     }
