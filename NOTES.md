@@ -28,4 +28,5 @@ SPEC.md is a short brief. These are the choices that its owner is most likely to
 - A waiting `take` ends with no delivery if the client closes its sending side, or the server shuts down. Waiting consumers aren't served in any particular order.
 - If a set is acknowledged while a slow consumer, whose lease has run out, is still being sent it, that consumer's connection is reset.
 - A connection is closed after a line that isn't JSON or is too long, a failed sign-in, or ten minutes of silence between requests.
-- A recipe is never removed.
+- A recipe is never removed. Changing it doesn't affect its closed sets, which keep the `remember_ms` that they closed with.
+- A large set is forgotten in batches once its time is up, so some of its ids and keys come free shortly before others.

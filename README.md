@@ -75,18 +75,33 @@ An order that only gets its header expires after a minute:
 On a 4-core machine, 32 producers put about 11,000 small parts a second.
 
 ## What's proved
-- No request or timer adds a part to a closed set, moves one from it to another set, or changes which queue it's in or what it lacked. A closed set is only removed once it has been acknowledged. These take the store's word for how its tables behave.
-- A tally of some parts says "complete" exactly when they satisfy the recipe, and adding two tallies counts the parts of both. So a complete tally never has fewer parts than any of them announced.
-- A part passes the check against its recipe exactly when its kind is in the recipe and it gives just the counts that are its to announce.
-- An incomplete tally's report is never empty, and lists each need that's short of parts.
-- For one set's lease: it's never granted while another is running or after the acknowledgment, only the latest receipt can acknowledge, extend or return it, and an acknowledgment is final.
+These hold for every request and timer, including any that's added later. The numbers are those of the rules in NOTES.md.
+1. Each stored part is in exactly one set, which is either open or closed. It stays as it was stored, with its body, until that set is acknowledged. Its id and keys are then kept for all of `remember_ms`.
+2. When a set is released, its stored parts satisfy its recipe, with every count that they announced. No set stays open once they do. A recipe doesn't change while it has open sets.
+3. Latecomers aside, a recipe's parts that share a key are in the same set.
+4. Nothing joins a closed set or moves out of it, and its queue and its report never change.
+5. A new part is late exactly when one of its keys belongs to a set that has closed, or whose deadline has come. It's then alone in a new entry of the late queue, and no set is opened or grows.
+6. A set that's leased can't be leased again until the lease has run out or the set has been given back. It's only acknowledged under its latest receipt, and that's final.
+7. A set only expires once its first part has waited for all of `timeout_ms`, and is only released before then. Its report lists just the needs that have too few of its stored parts, too many, or a count that isn't known yet, each with the right `kinds`, `have` and `needed`.
 
-**Checked on every change,** which isn't saved if one is broken (src/invariants.stet): each part is in exactly one set, a part and its body stay as they were sent until they're acknowledged, parts that share a key are in the same set, and a new bundle satisfies its recipe when its parts are counted afresh.
+These are proved of the functions that carry out today's requests:
+- `declare` stores the needs and times that were asked for, and never accepts two needs with the same name or kind.
+- `put` stores a new part with its keys, counts and body, and only if its kind is in the recipe and it gives just the counts that are its to announce. A retry stores nothing. No part moves unless its set has one of the new part's keys, and the status is that of the part's set.
+- `take` leases a set from the recipe and queue that were asked for, for the time that was asked for, and gives its stored report. Each part that's read for a delivery is that set's own, and none is read after the acknowledgment.
+- `ack`, `nack` and `extend` change no set but the one that's leased under the receipt that was given.
 
-**Only tested:** the rest. That includes the protocol and what's written in a delivery, that each request uses the right tally and lease, deadlines, the rest of an expired set's report, recognizing retries and latecomers, the order of the queues, waiting, signing in and the limits. Assembly and the queues are compared with a plain model (src/model.tests), crashes and disk faults are simulated (src/crashes.tests), and test/ runs the built server at its largest sizes, through a kill and with its memory full.
+**Where the proofs stop.**
+- They don't cover parsing a request, handing it to the right function or writing the reply. They take the store's word for how its tables behave and survive a crash, and the machine's for the time.
+- They show that an empty server is valid (src/validity.stet), and that each change keeps it so. Nothing checks that of data that an earlier build saved.
+- They don't show that a good request is accepted, that a timer ever runs, or that a ready set is ever delivered.
+
+**Checked on every change too,** by separate code, and the change isn't saved if one is broken (src/invariants.stet): 1 to 7 above, except that a satisfied set doesn't stay open, and what an expired set's report says. That no set is ever empty is checked there, and isn't proved of closed sets.
+
+**Only tested:** the rest. That includes accepting good requests, expiring and forgetting sets on time, the protocol and how a delivery is written, that a delivery skips and repeats no part, `late_for`, telling a retry from a `conflict`, the order of the queues, waiting, signing in and the limits. Assembly and the queues are compared with a plain model (src/model.tests), under four kinds of recipe, two at a time, that change as it runs. Crashes and disk faults are simulated (src/crashes.tests), and test/ runs the built server at its largest sizes, through a kill and with its memory full.
 
 ## The code
 - **recipe**, **part**, **tally** and **delivery** have the rules, on plain values.
 - **state** has the stored tables, and **invariants** what every change to them must keep.
+- **validity** says what's proved of those tables, and **counting** and **assembly_proofs** have the lemmas. None of the three runs.
 - **assembly** and **queues** are the changes that producers and consumers make, and **timers** runs those that time makes.
 - **main**, **talk**, **protocol**, **refusal**, **sign_in**, **waiting** and **sending** handle connections.
