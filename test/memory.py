@@ -20,6 +20,19 @@ ORDER = [
 ]
 
 
+def needs_of_size(count, kinds, name_size):
+    """A line, and then needs that no part will come for, so that each is in the report."""
+
+    def name(*numbers):
+        return ".".join(map(str, numbers)).ljust(name_size, "x")
+
+    others = [{"name": name(i), "kinds": [name(i, j) for j in range(kinds)]} for i in range(count - 1)]
+    return [{"name": "line"}] + others
+
+
+WIDEST = needs_of_size(64, 16, 64)
+
+
 class Client:
     def __init__(self):
         self.file = socket.create_connection(("127.0.0.1", PORT), 60).makefile("rwb")
@@ -72,12 +85,16 @@ def send_until_full(request_for, limit=1_000_000):
     return together(send)
 
 
-def declaration(recipe, needs, timeout_ms=3_000):
+def declaration(recipe, needs, timeout_ms=4_000):
     return dict(op="declare", recipe=recipe, needs=needs, timeout_ms=timeout_ms)
 
 
 def put(recipe, kind, id, key, **more):
     return dict(op="put", recipe=recipe, kind=kind, id=id, keys=[key], **more)
+
+
+def filler_part(number):
+    return put("filler", "line", f"{number}", f"{number}", body="x" * 20_000)
 
 
 def wait_until_none_is_open(recipe):
@@ -106,11 +123,47 @@ def expect_consumed(recipe, parts):
     together(lambda client: [client.expect_ok(op="ack", receipt=receipt) for receipt in receipts])
 
 
-def orders_that_only_get_a_line_are_consumed():
+def small_sets_are_consumed(needs, key_for=str):
+    """Such sets grow the most once they're accepted, and free next to nothing when they're done."""
     with server(48):
-        Client().expect_ok(**declaration("order", ORDER, timeout_ms=8_000))
-        parts = send_until_full(lambda number: put("order", "line", f"{number}", f"order:{number}"))
-        expect_consumed("order", parts)
+        recipe = declaration("small", needs)
+        Client().expect_ok(**recipe)
+        parts = send_until_full(lambda number: put("small", "line", f"{number}", key_for(number)))
+        assert len(parts) >= 100, "too little was accepted"
+
+        # Neither of these adds anything.
+        assert Client().expect_ok(**parts[0])["duplicate"]
+        Client().expect_ok(**recipe)
+
+        expect_consumed("small", parts)
 
 
-orders_that_only_get_a_line_are_consumed()
+def other_data_leaves_room_for_sets_to_expire(filler_for):
+    with server(48):
+        Client().expect_ok(**declaration("wide", WIDEST))
+        parts = send_until_full(lambda number: put("wide", "line", f"{number}", f"{number}"), limit=150)
+        assert len(parts) == 150
+        Client().expect_ok(**declaration("filler", ORDER, timeout_ms=600_000))
+        send_until_full(filler_for)
+        expect_consumed("wide", parts)
+
+
+def the_set_with_most_parts_is_consumed():
+    recipe, kind = "r" * 64, "k" * 64
+    with server(96):
+        Client().expect_ok(**declaration(recipe, [{"name": kind, "count": 10_000}], timeout_ms=600_000))
+        parts = send_until_full(lambda number: put(recipe, kind, f"{number:0128}", "k"), limit=10_000)
+        assert len(parts) == 10_000
+
+        Client().expect_ok(**declaration("filler", ORDER, timeout_ms=600_000))
+        send_until_full(filler_part)
+        expect_consumed(recipe, parts)
+
+
+for each_recipe in (ORDER, needs_of_size(64, 16, 5), WIDEST):
+    small_sets_are_consumed(each_recipe)  # These expire.
+small_sets_are_consumed([{"name": "line"}])  # These are bundles.
+small_sets_are_consumed([{"name": "line"}], key_for=lambda _: "k")  # All but the first are late.
+other_data_leaves_room_for_sets_to_expire(lambda number: declaration(f"filler{number}", WIDEST))
+other_data_leaves_room_for_sets_to_expire(filler_part)
+the_set_with_most_parts_is_consumed()
