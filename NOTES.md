@@ -14,6 +14,7 @@ SPEC.md is a short brief. These are the choices that its owner is most likely to
 5. **Latecomers are reported separately.** A part that comes after its set has closed goes to the late queue, and starts no new set.
 6. **A bundle is mine while I hold it, and stays until I acknowledge it.** Nobody else gets it during my lease, and nobody gets it after my acknowledgment.
 7. **An expired set says exactly what it lacked,** and no set expires before its deadline.
+8. **A full server can still be emptied.** It only accepts a part if it has the memory to expire, deliver and acknowledge all that it then holds.
 
 ## Other rules
 - A set is released the moment that it's satisfied. So with `or_more`, an extra part is in the bundle if it came before then, and is late otherwise.

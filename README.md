@@ -70,7 +70,8 @@ An order that only gets its header expires after a minute:
 - There can be 10,000 recipes, each with 64 needs of 16 kinds. A part has 1 to 1,000 keys.
 - A part's *weight* is its body's bytes, plus 256 for itself and for each key and count. A set has at most 10,000 parts, and weighs at most 16 MiB.
 - A recipe may store a weight of 1,024 MiB, or what `--quota-mb` says. Acknowledged parts still count, without their bodies, for `remember_ms`, so lower that for a busy recipe.
-- Everything is kept in memory too, where it takes about its weight. When a quota or the memory is full, `put` is refused with `full`, and consumers carry on.
+- Everything is kept in memory too. A part takes about its weight. An expired set's report takes more, which no quota counts: under 1 KB for the order above, and up to 150 KB for the largest recipe.
+- When a quota or the memory is full, a new part is refused with `full`, and consumers carry on. Memory is full at 70% of `STET_MEMORY`, or else of the container's or the machine's. That includes the room that's kept back for each open set to expire, and for each set to be taken and acknowledged. A new or changed recipe is refused then too.
 
 On a 4-core machine, 32 producers put about 11,000 small parts a second.
 
@@ -104,4 +105,5 @@ These are proved of the functions that carry out today's requests:
 - **state** has the stored tables, and **invariants** what every change to them must keep.
 - **validity** says what's proved of those tables, and **counting** and **assembly_proofs** have the lemmas. None of the three runs.
 - **assembly** and **queues** are the changes that producers and consumers make, and **timers** runs those that time makes.
+- **memory** decides whether there's room for more data.
 - **main**, **talk**, **protocol**, **refusal**, **sign_in**, **waiting** and **sending** handle connections.

@@ -5,6 +5,7 @@ part assembly_proofs
 import server/saved_state { Tx }
 import ./counting { all_members, contents, contributions, members }
 import ./delivery { Delivery }
+import ./memory
 import ./part { Identifier, PartKey, Submission }
 import ./recipe { Name, Recipe, max_set_parts }
 import ./refusal { Refusal }
@@ -202,6 +203,7 @@ fn joined(
     part_count: 1,
     weight: submission.weight(),
     deadline: now + Duration.from_ms(recipe.timeout_ms),
+    report_size: memory.report_size(recipe),
   }
 
   for done, other in linked {
@@ -367,6 +369,7 @@ fn merged(a: OpenSet, b: OpenSet) -> OpenSet {
     part_count: a.part_count + b.part_count,
     weight: a.weight + b.weight,
     deadline: min(a.deadline, b.deadline),
+    report_size: max(a.report_size, b.report_size),
   }
 }
 

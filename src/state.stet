@@ -59,14 +59,29 @@ pub BodyIndexes is store.Indexes<PartKey, Body> {
 
 // ## Sets
 
-pub data OpenSet { recipe: Name, tally: Tally, part_count: Size, weight: Size, deadline: Moment }
+pub data OpenSet {
+  recipe: Name,
+  tally: Tally,
+  part_count: Size,
+  weight: Size,
+  deadline: Moment,
+  report_size: Size = 0,  // the memory that's kept back in case it expires
+}
 
-pub data OpenSetIndexes { recipe: store.Index<Name>, expires: store.Due }
+// The one key of an index that's only there to keep a total.
+const total = 0
+
+pub data OpenSetIndexes {
+  recipe: store.Index<Name>,
+  expires: store.Due,
+  report_size: store.Index<Int>,
+}
 
 pub OpenSetIndexes is store.Indexes<SetId, OpenSet> {
   fn add_keys(edit self, _id: SetId, set: OpenSet) {
     @recipe.add(set.recipe)
     @expires.add(set.deadline)
+    @report_size.add_amount(total, set.report_size)
   }
 }
 
@@ -193,6 +208,10 @@ pub fn State.recipe(self, name: Name) -> Recipe fails Refusal {
 // The weight of all that's stored for a recipe, including the parts that are only remembered.
 pub fn State.weight_of(self, recipe: Name) -> Size {
   @parts.sum_by(it => it.recipe, recipe) + @bodies.sum_by(it => it.recipe, recipe)
+}
+
+pub fn State.size_of_reports_to_come(self) -> Size {
+  @open_sets.sum_by(it => it.report_size, total)
 }
 
 // Returns a set's parts in the order of their kinds, and then of their ids.

@@ -6,8 +6,11 @@ import server/listener
 import server/rules
 import server/saved_state
 import ./assembly
+import ./memory
+import ./part { Submission }
 import ./protocol { NotJson, Request }
 import ./queues { Parcel, Take }
+import ./recipe { Declaration }
 import ./refusal { Refusal }
 import ./sending
 import ./sign_in
@@ -55,13 +58,10 @@ pub fn handle_connection(
 fn respond(edit connection: listener.Connection, request: Request, quota: Size) -> Text {
   match request {
     :declare(declaration) => {
-      recipe = declaration.to_recipe()
-      change((state, _) => assembly.declare(edit state, declaration.recipe, recipe))
+      declare(declaration)
       protocol.ok
     }
-    :put(submission) => protocol.placed(
-      change((state, tx) => assembly.add_part(edit state, edit tx, submission, quota))
-    )
+    :put(submission) => protocol.placed(put(submission, quota))
     :take_next(wanted) => {
       parcel = take_or_wait(edit connection, wanted) else return protocol.no_delivery
       sending.stream_delivery(edit connection, parcel)
@@ -82,6 +82,23 @@ fn respond(edit connection: listener.Connection, request: Request, quota: Size) 
   }
 }
 
+fn declare(declaration: Declaration) {
+  recipe = declaration.to_recipe()
+  memory.with_room(memory.report_size(recipe), has_room => change((state, _) => {
+    is_repeat = state.recipes.get(declaration.recipe) == recipe
+    assembly.declare(edit state, declaration.recipe, recipe)
+    if not has_room and not is_repeat { fail no_room() }
+  }))
+}
+
+fn put(submission: Submission, quota: Size) -> assembly.Answer {
+  memory.with_room(memory.room_for(submission), has_room => change((state, tx) => {
+    answer = assembly.add_part(edit state, edit tx, submission, quota)
+    if not has_room and not answer.is_duplicate { fail no_room() }
+    answer
+  }))
+}
+
 fn take_or_wait(edit connection: listener.Connection, request: Take) -> Parcel? {
   deadline = Clock.monotonic() + Duration.from_ms(request.wait_ms)
   loop {
@@ -96,10 +113,10 @@ fn change<T: Copy + Owned>(apply: saved_state.Edit<State, T, Refusal>) -> T {
   database.change(rules.no_caller(), apply)
 }
 
+fn no_room() -> Refusal { Refusal(:full, "the server has no room for more data") }
+
 fn storage_refusal(failure: error.Error) -> Refusal {
-  if failure.status == 507 and failure.had_no_effect() {
-    return Refusal(:full, "the server has no room for more data")
-  }
+  if failure.status == 507 and failure.had_no_effect() { return no_room() }
 
   Log.line("can't save a change: {failure}")
   Refusal(:unavailable, "the change may or may not have been saved, so send it again")
