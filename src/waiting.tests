@@ -84,3 +84,13 @@ test "a shutdown answers a waiting consumer" {
     expect since.exit_codes() == [0]
   })
 }
+
+test "a consumer that leaves with two requests waiting takes nothing" {
+  with_server(() => {
+    expect listen("a", waiting_request("bundles").repeat(2), 1s) == ""
+    close("a")
+    wait(2s)
+    put_order("1")
+    expect delivered(take_from("bundles"), "attempt") == "1"
+  })
+}
