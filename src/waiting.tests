@@ -1,10 +1,11 @@
-// Consumers that against the real main.
+// Consumers that wait, against the real main.
 import tasks
 import server/scenarios { checkpoint, close, send_sigterm, wait, write_bytes }
 import ./client {
   delivered, header, nothing, ok, order_recipe, part, part_names, put, put_order, take_from,
   take_request, with_member, with_server,
 }
+import ./state { Queue }
 
 with scenarios
 
@@ -92,5 +93,28 @@ test "a consumer that leaves with two requests waiting takes nothing" {
     wait(2s)
     put_order("1")
     expect delivered(take_from("bundles"), "attempt") == "1"
+  })
+}
+
+type Seconds = Int where 0 <= it <= 8
+data Ask { queue: Queue, wait: Seconds }
+
+test "whatever a consumer had asked for when it left, later sets go to those that stayed" (
+  asks: [Ask; 4],
+  stay: Seconds,
+) {
+  with_server(() => {
+    requests =
+      asks.map(ask => with_member(take_request(ask.queue.name), `"wait_ms":` + "{ask.wait * 1000}"))
+    expect listen("admin", order_recipe.replace("60000", "1000") + "\n", 1s) == ok
+    _ = listen("a", requests.join("\n") + "\n", 10ms)
+    wait(Duration.from_seconds(stay))
+    close("a")
+
+    put_order("1")
+    expect put(part("line", "1", ["1"])) == "late"
+    expect put(part("line", "2", ["2"])) == "held"
+    wait(2s)
+    for queue in Queue.all { expect delivered(take_from(queue.name), "attempt") == "1" }
   })
 }
