@@ -15,7 +15,7 @@ import ./refusal { Refusal }
 import ./sending
 import ./sign_in
 import ./state { State, database }
-import ./waiting
+import ./waiting { Waiter }
 
 pub const options: listener.Options = listener.Options {
   idle_timeout: 10m,
@@ -37,10 +37,11 @@ pub fn handle_connection(
     connection.send("{protocol.ok}\n")
   }
 
+  var waiter = Waiter()
   loop {
     connection.mark_idle()  // A shutdown doesn't wait for a connection that is between requests.
     line = connection.read_line(protocol.max_line_size)
-    reply = respond(edit connection, protocol.parse(line), quota) catch e {
+    reply = respond(edit connection, edit waiter, protocol.parse(line), quota) catch e {
       match e {
         // The client's later lines mustn't run as requests.
         NotJson(_) => return connection.send(refusal_line(:bad_request, "the line isn't JSON"))
@@ -55,7 +56,12 @@ pub fn handle_connection(
 }
 
 // Returns the reply, or what's left of it to send.
-fn respond(edit connection: listener.Connection, request: Request, quota: Size) -> Text {
+fn respond(
+  edit connection: listener.Connection,
+  edit waiter: Waiter,
+  request: Request,
+  quota: Size,
+) -> Text {
   match request {
     :declare(declaration) => {
       declare(declaration)
@@ -63,7 +69,7 @@ fn respond(edit connection: listener.Connection, request: Request, quota: Size) 
     }
     :put(submission) => protocol.placed(put(submission, quota))
     :take_next(wanted) => {
-      parcel = take_or_wait(edit connection, wanted) else return protocol.no_delivery
+      parcel = take_or_wait(edit connection, edit waiter, wanted) else return protocol.no_delivery
       sending.stream_delivery(edit connection, parcel)
     }
     :ack(ack) => {
@@ -99,11 +105,15 @@ fn put(submission: Submission, quota: Size) -> assembly.Answer {
   }))
 }
 
-fn take_or_wait(edit connection: listener.Connection, request: Take) -> Parcel? {
+fn take_or_wait(
+  edit connection: listener.Connection,
+  edit waiter: Waiter,
+  request: Take,
+) -> Parcel? {
   deadline = Clock.monotonic() + Duration.from_ms(request.wait_ms)
   loop {
     parcel = change((state, tx) => queues.take_next(edit state, edit tx, request))
-    if parcel is not none or not waiting.until_ready(edit connection, request, deadline) {
+    if parcel is not none or not waiter.until_ready(edit connection, request, deadline) {
       return parcel
     }
   }

@@ -7,14 +7,21 @@ import ./state { State, database }
 // A shutdown doesn't wake a waiting connection, so it has to look this often.
 const max_sleep = 1s
 
+// Each connection has one. The listener only tells one wait that the client has stopped sending,
+// and the requests behind that one mustn't wait either.
+pub type Waiter { has_stopped_sending: Bool = false }
+
+pub fn Waiter.new() -> Waiter { Waiter {} }
+
 // Returns true once the queue has a set that's ready, though another consumer may get to it first.
 // Returns false at the deadline, at a shutdown, or if the client has stopped sending.
-pub fn until_ready(
+pub fn Waiter.until_ready(
+  edit self,
   edit connection: listener.Connection,
   request: Take,
   deadline: MonotonicTime,
 ) -> Bool {
-  loop {
+  while not @has_stopped_sending {
     time_left = deadline - Clock.monotonic()
     if time_left <= 0s or listener.is_draining() { return false }
 
@@ -30,8 +37,10 @@ pub fn until_ready(
     }
 
     news = database.watch(state => next_ready_at(state, request) != ready_at)
-    if connection.wait_for(news.key, sleep, () => news.is_due()) is :peer_closed { return false }
+    @has_stopped_sending = connection.wait_for(news.key, sleep, () => news.is_due()) is :peer_closed
   }
+
+  false
 }
 
 fn next_ready_at(state: State, request: Take) -> Moment? {
