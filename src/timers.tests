@@ -108,3 +108,11 @@ test "a set that's forgotten in batches is still whole just before its time, and
     expect put(lines[2]) == "held"
   })
 }
+
+test "a bundle that nobody has had is delivered even if the clock is set back" {
+  with_server(() => {
+    put_order("1")
+    move_clock(-1h)
+    expect part_names(take_from("bundles")) == "header/1 payment/1"
+  })
+}

@@ -1,6 +1,6 @@
 // Consumers that wait, against the real main.
 import tasks
-import server/scenarios { checkpoint, close, send_sigterm, wait, write_bytes }
+import server/scenarios { checkpoint, close, move_clock, send_sigterm, wait, write_bytes }
 import ./client {
   delivered, header, nothing, ok, order_recipe, part, part_names, put, put_order, take_from,
   take_request, with_member, with_server,
@@ -116,5 +116,15 @@ test "whatever a consumer had asked for when it left, later sets go to those tha
     expect put(part("line", "2", ["2"])) == "held"
     wait(2s)
     for queue in Queue.all { expect delivered(take_from(queue.name), "attempt") == "1" }
+  })
+}
+
+test "a waiting consumer gets a bundle that's completed just after the clock is set back" {
+  with_server(() => {
+    expect put(header("1", ["k"], 0)) == "held"
+    expect listen("a", waiting_request("bundles"), 1s) == ""
+    move_clock(-50s)  // The store's time stands still until the clock has caught up.
+    expect put(part("payment", "1", ["k"])) == "complete"
+    expect part_names(listen("a", "", 10ms)) == "header/1 payment/1"
   })
 }
