@@ -26,6 +26,7 @@ type Step =
   | put(Draft)
   | resend(Few)
   | wait(Few)
+  | set_clock_back(Few)
   | run_timers
   | take_from(Team, Queue, Lease)
   | ack(Few)
@@ -256,6 +257,7 @@ fn Model.put(edit self, message: Message) -> Text {
 
 type World {
   tx: saved_state.Tx,
+  other_txs: Map<Int, saved_state.Tx> = Map(),  // by their times
   model: Model = Model {},
   tables: State = State {},
   set_ids: Map<Int, Text> = Map(),  // what the server calls each of the model's closed sets
@@ -264,10 +266,13 @@ type World {
   deliveries: Set<(Text, Text)> = Set(),  // the names of each shape and queue that has had one
 }
 
-// Two fake Txs with the same time would make the same ids, so one is kept until the time moves.
-fn World.wait(edit self, ms: Int) {
+// Two fake Txs with the same time would make the same ids, so each time keeps its own.
+fn World.move_clock(edit self, ms: Int) {
+  was = @model.now
   @model.now += ms
-  if ms > 0 { @tx = saved_state.fake_tx("", Moment.from_ms(@model.now)) }
+  if ms == 0 { return }
+  next = @other_txs.swap_remove(@model.now) else saved_state.fake_tx("", Moment.from_ms(@model.now))
+  @other_txs[was] = replace(edit @tx, next)
 }
 
 // Makes a change as the store does. It has to follow the rules, and is discarded if it's refused.
@@ -365,7 +370,7 @@ fn World.take_from(edit self, team: Team, queue: Queue, lease: Lease) -> Bool {
   ready = @model.closed.filter(
     set => (set.team, set.queue) == (team, queue)
       and set.acknowledged_at is none
-      and set.ready_at <= now
+      and (set.attempts == 0 or set.ready_at <= now)  // Only a consumer can hold a set back.
   )
   request = queues.Take { recipe: team.name, queue, lease_ms: lease }
   taken = @change((tables, tx) => queues.take_next(edit tables, edit tx, request))
@@ -472,7 +477,8 @@ fn play(red: Shape, blue: Shape, steps: [Step]) -> World {
       :declare(team, shape) => world.declare(team, shape)
       :put(draft) => world.put(world.model.message(draft))
       :resend(age) => if world.sent.get(age) is some(message) { world.put(message) }
-      :wait(ms) => world.wait(ms)
+      :wait(ms) => world.move_clock(ms)
+      :set_clock_back(ms) => world.move_clock(-min(ms, world.model.now))
       :run_timers => world.run_timers()
       :take_from(team, queue, lease) => _ = world.take_from(team, queue, lease)
       :ack(age) => world.ack(world.receipt(age))
@@ -481,7 +487,7 @@ fn play(red: Shape, blue: Shape, steps: [Step]) -> World {
     }
   }
 
-  world.wait(100)
+  world.move_clock(10_000)
   world.run_timers()
   for team in Team.all {
     for queue in Queue.all {
@@ -489,7 +495,7 @@ fn play(red: Shape, blue: Shape, steps: [Step]) -> World {
     }
   }
 
-  world.wait(100)
+  world.move_clock(10_000)
   world.run_timers()
   expect world.model.held.is_empty() and world.model.closed.is_empty()
   expect world.tables.parts.size() + world.tables.bodies.size() == 0
@@ -519,7 +525,7 @@ test "the queues agree with the model over long runs" {
 // Red gets most of the steps, so that its sets grow, and only blue's recipe changes.
 fn random_step(edit rng: random.Rng) -> Step {
   team: Team = if rng.below(4) == 0 { :blue } else { :red }
-  match rng.below(21) {
+  match rng.below(22) {
     0..=6 => {
       key: Few = rng.below(4)
       other_key: Few = if rng.below(3) == 0 { rng.below(4) } else { key }
@@ -540,6 +546,7 @@ fn random_step(edit rng: random.Rng) -> Step {
     13..=15 => :take_from(team, Queue.all[rng.below(3)], 1 + rng.below(6))
     16..=18 => :ack(rng.below(3))
     19 => :nack(rng.below(3), rng.below(4))
+    20 => :set_clock_back(rng.below(4))
     else => :extend(rng.below(3), 1 + rng.below(6))
   }
 }
