@@ -20,6 +20,7 @@ SPEC.md is a short brief. These are the choices that its owner is most likely to
 - A set is released the moment that it's satisfied. So with `or_more`, an extra part is in the bundle if it came before then, and is late otherwise.
 - A part is late if any of its keys belongs to a closed set. It links nothing: an open set that it also names stays open, and its unused keys stay free.
 - A part that arrives exactly at the deadline is late. Time that the server is down counts toward deadlines and leases, which follow the machine's clock.
+- Setting the clock back puts off deadlines, and the redelivery of sets that are leased or were given back. A set that no consumer has had yet is never held up.
 - Reusing a part's id with other keys, counts or body is a `conflict`. The order of keys and counts doesn't matter, and nor does white space, but the order of a body's members does.
 - A part that would take its set over a size limit is refused, and the set stays as it was.
 - A bundle's parts are in the order of their kinds and then their ids, as text. Keys are sorted, without repeats. A body is passed on as it was written, less its white space.

@@ -21,7 +21,8 @@ pub Delivery is store.Row
 
 pub fn Delivery.new(now: Moment) -> Delivery { Delivery { custody: :queued(now) } }
 
-// When a consumer may next take the set, or none if nobody ever may.
+// The set's place in its queue, or none once it has left. Unless the set is new, no consumer may
+// take it before this time.
 pub fn Delivery.ready_at(self) -> Moment? {
   match @custody {
     :queued(ready_at) => ready_at
@@ -39,16 +40,22 @@ pub fn Delivery.receipt(self) -> Receipt? {
 
 pub fn Delivery.is_acknowledged(self) -> Bool { @custody is :acknowledged(_, _) }
 
+// A set that nobody has had yet is ready whatever the time, since the clock may have been set back.
+pub fn Delivery.is_new(self) -> Bool { @custody is :queued(_) and @attempts == 0 }
+
+pub fn Delivery.is_ready(self, now: Moment) -> Bool {
+  @is_new() or (@ready_at() is some(time) and now >= time)
+}
+
 // Returns false if the set isn't ready.
 pub fn Delivery.lease(edit self, receipt: Receipt, now: Moment, until: Moment) -> Bool {
   // Nobody is given a set during another consumer's lease, and anybody can have it afterward.
   claim if old @custody is :leased(_, end) { result == (now >= end) }
-  claim if old @custody is :queued(ready_at) { result == (now >= ready_at) }
+  claim if old @custody is :queued(ready_at) { result == (old @attempts == 0 or now >= ready_at) }
   claim if old @custody is :acknowledged(_, _) { not result }
   claim if result { @custody == :leased(receipt, until) } else { self == old self }
 
-  ready_at = @ready_at() else return false
-  if now < ready_at { return false }
+  if not @is_ready(now) { return false }
   @custody = :leased(receipt, until)
   @attempts += 1
   true

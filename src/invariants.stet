@@ -108,7 +108,7 @@ fn is_fair_step(was: Delivery, next: Delivery, now: Moment) -> Bool {
   is_same_attempt = next.attempts == was.attempts
   is_next_attempt = next.attempts - was.attempts == 1
   match (was.custody, next.custody) {
-    (:queued(ready_at), :leased(_, _)) => is_next_attempt and now >= ready_at
+    (:queued(ready_at), :leased(_, _)) => is_next_attempt and (was.attempts == 0 or now >= ready_at)
     (:leased(holder, until), :leased(receipt, _)) =>
       (is_same_attempt and receipt == holder) or (is_next_attempt and now >= until)
     (:leased(_, _), :queued(_)) => is_same_attempt

@@ -47,15 +47,29 @@ pub data Parcel is Json {
   late_for: List<MissedSet>? = none,  // only for a latecomer
 }
 
-// Returns the set that's next in a queue, which may not be ready yet.
-pub fn front(state: State, recipe: Name, queue: Queue) -> (SetId, ClosedSet)? {
-  claim if result is some((id, set)) {
-    state.closed_sets.row(id) == set and set.recipe == recipe and set.outcome.queue() == queue
-  }
+// Returns the first of a queue's new sets, or of those that a consumer has had before.
+pub fn front(state: State, recipe: Name, queue: Queue, is_new: Bool) -> (SetId, ClosedSet)? {
+  claim if result is some((id, set)) { is_in_queue(state, id, set, recipe, queue) }
 
-  var sets = state.closed_sets.all_by(it => it.ready).under((recipe, queue.name))
+  var sets = state.closed_sets.all_by(it => it.ready).under((recipe, queue.name, is_new))
   row = try sets.next()
   (row.key(), row.value())
+}
+
+// Returns the set that has been ready longest. If none is ready, it may return one that isn't.
+fn next_in_turn(state: State, recipe: Name, queue: Queue, now: Moment) -> (SetId, ClosedSet)? {
+  claim if result is some((id, set)) { is_in_queue(state, id, set, recipe, queue) }
+
+  returning = front(state, recipe, queue, is_new: false)
+  new = front(state, recipe, queue, is_new: true) else return returning
+  if returning is some((_, set))
+      and set.delivery.ready_at() is some(time)
+      and time <= now
+      and time < new.1.closed_at {
+    returning
+  } else {
+    new
+  }
 }
 
 pub fn backlog(state: State, recipe: Name) -> Backlog fails Refusal {
@@ -97,7 +111,7 @@ pub fn take_next(edit state: State, edit tx: Tx, request: Take) -> Parcel? fails
 
   tx.allow_when_full()  // Consumers have to go on, since it's they who free the room.
   _ = state.recipe(request.recipe)
-  (id, next) = try front(state, request.recipe, request.queue)
+  (id, next) = try next_in_turn(state, request.recipe, request.queue, tx.now)
   var set = next
   receipt = tx.new_id()
   if not set.delivery.lease(receipt, tx.now, tx.now + Duration.from_ms(request.lease_ms)) {
@@ -217,6 +231,10 @@ fn edit_delivery(edit state: State, receipt: Receipt, step: fn(edit Delivery) ->
 }
 
 // ## What the claims mean
+
+spec fn is_in_queue(state: State, id: SetId, set: ClosedSet, recipe: Name, queue: Queue) -> Bool {
+  state.closed_sets.row(id) == set and set.recipe == recipe and set.outcome.queue() == queue
+}
 
 // A receipt gives no power over any set but the one that's leased under it.
 spec fn only_edits_held_set(before: State, after: State, receipt: Receipt) -> Bool {

@@ -120,9 +120,10 @@ pub fn ClosedSet.forget_at(self) -> Moment? {
   at + Duration.from_ms(@remember_ms)
 }
 
-// `ready` has each recipe's queues, by name, in the order that their sets can be taken.
+// `ready` has each recipe's queues, by name. Each is in two lines, by whether a set is new, and
+// each line is in the order that its sets can be taken.
 pub data ClosedSetIndexes {
-  ready: store.Index<(Name, Text, Moment)>,
+  ready: store.Index<(Name, Text, Bool, Moment)>,
   receipt: store.Index<Receipt>,
   forgotten: store.Due,
 }
@@ -130,7 +131,7 @@ pub data ClosedSetIndexes {
 pub ClosedSetIndexes is store.Indexes<SetId, ClosedSet> {
   fn add_keys(edit self, _id: SetId, set: ClosedSet) {
     if set.delivery.ready_at() is some(time) {
-      @ready.add((set.recipe, set.outcome.queue().name, time))
+      @ready.add((set.recipe, set.outcome.queue().name, set.delivery.is_new(), time))
     }
 
     if set.delivery.receipt() is some(receipt) { @receipt.add_unique(receipt) }

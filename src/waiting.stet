@@ -43,7 +43,12 @@ pub fn Waiter.until_ready(
   false
 }
 
+// A new set counts as having always been ready.
 fn next_ready_at(state: State, request: Take) -> Moment? {
-  (_, set) = try queues.front(state, request.recipe, request.queue)
+  if queues.front(state, request.recipe, request.queue, is_new: true) is not none {
+    return Moment.epoch()
+  }
+
+  (_, set) = try queues.front(state, request.recipe, request.queue, is_new: false)
   set.delivery.ready_at()
 }
