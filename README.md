@@ -87,9 +87,9 @@ These hold for every request and timer, including any that's added later. The nu
 
 These are proved of the functions that carry out today's requests:
 - `declare` stores the needs and times that were asked for, and never accepts two needs with the same name or kind.
-- `put` stores a new part with its keys, counts and body, and only if its kind is in the recipe and it gives just the counts that are its to announce. A retry stores nothing. No part moves unless its set has one of the new part's keys, and the status is that of the part's set.
+- `put` stores a new part with its keys, counts and body, and only if its kind is in the recipe and it gives just the counts that are its to announce. A retry stores nothing. The part starts a set or joins one that has one of its keys, no part moves unless its set has one of those keys, and the status is that of the part's set.
 - `take` leases a set from the recipe and queue that were asked for, for the time that was asked for, and gives its stored report. Each part that's read for a delivery is that set's own, and none is read after the acknowledgment.
-- `ack`, `nack` and `extend` change no set but the one that's leased under the receipt that was given.
+- `ack`, `nack` and `extend` change no set but the one that's leased under the receipt that was given. If they succeed, that set is acknowledged, given back with the delay that was asked for, or leased for the time that was asked for.
 
 **Where the proofs stop.**
 - They don't cover parsing a request, handing it to the right function or writing the reply. They take the store's word for how its tables behave and survive a crash, and the machine's for the time.

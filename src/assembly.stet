@@ -46,6 +46,12 @@ pub fn add_part(edit state: State, edit tx: Tx, submission: Submission, quota: S
   // Unrelated sets aren't mixed up: a part only moves if its set has one of the new part's keys.
   claim only_moves_linked_parts(old state, state, submission)
 
+  // Nor does the new part join a set that has none of its keys.
+  claim if succeeds and not result.is_duplicate {
+    state.parts.row(submission.key()) is some(stored)
+      and is_linked_or_new(old state, submission, stored.set)
+  }
+
   // A part that's accepted is stored as it was sent, and a retry stores nothing.
   claim if succeeds {
     result.is_duplicate == ((old state.parts).row(submission.key()) is not none)
@@ -95,6 +101,7 @@ fn place(edit state: State, edit tx: Tx, submission: Submission, recipe: Recipe)
 
   claim keeps_closed_sets(old state, state)
   claim only_moves_linked_parts(old state, state, submission)
+  claim if succeeds { is_linked_or_new(old state, submission, result) }
 
   // The timer may be behind, as after a restart, and that mustn't let a part in after the deadline.
   linked = linked_sets(state, submission)
@@ -146,6 +153,7 @@ fn join_sets(
   }
 
   claim if succeeds { is_stored(state, submission, tx.now) }
+  claim if succeeds { is_linked_or_new(old state, submission, result) }
   claim if succeeds {
     only_adds(old state, state, submission.key(), result, is_late: false)
   }
@@ -241,6 +249,7 @@ fn report_latecomer(
   claim state.parts.differs_only_at(old state.parts, submission.key())
   claim only_adds(old state, state, submission.key(), result, is_late: true)
   claim keeps_closed_sets(old state, state) and only_closes(old state, state, result)
+  claim is_unused(old state, result)
   claim if is_valid(old state) {
     validity.is_only_reported(old state, state, submission.key(), result)
   }

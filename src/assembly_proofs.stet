@@ -92,6 +92,14 @@ spec fn is_linked(state: State, submission: Submission, id: SetId) -> Bool {
   }
 }
 
+spec fn is_unused(state: State, id: SetId) -> Bool {
+  state.open_sets.row(id) is none and state.closed_sets.row(id) is none
+}
+
+spec fn is_linked_or_new(state: State, submission: Submission, id: SetId) -> Bool {
+  is_linked(state, submission, id) or is_unused(state, id)
+}
+
 // Whether these are the sets that have the part's keys, each listed once.
 spec fn are_linked_sets(state: State, submission: Submission, sets: [SetId]) -> Bool {
   sets.all_distinct(id => id)

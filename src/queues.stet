@@ -190,6 +190,14 @@ pub fn acknowledge(edit state: State, edit tx: Tx, receipt: Receipt) fails Refus
 pub fn give_back(edit state: State, edit tx: Tx, request: Nack) fails Refusal {
   claim keeps_valid(old state, state)
   claim only_edits_held_set(old state, state, request.receipt)
+  claim if succeeds {
+    any id: SetId {
+      (old state.closed_sets).row(id)?.delivery.custody is some(:leased(holder, _))
+        and holder == request.receipt
+        and state.closed_sets.row(id)?.delivery.custody
+          == :queued(tx.now + Duration.from_ms(request.delay_ms))
+    }
+  }
 
   tx.allow_when_full()
   ready_at = tx.now + Duration.from_ms(request.delay_ms)
