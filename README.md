@@ -59,11 +59,11 @@ An order that only gets its header expires after a minute:
 
 **Linking.** Within a recipe, parts that share a key are in one set, directly or through other parts. A set's deadline is `timeout_ms` after its first part arrived. In `missing`, `needed` is left out while some of the parts that announce it haven't come.
 
-**Retries.** A part is known by its recipe, kind and id. If you get no reply, send the same part again: it counts once, and the reply says `"duplicate":true`. Give a part the same id each time, or it will count twice.
+**Retries.** A part is known by its recipe, kind and id. If you get no reply, send the same part again: it counts once, and the reply says `"duplicate":true`. Give a part the same id each time, or it will count twice. It also counts twice if its set has been acknowledged and forgotten meanwhile, so keep `remember_ms` longer than any producer goes on retrying.
 
 **Redelivery.** A set is delivered again, with the same `set` and parts, whenever its lease runs out. So use `set` to recognize one that you've already handled.
 
-**Errors.** A refusal is `{"ok":false,"error":CODE,"message":TEXT}`. The codes are `bad_request`, `denied`, `unknown_recipe`, `conflict`, `stale_receipt`, `too_large`, `full` and `unavailable`. Nothing has changed, except perhaps after `unavailable`, when you should send the request again.
+**Errors.** A refusal is `{"ok":false,"error":CODE,"message":TEXT}`. The codes are `bad_request`, `denied`, `unknown_recipe`, `conflict`, `stale_receipt`, `too_large`, `full` and `unavailable`. Nothing has changed, except perhaps after `unavailable`, when you should send the request again. If many large requests come at once and don't fit in memory, some of their connections are reset with no reply.
 
 ## Limits
 - A line has at most 1 MiB. Names have at most 64 bytes, and ids and keys 128. Times go up to 366 days.
@@ -73,7 +73,7 @@ An order that only gets its header expires after a minute:
 - Everything is kept in memory too. A part takes about its weight. An expired set's report takes more, which no quota counts: under 1 KB for the order above, and up to 150 KB for the largest recipe.
 - When a quota or the memory is full, a new part is refused with `full`, and consumers carry on. Memory is full at 70% of `STET_MEMORY`, or else of the container's or the machine's. That includes the room that's kept back for each open set to expire, and for each set to be taken and acknowledged. A new or changed recipe is refused then too.
 
-On a 4-core machine, 32 producers put about 11,000 small parts a second.
+On a 4-core machine, 32 producers that send without waiting for each reply put about 12,000 small parts a second. Sets expire more slowly than that, so if most of them expire, they reach their queue late.
 
 ## What's proved
 These hold for every request and timer, including any that's added later. The numbers are those of the rules in NOTES.md.
@@ -98,7 +98,7 @@ These are proved of the functions that carry out today's requests:
 
 **Checked on every change too,** by separate code, and the change isn't saved if one is broken (src/invariants.stet): 1 to 7 above, except that a satisfied set doesn't stay open, and what an expired set's report says. That no set is ever empty is checked there, and isn't proved of closed sets.
 
-**Only tested:** the rest. That includes accepting good requests, expiring and forgetting sets on time, the protocol and how a delivery is written, that a delivery skips and repeats no part, `late_for`, telling a retry from a `conflict`, the order of the queues, waiting, signing in and the limits. Assembly and the queues are compared with a plain model (src/model.tests), under four kinds of recipe, two at a time, that change as it runs. Crashes and disk faults are simulated (src/crashes.tests), and test/ runs the built server at its largest sizes, through a kill and with its memory full.
+**Only tested:** the rest. That includes accepting good requests, expiring and forgetting sets on time, the protocol and how a delivery is written, that a delivery skips and repeats no part, `late_for`, telling a retry from a `conflict`, the order of the queues, waiting, signing in, the limits, and that a full server can be emptied (rule 8). Assembly and the queues are compared with a plain model (src/model.tests), under four kinds of recipe, two at a time, that change as it runs. Crashes and disk faults are simulated (src/crashes.tests), and test/ runs the built server at its largest sizes, through a kill and with its memory full.
 
 ## The code
 - **recipe**, **part**, **tally** and **delivery** have the rules, on plain values.
