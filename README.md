@@ -73,7 +73,7 @@ An order that only gets its header expires after a minute:
 - Everything is kept in memory too. A part takes about its weight. An expired set's report takes more, which no quota counts: under 1 KB for the order above, and up to 150 KB for the largest recipe.
 - When a quota or the memory is full, a new part is refused with `full`, and consumers carry on. Memory is full at 70% of `STET_MEMORY`, or else of the container's or the machine's. That includes the room that's kept back for each open set to expire, and for each set to be taken and acknowledged. A new or changed recipe is refused then too.
 
-On a 4-core machine, 32 producers that send without waiting for each reply put about 12,000 small parts a second. Sets expire more slowly than that, so if most of them expire, they reach their queue late.
+On a 4-core machine, 32 producers that send without waiting for each reply put 12,000 to 23,000 small parts a second. Sets expire more slowly than that, so if most of them expire, they reach their queue late.
 
 ## What's proved
 These hold for every request and timer, including any that's added later. The numbers are those of the rules in NOTES.md.
