@@ -1,27 +1,30 @@
 # Notes
 
 ## Open questions
-SPEC.md is a short brief. These are the choices that its owner is most likely to want changed.
-- **Is a set with too many parts satisfied?** No. Two headers, or three lines where two were announced, suggest a wrong identifier, so the set waits for its deadline and expires with the surplus listed. A need can allow extra parts with `or_more`.
-- **Is a latecomer an accepted part?** No, since it can be in neither a bundle nor an expired set. Its producer is told `late`, and it's kept for a third queue.
-- **For how long is a part recognized as late, or as a retry?** Until its set has been acknowledged, and then for the recipe's `remember_ms`. After that its identifiers are free again, and the same part would start a new set. So rule 1 only holds for a retry within that time. With `remember_ms` of 0, a producer that misses a reply can have its part delivered twice. A minimum would make that rarer.
-- **Should a latecomer's other keys be closed too?** They aren't. If an order expires and its header then comes late, a payment that only the header links to it starts a new set, which expires lacking a header. Closing them would report that payment as late, but one wrong key could then make another order's parts late.
-- **Should an expired set's report count toward its recipe's quota?** It doesn't. So a recipe with many needs, whose sets mostly expire, can fill the memory while far under its quota, and other recipes' parts are then refused until it's consumed. Counting it would protect them, and let that recipe hold fewer sets.
-- **Should producers be slowed when expiry falls behind?** They aren't. In a burst of 100,000 sets that all timed out, over half were still waiting to expire when it ended. No part gets into an overdue set meanwhile, but every recipe's reports are delayed.
+- **Should an old-format latecomer be reported once its version is out of use?** It isn't: a part has to fit a version in use, even to be late. So if an approval misses the last order of the version that listed approvals, its producer gets `bad_request`, and the late queue never sees it. Reporting it would mean keeping each version for as long as its closed sets are remembered.
 
 ## Rules that must always hold
 1. **No part is lost or doubled.** Each accepted part ends up in exactly one bundle or one expired set, even if its producer sends it again or the server crashes.
-2. **I never get an incomplete bundle.** A bundle is released only when its recipe is satisfied, with every count that its parts announced.
+2. **I never get an incomplete bundle.** A bundle is released only when its version of the recipe is satisfied, with every count that this version asks of its parts.
 3. **Related parts stay together.** Parts that share an identifier, directly or through other parts, are in the same set, in whatever order they came.
 4. **Redelivery carries the same parts.** Once a set is released or has expired, nothing joins it, leaves it or changes in it.
 5. **Latecomers are reported separately.** A part that comes after its set has closed goes to the late queue, and starts no new set.
 6. **A bundle is mine while I hold it, and stays until I acknowledge it.** Nobody else gets it during my lease, and nobody gets it after my acknowledgment.
-7. **An expired set says exactly what it lacked,** and no set expires before its deadline.
+7. **An expired set says exactly what it lacked** under its version, and no set expires before that version's deadline.
 8. **A full server can still be emptied.** It only accepts a part if it has the memory to expire, deliver and acknowledge all that it then holds.
+9. **An order finishes under the rules that it began with.** A set is judged by one version alone, the one that was current when its first part arrived. A revision never changes what an open set needs, or when it expires.
+10. **No bundle is released on a count that was never given.**
+
+These hold across revisions, merges and crashes.
 
 ## Other rules
+- A set with too many parts isn't satisfied, unless the need has `or_more`. It waits for its deadline, and expires with the surplus listed.
+- A latecomer isn't an accepted part, and is in neither a bundle nor an expired set. Its producer is told `late`, and it's kept for a third queue.
+- A part is recognized as late, or as a retry, until its set has been acknowledged and then for `remember_ms`, which has no minimum. After that its identifiers are free, and the same part starts a new set. So rule 1 only holds for a retry within that time.
+- An expired set's report counts toward no quota. So a recipe with many needs can fill the memory while far under its quota, and other recipes' parts are then refused until it's consumed.
+- Producers aren't slowed when expiry falls behind. No part gets into an overdue set meanwhile, but every recipe's reports are delayed, and the set keeps its version in use.
 - A set is released the moment that it's satisfied. So with `or_more`, an extra part is in the bundle if it came before then, and is late otherwise.
-- A part is late if any of its keys belongs to a closed set. It links nothing: an open set that it also names stays open, and its unused keys stay free.
+- A part is late if any of its keys belongs to a closed set. It links nothing: an open set that it also names stays open, and its unused keys stay free. So a payment that only a late header links to an expired order starts a new set.
 - A part that arrives exactly at the deadline is late. Time that the server is down counts toward deadlines and leases, which follow the machine's clock.
 - Setting the clock back puts off deadlines, and the redelivery of sets that are leased or were given back. A set that no consumer has had yet is never held up.
 - Reusing a part's id with other keys, counts or body is a `conflict`. The order of keys and counts doesn't matter, and nor does white space, but the order of a body's members does.
@@ -33,5 +36,12 @@ SPEC.md is a short brief. These are the choices that its owner is most likely to
 - A waiting `take` ends with no delivery if the client closes its sending side, or the server shuts down. Waiting consumers aren't served in any particular order.
 - If a set is acknowledged while a slow consumer, whose lease has run out, is still being sent it, that consumer's connection is reset.
 - A connection is closed after a line that isn't JSON or is too long, a failed sign-in, ten minutes of silence between requests, or a request that takes over 30 seconds to arrive.
-- A recipe is never removed. Changing it doesn't affect its closed sets, which keep the `remember_ms` that they closed with.
+- A recipe is never removed. Changing it doesn't affect its closed sets, which keep their version's number and its `remember_ms`. A latecomer takes the current version's `remember_ms`.
+- `revise` makes the next version current, whatever is open. Repeating the current number with the same content changes nothing, and any other integer is a `conflict`, even 0. A change by `declare` takes the next number too, but needs every version to have no open sets.
+- A version is in use while it's current or has open sets. A revision that would leave more than 8 in use, or that memory has no room for, is `full`. A bad recipe, an unknown one and a `conflict` are reported before that.
+- A new part has to fit one version in use, with its kind and counts together. If it fits none, the message says why it doesn't fit the current one. A set that it starts follows the current version, whichever one it fits.
+- Linked sets follow the oldest of their versions, and are judged afresh by it. A set with a newer version that's already overdue isn't saved by that: the linking part is late.
+- A part that arrived under an older version counts as the earlier one, even if the clock was set back in between. So a part or a set of a newer version never moves a set's deadline.
+- A set's version ignores a part of a kind that it doesn't list, and a count that it doesn't ask of that part. Both are delivered, and count toward the size limits. If it asks a part for a count that wasn't given, the set can only expire, or be joined to a set of an older version.
+- Data that was saved before there were versions is all version 1.
 - A large set is forgotten in batches once its time is up, so some of its ids and keys come free shortly before others.
