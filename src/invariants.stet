@@ -203,20 +203,37 @@ pub fn bundles_are_complete(before: State, after: State) -> Bool {
   })
 }
 
+data GivenCounts { parts: Int = 0, sum: Int = 0 }
+
 // Counts the set's parts afresh, from their rows.
 fn satisfies_recipe(state: State, id: SetId, recipe_name: Name) -> Bool {
   recipe = state.recipes.get(recipe_name) else return false
-  var arrived = Map<Name, Int>(), announced = Map<Name, Int>()
+
+  // The counts are kept by the kind that gave them and the need that they're for.
+  var arrived = Map<Name, Int>(), counts = Map<(Name, Name), GivenCounts>()
   for row in state.parts.all_with_key(it => it.set, id) {
-    arrived.increment(row.key().1)
-    for need, count in row.value().counts { announced.get_or_insert(need, 0) += count }
+    kind = row.key().1
+    arrived.increment(kind)
+    for need, count in row.value().counts {
+      edit given = counts.get_or_insert((kind, need), GivenCounts {})
+      given.parts += 1
+      given.sum += count
+    }
   }
 
   recipe.needs.all(need => {
     have = need.kinds.sum(kind => arrived.get(kind) else 0)
-    needed: Int = match need.quantity {
-      :fixed(count) => count
-      :announced_by(_) => announced.get(need.name) else 0
+    var needed = 0
+    match need.quantity {
+      :fixed(count) => needed = count
+      :announced_by(name) => {
+        announcer = recipe.needs.first_where(other => other.name == name) else return false
+        for kind in announcer.kinds {
+          given = counts.get((kind, need.name)) else GivenCounts {}
+          if given.parts != (arrived.get(kind) else 0) { return false }
+          needed += given.sum
+        }
+      }
     }
 
     have == needed or (need.or_more and have > needed)

@@ -145,6 +145,20 @@ test "a wrong tally can't release a bundle" {
     == "a bundle satisfies its recipe"
 }
 
+test "a bundle can't be released on a count that wasn't given, or that came from the wrong part" {
+  var before = two_orders(), earlier = saved_state.fake_tx("", at(500ms))
+  submit(edit before, edit earlier, client.header("bare", ["bare"], 0))
+  submit(edit before, edit earlier, client.part("payment", "bare", ["paid"]))
+  expect before.parts.update(("order", "header", "bare"), part => part.counts.clear())
+  if each(false, true) {
+    expect before.parts.update(("order", "payment", "bare"), part => { part.counts["line"] = 0 })
+  }
+
+  expect rule_broken_at(1s, before, (tables, tx) => {
+    submit(edit tables, edit tx, client.part("approval", "bare", ["bare", "paid"]))
+  }) == "a bundle satisfies its recipe"
+}
+
 // ## Leases
 
 fn edit_bundle(edit tables: State, make_edit: fn(edit state.ClosedSet)) {

@@ -1,13 +1,17 @@
 // Decides whether a set of parts satisfies its recipe. A set keeps a running tally, so that adding
-// a part or merging two sets doesn't have to read their other parts.
+// a part or merging two sets doesn't have to read their other parts. A part may have been written
+// for another version of the recipe, so it can have any kind and any counts.
 import json { Json }
 import ./recipe { Count, Name, Need, Recipe }
 
 // What a part adds to its set: itself, and the counts that it announces for other needs.
 pub data Contribution { kind: Name, counts: Map<Name, Count> }
 
-// How many parts one need has, and how many have been announced for it.
-pub data Progress { arrived: Size, announced: Size }
+pub data Progress {
+  arrived: Size,      // the need's own parts
+  announced: Size,    // the sum of the counts that its announcers gave
+  omitted: Size = 0,  // the announcers that gave it no count
+}
 
 // The progress of each need, in the recipe's order.
 pub data Tally { needs: List<Progress> }
@@ -18,23 +22,39 @@ spec fn arrived(need: Need, parts: [Contribution]) -> Int {
   parts.count(part => need.kinds.has(part.kind))
 }
 
-spec fn announced(need: Need, parts: [Contribution]) -> Int {
-  parts.sum(part => part.counts.get(need.name) else 0)
+// Whether a recipe asks the parts of this kind to give a count for a need.
+spec fn asks(recipe: Recipe, need: Need, kind: Name) -> Bool {
+  need.quantity is :announced_by(name)
+    and recipe.needs.any(announcer => announcer.name == name and announcer.kinds.has(kind))
 }
 
-spec fn is_filled(need: Need, parts: [Contribution]) -> Bool {
-  wanted = if need.quantity is :fixed(count) { count } else { announced(need, parts) }
-  arrived(need, parts) == wanted or (need.or_more and arrived(need, parts) > wanted)
+spec fn announced(recipe: Recipe, need: Need, parts: [Contribution]) -> Int {
+  parts.sum(part => if asks(recipe, need, part.kind) {
+    part.counts.get(need.name) else 0
+  } else {
+    0
+  })
+}
+
+spec fn omitted(recipe: Recipe, need: Need, parts: [Contribution]) -> Int {
+  parts.count(part => asks(recipe, need, part.kind) and not part.counts.has(need.name))
+}
+
+spec fn is_filled(recipe: Recipe, need: Need, parts: [Contribution]) -> Bool {
+  wanted = if need.quantity is :fixed(count) { count } else { announced(recipe, need, parts) }
+  omitted(recipe, need, parts) == 0
+    and (arrived(need, parts) == wanted or (need.or_more and arrived(need, parts) > wanted))
 }
 
 pub spec fn satisfies(parts: [Contribution], recipe: Recipe) -> Bool {
-  every need in recipe.needs { is_filled(need, parts) }
+  every need in recipe.needs { is_filled(recipe, need, parts) }
 }
 
 pub spec fn Tally.describes(self, recipe: Recipe, parts: [Contribution]) -> Bool {
   @needs.size == recipe.needs.size and every index in 0..@needs.size {
     @needs[index].arrived == arrived(recipe.needs[index], parts)
-      and @needs[index].announced == announced(recipe.needs[index], parts)
+      and @needs[index].announced == announced(recipe, recipe.needs[index], parts)
+      and @needs[index].omitted == omitted(recipe, recipe.needs[index], parts)
   }
 }
 
@@ -43,12 +63,30 @@ pub spec fn Tally.describes(self, recipe: Recipe, parts: [Contribution]) -> Bool
 pub fn Tally.of(recipe: Recipe, parts: [Contribution]) -> Tally {
   claim result.describes(recipe, parts)
 
-  Tally {
-    needs: recipe.needs.map(need => Progress {
-      arrived: parts.count(part => need.kinds.has(part.kind)),
-      announced: parts.sum(part => Int(part.counts.get(need.name) else 0)),
-    }),
+  Tally { needs: recipe.needs.map(need => Progress.of(recipe, need, parts)) }
+}
+
+fn Progress.of(recipe: Recipe, need: Need, parts: [Contribution]) -> Progress {
+  claim result.arrived == arrived(need, parts)
+  claim result.announced == announced(recipe, need, parts)
+  claim result.omitted == omitted(recipe, need, parts)
+
+  var progress = Progress { arrived: 0, announced: 0 }
+  for part in parts {
+    if need.kinds.has(part.kind) { progress.arrived += 1 }
+    if not is_announcer(recipe, need, part.kind) { continue }
+    match part.counts.get(need.name) {
+      some(count) => progress.announced += count
+      none => progress.omitted += 1
+    }
   }
+
+  progress
+}
+
+fn is_announcer(recipe: Recipe, need: Need, kind: Name) -> Bool {
+  :announced_by(name) = need.quantity else return false
+  recipe.needs.any(announcer => announcer.name == name and announcer.kinds.has(kind))
 }
 
 pub fn Tally.plus(self, other: Tally) -> Tally {
@@ -58,6 +96,7 @@ pub fn Tally.plus(self, other: Tally) -> Tally {
     needs: List.filled_by(@needs.size, index => Progress {
       arrived: @needs[index].arrived + other.needs[index].arrived,
       announced: @needs[index].announced + other.needs[index].announced,
+      omitted: @needs[index].omitted + other.needs[index].omitted,
     }),
   }
 }
@@ -98,7 +137,8 @@ pub fn Tally.is_complete(self, recipe: Recipe) -> Bool {
   require @needs.size == recipe.needs.size
 
   for index, need in recipe.needs {
-    if @needs[index].is_short(need) or @needs[index].is_over(need) { return false }
+    progress = @needs[index]
+    if progress.omitted > 0 or progress.is_short(need) or progress.is_over(need) { return false }
   }
 
   true
@@ -110,13 +150,15 @@ pub proof fn complete_means_satisfied(recipe: Recipe, tally: Tally, parts: [Cont
   claim tally.is_complete(recipe) == satisfies(parts, recipe)
 }
 
-// If any one part says that there are five lines, a complete set never has fewer.
+// Each part that's asked how many lines there are has said so, and if any one says five, a complete
+// set never has fewer.
 pub proof fn no_announced_part_is_absent(recipe: Recipe, tally: Tally, parts: [Contribution]) {
   require tally.describes(recipe, parts), tally.is_complete(recipe)
   claim every need in recipe.needs {
     every part in parts {
-      if need.quantity is :announced_by(_) and part.counts.get(need.name) is some(count) {
-        parts.count(other => need.kinds.has(other.kind)) >= count
+      if asks(recipe, need, part.kind) {
+        part.counts.get(need.name) is some(count)
+          and parts.count(other => need.kinds.has(other.kind)) >= count
       }
     }
   }
@@ -124,8 +166,8 @@ pub proof fn no_announced_part_is_absent(recipe: Recipe, tally: Tally, parts: [C
 
 // ## What an expired set lacks
 
-// A need that has too few parts or too many. `needed` is none if the count isn't known yet, because
-// some of the parts that announce it haven't arrived.
+// A need that has too few parts or too many. `needed` is none if the count isn't known, because
+// some of the parts that announce it haven't arrived, or came without it.
 pub data Mismatch is Json { need: Name, kinds: List<Name>, have: Size, needed: Size? }
 
 pub data Shortfall is Json { missing: List<Mismatch> = [], surplus: List<Mismatch> = [] }
@@ -138,11 +180,13 @@ spec fn count_for(need: Need, progress: Progress) -> Size {
   if need.quantity is :fixed(count) { count } else { progress.announced }
 }
 
-// Whether all the parts that announce a need's count have arrived, and all that announce theirs.
+// Whether all the parts that announce a need's count have arrived and given it, and so have all
+// that announce theirs.
 spec fn Tally.knows_count(self, recipe: Recipe, index: Int) -> Bool {
   decreases index
 
   if not (0 <= index < min(@needs.size, recipe.needs.size)) { return false }
+  if @needs[index].omitted > 0 { return false }
   :announced_by(announcer) = recipe.needs[index].quantity else return true
   every earlier in 0..index {
     if recipe.needs[earlier].name == announcer {
@@ -221,8 +265,9 @@ pub fn Tally.shortfall(self, recipe: Recipe) -> Shortfall {
     progress = @needs[index]
 
     // An announcer comes before the needs that it announces, so it has been listed by now.
-    is_known = not (need.quantity is :announced_by(announcer)
-      and shortfall.missing.any(mismatch => mismatch.need == announcer))
+    is_known = progress.omitted == 0
+      and not (need.quantity is :announced_by(announcer)
+        and shortfall.missing.any(mismatch => mismatch.need == announcer))
     needed: Size? = if is_known { progress.wanted(need) } else { none }
     mismatch = Mismatch { need: need.name, kinds: need.kinds, have: progress.arrived, needed }
     if progress.is_short(need) or not is_known {

@@ -102,3 +102,36 @@ test "a count is unknown until all of its announcers have arrived" {
   expect lacks(shipment(), [announcing("manifest", "pallet", 2), announcing("pallet", "box", 1)])
     == "missing pallet 1/2, missing box 0/?"
 }
+
+// ## Parts that were written for another version
+
+test "a kind that the recipe doesn't list fills no need, and isn't surplus" {
+  expect completes(order(), [header(0), plain("payment"), plain("parcel")])
+  expect lacks(order(), [header(0), plain("funding")]) == "missing funding 0/1"
+}
+
+test "a count is ignored unless the recipe asks it of that part" {
+  stray = announcing(each("payment", "parcel"), each("line", "funding", "box"), 3)
+  expect completes(order(), [header(1), plain("line"), plain("approval"), stray])
+}
+
+test "a count that wasn't given is unknown, and not 0, even with or_more" {
+  var recipe = order()
+  recipe.needs[1].or_more = each(false, true)
+  lines = each(0, 1)
+  parts = List.filled(lines, plain("line")) + [plain("header"), plain("payment")]
+  expect not completes(recipe, parts)
+  expect lacks(recipe, parts) == "missing line {lines}/?"
+}
+
+test "one announcer's count doesn't make up for another's, and what depends on it is unknown too" {
+  pallet = announcing("pallet", "box", 1)
+  expect lacks(shipment(), [
+    announcing("manifest", "pallet", 2),
+    pallet,
+    plain("pallet"),
+    plain("box"),
+  ]) == "missing box 1/?"
+  expect lacks(shipment(), [plain("manifest"), pallet, plain("box")])
+    == "missing pallet 1/?, missing box 1/?"
+}
