@@ -23,19 +23,6 @@ pub type Placement = held | complete(SetId) | expired(SetId) | late(SetId)
 
 pub data Answer { placement: Placement, is_duplicate: Bool }
 
-// An open set's tally only makes sense under the recipe that it was counted by.
-pub fn declare(edit state: State, name: Name, recipe: Recipe) fails Refusal {
-  claim keeps_valid(old state, state)
-  claim if succeeds { state.recipes.row(name) == recipe }
-
-  if state.recipes.get(name) == recipe { return }
-  if state.open_sets.count_by(it => it.recipe, name) > 0 {
-    fail Refusal(:conflict, "{name} can't be changed while it has open sets")
-  }
-
-  state.recipes.put(name, recipe)
-}
-
 // `quota` is the most weight that one recipe may store, so that one team's backlog can't stop the
 // rest.
 pub fn add_part(edit state: State, edit tx: Tx, submission: Submission, quota: Size) -> Answer
@@ -212,6 +199,7 @@ fn joined(
     weight: submission.weight(),
     deadline: now + Duration.from_ms(recipe.timeout_ms),
     report_size: memory.report_size(recipe),
+    version: recipe.version,
   }
 
   for done, other in linked {
@@ -346,13 +334,14 @@ fn next_batch(state: State, id: SetId) -> List<PartKey> {
 }
 
 fn close(edit state: State, id: SetId, recipe: Name, outcome: Outcome, now: Moment) {
-  remember_ms = declared_recipe(state, recipe).remember_ms
+  declared = declared_recipe(state, recipe)
   state.closed_sets.insert(id, ClosedSet {
     recipe,
     outcome,
     closed_at: now,
     delivery: Delivery(now),
-    remember_ms,
+    remember_ms: declared.remember_ms,
+    version: declared.version,
   })
 }
 
@@ -379,6 +368,7 @@ fn merged(a: OpenSet, b: OpenSet) -> OpenSet {
     weight: a.weight + b.weight,
     deadline: min(a.deadline, b.deadline),
     report_size: max(a.report_size, b.report_size),
+    version: a.version,
   }
 }
 
@@ -403,6 +393,7 @@ fn save_part(edit state: State, submission: Submission, set: SetId, now: Moment,
     body_hash: submission.body_hash(),
     received_at: now,
     is_late,
+    version: declared_recipe(state, submission.recipe).version,
   }
 
   state.parts.insert(submission.key(), part)

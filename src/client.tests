@@ -88,3 +88,9 @@ pub fn about(op: Str, reply: Str) -> Text {
 }
 
 pub fn ack(reply: Str) -> Text { send("consumer", about("ack", reply)) }
+
+// Returns the `versions` in the order recipe's stats, as JSON.
+pub fn versions_in_use() -> Text {
+  reply = send("admin", `{"op":"stats","recipe":"order"}`)
+  json.parse(reply).at("stats").at("versions").json() catch _ { reply }
+}

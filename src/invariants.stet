@@ -9,7 +9,7 @@ import ./state { ClosedSet, Part, SetId, State }
 // The other rules judge a set by its recipe, which mustn't shift under it.
 pub fn recipes_hold_still(before: State, after: State) -> Bool {
   after.recipes.all_changes(before.recipes, (name, _, new_recipe) => {
-    new_recipe is not none and before.open_sets.count_by(it => it.recipe, name) == 0
+    new_recipe is not none and before.open_count(name) == 0
   })
 }
 
@@ -83,8 +83,8 @@ pub fn outcomes_are_final(before: State, after: State) -> Bool {
     before.closed_sets,
     (_, old_set, new_set) => match (old_set, new_set) {
       (none, _) => true
-      (some(was), some(now)) => (now.recipe, now.outcome, now.closed_at)
-          == (was.recipe, was.outcome, was.closed_at)
+      (some(was), some(now)) => (now.recipe, now.version, now.outcome, now.closed_at)
+          == (was.recipe, was.version, was.outcome, was.closed_at)
         and (now.delivery == was.delivery or not was.delivery.is_acknowledged())
       (some(was), none) => was.delivery.is_acknowledged()
     },

@@ -10,6 +10,7 @@ import ./recipe { Declaration }
 import ./state { Queue, State }
 import ./tally { Mismatch }
 import ./refusal
+import ./versions
 
 // Times are in milliseconds, and short, so that steps often fall exactly on a deadline.
 type Lease = Int where 1 <= it <= 6
@@ -314,7 +315,7 @@ fn World.declare(edit self, team: Team, shape: Shape) {
     .finish()
   declared = json.decode<Declaration>(request)
   recipe = declared.to_recipe()
-  expect @accepts((tables, _) => assembly.declare(edit tables, declared.recipe, recipe))
+  expect @accepts((tables, _) => { _ = versions.declare(edit tables, declared.recipe, recipe) })
     == @model.declare(team, shape)
 }
 

@@ -4,7 +4,7 @@ import json { Json }
 import server/saved_state { Tx }
 import ./delivery { Delivery, Receipt }
 import ./part { Identifier, PartKey }
-import ./recipe { Count, Milliseconds, Name, PositiveMilliseconds }
+import ./recipe { Count, Milliseconds, Name, PositiveMilliseconds, Version }
 import ./refusal { Refusal }
 import ./state { ClosedSet, MissedSet, Queue, SetId, State }
 import ./tally { Mismatch }
@@ -26,7 +26,16 @@ pub data Extend is Json { receipt: Identifier, lease_ms: PositiveMilliseconds }
 pub data Stats is Json { recipe: Name }
 
 // How many sets a recipe has. A queue's count includes the sets that are leased.
-pub data Backlog is Json { open: Int, bundles: Size, expired: Size, late: Size, weight: Size }
+pub data Backlog is Json {
+  open: Int,
+  bundles: Size,
+  expired: Size,
+  late: Size,
+  weight: Size,
+  versions: List<VersionInUse>,  // oldest first
+}
+
+pub data VersionInUse is Json { version: Version, open: Int }
 
 pub data DeliveredPart is Json {
   kind: Name,
@@ -42,6 +51,7 @@ pub data Parcel is Json {
   receipt: Receipt,
   attempt: Size,
   closed_at: Moment,
+  version: Version? = none,           // not for a latecomer
   missing: List<Mismatch>? = none,    // only for an expired set
   surplus: List<Mismatch>? = none,    // only for an expired set
   late_for: List<MissedSet>? = none,  // only for a latecomer
@@ -73,13 +83,14 @@ fn next_in_turn(state: State, recipe: Name, queue: Queue, now: Moment) -> (SetId
 }
 
 pub fn backlog(state: State, recipe: Name) -> Backlog fails Refusal {
-  _ = state.recipe(recipe)
+  version = state.recipe(recipe).version
   Backlog {
-    open: state.open_sets.count_by(it => it.recipe, recipe),
+    open: state.open_count(recipe),
     bundles: length(state, recipe, :bundles),
     expired: length(state, recipe, :expired),
     late: length(state, recipe, :late),
     weight: state.weight_of(recipe),
+    versions: [VersionInUse { version, open: state.open_count_of(recipe, version) }],
   }
 }
 
@@ -127,10 +138,11 @@ fn parcel(id: SetId, set: ClosedSet, receipt: Receipt) -> Parcel {
   common = Parcel { set: id, receipt, attempt: set.delivery.attempts, closed_at: set.closed_at }
 
   match set.outcome {
-    :complete => common
+    :complete => Parcel { ..common, version: set.version }
     :late(missed) => Parcel { ..common, late_for: missed }
     :expired(shortfall) => Parcel {
       ..common,
+      version: set.version,
       missing: shortfall.missing,
       surplus: shortfall.surplus,
     }
@@ -255,12 +267,14 @@ spec fn only_edits_held_set(before: State, after: State, receipt: Receipt) -> Bo
 }
 
 spec fn Parcel.describes(self, set: ClosedSet) -> Bool {
-  (@attempt, @closed_at) == (set.delivery.attempts, set.closed_at) and match set.outcome {
-    :complete => @missing is none and @surplus is none and @late_for is none
-    :expired(report) =>
-      @missing == report.missing and @surplus == report.surplus and @late_for is none
-    :late(missed) => @missing is none and @surplus is none and @late_for == missed
-  }
+  (@attempt, @closed_at) == (set.delivery.attempts, set.closed_at)
+    and (if set.outcome is :late(_) { @version is none } else { @version == set.version })
+    and match set.outcome {
+      :complete => @missing is none and @surplus is none and @late_for is none
+      :expired(report) =>
+        @missing == report.missing and @surplus == report.surplus and @late_for is none
+      :late(missed) => @missing is none and @surplus is none and @late_for == missed
+    }
 }
 
 spec fn DeliveredPart.describes(self, state: State, key: PartKey, body: Text) -> Bool {

@@ -136,7 +136,8 @@ test "stats counts the sets that are open, or haven't been acknowledged" {
     // There are 8 parts, 8 keys and 3 counts, and 6 bodies of "null" are left.
     expect send("admin", `{"op":"stats","recipe":"order"}`)
       == `{"ok":true,"stats":{"open":1,"bundles":2,"expired":0,"late":1,"weight":`
-        + "{19 * 256 + 6 * 4}}}"
+        + "{19 * 256 + 6 * 4}"
+        + `,"versions":[{"version":1,"open":1}]}}`
     expect refusal(`{"op":"stats","recipe":"other"}`) == "unknown_recipe"
   })
 }

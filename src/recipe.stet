@@ -26,10 +26,15 @@ pub type Quantity = fixed(Count) | announced_by(Name)
 // One line of a recipe. A part of any of `kinds` counts toward it.
 pub data Need { name: Name, kinds: List<Name>, quantity: Quantity, or_more: Bool }
 
+// A recipe's versions are numbered from 1. So is all that was saved before there were versions.
+pub type Version = Int
+
+// One version of a recipe.
 pub data Recipe {
   needs: List<Need>,
   timeout_ms: PositiveMilliseconds,  // from a set's first part to its deadline
   remember_ms: Milliseconds,  // from a set's acknowledgment until its keys and ids are free again
+  version: Version = 1,
 }
 
 // ## Declaring

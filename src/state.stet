@@ -5,7 +5,7 @@ import server/store
 import ./delivery { Delivery, Receipt }
 import ./invariants
 import ./part { Identifier, PartKey }
-import ./recipe { Count, Name, Recipe }
+import ./recipe { Count, Name, Recipe, Version }
 import ./refusal { Refusal }
 import ./tally { Shortfall, Tally }
 import ./validity
@@ -24,6 +24,7 @@ pub data Part {
   body_hash: [u8; 32],  // to recognize a retry by, after the body has been dropped
   received_at: Moment,
   is_late: Bool,
+  version: Version = 1,  // the one that was current when it arrived, whichever ones it fits
 }
 
 pub data Body { json: Text }
@@ -66,20 +67,21 @@ pub data OpenSet {
   weight: Size,
   deadline: Moment,
   report_size: Size = 0,  // the memory that's kept back in case it expires
+  version: Version = 1,
 }
 
 // The one key of an index that's only there to keep a total.
 const total = 0
 
 pub data OpenSetIndexes {
-  recipe: store.Index<Name>,
+  version: store.Index<(Name, Version)>,
   expires: store.Due,
   report_size: store.Index<Int>,
 }
 
 pub OpenSetIndexes is store.Indexes<SetId, OpenSet> {
   fn add_keys(edit self, _id: SetId, set: OpenSet) {
-    @recipe.add(set.recipe)
+    @version.add((set.recipe, set.version))
     @expires.add(set.deadline)
     @report_size.add_amount(total, set.report_size)
   }
@@ -112,6 +114,7 @@ pub data ClosedSet {
   closed_at: Moment,
   delivery: Delivery,
   remember_ms: Size,
+  version: Version = 1,
 }
 
 // Returns none until the set has been acknowledged.
@@ -204,6 +207,14 @@ pub State is saved_state.Stored {
 
 pub fn State.recipe(self, name: Name) -> Recipe fails Refusal {
   @recipes.get(name) else fail Refusal(:unknown_recipe, "there's no recipe named {name}")
+}
+
+pub fn State.open_count(self, recipe: Name) -> Size {
+  @open_sets.all_by(it => it.version).under(recipe).count()
+}
+
+pub fn State.open_count_of(self, recipe: Name, version: Version) -> Int {
+  @open_sets.count_by(it => it.version, (recipe, version))
 }
 
 // The weight of all that's stored for a recipe, including the parts that are only remembered.

@@ -15,6 +15,7 @@ import ./refusal { Refusal }
 import ./sending
 import ./sign_in
 import ./state { State, database }
+import ./versions
 import ./waiting { Waiter }
 
 pub const options: listener.Options = listener.Options {
@@ -91,9 +92,8 @@ fn respond(
 fn declare(declaration: Declaration) {
   recipe = declaration.to_recipe()
   memory.with_room(memory.report_size(recipe), has_room => change((state, _) => {
-    is_repeat = state.recipes.get(declaration.recipe) == recipe
-    assembly.declare(edit state, declaration.recipe, recipe)
-    if not has_room and not is_repeat { fail no_room() }
+    is_new = versions.declare(edit state, declaration.recipe, recipe)
+    if is_new and not has_room { fail no_room() }
   }))
 }
 
