@@ -7,11 +7,12 @@ import ./counting { all_members, contents, contributions, members }
 import ./delivery { Delivery }
 import ./memory
 import ./part { Identifier, PartKey, Submission }
-import ./recipe { Name, Recipe, max_set_parts }
+import ./recipe { Name, Recipe, Version, max_set_parts }
 import ./refusal { Refusal }
 import ./state { Body, ClosedSet, MissedSet, OpenSet, Outcome, Part, SetId, State }
 import ./tally { Contribution, Tally, satisfies }
 import ./validity { closes_rightly, has_ended, is_valid, keeps_promises, keeps_valid }
+import ./versions
 
 // This keeps a merge within what one change may write.
 const max_set_weight = 16 << 20
@@ -53,11 +54,8 @@ pub fn add_part(edit state: State, edit tx: Tx, submission: Submission, quota: S
       and is_placement_of(state, stored.set, result.placement)
   }
 
-  // No count is taken for 0 because its announcer left it out.
-  claim if succeeds and not result.is_duplicate {
-    state.recipes.row(submission.recipe) is some(declared)
-      and part.fits(submission.contribution(), declared)
-  }
+  // Its kind and its counts fit one and the same version.
+  claim if succeeds and not result.is_duplicate { fits_a_version(old state, submission) }
 
   // A retry is recognized first, since the recipe may have changed since its set closed.
   if state.parts.get(submission.key()) is some(earlier) {
@@ -68,19 +66,30 @@ pub fn add_part(edit state: State, edit tx: Tx, submission: Submission, quota: S
     return Answer { placement: placement(state, earlier.set), is_duplicate: true }
   }
 
-  recipe = state.recipe(submission.recipe)
-  part.check_fits(submission.contribution(), recipe)
+  current = state.recipe(submission.recipe)
+  part.check_fits(submission.contribution(), current) catch refusal {
+    if not fits_earlier_version(state, submission) { fail refusal }
+  }
+
   if state.weight_of(submission.recipe) + submission.weight() > quota {
     fail Refusal(:full, "{submission.recipe} has used up its quota")
   }
 
-  set = place(edit state, edit tx, submission, recipe)
+  set = place(edit state, edit tx, submission, current)
   Answer { placement: placement(state, set), is_duplicate: false }
 }
 
+fn fits_earlier_version(state: State, submission: Submission) -> Bool {
+  contribution = submission.contribution()
+  state.earlier_versions.all().under(submission.recipe).values().any(recipe => {
+    part.check_fits(contribution, recipe) catch _ { return false }
+    true
+  })
+}
+
 // Stores a new part with the open sets that it links, or as a latecomer, and returns its set's id.
-fn place(edit state: State, edit tx: Tx, submission: Submission, recipe: Recipe) -> SetId {
-  proved require is_new_part(state, submission, recipe)
+fn place(edit state: State, edit tx: Tx, submission: Submission, current: Recipe) -> SetId {
+  proved require is_new_part(state, submission, current)
   claim if succeeds { keeps_promises(old state, state, tx.now) }
   claim if succeeds {
     is_stored(state, submission, tx.now) and state.parts.row(submission.key())?.set == result
@@ -99,11 +108,11 @@ fn place(edit state: State, edit tx: Tx, submission: Submission, recipe: Recipe)
   proof linked_sets_tell_if_late(old state, submission, linked, tx.now)
   if missed.is_empty() {
     prove identical(state, old state)
-    return join_sets(edit state, edit tx, submission, recipe, linked)
+    return join_sets(edit state, edit tx, submission, current, linked)
   }
 
   spec expired = state
-  id = report_latecomer(edit state, edit tx, submission, missed)
+  id = report_latecomer(edit state, edit tx, submission, current, missed)
   prove if is_valid(old state) {
     validity.is_only_reported(old state, state, submission.key(), id)
   }
@@ -126,10 +135,10 @@ fn join_sets(
   edit state: State,
   edit tx: Tx,
   submission: Submission,
-  recipe: Recipe,
+  current: Recipe,
   linked: [SetId],
 ) -> SetId {
-  proved require is_new_part(state, submission, recipe)
+  proved require is_new_part(state, submission, current)
   proved require are_linked_sets(state, submission, linked)
   proved require every id in linked { not has_ended(state, id, tx.now) }
   claim keeps_closed_sets(old state, state)
@@ -147,17 +156,14 @@ fn join_sets(
 
   // The largest set keeps its id, so a part moves at most log2(max_set_parts) times.
   id = linked.max_by(id => open_set(state, id).part_count) else new_set_id(state, edit tx)
-  set = joined(state, submission, recipe, linked, tx.now)
-  if set.part_count > max_set_parts or set.weight > max_set_weight {
-    fail Refusal(
-      :too_large,
-      "a set can have at most {max_set_parts} parts and weigh {max_set_weight} bytes",
-    )
-  }
+  (version, deadline) = terms_of_first(state, current, linked, tx.now)
+  earlier = state.earlier_versions.get((submission.recipe, version))
+  recipe = earlier else current
+  set = joined(state, submission, recipe, linked, deadline)
 
   prove state.closed_sets.row(id) is none
   dissolve(edit state, linked, id)
-  save_part(edit state, submission, id, tx.now, is_late: false)
+  save_part(edit state, submission, id, current.version, tx.now, is_late: false)
   proof if is_valid(old state) {
     merger_has_right_deadline(old state, state, submission, recipe, linked, id, set, tx.now)
     merger_has_right_tally(old state, state, submission, recipe, linked, id, set, tx.now)
@@ -165,7 +171,7 @@ fn join_sets(
 
   prove tx.now < set.deadline
   if set.tally.is_complete(recipe) {
-    close(edit state, id, set.recipe, :complete, tx.now)
+    close(edit state, id, set.recipe, recipe, :complete, tx.now)
   } else {
     state.open_sets.insert(id, set)
   }
@@ -177,40 +183,81 @@ fn join_sets(
     validity.other_tallies_stay_right(old state, state, id)
   }
 
+  if earlier is not none { versions.retire_unused(edit state, submission.recipe) }
   id
 }
 
-// Returns the set that a part makes with the open sets that it links.
+// Returns the version and the deadline that come from the first part of all, which may be the new
+// one. An older version means an earlier part, even if the clock has been set back since.
+fn terms_of_first(
+  state: State,
+  current: Recipe,
+  linked: [SetId],
+  now: Moment,
+) -> (Version, Moment) {
+  var version = current.version, deadline = now + Duration.from_ms(current.timeout_ms)
+  for id in linked {
+    set = open_set(state, id)
+    if set.version < version or (set.version == version and set.deadline < deadline) {
+      version = set.version
+      deadline = set.deadline
+    }
+  }
+
+  (version, deadline)
+}
+
+// Returns the set that a part makes with the open sets that it links, as judged by `recipe`.
 fn joined(
   state: State,
   submission: Submission,
   recipe: Recipe,
   linked: [SetId],
-  now: Moment,
-) -> OpenSet {
-  claim result.recipe == submission.recipe
-  claim counts_all(result.tally, state, submission, recipe, linked)
-  claim is_earliest(result.deadline, now + Duration.from_ms(recipe.timeout_ms), state, linked)
+  deadline: Moment,
+) -> OpenSet fails Refusal {
+  claim if succeeds { counts_all(result.tally, state, submission, recipe, linked) }
 
-  var set = OpenSet {
+  // This comes first, since it limits how many parts may have to be counted again.
+  sets = linked.map(id => open_set(state, id))
+  part_count = 1 + sets.sum(set => set.part_count)
+  weight = submission.weight() + sets.sum(set => set.weight)
+  if part_count > max_set_parts or weight > max_set_weight {
+    fail Refusal(
+      :too_large,
+      "a set can have at most {max_set_parts} parts and weigh {max_set_weight} bytes",
+    )
+  }
+
+  var total = Tally.of(recipe, [submission.contribution()])
+  for done, id in linked {
+    // So far, `total` counts the new part and the sets that are done.
+    invariant counts_all(total, state, submission, recipe, linked[..done])
+
+    next = tally_under(state, recipe, id, sets[done])
+    proof one_more_set_is_counted(total, state, submission, recipe, linked[..done], id)
+    total = total.plus(next)
+  }
+
+  OpenSet {
     recipe: submission.recipe,
-    tally: Tally.of(recipe, [submission.contribution()]),
-    part_count: 1,
-    weight: submission.weight(),
-    deadline: now + Duration.from_ms(recipe.timeout_ms),
+    tally: total,
+    part_count,
+    weight,
+    deadline,
     report_size: memory.report_size(recipe),
     version: recipe.version,
   }
+}
 
-  for done, other in linked {
-    // So far, `set` stands for the new part and the sets that are done.
-    invariant counts_all(set.tally, state, submission, recipe, linked[..done])
+// A stored tally only makes sense under its set's own version. A set only ever moves to an older
+// one, so each part is counted again at most seven times.
+fn tally_under(state: State, recipe: Recipe, id: SetId, set: OpenSet) -> Tally {
+  if set.version == recipe.version { return set.tally }
 
-    proof one_more_set_is_counted(set.tally, state, submission, recipe, linked[..done], other)
-    set = merged(set, open_set(state, other))
-  }
-
-  set
+  Tally.of(recipe, state.parts_of(id).map(key => {
+    counts = state.parts.read(key, part => part.counts) else panic("an indexed part exists")
+    Contribution { kind: key.1, counts }
+  }))
 }
 
 // Removes some open sets, and moves all of their parts to the set `heir`.
@@ -230,6 +277,7 @@ fn report_latecomer(
   edit state: State,
   edit tx: Tx,
   submission: Submission,
+  current: Recipe,
   missed: List<MissedSet>,
 ) -> SetId {
   claim keeps_valid(old state, state)
@@ -243,8 +291,8 @@ fn report_latecomer(
   }
 
   id = new_set_id(state, edit tx)
-  save_part(edit state, submission, id, tx.now, is_late: true)
-  close(edit state, id, submission.recipe, :late(missed), tx.now)
+  save_part(edit state, submission, id, current.version, tx.now, is_late: true)
+  close(edit state, id, submission.recipe, current, :late(missed), tx.now)
   proof if is_valid(old state) { validity.other_tallies_stay_right(old state, state, id) }
   id
 }
@@ -296,9 +344,10 @@ pub fn expire_if_due(edit state: State, id: SetId, now: Moment) {
 
   set = state.open_sets.get(id) else return
   if now < set.deadline { return }
-  shortfall = set.tally.shortfall(declared_recipe(state, set.recipe))
+  recipe = state.version(set.recipe, set.version) else panic("a version with open sets is kept")
   state.open_sets.remove(id)
-  close(edit state, id, set.recipe, :expired(shortfall), now)
+  close(edit state, id, set.recipe, recipe, :expired(set.tally.shortfall(recipe)), now)
+  versions.retire_unused(edit state, set.recipe)
 }
 
 // Frees a closed set's keys and its parts' ids, if it has been remembered for long enough. A large
@@ -333,20 +382,15 @@ fn next_batch(state: State, id: SetId) -> List<PartKey> {
   batch
 }
 
-fn close(edit state: State, id: SetId, recipe: Name, outcome: Outcome, now: Moment) {
-  declared = declared_recipe(state, recipe)
+fn close(edit state: State, id: SetId, name: Name, recipe: Recipe, outcome: Outcome, now: Moment) {
   state.closed_sets.insert(id, ClosedSet {
-    recipe,
+    recipe: name,
     outcome,
     closed_at: now,
     delivery: Delivery(now),
-    remember_ms: declared.remember_ms,
-    version: declared.version,
+    remember_ms: recipe.remember_ms,
+    version: recipe.version,
   })
-}
-
-fn declared_recipe(state: State, name: Name) -> Recipe {
-  state.recipes.get(name) else panic("a recipe is never removed")
 }
 
 // Returns each set that has one of the part's keys, once.
@@ -358,18 +402,6 @@ fn linked_sets(state: State, submission: Submission) -> List<SetId> {
 
 fn open_set(state: State, id: SetId) -> OpenSet {
   state.open_sets.get(id) else panic("a part's set is open if it isn't closed")
-}
-
-fn merged(a: OpenSet, b: OpenSet) -> OpenSet {
-  OpenSet {
-    recipe: a.recipe,
-    tally: a.tally.plus(b.tally),
-    part_count: a.part_count + b.part_count,
-    weight: a.weight + b.weight,
-    deadline: min(a.deadline, b.deadline),
-    report_size: max(a.report_size, b.report_size),
-    version: a.version,
-  }
 }
 
 fn move_parts(edit state: State, from: SetId, to: SetId) {
@@ -385,7 +417,14 @@ fn move_parts(edit state: State, from: SetId, to: SetId) {
   }
 }
 
-fn save_part(edit state: State, submission: Submission, set: SetId, now: Moment, is_late: Bool) {
+fn save_part(
+  edit state: State,
+  submission: Submission,
+  set: SetId,
+  version: Version,
+  now: Moment,
+  is_late: Bool,
+) {
   part = Part {
     set,
     keys: submission.distinct_keys(),
@@ -393,7 +432,7 @@ fn save_part(edit state: State, submission: Submission, set: SetId, now: Moment,
     body_hash: submission.body_hash(),
     received_at: now,
     is_late,
-    version: declared_recipe(state, submission.recipe).version,
+    version,
   }
 
   state.parts.insert(submission.key(), part)

@@ -132,6 +132,15 @@ spec fn is_new_part(state: State, submission: Submission, recipe: Recipe) -> Boo
     and identical(state.recipes.row(submission.recipe), some(recipe))
 }
 
+spec fn fits_a_version(state: State, submission: Submission) -> Bool {
+  (state.recipes.row(submission.recipe) is some(current)
+      and part.fits(submission.contribution(), current))
+    or any version: Version {
+      state.earlier_versions.row((submission.recipe, version)) is some(earlier)
+        and part.fits(submission.contribution(), earlier)
+    }
+}
+
 // One part is now in `set`, and no other has come or gone.
 spec fn only_adds(before: State, after: State, added: PartKey, set: SetId, is_late: Bool) -> Bool {
   after.parts.row(added) is some(part)

@@ -3,13 +3,55 @@
 // can't be in both.
 import ./delivery { Delivery }
 import ./part { Identifier }
-import ./recipe { Name }
+import ./recipe { Name, Recipe }
 import ./state { ClosedSet, Part, SetId, State }
 
-// The other rules judge a set by its recipe, which mustn't shift under it.
+// The other rules judge a set by its version of the recipe, which mustn't shift under it.
 pub fn recipes_hold_still(before: State, after: State) -> Bool {
-  after.recipes.all_changes(before.recipes, (name, _, new_recipe) => {
-    new_recipe is not none and before.open_count(name) == 0
+  go_forward = after.recipes.all_changes(
+    before.recipes,
+    (name, old_recipe, new_recipe) => match (old_recipe, new_recipe) {
+      (none, some(now)) => now.version == 1
+      (some(was), some(now)) => now.version == was.version + 1
+        and (before.open_count_of(name, was.version) == 0
+          or after.earlier_versions.get((name, was.version)) == was)
+      (_, none) => false
+    },
+  )
+
+  stay_as_they_were = after.earlier_versions.all_changes(
+    before.earlier_versions,
+    (key, _, new_recipe) => {
+      kept = new_recipe else return true
+      kept.version == key.1 and before.recipes.get(key.0) == kept
+    },
+  )
+
+  go_forward and stay_as_they_were
+}
+
+// A part may fit any version that's stored, so one mustn't outlast its open sets either.
+pub fn versions_are_in_use(before: State, after: State) -> Bool {
+  after.earlier_versions.all_changes(before.earlier_versions, (key, _, kept) => {
+    (kept is not none) == (after.open_count_of(key.0, key.1) > 0)
+  })
+    and after.open_sets.all_old_rows(before.open_sets, set => {
+      not after.earlier_versions.has((set.recipe, set.version))
+        or after.open_count_of(set.recipe, set.version) > 0
+    })
+}
+
+// A set's version is worked out afresh as it closes, from those that its parts arrived under.
+pub fn sets_follow_their_first_part(before: State, after: State) -> Bool {
+  parts_are_marked = after.parts.all_changes(before.parts, (key, old_part, new_part) => {
+    (none, some(part)) = (old_part, new_part) else return true
+    before.recipes.read(key.0, current => current.version) == part.version
+  })
+
+  parts_are_marked and after.closed_sets.all_changes(before.closed_sets, (id, old_set, new_set) => {
+    (none, some(set)) = (old_set, new_set) else return true
+    after.parts.all_with_key(it => it.set, id).map(row => row.read(part => part.version)).min()
+      == set.version
   })
 }
 
@@ -131,8 +173,8 @@ pub fn sets_are_remembered(before: State, after: State, now: Moment) -> Bool {
   sets_stay = after.closed_sets.all_changes(
     before.closed_sets,
     (_, old_set, new_set) => match (old_set, new_set) {
-      (none, some(set)) =>
-        before.recipes.get(set.recipe) is some(recipe) and set.remember_ms == recipe.remember_ms
+      (none, some(set)) => before.version(set.recipe, set.version) is some(recipe)
+        and set.remember_ms == recipe.remember_ms
       // Forgetting a large set puts off each of its later batches.
       (some(was), some(set)) => set.remember_ms == was.remember_ms
         or (set.remember_ms > was.remember_ms and may_forget(was, now))
@@ -176,18 +218,21 @@ fn has_closed(state: State, recipe: Name, key: Identifier, now: Moment) -> Bool 
 pub fn deadlines_are_met(before: State, after: State, now: Moment) -> Bool {
   after.closed_sets.all_changes(before.closed_sets, (id, old_set, new_set) => {
     if old_set is none and new_set is some(set) and set.outcome is not :late(_) {
-      before.recipes.get(set.recipe) is some(recipe)
-        and (set.outcome is :expired(_))
-          == is_overdue(after, id, Duration.from_ms(recipe.timeout_ms), now)
+      before.version(set.recipe, set.version) is some(recipe)
+        and (set.outcome is :expired(_)) == is_overdue(after, id, recipe, now)
     } else {
       true
     }
   })
 }
 
-fn is_overdue(state: State, id: SetId, timeout: Duration, now: Moment) -> Bool {
+// A part that arrived under a later version wasn't the first, whatever the clock said.
+fn is_overdue(state: State, id: SetId, recipe: Recipe, now: Moment) -> Bool {
+  timeout = Duration.from_ms(recipe.timeout_ms)
   for row in state.parts.all_with_key(it => it.set, id) {
-    if now >= row.read(part => part.received_at) + timeout { return true }
+    if row.read(part => part.version == recipe.version and now >= part.received_at + timeout) {
+      return true
+    }
   }
 
   false
@@ -196,7 +241,8 @@ fn is_overdue(state: State, id: SetId, timeout: Duration, now: Moment) -> Bool {
 pub fn bundles_are_complete(before: State, after: State) -> Bool {
   after.closed_sets.all_changes(before.closed_sets, (id, old_set, new_set) => {
     if old_set is none and new_set is some(set) and set.outcome is :complete {
-      satisfies_recipe(after, id, set.recipe)
+      before.version(set.recipe, set.version) is some(recipe)
+        and satisfies_recipe(after, id, recipe)
     } else {
       true
     }
@@ -206,9 +252,7 @@ pub fn bundles_are_complete(before: State, after: State) -> Bool {
 data GivenCounts { parts: Int = 0, sum: Int = 0 }
 
 // Counts the set's parts afresh, from their rows.
-fn satisfies_recipe(state: State, id: SetId, recipe_name: Name) -> Bool {
-  recipe = state.recipes.get(recipe_name) else return false
-
+fn satisfies_recipe(state: State, id: SetId, recipe: Recipe) -> Bool {
   // The counts are kept by the kind that gave them and the need that they're for.
   var arrived = Map<Name, Int>(), counts = Map<(Name, Name), GivenCounts>()
   for row in state.parts.all_with_key(it => it.set, id) {

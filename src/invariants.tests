@@ -8,6 +8,7 @@ import ./part { PartKey, Submission }
 import ./queues
 import ./recipe { Declaration }
 import ./tally
+import ./versions
 
 const open_header: PartKey = ("order", "header", "open")
 const open_line: PartKey = ("order", "line", "open")
@@ -135,6 +136,11 @@ test "a bundle can't turn into an expired set" {
   }) == "a closed set's outcome is final"
 }
 
+test "a bundle's version can't change" {
+  expect rule_broken_by((tables, _) => edit_bundle(edit tables, set => { set.version = 2 }))
+    == "a closed set's outcome is final"
+}
+
 test "a wrong tally can't release a bundle" {
   expect rule_broken_by((tables, tx) => {
     add_line(edit tables, set_of(tables, open_line), "open")
@@ -157,6 +163,57 @@ test "a bundle can't be released on a count that wasn't given, or that came from
   expect rule_broken_at(1s, before, (tables, tx) => {
     submit(edit tables, edit tx, client.part("approval", "bare", ["bare", "paid"]))
   }) == "a bundle satisfies its recipe"
+}
+
+// ## Versions
+
+// The second version has an hour for each set, and takes any number of lines.
+fn second_version(tables: State) -> Recipe {
+  var recipe = Recipe { ..tables.recipe("order"), version: 2, timeout_ms: 1h.ms() }
+  recipe.needs[1].or_more = true
+  recipe
+}
+
+// The open order is still on the first version.
+fn revised() -> State {
+  var tables = two_orders()
+  expect versions.revise(edit tables, "order", second_version(tables))
+  tables
+}
+
+test "a revision can't drop the version that an open set follows, edit it or skip a number" {
+  rule = "a recipe stays, and doesn't change under an open set"
+  expect rule_broken_by((tables, _) => tables.recipes.put("order", second_version(tables))) == rule
+  expect rule_broken_at(1s, revised(), (tables, _) => {
+    _ = tables.earlier_versions.update(("order", 1), recipe => { recipe.timeout_ms = 1 })
+  }) == rule
+
+  (version, broken) = each((1, rule), (3, "none"), (4, rule))
+  expect rule_broken_at(1s, revised(), (tables, _) => {
+    _ = tables.recipes.update("order", recipe => { recipe.version = version })
+  }) == broken
+}
+
+test "an earlier version can't go before its last open set, or stay after it" {
+  rule = "an earlier version is kept for just as long as it has open sets"
+  expect rule_broken_at(1s, revised(), (tables, _) => tables.earlier_versions.remove(("order", 1)))
+    == rule
+  expect rule_broken_at(1m, revised(), (tables, tx) => {
+    close_open_order(edit tables, :expired(tally.Shortfall {}), tx.now)
+  }) == rule
+}
+
+test "a set can't close under a later version than its first part's, or a part be backdated" {
+  rule = "a set follows the version that its first part arrived under"
+  var moved = revised()
+  expect moved.open_sets.update(set_of(moved, open_header), set => { set.version = 2 })
+  expect rule_broken_at(1s, moved, (tables, tx) => {
+    submit(edit tables, edit tx, client.part("payment", "1", ["open"]))
+  }) == rule
+
+  expect rule_broken_at(1s, revised(), (tables, _) => {
+    add_line(edit tables, set_of(tables, open_line), "open")
+  }) == rule
 }
 
 // ## Leases

@@ -3,13 +3,14 @@ import json { Json }
 import ./assembly { Answer }
 import ./part { Submission }
 import ./queues { Ack, Backlog, DeliveredPart, Extend, Nack, Parcel, Stats, Take }
-import ./recipe { Declaration }
+import ./recipe { Declaration, Revision }
 import ./refusal { Refusal }
 
 pub const max_line_size = 1 << 20
 
 pub type Request =
   | declare(Declaration)
+  | revise(Revision)
   | put(Submission)
   | take_next(Take)
   | ack(Ack)

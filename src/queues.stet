@@ -83,14 +83,17 @@ fn next_in_turn(state: State, recipe: Name, queue: Queue, now: Moment) -> (SetId
 }
 
 pub fn backlog(state: State, recipe: Name) -> Backlog fails Refusal {
-  version = state.recipe(recipe).version
+  versions = state.versions_of(recipe)
   Backlog {
     open: state.open_count(recipe),
     bundles: length(state, recipe, :bundles),
     expired: length(state, recipe, :expired),
     late: length(state, recipe, :late),
     weight: state.weight_of(recipe),
-    versions: [VersionInUse { version, open: state.open_count_of(recipe, version) }],
+    versions: versions.map(version => VersionInUse {
+      version,
+      open: state.open_count_of(recipe, version),
+    }),
   }
 }
 

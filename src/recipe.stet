@@ -1,4 +1,5 @@
 // A recipe says which parts make a complete set.
+import format
 import json { Json }
 import ./refusal { Refusal }
 
@@ -54,6 +55,8 @@ pub data Declaration is Json {
   timeout_ms: PositiveMilliseconds,
   remember_ms: Milliseconds = day_ms,
 }
+
+pub data Revision is Json { declaration: format.Flat<Declaration>, version: Version }
 
 // A need has a name and kinds of its own, and can only take its count from an earlier need.
 spec fn Need.may_follow(self, earlier: [Need]) -> Bool {

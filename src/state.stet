@@ -145,7 +145,10 @@ pub ClosedSetIndexes is store.Indexes<SetId, ClosedSet> {
 // ## The tables
 
 pub data State {
+  // Each recipe's current version, and those before it that still have open sets.
   recipes: store.Table<Name, Recipe> = store.Table(max_rows: max_recipes),
+  earlier_versions: store.Table<(Name, Version), Recipe> = store.Table(),
+
   parts: store.Table<PartKey, Part, store.InMemory, PartIndexes> = store.Table(),
   bodies: store.Table<PartKey, Body, store.InMemory, BodyIndexes> = store.Table(),
   open_sets: store.Table<SetId, OpenSet, store.InMemory, OpenSetIndexes> = store.Table(),
@@ -161,6 +164,12 @@ pub State is saved_state.Stored {
     hold_still = invariants.recipes_hold_still(before, after)
     kept_recipes = tx.keeps_rule("a recipe stays, and doesn't change under an open set", hold_still)
     proved require kept_recipes
+
+    are_in_use = invariants.versions_are_in_use(before, after)
+    tx.guard_rule("an earlier version is kept for just as long as it has open sets", are_in_use)
+
+    follow_first = invariants.sets_follow_their_first_part(before, after)
+    tx.guard_rule("a set follows the version that its first part arrived under", follow_first)
 
     have_one_set = invariants.parts_have_one_set(before, after)
     tx.guard_rule("each part is in exactly one set", have_one_set)
@@ -207,6 +216,17 @@ pub State is saved_state.Stored {
 
 pub fn State.recipe(self, name: Name) -> Recipe fails Refusal {
   @recipes.get(name) else fail Refusal(:unknown_recipe, "there's no recipe named {name}")
+}
+
+// Returns none unless that version is in use.
+pub fn State.version(self, name: Name, version: Version) -> Recipe? {
+  current = try @recipes.get(name)
+  if current.version == version { current } else { @earlier_versions.get((name, version)) }
+}
+
+// The versions that are in use, oldest first.
+pub fn State.versions_of(self, name: Name) -> List<Version> fails Refusal {
+  @earlier_versions.all().under(name).keys().map(key => key.1) + [@recipe(name).version]
 }
 
 pub fn State.open_count(self, recipe: Name) -> Size {

@@ -10,7 +10,7 @@ import ./memory
 import ./part { Submission }
 import ./protocol { NotJson, Request }
 import ./queues { Parcel, Take }
-import ./recipe { Declaration }
+import ./recipe { Recipe }
 import ./refusal { Refusal }
 import ./sending
 import ./sign_in
@@ -65,7 +65,14 @@ fn respond(
 ) -> Text {
   match request {
     :declare(declaration) => {
-      declare(declaration)
+      recipe = declaration.to_recipe()
+      save_recipe(recipe, state => versions.declare(edit state, declaration.recipe, recipe))
+      protocol.ok
+    }
+    :revise(revision) => {
+      declaration = revision.declaration.value
+      recipe = Recipe { ..declaration.to_recipe(), version: revision.version }
+      save_recipe(recipe, state => versions.revise(edit state, declaration.recipe, recipe))
       protocol.ok
     }
     :put(submission) => protocol.placed(put(submission, quota))
@@ -89,10 +96,10 @@ fn respond(
   }
 }
 
-fn declare(declaration: Declaration) {
-  recipe = declaration.to_recipe()
+// `save` returns false for a repeat, which needs no room.
+fn save_recipe(recipe: Recipe, save: fn(edit State) -> Bool fails Refusal) {
   memory.with_room(memory.report_size(recipe), has_room => change((state, _) => {
-    is_new = versions.declare(edit state, declaration.recipe, recipe)
+    is_new = save(edit state)
     if is_new and not has_room { fail no_room() }
   }))
 }

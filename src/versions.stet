@@ -1,9 +1,12 @@
-// Changes recipes. Each public function that edits is one change to the store, which is discarded
-// if it fails.
+// Keeps each recipe's versions for as long as they're in use, which is while they're current or
+// have open sets. `declare` and `revise` are each one change to the store, which is discarded if
+// it fails.
 import ./recipe { Name, Recipe }
 import ./refusal { Refusal }
 import ./state { State }
 import ./validity { keeps_valid }
+
+const max_versions_in_use = 8
 
 // Gives a recipe this content, under the next number. Returns false if it already has it.
 pub fn declare(edit state: State, name: Name, content: Recipe) -> Bool fails Refusal {
@@ -12,16 +15,53 @@ pub fn declare(edit state: State, name: Name, content: Recipe) -> Bool fails Ref
     state.recipes.row(name) is some(current) and has_content(current, content)
   }
 
-  current = state.recipes.get(name)
-  if current is some(declared) and has_content(declared, content) { return false }
+  current = state.recipes.get(name) else {
+    state.recipes.put(name, Recipe { ..content, version: 1 })
+    return true
+  }
+
+  if has_content(current, content) { return false }
   if state.open_count(name) > 0 {
     fail Refusal(:conflict, "{name} can't be changed while it has open sets")
   }
 
-  state.recipes.put(name, Recipe { ..content, version: (current?.version else 0) + 1 })
-  true
+  revise(edit state, name, Recipe { ..content, version: current.version + 1 })
 }
 
 fn has_content(recipe: Recipe, content: Recipe) -> Bool {
   recipe == Recipe { ..content, version: recipe.version }
+}
+
+// Makes `next` the current version. Returns false if it already is.
+pub fn revise(edit state: State, name: Name, next: Recipe) -> Bool fails Refusal {
+  claim keeps_valid(old state, state)
+  claim if succeeds { state.recipes.row(name) == next }
+
+  current = state.recipe(name)
+  if next == current { return false }
+  if next.version != current.version + 1 {
+    fail Refusal(
+      :conflict,
+      "{name} is at version {current.version}, so a revision has to be version {current.version + 1}",
+    )
+  }
+
+  if state.open_count_of(name, current.version) > 0 {
+    state.earlier_versions.insert((name, current.version), current)
+  }
+
+  state.recipes.put(name, next)
+  if state.earlier_versions.count_under(name) + 1 > max_versions_in_use {
+    fail Refusal(:full, "{name} can have at most {max_versions_in_use} versions in use")
+  }
+
+  true
+}
+
+// Drops each of a recipe's earlier versions whose last open set has closed, or has joined one of an
+// older version.
+pub fn retire_unused(edit state: State, name: Name) {
+  for key in state.earlier_versions.all().under(name).keys() {
+    if state.open_count_of(name, key.1) == 0 { state.earlier_versions.remove(key) }
+  }
 }

@@ -1,12 +1,208 @@
 // Changing a recipe, against the real main.
-import server/scenarios { move_clock, start, wait }
+import server/scenarios { close, kill, move_clock, start, wait }
 import ./client {
-  ack, delivered, header, ok, order_recipe, part, part_names, put, put_order, send, take_from,
-  versions_in_use, with_server,
+  ack, delivered, field, nothing, refusal, with_member, header, ok, order_recipe, part, part_names,
+  put, put_order, send, take_from, versions_in_use, with_server,
 }
 import ./main
 
 with scenarios
+
+// Two sets of rules for an order. The second drops approvals, and adds parcels and a check.
+const one = `"timeout_ms":6000,"needs":[{"name":"header"},{"name":"line","count_from":"header"},`
+  + `{"name":"funding","kinds":["payment","approval"],"or_more":true}]`
+
+const two = `"timeout_ms":2000,"remember_ms":0,"needs":[{"name":"header"},`
+  + `{"name":"line","count_from":"header"},{"name":"parcel","count_from":"header"},`
+  + `{"name":"payment"},{"name":"check"}]`
+
+fn declaration(rules: Str) -> Text { with_member(`{"op":"declare","recipe":"order"}`, rules) }
+
+fn revision(rules: Str, version: Int) -> Text {
+  with_member(`{"op":"revise","recipe":"order"}`, "\"version\":{version},{rules}")
+}
+
+fn revise_to(rules: Str, version: Int) { expect send("admin", revision(rules, version)) == ok }
+
+fn header_with(id: Str, keys: [Str], counts: Str) -> Text {
+  with_member(part("header", id, keys), `"counts":` + counts)
+}
+
+// Starts a server whose first version of the order recipe is `one`.
+fn with_one(scenario: fn()) {
+  scenarios.run(main.main, settings: ["--listen", "127.0.0.1:8090"], () => {
+    expect send("admin", declaration(one)) == ok
+    scenario()
+  })
+}
+
+// ## Which version a set follows
+
+test "an old order finishes under its own version, even after a restart" {
+  with_one(() => {
+    expect put(header("1", ["a"], 1)) == "held"
+    revise_to(two, 2)
+    expect versions_in_use() == `[{"version":1,"open":1},{"version":2,"open":0}]`
+
+    kill()
+    for connection in ["admin", "producer"] { close(connection) }
+    start([])
+    expect put(part("line", "1", ["a"])) == "held"
+    expect put(part("approval", "1", ["a"])) == "complete"
+    expect delivered(take_from("bundles"), "version") == "1"
+    expect versions_in_use() == `[{"version":2,"open":0}]`
+
+    expect refusal(part("approval", "2", ["b"])) == "bad_request"
+    retry = send("producer", part("approval", "1", ["a"]))
+    expect retry.contains(`"duplicate":true`) and field(retry, "status") == "complete"
+  })
+}
+
+test "a new order follows the new rules" {
+  with_one(() => {
+    revise_to(two, 2)
+    expect put(header_with("1", ["a"], `{"line":1,"parcel":0}`)) == "held"
+    for kind in ["line", "payment"] { expect put(part(kind, "1", ["a"])) == "held" }
+    expect put(part("check", "1", ["a"])) == "complete"
+    expect delivered(take_from("bundles"), "version") == "2"
+  })
+}
+
+test "linked sets follow the oldest of their versions, and are remembered by it" {
+  with_one(() => {
+    expect put(part("line", "1", ["a"])) == "held"
+    revise_to(two, 2)
+    for kind in ["payment", "check"] { expect put(part(kind, "1", ["i"])) == "held" }
+    expect versions_in_use() == `[{"version":1,"open":1},{"version":2,"open":1}]`
+
+    expect put(header_with("1", ["a", "i"], `{"line":1,"parcel":3}`)) == "complete"
+    bundle = take_from("bundles")
+    expect delivered(bundle, "version") == "1"
+    expect part_names(bundle) == "check/1 header/1 line/1 payment/1"
+    expect bundle.contains(`"counts":{"line":1,"parcel":3}`)
+    expect ack(bundle) == ok
+
+    wait(1s)
+    expect put(part("parcel", "1", ["a"])) == "late"
+    late = take_from("late")
+    expect part_names(late) == "parcel/1" and not late.contains("version")
+
+    // The latecomer has the current version's `remember_ms`, so its id is soon free.
+    expect ack(late) == ok
+    wait(1s)
+    expect put(part("parcel", "1", ["b"])) == "held"
+  })
+}
+
+test "the old deadline stands" {
+  with_one(() => {
+    expect put(part("line", "1", ["a"])) == "held"
+    revise_to(two, 2)
+    expect put(part("payment", "1", ["i"])) == "held"
+    expect put(header("1", ["a", "i"], 2)) == "held"
+    wait(4s)
+    expect take_from("expired") == nothing
+
+    wait(2s)
+    expired = take_from("expired")
+    expect delivered(expired, "version") == "1"
+    expect part_names(expired) == "header/1 line/1 payment/1"
+    expect delivered(expired, "missing") == `[{"need":"line","kinds":["line"],"have":1,"needed":2}]`
+    expect delivered(expired, "surplus") == "[]"
+    expect take_from("expired") == nothing
+    expect versions_in_use() == `[{"version":2,"open":0}]`
+  })
+}
+
+test "the old deadline stands even if the clock was set back before a newer set began" {
+  with_one(() => {
+    expect put(part("line", "1", ["a"])) == "held"
+    revise_to(one.replace("6000", "600000"), 2)
+    move_clock(-1m)
+    expect put(part("payment", "1", ["i"])) == "held"
+
+    // By the clock, the payment is the first part, and has waited too long for version 1.
+    wait(10s)
+    expect put(header("1", ["a", "i"], 1)) == "complete"
+  })
+}
+
+test "a set isn't released on a count that was never given" {
+  with_one(() => {
+    expect put(part("line", "z", ["z"])) == "held"
+    revise_to(two, 2)
+    expect put(header("1", ["a"], 1)) == "held"
+    for kind in ["line", "payment", "check", "approval"] {
+      expect put(part(kind, "1", ["a"])) == "held"
+    }
+
+    wait(2s)
+    expired = take_from("expired")
+    expect delivered(expired, "version") == "2"
+    expect part_names(expired) == "approval/1 check/1 header/1 line/1 payment/1"
+    expect delivered(expired, "missing") == `[{"need":"parcel","kinds":["parcel"],"have":0}]`
+    expect delivered(expired, "surplus") == "[]"
+  })
+}
+
+test "a part's kind and counts have to fit the same version" {
+  with_one(() => {
+    expect put(part("line", "1", ["a"])) == "held"
+    revise_to(two.replace(`{"name":"header"}`, `{"name":"header","kinds":["cover"]}`), 2)
+    expect refusal(header_with("1", ["a"], `{"line":1,"parcel":0}`)) == "bad_request"
+    expect refusal(with_member(part("cover", "1", ["a"]), `"counts":{"line":1}`)) == "bad_request"
+  })
+}
+
+// ## Numbers
+
+test "a revision takes the next number, or repeats the current one" {
+  with_one(() => {
+    expect put(part("line", "1", ["a"])) == "held"
+    for version in [3, 0, -1, Int.max_value()] {
+      expect refusal(revision(two, version)) == "conflict"
+    }
+
+    for _ in 0..2 { revise_to(two, 2) }
+    for version in [2, 1] { expect refusal(revision(one, version)) == "conflict" }
+    expect send("admin", declaration(two)) == ok
+    expect refusal(declaration(one)) == "conflict"
+    revise_to(one, 3)
+    expect versions_in_use() == `[{"version":1,"open":1},{"version":3,"open":0}]`
+    expect refusal(revision(one, 1).replace("order", "other")) == "unknown_recipe"
+  })
+}
+
+test "a revision is checked as a declaration is, and has to have a version" {
+  with_one(() => {
+    expect send("admin", revision(one.replace("6000", "0"), 2))
+      == send("admin", declaration(one.replace("6000", "0")))
+    expect refusal(revision(one.replace(`"line"`, `"header"`), 2)) == "bad_request"
+    expect refusal(with_member(revision(two, 2), `"colour":1`)) == "bad_request"
+    expect refusal(declaration(two).replace("declare", "revise")) == "bad_request"
+    expect refusal(revision(two, 2).replace("revise", "declare")) == "bad_request"
+    expect versions_in_use() == `[{"version":1,"open":0}]`
+  })
+}
+
+test "at most eight versions are in use" {
+  with_one(() => {
+    for version in 1..=8 {
+      revise_to(one, version)
+      expect put(part("line", "{version}", ["k{version}"])) == "held"
+    }
+
+    expect refusal(revision(one, 9)) == "full"
+    revise_to(one, 8)
+    expect put(header("1", ["k1"], 1)) == "held"
+    expect put(part("payment", "1", ["k1"])) == "complete"
+    revise_to(one, 9)
+
+    in_use = List.filled_by(7, index => `{"version":` + "{index + 2}" + `,"open":1}`).join(",")
+    expect versions_in_use() == "[{in_use}," + `{"version":9,"open":0}]`
+    revise_to(one, 10)  // It takes the place of 9, which has no open sets.
+  })
+}
 
 test "a change by declare takes the next number, and a closed set keeps its own" {
   with_server(() => {
@@ -27,6 +223,8 @@ test "a change by declare takes the next number, and a closed set keeps its own"
   })
 }
 
+// ## Old data
+
 // The last build without versions saved this, with an order recipe whose sets have ten minutes. It
 // has a bundle, and an open set with only a header, whose key is "a" and which announces no lines.
 const old_journal: [u8] = embed "../test/before_versions.journal"
@@ -46,6 +244,7 @@ test "data that was saved before there were versions is all version 1" {
       first = take_from("bundles")
       expect delivered(first, "version") == "1" and ack(first) == ok
 
+      revise_to(two, 2)
       expect put(part("approval", "2", ["a"])) == "complete"
       second = take_from("bundles")
       expect delivered(second, "version") == "1" and part_names(second) == "approval/2 header/2"
