@@ -6,7 +6,7 @@ import server/saved_state
 import ./assembly
 import ./part { Submission }
 import ./queues { Parcel }
-import ./recipe { Declaration }
+import ./recipe { Declaration, Recipe }
 import ./state { Queue, State }
 import ./tally { Mismatch }
 import ./refusal
@@ -19,11 +19,23 @@ type Team = red | blue  // Each has a recipe of its own, under its name.
 type Kind = header | line | payment | approval
 
 // A part that's to be sent. If its recipe has it announce any counts, they're made from `count`.
-data Draft { team: Team, kind: Kind, id: Few, key: Few, other_key: Few, count: Few, body: Bool }
+// Its producer may be `behind` by some versions.
+data Draft {
+  team: Team,
+  behind: Few,
+  kind: Kind,
+  id: Few,
+  key: Few,
+  other_key: Few,
+  count: Few,
+  body: Bool,
+}
 
 // `resend`, `ack`, `nack` and `extend` name a part or a receipt by how many came after it.
 type Step =
   | declare(Team, Shape)
+  | revise(Team, Shape)
+  | revise_as(Team, Shape, version: Few)
   | put(Draft)
   | resend(Few)
   | wait(Few)
@@ -85,11 +97,20 @@ fn have(want: Want, messages: [Message]) -> Int {
   messages.count(message => want.kinds.has(message.kind.name))
 }
 
-// Returns none while some of the parts that announce the count haven't come.
+fn Shape.fits(self, message: Message) -> Bool {
+  @need_of(message.kind) is not none and message.counts.keys() == @announced_by(message.kind)
+}
+
+// Returns none if some of the parts that announce the count haven't come, or didn't give it.
 fn Shape.needed(self, want: Want, messages: [Message]) -> Int? {
   announcer = @wants().first_where(other => want.count_from == other.name) else return want.count
   if have(announcer, messages) < try @needed(announcer, messages) { return none }
-  messages.sum(message => message.counts.get(want.name) else 0)
+  var total = 0
+  for message in messages {
+    if announcer.kinds.has(message.kind.name) { total += try message.counts.get(want.name) }
+  }
+
+  total
 }
 
 // Returns the needs that have too few parts, and those that have too many.
@@ -119,6 +140,7 @@ data Message {
   counts: Map<Text, Int>,
   body: Bool,
   sent_at: Int,
+  version: Int = 0,  // the current one when it arrived
 }
 
 // The number, the queue and the closing time of a set that a latecomer missed.
@@ -127,6 +149,7 @@ type Missed = (Int, Queue, Int)
 data Closed {
   number: Int,
   team: Team,
+  version: Int,
   shape: Shape,
   queue: Queue,
   messages: List<Message>,
@@ -140,8 +163,8 @@ data Closed {
 
 data Model {
   now: Int = 0,
-  shapes: [Shape; 2] = [:order, :order],
-  held: List<Message> = [],
+  shapes: [List<Shape>; 2] = [[], []],  // every version that each team has had
+  held: List<Message> = [],             // in the order that they arrived
   closed: List<Closed> = [],
   sets_closed: Int = 0,
 }
@@ -158,20 +181,42 @@ fn Message.says_same(self, other: Message) -> Bool {
 
 fn names(messages: [Message]) -> List<Text> { messages.map(message => message.name()).sorted() }
 
-fn Model.shape(self, team: Team) -> Shape { @shapes[Int(team)] }
+fn Model.current(self, team: Team) -> Int { @shapes[Int(team)].size }
+
+fn Model.shape(self, team: Team, version: Int) -> Shape { @shapes[Int(team)][version - 1] }
+
+// Returns the version of each of a team's open sets.
+fn Model.open_versions(self, team: Team) -> List<Int> {
+  @held
+    .filter(held => held.team == team and @linked_to(held)[0] == held)
+    .map(first => first.version)
+}
+
+fn Model.in_use(self, team: Team) -> List<Int> {
+  Set.of(@open_versions(team) + [@current(team)]).keys().sorted()
+}
 
 // Returns false if it's refused.
 fn Model.declare(edit self, team: Team, shape: Shape) -> Bool {
-  if shape != @shape(team) and @held.any(held => held.team == team) { return false }
-  @shapes[Int(team)] = shape
+  if @shapes[Int(team)].last() == shape { return true }
+  if @held.any(held => held.team == team) { return false }
+  @shapes[Int(team)].push(shape)
   true
+}
+
+// Returns "ok", or the code that it's refused with.
+fn Model.revise(edit self, team: Team, shape: Shape, version: Int) -> Text {
+  if version == @current(team) and shape == @shape(team, version) { return "ok" }
+  if version != @current(team) + 1 { return "conflict" }
+  if Set.of(@open_versions(team) + [version]).size > 8 { return "full" }
+  @shapes[Int(team)].push(shape)
+  "ok"
 }
 
 fn Model.message(self, draft: Draft) -> Message {
   var counts = Map<Text, Int>()
-  for index, need in @shape(draft.team).announced_by(draft.kind) {
-    counts[need] = draft.count >> index
-  }
+  shape = @shape(draft.team, max(@current(draft.team) - draft.behind, 1))
+  for index, need in shape.announced_by(draft.kind) { counts[need] = draft.count >> index }
 
   keys: List<Text> = ["key{draft.key}", "key{draft.other_key}"]
   Message {
@@ -185,7 +230,8 @@ fn Model.message(self, draft: Draft) -> Message {
   }
 }
 
-// Returns the held parts that a message is linked to, directly or through others.
+// Returns the held parts that a message is linked to, directly or through others, in the order that
+// they arrived.
 fn Model.linked_to(self, message: Message) -> List<Message> {
   var found = @held.filter(held => held.shares_key(message))
   loop {
@@ -201,13 +247,14 @@ fn Model.close(
   take messages: List<Message>,
   take late_for: List<Missed> = [],
 ) {
-  team = messages[0].team
+  (team, version) = (messages[0].team, messages[0].version)
   @held.retain(held => not messages.has(held))
   @sets_closed += 1
   @closed.push(Closed {
     number: @sets_closed,
     team,
-    shape: @shape(team),
+    version,
+    shape: @shape(team, version),
     queue,
     messages,
     late_for,
@@ -221,7 +268,12 @@ fn Model.expire(edit self, wanted: fn(Message) -> Bool) {
   for held in copy @held {
     if not wanted(held) { continue }
     set = @linked_to(held)
-    if set.any(part => @now >= part.sent_at + @shape(held.team).timeout) { @close(:expired, set) }
+    first = set.first() else continue
+
+    // If the clock has been set back, it still says which of one version's parts came first.
+    timeout = @shape(first.team, first.version).timeout
+    is_overdue = set.any(part => part.version == first.version and @now >= part.sent_at + timeout)
+    if is_overdue { @close(:expired, set) }
   }
 }
 
@@ -232,9 +284,7 @@ fn Model.put(edit self, message: Message) -> Text {
     return if earlier.says_same(message) { "duplicate" } else { "conflict" }
   }
 
-  shape = @shape(message.team)
-  if shape.need_of(message.kind) is none
-      or message.counts.keys() != shape.announced_by(message.kind) {
+  if not @in_use(message.team).any(version => @shape(message.team, version).fits(message)) {
     return "bad_request"
   }
 
@@ -245,7 +295,7 @@ fn Model.put(edit self, message: Message) -> Text {
   if missed.is_empty() {
     @held.push(message)
     set = @linked_to(message)
-    (missing, surplus) = shape.faults(set)
+    (missing, surplus) = @shape(message.team, set[0].version).faults(set)
     if missing.size + surplus.size == 0 { @close(:bundles, set) }
   } else {
     @close(:late, [message], missed.map(set => (set.number, set.queue, set.closed_at)))
@@ -265,6 +315,7 @@ type World {
   sent: List<Message> = [],
   receipts: List<Text> = [],
   deliveries: Set<(Text, Text)> = Set(),  // the names of each shape and queue that has had one
+  mixed_deliveries: Set<Text> = Set(),    // each queue that has had a set that outlasted a revision
 }
 
 // Two fake Txs with the same time would make the same ids, so each time keeps its own.
@@ -306,14 +357,38 @@ fn World.accepts(
   true
 }
 
-fn World.declare(edit self, team: Team, shape: Shape) {
+fn Shape.declaration(self, team: Team) -> Declaration {
   request = json.object()
     .put("recipe", team.name)
-    .put("needs", shape.wants())
-    .put("timeout_ms", shape.timeout)
-    .put("remember_ms", shape.remember)
+    .put("needs", @wants())
+    .put("timeout_ms", @timeout)
+    .put("remember_ms", @remember)
     .finish()
-  declared = json.decode<Declaration>(request)
+  json.decode<Declaration>(request)
+}
+
+fn World.revise(edit self, team: Team, shape: Shape, version: Int) {
+  declared = shape.declaration(team)
+  recipe = Recipe { ..declared.to_recipe(), version }
+  expected = @model.revise(team, shape, version)
+  _ = @change((tables, _) => versions.revise(edit tables, declared.recipe, recipe)) catch e {
+    expect e.code.name == expected
+    return
+  }
+
+  expect expected == "ok"
+}
+
+fn World.check_versions(self, team: Team) {
+  open = @model.open_versions(team)
+  expected = @model.in_use(team)
+    .map(version => queues.VersionInUse { version, open: open.count(each => each == version) })
+  backlog = queues.backlog(@tables, team.name)
+  expect backlog.versions == expected and backlog.open == open.size
+}
+
+fn World.declare(edit self, team: Team, shape: Shape) {
+  declared = shape.declaration(team)
   recipe = declared.to_recipe()
   expect @accepts((tables, _) => { _ = versions.declare(edit tables, declared.recipe, recipe) })
     == @model.declare(team, shape)
@@ -331,7 +406,8 @@ fn World.put(edit self, message: Message) {
   submission = json.decode<Submission>(request)
   @sent.insert(0, message)
 
-  expected = @model.put(Message { ..message, sent_at: @model.now })
+  expected =
+    @model.put(Message { ..message, sent_at: @model.now, version: @model.current(message.team) })
   answer = @change(
     (tables, tx) => assembly.add_part(edit tables, edit tx, submission, 1 << 30)
   ) catch e {
@@ -394,6 +470,10 @@ fn World.take_from(edit self, team: Team, queue: Queue, lease: Lease) -> Bool {
 
   @receipts.insert(0, parcel.receipt)
   @deliveries.add((expected.shape.name, queue.name))
+  if expected.messages.any(sent => sent.version != expected.version) {
+    @mixed_deliveries.add(queue.name)
+  }
+
   true
 }
 
@@ -414,6 +494,7 @@ fn World.check_parts(self, parcel: Parcel, set: Closed) {
 
 fn World.check_report(self, parcel: Parcel, set: Closed) {
   expect parcel.attempt == set.attempts + 1 and parcel.closed_at.ms() == set.closed_at
+  expect parcel.version == if set.queue is :late { none } else { some(set.version) }
 
   if set.queue is :expired {
     (missing, surplus) = set.shape.faults(set.messages)
@@ -476,6 +557,8 @@ fn play(red: Shape, blue: Shape, steps: [Step]) -> World {
   for step in steps {
     match step {
       :declare(team, shape) => world.declare(team, shape)
+      :revise(team, shape) => world.revise(team, shape, world.model.current(team) + 1)
+      :revise_as(team, shape, version) => world.revise(team, shape, version)
       :put(draft) => world.put(world.model.message(draft))
       :resend(age) => if world.sent.get(age) is some(message) { world.put(message) }
       :wait(ms) => world.move_clock(ms)
@@ -486,6 +569,8 @@ fn play(red: Shape, blue: Shape, steps: [Step]) -> World {
       :nack(age, delay) => world.nack(world.receipt(age), delay)
       :extend(age, lease) => world.extend(world.receipt(age), lease)
     }
+
+    for team in Team.all { world.check_versions(team) }
   }
 
   world.move_clock(10_000)
@@ -500,6 +585,7 @@ fn play(red: Shape, blue: Shape, steps: [Step]) -> World {
   world.run_timers()
   expect world.model.held.is_empty() and world.model.closed.is_empty()
   expect world.tables.parts.size() + world.tables.bodies.size() == 0
+  expect world.tables.earlier_versions.size() == 0
   world
 }
 
@@ -523,6 +609,29 @@ test "the queues agree with the model over long runs" {
   for queue in Queue.all { expect deliveries.has((shape.name, queue.name)) }
 }
 
+// Red's recipe is revised all the time, and its producers lag.
+test "the queues agree with the model while a recipe is revised" {
+  set_time_limit(120s)
+  var mixed = Set<Text>()
+  for seed in 0..60 {
+    var rng = random.new(seed), steps = List<Step>()
+    for _ in 0..100 {
+      step = random_step(edit rng)
+      if step is :put(draft) {
+        if rng.below(3) == 0 { steps.push(:revise(:red, Shape.all[rng.below(4)])) }
+        steps.push(:put(Draft { ..draft, team: :red, behind: rng.below(3) }))
+      } else {
+        steps.push(step)
+      }
+    }
+
+    mixed.add_all(play(:order, :order, steps).mixed_deliveries)
+  }
+
+  // Otherwise the runs could agree just because no set ever has parts from two versions' times.
+  expect mixed.has("bundles") and mixed.has("expired")
+}
+
 // Red gets most of the steps, so that its sets grow, and only blue's recipe changes.
 fn random_step(edit rng: random.Rng) -> Step {
   team: Team = if rng.below(4) == 0 { :blue } else { :red }
@@ -532,6 +641,7 @@ fn random_step(edit rng: random.Rng) -> Step {
       other_key: Few = if rng.below(3) == 0 { rng.below(4) } else { key }
       :put(Draft {
         team,
+        behind: 0,
         kind: Kind.all[rng.below(4)],
         id: rng.below(4),
         key,
