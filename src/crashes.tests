@@ -1,10 +1,10 @@
 // These run many times, each with a different fault inside `simulate`: a crash, a power loss, a
 // full disk or a failed sync, at each write in turn.
 import tasks
-import server/scenarios { move_clock, power_loss, start, wait }
+import server/scenarios { close, move_clock, power_loss, start, wait }
 import ./client {
   ack, delivered, field, header, nothing, ok, order_recipe, take_request, with_member, part,
-  part_names, put, put_order, send, take_from, with_server,
+  part_names, put, put_order, send, take_from, versions_in_use, with_server,
 }
 
 with scenarios
@@ -65,5 +65,36 @@ test "whatever fails at the deadline, the last part is in a bundle or is late, a
     contents = ["bundles", "expired", "late"].map(queue => part_names(take_from(queue)))
     expect (status, contents) == ("complete", ["header/1 payment/1", nothing, nothing])
       or (status, contents) == ("late", [nothing, "header/1", "payment/1"])
+  })
+}
+
+test "whatever fails during a revision and a merge across it, the old order keeps its version" {
+  with_server(() => {
+    first = order_recipe.replace("60000", "3600000")
+    second =
+      with_member(first.replace("declare", "revise").replace("approval", "voucher"), `"version":3`)
+    expect send("admin", first) == ok
+    expect put(part("line", "1", ["a"])) == "held"
+
+    // Either may be saved first, so the approval's set may begin under either version.
+    requests = [second, part("approval", "1", ["b"])]
+    link = header("1", ["a", "b"], 1)
+    first_replies = simulate(() => {
+      replies = tasks.map_index(2, i => send("first-{i}", requests[i]))
+      if replies[1].contains("held") { _ = send("first-link", link) }
+      replies
+    })
+
+    // A revision that was confirmed has been kept.
+    power_loss()
+    start([])
+    close("admin")
+    if first_replies[0] == ok { expect versions_in_use().contains(`"version":3`) }
+    for request in requests[..] + [link] { expect send("retry", request).starts_with(`{"ok":true`) }
+
+    bundle = take_from("bundles")
+    expect part_names(bundle) == "approval/1 header/1 line/1"
+      and delivered(bundle, "version") == "2"
+    expect versions_in_use() == `[{"version":3,"open":0}]`
   })
 }

@@ -1,4 +1,5 @@
 // Changing a recipe, against the real main.
+import tasks
 import server/scenarios { close, kill, move_clock, start, wait }
 import ./client {
   ack, delivered, field, nothing, refusal, with_member, header, ok, order_recipe, part, part_names,
@@ -182,6 +183,15 @@ test "a revision is checked as a declaration is, and has to have a version" {
     expect refusal(declaration(two).replace("declare", "revise")) == "bad_request"
     expect refusal(revision(two, 2).replace("revise", "declare")) == "bad_request"
     expect versions_in_use() == `[{"version":1,"open":0}]`
+  })
+}
+
+test "when two revisions race for a number, exactly one gets it" {
+  with_one(() => {
+    requests = [revision(one, 2), revision(two, 2)]
+    replies = simulate(only: [], () => tasks.map_index(2, i => send("admin-{i}", requests[i])))
+    expect replies.map(reply => field(reply, "error")).sorted() == ["conflict", ok]
+    for i, request in requests { expect send("admin", request) == replies[i] }
   })
 }
 

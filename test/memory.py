@@ -89,6 +89,10 @@ def declaration(recipe, needs, timeout_ms=4_000):
     return dict(op="declare", recipe=recipe, needs=needs, timeout_ms=timeout_ms)
 
 
+def revision(recipe, version, needs, timeout_ms):
+    return dict(declaration(recipe, needs, timeout_ms), op="revise", version=version)
+
+
 def put(recipe, kind, id, key, **more):
     return dict(op="put", recipe=recipe, kind=kind, id=id, keys=[key], **more)
 
@@ -148,6 +152,26 @@ def other_data_leaves_room_for_sets_to_expire(filler_for):
         expect_consumed("wide", parts)
 
 
+def sets_that_outlast_a_revision_have_room_to_expire():
+    """A set that joins an older one gets that version's report, which is far larger than its own."""
+
+    def put_lines(id, *keys):
+        def line(number):
+            return dict(put("wide", "line", f"{id}{number}", ""), keys=[f"{key}{number}" for key in keys])
+
+        parts = send_until_full(line, limit=150)
+        assert len(parts) == 150
+        return parts
+
+    with server(48):
+        Client().expect_ok(**declaration("wide", WIDEST))
+        parts = put_lines("old", "a")
+        Client().expect_ok(**revision("wide", 2, [{"name": "line", "count": 9}], timeout_ms=4_000))
+        parts += put_lines("new", "b") + put_lines("link", "a", "b")
+        send_until_full(lambda number: declaration(f"filler{number}", WIDEST))
+        expect_consumed("wide", parts)
+
+
 def the_set_with_most_parts_is_consumed():
     recipe, kind = "r" * 64, "k" * 64
     with server(96):
@@ -160,10 +184,28 @@ def the_set_with_most_parts_is_consumed():
         expect_consumed(recipe, parts)
 
 
+def a_revision_is_refused_when_it_has_no_room():
+    """Each revision replaces a small recipe with the largest, while an order is under way."""
+    with server(48):
+        client, names = Client(), [f"r{number}" for number in range(500)]
+        for name in names:
+            client.expect_ok(**declaration(name, ORDER, timeout_ms=600_000))
+            client.expect_ok(**put(name, "line", "1", "k"))
+
+        for name in names:
+            if not (reply := client.call(**revision(name, 2, WIDEST, 600_000)))["ok"]:
+                break
+        assert reply.get("error") == "full" and name != names[0], reply
+        assert client.expect_ok(op="stats", recipe=name)["stats"]["versions"] == [{"version": 1, "open": 1}]
+        client.expect_ok(**revision(names[0], 2, WIDEST, 600_000))  # A repeat adds nothing.
+
+
 for each_recipe in (ORDER, needs_of_size(64, 16, 5), WIDEST):
     small_sets_are_consumed(each_recipe)  # These expire.
 small_sets_are_consumed([{"name": "line"}])  # These are bundles.
 small_sets_are_consumed([{"name": "line"}], key_for=lambda _: "k")  # All but the first are late.
 other_data_leaves_room_for_sets_to_expire(lambda number: declaration(f"filler{number}", WIDEST))
 other_data_leaves_room_for_sets_to_expire(filler_part)
+sets_that_outlast_a_revision_have_room_to_expire()
+a_revision_is_refused_when_it_has_no_room()
 the_set_with_most_parts_is_consumed()

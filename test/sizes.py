@@ -133,9 +133,44 @@ def largest_recipe():
     return "wide", [part]
 
 
+def most_to_count_again():
+    """The last part joins the most parts to an older set, with the most and the largest versions in use."""
+
+    def name(*numbers):
+        return ".".join(map(str, numbers)).rjust(64, "n")
+
+    def needs(version):
+        """Each need announces the next, and the last has a kind that's only in this version."""
+        lines = [{"name": name(i), "kinds": [name(i, j) for j in range(16)]} for i in range(64)]
+        lines[63]["kinds"][0] = name("version", version)
+        return lines[:1] + [dict(need, count_from=name(i), or_more=True) for i, need in enumerate(lines[1:])]
+
+    def part(id, keys, kind=name(63, 15), **more):
+        return dict(recipe="revised", kind=kind, id=id, keys=keys, **more)
+
+    def revise(version):
+        request = dict(recipe="revised", version=version, needs=needs(version), timeout_ms=600_000)
+        return Client().call(op="revise", **request).get("error")
+
+    declare("revised", needs(1))
+    parts = []
+    for version in range(1, 9):
+        assert version == 1 or revise(version) is None
+        parts.append(part(f"first{version}", [f"{version}"], kind=name("version", max(version - 1, 1))))
+        assert put(parts[-1]) == "held"
+    assert revise(9) == "full"
+
+    many = [part(f"{i}", ["8"]) for i in range(MAX_PARTS - 9)]
+    hold_all(many)
+    link = part("link", [f"{version}" for version in range(1, 9)], kind=name(0, 0), counts={name(1): 0})
+    assert put(link) == "complete"
+    assert Client().call(op="stats", recipe="revised")["stats"]["versions"] == [{"version": 8, "open": 0}]
+    return "revised", parts + many + [link]
+
+
 server = start()
 try:
-    bundles = [build() for build in (most_parts, most_keys, most_bytes, largest_recipe)]
+    bundles = [build() for build in (most_parts, most_keys, most_bytes, largest_recipe, most_to_count_again)]
     server.kill()
     server.wait()
     server = start()
