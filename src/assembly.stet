@@ -154,12 +154,18 @@ fn join_sets(
     only_adds(old state, state, submission.key(), result, is_late: false)
   }
 
+  sets = linked.map(id => open_set(state, id))
+
   // The largest set keeps its id, so a part moves at most log2(max_set_parts) times.
-  id = linked.max_by(id => open_set(state, id).part_count) else new_set_id(state, edit tx)
-  (version, deadline) = terms_of_first(state, current, linked, tx.now)
-  earlier = state.earlier_versions.get((submission.recipe, version))
-  recipe = earlier else current
-  set = joined(state, submission, recipe, linked, deadline)
+  id = if sets.find_max_by(set => set.part_count) is some(at) {
+    linked[at]
+  } else {
+    new_set_id(state, edit tx)
+  }
+
+  (version, deadline) = terms_of_first(current, sets, tx.now)
+  recipe = state.earlier_versions.get((submission.recipe, version)) else current
+  set = joined(state, submission, recipe, linked, sets, deadline)
 
   prove state.closed_sets.row(id) is none
   dissolve(edit state, linked, id)
@@ -183,21 +189,18 @@ fn join_sets(
     validity.other_tallies_stay_right(old state, state, id)
   }
 
-  if earlier is not none { versions.retire_unused(edit state, submission.recipe) }
+  for was in sets {
+    versions.retire_if_unused(edit state, submission.recipe, was.version)
+  }
+
   id
 }
 
 // Returns the version and the deadline that come from the first part of all, which may be the new
 // one. An older version means an earlier part, even if the clock has been set back since.
-fn terms_of_first(
-  state: State,
-  current: Recipe,
-  linked: [SetId],
-  now: Moment,
-) -> (Version, Moment) {
+fn terms_of_first(current: Recipe, sets: [OpenSet], now: Moment) -> (Version, Moment) {
   var version = current.version, deadline = now + Duration.from_ms(current.timeout_ms)
-  for id in linked {
-    set = open_set(state, id)
+  for set in sets {
     if set.version < version or (set.version == version and set.deadline < deadline) {
       version = set.version
       deadline = set.deadline
@@ -213,12 +216,12 @@ fn joined(
   submission: Submission,
   recipe: Recipe,
   linked: [SetId],
+  sets: [OpenSet],
   deadline: Moment,
 ) -> OpenSet fails Refusal {
   claim if succeeds { counts_all(result.tally, state, submission, recipe, linked) }
 
   // This comes first, since it limits how many parts may have to be counted again.
-  sets = linked.map(id => open_set(state, id))
   part_count = 1 + sets.sum(set => set.part_count)
   weight = submission.weight() + sets.sum(set => set.weight)
   if part_count > max_set_parts or weight > max_set_weight {
@@ -347,7 +350,7 @@ pub fn expire_if_due(edit state: State, id: SetId, now: Moment) {
   recipe = state.version(set.recipe, set.version) else panic("a version with open sets is kept")
   state.open_sets.remove(id)
   close(edit state, id, set.recipe, recipe, :expired(set.tally.shortfall(recipe)), now)
-  versions.retire_unused(edit state, set.recipe)
+  versions.retire_if_unused(edit state, set.recipe, set.version)
 }
 
 // Frees a closed set's keys and its parts' ids, if it has been remembered for long enough. A large

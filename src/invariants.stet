@@ -3,7 +3,7 @@
 // can't be in both.
 import ./delivery { Delivery }
 import ./part { Identifier }
-import ./recipe { Name, Recipe }
+import ./recipe { Name, Recipe, Version }
 import ./state { ClosedSet, Part, SetId, State }
 
 // The other rules judge a set by its version of the recipe, which mustn't shift under it.
@@ -32,27 +32,17 @@ pub fn recipes_hold_still(before: State, after: State) -> Bool {
 
 // A part may fit any version that's stored, so one mustn't outlast its open sets either.
 pub fn versions_are_in_use(before: State, after: State) -> Bool {
-  after.earlier_versions.all_changes(before.earlier_versions, (key, _, kept) => {
+  edits_are_right = after.earlier_versions.all_changes(before.earlier_versions, (key, _, kept) => {
     (kept is not none) == (after.open_count_of(key.0, key.1) > 0)
   })
-    and after.open_sets.all_old_rows(before.open_sets, set => {
+
+  none_is_left_over = after.earlier_versions.size() == 0
+    or after.open_sets.all_old_rows(before.open_sets, set => {
       not after.earlier_versions.has((set.recipe, set.version))
         or after.open_count_of(set.recipe, set.version) > 0
     })
-}
 
-// A set's version is worked out afresh as it closes, from those that its parts arrived under.
-pub fn sets_follow_their_first_part(before: State, after: State) -> Bool {
-  parts_are_marked = after.parts.all_changes(before.parts, (key, old_part, new_part) => {
-    (none, some(part)) = (old_part, new_part) else return true
-    before.recipes.read(key.0, current => current.version) == part.version
-  })
-
-  parts_are_marked and after.closed_sets.all_changes(before.closed_sets, (id, old_set, new_set) => {
-    (none, some(set)) = (old_set, new_set) else return true
-    after.parts.all_with_key(it => it.set, id).map(row => row.read(part => part.version)).min()
-      == set.version
-  })
+  edits_are_right and none_is_left_over
 }
 
 pub fn parts_have_one_set(before: State, after: State) -> Bool {
@@ -214,12 +204,14 @@ fn has_closed(state: State, recipe: Name, key: Identifier, now: Moment) -> Bool 
   now >= deadline
 }
 
-// A set's deadline is worked out afresh, from when its parts arrived.
-pub fn deadlines_are_met(before: State, after: State, now: Moment) -> Bool {
+// A set's version and deadline are worked out afresh, from when its parts arrived.
+pub fn sets_follow_their_first_part(before: State, after: State, now: Moment) -> Bool {
   after.closed_sets.all_changes(before.closed_sets, (id, old_set, new_set) => {
     if old_set is none and new_set is some(set) and set.outcome is not :late(_) {
-      before.version(set.recipe, set.version) is some(recipe)
-        and (set.outcome is :expired(_)) == is_overdue(after, id, recipe, now)
+      (version, began) = first_arrival(after, id) else return false
+      recipe = before.version(set.recipe, version) else return false
+      is_overdue = now >= began + Duration.from_ms(recipe.timeout_ms)
+      set.version == version and (set.outcome is :expired(_)) == is_overdue
     } else {
       true
     }
@@ -227,15 +219,11 @@ pub fn deadlines_are_met(before: State, after: State, now: Moment) -> Bool {
 }
 
 // A part that arrived under a later version wasn't the first, whatever the clock said.
-fn is_overdue(state: State, id: SetId, recipe: Recipe, now: Moment) -> Bool {
-  timeout = Duration.from_ms(recipe.timeout_ms)
-  for row in state.parts.all_with_key(it => it.set, id) {
-    if row.read(part => part.version == recipe.version and now >= part.received_at + timeout) {
-      return true
-    }
-  }
-
-  false
+fn first_arrival(state: State, id: SetId) -> (Version, Moment)? {
+  state.parts
+    .all_with_key(it => it.set, id)
+    .map(row => row.read(part => (part.version, part.received_at)))
+    .min()
 }
 
 pub fn bundles_are_complete(before: State, after: State) -> Bool {

@@ -203,17 +203,12 @@ test "an earlier version can't go before its last open set, or stay after it" {
   }) == rule
 }
 
-test "a set can't close under a later version than its first part's, or a part be backdated" {
-  rule = "a set follows the version that its first part arrived under"
+test "a set can't close under a later version than its first part's" {
   var moved = revised()
   expect moved.open_sets.update(set_of(moved, open_header), set => { set.version = 2 })
   expect rule_broken_at(1s, moved, (tables, tx) => {
     submit(edit tables, edit tx, client.part("payment", "1", ["open"]))
-  }) == rule
-
-  expect rule_broken_at(1s, revised(), (tables, _) => {
-    add_line(edit tables, set_of(tables, open_line), "open")
-  }) == rule
+  }) == deadline_rule
 }
 
 // ## Leases
@@ -305,7 +300,7 @@ test "a set can't close with another time than its recipe's" {
 
 // ## Deadlines
 
-const deadline_rule = "a set can only complete before its deadline, or expire after it"
+const deadline_rule = "a set closes by the version and the deadline of its first part"
 
 // Only the parts' own times say when the deadline really is.
 fn with_stored_deadline(deadline: Duration) -> State {

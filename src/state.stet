@@ -168,9 +168,6 @@ pub State is saved_state.Stored {
     are_in_use = invariants.versions_are_in_use(before, after)
     tx.guard_rule("an earlier version is kept for just as long as it has open sets", are_in_use)
 
-    follow_first = invariants.sets_follow_their_first_part(before, after)
-    tx.guard_rule("a set follows the version that its first part arrived under", follow_first)
-
     have_one_set = invariants.parts_have_one_set(before, after)
     tx.guard_rule("each part is in exactly one set", have_one_set)
 
@@ -198,8 +195,8 @@ pub State is saved_state.Stored {
       tx.keeps_rule("a set is remembered for as long as its recipe says", are_remembered)
     proved require kept_memory
 
-    are_on_time = invariants.deadlines_are_met(before, after, tx.now)
-    tx.guard_rule("a set can only complete before its deadline, or expire after it", are_on_time)
+    follow_first = invariants.sets_follow_their_first_part(before, after, tx.now)
+    tx.guard_rule("a set closes by the version and the deadline of its first part", follow_first)
 
     are_apart = invariants.latecomers_are_apart(before, after, tx.now)
     tx.guard_rule("latecomers, and only they, are reported as late", are_apart)

@@ -1,7 +1,7 @@
 // Keeps each recipe's versions for as long as they're in use, which is while they're current or
 // have open sets. `declare` and `revise` are each one change to the store, which is discarded if
 // it fails.
-import ./recipe { Name, Recipe }
+import ./recipe { Name, Recipe, Version }
 import ./refusal { Refusal }
 import ./state { State }
 import ./validity { keeps_valid }
@@ -58,10 +58,10 @@ pub fn revise(edit state: State, name: Name, next: Recipe) -> Bool fails Refusal
   true
 }
 
-// Drops each of a recipe's earlier versions whose last open set has closed, or has joined one of an
-// older version.
-pub fn retire_unused(edit state: State, name: Name) {
-  for key in state.earlier_versions.all().under(name).keys() {
-    if state.open_count_of(name, key.1) == 0 { state.earlier_versions.remove(key) }
+// Drops an earlier version once its last open set has closed, or has joined one of an older
+// version.
+pub fn retire_if_unused(edit state: State, name: Name, version: Version) {
+  if state.earlier_versions.has((name, version)) and state.open_count_of(name, version) == 0 {
+    state.earlier_versions.remove((name, version))
   }
 }
