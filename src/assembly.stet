@@ -29,7 +29,7 @@ pub data Answer { placement: Placement, is_duplicate: Bool }
 pub fn add_part(edit state: State, edit tx: Tx, submission: Submission, quota: Size) -> Answer
     fails Refusal {
   claim if succeeds { keeps_promises(old state, state, tx.now) }
-  claim keeps_closed_sets(old state, state)
+  claim keeps_closed_sets(old state, state) and versions.only_retires(old state, state)
 
   // Unrelated sets aren't mixed up: a part only moves if its set has one of the new part's keys.
   claim only_moves_linked_parts(old state, state, submission)
@@ -80,11 +80,16 @@ pub fn add_part(edit state: State, edit tx: Tx, submission: Submission, quota: S
 }
 
 fn fits_earlier_version(state: State, submission: Submission) -> Bool {
-  contribution = submission.contribution()
-  state.earlier_versions.all().under(submission.recipe).values().any(recipe => {
-    part.check_fits(contribution, recipe) catch _ { return false }
-    true
-  })
+  claim if result { fits_a_version(state, submission) }
+
+  for (_, version) in state.earlier_versions.all().under(submission.recipe).keys() {
+    earlier =
+      state.earlier_versions.get((submission.recipe, version)) else panic("a listed version exists")
+    part.check_fits(submission.contribution(), earlier) catch _ { continue }
+    return true
+  }
+
+  false
 }
 
 // Stores a new part with the open sets that it links, or as a latecomer, and returns its set's id.
@@ -95,7 +100,7 @@ fn place(edit state: State, edit tx: Tx, submission: Submission, current: Recipe
     is_stored(state, submission, tx.now) and state.parts.row(submission.key())?.set == result
   }
 
-  claim keeps_closed_sets(old state, state)
+  claim keeps_closed_sets(old state, state) and versions.only_retires(old state, state)
   claim only_moves_linked_parts(old state, state, submission)
   claim if succeeds { is_linked_or_new(old state, submission, result) }
 
@@ -142,6 +147,10 @@ fn join_sets(
   proved require are_linked_sets(state, submission, linked)
   proved require every id in linked { not has_ended(state, id, tx.now) }
   claim keeps_closed_sets(old state, state)
+  claim if succeeds {
+    state.parts.row(submission.key())?.version == current.version
+  }
+
   claim only_edits_open_sets(old state, state)
   claim only_moves_linked_parts(old state, state, submission)
   claim if succeeds {
@@ -164,14 +173,30 @@ fn join_sets(
   }
 
   (version, deadline) = terms_of_first(current, sets, tx.now)
-  recipe = state.earlier_versions.get((submission.recipe, version)) else current
+  recipe = if version == current.version {
+    current
+  } else {
+    version_in_use(state, submission.recipe, version)
+  }
+
   set = joined(state, submission, recipe, linked, sets, deadline)
 
   prove state.closed_sets.row(id) is none
   dissolve(edit state, linked, id)
   save_part(edit state, submission, id, current.version, tx.now, is_late: false)
   proof if is_valid(old state) {
-    merger_has_right_deadline(old state, state, submission, recipe, linked, id, set, tx.now)
+    merger_has_right_deadline(
+      old state,
+      state,
+      submission,
+      current,
+      recipe,
+      linked,
+      sets,
+      id,
+      deadline,
+      tx.now,
+    )
     merger_has_right_tally(old state, state, submission, recipe, linked, id, set, tx.now)
   }
 
@@ -190,6 +215,8 @@ fn join_sets(
   }
 
   for was in sets {
+    invariant keeps_valid(old state, state) and versions.only_retires(old state, state)
+
     versions.retire_if_unused(edit state, submission.recipe, was.version)
   }
 
@@ -199,8 +226,12 @@ fn join_sets(
 // Returns the version and the deadline that come from the first part of all, which may be the new
 // one. An older version means an earlier part, even if the clock has been set back since.
 fn terms_of_first(current: Recipe, sets: [OpenSet], now: Moment) -> (Version, Moment) {
+  claim are_first(result.0, result.1, current, sets, now)
+
   var version = current.version, deadline = now + Duration.from_ms(current.timeout_ms)
-  for set in sets {
+  for done, set in sets {
+    invariant are_first(version, deadline, current, sets[..done], now)
+
     if set.version < version or (set.version == version and set.deadline < deadline) {
       version = set.version
       deadline = set.deadline
@@ -219,7 +250,12 @@ fn joined(
   sets: [OpenSet],
   deadline: Moment,
 ) -> OpenSet fails Refusal {
+  proved require are_rows_of(state, linked, sets)
   claim if succeeds { counts_all(result.tally, state, submission, recipe, linked) }
+  claim if succeeds {
+    (result.recipe, result.version, result.deadline)
+      == (submission.recipe, recipe.version, deadline)
+  }
 
   // This comes first, since it limits how many parts may have to be counted again.
   part_count = 1 + sets.sum(set => set.part_count)
@@ -237,7 +273,7 @@ fn joined(
     invariant counts_all(total, state, submission, recipe, linked[..done])
 
     next = tally_under(state, recipe, id, sets[done])
-    proof one_more_set_is_counted(total, state, submission, recipe, linked[..done], id)
+    proof one_more_set_is_counted(total, next, state, submission, recipe, linked[..done], id)
     total = total.plus(next)
   }
 
@@ -255,12 +291,25 @@ fn joined(
 // A stored tally only makes sense under its set's own version. A set only ever moves to an older
 // one, so each part is counted again at most seven times.
 fn tally_under(state: State, recipe: Recipe, id: SetId, set: OpenSet) -> Tally {
+  claim if is_right_if_used(state, recipe, id, set) {
+    result.describes(recipe, contents(state.parts, id))
+  }
+
   if set.version == recipe.version { return set.tally }
 
-  Tally.of(recipe, state.parts_of(id).map(key => {
-    counts = state.parts.read(key, part => part.counts) else panic("an indexed part exists")
-    Contribution { kind: key.1, counts }
-  }))
+  keys = state.parts_of(id)
+  parts = keys.map(key => contribution_of(state, key))
+  prove identical(parts, contributions(state.parts, keys))
+  afresh = Tally.of(recipe, parts)
+  proof counting.tally_fits_set(recipe, afresh, state.parts, keys, id)
+  afresh
+}
+
+fn contribution_of(state: State, key: PartKey) -> Contribution {
+  claim identical(result, counting.contribution(state.parts, key))
+
+  stored = state.parts.get(key) else panic("an indexed part exists")
+  Contribution { kind: key.1, counts: stored.counts }
 }
 
 // Removes some open sets, and moves all of their parts to the set `heir`.
@@ -285,6 +334,7 @@ fn report_latecomer(
 ) -> SetId {
   claim keeps_valid(old state, state)
   claim is_stored(state, submission, tx.now)
+  claim state.parts.row(submission.key())?.version == current.version
   claim state.parts.differs_only_at(old state.parts, submission.key())
   claim only_adds(old state, state, submission.key(), result, is_late: true)
   claim keeps_closed_sets(old state, state) and only_closes(old state, state, result)
@@ -323,7 +373,7 @@ fn placement(state: State, id: SetId) -> Placement {
 fn expire_those_due(edit state: State, sets: [SetId], now: Moment) {
   claim keeps_valid(old state, state)
   claim keeps_closed_sets(old state, state)
-  claim only_expires(old state, state, sets, now)
+  claim only_expires(old state, state, sets, now) and versions.only_retires(old state, state)
   claim if every id in sets { not has_ended(old state, id, now) } { identical(state, old state) }
 
   claim closes_rightly(old state, state, now)
@@ -342,12 +392,12 @@ fn expire_those_due(edit state: State, sets: [SetId], now: Moment) {
 pub fn expire_if_due(edit state: State, id: SetId, now: Moment) {
   claim keeps_valid(old state, state)
   claim keeps_closed_sets(old state, state)
-  claim only_expires(old state, state, [id], now)
+  claim only_expires(old state, state, [id], now) and versions.only_retires(old state, state)
   claim closes_rightly(old state, state, now)
 
   set = state.open_sets.get(id) else return
   if now < set.deadline { return }
-  recipe = state.version(set.recipe, set.version) else panic("a version with open sets is kept")
+  recipe = version_in_use(state, set.recipe, set.version)
   state.open_sets.remove(id)
   close(edit state, id, set.recipe, recipe, :expired(set.tally.shortfall(recipe)), now)
   versions.retire_if_unused(edit state, set.recipe, set.version)
@@ -394,6 +444,12 @@ fn close(edit state: State, id: SetId, name: Name, recipe: Recipe, outcome: Outc
     remember_ms: recipe.remember_ms,
     version: recipe.version,
   })
+}
+
+fn version_in_use(state: State, name: Name, version: Version) -> Recipe {
+  recipe = state.version(name, version) else panic("a version with open sets is kept")
+  if recipe.version != version { panic("a version is kept under its own number") }
+  recipe
 }
 
 // Returns each set that has one of the part's keys, once.

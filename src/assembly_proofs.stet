@@ -132,6 +132,10 @@ spec fn is_new_part(state: State, submission: Submission, recipe: Recipe) -> Boo
     and identical(state.recipes.row(submission.recipe), some(recipe))
 }
 
+spec fn is_stored_version(state: State, submission: Submission, recipe: Recipe) -> Bool {
+  identical(validity.stored_version(state, submission.recipe, recipe.version), some(recipe))
+}
+
 spec fn fits_a_version(state: State, submission: Submission) -> Bool {
   (state.recipes.row(submission.recipe) is some(current)
       and part.fits(submission.contribution(), current))
@@ -161,10 +165,21 @@ spec fn only_closes(before: State, after: State, id: SetId) -> Bool {
     and after.closed_sets.differs_only_at(before.closed_sets, id)
 }
 
+// Whether `sets` are the rows of these open sets.
+spec fn are_rows_of(state: State, linked: [SetId], sets: [OpenSet]) -> Bool {
+  sets.size == linked.size
+    and every at in 0..linked.size { identical(state.open_sets.row(linked[at]), some(sets[at])) }
+}
+
+// The stored tallies of other versions' sets aren't used.
 spec fn have_right_tallies(state: State, recipe: Recipe, sets: [SetId]) -> Bool {
   every id in sets {
-    state.open_sets.row(id) is some(set) and set.tally.describes(recipe, contents(state.parts, id))
+    state.open_sets.row(id) is some(set) and is_right_if_used(state, recipe, id, set)
   }
+}
+
+spec fn is_right_if_used(state: State, recipe: Recipe, id: SetId, set: OpenSet) -> Bool {
+  if set.version == recipe.version { set.tally.describes(recipe, contents(state.parts, id)) }
 }
 
 // Whether a tally counts a new part and all the parts of some open sets, given that theirs are
@@ -206,13 +221,22 @@ spec fn is_merged(
     }
 }
 
-// Whether a deadline is the earliest of `own` and those of some open sets.
-spec fn is_earliest(deadline: Moment, own: Moment, state: State, sets: [SetId]) -> Bool {
-  deadline <= own
-    and every id in sets {
-      state.open_sets.row(id) is some(set) and deadline <= set.deadline
+// Whether a version is the oldest of the current one and those of some open sets, and a deadline is
+// the earliest of those that go with it.
+spec fn are_first(
+  version: Version,
+  deadline: Moment,
+  current: Recipe,
+  sets: [OpenSet],
+  now: Moment,
+) -> Bool {
+  own = now + Duration.from_ms(current.timeout_ms)
+  (version < current.version or (version == current.version and deadline <= own))
+    and every set in sets {
+      version < set.version or (version == set.version and deadline <= set.deadline)
     }
-    and (deadline == own or any id in sets { state.open_sets.row(id)?.deadline == deadline })
+    and ((version == current.version and deadline == own)
+      or any set in sets { set.version == version and set.deadline == deadline })
 }
 
 // ## Lemmas
@@ -251,7 +275,7 @@ proof fn reporting_keeps_expiries(
     if other != id
         and after.closed_sets.row(other) is some(set)
         and set.outcome is not :late(_)
-        and after.recipes.row(set.recipe) is some(recipe) {
+        and validity.stored_version(before, set.recipe, set.version) is some(recipe) {
       counting.set_stays_as_it_was(recipe, expired.parts, after.parts, other)
     }
   }
@@ -259,6 +283,7 @@ proof fn reporting_keeps_expiries(
 
 proof fn one_more_set_is_counted(
   total: Tally,
+  next: Tally,
   state: State,
   submission: Submission,
   recipe: Recipe,
@@ -266,13 +291,15 @@ proof fn one_more_set_is_counted(
   id: SetId,
 ) {
   require counts_all(total, state, submission, recipe, sets)
-  claim if state.open_sets.row(id) is some(set)
-      and total.needs.size == set.tally.needs.size
-      and total.plus(set.tally) returns sum {
+  require if have_right_tallies(state, recipe, [id]) {
+    next.describes(recipe, contents(state.parts, id))
+  }
+
+  claim if total.needs.size == next.needs.size and total.plus(next) returns sum {
     counts_all(sum, state, submission, recipe, sets + [id])
   }
 
-  if have_right_tallies(state, recipe, sets + [id]) and state.open_sets.row(id) is some(next) {
+  if have_right_tallies(state, recipe, sets + [id]) {
     prove identical(
       merger(state, submission, sets + [id]),
       merger(state, submission, sets) + contents(state.parts, id),
@@ -281,7 +308,7 @@ proof fn one_more_set_is_counted(
       recipe,
       total,
       merger(state, submission, sets),
-      next.tally,
+      next,
       contents(state.parts, id),
     )
   }
@@ -291,17 +318,23 @@ proof fn merger_has_right_deadline(
   before: State,
   after: State,
   submission: Submission,
+  current: Recipe,
   recipe: Recipe,
   linked: [SetId],
+  sets: [OpenSet],
   id: SetId,
-  set: OpenSet,
+  deadline: Moment,
   now: Moment,
 ) {
-  require validity.deadlines_are_right(before), is_new_part(before, submission, recipe)
+  require validity.deadlines_are_right(before), is_new_part(before, submission, current)
+  require validity.versions_are_in_order(before), are_rows_of(before, linked, sets)
   require every other in linked { before.open_sets.row(other)?.recipe == submission.recipe }
   require is_merged(before, after, submission, linked, id, now)
-  require is_earliest(set.deadline, now + Duration.from_ms(recipe.timeout_ms), before, linked)
-  claim validity.is_deadline_of(after, id, recipe, set.deadline)
+  require after.parts.row(submission.key())?.version == current.version
+  require is_stored_version(before, submission, recipe)
+  require are_first(recipe.version, deadline, current, sets, now)
+  claim validity.began_under(after, id, recipe.version)
+  claim validity.is_deadline_of(after, id, recipe, deadline)
 }
 
 proof fn merger_has_right_tally(
@@ -314,7 +347,8 @@ proof fn merger_has_right_tally(
   set: OpenSet,
   now: Moment,
 ) {
-  require validity.tallies_are_right(before), is_new_part(before, submission, recipe)
+  require validity.tallies_are_right(before), before.parts.row(submission.key()) is none
+  require is_stored_version(before, submission, recipe)
   require every other in linked { before.open_sets.row(other)?.recipe == submission.recipe }
   require linked.all_distinct(other => other), is_merged(before, after, submission, linked, id, now)
   require counts_all(set.tally, before, submission, recipe, linked)

@@ -217,6 +217,8 @@ pub fn State.recipe(self, name: Name) -> Recipe fails Refusal {
 
 // Returns none unless that version is in use.
 pub fn State.version(self, name: Name, version: Version) -> Recipe? {
+  claim identical(result, validity.stored_version(self, name, version))
+
   current = try @recipes.get(name)
   if current.version == version { current } else { @earlier_versions.get((name, version)) }
 }

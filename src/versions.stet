@@ -4,15 +4,18 @@
 import ./recipe { Name, Recipe, Version }
 import ./refusal { Refusal }
 import ./state { State }
-import ./validity { keeps_valid }
+import ./validity { is_valid, keeps_valid, leaves_open_sets_alone }
 
 const max_versions_in_use = 8
 
 // Gives a recipe this content, under the next number. Returns false if it already has it.
 pub fn declare(edit state: State, name: Name, content: Recipe) -> Bool fails Refusal {
   claim keeps_valid(old state, state)
+  claim if is_valid(old state) { leaves_open_sets_alone(old state, state) }
   claim if succeeds {
-    state.recipes.row(name) is some(current) and has_content(current, content)
+    state.recipes.row(name) is some(declared)
+      and (declared.needs, declared.timeout_ms, declared.remember_ms)
+        == (content.needs, content.timeout_ms, content.remember_ms)
   }
 
   current = state.recipes.get(name) else {
@@ -20,7 +23,7 @@ pub fn declare(edit state: State, name: Name, content: Recipe) -> Bool fails Ref
     return true
   }
 
-  if has_content(current, content) { return false }
+  if current == (Recipe { ..content, version: current.version }) { return false }
   if state.open_count(name) > 0 {
     fail Refusal(:conflict, "{name} can't be changed while it has open sets")
   }
@@ -28,14 +31,13 @@ pub fn declare(edit state: State, name: Name, content: Recipe) -> Bool fails Ref
   revise(edit state, name, Recipe { ..content, version: current.version + 1 })
 }
 
-fn has_content(recipe: Recipe, content: Recipe) -> Bool {
-  recipe == Recipe { ..content, version: recipe.version }
-}
-
 // Makes `next` the current version. Returns false if it already is.
 pub fn revise(edit state: State, name: Name, next: Recipe) -> Bool fails Refusal {
   claim keeps_valid(old state, state)
+  claim if is_valid(old state) { leaves_open_sets_alone(old state, state) }
   claim if succeeds { state.recipes.row(name) == next }
+  claim if succeeds and result { state.earlier_versions.count_under(name) < 8 }
+  claim if succeeds and not result { identical(state, old state) }
 
   current = state.recipe(name)
   if next == current { return false }
@@ -61,7 +63,17 @@ pub fn revise(edit state: State, name: Name, next: Recipe) -> Bool fails Refusal
 // Drops an earlier version once its last open set has closed, or has joined one of an older
 // version.
 pub fn retire_if_unused(edit state: State, name: Name, version: Version) {
+  claim keeps_valid(old state, state) and only_retires(old state, state)
+
   if state.earlier_versions.has((name, version)) and state.open_count_of(name, version) == 0 {
     state.earlier_versions.remove((name, version))
+  }
+}
+
+// Some earlier versions may have gone, and the rest are as they were.
+pub spec fn only_retires(before: State, after: State) -> Bool {
+  identical(after.recipes, before.recipes) and every key: (Name, Version) {
+    after.earlier_versions.row(key) is none
+      or identical(after.earlier_versions.row(key), before.earlier_versions.row(key))
   }
 }
