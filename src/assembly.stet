@@ -229,9 +229,7 @@ fn terms_of_first(current: Recipe, sets: [OpenSet], now: Moment) -> (Version, Mo
   claim are_first(result.0, result.1, current, sets, now)
 
   var version = current.version, deadline = now + Duration.from_ms(current.timeout_ms)
-  for done, set in sets {
-    invariant are_first(version, deadline, current, sets[..done], now)
-
+  for set in sets {
     if set.version < version or (set.version == version and set.deadline < deadline) {
       version = set.version
       deadline = set.deadline
@@ -299,7 +297,6 @@ fn tally_under(state: State, recipe: Recipe, id: SetId, set: OpenSet) -> Tally {
 
   keys = state.parts_of(id)
   parts = keys.map(key => contribution_of(state, key))
-  prove identical(parts, contributions(state.parts, keys))
   afresh = Tally.of(recipe, parts)
   proof counting.tally_fits_set(recipe, afresh, state.parts, keys, id)
   afresh

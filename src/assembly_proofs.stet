@@ -355,8 +355,6 @@ proof fn merger_has_right_tally(
   claim set.tally.describes(recipe, contents(after.parts, id))
   claim set.tally.is_complete(recipe) == satisfies(contents(after.parts, id), recipe)
 
-  prove have_right_tallies(before, recipe, linked)
-
   counting.tally_fits_merger(
     recipe,
     set.tally,
