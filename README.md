@@ -26,7 +26,7 @@ The line and the payment have no key in common. The header comes last, and links
 A consumer takes the bundle, and acknowledges it with the receipt that it was given:
 
     > {"op":"take","recipe":"order","wait_ms":5000}
-    < {"ok":true,"delivery":{"set":"…","receipt":"…","attempt":1,"closed_at":"…","parts":[{"kind":"header","id":"17","keys":["invoice:9","order:17"],"counts":{"line":1},"received_at":"…","body":null},…]}}
+    < {"ok":true,"delivery":{"set":"…","receipt":"…","attempt":1,"closed_at":"…","version":1,"parts":[{"kind":"header","id":"17","keys":["invoice:9","order:17"],"counts":{"line":1},"received_at":"…","body":null},…]}}
     > {"op":"ack","receipt":"RECEIPT"}
     < {"ok":true}
 
@@ -42,22 +42,50 @@ An order that only gets its header expires after a minute:
     > {"op":"put","recipe":"order","kind":"header","id":"18","keys":["order:18"],"counts":{"line":2}}
     < {"ok":true,"duplicate":false,"status":"held"}
     > {"op":"take","recipe":"order","queue":"expired","wait_ms":90000}
-    < {"ok":true,"delivery":{…,"missing":[{"need":"line","kinds":["line"],"have":0,"needed":2},{"need":"funding","kinds":["payment","approval"],"have":0,"needed":1}],"surplus":[],"parts":[…]}}
+    < {"ok":true,"delivery":{…,"version":1,"missing":[{"need":"line","kinds":["line"],"have":0,"needed":2},{"need":"funding","kinds":["payment","approval"],"have":0,"needed":1}],"surplus":[],"parts":[…]}}
+
+## Revising a recipe
+Orders now need a fraud check too. Order 19 is under way when the recipe is revised:
+
+    > {"op":"put","recipe":"order","kind":"header","id":"19","keys":["order:19"],"counts":{"line":0}}
+    < {"ok":true,"duplicate":false,"status":"held"}
+    > {"op":"revise","recipe":"order","version":2,"timeout_ms":60000,"needs":[{"name":"header"},{"name":"line","count_from":"header"},{"name":"funding","kinds":["payment","approval"],"or_more":true},{"name":"check"}]}
+    < {"ok":true}
+    > {"op":"stats","recipe":"order"}
+    < {"ok":true,"stats":{…,"versions":[{"version":1,"open":1},{"version":2,"open":0}]}}
+
+It finishes without a check, and that's the end of version 1. Any order that begins now needs one:
+
+    > {"op":"put","recipe":"order","kind":"payment","id":"p19","keys":["order:19"]}
+    < {"ok":true,"duplicate":false,"status":"complete","set":"…"}
+    > {"op":"take","recipe":"order"}
+    < {"ok":true,"delivery":{…,"version":1,"parts":[…]}}
+    > {"op":"stats","recipe":"order"}
+    < {"ok":true,"stats":{…,"versions":[{"version":2,"open":0}]}}
+
+Update in this order:
+1. **Consumers,** to handle both versions. A delivery's `version` says which one its set followed, and it may have parts and counts that only the other one knows.
+2. **The recipe.** Until then, a part in the new format is refused.
+3. **Producers, straight away,** so have them ready. Every order that begins after the revision follows it, even if its parts are in the old format. It waits until its deadline for a new kind of part, but a part that was sent without a new count can't be mended, and its order expires. To narrow that gap, deploy the producer beforehand, and have it fall back to the old format on `bad_request`.
+4. **Stop sending the kinds that only old orders need** once `versions` no longer lists the old version. From then on, a new part that fits only that version is a `bad_request`, even if it's late.
 
 ## Requests
 | `op` | Members, with their defaults | What it does |
 |-|-|-|
-| `declare` | `recipe`, `needs`, `timeout_ms`, `remember_ms` (a day) | Adds a recipe. It can be repeated at any time, but can only be changed while the recipe has no open sets |
+| `declare` | `recipe`, `needs`, `timeout_ms`, `remember_ms` (a day) | Adds a recipe, as version 1. Its current version can be repeated at any time. A change takes the next number, and is refused while the recipe has any open sets |
+| `revise` | those of `declare`, and `version` | Makes the next version current, whatever is open. It can be repeated while that version is current. Any other number or content is a `conflict` |
 | `put` | `recipe`, `kind`, `id`, `keys`, `counts` (none), `body` (null) | Adds a part. Its `status` is `held`, `complete` or `late`, or for a retry `expired` |
 | `take` | `recipe`, `queue` (`bundles`), `lease_ms` (30000), `wait_ms` (0) | Leases the set that has been ready longest in `bundles`, `expired` or `late`. `delivery` is null if there's none |
 | `ack` | `receipt` | Finishes with a set. It can be repeated while the set is remembered |
 | `nack` | `receipt`, `delay_ms` (0) | Gives a set back |
 | `extend` | `receipt`, `lease_ms` | Makes the lease end that long from now |
-| `stats` | `recipe` | Counts the open sets and those in each queue, and gives the stored weight |
+| `stats` | `recipe` | Counts the open sets and those in each queue, and gives the stored weight and the `versions` in use |
 
 **Needs.** A need has a `name`, and takes parts of any of its `kinds`, which default to its name. It takes exactly `count` parts (1 by default), or at least that many with `or_more`. With `count_from`, each part of that earlier need has to give a number for it in `counts`. Those numbers add up, so a manifest can announce its pallets, and each pallet its boxes.
 
-**Linking.** Within a recipe, parts that share a key are in one set, directly or through other parts. A set's deadline is `timeout_ms` after its first part arrived. In `missing`, `needed` is left out while some of the parts that announce it haven't come.
+**Linking.** Within a recipe, parts that share a key are in one set, directly or through other parts. A set's deadline is `timeout_ms` after its first part arrived. In `missing`, `needed` is left out while some of the parts that announce it haven't come, or if one came without that count.
+
+**Versions.** A set follows the version that was current when its first part arrived, and takes its needs, `timeout_ms` and `remember_ms` from it. Linked sets follow the oldest of their versions. A version is *in use* while it's current or has open sets, and a new part's kind and counts have to fit one that is. A set's own version ignores the kinds that it doesn't list and the counts that it doesn't ask for, though they're delivered. If it asks for a count that wasn't given, the set isn't released. A recipe's versions share its ids, keys, queues and quota. Data from a build without versions opens as version 1, but that build can't open it again afterward.
 
 **Retries.** A part is known by its recipe, kind and id. If you get no reply, send the same part again: it counts once, and the reply says `"duplicate":true`. Give a part the same id each time, or it will count twice. It also counts twice if its set has been acknowledged and forgotten meanwhile, so keep `remember_ms` longer than any producer goes on retrying.
 
@@ -67,28 +95,32 @@ An order that only gets its header expires after a minute:
 
 ## Limits
 - A line has at most 1 MiB. Names have at most 64 bytes, and ids and keys 128. Times go up to 366 days.
-- There can be 10,000 recipes, each with 64 needs of 16 kinds. A part has 1 to 1,000 keys.
+- There can be 10,000 recipes, each with 8 versions in use, of 64 needs of 16 kinds. A part has 1 to 1,000 keys.
 - A part's *weight* is its body's bytes, plus 256 for itself and for each key and count. A set has at most 10,000 parts, and weighs at most 16 MiB.
 - A recipe may store a weight of 1,024 MiB, or what `--quota-mb` says. Acknowledged parts still count, without their bodies, for `remember_ms`, so lower that for a busy recipe.
 - Everything is kept in memory too. A part takes about its weight. An expired set's report takes more, which no quota counts: under 1 KB for the order above, and up to 150 KB for the largest recipe.
-- When a quota or the memory is full, a new part is refused with `full`, and consumers carry on. Memory is full at 70% of `STET_MEMORY`, or else of the container's or the machine's. That includes the room that's kept back for each open set to expire, and for each set to be taken and acknowledged. A new or changed recipe is refused then too.
+- When a quota or the memory is full, a new part is refused with `full`, and consumers carry on. Memory is full at 70% of `STET_MEMORY`, or else of the container's or the machine's. That includes the room that's kept back for each open set to expire, and for each set to be taken and acknowledged. A new, changed or revised recipe is refused then too.
 
 On a 4-core machine, 32 producers that send without waiting for each reply put 12,000 to 23,000 small parts a second. Sets expire more slowly than that, so if most of them expire, they reach their queue late.
 
 ## What's proved
 These hold for every request and timer, including any that's added later. The numbers are those of the rules in NOTES.md.
 1. Each stored part is in exactly one set, which is either open or closed. It stays as it was stored, with its body, until that set is acknowledged. Its id and keys are then kept for all of `remember_ms`.
-2. When a set is released, its stored parts satisfy its recipe, with every count that they announced. No set stays open once they do. A recipe doesn't change while it has open sets.
+2. When a set is released, its stored parts satisfy its version of the recipe, with every count that this version asks of them. No set stays open once they do.
 3. Latecomers aside, a recipe's parts that share a key are in the same set.
 4. Nothing joins a closed set or moves out of it, and its queue and its report never change.
 5. A new part is late exactly when one of its keys belongs to a set that has closed, or whose deadline has come. It's then alone in a new entry of the late queue, and no set is opened or grows.
 6. A set that's leased can't be leased again until the lease has run out or the set has been given back. It's only acknowledged under its latest receipt, and that's final.
-7. A set only expires once its first part has waited for all of `timeout_ms`, and is only released before then. Its report lists just the needs that have too few of its stored parts, too many, or a count that isn't known yet, each with the right `kinds`, `have` and `needed`.
+7. A set only expires once its first part has waited for all of its version's `timeout_ms`, and is only released before then. Its report lists just the needs that have too few of its stored parts, too many, or a count that isn't known, each with the right `kinds`, `have` and `needed`.
+
+Rule 8 is only tested. For rules 9 and 10:
+- Each new part records the version that's current, and a set follows the oldest that its parts record. Version numbers only go up, and a version is kept unchanged while it has open sets.
+- When a set is released, each part that its version asks for a count has given it.
 
 These are proved of the functions that carry out today's requests:
-- `declare` stores the needs and times that were asked for, and never accepts two needs with the same name or kind.
-- `put` stores a new part with its keys, counts and body, and only if its kind is in the recipe and it gives just the counts that are its to announce. A retry stores nothing. The part starts a set or joins one that has one of its keys, no part moves unless its set has one of those keys, and the status is that of the part's set.
-- `take` leases a set from the recipe and queue that were asked for, for the time that was asked for, and gives its stored report. Each part that's read for a delivery is that set's own, and none is read after the acknowledgment.
+- `declare` and `revise` store the needs and times that were asked for, and never accept two needs with the same name or kind. They change no open set, nor the version that it follows. A revision never leaves more than 8 versions stored.
+- `put` stores a new part with its keys, counts and body, and only if one stored version lists its kind and asks it for just the counts that it gives. A retry stores nothing. The part starts a set or joins one that has one of its keys, no part moves unless its set has one of those keys, and the status is that of the part's set.
+- `take` leases a set from the recipe and queue that were asked for, for the time that was asked for, and gives its stored report and version. Each part that's read for a delivery is that set's own, and none is read after the acknowledgment.
 - `ack`, `nack` and `extend` change no set but the one that's leased under the receipt that was given. If they succeed, that set is acknowledged, given back with the delay that was asked for, or leased for the time that was asked for.
 
 **Where the proofs stop.**
@@ -96,14 +128,14 @@ These are proved of the functions that carry out today's requests:
 - They show that an empty server is valid (src/validity.stet), and that each change keeps it so. Nothing checks that of data that an earlier build saved.
 - They don't show that a good request is accepted, that a timer ever runs, or that a ready set is ever delivered.
 
-**Checked on every change too,** by separate code, and the change isn't saved if one is broken (src/invariants.stet): 1 to 7 above, except that a satisfied set doesn't stay open, and what an expired set's report says. That no set is ever empty is checked there, and isn't proved of closed sets.
+**Checked on every change too,** by separate code, and the change isn't saved if one is broken (src/invariants.stet): 1 to 7 above, except that a satisfied set doesn't stay open, and what an expired set's report says. So are 9 and 10, except for which version a new part records. Two things are checked there and aren't proved: that no closed set is empty, and that a version is no longer stored once it's out of use.
 
-**Only tested:** the rest. That includes accepting good requests, expiring and forgetting sets on time, the protocol and how a delivery is written, that a delivery skips and repeats no part, `late_for`, telling a retry from a `conflict`, the order of the queues, waiting, signing in, the limits, and that a full server can be emptied (rule 8). Assembly and the queues are compared with a plain model (src/model.tests), under four kinds of recipe, two at a time, that change as it runs. Crashes and disk faults are simulated (src/crashes.tests), and test/ runs the built server at its largest sizes, through a kill and with its memory full.
+**Only tested:** the rest. That includes accepting good requests, expiring and forgetting sets on time, the protocol and how a delivery is written, that a delivery skips and repeats no part, `late_for`, telling a retry from a `conflict`, `stats`, the order of the queues, waiting, signing in, the limits, and that a full server can be emptied (rule 8). Assembly and the queues are compared with a plain model (src/model.tests), under four kinds of recipe, two at a time, that are changed and revised as it runs. Crashes and disk faults are simulated (src/crashes.tests), and test/ runs the built server at its largest sizes, through a kill and with its memory full. src/versions.tests opens data that a build without versions saved.
 
 ## The code
 - **recipe**, **part**, **tally** and **delivery** have the rules, on plain values.
 - **state** has the stored tables, and **invariants** what every change to them must keep.
 - **validity** says what's proved of those tables, and **counting** and **assembly_proofs** have the lemmas. None of the three runs.
-- **assembly** and **queues** are the changes that producers and consumers make, and **timers** runs those that time makes.
+- **versions**, **assembly** and **queues** are the changes that teams, producers and consumers make, and **timers** runs those that time makes.
 - **memory** decides whether there's room for more data.
 - **main**, **talk**, **protocol**, **refusal**, **sign_in**, **waiting** and **sending** handle connections.
