@@ -1,6 +1,6 @@
 // Decides whether a set of parts satisfies its recipe. A set keeps a running tally, so that adding
-// a part or merging two sets doesn't have to read their other parts. A part may have been written
-// for another version of the recipe, so it can have any kind and any counts.
+// or amending a part, or merging two sets, doesn't have to read their other parts. A part may have
+// been written for another version of the recipe, so it can have any kind and any counts.
 import json { Json }
 import ./recipe { Count, Name, Need, Recipe }
 
@@ -97,6 +97,19 @@ pub fn Tally.plus(self, other: Tally) -> Tally {
       arrived: @needs[index].arrived + other.needs[index].arrived,
       announced: @needs[index].announced + other.needs[index].announced,
       omitted: @needs[index].omitted + other.needs[index].omitted,
+    }),
+  }
+}
+
+// Takes out some parts, which have to be among those that were counted.
+pub fn Tally.minus(self, other: Tally) -> Tally {
+  require @needs.size == other.needs.size
+
+  Tally {
+    needs: List.filled_by(@needs.size, index => Progress {
+      arrived: @needs[index].arrived - other.needs[index].arrived,
+      announced: @needs[index].announced - other.needs[index].announced,
+      omitted: @needs[index].omitted - other.needs[index].omitted,
     }),
   }
 }

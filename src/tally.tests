@@ -135,3 +135,12 @@ test "one announcer's count doesn't make up for another's, and what depends on i
   expect lacks(shipment(), [plain("manifest"), pallet, plain("box")])
     == "missing pallet 1/?, missing box 1/?"
 }
+
+// ## Taking a part out
+
+test "a part that's taken out leaves no trace, whether it gave its count or not" {
+  others = [announcing("manifest", "pallet", 3), announcing("pallet", "box", 2), plain("pallet")]
+  gone = each(announcing("pallet", "box", 5), plain("pallet"), plain("box"), header(1))
+  expect tally_of(shipment(), [gone] + others[..]).minus(Tally.of(shipment(), [gone]))
+    == Tally.of(shipment(), others)
+}
