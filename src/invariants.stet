@@ -1,8 +1,9 @@
 // The rules that every change to the store has to follow. A change that breaks one isn't saved.
 // They look only at the rows, and share no code with assembly or the tally, so that one mistake
 // can't be in both.
+import sha256
 import ./delivery { Delivery }
-import ./part { Identifier }
+import ./part { Identifier, PartKey }
 import ./recipe { Name, Recipe, Version }
 import ./state { ClosedSet, Part, SetId, State }
 
@@ -62,12 +63,14 @@ fn is_sound(state: State, id: SetId) -> Bool {
   }
 }
 
-pub fn parts_are_kept(before: State, after: State) -> Bool {
+pub fn parts_are_kept(before: State, after: State, time: Moment) -> Bool {
   rows_are_kept = after.parts.all_changes(
     before.parts,
     (key, old_part, new_part) => match (old_part, new_part) {
       (none, _) => after.bodies.has(key)
       (some(was), some(now)) => now == Part { ..was, set: now.set }
+        or (now == Part { ..was, counts: now.counts, body_hash: now.body_hash }
+          and is_fair_amendment(before, after, key, time))
       (some(was), none) => is_acknowledged(before, was.set)
     },
   )
@@ -77,9 +80,19 @@ pub fn parts_are_kept(before: State, after: State) -> Bool {
       or (new_body is none
         and after.parts.get(key) is some(part)
         and is_acknowledged(after, part.set))
+      or is_fair_amendment(before, after, key, time)
   })
 
   rows_are_kept and bodies_are_kept
+}
+
+// The part's set was open and wasn't overdue, and a retry will be compared with the new body.
+fn is_fair_amendment(before: State, after: State, key: PartKey, now: Moment) -> Bool {
+  after.parts.get(key) is some(part)
+    and before.open_sets.get(part.set) is some(set)
+    and now < set.deadline
+    and after.bodies.get(key) is some(body)
+    and part.body_hash == sha256.sha256(body.json)
 }
 
 fn is_acknowledged(state: State, id: SetId) -> Bool {
@@ -96,7 +109,7 @@ pub fn linked_parts_are_together(before: State, after: State) -> Bool {
         .keys()
         .all(other => { after.parts.get(other)?.set == part.set })
     })
-    (some(was), some(_)) => after.parts.count_by(it => it.set, was.set) == 0
+    (some(was), some(now)) => now.set == was.set or after.parts.count_by(it => it.set, was.set) == 0
     (_, none) => true
   })
 }

@@ -1,5 +1,6 @@
 // These tests break each rule on purpose, which the requests never do.
 import json
+import sha256
 import server/saved_state { Tx }
 import ./assembly
 import ./client
@@ -101,15 +102,50 @@ test "a part can't be left without a set, or be in one that's both open and clos
   }) == rule
 }
 
-test "a part or its body can't be dropped or edited before the acknowledgment" {
-  rule = "a part is kept as it was sent until it's acknowledged"
+const kept_rule = "a part is kept as it was sent or amended until it's acknowledged"
+
+test "a part or its body can't be dropped before the acknowledgment" {
   key = each(open_header, bundled_header)
-  expect rule_broken_by((tables, _) => tables.parts.remove(key)) == rule
-  expect rule_broken_by((tables, _) => tables.bodies.remove(key)) == rule
-  expect rule_broken_by((tables, _) => tables.bodies.put(key, state.Body { json: "1" })) == rule
-  expect rule_broken_by((tables, _) => {
-    _ = tables.parts.update(key, part => part.counts.clear())
+  expect rule_broken_by((tables, _) => tables.parts.remove(key)) == kept_rule
+  expect rule_broken_by((tables, _) => tables.bodies.remove(key)) == kept_rule
+}
+
+fn edit_part(edit tables: State, key: PartKey, make_edit: fn(edit Part)) {
+  expect tables.parts.update(key, make_edit)
+}
+
+test "a part's counts and body can only change while its set is open, and before the deadline" {
+  (key, time, rule) = each(
+    (open_header, 1m - 1ms, "none"),
+    (open_header, 1m, kept_rule),
+    (bundled_header, 1s, kept_rule),
+  )
+  expect rule_broken_at(time, two_orders(), (tables, _) => {
+    edit_part(edit tables, key, part => part.counts.clear())
   }) == rule
+
+  expect rule_broken_at(time, two_orders(), (tables, _) => {
+    tables.bodies.put(key, state.Body { json: "1" })
+    edit_part(edit tables, key, part => { part.body_hash = sha256.sha256("1") })
+  }) == rule
+}
+
+test "a body can't change without its hash, nor a hash without its body" {
+  key = each(open_header, bundled_header)
+  expect rule_broken_by((tables, _) => tables.bodies.put(key, state.Body { json: "1" }))
+    == kept_rule
+  expect rule_broken_by((tables, _) => {
+    edit_part(edit tables, key, part => { part.body_hash = sha256.sha256("1") })
+  }) == kept_rule
+}
+
+test "a part's keys and its arrival can't change" {
+  field = each("keys", "received_at", "version")
+  expect rule_broken_by((tables, _) => edit_part(edit tables, open_header, part => match field {
+    "keys" => part.keys.push("other")
+    "received_at" => part.received_at = at(1s)
+    else => part.version = 2
+  })) == kept_rule
 }
 
 test "parts that share a key can't be kept apart" {

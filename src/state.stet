@@ -171,8 +171,9 @@ pub State is saved_state.Stored {
     have_one_set = invariants.parts_have_one_set(before, after)
     tx.guard_rule("each part is in exactly one set", have_one_set)
 
-    are_kept = invariants.parts_are_kept(before, after)
-    kept_as_sent = tx.keeps_rule("a part is kept as it was sent until it's acknowledged", are_kept)
+    are_kept = invariants.parts_are_kept(before, after, tx.now)
+    kept_as_sent =
+      tx.keeps_rule("a part is kept as it was sent or amended until it's acknowledged", are_kept)
     proved require kept_as_sent
 
     are_together = invariants.linked_parts_are_together(before, after)
