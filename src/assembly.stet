@@ -1,5 +1,5 @@
-// Puts parts into sets, and closes the sets. Each public function is one change to the store, which
-// is discarded if it fails.
+// Puts parts into sets, amends them, and closes the sets. Each public function is one change to the
+// store, which is discarded if it fails.
 part assembly_proofs
 
 import server/saved_state { Tx }
@@ -67,16 +67,98 @@ pub fn add_part(edit state: State, edit tx: Tx, submission: Submission, quota: S
   }
 
   current = state.recipe(submission.recipe)
-  part.check_fits(submission.contribution(), current) catch refusal {
-    if not fits_earlier_version(state, submission) { fail refusal }
-  }
-
-  if state.weight_of(submission.recipe) + submission.weight() > quota {
-    fail Refusal(:full, "{submission.recipe} has used up its quota")
-  }
+  check_fits_a_version(state, submission, current)
+  check_quota(state, submission.recipe, submission.weight(), quota)
 
   set = place(edit state, edit tx, submission, current)
   Answer { placement: placement(state, set), is_duplicate: false }
+}
+
+// Replaces a stored part's body and counts, and releases its set if that satisfies it.
+pub fn amend_part(edit state: State, amendment: Submission, quota: Size, now: Moment) -> Answer
+    fails Refusal {
+  // A repeat is recognized first, since the amendment itself may have closed the set.
+  stored = state.parts.get(amendment.key())
+  if stored is some(same) and repeats(amendment, same) {
+    return Answer { placement: placement(state, same.set), is_duplicate: true }
+  }
+
+  check_fits_a_version(state, amendment, state.recipe(amendment.recipe))
+  earlier = stored else fail Refusal(:conflict, "no {amendment.kind} has that id")
+  if amendment.distinct_keys() != earlier.keys {
+    fail Refusal(:conflict, "a part's keys can't be amended")
+  }
+
+  if earlier.is_late { fail Refusal(:conflict, "a latecomer can't be amended") }
+  set = state.open_sets.get(earlier.set) else fail Refusal(:conflict, "the part's set has closed")
+
+  // The timer may be behind.
+  if now >= set.deadline {
+    fail Refusal(:conflict, "the part's set has reached its deadline")
+  }
+
+  growth = amendment.weight() - stored_weight(state, amendment.key(), earlier)
+  check_quota(state, amendment.recipe, growth, quota)
+  check_set_size(set.part_count, set.weight + growth)
+
+  replace_part(edit state, amendment, earlier, OpenSet { ..set, weight: set.weight + growth }, now)
+  Answer { placement: placement(state, earlier.set), is_duplicate: false }
+}
+
+// Stores a part's new content, and judges its set again.
+fn replace_part(
+  edit state: State,
+  amendment: Submission,
+  earlier: Part,
+  set: OpenSet,
+  now: Moment,
+) {
+  (key, id) = (amendment.key(), earlier.set)
+  recipe = version_in_use(state, set.recipe, set.version)
+  others = set.tally.minus(Tally.of(recipe, [contribution_of(state, key)]))
+  total = Tally.of(recipe, [amendment.contribution()]).plus(others)
+
+  state.parts.put(key, Part {
+    ..earlier,
+    counts: amendment.counts,
+    body_hash: amendment.body_hash(),
+  })
+
+  state.bodies.put(key, Body { json: amendment.body_text() })
+  if total.is_complete(recipe) {
+    state.open_sets.remove(id)
+    close(edit state, id, set.recipe, recipe, :complete, now)
+    versions.retire_if_unused(edit state, set.recipe, set.version)
+  } else {
+    state.open_sets.put(id, OpenSet { ..set, tally: total })
+  }
+}
+
+fn stored_weight(state: State, key: PartKey, stored: Part) -> Size {
+  body_size =
+    state.bodies.read(key, body => body.json.size) else panic("an open set has its bodies")
+  body_size + part.overhead(stored.keys, stored.counts)
+}
+
+fn check_quota(state: State, recipe: Name, growth: Int, quota: Size) fails Refusal {
+  if state.weight_of(recipe) + growth > quota {
+    fail Refusal(:full, "{recipe} has used up its quota")
+  }
+}
+
+fn check_set_size(part_count: Int, weight: Int) fails Refusal {
+  if part_count > max_set_parts or weight > max_set_weight {
+    fail Refusal(
+      :too_large,
+      "a set can have at most {max_set_parts} parts and weigh {max_set_weight} bytes",
+    )
+  }
+}
+
+fn check_fits_a_version(state: State, submission: Submission, current: Recipe) fails Refusal {
+  part.check_fits(submission.contribution(), current) catch refusal {
+    if not fits_earlier_version(state, submission) { fail refusal }
+  }
 }
 
 fn fits_earlier_version(state: State, submission: Submission) -> Bool {
@@ -258,12 +340,7 @@ fn joined(
   // This comes first, since it limits how many parts may have to be counted again.
   part_count = 1 + sets.sum(set => set.part_count)
   weight = submission.weight() + sets.sum(set => set.weight)
-  if part_count > max_set_parts or weight > max_set_weight {
-    fail Refusal(
-      :too_large,
-      "a set can have at most {max_set_parts} parts and weigh {max_set_weight} bytes",
-    )
-  }
+  check_set_size(part_count, weight)
 
   var total = Tally.of(recipe, [submission.contribution()])
   for done, id in linked {

@@ -45,6 +45,15 @@ pub fn header(id: Str, keys: [Str], lines: Int) -> Text {
   with_member(part("header", id, keys), `"counts":{"line":` + "{lines}}")
 }
 
+pub fn header_with(id: Str, keys: [Str], counts: Str) -> Text {
+  with_member(part("header", id, keys), `"counts":` + counts)
+}
+
+pub fn with_body(request: Str, body: Str) -> Text { with_member(request, `"body":` + body) }
+
+// Turns a request to put a part into one to amend it.
+pub fn amendment(request: Str) -> Text { request.replace(`"op":"put"`, `"op":"amend"`) }
+
 pub fn with_member(request: Str, member: Str) -> Text { "{request.trim_suffix("}")},{member}}" }
 
 // Puts a part, and returns its status.

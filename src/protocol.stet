@@ -12,6 +12,7 @@ pub type Request =
   | declare(Declaration)
   | revise(Revision)
   | put(Submission)
+  | amend(Submission)
   | take_next(Take)
   | ack(Ack)
   | nack(Nack)

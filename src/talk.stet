@@ -75,7 +75,12 @@ fn respond(
       save_recipe(recipe, state => versions.revise(edit state, declaration.recipe, recipe))
       protocol.ok
     }
-    :put(submission) => protocol.placed(put(submission, quota))
+    :put(submission) => save_part(
+      submission,
+      (state, tx) => assembly.add_part(edit state, edit tx, submission, quota),
+    )
+    :amend(amendment) =>
+      save_part(amendment, (state, tx) => assembly.amend_part(edit state, amendment, quota, tx.now))
     :take_next(wanted) => {
       parcel = take_or_wait(edit connection, edit waiter, wanted) else return protocol.no_delivery
       sending.stream_delivery(edit connection, parcel)
@@ -104,12 +109,18 @@ fn save_recipe(recipe: Recipe, save: fn(edit State) -> Bool fails Refusal) {
   }))
 }
 
-fn put(submission: Submission, quota: Size) -> assembly.Answer {
-  memory.with_room(memory.room_for(submission), has_room => change((state, tx) => {
-    answer = assembly.add_part(edit state, edit tx, submission, quota)
+// An amendment needs room for all of its part, since the old content stays until it's saved.
+fn save_part(
+  submission: Submission,
+  save: saved_state.Edit<State, assembly.Answer, Refusal>,
+) -> Text {
+  saved = memory.with_room(memory.room_for(submission), has_room => change((state, tx) => {
+    answer = save(edit state, edit tx)
     if not has_room and not answer.is_duplicate { fail no_room() }
     answer
   }))
+
+  protocol.placed(saved)
 }
 
 fn take_or_wait(

@@ -2,8 +2,8 @@
 import tasks
 import server/scenarios { close, kill, move_clock, start, wait }
 import ./client {
-  ack, delivered, field, nothing, refusal, with_member, header, ok, order_recipe, part, part_names,
-  put, put_order, send, take_from, versions_in_use, with_server,
+  ack, delivered, field, nothing, refusal, with_member, header, header_with, ok, order_recipe, part,
+  part_names, put, put_order, send, take_from, versions_in_use, with_server,
 }
 import ./main
 
@@ -24,10 +24,6 @@ fn revision(rules: Str, version: Int) -> Text {
 }
 
 fn revise_to(rules: Str, version: Int) { expect send("admin", revision(rules, version)) == ok }
-
-fn header_with(id: Str, keys: [Str], counts: Str) -> Text {
-  with_member(part("header", id, keys), `"counts":` + counts)
-}
 
 // Starts a server whose first version of the order recipe is `one`.
 fn with_one(scenario: fn()) {

@@ -1,0 +1,217 @@
+// Correcting a part, against the real main.
+import json
+import server/scenarios { close, kill, move_clock, start, wait }
+import ./client {
+  ack, amendment, delivered, field, header, header_with, nothing, ok, part, part_names, put,
+  put_order, refusal, send, take_from, versions_in_use, with_body, with_member,
+}
+import ./main
+
+with scenarios
+
+const order = `{"op":"declare","recipe":"order","timeout_ms":6000,"needs":[{"name":"header"},`
+  + `{"name":"line","count_from":"header"},{"name":"payment"}]}`
+
+const held = `{"ok":true,"duplicate":false,"status":"held"}`
+const held_already = `{"ok":true,"duplicate":true,"status":"held"}`
+
+// Starts a server that has `order` as its first version, and a quota of 1 MiB.
+fn with_order(scenario: fn()) {
+  scenarios.run(main.main, settings: ["--listen", "127.0.0.1:8090", "--quota-mb", "1"], () => {
+    expect send("admin", order) == ok
+    scenario()
+  })
+}
+
+// In version 2, a header has to announce parcels too.
+fn revise_to_add_parcels() {
+  second = order.replace("]", `,{"name":"parcel","count_from":"header"}]`)
+  expect send("admin", with_member(second.replace("declare", "revise"), `"version":2`)) == ok
+}
+
+fn amend(request: Str) -> Text { send("producer", amendment(request)) }
+
+fn line(id: Str, body: Str) -> Text { with_body(part("line", id, ["a"]), body) }
+
+fn payment() -> Text { part("payment", "1", ["a"]) }
+
+fn conflict(message: Str) -> Text {
+  `{"ok":false,"error":"conflict","message":` + json.quote(message) + "}"
+}
+
+fn weight() -> Text {
+  json.parse(send("admin", `{"op":"stats","recipe":"order"}`)).at("stats").at("weight").json()
+}
+
+// Returns a member of each of a delivery's parts, as JSON.
+fn of_each_part(reply: Str, name: Str) -> List<Text> {
+  parts = json.parse(delivered(reply, "parts"))
+  parts.root().items().map(part => Text(part.at(name).json()))
+}
+
+test "a wrong body is corrected, and stays so after a restart" {
+  with_order(() => {
+    (wrong, right) = (line("1", `{"sku":"tae"}`), line("1", `{"sku":"tea"}`))
+    began = Clock.now()
+    expect put(wrong) == "held"
+    wait(2s)
+    expect amend(right) == held
+
+    kill()
+    close("producer")
+    start([])
+    expect amend(right) == held_already
+    expect send("producer", right) == held_already
+    expect refusal(wrong) == "conflict"
+
+    expect put(header("1", ["a"], 1)) == "held"
+    expect put(payment()) == "complete"
+    bundle = take_from("bundles")
+    expect part_names(bundle) == "header/1 line/1 payment/1"
+    expect of_each_part(bundle, "body")[1] == `{"sku":"tea"}`
+    expect began <= json.decode<Moment>(of_each_part(bundle, "received_at")[1]) < began + 1s
+  })
+}
+
+test "a corrected count releases its set at once, and the body is replaced too" {
+  with_order(() => {
+    expect put(with_body(header("1", ["a"], each(3, 1)), `"rush"`)) == "held"
+    for request in [line("1", "1"), line("2", "2"), payment()] { expect put(request) == "held" }
+
+    reply = amend(header("1", ["a"], 2))
+    bundle = take_from("bundles")
+    expect reply
+      == `{"ok":true,"duplicate":false,"status":"complete","set":` + delivered(bundle, "set") + "}"
+    expect part_names(bundle) == "header/1 line/1 line/2 payment/1"
+    expect of_each_part(bundle, "counts")[0] == `{"line":2}`
+    expect of_each_part(bundle, "body")[0] == "null"
+
+    expect ack(bundle) == ok
+    expect amend(header("1", ["a"], 2)) == reply.replace("false", "true")
+  })
+}
+
+test "an amendment doesn't move the deadline, and the report has the new count" {
+  with_order(() => {
+    for request in [header("1", ["a"], 1), payment()] { expect put(request) == "held" }
+    wait(4s)
+    expect amend(header("1", ["a"], 2)) == held
+    expect put(line("1", "1")) == "held"
+    expect take_from("expired") == nothing
+
+    wait(2s)
+    expired = take_from("expired")
+    expect part_names(expired) == "header/1 line/1 payment/1"
+    expect delivered(expired, "missing") == `[{"need":"line","kinds":["line"],"have":1,"needed":2}]`
+    expect delivered(expired, "surplus") == "[]"
+  })
+}
+
+// ## Versions
+
+test "a count that was left out can be given" {
+  with_order(() => {
+    expect put(part("line", "z", ["z"])) == "held"
+    revise_to_add_parcels()
+    for request in [header("1", ["a"], 0), payment()] { expect put(request) == "held" }
+    expect field(amend(header_with("1", ["a"], `{"line":0,"parcel":0}`)), "status") == "complete"
+    expect delivered(take_from("bundles"), "version") == "2"
+  })
+}
+
+test "a count that an amendment takes away is unknown, and not 0" {
+  with_order(() => {
+    expect put(part("line", "z", ["z"])) == "held"
+    revise_to_add_parcels()
+    expect put(header_with("1", ["a"], `{"line":0,"parcel":1}`)) == "held"
+    expect put(payment()) == "held"
+    expect amend(header("1", ["a"], 0)) == held
+  })
+}
+
+test "an amended set keeps its version, which goes out of use if that was its last" {
+  with_order(() => {
+    for request in [header("1", ["a"], 1), payment()] { expect put(request) == "held" }
+    revise_to_add_parcels()
+    right = header_with("1", ["a"], each(`{"line":0}`, `{"line":0,"parcel":5}`))
+    reply = amend(right)
+    expect field(reply, "status") == "complete"
+    expect delivered(take_from("bundles"), "version") == "1"
+    expect versions_in_use() == `[{"version":2,"open":0}]`
+
+    expect amend(right) == reply.replace("false", "true")
+    expect refusal(amendment(header("1", ["a"], 2))) == "bad_request"
+  })
+}
+
+// ## Refusals
+
+test "an amendment has to name a stored part, have its keys and fit a version" {
+  with_order(() => {
+    first = header("1", ["a", "i"], 1)
+    expect put(first) == "held"
+    expect amend(header("1", ["a"], 1)) == conflict("a part's keys can't be amended")
+    expect amend(header("1", ["a", "i", "j"], 2)) == conflict("a part's keys can't be amended")
+    expect amend(header("2", ["a", "i"], 1)) == conflict("no header has that id")
+    expect refusal(amendment(part("header", "1", ["a", "i"]))) == "bad_request"
+    expect refusal(amendment(part("parcel", "1", ["a", "i"]))) == "bad_request"
+    expect refusal(amendment(with_member(first, `"colour":1`))) == "bad_request"
+    expect refusal(amendment(first.replace("order", "other"))) == "unknown_recipe"
+
+    expect send("producer", first) == held_already
+    expect amend(header("1", ["i", "a"], 2)) == held
+  })
+}
+
+test "a bundle's part can't be amended, before it's taken or afterward" {
+  with_order(() => {
+    put_order("1")
+    too_late = with_body(header("1", ["1"], 0), "1")
+    expect amend(too_late) == conflict("the part's set has closed")
+    bundle = take_from("bundles")
+    expect of_each_part(bundle, "body") == ["null", "null"]
+    expect amend(too_late) == conflict("the part's set has closed")
+    expect ack(bundle) == ok
+    expect amend(too_late) == conflict("the part's set has closed")
+    expect take_from("late") == nothing
+  })
+}
+
+test "an amendment can't save a set after its deadline, even if the timer is behind" {
+  with_order(() => {
+    for request in [header("1", ["a"], 1), payment()] { expect put(request) == "held" }
+    move_clock(6s)
+    expect refusal(amendment(header("1", ["a"], 0))) == "conflict"
+    wait(6s)
+    expect amend(header("1", ["a"], 0)) == conflict("the part's set has closed")
+    expect field(amend(header("1", ["a"], 1)), "status") == "expired"
+    expect of_each_part(take_from("expired"), "counts")[0] == `{"line":1}`
+  })
+}
+
+test "a latecomer can't be amended" {
+  with_order(() => {
+    put_order("a")
+    expect put(line("1", "1")) == "late"
+    expect amend(line("1", "2")) == conflict("a latecomer can't be amended")
+    expect field(amend(line("1", "1")), "status") == "late"
+    expect of_each_part(take_from("late"), "body") == ["1"]
+  })
+}
+
+fn text_of(letter: Str, count: Size) -> Text { json.quote(letter.repeat(count)) }
+
+test "the quota counts the new weight in place of the old" {
+  with_order(() => {
+    expect put(line("1", `"ab"`)) == "held" and weight() == "516"
+    expect amend(line("1", `"abcdef"`)) == held and weight() == "520"
+    expect put(line("2", text_of("x", 600_000))) == "held" and weight() == "601034"
+    expect refusal(amendment(line("1", text_of("x", 600_000)))) == "full"
+    expect amend(line("2", text_of("y", 600_000))) == held and weight() == "601034"
+
+    longest = (1 << 20) - 601_034 + "abcdef".size
+    expect refusal(amendment(line("1", text_of("x", longest + 1)))) == "full"
+    expect amend(line("1", text_of("x", longest))) == held and weight() == "{1 << 20}"
+    expect amend(line("2", `"ab"`)) == held and weight() == "{(1 << 20) - 599_998}"
+  })
+}
