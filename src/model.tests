@@ -31,13 +31,16 @@ data Draft {
   body: Bool,
 }
 
-// `resend`, `ack`, `nack` and `extend` name a part or a receipt by how many came after it.
+// `resend`, `correct`, `ack`, `nack` and `extend` name a part or a receipt by how many came after
+// it. `correct` amends a part that was sent, and has its keys, which `amend` seldom does.
 type Step =
   | declare(Team, Shape)
   | revise(Team, Shape)
   | revise_as(Team, Shape, version: Few)
   | put(Draft)
   | resend(Few)
+  | amend(Draft)
+  | correct(age: Few, behind: Few, count: Few, body: Bool)
   | wait(Few)
   | set_clock_back(Few)
   | run_timers
@@ -213,11 +216,15 @@ fn Model.revise(edit self, team: Team, shape: Shape, version: Int) -> Text {
   "ok"
 }
 
-fn Model.message(self, draft: Draft) -> Message {
+fn Model.counts(self, team: Team, kind: Kind, behind: Few, count: Few) -> Map<Text, Int> {
   var counts = Map<Text, Int>()
-  shape = @shape(draft.team, max(@current(draft.team) - draft.behind, 1))
-  for index, need in shape.announced_by(draft.kind) { counts[need] = draft.count >> index }
+  shape = @shape(team, max(@current(team) - behind, 1))
+  for index, need in shape.announced_by(kind) { counts[need] = count >> index }
+  counts
+}
 
+fn Model.message(self, draft: Draft) -> Message {
+  counts = @counts(draft.team, draft.kind, draft.behind, draft.count)
   keys: List<Text> = ["key{draft.key}", "key{draft.other_key}"]
   Message {
     team: draft.team,
@@ -268,25 +275,39 @@ fn Model.expire(edit self, wanted: fn(Message) -> Bool) {
   for held in copy @held {
     if not wanted(held) { continue }
     set = @linked_to(held)
-    first = set.first() else continue
-
-    // If the clock has been set back, it still says which of one version's parts came first.
-    timeout = @shape(first.team, first.version).timeout
-    is_overdue = set.any(part => part.version == first.version and @now >= part.sent_at + timeout)
-    if is_overdue { @close(:expired, set) }
+    if not set.is_empty() and @is_overdue(set) { @close(:expired, set) }
   }
+}
+
+// If the clock has been set back, it still says which of one version's parts came first.
+fn Model.is_overdue(self, set: [Message]) -> Bool {
+  first = set[0]
+  timeout = @shape(first.team, first.version).timeout
+  set.any(part => part.version == first.version and @now >= part.sent_at + timeout)
+}
+
+fn Model.stored(self, name: Str) -> Message? {
+  known = @held + @closed.flat_map(set => set.messages)
+  known.first_where(other => other.name() == name)
+}
+
+fn Model.fits(self, message: Message) -> Bool {
+  @in_use(message.team).any(version => @shape(message.team, version).fits(message))
+}
+
+fn Model.release_if_satisfied(edit self, member: Message) {
+  set = @linked_to(member)
+  (missing, surplus) = @shape(member.team, set[0].version).faults(set)
+  if missing.size + surplus.size == 0 { @close(:bundles, set) }
 }
 
 // Returns "new", "duplicate", or the code that the part is refused with.
 fn Model.put(edit self, message: Message) -> Text {
-  known = @held + @closed.flat_map(set => set.messages)
-  if known.first_where(other => other.name() == message.name()) is some(earlier) {
+  if @stored(message.name()) is some(earlier) {
     return if earlier.says_same(message) { "duplicate" } else { "conflict" }
   }
 
-  if not @in_use(message.team).any(version => @shape(message.team, version).fits(message)) {
-    return "bad_request"
-  }
+  if not @fits(message) { return "bad_request" }
 
   @expire(other => other.shares_key(message))
   missed = @closed.filter(
@@ -294,13 +315,26 @@ fn Model.put(edit self, message: Message) -> Text {
   )
   if missed.is_empty() {
     @held.push(message)
-    set = @linked_to(message)
-    (missing, surplus) = @shape(message.team, set[0].version).faults(set)
-    if missing.size + surplus.size == 0 { @close(:bundles, set) }
+    @release_if_satisfied(message)
   } else {
     @close(:late, [message], missed.map(set => (set.number, set.queue, set.closed_at)))
   }
 
+  "new"
+}
+
+// Returns what `put` does.
+fn Model.amend(edit self, message: Message) -> Text {
+  if @stored(message.name()) is some(earlier) and earlier.says_same(message) { return "duplicate" }
+  if not @fits(message) { return "bad_request" }
+
+  at = @held.find_where(held => held.name() == message.name()) else return "conflict"
+  if Set.of(@held[at].keys) != Set.of(message.keys) or @is_overdue(@linked_to(message)) {
+    return "conflict"
+  }
+
+  @held[at] = Message { ..@held[at], counts: message.counts, body: message.body }
+  @release_if_satisfied(message)
   "new"
 }
 
@@ -316,6 +350,7 @@ type World {
   receipts: List<Text> = [],
   deliveries: Set<(Text, Text)> = Set(),  // the names of each shape and queue that has had one
   mixed_deliveries: Set<Text> = Set(),    // each queue that has had a set that outlasted a revision
+  amendment_outcomes: Set<Text> = Set(),
 }
 
 // Two fake Txs with the same time would make the same ids, so each time keeps its own.
@@ -394,7 +429,7 @@ fn World.declare(edit self, team: Team, shape: Shape) {
     == @model.declare(team, shape)
 }
 
-fn World.put(edit self, message: Message) {
+fn as_submission(message: Message) -> Submission {
   request = json.object()
     .put("recipe", message.team.name)
     .put("kind", message.kind.name)
@@ -403,7 +438,11 @@ fn World.put(edit self, message: Message) {
     .put("counts", message.counts)
     .put("body", message.body)
     .finish()
-  submission = json.decode<Submission>(request)
+  json.decode<Submission>(request)
+}
+
+fn World.put(edit self, message: Message) {
+  submission = as_submission(message)
   @sent.insert(0, message)
 
   expected =
@@ -417,6 +456,29 @@ fn World.put(edit self, message: Message) {
 
   expect expected == if answer.is_duplicate { "duplicate" } else { "new" }
   expect answer.placement == @expected_placement(message)
+}
+
+fn World.amend(edit self, message: Message) {
+  amendment = as_submission(message)
+  @sent.insert(0, message)
+
+  expected = @model.amend(message)
+  @amendment_outcomes.add(expected)
+  answer = @change(
+    (tables, tx) => assembly.amend_part(edit tables, amendment, 1 << 30, tx.now)
+  ) catch e {
+    expect e.code.name == expected
+    return
+  }
+
+  expect expected == if answer.is_duplicate { "duplicate" } else { "new" }
+  expect answer.placement == @expected_placement(message)
+  if expected == "new" and answer.placement is :complete(_) { @amendment_outcomes.add("released") }
+}
+
+fn World.correct(edit self, age: Few, behind: Few, count: Few, body: Bool) {
+  sent = @sent.get(age) else return
+  @amend(Message { ..sent, counts: @model.counts(sent.team, sent.kind, behind, count), body })
 }
 
 fn World.expected_placement(self, message: Message) -> assembly.Placement {
@@ -561,6 +623,8 @@ fn play(red: Shape, blue: Shape, steps: [Step]) -> World {
       :revise_as(team, shape, version) => world.revise(team, shape, version)
       :put(draft) => world.put(world.model.message(draft))
       :resend(age) => if world.sent.get(age) is some(message) { world.put(message) }
+      :amend(draft) => world.amend(world.model.message(draft))
+      :correct(age, behind, count, body) => world.correct(age, behind, count, body)
       :wait(ms) => world.move_clock(ms)
       :set_clock_back(ms) => world.move_clock(-min(ms, world.model.now))
       :run_timers => world.run_timers()
@@ -630,6 +694,27 @@ test "the queues agree with the model while a recipe is revised" {
 
   // Otherwise the runs could agree just because no set ever has parts from two versions' times.
   expect mixed.has("bundles") and mixed.has("expired")
+}
+
+test "the queues agree with the model while parts are amended" {
+  set_time_limit(120s)
+  var outcomes = Set<Text>()
+  for seed in 0..60 {
+    var rng = random.new(seed), steps = List<Step>()
+    for _ in 0..80 {
+      steps.push(random_step(edit rng))
+      if rng.below(15) == 0 { steps.push(:revise(:red, Shape.all[rng.below(4)])) }
+      if rng.below(2) == 0 {
+        steps.push(:correct(rng.below(4), rng.below(2), rng.below(3), rng.below(2) == 0))
+      }
+    }
+
+    shape = Shape.all[seed % 4]
+    outcomes.add_all(play(shape, shape, steps).amendment_outcomes)
+  }
+
+  // Otherwise the runs could agree just because every amendment is refused.
+  expect outcomes.keys().sorted() == ["bad_request", "conflict", "duplicate", "new", "released"]
 }
 
 // Red gets most of the steps, so that its sets grow, and only blue's recipe changes.
