@@ -1,5 +1,6 @@
 // Correcting a part, against the real main.
 import json
+import tasks
 import server/scenarios { close, kill, move_clock, start, wait }
 import ./client {
   ack, amendment, delivered, field, header, header_with, nothing, ok, part, part_names, put,
@@ -213,5 +214,41 @@ test "the quota counts the new weight in place of the old" {
     expect refusal(amendment(line("1", text_of("x", longest + 1)))) == "full"
     expect amend(line("1", text_of("x", longest))) == held and weight() == "{1 << 20}"
     expect amend(line("2", `"ab"`)) == held and weight() == "{(1 << 20) - 599_998}"
+  })
+}
+
+// ## Races
+
+// Sends each request on its own connection, all at once.
+fn race(requests: [Text]) -> List<Text> {
+  simulate(only: [], () => tasks.map_index(requests.size, i => send("racer-{i}", requests[i])))
+}
+
+test "when an amendment races the last part, the bundle has it exactly if it was confirmed" {
+  with_order(() => {
+    wrong = line("1", `"wrong"`)
+    for request in [header("1", ["a"], 1), wrong] { expect put(request) == "held" }
+    requests = [amendment(line("1", `"right"`)), wrong, payment()]
+    reply = if each(false, true) { race(requests.reversed())[2] } else { race(requests)[0] }
+
+    body = of_each_part(take_from("bundles"), "body")[1]
+    expect (reply == held and body == `"right"`)
+      or (reply == conflict("the part's set has closed") and body == `"wrong"`)
+    expect take_from("late") == nothing
+  })
+}
+
+test "when two amendments race, the part has one of them whole, and counts once" {
+  with_order(() => {
+    for request in [header("1", ["a"], 1), payment()] { expect put(request) == "held" }
+    requests = [2, 3].map(count => amendment(with_body(header("1", ["a"], count), "{count}")))
+    expect race(requests) == [held, held]
+
+    wait(6s)
+    expired = take_from("expired")
+    count = of_each_part(expired, "body")[0]
+    expect count is "2" | "3" and of_each_part(expired, "counts")[0] == `{"line":` + "{count}}"
+    expect delivered(expired, "missing")
+      == `[{"need":"line","kinds":["line"],"have":0,"needed":` + "{count}}]"
   })
 }

@@ -3,8 +3,8 @@
 import tasks
 import server/scenarios { close, move_clock, power_loss, start, wait }
 import ./client {
-  ack, delivered, field, header, nothing, ok, order_recipe, take_request, with_member, part,
-  part_names, put, put_order, send, take_from, versions_in_use, with_server,
+  ack, amendment, delivered, field, header, nothing, ok, order_recipe, take_request, with_member,
+  part, part_names, put, put_order, send, take_from, versions_in_use, with_body, with_server,
 }
 
 with scenarios
@@ -96,5 +96,30 @@ test "whatever fails during a revision and a merge across it, the old order keep
     expect part_names(bundle) == "approval/1 header/1 line/1"
       and delivered(bundle, "version") == "2"
     expect versions_in_use() == `[{"version":3,"open":0}]`
+  })
+}
+
+test "whatever fails during an amendment, the part is all old or all new, and new if confirmed" {
+  with_server(() => {
+    expect send("admin", order_recipe.replace("60000", "3600000")) == ok
+    expect put(with_body(header("1", ["k"], 1), `"wrong"`)) == "held"
+    expect put(part("payment", "1", ["k"])) == "held"
+
+    // One of these may be told that it's a duplicate, which confirms the amendment too.
+    request = amendment(with_body(header("1", ["k"], 0), `"right"`))
+    replies = simulate(() => tasks.map_index(2, i => send("first-{i}", request)))
+
+    power_loss()
+    start([])
+    wait(2h, jumps: 2)
+    (bundle, expired) = (take_from("bundles"), take_from("expired"))
+    if bundle == nothing {
+      expect not replies.any(reply => reply.starts_with(`{"ok":true`))
+      expect part_names(expired) == "header/1 payment/1"
+      expect expired.contains(`{"line":1}`) and expired.contains("wrong")
+    } else {
+      expect expired == nothing and part_names(bundle) == "header/1 payment/1"
+      expect bundle.contains(`{"line":0}`) and bundle.contains("right")
+    }
   })
 }

@@ -200,6 +200,20 @@ def a_revision_is_refused_when_it_has_no_room():
         client.expect_ok(**revision(names[0], 2, WIDEST, 600_000))  # A repeat adds nothing.
 
 
+def amendments_leave_room_for_sets_to_expire():
+    with server(48):
+        Client().expect_ok(**declaration("wide", WIDEST))
+        parts = send_until_full(lambda number: put("wide", "line", f"{number}", f"{number}"), limit=150)
+        Client().expect_ok(**declaration("filler", ORDER, timeout_ms=600_000))
+        fillers = send_until_full(lambda number: dict(filler_part(number), body=None), limit=1_000)
+        assert (len(parts), len(fillers)) == (150, 1_000)
+
+        grown = send_until_full(lambda number: dict(fillers[number], op="amend", body="x" * 50_000), limit=1_000)
+        assert 0 < len(grown) < len(fillers)
+        assert Client().expect_ok(**grown[0])["duplicate"]  # A repeat adds nothing.
+        expect_consumed("wide", parts)
+
+
 for each_recipe in (ORDER, needs_of_size(64, 16, 5), WIDEST):
     small_sets_are_consumed(each_recipe)  # These expire.
 small_sets_are_consumed([{"name": "line"}])  # These are bundles.
@@ -208,4 +222,5 @@ other_data_leaves_room_for_sets_to_expire(lambda number: declaration(f"filler{nu
 other_data_leaves_room_for_sets_to_expire(filler_part)
 sets_that_outlast_a_revision_have_room_to_expire()
 a_revision_is_refused_when_it_has_no_room()
+amendments_leave_room_for_sets_to_expire()
 the_set_with_most_parts_is_consumed()

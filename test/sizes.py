@@ -45,13 +45,18 @@ def put(part):
     return reply.get("status") or reply["error"]
 
 
-def hold_all(parts):
-    """Puts the parts from 50 producers at once."""
+def amend(part):
+    reply = Client().call(op="amend", **part)
+    return reply.get("status") or reply["error"]
+
+
+def hold_all(parts, op="put"):
+    """Sends the parts from 50 producers at once."""
 
     def hold(share):
         client = Client()
         for part in share:
-            reply = client.call(op="put", **part)
+            reply = client.call(op=op, **part)
             assert reply.get("status") == "held", reply
 
     with ThreadPoolExecutor(50) as pool:
@@ -168,9 +173,49 @@ def most_to_count_again():
     return "revised", parts + many + [link]
 
 
+def most_parts_amended():
+    """Each part of a set that can take no more is amended, and the last of them releases it."""
+    declare("mended", [{"name": "header"}, {"name": "line", "count_from": "header"}])
+    keys = [f"{i}".ljust(128, '"') for i in range(1000)]
+    header = dict(recipe="mended", kind="header", id="h", keys=keys, counts={"line": MAX_PARTS})
+    lines = [dict(recipe="mended", kind="line", id=f"{i}", keys=keys[:1]) for i in range(MAX_PARTS - 1)]
+    hold_all([header] + lines)
+
+    lines = [dict(line, body=line["id"]) for line in lines]
+    hold_all(lines, op="amend")
+    assert amend(dict(header, keys=keys[::-1], counts={"line": len(lines)})) == "complete"
+    return "mended", lines + [header]
+
+
+def most_bytes_amended():
+    """Amendments as long as a line may be take a set to exactly its weight limit, and back."""
+    declare("grown", [{"name": "page", "count": 17}])
+
+    def page(number, size, letter="x"):
+        return dict(recipe="grown", kind="page", id=f"{number:02}", keys=["k"], body=letter * size)
+
+    hold_all([page(number, 1) for number in range(16)])
+    longest = MAX_LINE - len(encode(dict(page(0, 0), op="amend")))
+    pages = [page(number, longest) for number in range(15)]
+    hold_all(pages, op="amend")
+
+    overhead = 2 * ITEM_WEIGHT + len('""')
+    room = MAX_WEIGHT - 15 * (longest + overhead) - overhead
+    assert amend(page(15, room + 1)) == "too_large"
+    assert amend(page(15, room)) == "held"
+    assert amend(page(15, room, "y")) == "held"
+    assert put(page(16, 0)) == "too_large"
+
+    assert amend(page(15, room - overhead)) == "held"
+    assert put(page(16, 1)) == "too_large"
+    assert put(page(16, 0)) == "complete"
+    return "grown", pages + [page(15, room - overhead), page(16, 0)]
+
+
 server = start()
 try:
     bundles = [build() for build in (most_parts, most_keys, most_bytes, largest_recipe, most_to_count_again)]
+    bundles += [most_parts_amended(), most_bytes_amended()]
     server.kill()
     server.wait()
     server = start()
