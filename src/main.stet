@@ -9,6 +9,7 @@ import tasks
 import server/config
 import server/listener
 import server/saved_state
+import ./memory
 import ./sign_in
 import ./state { database }
 import ./talk
@@ -42,7 +43,7 @@ fn main() {
   options = cli.read<Options>("assembler")
   tokens = sign_in.read_tokens(options.listen)
   data: Path = options.data?.path() else "data"
-  with saved_state.Store = database.open_in(data) {
+  with saved_state.Store = database.open_in(data), memory.ReportTurns = memory.report_turns() {
     database.upkeep().run(() => serve(options.listen, tokens, options.quota_mb << 20))
   }
 }

@@ -1,6 +1,7 @@
 // Keeps back the memory that it takes to finish with what has been accepted. A set goes on growing
 // after its last part: it gets a report if it expires, and a receipt when it's taken. The store
 // refuses even those changes once it's full, and then nothing could ever be acknowledged and freed.
+import semaphore
 import server/config
 import ./part { Submission }
 import ./recipe { Name, Recipe, max_set_parts }
@@ -63,4 +64,20 @@ pub fn with_room<T, E>(bytes: Size, save: fn(Bool) -> T fails E) -> T {
   has_room = config.has_memory_for_growth(kept_back(database.state()) + Holds.total() + bytes)
   _hold = Holds.hold(if has_room { bytes } else { 0 })
   save(has_room)
+}
+
+// ## Letting reports out
+
+// A consumer's task has two copies of an expired set's report until its lease is saved, and no room
+// is kept back for those. So when there's little left, only a few such sets are taken at a time.
+const room_for_many_reports = 16 << 20
+const max_reports_when_short = 4
+
+pub shared port ReportTurns = semaphore.Semaphore
+
+pub fn report_turns() -> semaphore.Semaphore { semaphore.Semaphore.new(max_reports_when_short) }
+
+pub fn with_room_for_report<T, E>(lease: fn() -> T fails E) -> T {
+  if config.has_memory_for_growth(room_for_many_reports) { return lease() }
+  semaphore.with_permit(ReportTurns, () => lease())
 }

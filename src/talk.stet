@@ -1,6 +1,7 @@
 // Handles one connection. A request is answered only once its change is on disk.
 import error
 import net
+import tasks
 import server/config
 import server/listener
 import server/rules
@@ -130,11 +131,22 @@ fn take_or_wait(
 ) -> Parcel? {
   deadline = Clock.monotonic() + Duration.from_ms(request.wait_ms)
   loop {
-    parcel = change((state, tx) => queues.take_next(edit state, edit tx, request))
+    parcel = take_in_turn(request)
     if parcel is not none or not waiter.until_ready(edit connection, request, deadline) {
       return parcel
     }
   }
+}
+
+fn take_in_turn(request: Take) -> Parcel? {
+  if request.queue is not :expired { return take_now(request) }
+  memory.with_room_for_report(() => take_now(request)) catch tasks.CancelReason(_) {
+    fail listener.EndReason.aborted
+  }
+}
+
+fn take_now(request: Take) -> Parcel? {
+  change((state, tx) => queues.take_next(edit state, edit tx, request))
 }
 
 fn change<T: Copy + Owned>(apply: saved_state.Edit<State, T, Refusal>) -> T {
