@@ -11,7 +11,9 @@ import ./recipe { Name, Recipe, Version, max_set_parts }
 import ./refusal { Refusal }
 import ./state { Body, ClosedSet, MissedSet, OpenSet, Outcome, Part, SetId, State }
 import ./tally { Contribution, Tally, satisfies }
-import ./validity { closes_rightly, has_ended, is_valid, keeps_promises, keeps_valid }
+import ./validity {
+  amends_no_part, closes_rightly, has_ended, is_valid, keeps_promises, keeps_valid,
+}
 import ./versions
 
 // This keeps a merge within what one change may write.
@@ -30,6 +32,7 @@ pub fn add_part(edit state: State, edit tx: Tx, submission: Submission, quota: S
     fails Refusal {
   claim if succeeds { keeps_promises(old state, state, tx.now) }
   claim keeps_closed_sets(old state, state) and versions.only_retires(old state, state)
+  claim amends_no_part(old state, state)
 
   // Unrelated sets aren't mixed up: a part only moves if its set has one of the new part's keys.
   claim only_moves_linked_parts(old state, state, submission)
@@ -77,6 +80,33 @@ pub fn add_part(edit state: State, edit tx: Tx, submission: Submission, quota: S
 // Replaces a stored part's body and counts, and releases its set if that satisfies it.
 pub fn amend_part(edit state: State, amendment: Submission, quota: Size, now: Moment) -> Answer
     fails Refusal {
+  claim if succeeds { keeps_promises(old state, state, now) }
+  claim keeps_closed_sets(old state, state) and versions.only_retires(old state, state)
+  claim if fails or result.is_duplicate { identical(state, old state) }
+
+  // A duplicate is always confirmed, and nothing else is called one.
+  claim (succeeds and result.is_duplicate) == has_content(old state, amendment)
+
+  // Whenever a producer is told that its part is corrected, it is. So a repeat is a duplicate.
+  claim if succeeds { has_content(state, amendment) }
+
+  claim if succeeds and not result.is_duplicate {
+    only_amends(old state, state, amendment) and fits_a_version(old state, amendment)
+  }
+
+  // No consumer can have had the mistaken part, since only closed sets are delivered.
+  claim if succeeds and not result.is_duplicate {
+    state.parts.row(amendment.key()) is some(row) and not has_ended(old state, row.set, now)
+  }
+
+  // No amendment buys an order more time, or other rules.
+  claim keeps_terms(old state, state)
+
+  claim if succeeds {
+    state.parts.row(amendment.key()) is some(row)
+      and is_placement_of(state, row.set, result.placement)
+  }
+
   // A repeat is recognized first, since the amendment itself may have closed the set.
   stored = state.parts.get(amendment.key())
   if stored is some(same) and repeats(amendment, same) {
@@ -90,9 +120,10 @@ pub fn amend_part(edit state: State, amendment: Submission, quota: Size, now: Mo
   }
 
   if earlier.is_late { fail Refusal(:conflict, "a latecomer can't be amended") }
-  set = state.open_sets.get(earlier.set) else fail Refusal(:conflict, "the part's set has closed")
+  if state.closed_sets.has(earlier.set) { fail Refusal(:conflict, "the part's set has closed") }
 
   // The timer may be behind.
+  set = open_set(state, earlier.set)
   if now >= set.deadline {
     fail Refusal(:conflict, "the part's set has reached its deadline")
   }
@@ -113,10 +144,17 @@ fn replace_part(
   set: OpenSet,
   now: Moment,
 ) {
+  proved require identical(state.parts.row(amendment.key()), some(earlier))
+  proved require state.open_sets.row(earlier.set) is some(was)
+    and identical(set, OpenSet { ..was, weight: set.weight })
+    and now < set.deadline
+  claim keeps_promises(old state, state, now)
+  claim keeps_closed_sets(old state, state) and versions.only_retires(old state, state)
+  claim only_amends(old state, state, amendment) and keeps_terms(old state, state)
+
   (key, id) = (amendment.key(), earlier.set)
   recipe = version_in_use(state, set.recipe, set.version)
-  others = set.tally.minus(Tally.of(recipe, [contribution_of(state, key)]))
-  total = Tally.of(recipe, [amendment.contribution()]).plus(others)
+  total = set.tally.replaced(recipe, contribution_of(state, key), amendment.contribution())
 
   state.parts.put(key, Part {
     ..earlier,
@@ -125,13 +163,26 @@ fn replace_part(
   })
 
   state.bodies.put(key, Body { json: amendment.body_text() })
+  proof if is_valid(old state) {
+    counting.tally_fits_amendment(recipe, set.tally, total, old state.parts, state.parts, key, id)
+    tally.complete_means_satisfied(recipe, total, contents(state.parts, id))
+  }
+
   if total.is_complete(recipe) {
     state.open_sets.remove(id)
     close(edit state, id, set.recipe, recipe, :complete, now)
-    versions.retire_if_unused(edit state, set.recipe, set.version)
   } else {
     state.open_sets.put(id, OpenSet { ..set, tally: total })
   }
+
+  prove if is_valid(old state) { validity.each_part_has_one_set(state) }
+  prove if is_valid(old state) { validity.related_parts_are_together(state) }
+  prove if is_valid(old state) { validity.deadlines_are_right(state) }
+  prove if is_valid(old state) { validity.tallies_are_right(state) } by {
+    validity.other_tallies_stay_right(old state, state, id)
+  }
+
+  versions.retire_if_unused(edit state, set.recipe, set.version)
 }
 
 fn stored_weight(state: State, key: PartKey, stored: Part) -> Size {
@@ -185,6 +236,7 @@ fn place(edit state: State, edit tx: Tx, submission: Submission, current: Recipe
   claim keeps_closed_sets(old state, state) and versions.only_retires(old state, state)
   claim only_moves_linked_parts(old state, state, submission)
   claim if succeeds { is_linked_or_new(old state, submission, result) }
+  claim amends_no_part(old state, state)
 
   // The timer may be behind, as after a restart, and that mustn't let a part in after the deadline.
   linked = linked_sets(state, submission)
@@ -200,6 +252,7 @@ fn place(edit state: State, edit tx: Tx, submission: Submission, current: Recipe
 
   spec expired = state
   id = report_latecomer(edit state, edit tx, submission, current, missed)
+  prove amends_no_part(old state, state) and versions.only_retires(old state, state)
   prove if is_valid(old state) {
     validity.is_only_reported(old state, state, submission.key(), id)
   }
@@ -233,7 +286,7 @@ fn join_sets(
     state.parts.row(submission.key())?.version == current.version
   }
 
-  claim only_edits_open_sets(old state, state)
+  claim only_edits_open_sets(old state, state) and amends_no_part(old state, state)
   claim only_moves_linked_parts(old state, state, submission)
   claim if succeeds {
     keeps_valid(old state, state) and closes_rightly(old state, state, tx.now)
@@ -410,6 +463,7 @@ fn report_latecomer(
   claim is_stored(state, submission, tx.now)
   claim state.parts.row(submission.key())?.version == current.version
   claim state.parts.differs_only_at(old state.parts, submission.key())
+  claim state.bodies.differs_only_at(old state.bodies, submission.key())
   claim only_adds(old state, state, submission.key(), result, is_late: true)
   claim keeps_closed_sets(old state, state) and only_closes(old state, state, result)
   claim is_unused(old state, result)
@@ -464,7 +518,7 @@ fn expire_those_due(edit state: State, sets: [SetId], now: Moment) {
 
 // Moves an open set to the expired queue, if its deadline has come.
 pub fn expire_if_due(edit state: State, id: SetId, now: Moment) {
-  claim keeps_valid(old state, state)
+  claim keeps_valid(old state, state) and amends_no_part(old state, state)
   claim keeps_closed_sets(old state, state)
   claim only_expires(old state, state, [id], now) and versions.only_retires(old state, state)
   claim closes_rightly(old state, state, now)
@@ -480,7 +534,7 @@ pub fn expire_if_due(edit state: State, id: SetId, now: Moment) {
 // Frees a closed set's keys and its parts' ids, if it has been remembered for long enough. A large
 // set takes several calls, since this has to work when memory is short.
 pub fn forget_if_due(edit state: State, id: SetId, now: Moment) {
-  claim keeps_valid(old state, state)
+  claim keeps_valid(old state, state) and amends_no_part(old state, state)
 
   var set = state.closed_sets.get(id) else return
   forget_at = set.forget_at() else return

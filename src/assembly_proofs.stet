@@ -239,6 +239,42 @@ spec fn are_first(
       or any set in sets { set.version == version and set.deadline == deadline })
 }
 
+// The body is compared by its hash, which is all that's left of it after an acknowledgment.
+spec fn has_content(state: State, submission: Submission) -> Bool {
+  state.parts.row(submission.key()) is some(part)
+    and part.keys == submission.distinct_keys()
+    and part.counts == submission.counts
+    and part.body_hash == submission.body_hash()
+}
+
+// One part has the amendment's counts and body, and nothing else about any part has changed.
+spec fn only_amends(before: State, after: State, amendment: Submission) -> Bool {
+  key = amendment.key()
+  before.parts.row(key) is some(was)
+    and identical(
+      after.parts.row(key),
+      some(Part { ..was, counts: amendment.counts, body_hash: amendment.body_hash() }),
+    )
+    and after.bodies.row(key)?.json == amendment.body_text()
+    and after.parts.differs_only_at(before.parts, key)
+    and after.bodies.differs_only_at(before.bodies, key)
+}
+
+// Each set that was open has its version still, and its deadline unless it has been released.
+spec fn keeps_terms(before: State, after: State) -> Bool {
+  every id: SetId {
+    if before.open_sets.row(id) is some(was) {
+      if after.open_sets.row(id) is some(set) {
+        set.version == was.version and set.deadline == was.deadline
+      } else {
+        after.closed_sets.row(id) is some(bundle)
+          and bundle.version == was.version
+          and bundle.outcome is :complete
+      }
+    }
+  }
+}
+
 // ## Lemmas
 
 proof fn linked_sets_tell_if_late(

@@ -4,7 +4,7 @@ import server/store
 import ./part { PartKey }
 import ./recipe { Recipe }
 import ./state { Part, PartIndexes, SetId }
-import ./tally { Contribution, Tally, order_is_ignored, satisfies }
+import ./tally { Contribution, Tally, order_is_ignored, replacing_counts_once, satisfies }
 
 pub type Parts = store.Table<PartKey, Part, store.InMemory, PartIndexes>
 
@@ -98,6 +98,48 @@ pub proof fn tally_fits_merger(
   claim tally.describes(recipe, contents(after, id))
 
   tally_fits_set(recipe, tally, after, [joiner] + keys, id)
+}
+
+// When one part changes, its set's tally only has to count the new content in place of the old.
+pub proof fn tally_fits_amendment(
+  recipe: Recipe,
+  earlier: Tally,
+  tally: Tally,
+  before: Parts,
+  after: Parts,
+  amended: PartKey,
+  id: SetId,
+) {
+  require before.row(amended)?.set == id, after.row(amended)?.set == id
+  require after.differs_only_at(before, amended)
+  require earlier.describes(recipe, contents(before, id))
+  require tally.replaces(
+    earlier,
+    recipe,
+    contribution(before, amended),
+    contribution(after, amended),
+  )
+  claim tally.describes(recipe, contents(after, id))
+
+  (was, next) = (contribution(before, amended), contribution(after, amended))
+  others = other_members(before, id, amended)
+  same_keys_are_a_permutation(members(before, id), [amended] + others)
+  permutation_map(members(before, id), [amended] + others, key => contribution(before, key))
+  order_is_ignored(recipe, contents(before, id), contributions(before, [amended] + others))
+  replacing_counts_once(recipe, earlier, tally, was, next, contributions(before, others))
+  tally_fits_merger(recipe, tally, before, after, amended, others, id)
+}
+
+spec fn other_members(parts: Parts, id: SetId, member: PartKey) -> [PartKey] {
+  opaque
+
+  claim every key: PartKey {
+    result.has(key) == (key != member and parts.row(key)?.set == id)
+  }
+
+  claim result.all_distinct(key => key)
+
+  members(parts, id).filter(key => key != member)
 }
 
 // The parts of some sets, one set after another.

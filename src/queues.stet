@@ -8,7 +8,7 @@ import ./recipe { Count, Milliseconds, Name, PositiveMilliseconds, Version }
 import ./refusal { Refusal }
 import ./state { ClosedSet, MissedSet, Queue, SetId, State }
 import ./tally { Mismatch }
-import ./validity { keeps_valid }
+import ./validity { amends_no_part, keeps_valid }
 
 pub data Take is Json {
   recipe: Name,
@@ -103,7 +103,7 @@ fn length(state: State, recipe: Name, queue: Queue) -> Size {
 
 // Leases the set that has been ready longest.
 pub fn take_next(edit state: State, edit tx: Tx, request: Take) -> Parcel? fails Refusal {
-  claim keeps_valid(old state, state)
+  claim keeps_valid(old state, state) and amends_no_part(old state, state)
 
   // The consumer is given a set from the queue that it asked for, for as long as it asked, and is
   // told what's stored about it.
@@ -188,7 +188,7 @@ pub fn part_after(state: State, id: SetId, last: PartKey?) -> (PartKey, Delivere
 
 // The parts' bodies are dropped. The rest stays, to recognize latecomers and retries by.
 pub fn acknowledge(edit state: State, edit tx: Tx, receipt: Receipt) fails Refusal {
-  claim keeps_valid(old state, state)
+  claim keeps_valid(old state, state) and amends_no_part(old state, state)
   claim only_edits_held_set(old state, state, receipt)
   claim if succeeds {
     any id: SetId {
@@ -203,7 +203,7 @@ pub fn acknowledge(edit state: State, edit tx: Tx, receipt: Receipt) fails Refus
 }
 
 pub fn give_back(edit state: State, edit tx: Tx, request: Nack) fails Refusal {
-  claim keeps_valid(old state, state)
+  claim keeps_valid(old state, state) and amends_no_part(old state, state)
   claim only_edits_held_set(old state, state, request.receipt)
   claim if succeeds {
     any id: SetId {
@@ -224,7 +224,7 @@ pub fn give_back(edit state: State, edit tx: Tx, request: Nack) fails Refusal {
 }
 
 pub fn extend(edit state: State, edit tx: Tx, request: Extend) fails Refusal {
-  claim keeps_valid(old state, state)
+  claim keeps_valid(old state, state) and amends_no_part(old state, state)
   claim only_edits_held_set(old state, state, request.receipt)
   claim if succeeds {
     any id: SetId {

@@ -102,7 +102,7 @@ pub fn Tally.plus(self, other: Tally) -> Tally {
 }
 
 // Takes out some parts, which have to be among those that were counted.
-pub fn Tally.minus(self, other: Tally) -> Tally {
+fn Tally.minus(self, other: Tally) -> Tally {
   require @needs.size == other.needs.size
 
   Tally {
@@ -112,6 +112,46 @@ pub fn Tally.minus(self, other: Tally) -> Tally {
       omitted: @needs[index].omitted - other.needs[index].omitted,
     }),
   }
+}
+
+// Counts `next` in place of `was`.
+pub fn Tally.replaced(self, recipe: Recipe, was: Contribution, next: Contribution) -> Tally {
+  claim result.replaces(self, recipe, was, next)
+
+  @minus(Tally.of(recipe, [was])).plus(Tally.of(recipe, [next]))
+}
+
+// Whether this differs from `earlier` by just what `next` differs from `was`.
+pub spec fn Tally.replaces(
+  self,
+  earlier: Tally,
+  recipe: Recipe,
+  was: Contribution,
+  next: Contribution,
+) -> Bool {
+  @needs.size == recipe.needs.size
+    and earlier.needs.size == recipe.needs.size
+    and every index, need in recipe.needs {
+      (now, then) = (@needs[index], earlier.needs[index])
+      now.arrived - then.arrived == arrived(need, [next]) - arrived(need, [was])
+        and now.announced - then.announced
+          == announced(recipe, need, [next]) - announced(recipe, need, [was])
+        and now.omitted - then.omitted
+          == omitted(recipe, need, [next]) - omitted(recipe, need, [was])
+    }
+}
+
+// An amended part counts once, with its latest counts alone.
+pub proof fn replacing_counts_once(
+  recipe: Recipe,
+  earlier: Tally,
+  amended: Tally,
+  was: Contribution,
+  next: Contribution,
+  others: [Contribution],
+) {
+  require earlier.describes(recipe, [was] + others), amended.replaces(earlier, recipe, was, next)
+  claim amended.describes(recipe, [next] + others)
 }
 
 // Adding tallies counts the parts of both sets, each once.

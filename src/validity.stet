@@ -106,6 +106,16 @@ spec fn is_in_its_set(state: State, key: PartKey, part: Part) -> Bool {
   }
 }
 
+// The store's rules can't see which request made a change, so each one but `amend` claims this.
+pub spec fn amends_no_part(before: State, after: State) -> Bool {
+  every key: PartKey {
+    if before.parts.row(key) is some(was) and after.parts.row(key) is some(now) {
+      identical(now, Part { ..was, set: now.set })
+        and (after.bodies.row(key) is none or after.bodies.row(key) == before.bodies.row(key))
+    }
+  }
+}
+
 // ## Related parts stay together
 
 // Latecomers aside, any two parts that share a key are in the same set. So are the ends of any

@@ -4,13 +4,13 @@
 import ./recipe { Name, Recipe, Version }
 import ./refusal { Refusal }
 import ./state { State }
-import ./validity { is_valid, keeps_valid, leaves_open_sets_alone }
+import ./validity { amends_no_part, is_valid, keeps_valid, leaves_open_sets_alone }
 
 const max_versions_in_use = 8
 
 // Gives a recipe this content, under the next number. Returns false if it already has it.
 pub fn declare(edit state: State, name: Name, content: Recipe) -> Bool fails Refusal {
-  claim keeps_valid(old state, state)
+  claim keeps_valid(old state, state) and amends_no_part(old state, state)
   claim if is_valid(old state) { leaves_open_sets_alone(old state, state) }
   claim if succeeds {
     state.recipes.row(name) is some(declared)
@@ -33,7 +33,7 @@ pub fn declare(edit state: State, name: Name, content: Recipe) -> Bool fails Ref
 
 // Makes `next` the current version. Returns false if it already is.
 pub fn revise(edit state: State, name: Name, next: Recipe) -> Bool fails Refusal {
-  claim keeps_valid(old state, state)
+  claim keeps_valid(old state, state) and amends_no_part(old state, state)
   claim if is_valid(old state) { leaves_open_sets_alone(old state, state) }
   claim if succeeds { state.recipes.row(name) == next }
   claim if succeeds and result { state.earlier_versions.count_under(name) < 8 }
