@@ -44,6 +44,25 @@ An order that only gets its header expires after a minute:
     > {"op":"take","recipe":"order","queue":"expired","wait_ms":90000}
     < {"ok":true,"delivery":{…,"version":1,"missing":[{"need":"line","kinds":["line"],"have":0,"needed":2},{"need":"funding","kinds":["payment","approval"],"have":0,"needed":1}],"surplus":[],"parts":[…]}}
 
+## Correcting a part
+This header announces three lines, but its order has only one:
+
+    > {"op":"put","recipe":"order","kind":"header","id":"25","keys":["order:25"],"counts":{"line":3},"body":"rush"}
+    < {"ok":true,"duplicate":false,"status":"held"}
+    > {"op":"put","recipe":"order","kind":"line","id":"25/1","keys":["order:25"]}
+    < {"ok":true,"duplicate":false,"status":"held"}
+    > {"op":"put","recipe":"order","kind":"payment","id":"p25","keys":["order:25"]}
+    < {"ok":true,"duplicate":false,"status":"held"}
+
+Its producer amends it, which releases the order. An amendment replaces the counts and the body, so give both:
+
+    > {"op":"amend","recipe":"order","kind":"header","id":"25","keys":["order:25"],"counts":{"line":1},"body":"rush"}
+    < {"ok":true,"duplicate":false,"status":"complete","set":"…"}
+    > {"op":"take","recipe":"order"}
+    < {"ok":true,"delivery":{…,"parts":[{"kind":"header","id":"25","keys":["order:25"],"counts":{"line":1},"received_at":"…","body":"rush"},…]}}
+
+A part can only be amended until its set is released or reaches its deadline. So if a set has several mistakes, correct the one that's holding it up last.
+
 ## Revising a recipe
 Orders now need a fraud check too. Order 19 is under way when the recipe is revised:
 
@@ -66,8 +85,8 @@ It finishes without a check, and that's the end of version 1. Any order that beg
 Update in this order:
 1. **Consumers,** to handle both versions. A delivery's `version` says which one its set followed, and it may have parts and counts that only the other one knows.
 2. **The recipe.** Until then, a part in the new format is refused.
-3. **Producers, straight away,** so have them ready. Every order that begins after the revision follows it, even if its parts are in the old format. It waits until its deadline for a new kind of part, but a part that was sent without a new count can't be mended, and its order expires. To narrow that gap, deploy the producer beforehand, and have it fall back to the old format on `bad_request`.
-4. **Stop sending the kinds that only old orders need** once `versions` no longer lists the old version. From then on, a new part that fits only that version is a `bad_request`, even if it's late.
+3. **Producers, straight away,** so have them ready. Every order that begins after the revision follows it, even if its parts are in the old format. It waits until its deadline for a new kind of part, and for a new count. So once a producer is updated, have it `amend` the parts that it has sent without that count since the revision, or their orders will expire. An order of the old version ignores the new count, and one that has closed gives a `conflict`. To have fewer to amend, deploy the producer beforehand, and have it fall back to the old format on `bad_request`.
+4. **Stop sending the kinds that only old orders need** once `versions` no longer lists the old version. From then on, a new part that fits only that version is a `bad_request`, even if it's late, and so is such an amendment.
 
 ## Requests
 | `op` | Members, with their defaults | What it does |
@@ -75,6 +94,7 @@ Update in this order:
 | `declare` | `recipe`, `needs`, `timeout_ms`, `remember_ms` (a day) | Adds a recipe, as version 1. Its current version can be repeated at any time. A change takes the next number, and is refused while the recipe has any open sets |
 | `revise` | those of `declare`, and `version` | Makes the next version current, whatever is open. It can be repeated while that version is current. Any other number or content is a `conflict` |
 | `put` | `recipe`, `kind`, `id`, `keys`, `counts` (none), `body` (null) | Adds a part. Its `status` is `held`, `complete` or `late`, or for a retry `expired` |
+| `amend` | those of `put` | Replaces a stored part's `counts` and `body`, and replies as `put` does |
 | `take` | `recipe`, `queue` (`bundles`), `lease_ms` (30000), `wait_ms` (0) | Leases the set that has been ready longest in `bundles`, `expired` or `late`. `delivery` is null if there's none |
 | `ack` | `receipt` | Finishes with a set. It can be repeated while the set is remembered |
 | `nack` | `receipt`, `delay_ms` (0) | Gives a set back |
@@ -89,6 +109,8 @@ Update in this order:
 
 **Retries.** A part is known by its recipe, kind and id. If you get no reply, send the same part again: it counts once, and the reply says `"duplicate":true`. Give a part the same id each time, or it will count twice. It also counts twice if its set has been acknowledged and forgotten meanwhile, so keep `remember_ms` longer than any producer goes on retrying.
 
+**Amendments.** The part keeps its `received_at`, and its set keeps its version and deadline. The kind and the new counts have to fit a version in use. It's a `conflict` if the id isn't known, the keys aren't the part's own (in any order), the part was late, or its set has been released or has reached its deadline. If the part already has that content, nothing changes and the reply says `"duplicate":true`, even once its set has closed. So repeat an amendment that gets no reply, and wait for the reply before you amend that part again, since the last to arrive wins. `put` never replaces a part: afterward, the corrected content is a retry, and the earlier content is a `conflict`.
+
 **Redelivery.** A set is delivered again, with the same `set` and parts, whenever its lease runs out. So use `set` to recognize one that you've already handled.
 
 **Errors.** A refusal is `{"ok":false,"error":CODE,"message":TEXT}`. The codes are `bad_request`, `denied`, `unknown_recipe`, `conflict`, `stale_receipt`, `too_large`, `full` and `unavailable`. Nothing has changed, except perhaps after `unavailable`, when you should send the request again. If many large requests come at once and don't fit in memory, some of their connections are reset with no reply.
@@ -96,16 +118,16 @@ Update in this order:
 ## Limits
 - A line has at most 1 MiB. Names have at most 64 bytes, and ids and keys 128. Times go up to 366 days.
 - There can be 10,000 recipes, each with 8 versions in use, of 64 needs of 16 kinds. A part has 1 to 1,000 keys.
-- A part's *weight* is its body's bytes, plus 256 for itself and for each key and count. A set has at most 10,000 parts, and weighs at most 16 MiB.
+- A part's *weight* is its body's bytes, plus 256 for itself and for each key and count. A set has at most 10,000 parts, and weighs at most 16 MiB. An amended part's new weight counts in place of its old one, here and in the quota.
 - A recipe may store a weight of 1,024 MiB, or what `--quota-mb` says. Acknowledged parts still count, without their bodies, for `remember_ms`, so lower that for a busy recipe.
 - Everything is kept in memory too. A part takes about its weight. An expired set's report takes more, which no quota counts: under 1 KB for the order above, and up to 150 KB for the largest recipe.
-- When a quota or the memory is full, a new part is refused with `full`, and consumers carry on. Memory is full at 70% of `STET_MEMORY`, or else of the container's or the machine's. That includes the room that's kept back for each open set to expire, and for each set to be taken and acknowledged. A new, changed or revised recipe is refused then too.
+- When a quota or the memory is full, a new part is refused with `full`, and consumers carry on. Memory is full at 70% of `STET_MEMORY`, or else of the container's or the machine's. That includes the room that's kept back for each open set to expire, and for each set to be taken and acknowledged. An amendment, or a new, changed or revised recipe, is refused then too.
 
 On a 4-core machine, 32 producers that send without waiting for each reply put 12,000 to 23,000 small parts a second. Sets expire more slowly than that, so if most of them expire, they reach their queue late.
 
 ## What's proved
 These hold for every request and timer, including any that's added later. The numbers are those of the rules in NOTES.md.
-1. Each stored part is in exactly one set, which is either open or closed. It stays as it was stored, with its body, until that set is acknowledged. Its id and keys are then kept for all of `remember_ms`.
+1. Each stored part is in exactly one set, which is either open or closed. It's kept, with its body, until that set is acknowledged. Only its counts and body can be changed, and only while its set is open and before the deadline. Its id and keys are then kept for all of `remember_ms`.
 2. When a set is released, its stored parts satisfy its version of the recipe, with every count that this version asks of them. No set stays open once they do.
 3. Latecomers aside, a recipe's parts that share a key are in the same set.
 4. Nothing joins a closed set or moves out of it, and its queue and its report never change.
@@ -120,6 +142,8 @@ Rule 8 is only tested. For rules 9 and 10:
 These are proved of the functions that carry out today's requests:
 - `declare` and `revise` store the needs and times that were asked for, and never accept two needs with the same name or kind. They change no open set, nor the version that it follows. A revision never leaves more than 8 versions stored.
 - `put` stores a new part with its keys, counts and body, and only if one stored version lists its kind and asks it for just the counts that it gives. A retry stores nothing. The part starts a set or joins one that has one of its keys, no part moves unless its set has one of those keys, and the status is that of the part's set.
+- `amend` only succeeds if the part then has the keys, counts and body that were sent, and it says `duplicate` exactly when the part already had them. There, bodies are compared by their SHA-256. Otherwise it stores the new counts and body, and only if they fit a stored version and the set hasn't closed, so no consumer has had the mistaken part (rule 11). It changes nothing else about any part, nor any set's version or deadline, so 2 and 7 above count the part once, with its latest counts (rule 12). A refusal or a duplicate changes nothing, and the status is that of the part's set.
+- No other request, and no timer, replaces a part's counts or body.
 - `take` leases a set from the recipe and queue that were asked for, for the time that was asked for, and gives its stored report and version. Each part that's read for a delivery is that set's own, and none is read after the acknowledgment.
 - `ack`, `nack` and `extend` change no set but the one that's leased under the receipt that was given. If they succeed, that set is acknowledged, given back with the delay that was asked for, or leased for the time that was asked for.
 
@@ -130,12 +154,12 @@ These are proved of the functions that carry out today's requests:
 
 **Checked on every change too,** by separate code, and the change isn't saved if one is broken (src/invariants.stet): 1 to 7 above, except that a satisfied set doesn't stay open, and what an expired set's report says. So are 9 and 10, except for which version a new part records. Two things are checked there and aren't proved: that no closed set is empty, and that a version is no longer stored once it's out of use.
 
-**Only tested:** the rest. That includes accepting good requests, expiring and forgetting sets on time, the protocol and how a delivery is written, that a delivery skips and repeats no part, `late_for`, telling a retry from a `conflict`, `stats`, the order of the queues, waiting, signing in, the limits, and that a full server can be emptied (rule 8). Assembly and the queues are compared with a plain model (src/model.tests), under four kinds of recipe, two at a time, that are changed and revised as it runs. Crashes and disk faults are simulated (src/crashes.tests), and test/ runs the built server at its largest sizes, through a kill and with its memory full. src/versions.tests opens data that a build without versions saved.
+**Only tested:** the rest. That includes accepting good requests, expiring and forgetting sets on time, the protocol and how a delivery is written, that a delivery skips and repeats no part, `late_for`, telling a retry of `put` from a `conflict`, which code an amendment is refused with, `stats`, the order of the queues, waiting, signing in, the limits, and that a full server can be emptied (rule 8). Assembly, amendments and the queues are compared with a plain model (src/model.tests), under four kinds of recipe, two at a time, that are changed and revised as it runs. Crashes and disk faults are simulated (src/crashes.tests), and test/ runs the built server at its largest sizes, through a kill and with its memory full. src/versions.tests opens data that a build without versions saved.
 
 ## The code
 - **recipe**, **part**, **tally** and **delivery** have the rules, on plain values.
 - **state** has the stored tables, and **invariants** what every change to them must keep.
 - **validity** says what's proved of those tables, and **counting** and **assembly_proofs** have the lemmas. None of the three runs.
 - **versions**, **assembly** and **queues** are the changes that teams, producers and consumers make, and **timers** runs those that time makes.
-- **memory** decides whether there's room for more data.
+- **memory** decides whether there's room for more data, and for many expired sets to be taken at once.
 - **main**, **talk**, **protocol**, **refusal**, **sign_in**, **waiting** and **sending** handle connections.
