@@ -127,7 +127,7 @@ On a 4-core machine, 32 producers that send without waiting for each reply put 1
 
 ## What's proved
 These hold for every request and timer, including any that's added later. The numbers are those of the rules in NOTES.md.
-1. Each stored part is in exactly one set, which is either open or closed. It's kept, with its body, until that set is acknowledged. Only its counts and body can be changed, and only while its set is open and before the deadline. Its id and keys are then kept for all of `remember_ms`.
+1. Each stored part is in exactly one set, which is either open or closed. Its body is kept until that set is acknowledged, and its id and keys for `remember_ms` after that. Only its counts and body can be changed, and only while its set is open and before the deadline.
 2. When a set is released, its stored parts satisfy its version of the recipe, with every count that this version asks of them. No set stays open once they do.
 3. Latecomers aside, a recipe's parts that share a key are in the same set.
 4. Nothing joins a closed set or moves out of it, and its queue and its report never change.
@@ -135,24 +135,27 @@ These hold for every request and timer, including any that's added later. The nu
 6. A set that's leased can't be leased again until the lease has run out or the set has been given back. It's only acknowledged under its latest receipt, and that's final.
 7. A set only expires once its first part has waited for all of its version's `timeout_ms`, and is only released before then. Its report lists just the needs that have too few of its stored parts, too many, or a count that isn't known, each with the right `kinds`, `have` and `needed`.
 
-Rule 8 is only tested. For rules 9 and 10:
+For rules 9 and 10:
 - Each new part records the version that's current, and a set follows the oldest that its parts record. Version numbers only go up, and a version is kept unchanged while it has open sets.
 - When a set is released, each part that its version asks for a count has given it.
 
 These are proved of the functions that carry out today's requests:
 - `declare` and `revise` store the needs and times that were asked for, and never accept two needs with the same name or kind. They change no open set, nor the version that it follows. A revision never leaves more than 8 versions stored.
 - `put` stores a new part with its keys, counts and body, and only if one stored version lists its kind and asks it for just the counts that it gives. A retry stores nothing. The part starts a set or joins one that has one of its keys, no part moves unless its set has one of those keys, and the status is that of the part's set.
-- `amend` only succeeds if the part then has the keys, counts and body that were sent, and it says `duplicate` exactly when the part already had them. There, bodies are compared by their SHA-256. Otherwise it stores the new counts and body, and only if they fit a stored version and the set hasn't closed, so no consumer has had the mistaken part (rule 11). It changes nothing else about any part, nor any set's version or deadline, so 2 and 7 above count the part once, with its latest counts (rule 12). A refusal or a duplicate changes nothing, and the status is that of the part's set.
+- `amend` stores the counts and body that were sent, and only if the keys are the part's own, the counts fit a stored version and the set hasn't closed. So no consumer has had the mistaken part (rule 11). The status is that of the part's set.
+- An amendment changes nothing else about any part, nor any set's version or deadline. So the part counts once, with its latest counts (rule 12). One that's refused, or is a duplicate, changes nothing.
+- An amendment is a duplicate exactly when its keys, its counts and its body's SHA-256 match those stored for the part. That `put` stores the right SHA-256 is only tested.
 - No other request, and no timer, replaces a part's counts or body.
 - `take` leases a set from the recipe and queue that were asked for, for the time that was asked for, and gives its stored report and version. Each part that's read for a delivery is that set's own, and none is read after the acknowledgment.
 - `ack`, `nack` and `extend` change no set but the one that's leased under the receipt that was given. If they succeed, that set is acknowledged, given back with the delay that was asked for, or leased for the time that was asked for.
 
 **Where the proofs stop.**
-- They don't cover parsing a request, handing it to the right function or writing the reply. They take the store's word for how its tables behave and survive a crash, and the machine's for the time.
+- They only cover a part until it's forgotten, `remember_ms` after its set's acknowledgment. A retry or a latecomer that comes later is a new part, even if it has a mistake that was amended. Nor do they stop a delayed amendment from undoing a later one.
+- They don't cover parsing a request, turning its body into the text that's stored, handing it to the right function or writing the reply. They take the store's word for how its tables behave and survive a crash, and the machine's for the time.
 - They show that an empty server is valid (src/validity.stet), and that each change keeps it so. Nothing checks that of data that an earlier build saved.
 - They don't show that a good request is accepted, that a timer ever runs, or that a ready set is ever delivered.
 
-**Checked on every change too,** by separate code, and the change isn't saved if one is broken (src/invariants.stet): 1 to 7 above, except that a satisfied set doesn't stay open, and what an expired set's report says. So are 9 and 10, except for which version a new part records. Two things are checked there and aren't proved: that no closed set is empty, and that a version is no longer stored once it's out of use.
+**Checked on every change too.** Separate code (src/invariants.stet) refuses to save a change that breaks 1 to 7, 9 or 10 above. It leaves three things to the proofs: that a satisfied set doesn't stay open, what an expired set's report says, and which version a new part records. It also checks two that aren't proved: that no closed set is empty, and that a version is no longer stored once it's out of use.
 
 **Only tested:** the rest. That includes accepting good requests, expiring and forgetting sets on time, the protocol and how a delivery is written, that a delivery skips and repeats no part, `late_for`, telling a retry of `put` from a `conflict`, which code an amendment is refused with, `stats`, the order of the queues, waiting, signing in, the limits, and that a full server can be emptied (rule 8). Assembly, amendments and the queues are compared with a plain model (src/model.tests), under four kinds of recipe, two at a time, that are changed and revised as it runs. Crashes and disk faults are simulated (src/crashes.tests), and test/ runs the built server at its largest sizes, through a kill and with its memory full. src/versions.tests opens data that a build without versions saved.
 
