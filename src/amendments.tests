@@ -120,13 +120,33 @@ test "a count that was left out can be given" {
   })
 }
 
-test "a count that an amendment takes away is unknown, and not 0" {
+test "an amendment in the old format can't take away a count that its set needs" {
   with_order(() => {
     expect put(part("line", "z", ["z"])) == "held"
     revise_to_add_parcels()
     expect put(header_with("1", ["a"], `{"line":0,"parcel":1}`)) == "held"
     expect put(payment()) == "held"
-    expect amend(header("1", ["a"], 0)) == held
+    expect amend(with_body(header("1", ["a"], 0), `"rush"`))
+      == conflict("the part's set needs its count for parcel")
+    expect refusal(amendment(header_with("1", ["a"], `{"parcel":1}`))) == "bad_request"
+
+    expect put(part("parcel", "1", ["a"])) == "complete"
+    bundle = take_from("bundles")
+    expect of_each_part(bundle, "counts")[0] == `{"line":0,"parcel":1}`
+    expect of_each_part(bundle, "body")[0] == "null"
+  })
+}
+
+test "an amendment may leave out a count that was never given, or that its set ignores" {
+  with_order(() => {
+    for kind in ["line", "payment"] { expect put(part(kind, "z", ["z"])) == "held" }
+    revise_to_add_parcels()
+    expect put(header("b", ["b"], 0)) == "held"
+    expect amend(with_body(header("b", ["b"], 0), `"rush"`)) == held
+
+    expect put(header_with("z", ["z"], `{"line":2,"parcel":1}`)) == "held"
+    expect field(amend(header("z", ["z"], 1)), "status") == "complete"
+    expect delivered(take_from("bundles"), "version") == "1"
   })
 }
 
