@@ -102,6 +102,9 @@ pub fn amend_part(edit state: State, amendment: Submission, quota: Size, now: Mo
   // No amendment buys an order more time, or other rules.
   claim keeps_terms(old state, state)
 
+  // Nor does one cost it a count that it needs. No other change replaces a part's counts.
+  claim keeps_needed_counts(old state, state)
+
   claim if succeeds {
     state.parts.row(amendment.key()) is some(row)
       and is_placement_of(state, row.set, result.placement)

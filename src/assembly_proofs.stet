@@ -260,6 +260,21 @@ spec fn only_amends(before: State, after: State, amendment: Submission) -> Bool 
     and after.bodies.differs_only_at(before.bodies, key)
 }
 
+// Each part of an open set still has every count that it had, and that the set's version asks of it.
+spec fn keeps_needed_counts(before: State, after: State) -> Bool {
+  every key: PartKey {
+    if before.parts.row(key) is some(was)
+        and before.open_sets.row(was.set) is some(set)
+        and validity.stored_version(before, set.recipe, set.version) is some(recipe) {
+      after.parts.row(key) is some(now) and every need in recipe.needs {
+        if tally.asks(recipe, need, key.1) and was.counts.has(need.name) {
+          now.counts.has(need.name)
+        }
+      }
+    }
+  }
+}
+
 // Each set that was open has its version still, and its deadline unless it has been released.
 spec fn keeps_terms(before: State, after: State) -> Bool {
   every id: SetId {

@@ -333,6 +333,11 @@ fn Model.amend(edit self, message: Message) -> Text {
     return "conflict"
   }
 
+  asked = @shape(message.team, @linked_to(message)[0].version).announced_by(message.kind)
+  if asked.any(need => @held[at].counts.has(need) and not message.counts.has(need)) {
+    return "conflict"
+  }
+
   @held[at] = Message { ..@held[at], counts: message.counts, body: message.body }
   @release_if_satisfied(message)
   "new"

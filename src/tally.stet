@@ -23,7 +23,7 @@ spec fn arrived(need: Need, parts: [Contribution]) -> Int {
 }
 
 // Whether a recipe asks the parts of this kind to give a count for a need.
-spec fn asks(recipe: Recipe, need: Need, kind: Name) -> Bool {
+pub spec fn asks(recipe: Recipe, need: Need, kind: Name) -> Bool {
   need.quantity is :announced_by(name)
     and recipe.needs.any(announcer => announcer.name == name and announcer.kinds.has(kind))
 }
