@@ -16,6 +16,7 @@ None.
 10. **No bundle is released on a count that was never given.**
 11. **A correction sticks.** Once an amendment is confirmed, consumers get the corrected part and never the mistaken one.
 12. **An amended part counts once,** with its latest counts alone.
+13. **An amendment never takes away a count that its set needs.**
 
 These hold across revisions, amendments, merges and crashes.
 
@@ -50,7 +51,7 @@ These hold across revisions, amendments, merges and crashes.
 - `amend` replaces a part's body and counts, both whole. The part keeps its keys and `received_at`, and its set keeps its version and deadline, and is released at once if it's then satisfied.
 - A part can only be amended while its set is open, and before the deadline. Otherwise it's a `conflict` (rule 4), even if no consumer has had the set yet. So is an amendment of a latecomer.
 - An amendment with the keys, counts and body that the part already has is a duplicate, even if its set has closed or its version is out of use. Any other is refused for the first of these that applies: `unknown_recipe`, `bad_request` if it fits no version in use, `conflict`, `full` for the quota, `too_large`, and `full` for the memory.
-- An amendment needn't fit its set's own version. So it can take away a count that the set needs, which then counts as never given.
+- An amendment needn't fit its set's own version. It may leave out a count that the part never gave, or that this version doesn't ask of it. If the set is later joined to one of an older version that asks for that count, it counts as never given.
 - The last amendment to arrive wins. One that's repeated after a later one puts its own content back.
 - An amendment that adds no weight is still `full` if the memory is full, or if it would leave the recipe over a quota that has been lowered.
 - Data that was saved before there were versions is all version 1.

@@ -109,7 +109,7 @@ Update in this order:
 
 **Retries.** A part is known by its recipe, kind and id. If you get no reply, send the same part again: it counts once, and the reply says `"duplicate":true`. Give a part the same id each time, or it will count twice. It also counts twice if its set has been acknowledged and forgotten meanwhile, so keep `remember_ms` longer than any producer goes on retrying.
 
-**Amendments.** The part keeps its `received_at`, and its set keeps its version and deadline. The kind and the new counts have to fit a version in use. It's a `conflict` if the id isn't known, the keys aren't the part's own (in any order), the part was late, or its set has been released or has reached its deadline. If the part already has that content, nothing changes and the reply says `"duplicate":true`, even once its set has closed. So repeat an amendment that gets no reply, and wait for the reply before you amend that part again, since the last to arrive wins. `put` never replaces a part: afterward, the corrected content is a retry, and the earlier content is a `conflict`.
+**Amendments.** The part keeps its `received_at`, and its set keeps its version and deadline. The kind and the new counts have to fit a version in use. It's a `conflict` if the id isn't known, the keys aren't the part's own (in any order), the part was late, or its set has been released or has reached its deadline. It's also a `conflict`, whose message names the count, if it leaves out a count that the part now has and that its set's version asks of it. If the part already has that content, nothing changes and the reply says `"duplicate":true`, even once its set has closed. So repeat an amendment that gets no reply, and wait for the reply before you amend that part again, since the last to arrive wins. `put` never replaces a part: afterward, the corrected content is a retry, and the earlier content is a `conflict`.
 
 **Redelivery.** A set is delivered again, with the same `set` and parts, whenever its lease runs out. So use `set` to recognize one that you've already handled.
 

@@ -131,12 +131,30 @@ pub fn amend_part(edit state: State, amendment: Submission, quota: Size, now: Mo
     fail Refusal(:conflict, "the part's set has reached its deadline")
   }
 
+  check_keeps_counts(version_in_use(state, set.recipe, set.version), earlier, amendment)
+
   growth = amendment.weight() - stored_weight(state, amendment.key(), earlier)
   check_quota(state, amendment.recipe, growth, quota)
   check_set_size(set.part_count, set.weight + growth)
 
   replace_part(edit state, amendment, earlier, OpenSet { ..set, weight: set.weight + growth }, now)
   Answer { placement: placement(state, earlier.set), is_duplicate: false }
+}
+
+// An amendment may be written for another version than its set's, which is `recipe`.
+fn check_keeps_counts(recipe: Recipe, earlier: Part, amendment: Submission) fails Refusal {
+  claim succeeds == every need in recipe.needs {
+    if tally.asks(recipe, need, amendment.kind) and earlier.counts.has(need.name) {
+      amendment.counts.has(need.name)
+    }
+  }
+
+  for need in recipe.needs {
+    is_dropped = earlier.counts.has(need.name) and not amendment.counts.has(need.name)
+    if is_dropped and tally.is_announcer(recipe, need, amendment.kind) {
+      fail Refusal(:conflict, "the part's set needs its count for {need.name}")
+    }
+  }
 }
 
 // Stores a part's new content, and judges its set again.

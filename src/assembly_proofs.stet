@@ -260,7 +260,8 @@ spec fn only_amends(before: State, after: State, amendment: Submission) -> Bool 
     and after.bodies.differs_only_at(before.bodies, key)
 }
 
-// Each part of an open set still has every count that it had, and that the set's version asks of it.
+// Each part of an open set still has every count that it had, and that the set's version asks of
+// it.
 spec fn keeps_needed_counts(before: State, after: State) -> Bool {
   every key: PartKey {
     if before.parts.row(key) is some(was)

@@ -84,7 +84,7 @@ fn Progress.of(recipe: Recipe, need: Need, parts: [Contribution]) -> Progress {
   progress
 }
 
-fn is_announcer(recipe: Recipe, need: Need, kind: Name) -> Bool {
+pub fn is_announcer(recipe: Recipe, need: Need, kind: Name) -> Bool {
   :announced_by(name) = need.quantity else return false
   recipe.needs.any(announcer => announcer.name == name and announcer.kinds.has(kind))
 }
