@@ -55,4 +55,5 @@ These hold across revisions, amendments, merges and crashes.
 - The last amendment to arrive wins. One that's repeated after a later one puts its own content back.
 - An amendment that adds no weight is still `full` if the memory is full, or if it would leave the recipe over a quota that has been lowered.
 - Data that was saved before there were versions is all version 1.
+- A stored part whose id or key has a control character can't be retried or amended, and no new part can link to it by that key.
 - A large set is forgotten in batches once its time is up, so some of its ids and keys come free shortly before others.

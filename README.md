@@ -117,6 +117,7 @@ Update in this order:
 
 ## Limits
 - A line has at most 1 MiB. Names have at most 64 bytes, and ids and keys 128. Times go up to 366 days.
+- An id or a key can't have a control character, which is U+0000 to U+001F or U+007F to U+009F. A `put` or `amend` with one is a `bad_request`. Parts that an earlier build stored with them are delivered unchanged.
 - There can be 10,000 recipes, each with 8 versions in use, of 64 needs of 16 kinds. A part has 1 to 1,000 keys.
 - A part's *weight* is its body's bytes, plus 256 for itself and for each key and count. A set has at most 10,000 parts, and weighs at most 16 MiB. An amended part's new weight counts in place of its old one, here and in the quota.
 - A recipe may store a weight of 1,024 MiB, or what `--quota-mb` says. Acknowledged parts still count, without their bodies, for `remember_ms`, so lower that for a busy recipe.

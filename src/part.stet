@@ -8,12 +8,17 @@ import ./tally { Contribution }
 const max_keys = 1_000
 const item_weight = 256  // for the part itself, and for each of its keys and counts
 
-// A part's id, or a key that links parts.
+// A part's id, or a key that links parts. One that an earlier build saved may have a control
+// character from U+007F to U+009F.
 pub type Identifier = Text
   where 1 <= it.size <= 128 and it.bytes.all(byte => byte >= ' '),
     "must be 1 to 128 bytes, with no control characters"
 
-pub type Keys = List<Identifier> where 1 <= it.size <= max_keys, "must have 1 to 1000 keys"
+// An id or a key as a producer may send it.
+pub type SentIdentifier = Identifier
+  where not it.has_controls(), "must be 1 to 128 bytes, with no control characters"
+
+pub type Keys = List<SentIdentifier> where 1 <= it.size <= max_keys, "must have 1 to 1000 keys"
 
 // A part is known by its recipe, kind and id, so that two services can't take each other's ids.
 pub type PartKey = (Name, Name, Identifier)
@@ -21,7 +26,7 @@ pub type PartKey = (Name, Name, Identifier)
 pub data Submission is Json {
   recipe: Name,
   kind: Name,
-  id: Identifier,
+  id: SentIdentifier,
   keys: Keys,
   counts: Map<Name, Count> = Map(),
   body: json.RawJson?,
