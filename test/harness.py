@@ -1,0 +1,93 @@
+"""What the scripts that fill the built server's memory have in common."""
+import itertools
+import json
+import os
+import socket
+import subprocess
+import tempfile
+import time
+from concurrent.futures import ThreadPoolExecutor
+from contextlib import contextmanager
+
+PORT = int(os.environ["PORT"])
+CLIENTS = 32
+
+
+def needs_of_size(count, kinds, name_size):
+    """A line, and then needs that no part will come for, so that each is in the report."""
+
+    def name(*numbers):
+        return ".".join(map(str, numbers)).ljust(name_size, "x")
+
+    others = [{"name": name(i), "kinds": [name(i, j) for j in range(kinds)]} for i in range(count - 1)]
+    return [{"name": "line"}] + others
+
+
+WIDEST = needs_of_size(64, 16, 64)
+
+
+class Client:
+    def __init__(self):
+        self.file = socket.create_connection(("127.0.0.1", PORT), 60).makefile("rwb")
+
+    def call(self, **request):
+        self.file.write(json.dumps(request).encode() + b"\n")
+        self.file.flush()
+        return json.loads(self.file.readline())
+
+    def expect_ok(self, **request):
+        reply = self.call(**request)
+        assert reply["ok"], (request["op"], reply)
+        return reply
+
+
+@contextmanager
+def server(megabytes):
+    data = tempfile.mkdtemp(dir=".")
+    command = [os.environ["PROGRAM"], "--listen", f"127.0.0.1:{PORT}", "--data", data]
+    environment = dict(os.environ, STET_MEMORY=f"{megabytes}M")
+    process = subprocess.Popen(command, stdout=subprocess.PIPE, env=environment)
+    try:
+        assert process.stdout.readline().startswith(b"listening")
+        yield
+    finally:
+        process.kill()
+        process.wait()
+
+
+def together(work):
+    """Has many clients do the work at once, and joins the lists that they return."""
+    with ThreadPoolExecutor(CLIENTS) as pool:
+        return [item for share in pool.map(lambda _: work(Client()), range(CLIENTS)) for item in share]
+
+
+def send_until_full(request_for, limit=1_000_000):
+    """Sends numbered requests until the server is full, and returns those that it accepted."""
+    numbers = itertools.count()
+
+    def send(client):
+        accepted = []
+        while (number := next(numbers)) < limit:
+            request = request_for(number)
+            if not (reply := client.call(**request))["ok"]:
+                assert reply["error"] == "full", reply
+                break
+            accepted.append(request)
+        return accepted
+
+    return together(send)
+
+
+def declaration(recipe, needs, timeout_ms=4_000):
+    return dict(op="declare", recipe=recipe, needs=needs, timeout_ms=timeout_ms)
+
+
+def put(recipe, kind, id, key, **more):
+    return dict(op="put", recipe=recipe, kind=kind, id=id, keys=[key], **more)
+
+
+def wait_until_none_is_open(recipe):
+    deadline = time.monotonic() + 45
+    while count := Client().expect_ok(op="stats", recipe=recipe)["stats"]["open"]:
+        assert time.monotonic() < deadline, f"{count} sets never expired"
+        time.sleep(0.1)
