@@ -27,13 +27,25 @@ WIDEST = needs_of_size(64, 16, 64)
 
 
 class Client:
-    def __init__(self):
-        self.file = socket.create_connection(("127.0.0.1", PORT), 60).makefile("rwb")
+    def __init__(self, *options):
+        """Each option is the arguments for a call of setsockopt."""
+        connection = socket.socket()
+        for option in options:
+            connection.setsockopt(*option)
+        connection.settimeout(60)
+        connection.connect(("127.0.0.1", PORT))
+        self.file = connection.makefile("rwb")
+
+    def send(self, **request):
+        self.file.write(json.dumps(request, separators=(",", ":")).encode() + b"\n")
+        self.file.flush()
+
+    def receive(self):
+        return json.loads(self.file.readline())
 
     def call(self, **request):
-        self.file.write(json.dumps(request).encode() + b"\n")
-        self.file.flush()
-        return json.loads(self.file.readline())
+        self.send(**request)
+        return self.receive()
 
     def expect_ok(self, **request):
         reply = self.call(**request)
@@ -84,6 +96,22 @@ def declaration(recipe, needs, timeout_ms=4_000):
 
 def put(recipe, kind, id, key, **more):
     return dict(op="put", recipe=recipe, kind=kind, id=id, keys=[key], **more)
+
+
+def declare_x(client, count=1):
+    client.expect_ok(**declaration("x", [{"name": "a", "count": count}], timeout_ms=600_000))
+
+
+def part_of_x(number, size, count=1):
+    return put("x", "a", f"{number}", f"{number // count}", body="x" * size)
+
+
+def fill(client, request_for):
+    """Sends numbered requests one at a time until the server is full, and returns how many it accepted."""
+    for number in itertools.count():
+        if not (reply := client.call(**request_for(number)))["ok"]:
+            assert reply["error"] == "full", reply
+            return number
 
 
 def wait_until_none_is_open(recipe):
