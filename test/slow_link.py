@@ -5,9 +5,10 @@ import socket
 import time
 from concurrent.futures import ThreadPoolExecutor
 
-from harness import Client, declare_x, fill, part_of_x, server
+from harness import WIDEST, Client, declaration, declare_x, fill, part_of_x, put, server, wait_until_none_is_open
 
 ETHERNET = (socket.IPPROTO_TCP, socket.TCP_MAXSEG, 1460)
+SMALL_WINDOW = (socket.SOL_SOCKET, socket.SO_RCVBUF, 4096)
 BYTES_PER_SECOND = 200_000
 
 
@@ -43,5 +44,58 @@ def slow_consumers_get_their_bundles(megabytes, consumers, least_bundles):
             assert sum(pool.map(consume, clients)) == min(bundles, consumers)
 
 
+# Each of these fills the server with sets that are large in one of the ways that a delivery can be.
+# It returns their queue, how many there are, and a test that a delivery is whole.
+
+
+def large_bodies(producer):
+    body = "é" * 100_000
+    declare_x(producer)
+    count = fill(producer, lambda number: dict(part_of_x(number, 0), body=body))
+    return "bundles", count, lambda delivery: delivery["parts"][0]["body"] == body
+
+
+def many_keys(producer):
+    def keys(id):
+        return sorted(f"{id}.{i}".ljust(128, '"') for i in range(1000))
+
+    declare_x(producer)
+    count = fill(producer, lambda number: dict(part_of_x(number, 0), keys=keys(number)))
+    return "bundles", count, lambda delivery: delivery["parts"][0]["keys"] == keys(delivery["parts"][0]["id"])
+
+
+def long_reports(producer):
+    producer.expect_ok(**declaration("x", WIDEST, timeout_ms=1))
+    count = fill(producer, lambda number: put("x", "line", f"{number}", f"{number}"))
+    wait_until_none_is_open("x")
+    missing = [dict(need=need["name"], kinds=need["kinds"], have=0, needed=1) for need in WIDEST[1:]]
+    return "expired", count, lambda delivery: delivery["missing"] == missing
+
+
+def many_missed_sets(producer):
+    declare_x(producer)
+    sets = sorted(producer.expect_ok(**part_of_x(number, 0))["set"] for number in range(1000))
+    count = fill(producer, lambda number: dict(put("x", "a", f"late{number}", ""), keys=[f"{i}" for i in range(1000)]))
+    return "late", count, lambda delivery: sorted(missed["set"] for missed in delivery["late_for"]) == sets
+
+
+def every_delivery_can_be_under_way_at_once(fill_up):
+    """No consumer reads anything until all have asked, and those that are still waiting hold up nobody."""
+    with server(64):
+        queue, count, is_whole = fill_up(Client())
+        assert count >= 40, count
+        clients = [Client(ETHERNET, SMALL_WINDOW) for _ in range(min(count, 400))]
+        for client in clients:
+            client.send(op="take", recipe="x", queue=queue, lease_ms=600_000)
+        time.sleep(1)
+
+        for client in reversed(clients):
+            delivery = client.receive()["delivery"]
+            assert delivery["attempt"] == 1 and is_whole(delivery)
+            client.expect_ok(op="ack", receipt=delivery["receipt"])
+
+
 if __name__ == "__main__":
     slow_consumers_get_their_bundles(128, consumers=40, least_bundles=30)
+    for each_shape in (large_bodies, many_keys, long_reports, many_missed_sets):
+        every_delivery_can_be_under_way_at_once(each_shape)
