@@ -6,6 +6,7 @@ import server/saved_state
 import ./assembly
 import ./part { Submission }
 import ./queues { Parcel }
+import ./reading { Excerpt }
 import ./recipe { Declaration, Recipe }
 import ./state { Queue, State }
 import ./tally { Mismatch }
@@ -548,15 +549,18 @@ fn World.take_from(edit self, team: Team, queue: Queue, lease: Lease) -> Bool {
 fn World.check_parts(self, parcel: Parcel, set: Closed) {
   var last: part.PartKey? = none
   for sent in set.messages.sorted_by(message => message.name()) {
-    (key, found, body) = queues.part_after(@tables, parcel.set, last) else panic("a part is lost")
-    expect key == sent.key() and found.kind == sent.kind.name and found.id == "{sent.id}"
-    expect "{found.keys}" == "{Set.of(sent.keys).keys().sorted()}"
+    found = reading.part_after(@tables, parcel.set, last) else panic("a part is lost")
+    key = found.key
+    keys = read_all(start => reading.keys_from(@tables, parcel.set, key, start))
+    body = reading.body_from(@tables, parcel.set, key, 0, 100).content
+    expect key == sent.key() and key.1 == sent.kind.name and key.2 == "{sent.id}"
+    expect "{keys}" == "{Set.of(sent.keys).keys().sorted()}"
     expect json.encode(found.counts) == json.encode(sent.counts)
     expect found.received_at.ms() == sent.sent_at and body == "{sent.body}"
     last = key
   }
 
-  expect queues.part_after(@tables, parcel.set, last) is none
+  expect reading.part_after(@tables, parcel.set, last) is none
 }
 
 fn World.check_report(self, parcel: Parcel, set: Closed) {
@@ -565,16 +569,27 @@ fn World.check_report(self, parcel: Parcel, set: Closed) {
 
   if set.queue is :expired {
     (missing, surplus) = set.shape.faults(set.messages)
-    expect parcel.missing?.map(as_fault) == missing and parcel.surplus?.map(as_fault) == surplus
-  } else {
-    expect parcel.missing is none and parcel.surplus is none
+    expect read_all(start => reading.missing_from(@tables, parcel.set, start)).map(as_fault)
+      == missing
+    expect read_all(start => reading.surplus_from(@tables, parcel.set, start)).map(as_fault)
+      == surplus
   }
 
-  expect (parcel.late_for is not none) == (set.queue is :late)
-  reported =
-    (parcel.late_for else []).map(missed => (missed.set, missed.queue, Int(missed.closed_at.ms())))
-  expected = set.late_for.map(((number, queue, at)) => (@set_ids[number], queue, at))
-  expect reported.sorted_by(missed => missed.0) == expected.sorted_by(missed => missed.0)
+  if set.queue is :late {
+    reported = read_all(start => reading.late_for_from(@tables, parcel.set, start))
+      .map(missed => (missed.set, missed.queue, Int(missed.closed_at.ms())))
+    expected = set.late_for.map(((number, queue, at)) => (@set_ids[number], queue, at))
+    expect reported.sorted_by(missed => missed.0) == expected.sorted_by(missed => missed.0)
+  }
+}
+
+fn read_all<T: Copy + Owned, E>(read_from: fn(Size) -> Excerpt<List<T>> fails E) -> List<T> {
+  var items = List<T>()
+  loop {
+    excerpt = read_from(items.size)
+    items.extend(excerpt.content)
+    if excerpt.next is none { return items }
+  }
 }
 
 fn as_fault(line: Mismatch) -> Fault {

@@ -2,7 +2,7 @@
 import json { Json }
 import ./assembly { Answer }
 import ./part { Submission }
-import ./queues { Ack, Backlog, DeliveredPart, Extend, Nack, Parcel, Stats, Take }
+import ./queues { Ack, Backlog, Extend, Nack, Stats, Take }
 import ./recipe { Declaration, Revision }
 import ./refusal { Refusal }
 
@@ -47,18 +47,6 @@ pub fn placed(answer: Answer) -> Text {
 }
 
 pub const no_delivery = `{"ok":true,"delivery":null}`
-
-// A delivery is written in pieces: its start, its parts with commas between them, and its end. So
-// is a part, whose body goes between its start and its end.
-pub fn delivery_start(parcel: Parcel) -> Text {
-  `{"ok":true,"delivery":` + json.encode(parcel).trim_suffix("}") + `,"parts":[`
-}
-
-pub const delivery_end = "]}}"
-
-pub fn part_start(part: DeliveredPart) -> Text { json.encode(part).trim_suffix("}") + `,"body":` }
-
-pub const part_end = "}"
 
 pub fn counted(backlog: Backlog) -> Text {
   json.object().put("ok", true).put("stats", backlog).finish()

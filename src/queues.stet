@@ -3,11 +3,10 @@
 import json { Json }
 import server/saved_state { Tx }
 import ./delivery { Delivery, Receipt }
-import ./part { Identifier, PartKey }
-import ./recipe { Count, Milliseconds, Name, PositiveMilliseconds, Version }
+import ./part { Identifier }
+import ./recipe { Milliseconds, Name, PositiveMilliseconds, Version }
 import ./refusal { Refusal }
-import ./state { ClosedSet, MissedSet, Queue, SetId, State }
-import ./tally { Mismatch }
+import ./state { ClosedSet, Queue, SetId, State }
 import ./validity { amends_no_part, keeps_valid }
 
 pub data Take is Json {
@@ -37,24 +36,13 @@ pub data Backlog is Json {
 
 pub data VersionInUse is Json { version: Version, open: Int }
 
-pub data DeliveredPart is Json {
-  kind: Name,
-  id: Identifier,
-  keys: List<Identifier>,
-  counts: Map<Name, Count>,
-  received_at: Moment,
-}
-
-// What a consumer is told about a set, before its parts.
+// What a consumer is told about a set, before its report and its parts.
 pub data Parcel is Json {
   set: SetId,
   receipt: Receipt,
   attempt: Size,
   closed_at: Moment,
-  version: Version? = none,           // not for a latecomer
-  missing: List<Mismatch>? = none,    // only for an expired set
-  surplus: List<Mismatch>? = none,    // only for an expired set
-  late_for: List<MissedSet>? = none,  // only for a latecomer
+  version: Version?,  // not for a latecomer
 }
 
 // Returns the first of a queue's new sets, or of those that a consumer has had before.
@@ -138,52 +126,13 @@ pub fn take_next(edit state: State, edit tx: Tx, request: Take) -> Parcel? fails
 }
 
 fn parcel(id: SetId, set: ClosedSet, receipt: Receipt) -> Parcel {
-  common = Parcel { set: id, receipt, attempt: set.delivery.attempts, closed_at: set.closed_at }
-
-  match set.outcome {
-    :complete => Parcel { ..common, version: set.version }
-    :late(missed) => Parcel { ..common, late_for: missed }
-    :expired(shortfall) => Parcel {
-      ..common,
-      version: set.version,
-      missing: shortfall.missing,
-      surplus: shortfall.surplus,
-    }
+  Parcel {
+    set: id,
+    receipt,
+    attempt: set.delivery.attempts,
+    closed_at: set.closed_at,
+    version: if set.outcome is :late(_) { none } else { set.version },
   }
-}
-
-pub data AlreadyAcknowledged {}
-
-// Returns a closed set's next part and its body, or none after the last.
-pub fn part_after(state: State, id: SetId, last: PartKey?) -> (PartKey, DeliveredPart, Text)?
-    fails AlreadyAcknowledged {
-  // Nothing more is read of a set once it's acknowledged.
-  claim succeeds
-    == (state.closed_sets.row(id) is some(row) and row.delivery.custody is not :acknowledged(_, _))
-
-  // It's one of the set's own parts, as it's stored. That none is skipped or repeated is only
-  // tested, since the prover didn't follow how `after` compares these keys.
-  claim if succeeds and result is some((found, shown, text)) {
-    state.parts.row(found)?.set == id and shown.describes(state, found, text)
-  }
-
-  set = state.closed_sets.get(id) else fail AlreadyAcknowledged {}
-  if set.delivery.is_acknowledged() { fail AlreadyAcknowledged {} }
-
-  var rest = state.parts.all_with_key(it => it.set, id)
-  if last is some(key) { rest = rest.after(key) }
-  row = try rest.next()
-  (key, part) = (row.key(), row.value())
-  body = state.bodies.get(key) else panic("a body is kept until its set is acknowledged")
-  delivered = DeliveredPart {
-    kind: key.1,
-    id: key.2,
-    keys: part.keys,
-    counts: part.counts,
-    received_at: part.received_at,
-  }
-
-  (key, delivered, body.json)
 }
 
 // The parts' bodies are dropped. The rest stays, to recognize latecomers and retries by.
@@ -272,17 +221,4 @@ spec fn only_edits_held_set(before: State, after: State, receipt: Receipt) -> Bo
 spec fn Parcel.describes(self, set: ClosedSet) -> Bool {
   (@attempt, @closed_at) == (set.delivery.attempts, set.closed_at)
     and (if set.outcome is :late(_) { @version is none } else { @version == set.version })
-    and match set.outcome {
-      :complete => @missing is none and @surplus is none and @late_for is none
-      :expired(report) =>
-        @missing == report.missing and @surplus == report.surplus and @late_for is none
-      :late(missed) => @missing is none and @surplus is none and @late_for == missed
-    }
-}
-
-spec fn DeliveredPart.describes(self, state: State, key: PartKey, body: Text) -> Bool {
-  state.parts.row(key) is some(part)
-    and (@kind, @id) == (key.1, key.2)
-    and (@keys, @counts, @received_at) == (part.keys, part.counts, part.received_at)
-    and state.bodies.row(key)?.json == body
 }

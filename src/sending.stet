@@ -1,35 +1,106 @@
-// Sends a delivery a part at a time. Building the whole reply would take several times the set's
-// size, and consumers have to be served even when memory is full, since it's they who free it.
+// Sends a delivery in small pieces. Consumers have to be served even when memory is full, since
+// it's they who free it, so one that's slow to read mustn't keep more than a piece waiting.
+import json { Json }
 import server/listener
 import ./part { PartKey }
-import ./protocol
 import ./queues { Parcel }
-import ./state { database }
+import ./reading { AlreadyAcknowledged, Excerpt }
+import ./state { Queue, SetId, State, database }
 
-const batch_size = 32 << 10
+const piece_size = 8 << 10
 
 // Returns the end of the reply, for the caller to send, which for a small set is all of it. Each
-// part is read from the latest state, so that a slow consumer doesn't keep an old one in memory.
-pub fn stream_delivery(edit connection: listener.Connection, parcel: Parcel) -> Text {
-  var unsent = protocol.delivery_start(parcel), last: PartKey? = none
-  loop {
-    next = queues.part_after(database.state(), parcel.set, last) catch _ {
-      // The lease ran out, and another consumer has finished with the set.
-      fail listener.EndReason.aborted
-    }
-
-    (key, part, body) = next else return unsent + protocol.delivery_end
-    if last is not none { unsent.add(",") }
-    last = key
-
-    unsent.add(protocol.part_start(part))
-    if unsent.size + body.size <= batch_size {
-      unsent.add(body)
-    } else {
-      connection.send(replace(edit unsent, ""))
-      connection.send(body)
-    }
-
-    unsent.add(protocol.part_end)
+// piece is read from the latest state, so that a slow consumer doesn't keep an old one in memory.
+pub fn stream_delivery(edit connection: listener.Connection, parcel: Parcel, queue: Queue) -> Text {
+  var reply = Reply { unsent: `{"ok":true,"delivery":` + json.encode(parcel).trim_suffix("}") }
+  {
+    reply.add_report(edit connection, parcel.set, queue)
+    reply.add_parts(edit connection, parcel.set)
+  } catch AlreadyAcknowledged(_) {
+    // The lease ran out, and another consumer has finished with the set.
+    fail listener.EndReason.aborted
   }
+
+  reply.unsent + "}}"
+}
+
+type Reply { unsent: Text }
+
+fn Reply.add_report(edit self, edit connection: listener.Connection, set: SetId, queue: Queue) {
+  match queue {
+    :bundles => {}
+    :expired => {
+      @add_list(edit connection, "missing", (state, at) => reading.missing_from(state, set, at))
+      @add_list(edit connection, "surplus", (state, at) => reading.surplus_from(state, set, at))
+    }
+    :late =>
+      @add_list(edit connection, "late_for", (state, at) => reading.late_for_from(state, set, at))
+  }
+}
+
+fn Reply.add_parts(edit self, edit connection: listener.Connection, set: SetId) {
+  @unsent.add(`,"parts":[`)
+  var last: PartKey? = none
+  while reading.part_after(database.state(), set, last) is some(part) {
+    if last is not none { @unsent.add(",") }
+    last = part.key
+
+    @unsent.add(`{"kind":` + json.quote(part.key.1))
+    @add_member("id", part.key.2)
+    @add_list(edit connection, "keys", (state, at) => reading.keys_from(state, set, part.key, at))
+    @add_member("counts", part.counts)
+    @add_member("received_at", part.received_at)
+    @add_body(edit connection, set, part.key)
+    @unsent.add("}")
+  }
+
+  @unsent.add("]")
+}
+
+fn Reply.add_member<T: Json>(edit self, name: Str, value: T) {
+  @add_name(name)
+  json.encode_to(value, edit @unsent)
+}
+
+fn Reply.add_name(edit self, name: Str) { @unsent.add(",\"{name}\":") }
+
+fn Reply.add_list<T: Json + Owned>(
+  edit self,
+  edit connection: listener.Connection,
+  name: Str,
+  read_from: fn(State, Size) -> Excerpt<List<T>> fails AlreadyAcknowledged,
+) {
+  @add_name(name)
+  @unsent.add("[")
+  var next: Size? = 0
+  while next is some(start) {
+    @send_if_over(edit connection, piece_size / 2)
+    excerpt = read_from(database.state(), start)
+    for index, item in excerpt.content {
+      if start + index > 0 { @unsent.add(",") }
+      json.encode_to(item, edit @unsent)
+    }
+
+    next = excerpt.next
+  }
+
+  @unsent.add("]")
+}
+
+fn Reply.add_body(edit self, edit connection: listener.Connection, set: SetId, key: PartKey) {
+  @add_name("body")
+  var next: Size? = 0
+  while next is some(start) {
+    @send_if_over(edit connection, piece_size / 2)
+    excerpt = reading.body_from(database.state(), set, key, start, piece_size - @unsent.size)
+    @unsent.add(excerpt.content)
+    next = excerpt.next
+  }
+}
+
+fn Reply.send_if_over(edit self, edit connection: listener.Connection, size: Size) {
+  if @unsent.size <= size { return }
+  connection.send(@unsent)
+  connection.flush()  // Otherwise pieces pile up whenever another request has already arrived.
+  @unsent.clear()
 }

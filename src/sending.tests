@@ -38,3 +38,39 @@ test "a slow consumer gets all of a bundle, unless another acknowledges it first
     }
   })
 }
+
+fn member_names(reply: Str) -> Text {
+  document = json.parse(reply) catch _ { return reply }
+  :object(members) = document.at("delivery").value() else return reply
+  members.map(member => Text(member.name)).join(" ")
+}
+
+test "each queue's deliveries have their own members, and no others" {
+  with_server(() => {
+    client.put_order("1")
+    expect put(client.part("line", "1", ["1"])) == "late"
+    expect put(header("2", ["2"], 0)) == "held"
+    wait(61s)
+
+    common = "set receipt attempt closed_at"
+    expect member_names(client.take_from("bundles")) == "{common} version parts"
+    expect member_names(client.take_from("expired")) == "{common} version missing surplus parts"
+    expect member_names(client.take_from("late")) == "{common} late_for parts"
+  })
+}
+
+test "keys and a body come out whole, wherever the pieces end" {
+  with_server(() => {
+    keys = List.filled_by(each(15, 16, 17, 400), index => "{index}".pad_start(100, '0'))
+    body = json.quote("a€😀".repeat(3_000))
+    line = client.with_body(client.part("line", "1", keys.map(key => key[..])), body)
+    expect put(line) == "held"
+    wait(61s)
+
+    parts = client.delivered(client.take_from("expired"), "parts")
+    expect parts.starts_with(
+      `[{"kind":"line","id":"1","keys":` + json.encode(keys) + `,"counts":{},`
+    )
+    expect parts.ends_with(`,"body":` + body + "}]")
+  })
+}

@@ -84,7 +84,7 @@ fn respond(
       save_part(amendment, (state, tx) => assembly.amend_part(edit state, amendment, quota, tx.now))
     :take_next(wanted) => {
       parcel = take_or_wait(edit connection, edit waiter, wanted) else return protocol.no_delivery
-      sending.stream_delivery(edit connection, parcel)
+      sending.stream_delivery(edit connection, parcel, wanted.queue)
     }
     :ack(ack) => {
       change((state, tx) => queues.acknowledge(edit state, edit tx, ack.receipt))
