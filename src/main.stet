@@ -9,7 +9,6 @@ import tasks
 import server/config
 import server/listener
 import server/saved_state
-import ./memory
 import ./sign_in
 import ./state { database }
 import ./talk
@@ -43,7 +42,7 @@ fn main() {
   options = cli.read<Options>("assembler")
   tokens = sign_in.read_tokens(options.listen)
   data: Path = options.data?.path() else "data"
-  with saved_state.Store = database.open_in(data), memory.ReportTurns = memory.report_turns() {
+  with saved_state.Store = database.open_in(data) {
     database.upkeep().run(() => serve(options.listen, tokens, options.quota_mb << 20))
   }
 }

@@ -1,17 +1,26 @@
 // Keeps back the memory that it takes to finish with what has been accepted. A set goes on growing
 // after its last part: it gets a report if it expires, and a receipt when it's taken. The store
 // refuses even those changes once it's full, and then nothing could ever be acknowledged and freed.
-import semaphore
+import runtime
+import serving
 import server/config
+import server/listener
+import server/slots
+import ./delivery { Receipt }
 import ./part { Submission }
 import ./recipe { Name, Recipe, max_set_parts }
-import ./state { State, database }
+import ./state { Queue, State, database }
 
 // These bytes were measured and rounded up, and test/memory.py checks that they're enough.
-const room_per_set = 256           // to close it, and to store and index its receipt
-const room_per_need = 128          // for its line of a report
-const room_per_name = 64           // in a report, besides its text
-const room_per_acked_part = 3_072  // while the change that drops its body is being made
+const room_per_set = 256                  // to close it, and to store and index its receipt
+const room_per_need = 128                 // for its line of a report
+const room_per_name = 64                  // in a report, besides its text
+const room_per_acked_part = 3_072         // while the change that drops its body is being made
+const room_per_change = 64 << 10          // until it's saved
+const room_per_copied_report = 512 << 10  // while a change to its set's delivery is being made
+
+// What changes share when there's nothing to spare.
+const room_for_changes = 2 << 20
 
 // ## What things take
 
@@ -28,13 +37,38 @@ pub fn room_for(submission: Submission) -> Size {
   2 * submission.weight() + report + room_per_set + room_per_acked_part
 }
 
-fn kept_back(state: State) -> Int {
-  unacknowledged_sets = state.open_sets.size() + state.closed_sets.all_by(it => it.ready).count()
-  largest_possible_set = min(state.bodies.size(), max_set_parts)
+// What it takes to change who holds a set from this queue.
+pub fn room_to_lease(queue: Queue) -> Size {
+  room_per_change + if queue is :bundles { 0 } else { room_per_copied_report }
+}
 
-  state.size_of_reports_to_come()
-    + unacknowledged_sets * room_per_set
-    + largest_possible_set * room_per_acked_part
+// What it takes to acknowledge the set that has this receipt, or to change its lease.
+pub fn room_to_settle(receipt: Receipt) -> Size {
+  state = database.state()
+  var sets = state.closed_sets.all_with_key(it => it.receipt, receipt)
+  row = sets.next() else return room_per_change
+  part_count = state.parts.count_by(it => it.set, row.key())
+  room_to_lease(row.read(set => set.outcome.queue())) + part_count * room_per_acked_part
+}
+
+// ## What fits
+
+// Whether `bytes` more would still leave all the room that's kept back.
+fn fits(bytes: Int) -> Bool {
+  state = database.state()
+  unacknowledged_sets = state.open_sets.size() + state.closed_sets.all_by(it => it.ready).count()
+  growth = bytes + state.size_of_reports_to_come() + unacknowledged_sets * room_per_set
+  largest_ack = min(state.bodies.size(), max_set_parts) * room_per_acked_part
+
+  config.has_memory_for_growth(growth + largest_ack)
+    and room_for_one_task(growth) >= max(room_for_changes, largest_ack)
+}
+
+// The runtime stops a task that takes more than this, once `bytes` more are in use.
+fn room_for_one_task(bytes: Int) -> Int {
+  limit = runtime.read(:memory_limit) else return Int.max_value()
+  in_use = (runtime.read(:memory_long_lived) else 0) + (runtime.read(:code_memory) else 0)
+  serving.may_hold(in_use + bytes, limit)
 }
 
 // ## Letting data in
@@ -61,23 +95,24 @@ fn HeldRoom.release(edit self, id: Int) { @bytes -= @sizes.swap_remove(id) else 
 
 // Runs `save`, and tells it whether there's room to add `bytes`.
 pub fn with_room<T, E>(bytes: Size, save: fn(Bool) -> T fails E) -> T {
-  has_room = config.has_memory_for_growth(kept_back(database.state()) + Holds.total() + bytes)
+  has_room = fits(Holds.total() + bytes)
   _hold = Holds.hold(if has_room { bytes } else { 0 })
   save(has_room)
 }
 
-// ## Letting reports out
+// ## Letting requests work
 
-// A consumer's task has two copies of an expired set's report until its lease is saved, and no room
-// is kept back for those. So when there's little left, only a few such sets are taken at a time.
-const room_for_many_reports = 16 << 20
-const max_reports_when_short = 4
+// Requests may borrow half of the room that data doesn't use yet. The rest stays free, so that a
+// busy server isn't taken for a full one.
+fn borrow(bytes: Size) -> Hold? {
+  if fits(2 * (Holds.total() + bytes)) { Holds.hold(bytes) } else { none }
+}
 
-pub shared port ReportTurns = semaphore.Semaphore
-
-pub fn report_turns() -> semaphore.Semaphore { semaphore.Semaphore.new(max_reports_when_short) }
-
-pub fn with_room_for_report<T, E>(lease: fn() -> T fails E) -> T {
-  if config.has_memory_for_growth(room_for_many_reports) { return lease() }
-  semaphore.with_permit(ReportTurns, () => lease())
+// Runs a change that takes `bytes` while it's being made. If they can't be borrowed, it waits for
+// its turn at the room that's kept back. No change waits for a client, so no client holds it up.
+pub fn in_turn<T, E>(bytes: Size, change: fn() -> T fails E) -> T {
+  loan = borrow(bytes)
+  if loan is not none { return change() }
+  slots.run_when_free_by_size("changes", bytes, room_for_changes, forever, change)
+    else fail listener.EndReason.aborted
 }

@@ -1,12 +1,12 @@
 // Handles one connection. A request is answered only once its change is on disk.
 import error
 import net
-import tasks
 import server/config
 import server/listener
 import server/rules
 import server/saved_state
 import ./assembly
+import ./delivery { Receipt }
 import ./memory
 import ./part { Submission }
 import ./protocol { NotJson, Request }
@@ -87,15 +87,15 @@ fn respond(
       sending.stream_delivery(edit connection, parcel, wanted.queue)
     }
     :ack(ack) => {
-      change((state, tx) => queues.acknowledge(edit state, edit tx, ack.receipt))
+      settle(ack.receipt, (state, tx) => queues.acknowledge(edit state, edit tx, ack.receipt))
       protocol.ok
     }
     :nack(nack) => {
-      change((state, tx) => queues.give_back(edit state, edit tx, nack))
+      settle(nack.receipt, (state, tx) => queues.give_back(edit state, edit tx, nack))
       protocol.ok
     }
     :extend(extension) => {
-      change((state, tx) => queues.extend(edit state, edit tx, extension))
+      settle(extension.receipt, (state, tx) => queues.extend(edit state, edit tx, extension))
       protocol.ok
     }
     :stats(stats) => protocol.counted(queues.backlog(database.state(), stats.recipe))
@@ -131,22 +131,23 @@ fn take_or_wait(
 ) -> Parcel? {
   deadline = Clock.monotonic() + Duration.from_ms(request.wait_ms)
   loop {
-    parcel = take_in_turn(request)
+    parcel = take_now(request)
     if parcel is not none or not waiter.until_ready(edit connection, request, deadline) {
       return parcel
     }
   }
 }
 
-fn take_in_turn(request: Take) -> Parcel? {
-  if request.queue is not :expired { return take_now(request) }
-  memory.with_room_for_report(() => take_now(request)) catch tasks.CancelReason(_) {
-    fail listener.EndReason.aborted
-  }
+// The lease begins in the change, so none of it is spent waiting for a turn.
+fn take_now(request: Take) -> Parcel? {
+  memory.in_turn(
+    memory.room_to_lease(request.queue),
+    () => change((state, tx) => queues.take_next(edit state, edit tx, request)),
+  )
 }
 
-fn take_now(request: Take) -> Parcel? {
-  change((state, tx) => queues.take_next(edit state, edit tx, request))
+fn settle(receipt: Receipt, apply: saved_state.Edit<State, (), Refusal>) {
+  memory.in_turn(memory.room_to_settle(receipt), () => change(apply))
 }
 
 fn change<T: Copy + Owned>(apply: saved_state.Edit<State, T, Refusal>) -> T {
