@@ -1,14 +1,19 @@
 #!/usr/bin/env python3
 """A full server can be emptied by the clients that it has let in, however many they are."""
 import resource
+import time
+from concurrent.futures import ThreadPoolExecutor
 
-from harness import Client, declare_x, fill, part_of_x, server
+from harness import (
+    ETHERNET, SMALL_WINDOW, WIDEST, Client, declaration, declare_x, fill, part_of_x, put, server,
+    wait_until_none_is_open,
+)
 
 
-def open_until_turned_away(most):
+def open_until_turned_away(most=10_000):
     clients = []
     while len(clients) < most:
-        client = Client()
+        client = Client(ETHERNET, SMALL_WINDOW)
         if not (reply := client.call(op="stats", recipe="x"))["ok"]:
             assert reply["error"] == "full", reply
             break
@@ -41,9 +46,73 @@ def an_idle_crowd_empties_it(megabytes, most):
         empty(clients, bundles)
 
 
+# Each of these is something that every client but one does, while that one empties the server.
+
+
+def wait(client):
+    assert client.expect_ok(op="take", recipe="x", queue="late", wait_ms=3_000)["delivery"] is None
+
+
+def ask_without_reading(client):
+    client.write(b'{"op":"stats","recipe":"x"}\n' * 1_000)
+    time.sleep(3)
+    assert all(client.file.readline().startswith(b'{"ok":true') for _ in range(1_000))
+
+
+def pause_in_a_part(client):
+    client.write(b'{"op":"put","recipe":"x","kind":"a","id":"0","keys":["0"],"body":"' + b"x" * 30_000)
+    time.sleep(3)
+    client.write(b'"}\n')
+    assert client.receive()["error"] == "conflict"
+
+
+def retry_a_large_part(client):
+    assert client.call(**part_of_x(0, 200_000))["duplicate"]
+
+
+def a_busy_crowd_lets_it_be_emptied(megabytes, act):
+    """The data is large parts, for which the least is kept back."""
+    with server(megabytes):
+        consumer = Client()
+        declare_x(consumer)
+        bundles = fill(consumer, lambda number: part_of_x(number, 200_000))
+        clients = open_until_turned_away()
+        with ThreadPoolExecutor(len(clients)) as pool:
+            acts = pool.map(act, clients)
+            time.sleep(0.2)
+            empty([consumer], bundles)
+            list(acts)
+
+
+def a_crowd_takes_and_acknowledges_all_at_once():
+    """These are the sets whose changes take the most memory."""
+
+    def ask_all(clients, requests):
+        for client, request in zip(clients, requests):
+            client.send(**request)
+        replies = [client.receive() for client, _ in zip(clients, requests)]
+        assert all(reply["ok"] for reply in replies), [reply for reply in replies if not reply["ok"]][0]
+        return replies
+
+    with server(64):
+        producer = Client()
+        producer.expect_ok(**declaration("x", WIDEST, timeout_ms=1))
+        sets = fill(producer, lambda number: put("x", "line", f"{number}", f"{number}"))
+        wait_until_none_is_open("x")
+        clients = open_until_turned_away()
+        replies = ask_all(clients, [dict(op="take", recipe="x", queue="expired")] * len(clients))
+        receipts = [reply["delivery"]["receipt"] for reply in replies if reply["delivery"]]
+        assert len(receipts) == min(sets, len(clients))
+        ask_all(clients, [dict(op="extend", receipt=receipt, lease_ms=60_000) for receipt in receipts])
+        ask_all(clients, [dict(op="ack", receipt=receipt) for receipt in receipts])
+
+
 _, most_files = resource.getrlimit(resource.RLIMIT_NOFILE)
 resource.setrlimit(resource.RLIMIT_NOFILE, (most_files, most_files))
 
 if __name__ == "__main__":
     an_idle_crowd_empties_it(64, most=1_200)
     an_idle_crowd_empties_it(128, most=3_500)
+    for each_act in (wait, ask_without_reading, pause_in_a_part, retry_a_large_part):
+        a_busy_crowd_lets_it_be_emptied(64, each_act)
+    a_crowd_takes_and_acknowledges_all_at_once()

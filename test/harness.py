@@ -12,6 +12,9 @@ from contextlib import contextmanager
 PORT = int(os.environ["PORT"])
 CLIENTS = 32
 
+ETHERNET = (socket.IPPROTO_TCP, socket.TCP_MAXSEG, 1460)
+SMALL_WINDOW = (socket.SOL_SOCKET, socket.SO_RCVBUF, 4096)
+
 
 def needs_of_size(count, kinds, name_size):
     """A line, and then needs that no part will come for, so that each is in the report."""
@@ -36,9 +39,12 @@ class Client:
         connection.connect(("127.0.0.1", PORT))
         self.file = connection.makefile("rwb")
 
-    def send(self, **request):
-        self.file.write(json.dumps(request, separators=(",", ":")).encode() + b"\n")
+    def write(self, data):
+        self.file.write(data)
         self.file.flush()
+
+    def send(self, **request):
+        self.write(json.dumps(request, separators=(",", ":")).encode() + b"\n")
 
     def receive(self):
         return json.loads(self.file.readline())

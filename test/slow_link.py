@@ -1,14 +1,14 @@
 #!/usr/bin/env python3
 """A full server sends each consumer its whole delivery, however slowly the consumer reads it."""
 import json
-import socket
 import time
 from concurrent.futures import ThreadPoolExecutor
 
-from harness import WIDEST, Client, declaration, declare_x, fill, part_of_x, put, server, wait_until_none_is_open
+from harness import (
+    ETHERNET, SMALL_WINDOW, WIDEST, Client, declaration, declare_x, fill, part_of_x, put, server,
+    wait_until_none_is_open,
+)
 
-ETHERNET = (socket.IPPROTO_TCP, socket.TCP_MAXSEG, 1460)
-SMALL_WINDOW = (socket.SOL_SOCKET, socket.SO_RCVBUF, 4096)
 BYTES_PER_SECOND = 200_000
 
 
