@@ -11,7 +11,7 @@ None.
 5. **Latecomers are reported separately.** A part that comes after its set has closed goes to the late queue, and starts no new set.
 6. **A bundle is mine while I hold it, and stays until I acknowledge it.** Nobody else gets it during my lease, and nobody gets it after my acknowledgment.
 7. **An expired set says exactly what it lacked** under its version, and no set expires before that version's deadline.
-8. **A full server can still be emptied.** It only accepts a part if it has the memory to expire, deliver and acknowledge all that it then holds.
+8. **A full server can be emptied by the clients that it has let in,** however many they are, and lack of memory never cuts off a consumer within its lease. It only accepts a part if it has the memory to expire, deliver and acknowledge all that it then holds, with every connection in use.
 9. **An order finishes under the rules that it began with.** A set is judged by one version alone, the one that was current when its first part arrived. A revision never changes what an open set needs, or when it expires.
 10. **No bundle is released on a count that was never given.**
 11. **A correction sticks.** Once an amendment is confirmed, consumers get the corrected part and never the mistaken one.
@@ -39,6 +39,7 @@ These hold across revisions, amendments, merges and crashes.
 - A set is redelivered without limit, behind those that were ready before it. `attempt` lets a consumer give up on one.
 - A waiting `take` ends with no delivery if the client closes its sending side, or the server shuts down. Waiting consumers aren't served in any particular order.
 - If a set is acknowledged while a slow consumer, whose lease has run out, is still being sent it, that consumer's connection is reset.
+- The limit on connections is the same whether or not memory is full. With `TOKENS`, a connection that hasn't signed in takes a place too, but a newcomer may evict it. No other connection is ever evicted.
 - A connection is closed after a line that isn't JSON or is too long, a failed sign-in, ten minutes of silence between requests, or a request that takes over 30 seconds to arrive.
 - A recipe is never removed. Changing it doesn't affect its closed sets, which keep their version's number and its `remember_ms`. A latecomer takes the current version's `remember_ms`.
 - `revise` makes the next version current, whatever is open. Repeating the current number with the same content changes nothing, and any other integer is a `conflict`, even 0. A change by `declare` takes the next number too, but needs every version to have no open sets.

@@ -122,7 +122,9 @@ Update in this order:
 - A part's *weight* is its body's bytes, plus 256 for itself and for each key and count. A set has at most 10,000 parts, and weighs at most 16 MiB. An amended part's new weight counts in place of its old one, here and in the quota.
 - A recipe may store a weight of 1,024 MiB, or what `--quota-mb` says. Acknowledged parts still count, without their bodies, for `remember_ms`, so lower that for a busy recipe.
 - Everything is kept in memory too. A part takes about its weight. An expired set's report takes more, which no quota counts: under 1 KB for the order above, and up to 150 KB for the largest recipe.
-- When a quota or the memory is full, a new part is refused with `full`, and consumers carry on. Memory is full at 70% of `STET_MEMORY`, or else of the container's or the machine's. That includes the room that's kept back for each open set to expire, and for each set to be taken and acknowledged. An amendment, or a new, changed or revised recipe, is refused then too.
+- When a quota or the memory is full, a new part is refused with `full`, and consumers carry on. An amendment, or a new, changed or revised recipe, is refused then too.
+- The memory limit is `STET_MEMORY`, or else the container's or the machine's. Data can fill about 63% of it, or less of a small one. That includes the room that's kept back for each open set to expire, and for each set to be taken and acknowledged. The rest is for connections and their requests.
+- There can be 400 connections for each 64 MiB of that limit, and 16 more, so 416 at `64M` and 6,416 at `1024M`. The next is turned away with `full`, whether or not memory is full. The limit is lower if it's over three quarters of `ulimit -Hn`.
 - When memory is short, a `take` may wait for other requests to be saved, even beyond `wait_ms`. Its lease only begins after that. It never waits for another consumer to read, so one that's slow or has stopped holds others up for no time at all. One that reads nothing of a reply for 60 seconds is reset, whether or not memory is short.
 
 On a 4-core machine, 32 producers that send without waiting for each reply put 12,000 to 23,000 small parts a second. Sets expire more slowly than that, so if most of them expire, they reach their queue late.

@@ -26,7 +26,7 @@ fn serve(address: net.Address, tokens: config.Tokens?, quota: Size) {
   has_listened = listener.serve(
     address.host,
     address.port,
-    talk.options,
+    talk.options(),
     port => Console.line("listening on {address.line_with_port(port)}"),
     connection => talk.handle_connection(edit connection, tokens, quota),
     talk.send_goodbye,

@@ -3,7 +3,6 @@
 // refuses even those changes once it's full, and then nothing could ever be acknowledged and freed.
 import runtime
 import serving
-import server/config
 import server/listener
 import server/slots
 import ./delivery { Receipt }
@@ -11,16 +10,20 @@ import ./part { Submission }
 import ./recipe { Name, Recipe, max_set_parts }
 import ./state { Queue, State, database }
 
-// These bytes were measured and rounded up, and test/memory.py checks that they're enough.
+// These bytes were measured and rounded up, and the scripts in test/ check that they're enough.
 const room_per_set = 256                  // to close it, and to store and index its receipt
 const room_per_need = 128                 // for its line of a report
 const room_per_name = 64                  // in a report, besides its text
 const room_per_acked_part = 3_072         // while the change that drops its body is being made
 const room_per_change = 64 << 10          // until it's saved
 const room_per_copied_report = 512 << 10  // while a change to its set's delivery is being made
+pub const room_per_connection = 22 << 10  // while it waits for a set, a turn or its client
 
 // What changes share when there's nothing to spare.
 const room_for_changes = 2 << 20
+
+// From 78%, the store refuses even a take or an acknowledgment.
+const max_lasting_percent = 77
 
 // ## What things take
 
@@ -53,22 +56,32 @@ pub fn room_to_settle(receipt: Receipt) -> Size {
 
 // ## What fits
 
+// Returns 400 for each 64 MiB and a few more, or none if there's no limit on memory. Room is kept
+// for all of them even while they're away, since a full server needs its consumers.
+pub fn max_connections() -> Int? { runtime.read(:memory_limit).map(connections_within) }
+
+fn connections_within(limit: Int) -> Int { 16 + limit.ceil_div(1 << 20) * 400 / 64 }
+
 // Whether `bytes` more would still leave all the room that's kept back.
 fn fits(bytes: Int) -> Bool {
+  limit = runtime.read(:memory_limit) else return true
   state = database.state()
   unacknowledged_sets = state.open_sets.size() + state.closed_sets.all_by(it => it.ready).count()
-  growth = bytes + state.size_of_reports_to_come() + unacknowledged_sets * room_per_set
   largest_ack = min(state.bodies.size(), max_set_parts) * room_per_acked_part
+  growth = bytes
+    + state.size_of_reports_to_come()
+    + unacknowledged_sets * room_per_set
+    + connections_within(limit) * room_per_connection
 
-  config.has_memory_for_growth(growth + largest_ack)
-    and room_for_one_task(growth) >= max(room_for_changes, largest_ack)
+  lasting_memory() + growth + largest_ack <= limit / 100 * max_lasting_percent
+    and room_for_one_task(limit, growth) >= max(room_for_changes, largest_ack)
 }
 
+fn lasting_memory() -> Int { runtime.read(:memory_long_lived) else 0 }
+
 // The runtime stops a task that takes more than this, once `bytes` more are in use.
-fn room_for_one_task(bytes: Int) -> Int {
-  limit = runtime.read(:memory_limit) else return Int.max_value()
-  in_use = (runtime.read(:memory_long_lived) else 0) + (runtime.read(:code_memory) else 0)
-  serving.may_hold(in_use + bytes, limit)
+fn room_for_one_task(limit: Int, bytes: Int) -> Int {
+  serving.may_hold(lasting_memory() + (runtime.read(:code_memory) else 0) + bytes, limit)
 }
 
 // ## Letting data in

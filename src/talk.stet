@@ -19,11 +19,17 @@ import ./state { State, database }
 import ./versions
 import ./waiting { Waiter }
 
-pub const options: listener.Options = listener.Options {
-  idle_timeout: 10m,
-  request_read_timeout: 30s,
-  shutdown_timeout: 4s,
-  files_per_connection: 0,
+const max_held_back_bytes = 4 << 10
+
+pub fn options() -> listener.Options {
+  listener.Options {
+    max_connections: memory.max_connections(),
+    idle_timeout: 10m,
+    request_read_timeout: 30s,
+    shutdown_timeout: 4s,
+    files_per_connection: 0,
+    memory_per_connection: memory.room_per_connection,
+  }
 }
 
 pub fn handle_connection(
@@ -39,7 +45,9 @@ pub fn handle_connection(
     connection.send("{protocol.ok}\n")
   }
 
-  var waiter = Waiter()
+  connection.evict_when_full = :never  // Only a client that hasn't signed in can lose its place.
+
+  var waiter = Waiter(), held_back = 0
   loop {
     connection.mark_idle()  // A shutdown doesn't wait for a connection that is between requests.
     line = connection.read_line(protocol.max_line_size)
@@ -54,6 +62,13 @@ pub fn handle_connection(
     }
 
     connection.send("{reply}\n")
+
+    // The listener would hold back 64 KB of replies to a client that sends without waiting.
+    held_back += reply.size
+    if held_back > max_held_back_bytes {
+      connection.flush()
+      held_back = 0
+    }
   }
 }
 

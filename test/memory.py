@@ -40,7 +40,7 @@ def expect_consumed(recipe, parts):
 
 def small_sets_are_consumed(needs, key_for=str):
     """Such sets grow the most once they're accepted, and free next to nothing when they're done."""
-    with server(48):
+    with server(64):
         recipe = declaration("small", needs)
         Client().expect_ok(**recipe)
         parts = send_until_full(lambda number: put("small", "line", f"{number}", key_for(number)))
@@ -54,7 +54,7 @@ def small_sets_are_consumed(needs, key_for=str):
 
 
 def other_data_leaves_room_for_sets_to_expire(filler_for):
-    with server(48):
+    with server(64):
         Client().expect_ok(**declaration("wide", WIDEST))
         parts = send_until_full(lambda number: put("wide", "line", f"{number}", f"{number}"), limit=150)
         assert len(parts) == 150
@@ -74,7 +74,7 @@ def sets_that_outlast_a_revision_have_room_to_expire():
         assert len(parts) == 150
         return parts
 
-    with server(48):
+    with server(64):
         Client().expect_ok(**declaration("wide", WIDEST))
         parts = put_lines("old", "a")
         Client().expect_ok(**revision("wide", 2, [{"name": "line", "count": 9}], timeout_ms=4_000))
@@ -97,7 +97,7 @@ def the_set_with_most_parts_is_consumed():
 
 def a_revision_is_refused_when_it_has_no_room():
     """Each revision replaces a small recipe with the largest, while an order is under way."""
-    with server(48):
+    with server(64):
         client, names = Client(), [f"r{number}" for number in range(500)]
         for name in names:
             client.expect_ok(**declaration(name, ORDER, timeout_ms=600_000))
@@ -112,7 +112,7 @@ def a_revision_is_refused_when_it_has_no_room():
 
 
 def amendments_leave_room_for_sets_to_expire():
-    with server(48):
+    with server(64):
         Client().expect_ok(**declaration("wide", WIDEST))
         parts = send_until_full(lambda number: put("wide", "line", f"{number}", f"{number}"), limit=150)
         Client().expect_ok(**declaration("filler", ORDER, timeout_ms=600_000))
