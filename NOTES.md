@@ -26,6 +26,7 @@ These hold across revisions, amendments, merges and crashes.
 - A part is recognized as late, or as a retry, until its set has been acknowledged and then for `remember_ms`, which has no minimum. After that its identifiers are free, and the same part starts a new set. So rules 1 and 11 only hold for a retry within that time.
 - An expired set's report counts toward no quota. So a recipe with many needs can fill the memory while far under its quota, and other recipes' parts are then refused until it's consumed.
 - When memory is short, changes take turns: 32 small ones are saved at a time, or three that touch an expired or late set, or one acknowledgment of a very large set.
+- When memory is short, requests of over 4 KB are read one at a time. The wait counts toward the 30 seconds that a request has to arrive in, so a producer that stalls can cost the others their connections. Shorter requests never wait for it.
 - Producers aren't slowed when expiry falls behind. No part gets into an overdue set meanwhile, but every recipe's reports are delayed, and the set keeps its version in use.
 - A set is released the moment that it's satisfied. So with `or_more`, an extra part is in the bundle if it came before then, and is late otherwise.
 - A part is late if any of its keys belongs to a closed set. It links nothing: an open set that it also names stays open, and its unused keys stay free. So a payment that only a late header links to an expired order starts a new set.

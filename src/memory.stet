@@ -17,6 +17,7 @@ const room_per_name = 64                  // in a report, besides its text
 const room_per_acked_part = 3_072         // while the change that drops its body is being made
 const room_per_change = 64 << 10          // until it's saved
 const room_per_copied_report = 512 << 10  // while a change to its set's delivery is being made
+const room_per_line_byte = 5              // to read and parse a request, and to hash its body
 pub const room_per_connection = 22 << 10  // while it waits for a set, a turn or its client
 
 // What changes share when there's nothing to spare.
@@ -39,6 +40,8 @@ pub fn room_for(submission: Submission) -> Size {
   report = database.state().recipes.read(submission.recipe, report_size) else 0
   2 * submission.weight() + report + room_per_set + room_per_acked_part
 }
+
+pub fn room_for_line(size: Size) -> Size { size * room_per_line_byte }
 
 // What it takes to change who holds a set from this queue.
 pub fn room_to_lease(queue: Queue) -> Size {
@@ -92,7 +95,7 @@ shared port Holds = HeldRoom { total, hold, release }
 default Holds = HeldRoom {}
 
 type HeldRoom { sizes: Map<Int, Size> = Map(), bytes: Int = 0, last_id: Int = 0 }
-unique type Hold { id: Int } cleanup Holds.release(id)
+pub unique type Hold { id: Int } cleanup Holds.release(id)
 
 fn HeldRoom.total(self) -> Int { @bytes }
 
@@ -117,7 +120,7 @@ pub fn with_room<T, E>(bytes: Size, save: fn(Bool) -> T fails E) -> T {
 
 // Requests may borrow half of the room that data doesn't use yet. The rest stays free, so that a
 // busy server isn't taken for a full one.
-fn borrow(bytes: Size) -> Hold? {
+pub fn borrow(bytes: Size) -> Hold? {
   if fits(2 * (Holds.total() + bytes)) { Holds.hold(bytes) } else { none }
 }
 
@@ -128,4 +131,10 @@ pub fn in_turn<T, E>(bytes: Size, change: fn() -> T fails E) -> T {
   if loan is not none { return change() }
   slots.run_when_free_by_size("changes", bytes, room_for_changes, forever, change)
     else fail listener.EndReason.aborted
+}
+
+// Long lines that can't borrow their room are handled one at a time. They wait apart from changes,
+// since a producer may be slow to send one.
+pub fn in_turn_for_line<T, E>(handle: fn() -> T fails E) -> T {
+  slots.run_when_free("lines", () => 1, forever, f: handle) else fail listener.EndReason.aborted
 }

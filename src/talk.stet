@@ -7,6 +7,7 @@ import server/rules
 import server/saved_state
 import ./assembly
 import ./delivery { Receipt }
+import ./lines
 import ./memory
 import ./part { Submission }
 import ./protocol { NotJson, Request }
@@ -50,8 +51,7 @@ pub fn handle_connection(
   var waiter = Waiter(), held_back = 0
   loop {
     connection.mark_idle()  // A shutdown doesn't wait for a connection that is between requests.
-    line = connection.read_line(protocol.max_line_size)
-    reply = respond(edit connection, edit waiter, protocol.parse(line), quota) catch e {
+    reply = respond(edit connection, edit waiter, quota) catch e {
       match e {
         // The client's later lines mustn't run as requests.
         NotJson(_) => return connection.send(refusal_line(:bad_request, "the line isn't JSON"))
@@ -72,14 +72,22 @@ pub fn handle_connection(
   }
 }
 
-// Returns the reply, or what's left of it to send.
-fn respond(
-  edit connection: listener.Connection,
-  edit waiter: Waiter,
-  request: Request,
-  quota: Size,
-) -> Text {
-  match request {
+// Reads a request, and returns its reply, or what's left of that to send.
+fn respond(edit connection: listener.Connection, edit waiter: Waiter, quota: Size) -> Text {
+  match lines.with_next(edit connection, line => carry_out(protocol.parse(line), quota)) {
+    :done(reply) => reply
+    :to_take(wanted) => {
+      parcel = take_or_wait(edit connection, edit waiter, wanted) else return protocol.no_delivery
+      sending.stream_delivery(edit connection, parcel, wanted.queue)
+    }
+  }
+}
+
+// A take may last for hours, so it only begins once its line's room has been given back.
+type Progress = done(Text) | to_take(Take)
+
+fn carry_out(request: Request, quota: Size) -> Progress {
+  reply: Text = match request {
     :declare(declaration) => {
       recipe = declaration.to_recipe()
       save_recipe(recipe, state => versions.declare(edit state, declaration.recipe, recipe))
@@ -97,10 +105,7 @@ fn respond(
     )
     :amend(amendment) =>
       save_part(amendment, (state, tx) => assembly.amend_part(edit state, amendment, quota, tx.now))
-    :take_next(wanted) => {
-      parcel = take_or_wait(edit connection, edit waiter, wanted) else return protocol.no_delivery
-      sending.stream_delivery(edit connection, parcel, wanted.queue)
-    }
+    :take_next(wanted) => return :to_take(wanted)
     :ack(ack) => {
       settle(ack.receipt, (state, tx) => queues.acknowledge(edit state, edit tx, ack.receipt))
       protocol.ok
@@ -115,6 +120,8 @@ fn respond(
     }
     :stats(stats) => protocol.counted(queues.backlog(database.state(), stats.recipe))
   }
+
+  :done(reply)
 }
 
 // `save` returns false for a repeat, which needs no room.
