@@ -1,24 +1,12 @@
 #!/usr/bin/env python3
 """A full server can be emptied by the clients that it has let in, however many they are."""
-import resource
 import time
 from concurrent.futures import ThreadPoolExecutor
 
 from harness import (
-    ETHERNET, SMALL_WINDOW, WIDEST, Client, declaration, declare_x, fill, part_of_x, put, server,
+    WIDEST, Client, declaration, declare_x, fill, open_until_turned_away, part_of_x, put, server,
     wait_until_none_is_open,
 )
-
-
-def open_until_turned_away(most=10_000):
-    clients = []
-    while len(clients) < most:
-        client = Client(ETHERNET, SMALL_WINDOW)
-        if not (reply := client.call(op="stats", recipe="x"))["ok"]:
-            assert reply["error"] == "full", reply
-            break
-        clients.append(client)
-    return clients
 
 
 def empty(clients, bundles):
@@ -106,9 +94,6 @@ def a_crowd_takes_and_acknowledges_all_at_once():
         ask_all(clients, [dict(op="extend", receipt=receipt, lease_ms=60_000) for receipt in receipts])
         ask_all(clients, [dict(op="ack", receipt=receipt) for receipt in receipts])
 
-
-_, most_files = resource.getrlimit(resource.RLIMIT_NOFILE)
-resource.setrlimit(resource.RLIMIT_NOFILE, (most_files, most_files))
 
 if __name__ == "__main__":
     an_idle_crowd_empties_it(64, most=1_200)

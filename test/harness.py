@@ -2,6 +2,7 @@
 import itertools
 import json
 import os
+import resource
 import socket
 import subprocess
 import tempfile
@@ -14,6 +15,9 @@ CLIENTS = 32
 
 ETHERNET = (socket.IPPROTO_TCP, socket.TCP_MAXSEG, 1460)
 SMALL_WINDOW = (socket.SOL_SOCKET, socket.SO_RCVBUF, 4096)
+
+_, most_files = resource.getrlimit(resource.RLIMIT_NOFILE)
+resource.setrlimit(resource.RLIMIT_NOFILE, (most_files, most_files))
 
 
 def needs_of_size(count, kinds, name_size):
@@ -118,6 +122,17 @@ def fill(client, request_for):
         if not (reply := client.call(**request_for(number)))["ok"]:
             assert reply["error"] == "full", reply
             return number
+
+
+def open_until_turned_away(most=10_000):
+    clients = []
+    while len(clients) < most:
+        client = Client(ETHERNET, SMALL_WINDOW)
+        if not (reply := client.call(op="stats", recipe="x"))["ok"]:
+            assert reply["error"] == "full", reply
+            break
+        clients.append(client)
+    return clients
 
 
 def wait_until_none_is_open(recipe):

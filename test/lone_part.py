@@ -1,6 +1,8 @@
 #!/usr/bin/env python3
 """A part that's sent alone always gets a reply, however little memory is left."""
-from harness import Client, declaration, declare_x, fill, part_of_x, put, server
+from harness import (
+    Client, declaration, declare_x, fill, open_until_turned_away, part_of_x, put, send_until_full, server,
+)
 
 ORDER = [{"name": "header"}, {"name": "line", "count_from": "header"}]
 
@@ -43,7 +45,8 @@ def heavy_line(i):
 def expect_linked_or_full(client, lines):
     """Puts a header that links the lines' sets, and returns its status."""
     before = client.expect_ok(op="stats", recipe="o")
-    header = dict(put("o", "header", "h", ""), keys=[line["keys"][0] for line in lines], counts={"line": len(lines)})
+    keys = sorted({line["keys"][0] for line in lines})
+    header = dict(put("o", "header", "h", ""), keys=keys, counts={"line": len(lines)})
     answer = status(client, header)
     if answer == "full":
         assert client.expect_ok(op="stats", recipe="o") == before
@@ -61,7 +64,64 @@ def a_linking_part_is_answered():
         expect_linked_or_full(client, [line for line, answer in zip(lines, statuses) if answer == "held"])
 
 
+# Each of these is about as large as a line allows, and some take ten times that to parse.
+LARGE_BODIES = [
+    "x" * 1_048_000,
+    "\n" * 524_000,
+    [0] * 524_000,
+    [[]] * 349_000,
+    {f"{i}": 0 for i in range(100_000)},
+]
+
+
+def any_part_is_answered(megabytes):
+    """The server is as full as it gets, of both data and idle connections."""
+
+    def line(id, body):
+        return put("o", "line", f"{id}", f"{id}", body=body)
+
+    with server(megabytes):
+        client = Client()
+        client.expect_ok(**declaration("o", ORDER, timeout_ms=600_000))
+        parts = [line(id, body) for id, body in enumerate(LARGE_BODIES)] + [heavy_line(9)]
+        statuses = [status(client, part) for part in parts]
+        assert statuses[0] == "held" and set(statuses) <= {"held", "full"}, statuses
+        stored = [part for part, answer in zip(parts, statuses) if answer == "held"]
+
+        declare_x(client)
+        fill(client, lambda number: part_of_x(number, 50_000))
+        _crowd = open_until_turned_away()
+        before = client.expect_ok(op="stats", recipe="o")
+        for part in stored:
+            assert status(client, part) == status(client, dict(part, op="amend")) == "duplicate"
+        for body in LARGE_BODIES:
+            assert status(client, line("new", body)) == "full"
+            assert status(client, dict(line(0, [body]), op="amend")) == "full"
+        assert client.expect_ok(op="stats", recipe="o") == before
+
+
+def any_link_is_answered(megabytes, line_count, line_for):
+    """The header is sent again as the server is emptied, until there's room for all that it moves."""
+    with server(megabytes):
+        client, lines = Client(), [line_for(i) for i in range(line_count)]
+        client.expect_ok(**declaration("o", ORDER, timeout_ms=600_000))
+        assert len(send_until_full(lines.__getitem__, limit=line_count)) == line_count
+        declare_x(client)
+        fill(client, lambda number: part_of_x(number, 500_000))
+        while expect_linked_or_full(client, lines) == "full":
+            for _ in range(4):
+                client.expect_ok(op="ack", receipt=client.expect_ok(op="take", recipe="x")["delivery"]["receipt"])
+
+
+def light_line(i):
+    return put("o", "line", f"{i}".ljust(128, "i"), key(i % 1000, 0))
+
+
 if __name__ == "__main__":
     for each_size in (32, 48, 64, 72):
         a_large_part_is_answered(each_size)
     a_linking_part_is_answered()
+    for each_size in (32, 64, 128):
+        any_part_is_answered(each_size)
+    any_link_is_answered(128, 64, heavy_line)
+    any_link_is_answered(128, 9_999, light_line)
