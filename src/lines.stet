@@ -3,6 +3,7 @@
 import server/listener
 import ./memory
 import ./protocol { max_line_size }
+import ./refusal
 
 const max_short_size = 4 << 10
 
@@ -33,5 +34,14 @@ fn with_long_line<T: Owned, E>(
     return handle(line)
   }
 
-  memory.in_turn_for_line(() => handle(connection.read_line(max_line_size)))
+  memory.in_turn_for_line(() => handle(read_if_it_fits(edit connection)))
+}
+
+fn read_if_it_fits(edit connection: listener.Connection) -> List<u8> {
+  longest = max(memory.longest_line_that_fits(), max_short_size)
+  connection.read_line(longest) catch :too_long {
+    if longest == max_line_size { fail listener.EndReason.too_long }
+    connection.skip_line()
+    fail refusal.no_room()
+  }
 }

@@ -7,6 +7,7 @@ import server/listener
 import server/slots
 import ./delivery { Receipt }
 import ./part { Submission }
+import ./protocol { max_line_size }
 import ./recipe { Name, Recipe, max_set_parts }
 import ./state { Queue, State, database }
 
@@ -19,6 +20,7 @@ const room_per_change = 64 << 10          // until it's saved
 const room_per_copied_report = 512 << 10  // while a change to its set's delivery is being made
 const room_per_line_byte = 5              // to read and parse a request, and to hash its body
 pub const room_per_connection = 22 << 10  // while it waits for a set, a turn or its client
+const room_per_idle_heap = 5 << 10        // which isn't counted as lasting
 
 // What changes share when there's nothing to spare.
 const room_for_changes = 2 << 20
@@ -77,7 +79,16 @@ fn fits(bytes: Int) -> Bool {
     + connections_within(limit) * room_per_connection
 
   lasting_memory() + growth + largest_ack <= limit / 100 * max_lasting_percent
-    and room_for_one_task(limit, growth) >= max(room_for_changes, largest_ack)
+    and room_for_one_task(limit, growth)
+      >= max(room_for_changes, largest_ack) + room_for_line(max_line_size)
+}
+
+// Data that was saved by an earlier build, or under a higher limit, may leave no room for the
+// longest.
+pub fn longest_line_that_fits() -> Int {
+  limit = runtime.read(:memory_limit) else return max_line_size
+  idle_heaps = connections_within(limit) * room_per_idle_heap
+  min(room_for_one_task(limit, idle_heaps) / room_per_line_byte, max_line_size)
 }
 
 fn lasting_memory() -> Int { runtime.read(:memory_long_lived) else 0 }

@@ -16,3 +16,5 @@ pub Code is Json
 pub data Refusal { code: Code, message: Text }
 
 pub fn Refusal.new(code: Code, message: Str) -> Refusal { Refusal { code, message } }
+
+pub fn no_room() -> Refusal { Refusal(:full, "the server has no room for more data") }

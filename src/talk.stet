@@ -13,7 +13,7 @@ import ./part { Submission }
 import ./protocol { NotJson, Request }
 import ./queues { Parcel, Take }
 import ./recipe { Recipe }
-import ./refusal { Refusal }
+import ./refusal { Refusal, no_room }
 import ./sending
 import ./sign_in
 import ./state { State, database }
@@ -175,8 +175,6 @@ fn settle(receipt: Receipt, apply: saved_state.Edit<State, (), Refusal>) {
 fn change<T: Copy + Owned>(apply: saved_state.Edit<State, T, Refusal>) -> T {
   database.change(rules.no_caller(), apply)
 }
-
-fn no_room() -> Refusal { Refusal(:full, "the server has no room for more data") }
 
 fn storage_refusal(failure: error.Error) -> Refusal {
   if failure.status == 507 and failure.had_no_effect() { return no_room() }

@@ -64,8 +64,8 @@ class Client:
 
 
 @contextmanager
-def server(megabytes):
-    data = tempfile.mkdtemp(dir=".")
+def server(megabytes, data=None):
+    data = data or tempfile.mkdtemp(dir=".")
     command = [os.environ["PROGRAM"], "--listen", f"127.0.0.1:{PORT}", "--data", data]
     environment = dict(os.environ, STET_MEMORY=f"{megabytes}M")
     process = subprocess.Popen(command, stdout=subprocess.PIPE, env=environment)

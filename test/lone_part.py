@@ -34,6 +34,20 @@ def a_large_part_is_answered(megabytes):
         assert status(client, part_of_x(count, 1_000_000)) == "complete"
 
 
+def a_server_that_is_over_full_answers():
+    """Its data was saved under a higher limit, and leaves no room to read a large part."""
+    with server(128, data="over_full"):
+        client = Client()
+        declare_x(client)
+        for number in range(150):
+            client.expect_ok(**part_of_x(number, 300_000))
+
+    with server(64, data="over_full"):
+        client = Client()
+        assert status(client, part_of_x(150, 1_000_000)) == "full"
+        assert consume(client, "x") == [1] * 150
+
+
 def key(i, j):
     return f"{i}.{j}".ljust(128, "k")
 
@@ -120,6 +134,7 @@ def light_line(i):
 if __name__ == "__main__":
     for each_size in (32, 48, 64, 72):
         a_large_part_is_answered(each_size)
+    a_server_that_is_over_full_answers()
     a_linking_part_is_answered()
     for each_size in (32, 64, 128):
         any_part_is_answered(each_size)
