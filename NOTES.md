@@ -29,6 +29,7 @@ These hold across revisions, amendments, merges and crashes.
 - When memory is short, changes take turns: 32 small ones are saved at a time, or three that touch an expired or late set, or one acknowledgment of a very large set.
 - When memory is short, requests of over 4 KB are read one at a time. The wait counts toward the 30 seconds that a request has to arrive in, so a producer that stalls can cost the others their connections. Shorter requests never wait for it.
 - Data that an earlier build saved while full, or that was saved under a higher memory limit, may leave less room than is now kept back. Until some is consumed, a long request may then be `full` even if it's a retry, and rule 8 may not hold with every connection in use.
+- A part that links sets needs room to rewrite the parts of all but the largest, less their bodies. So it can be `full` when other parts fit, and under a small limit it may never fit.
 - Producers aren't slowed when expiry falls behind. No part gets into an overdue set meanwhile, but every recipe's reports are delayed, and the set keeps its version in use.
 - A set is released the moment that it's satisfied. So with `or_more`, an extra part is in the bundle if it came before then, and is late otherwise.
 - A part is late if any of its keys belongs to a closed set. It links nothing: an open set that it also names stays open, and its unused keys stay free. So a payment that only a late header links to an expired order starts a new set.

@@ -3,19 +3,22 @@
 // refuses even those changes once it's full, and then nothing could ever be acknowledged and freed.
 import runtime
 import serving
+import tasks
 import server/listener
 import server/slots
 import ./delivery { Receipt }
 import ./part { Submission }
 import ./protocol { max_line_size }
 import ./recipe { Name, Recipe, max_set_parts }
-import ./state { Queue, State, database }
+import ./refusal
+import ./state { Part, Queue, State, database }
 
 // These bytes were measured and rounded up, and the scripts in test/ check that they're enough.
 const room_per_set = 256                  // to close it, and to store and index its receipt
 const room_per_need = 128                 // for its line of a report
 const room_per_name = 64                  // in a report, besides its text
 const room_per_acked_part = 3_072         // while the change that drops its body is being made
+const room_per_moved_part = 4_096         // besides its keys and counts, until the change is saved
 const room_per_change = 64 << 10          // until it's saved
 const room_per_copied_report = 512 << 10  // while a change to its set's delivery is being made
 const room_per_line_byte = 5              // to read and parse a request, and to hash its body
@@ -43,6 +46,30 @@ pub fn room_for(submission: Submission) -> Size {
   2 * submission.weight() + report + room_per_set + room_per_acked_part
 }
 
+// What it takes to join the sets that a part links. The parts of all but the largest are rewritten,
+// and their old rows stay until that's saved.
+pub fn room_to_link(submission: Submission) -> Size {
+  state = database.state()
+  if submission.keys.size == 1 or state.parts.has(submission.key()) { return 0 }
+
+  linked =
+    Set.of(submission.keys.filter_map(key => state.set_with_key(submission.recipe, key))).keys()
+  part_counts = linked.filter_map(id => state.open_sets.read(id, set => set.part_count))
+  is_late = part_counts.size < linked.size
+  if is_late or part_counts.sum() >= max_set_parts { return 0 }  // Then nothing moves.
+
+  heir = part_counts.find_max_by(count => count) else return 0
+  linked
+    .filter(id => id != linked[heir])
+    .sum(id => state.parts.all_with_key(it => it.set, id).map(row => row.read(room_to_move)).sum())
+}
+
+// A key is in the new row, and twice on its way to the journal.
+fn room_to_move(part: Part) -> Size {
+  room_per_moved_part
+    + 3 * (part.keys.sum(key => 24 + key.size) + part.counts.keys().sum(name_size))
+}
+
 pub fn room_for_line(size: Size) -> Size { size * room_per_line_byte }
 
 // What it takes to change who holds a set from this queue.
@@ -67,20 +94,21 @@ pub fn max_connections() -> Int? { runtime.read(:memory_limit).map(connections_w
 
 fn connections_within(limit: Int) -> Int { 16 + limit.ceil_div(1 << 20) * 400 / 64 }
 
-// Whether `bytes` more would still leave all the room that's kept back.
-fn fits(bytes: Int) -> Bool {
+// Whether `bytes` more would still leave all the room that's kept back, and room for a change that
+// takes `working` while it's being made.
+fn fits(bytes: Int, working: Size = 0) -> Bool {
   limit = runtime.read(:memory_limit) else return true
   state = database.state()
   unacknowledged_sets = state.open_sets.size() + state.closed_sets.all_by(it => it.ready).count()
   largest_ack = min(state.bodies.size(), max_set_parts) * room_per_acked_part
+  largest_change = max(max(largest_ack, working), room_for_changes)
   growth = bytes
     + state.size_of_reports_to_come()
     + unacknowledged_sets * room_per_set
     + connections_within(limit) * room_per_connection
 
-  lasting_memory() + growth + largest_ack <= limit / 100 * max_lasting_percent
-    and room_for_one_task(limit, growth)
-      >= max(room_for_changes, largest_ack) + room_for_line(max_line_size)
+  lasting_memory() + growth + largest_change <= limit / 100 * max_lasting_percent
+    and room_for_one_task(limit, growth) >= largest_change + room_for_line(max_line_size)
 }
 
 // Data that was saved by an earlier build, or under a higher limit, may leave no room for the
@@ -120,11 +148,18 @@ fn HeldRoom.hold(edit self, bytes: Size) -> Hold {
 // A cleanup that's interrupted runs again, so this has to be safe to repeat.
 fn HeldRoom.release(edit self, id: Int) { @bytes -= @sizes.swap_remove(id) else return }
 
-// Runs `save`, and tells it whether there's room to add `bytes`.
-pub fn with_room<T, E>(bytes: Size, save: fn(Bool) -> T fails E) -> T {
-  has_room = fits(Holds.total() + bytes)
-  _hold = Holds.hold(if has_room { bytes } else { 0 })
-  save(has_room)
+// Runs `save` in its turn, and tells it whether there's room to add `bytes`, and to use `working`
+// more until it returns.
+pub fn with_room<T: Copy + Owned, E: Copy>(
+  bytes: Size,
+  working: Size,
+  save: concurrent fn(Bool) -> T fails E,
+) -> T {
+  in_turn(room_per_change + bytes + working, () => {
+    has_room = fits(Holds.total() + bytes, working)
+    _hold = Holds.hold(if has_room { bytes } else { 0 })
+    save(has_room)
+  })
 }
 
 // ## Letting requests work
@@ -137,11 +172,19 @@ pub fn borrow(bytes: Size) -> Hold? {
 
 // Runs a change that takes `bytes` while it's being made. If they can't be borrowed, it waits for
 // its turn at the room that's kept back. No change waits for a client, so no client holds it up.
-pub fn in_turn<T, E>(bytes: Size, change: fn() -> T fails E) -> T {
+pub fn in_turn<T: Copy + Owned, E: Copy>(bytes: Size, change: concurrent fn() -> T fails E) -> T {
   loan = borrow(bytes)
-  if loan is not none { return change() }
-  slots.run_when_free_by_size("changes", bytes, room_for_changes, forever, change)
+  if loan is not none { return contained(change) }
+  slots.run_when_free_by_size("changes", bytes, room_for_changes, forever, () => contained(change))
     else fail listener.EndReason.aborted
+}
+
+// Runs `work` apart from its connection, so that the client is still answered if memory runs out.
+pub fn contained<T: Copy + Owned, E: Copy>(work: concurrent fn() -> T fails E) -> T {
+  tasks.isolated(work) catch tasks.StopReport(report) {
+    if report.reason is not :memory { fail listener.EndReason.stopped(report.reason) }
+    fail if report.had_side_effect { refusal.unknown_outcome() } else { refusal.no_room() }
+  }
 }
 
 // Long lines that can't borrow their room are handled one at a time. They wait apart from changes,

@@ -18,3 +18,7 @@ pub data Refusal { code: Code, message: Text }
 pub fn Refusal.new(code: Code, message: Str) -> Refusal { Refusal { code, message } }
 
 pub fn no_room() -> Refusal { Refusal(:full, "the server has no room for more data") }
+
+pub fn unknown_outcome() -> Refusal {
+  Refusal(:unavailable, "the change may or may not have been saved, so send it again")
+}

@@ -271,5 +271,5 @@ pub fn State.set_with_key(self, recipe: Name, key: Identifier) -> SetId? {
 
   var linked = @parts.all_with_key(it => it.link, (recipe, key))
   row = try linked.next()
-  row.value().set
+  row.read(part => part.set)
 }

@@ -126,7 +126,7 @@ fn carry_out(request: Request, quota: Size) -> Progress {
 
 // `save` returns false for a repeat, which needs no room.
 fn save_recipe(recipe: Recipe, save: fn(edit State) -> Bool fails Refusal) {
-  memory.with_room(memory.report_size(recipe), has_room => change((state, _) => {
+  memory.with_room(memory.report_size(recipe), 0, has_room => change((state, _) => {
     is_new = save(edit state)
     if is_new and not has_room { fail no_room() }
   }))
@@ -137,7 +137,8 @@ fn save_part(
   submission: Submission,
   save: saved_state.Edit<State, assembly.Answer, Refusal>,
 ) -> Text {
-  saved = memory.with_room(memory.room_for(submission), has_room => change((state, tx) => {
+  (bytes, working) = (memory.room_for(submission), memory.room_to_link(submission))
+  saved = memory.with_room(bytes, working, has_room => change((state, tx) => {
     answer = save(edit state, edit tx)
     if not has_room and not answer.is_duplicate { fail no_room() }
     answer
@@ -180,7 +181,7 @@ fn storage_refusal(failure: error.Error) -> Refusal {
   if failure.status == 507 and failure.had_no_effect() { return no_room() }
 
   Log.line("can't save a change: {failure}")
-  Refusal(:unavailable, "the change may or may not have been saved, so send it again")
+  refusal.unknown_outcome()
 }
 
 fn refusal_line(code: refusal.Code, message: Str) -> Text {
