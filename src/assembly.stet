@@ -111,13 +111,11 @@ pub fn amend_part(edit state: State, amendment: Submission, quota: Size, now: Mo
   }
 
   // A repeat is recognized first, since the amendment itself may have closed the set.
-  stored = state.parts.get(amendment.key())
-  if stored is some(same) and repeats(amendment, same) {
-    return Answer { placement: placement(state, same.set), is_duplicate: true }
-  }
+  if answer_to_repeat(state, amendment) is some(answer) { return answer }
 
   check_fits_a_version(state, amendment, state.recipe(amendment.recipe))
-  earlier = stored else fail Refusal(:conflict, "no {amendment.kind} has that id")
+  earlier =
+    state.parts.get(amendment.key()) else fail Refusal(:conflict, "no {amendment.kind} has that id")
   if amendment.distinct_keys() != earlier.keys {
     fail Refusal(:conflict, "a part's keys can't be amended")
   }
@@ -139,6 +137,13 @@ pub fn amend_part(edit state: State, amendment: Submission, quota: Size, now: Mo
 
   replace_part(edit state, amendment, earlier, OpenSet { ..set, weight: set.weight + growth }, now)
   Answer { placement: placement(state, earlier.set), is_duplicate: false }
+}
+
+// Returns none unless a stored part already has the submission's keys, counts and body.
+pub fn answer_to_repeat(state: State, submission: Submission) -> Answer? {
+  stored = try state.parts.get(submission.key())
+  if not repeats(submission, stored) { return none }
+  Answer { placement: placement(state, stored.set), is_duplicate: true }
 }
 
 // An amendment may be written for another version than its set's, which is `recipe`.

@@ -5,7 +5,7 @@ import ./memory
 import ./protocol { max_line_size }
 import ./refusal
 
-const max_short_size = 4 << 10
+pub const max_short_size = 4 << 10
 
 // Passes the next line to `handle`, and keeps room for it until that returns.
 pub fn with_next<T: Owned, E>(

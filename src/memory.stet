@@ -10,7 +10,7 @@ import ./delivery { Receipt }
 import ./part { Submission }
 import ./protocol { max_line_size }
 import ./recipe { Name, Recipe, max_set_parts }
-import ./refusal
+import ./refusal { Refusal }
 import ./state { Part, Queue, State, database }
 
 // These bytes were measured and rounded up, and the scripts in test/ check that they're enough.
@@ -180,7 +180,7 @@ pub fn in_turn<T: Copy + Owned, E: Copy>(bytes: Size, change: concurrent fn() ->
 }
 
 // Runs `work` apart from its connection, so that the client is still answered if memory runs out.
-pub fn contained<T: Copy + Owned, E: Copy>(work: concurrent fn() -> T fails E) -> T {
+pub fn contained<T: Copy + Owned, E: Copy>(work: concurrent fn() -> T fails E | Refusal) -> T {
   tasks.isolated(work) catch tasks.StopReport(report) {
     if report.reason is not :memory { fail listener.EndReason.stopped(report.reason) }
     fail if report.had_side_effect { refusal.unknown_outcome() } else { refusal.no_room() }
