@@ -223,7 +223,7 @@ fn check_quota(state: State, recipe: Name, growth: Int, quota: Size) fails Refus
   }
 }
 
-fn check_set_size(part_count: Int, weight: Int) fails Refusal {
+pub fn check_set_size(part_count: Int, weight: Int) fails Refusal {
   if part_count > max_set_parts or weight > max_set_weight {
     fail Refusal(
       :too_large,
@@ -232,7 +232,7 @@ fn check_set_size(part_count: Int, weight: Int) fails Refusal {
   }
 }
 
-fn check_fits_a_version(state: State, submission: Submission, current: Recipe) fails Refusal {
+pub fn check_fits_a_version(state: State, submission: Submission, current: Recipe) fails Refusal {
   part.check_fits(submission.contribution(), current) catch refusal {
     if not fits_earlier_version(state, submission) { fail refusal }
   }

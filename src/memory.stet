@@ -6,6 +6,7 @@ import serving
 import tasks
 import server/listener
 import server/slots
+import ./assembly
 import ./delivery { Receipt }
 import ./part { Submission }
 import ./protocol { max_line_size }
@@ -54,11 +55,16 @@ pub fn room_to_link(submission: Submission) -> Size {
 
   linked =
     Set.of(submission.keys.filter_map(key => state.set_with_key(submission.recipe, key))).keys()
-  part_counts = linked.filter_map(id => state.open_sets.read(id, set => set.part_count))
-  is_late = part_counts.size < linked.size
-  if is_late or part_counts.sum() >= max_set_parts { return 0 }  // Then nothing moves.
+  sets = linked.filter_map(id => state.open_sets.read(id, set => (set.part_count, set.weight)))
+  if sets.size < max(linked.size, 2) { return 0 }  // The part is late, or it links nothing.
+  assembly.check_set_size(
+    1 + sets.sum(set => set.0),
+    submission.weight() + sets.sum(set => set.1),
+  ) catch _ {
+    return 0
+  }  // It's refused before anything moves.
 
-  heir = part_counts.find_max_by(count => count) else return 0
+  heir = sets.find_max_by(set => set.0) else panic("there are sets")
   linked
     .filter(id => id != linked[heir])
     .sum(id => state.parts.all_with_key(it => it.set, id).map(row => row.read(room_to_move)).sum())

@@ -155,6 +155,12 @@ fn save_part(
 ) -> Text {
   (bytes, working) = (memory.room_for(submission), memory.room_to_link(submission))
   saved = memory.with_room(bytes, working, has_room => change((state, tx) => {
+    // To join sets and then undo that would take the very memory that's missing.
+    if not has_room and working > 0 and not state.parts.has(submission.key()) {
+      assembly.check_fits_a_version(state, submission, state.recipe(submission.recipe))
+      fail no_room()
+    }
+
     answer = save(edit state, edit tx)
     if not has_room and not answer.is_duplicate { fail no_room() }
     answer
