@@ -27,6 +27,7 @@ These hold across revisions, amendments, merges and crashes.
 - A part is recognized as late, or as a retry, until its set has been acknowledged and then for `remember_ms`, which has no minimum. After that its identifiers are free, and the same part starts a new set. So rules 1 and 11 only hold for a retry within that time.
 - An expired set's report counts toward no quota. So a recipe with many needs can fill the memory while far under its quota, and other recipes' parts are then refused until it's consumed.
 - When memory is short, changes take turns: 32 small ones are saved at a time, or three that touch an expired or late set, or one acknowledgment of a very large set.
+- A `take`, `ack`, `nack` or `extend` that finds no room in memory or on the disk is tried again for 5 seconds before it's `full`.
 - When memory is short, requests of over 4 KB are read one at a time. The wait counts toward the 30 seconds that a request has to arrive in, so a producer that stalls can cost the others their connections. Shorter requests never wait for it.
 - Data that an earlier build saved while full, or that was saved under a higher memory limit, may leave less room than is now kept back. Until some is consumed, a long request may then be `full` even if it's a retry, and rule 8 may not hold with every connection in use.
 - A part that links sets needs room to rewrite the parts of all but the largest, less their bodies. So it can be `full` when other parts fit, and under a small limit it may never fit.

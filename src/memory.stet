@@ -1,6 +1,7 @@
 // Keeps back the memory that it takes to finish with what has been accepted. A set goes on growing
 // after its last part: it gets a report if it expires, and a receipt when it's taken. The store
 // refuses even those changes once it's full, and then nothing could ever be acknowledged and freed.
+// Room is also kept for every connection, for one long line and for the changes being made.
 import runtime
 import serving
 import tasks
@@ -15,16 +16,16 @@ import ./refusal { Refusal }
 import ./state { Part, Queue, State, database }
 
 // These bytes were measured and rounded up, and the scripts in test/ check that they're enough.
-const room_per_set = 256                  // to close it, and to store and index its receipt
-const room_per_need = 128                 // for its line of a report
-const room_per_name = 64                  // in a report, besides its text
-const room_per_acked_part = 3_072         // while the change that drops its body is being made
-const room_per_moved_part = 4_096         // besides its keys and counts, until the change is saved
-const room_per_change = 64 << 10          // until it's saved
+const room_per_set = 256  // to close it, and to store and index its receipt
+const room_per_need = 128  // for its line of a report
+const room_per_name = 64  // in a report, besides its text
+const room_per_acked_part = 3_072  // while the change that drops its body is being made
+const room_per_moved_part = 4_096  // besides its keys and counts, until the change is saved
+const room_per_change = 64 << 10  // until it's saved
 const room_per_copied_report = 512 << 10  // while a change to its set's delivery is being made
-const room_per_line_byte = 5              // to read and parse a request, and to hash its body
+const room_per_line_byte = 5  // to read and parse a request, and to hash its body
 pub const room_per_connection = 22 << 10  // while it waits for a set, a turn or its client
-const room_per_idle_heap = 5 << 10        // which isn't counted as lasting
+const room_per_connection_buffer = 5 << 10  // on top of that, which the store doesn't count
 
 // What changes share when there's nothing to spare.
 const room_for_changes = 2 << 20
@@ -57,12 +58,10 @@ pub fn room_to_link(submission: Submission) -> Size {
     Set.of(submission.keys.filter_map(key => state.set_with_key(submission.recipe, key))).keys()
   sets = linked.filter_map(id => state.open_sets.read(id, set => (set.part_count, set.weight)))
   if sets.size < max(linked.size, 2) { return 0 }  // The part is late, or it links nothing.
-  assembly.check_set_size(
-    1 + sets.sum(set => set.0),
-    submission.weight() + sets.sum(set => set.1),
-  ) catch _ {
-    return 0
-  }  // It's refused before anything moves.
+
+  // A set that would be too large is refused before anything moves.
+  (part_count, weight) = (sets.sum(set => set.0), sets.sum(set => set.1))
+  assembly.check_set_size(part_count + 1, weight + submission.weight()) catch _ { return 0 }
 
   heir = sets.find_max_by(set => set.0) else panic("there are sets")
   linked
@@ -121,20 +120,21 @@ fn fits(bytes: Int, working: Size = 0) -> Bool {
 // longest.
 pub fn longest_line_that_fits() -> Int {
   limit = runtime.read(:memory_limit) else return max_line_size
-  idle_heaps = connections_within(limit) * room_per_idle_heap
-  min(room_for_one_task(limit, idle_heaps) / room_per_line_byte, max_line_size)
+  min(room_for_one_task(limit, 0) / room_per_line_byte, max_line_size)
 }
 
 fn lasting_memory() -> Int { runtime.read(:memory_long_lived) else 0 }
 
-// The runtime stops a task that takes more than this, once `bytes` more are in use.
+// The runtime stops a task that takes more than this, once `bytes` more are lasting.
 fn room_for_one_task(limit: Int, bytes: Int) -> Int {
-  serving.may_hold(lasting_memory() + (runtime.read(:code_memory) else 0) + bytes, limit)
+  code = runtime.read(:code_memory) else 0
+  buffers = connections_within(limit) * room_per_connection_buffer
+  serving.may_hold(lasting_memory() + bytes + code + buffers, limit)
 }
 
 // ## Letting data in
 
-// A change can't measure the memory itself, so its room is held for it until it has been saved.
+// A request can't measure the memory that it will take, so its room is held for it until it's done.
 // Otherwise requests that come together would all be given the same room.
 shared port Holds = HeldRoom { total, hold, release }
 default Holds = HeldRoom {}
@@ -178,7 +178,10 @@ pub fn borrow(bytes: Size) -> Hold? {
 
 // Runs a change that takes `bytes` while it's being made. If they can't be borrowed, it waits for
 // its turn at the room that's kept back. No change waits for a client, so no client holds it up.
-pub fn in_turn<T: Copy + Owned, E: Copy>(bytes: Size, change: concurrent fn() -> T fails E) -> T {
+pub fn in_turn<T: Copy + Owned, E: Copy>(
+  bytes: Size,
+  change: concurrent fn() -> T fails E | Refusal,
+) -> T {
   loan = borrow(bytes)
   if loan is not none { return contained(change) }
   slots.run_when_free_by_size("changes", bytes, room_for_changes, forever, () => contained(change))

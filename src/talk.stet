@@ -1,6 +1,7 @@
 // Handles one connection. A request is answered only once its change is on disk.
 import error
 import net
+import tasks
 import server/config
 import server/listener
 import server/rules
@@ -21,6 +22,7 @@ import ./versions
 import ./waiting { Waiter }
 
 const max_held_back_bytes = 4 << 10
+const max_shortage = 5s
 
 pub fn options() -> listener.Options {
   listener.Options {
@@ -185,18 +187,35 @@ fn take_or_wait(
 
 // The lease begins in the change, so none of it is spent waiting for a turn.
 fn take_now(request: Take) -> Parcel? {
-  memory.in_turn(
+  change_for_consumer(
     memory.room_to_lease(request.queue),
-    () => change((state, tx) => queues.take_next(edit state, edit tx, request)),
+    (state, tx) => queues.take_next(edit state, edit tx, request),
   )
 }
 
 fn settle(receipt: Receipt, apply: saved_state.Edit<State, (), Refusal>) {
-  memory.in_turn(memory.room_to_settle(receipt), () => change(apply))
+  change_for_consumer(memory.room_to_settle(receipt), apply)
+}
+
+// Room is kept for these, but a producer's request may use it up for a moment, as when a dense body
+// is checked. So a consumer is only refused if the shortage lasts.
+fn change_for_consumer<T: Copy + Owned>(
+  bytes: Size,
+  apply: saved_state.Edit<State, T, Refusal>,
+) -> T {
+  deadline = Clock.monotonic() + max_shortage
+  loop {
+    return memory.in_turn(bytes, () => change(apply)) catch Refusal { code: :full, .. } {
+      if Clock.monotonic() >= deadline or tasks.sleep(50ms) is not :woke { fail no_room() }
+      continue
+    }
+  }
 }
 
 fn change<T: Copy + Owned>(apply: saved_state.Edit<State, T, Refusal>) -> T {
-  database.change(rules.no_caller(), apply)
+  database.change(rules.no_caller(), apply) catch error.Error(failure) {
+    fail storage_refusal(failure)
+  }
 }
 
 fn storage_refusal(failure: error.Error) -> Refusal {

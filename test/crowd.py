@@ -1,7 +1,9 @@
 #!/usr/bin/env python3
 """A full server can be emptied by the clients that it has let in, however many they are."""
+import json
 import time
 from concurrent.futures import ThreadPoolExecutor
+from contextlib import suppress
 
 from harness import (
     WIDEST, Client, declaration, declare_x, fill, open_until_turned_away, part_of_x, put, server,
@@ -95,9 +97,42 @@ def a_crowd_takes_and_acknowledges_all_at_once():
         ask_all(clients, [dict(op="ack", receipt=receipt) for receipt in receipts])
 
 
+def consumers_outlast_costly_producers():
+    """Checking a dense body takes more memory than is kept for it, and so would joining heavy sets."""
+
+    def pester(client, request):
+        line = json.dumps(request, separators=(",", ":")).encode() + b"\n"
+        with suppress(ConnectionError):  # The README allows this when many large requests come at once.
+            while time.monotonic() < end:
+                client.write(line)
+                client.file.readline()
+
+    def consume(client):
+        while time.monotonic() < end:
+            if delivery := client.expect_ok(op="take", recipe="x", queue="expired", wait_ms=500)["delivery"]:
+                client.expect_ok(op="nack", receipt=delivery["receipt"])
+
+    with server(64):
+        producer = Client()
+        producer.expect_ok(**declaration("o", [{"name": "a", "count": 99}], timeout_ms=600_000))
+        for i in range(30):
+            producer.expect_ok(**dict(put("o", "a", f"{i}", ""), keys=[f"{i}.{j:0120}" for j in range(1000)]))
+        producer.expect_ok(**declaration("x", WIDEST, timeout_ms=1))
+        assert fill(producer, lambda number: put("x", "line", f"{number}", f"{number}")) >= 50
+
+        link = dict(put("o", "a", "link", ""), keys=[f"{i}.{0:0120}" for i in range(30)])
+        requests = [link, put("o", "a", "dense", "k", body=[0] * 500_000)] * 5
+        clients, end = open_until_turned_away(), time.monotonic() + 5
+        with ThreadPoolExecutor(len(clients)) as pool:
+            producers = pool.map(pester, clients, requests)
+            list(pool.map(consume, clients[len(requests):]))
+            list(producers)
+
+
 if __name__ == "__main__":
     an_idle_crowd_empties_it(64, most=1_200)
     an_idle_crowd_empties_it(128, most=3_500)
     for each_act in (wait, ask_without_reading, pause_in_a_part, retry_a_large_part):
         a_busy_crowd_lets_it_be_emptied(64, each_act)
     a_crowd_takes_and_acknowledges_all_at_once()
+    consumers_outlast_costly_producers()
