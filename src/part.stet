@@ -39,7 +39,7 @@ pub fn Submission.contribution(self) -> Contribution {
 }
 
 pub fn Submission.distinct_keys(self) -> List<Identifier> {
-  claim every key: Identifier { result.has(key) == @keys.has(key) }
+  claim every key: Identifier { result.has(key) == @keys.any(own => own == key) }
 
   Set.of(@keys).keys().sorted()
 }
