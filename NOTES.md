@@ -26,7 +26,7 @@ These hold across revisions, amendments, merges and crashes.
 - A latecomer isn't an accepted part, and is in neither a bundle nor an expired set. Its producer is told `late`, and it's kept for a third queue.
 - A part is recognized as late, or as a retry, until its set has been acknowledged and then for `remember_ms`, which has no minimum. After that its identifiers are free, and the same part starts a new set. So rules 1 and 11 only hold for a retry within that time.
 - An expired set's report counts toward no quota. So a recipe with many needs can fill the memory while far under its quota, and other recipes' parts are then refused until it's consumed.
-- When memory is short, changes take turns: 32 small ones are saved at a time, or three that touch an expired or late set, or one acknowledgment of a very large set.
+- When memory is short, changes take turns: about 30 small ones are saved at a time, or three that touch an expired or late set, or one acknowledgment of a very large set.
 - A `take`, `ack`, `nack` or `extend` that finds no room in memory or on the disk is tried again for 5 seconds before it's `full`.
 - When memory is short, requests of over 4 KB are read one at a time. The wait counts toward the 30 seconds that a request has to arrive in, so a producer that stalls can cost the others their connections. Shorter requests never wait for it.
 - Data that an earlier build saved while full, or that was saved under a higher memory limit, may leave less room than is now kept back. Until some is consumed, a long request may then be `full` even if it's a retry, and rule 8 may not hold with every connection in use.
@@ -44,7 +44,7 @@ These hold across revisions, amendments, merges and crashes.
 - A set is redelivered without limit, behind those that were ready before it. `attempt` lets a consumer give up on one.
 - A waiting `take` ends with no delivery if the client closes its sending side, or the server shuts down. Waiting consumers aren't served in any particular order.
 - If a set is acknowledged while a slow consumer, whose lease has run out, is still being sent it, that consumer's connection is reset.
-- The limit on connections is the same whether or not memory is full. With `TOKENS`, a connection that hasn't signed in takes a place too, but a newcomer may evict it. No other connection is ever evicted.
+- The limit on connections is the same whether or not memory is full. With `TOKENS`, a connection that hasn't signed in takes a place too, but a newcomer may evict it. No other connection is ever evicted. Once three quarters of the places are taken, a public address that holds half of them gets no more.
 - A connection is closed after a line that isn't JSON or is too long, a failed sign-in, ten minutes of silence between requests, or a request that takes over 30 seconds to arrive.
 - A recipe is never removed. Changing it doesn't affect its closed sets, which keep their version's number and its `remember_ms`. A latecomer takes the current version's `remember_ms`.
 - `revise` makes the next version current, whatever is open. Repeating the current number with the same content changes nothing, and any other integer is a `conflict`, even 0. A change by `declare` takes the next number too, but needs every version to have no open sets.

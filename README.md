@@ -113,19 +113,24 @@ Update in this order:
 
 **Redelivery.** A set is delivered again, with the same `set` and parts, whenever its lease runs out. So use `set` to recognize one that you've already handled.
 
-**Errors.** A refusal is `{"ok":false,"error":CODE,"message":TEXT}`. The codes are `bad_request`, `denied`, `unknown_recipe`, `conflict`, `stale_receipt`, `too_large`, `full` and `unavailable`. Nothing has changed, except perhaps after `unavailable`, when you should send the request again. If many large requests come at once and don't fit in memory, some of their connections are reset with no reply.
+**Errors.** A refusal is `{"ok":false,"error":CODE,"message":TEXT}`. The codes are `bad_request`, `denied`, `unknown_recipe`, `conflict`, `stale_receipt`, `too_large`, `full` and `unavailable`. Nothing has changed, except perhaps after `unavailable`, when you should send the request again. A `put` or `amend` that's the only request under way is always answered, with `full` if there's no room for it, and a retry is still a duplicate then. But if many large requests come at once and don't fit in memory, some of their connections may be closed with no reply.
 
 ## Limits
 - A line has at most 1 MiB. Names have at most 64 bytes, and ids and keys 128. Times go up to 366 days.
 - An id or a key can't have a control character, which is U+0000 to U+001F or U+007F to U+009F. A `put` or `amend` with one is a `bad_request`. Parts that an earlier build stored with them are delivered unchanged.
 - There can be 10,000 recipes, each with 8 versions in use, of 64 needs of 16 kinds. A part has 1 to 1,000 keys.
 - A part's *weight* is its body's bytes, plus 256 for itself and for each key and count. A set has at most 10,000 parts, and weighs at most 16 MiB. An amended part's new weight counts in place of its old one, here and in the quota.
-- A recipe may store a weight of 1,024 MiB, or what `--quota-mb` says. Acknowledged parts still count, without their bodies, for `remember_ms`, so lower that for a busy recipe.
+- A recipe may store a weight of 1,024 MiB, or what `--quota-mb` says. Acknowledged parts still count, without their bodies, for `remember_ms`, so declare a busy recipe with a low one.
 - Everything is kept in memory too. A part takes about its weight. An expired set's report takes more, which no quota counts: under 1 KB for the order above, and up to 150 KB for the largest recipe.
 - When a quota or the memory is full, a new part is refused with `full`, and consumers carry on. An amendment, or a new, changed or revised recipe, is refused then too.
-- The memory limit is `STET_MEMORY`, or else the container's or the machine's. Data can fill about 63% of it, or less of a small one. That includes the room that's kept back for each open set to expire, and for each set to be taken and acknowledged. The rest is for connections and their requests.
+- The memory limit is `STET_MEMORY`, or else the container's or the machine's. Data can fill about 63% of `1024M`, 50% of `128M` or 40% of `64M`, and there's no room for any much below `32M`. That includes the room that's kept back for each open set to expire, and for each set to be taken and acknowledged. The rest is for connections and their requests. A part that links sets also needs room to rewrite their parts' keys.
 - There can be 400 connections for each 64 MiB of that limit, and 16 more, so 416 at `64M` and 6,416 at `1024M`. The next is turned away with `full`, whether or not memory is full. The limit is lower if it's over three quarters of `ulimit -Hn`.
 - When memory is short, a `take` may wait for other requests to be saved, even beyond `wait_ms`. Its lease only begins after that. It never waits for another consumer to read, so one that's slow or has stopped holds others up for no time at all. One that reads nothing of a reply for 60 seconds is reset, whether or not memory is short.
+
+Advice for operators:
+- **Lowering `remember_ms` frees nothing that has already closed,** since a closed set keeps the time that it had. So a recipe that's shut out by its quota needs a larger one.
+- **A full quota also refuses the parts that open sets are waiting for,** so those sets may expire. Raise the quota before `weight` in `stats` reaches it.
+- **`timeout_ms` should outlast an outage.** Time that the server is down counts toward deadlines.
 
 On a 4-core machine, 32 producers that send without waiting for each reply put 12,000 to 23,000 small parts a second. Sets expire more slowly than that, so if most of them expire, they reach their queue late.
 
@@ -148,9 +153,10 @@ These are proved of the functions that carry out today's requests:
 - `put` stores a new part with its keys, counts and body, and only if one stored version lists its kind and asks it for just the counts that it gives. A retry stores nothing. The part starts a set or joins one that has one of its keys, no part moves unless its set has one of those keys, and the status is that of the part's set.
 - `amend` stores the counts and body that were sent, and only if the keys are the part's own, the counts fit a stored version and the set hasn't closed. So no consumer has had the mistaken part (rule 11). The status is that of the part's set.
 - An amendment changes nothing else about any part, nor any set's version or deadline. So the part counts once, with its latest counts (rule 12). One that's refused, or is a duplicate, changes nothing.
+- After an amendment, each part of an open set still has every count that it had and that the set's version asks of it (rule 13).
 - An amendment is a duplicate exactly when its keys, its counts and its body's SHA-256 match those stored for the part. That `put` stores the right SHA-256 is only tested.
 - No other request, and no timer, replaces a part's counts or body.
-- `take` leases a set from the recipe and queue that were asked for, for the time that was asked for, and gives its stored report and version. Each part that's read for a delivery is that set's own, and none is read after the acknowledgment.
+- `take` leases a set from the recipe and queue that were asked for, for the time that was asked for, and gives its stored version. Each part that's read for a delivery is that set's own, and none is read after the acknowledgment. Each excerpt that's read of its report, or of a part's keys or body, is as it's stored. Joining the excerpts into a reply is only tested.
 - `ack`, `nack` and `extend` change no set but the one that's leased under the receipt that was given. If they succeed, that set is acknowledged, given back with the delay that was asked for, or leased for the time that was asked for.
 
 **Where the proofs stop.**
@@ -161,12 +167,12 @@ These are proved of the functions that carry out today's requests:
 
 **Checked on every change too.** Separate code (src/invariants.stet) refuses to save a change that breaks 1 to 7, 9 or 10 above. It leaves three things to the proofs: that a satisfied set doesn't stay open, what an expired set's report says, and which version a new part records. It also checks two that aren't proved: that no closed set is empty, and that a version is no longer stored once it's out of use.
 
-**Only tested:** the rest. That includes accepting good requests, expiring and forgetting sets on time, the protocol and how a delivery is written, that a delivery skips and repeats no part, `late_for`, telling a retry of `put` from a `conflict`, which code an amendment is refused with, `stats`, the order of the queues, waiting, signing in, the limits, and that a full server can be emptied (rule 8). Assembly, amendments and the queues are compared with a plain model (src/model.tests), under four kinds of recipe, two at a time, that are changed and revised as it runs. Crashes and disk faults are simulated (src/crashes.tests), and test/ runs the built server at its largest sizes, through a kill and with its memory full. src/versions.tests opens data that a build without versions saved.
+**Only tested:** the rest. That includes accepting good requests, expiring and forgetting sets on time, the protocol and how a delivery is written, that a delivery skips and repeats no part, `late_for`, telling a retry of `put` from a `conflict`, which code an amendment is refused with, `stats`, the order of the queues, waiting, signing in, the limits, which characters an id may have, and all that's said of memory: that a full server can be emptied (rule 8), and that a lone part gets a reply (rule 14). Assembly, amendments and the queues are compared with a plain model (src/model.tests), under four kinds of recipe, two at a time, that are changed and revised as it runs. Crashes and disk faults are simulated (src/crashes.tests), and test/ runs the built server at its largest sizes, through a kill, and with its memory full while clients crowd it, read slowly or send the costliest parts. slow/ has a case at `1024M`, to run by hand. src/versions.tests and src/part.tests open data that earlier builds saved.
 
 ## The code
 - **recipe**, **part**, **tally** and **delivery** have the rules, on plain values.
 - **state** has the stored tables, and **invariants** what every change to them must keep.
 - **validity** says what's proved of those tables, and **counting** and **assembly_proofs** have the lemmas. None of the three runs.
-- **versions**, **assembly** and **queues** are the changes that teams, producers and consumers make, and **timers** runs those that time makes.
-- **memory** decides whether there's room for more data, and for many expired sets to be taken at once.
-- **main**, **talk**, **protocol**, **refusal**, **sign_in**, **waiting** and **sending** handle connections.
+- **versions**, **assembly** and **queues** are the changes that teams, producers and consumers make, and **timers** runs those that time makes. **reading** reads a closed set for its delivery.
+- **memory** decides how many connections and how much data fit, and has requests take turns when there's little room.
+- **main**, **talk**, **lines**, **protocol**, **refusal**, **sign_in**, **waiting** and **sending** handle connections.
