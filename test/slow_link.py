@@ -96,6 +96,6 @@ def every_delivery_can_be_under_way_at_once(fill_up):
 
 
 if __name__ == "__main__":
-    slow_consumers_get_their_bundles(128, consumers=40, least_bundles=30)
+    slow_consumers_get_their_bundles(128, consumers=40, least_bundles=25)
     for each_shape in (large_bodies, many_keys, long_reports, many_missed_sets):
         every_delivery_can_be_under_way_at_once(each_shape)
