@@ -123,7 +123,7 @@ Update in this order:
 - A recipe may store a weight of 1,024 MiB, or what `--quota-mb` says. Acknowledged parts still count, without their bodies, for `remember_ms`, so declare a busy recipe with a low one.
 - Everything is kept in memory too. A part takes about its weight. An expired set's report takes more, which no quota counts: under 1 KB for the order above, and up to 150 KB for the largest recipe.
 - When a quota or the memory is full, a new part is refused with `full`, and consumers carry on. An amendment, or a new, changed or revised recipe, is refused then too.
-- The memory limit is `STET_MEMORY`, or else the container's or the machine's. Data can fill about 63% of `1024M`, 50% of `128M` or 40% of `64M`, and there's no room for any much below `32M`. That includes the room that's kept back for each open set to expire, and for each set to be taken and acknowledged. The rest is for connections and their requests. A part that links sets also needs room to rewrite their parts' keys.
+- The memory limit is `STET_MEMORY`, or else the container's or the machine's. Data can fill up to about 63% of `1024M`, 47% of `128M` or 40% of `64M`, and almost none of `24M`. That includes the room that's kept back for each open set to expire, and for each set to be taken and acknowledged. The rest is for connections and their requests. A part that links sets also needs room to rewrite their parts' keys.
 - There can be 400 connections for each 64 MiB of that limit, and 16 more, so 416 at `64M` and 6,416 at `1024M`. The next is turned away with `full`, whether or not memory is full. The limit is lower if it's over three quarters of `ulimit -Hn`.
 - When memory is short, a `take` may wait for other requests to be saved, even beyond `wait_ms`. Its lease only begins after that. It never waits for another consumer to read, so one that's slow or has stopped holds others up for no time at all. One that reads nothing of a reply for 60 seconds is reset, whether or not memory is short.
 
