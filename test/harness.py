@@ -116,6 +116,28 @@ def part_of_x(number, size, count=1):
     return put("x", "a", f"{number}", f"{number // count}", body="x" * size)
 
 
+def key(i, j):
+    return f"{i}.{j}".ljust(128, "k")
+
+
+def heavy_line(i):
+    return dict(put("o", "line", f"{i}", ""), keys=[key(i, j) for j in range(1000)])
+
+
+def consume(client, recipe):
+    """Acknowledges every bundle, and returns how many parts each had."""
+    sizes = []
+    while delivery := client.expect_ok(op="take", recipe=recipe)["delivery"]:
+        sizes.append(len(delivery["parts"]))
+        client.expect_ok(op="ack", receipt=delivery["receipt"])
+    return sizes
+
+
+def status(client, request):
+    reply = client.call(**request)
+    return "duplicate" if reply.get("duplicate") else reply.get("status") or reply["error"]
+
+
 def fill(client, request_for):
     """Sends numbered requests one at a time until the server is full, and returns how many it accepted."""
     for number in itertools.count():

@@ -1,24 +1,11 @@
 #!/usr/bin/env python3
 """A part that's sent alone always gets a reply, however little memory is left."""
 from harness import (
-    Client, declaration, declare_x, fill, open_until_turned_away, part_of_x, put, send_until_full, server,
+    Client, consume, declaration, declare_x, fill, heavy_line, key, open_until_turned_away, part_of_x, put,
+    send_until_full, server, status,
 )
 
 ORDER = [{"name": "header"}, {"name": "line", "count_from": "header"}]
-
-
-def consume(client, recipe):
-    """Acknowledges every bundle, and returns how many parts each had."""
-    sizes = []
-    while delivery := client.expect_ok(op="take", recipe=recipe)["delivery"]:
-        sizes.append(len(delivery["parts"]))
-        client.expect_ok(op="ack", receipt=delivery["receipt"])
-    return sizes
-
-
-def status(client, request):
-    reply = client.call(**request)
-    return "duplicate" if reply.get("duplicate") else reply.get("status") or reply["error"]
 
 
 def a_large_part_is_answered(megabytes):
@@ -46,14 +33,6 @@ def a_server_that_is_over_full_answers():
         client = Client()
         assert status(client, part_of_x(150, 1_000_000)) == "full"
         assert consume(client, "x") == [1] * 150
-
-
-def key(i, j):
-    return f"{i}.{j}".ljust(128, "k")
-
-
-def heavy_line(i):
-    return dict(put("o", "line", f"{i}", ""), keys=[key(i, j) for j in range(1000)])
 
 
 def expect_linked_or_full(client, lines):
