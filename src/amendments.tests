@@ -1,5 +1,7 @@
 // Correcting a part, against the real main.
 import json
+import random
+import runtime
 import tasks
 import server/scenarios { close, kill, move_clock, start, wait }
 import ./client {
@@ -16,17 +18,17 @@ const order = `{"op":"declare","recipe":"order","timeout_ms":6000,"needs":[{"nam
 const held = `{"ok":true,"duplicate":false,"status":"held"}`
 const held_already = `{"ok":true,"duplicate":true,"status":"held"}`
 
-// Starts a server that has `order` as its first version, and a quota of 1 MiB.
-fn with_order(scenario: fn()) {
+// Starts a server that has `first` as its first version, and a quota of 1 MiB.
+fn with_order(first: Str = order, scenario: fn()) {
   scenarios.run(main.main, settings: ["--listen", "127.0.0.1:8090", "--quota-mb", "1"], () => {
-    expect send("admin", order) == ok
+    expect send("admin", first) == ok
     scenario()
   })
 }
 
 // In version 2, a header has to announce parcels too.
-fn revise_to_add_parcels() {
-  second = order.replace("]", `,{"name":"parcel","count_from":"header"}]`)
+fn revise_to_add_parcels(first: Str = order) {
+  second = first.replace("]", `,{"name":"parcel","count_from":"header"}]`)
   expect send("admin", with_member(second.replace("declare", "revise"), `"version":2`)) == ok
 }
 
@@ -40,9 +42,9 @@ fn conflict(message: Str) -> Text {
   `{"ok":false,"error":"conflict","message":` + json.quote(message) + "}"
 }
 
-fn weight() -> Text {
-  json.parse(send("admin", `{"op":"stats","recipe":"order"}`)).at("stats").at("weight").json()
-}
+fn stats() -> Text { send("admin", `{"op":"stats","recipe":"order"}`) }
+
+fn weight() -> Text { json.parse(stats()).at("stats").at("weight").json() }
 
 // Returns a member of each of a delivery's parts, as JSON.
 fn of_each_part(reply: Str, name: Str) -> List<Text> {
@@ -234,6 +236,78 @@ test "the quota counts the new weight in place of the old" {
     expect refusal(amendment(line("1", text_of("x", longest + 1)))) == "full"
     expect amend(line("1", text_of("x", longest))) == held and weight() == "{1 << 20}"
     expect amend(line("2", `"ab"`)) == held and weight() == "{(1 << 20) - 599_998}"
+  })
+}
+
+// ## When memory is short
+
+const no_room = `{"ok":false,"error":"full","message":"the server has no room for more data"}`
+
+// Sends an amendment while memory is short, and again once it isn't. Only one that's then carried
+// out may have had another reply the first time. Returns the second reply's message or status.
+fn amend_without_and_with_room(request: Str) -> Text {
+  before = stats()
+  runtime.simulate_memory_shortage(true)
+  without_room = amend(request)
+  runtime.simulate_memory_shortage(false)
+  expect stats() == before
+
+  with_room = amend(request)
+  expect without_room == if with_room.contains(`"duplicate":false`) { no_room } else { with_room }
+  if with_room.contains(`"duplicate":true`) { return "duplicate" }
+  field(with_room, if with_room.contains(`"ok":true`) { "status" } else { "message" })
+}
+
+// Each round has just a few ids and keys, so that its parts often share them.
+fn random_part(edit rng: random.Rng, round: Int) -> Text {
+  keys = List.filled_by(1 + rng.below(3), _ => "{round}.{rng.below(4)}")
+  request = part(["header", "line", "payment"][rng.below(3)], "{round}.{rng.below(2)}", keys)
+  if rng.below(20) == 0 { request.replace("order", "other") } else { request }
+}
+
+// The counts may fit either version or neither, and the body may be too much for the quota.
+fn with_random_content(edit rng: random.Rng, request: Str) -> Text {
+  body = if rng.below(20) == 0 { text_of("x", 300_000) } else { "{rng.below(2)}" }
+  if not request.contains("header") { return with_body(request, body) }
+  counts = [`{}`, `{"line":0}`, `{"line":1}`, `{"line":0,"parcel":0}`][rng.below(4)]
+  with_member(with_body(request, body), `"counts":` + counts)
+}
+
+// test/amendments.py has `too_large`, which takes a set of 16 MiB.
+test "lack of memory is the last reason to refuse an amendment" {
+  set_time_limit(120s)
+  lasting_order = order.replace("6000", "3600000")
+  with_order(lasting_order, () => {
+    expect put(line("1", text_of("x", 750_000))) == "held"
+    revise_to_add_parcels(lasting_order)
+
+    var rng = random.new(0), outcomes = Set<Text>()
+    for round in 0..80 {
+      parts = List.filled_by(5, _ => random_part(edit rng, round))
+      for request in parts {
+        _ = put(with_random_content(edit rng, request))
+        for amended in [request, parts[rng.below(parts.size)]] {
+          outcomes.add(amend_without_and_with_room(with_random_content(edit rng, amended)))
+        }
+      }
+    }
+
+    // Otherwise the replies could agree just because some refusal never comes up.
+    expect outcomes == Set.of([
+      "duplicate",
+      "there's no recipe named other",
+      "a part of kind header must give a count for line",
+      "no header has that id",
+      "no line has that id",
+      "no payment has that id",
+      "a part's keys can't be amended",
+      "a latecomer can't be amended",
+      "the part's set has closed",
+      "the part's set needs its count for parcel",
+      "order has used up its quota",
+      "held",
+      "complete",
+    ])
   })
 }
 

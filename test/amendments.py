@@ -1,7 +1,8 @@
 #!/usr/bin/env python3
 """An amendment that's refused for its own fault gets the same refusal when memory is short."""
 from harness import (
-    Client, consume, declaration, declare_x, fill, heavy_line, key, part_of_x, put, server, status,
+    Client, consume, declaration, declare_x, fill, heavy_line, key, open_until_turned_away, part_of_x, put,
+    server, status,
 )
 
 ORDER = [{"name": "header"}, {"name": "line", "count_from": "header"}, {"name": "payment"}]
@@ -90,9 +91,30 @@ def a_set_would_be_too_heavy():
         assert refusal(client, amend(last, body="x" * 1_000_000))[0] == "too_large"
 
 
+def the_longest_amendments_keep_their_refusals():
+    """The server is as full as it gets, of both data and idle connections."""
+    with server(64):
+        client = client_with_order()
+        assert status(client, LINE) == status(client, PAYMENT) == "held"
+        many_keys = HEADER["keys"] + [key(0, j) for j in range(998)]
+        requests = [
+            amend(part, recipe=recipe, **size)
+            for part in (HEADER, dict(HEADER, counts={}), LINE)
+            for recipe in ("o", "none")
+            for size in (dict(keys=HEADER["keys"], body="x" * 1_048_000), dict(keys=many_keys, body="x" * 917_000))
+        ]
+        with_room = [refusal(client, request) for request in requests]
+        assert {code for code, _ in with_room} == {"unknown_recipe", "bad_request", "conflict"}, with_room
+
+        fill_to_the_brim(client)
+        _crowd = open_until_turned_away()
+        assert [refusal(client, request) for request in requests] == with_room
+
+
 if __name__ == "__main__":
     # The quick build that `stet test` makes has more code, so the lines don't all fit in 48M.
     a_missing_header_names_heavy_sets(56)
     an_ordinary_order_is_amended()
     a_closed_set_is_amended()
     a_set_would_be_too_heavy()
+    the_longest_amendments_keep_their_refusals()
