@@ -48,8 +48,8 @@ pub fn room_for(submission: Submission) -> Size {
   2 * submission.weight() + report + room_per_set + room_per_acked_part
 }
 
-// What it takes to join the sets that a part links. The parts of all but the largest are rewritten,
-// and their old rows stay until that's saved.
+// What it takes to join the sets that a new part links. The parts of all but the largest are
+// rewritten, and their old rows stay until that's saved.
 pub fn room_to_link(submission: Submission) -> Size {
   state = database.state()
   if submission.keys.size == 1 or state.parts.has(submission.key()) { return 0 }

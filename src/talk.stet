@@ -117,12 +117,8 @@ fn carry_out(request: Request, quota: Size) -> Progress {
       save_recipe(recipe, state => versions.revise(edit state, declaration.recipe, recipe))
       protocol.ok
     }
-    :put(submission) => save_part(
-      submission,
-      (state, tx) => assembly.add_part(edit state, edit tx, submission, quota),
-    )
-    :amend(amendment) =>
-      save_part(amendment, (state, tx) => assembly.amend_part(edit state, amendment, quota, tx.now))
+    :put(submission) => protocol.placed(save_part(submission, quota))
+    :amend(amendment) => protocol.placed(save_amendment(amendment, quota))
     :take_next(wanted) => return :to_take(wanted)
     :ack(ack) => {
       settle(ack.receipt, (state, tx) => queues.acknowledge(edit state, edit tx, ack.receipt))
@@ -150,25 +146,29 @@ fn save_recipe(recipe: Recipe, save: fn(edit State) -> Bool fails Refusal) {
   }))
 }
 
-// An amendment needs room for all of its part, since the old content stays until it's saved.
-fn save_part(
-  submission: Submission,
-  save: saved_state.Edit<State, assembly.Answer, Refusal>,
-) -> Text {
+fn save_part(submission: Submission, quota: Size) -> assembly.Answer {
   (bytes, working) = (memory.room_for(submission), memory.room_to_link(submission))
-  saved = memory.with_room(bytes, working, has_room => change((state, tx) => {
+  memory.with_room(bytes, working, has_room => change((state, tx) => {
     // To join sets and then undo that would take the very memory that's missing.
     if not has_room and working > 0 and not state.parts.has(submission.key()) {
       assembly.check_fits_a_version(state, submission, state.recipe(submission.recipe))
       fail no_room()
     }
 
-    answer = save(edit state, edit tx)
+    answer = assembly.add_part(edit state, edit tx, submission, quota)
     if not has_room and not answer.is_duplicate { fail no_room() }
     answer
   }))
+}
 
-  protocol.placed(saved)
+// An amendment links no sets, but needs room for all of its part, since the old content stays until
+// it's saved. It's judged before its room is, since `full` tells a producer to send it again.
+fn save_amendment(amendment: Submission, quota: Size) -> assembly.Answer {
+  memory.with_room(memory.room_for(amendment), 0, has_room => change((state, tx) => {
+    answer = assembly.amend_part(edit state, amendment, quota, tx.now)
+    if not has_room and not answer.is_duplicate { fail no_room() }
+    answer
+  }))
 }
 
 fn take_or_wait(
