@@ -18,6 +18,8 @@ None.
 12. **An amended part counts once,** with its latest counts alone.
 13. **An amendment never takes away a count that its set needs.**
 14. **A part that's sent alone always gets a reply.**
+15. **An amendment that's refused for its own fault gets that same refusal when memory is short,** unless there's no memory even to read or check it.
+16. **A refused amendment changes nothing.**
 
 These hold across revisions, amendments, merges and crashes.
 
@@ -56,7 +58,7 @@ These hold across revisions, amendments, merges and crashes.
 - A set's version ignores a part of a kind that it doesn't list, and a count that it doesn't ask of that part. Both are delivered, and count toward the size limits. If it asks a part for a count that wasn't given, the set expires, unless that part is amended or the set is joined to one of an older version.
 - `amend` replaces a part's body and counts, both whole. The part keeps its keys and `received_at`, and its set keeps its version and deadline, and is released at once if it's then satisfied.
 - A part can only be amended while its set is open, and before the deadline. Otherwise it's a `conflict` (rule 4), even if no consumer has had the set yet. So is an amendment of a latecomer.
-- An amendment with the keys, counts and body that the part already has is a duplicate, even if its set has closed or its version is out of use. Any other is refused for the first of these that applies: `unknown_recipe`, `bad_request` if it fits no version in use, `conflict`, `full` for the quota, `too_large`, and `full` for the memory.
+- An amendment with the keys, counts and body that the part already has is a duplicate, even if its set has closed or its version is out of use. Any other is refused for the first of these that applies: `unknown_recipe`, `bad_request` if it fits no version in use, `conflict`, `full` for the quota, `too_large`, and `full` for the memory. Rule 15 has the one exception.
 - An amendment needn't fit its set's own version. It may leave out a count that the part never gave, or that this version doesn't ask of it. If the set is later joined to one of an older version that asks for that count, it counts as never given.
 - The last amendment to arrive wins. One that's repeated after a later one puts its own content back.
 - An amendment that adds no weight is still `full` if the memory is full, or if it would leave the recipe over a quota that has been lowered.

@@ -111,6 +111,8 @@ Update in this order:
 
 **Amendments.** The part keeps its `received_at`, and its set keeps its version and deadline. The kind and the new counts have to fit a version in use. It's a `conflict` if the id isn't known, the keys aren't the part's own (in any order), the part was late, or its set has been released or has reached its deadline. It's also a `conflict`, whose message names the count, if it leaves out a count that the part now has and that its set's version asks of it. If the part already has that content, nothing changes and the reply says `"duplicate":true`, even once its set has closed. So repeat an amendment that gets no reply, and wait for the reply before you amend that part again, since the last to arrive wins. `put` never replaces a part: afterward, the corrected content is a retry, and the earlier content is a `conflict`.
 
+An amendment that isn't a duplicate is refused for the first of these that applies: `unknown_recipe`, `bad_request`, `conflict`, `full` for the quota, `too_large`, and `full` for the memory. So one that's at fault gets the same refusal when memory is short. There's one exception: a request that there's no memory even to read or check may be `full`, whatever else is wrong with it.
+
 **Redelivery.** A set is delivered again, with the same `set` and parts, whenever its lease runs out. So use `set` to recognize one that you've already handled.
 
 **Errors.** A refusal is `{"ok":false,"error":CODE,"message":TEXT}`. The codes are `bad_request`, `denied`, `unknown_recipe`, `conflict`, `stale_receipt`, `too_large`, `full` and `unavailable`. Nothing has changed, except perhaps after `unavailable`, when you should send the request again. A `put` or `amend` that's the only request under way is always answered, with `full` if there's no room for it, and a retry is still a duplicate then. But if many large requests come at once and don't fit in memory, some of their connections may be closed with no reply.
@@ -152,7 +154,7 @@ These are proved of the functions that carry out today's requests:
 - `declare` and `revise` store the needs and times that were asked for, and never accept two needs with the same name or kind. They change no open set, nor the version that it follows. A revision never leaves more than 8 versions stored.
 - `put` stores a new part with its keys, counts and body, and only if one stored version lists its kind and asks it for just the counts that it gives. A retry stores nothing. The part starts a set or joins one that has one of its keys, no part moves unless its set has one of those keys, and the status is that of the part's set.
 - `amend` stores the counts and body that were sent, and only if the keys are the part's own, the counts fit a stored version and the set hasn't closed. So no consumer has had the mistaken part (rule 11). The status is that of the part's set.
-- An amendment changes nothing else about any part, nor any set's version or deadline. So the part counts once, with its latest counts (rule 12). One that's refused, or is a duplicate, changes nothing.
+- An amendment changes nothing else about any part, nor any set's version or deadline. So the part counts once, with its latest counts (rule 12). One that's refused for its own fault or the quota, or is a duplicate, changes nothing. One that's refused for lack of memory is undone by the store, which is only tested (rule 16).
 - After an amendment, each part of an open set still has every count that it had and that the set's version asks of it (rule 13).
 - An amendment is a duplicate exactly when its keys, its counts and its body's SHA-256 match those stored for the part. That `put` stores the right SHA-256 is only tested.
 - No other request, and no timer, replaces a part's counts or body.
@@ -167,7 +169,7 @@ These are proved of the functions that carry out today's requests:
 
 **Checked on every change too.** Separate code (src/invariants.stet) refuses to save a change that breaks 1 to 7, 9 or 10 above. It leaves three things to the proofs: that a satisfied set doesn't stay open, what an expired set's report says, and which version a new part records. It also checks two that aren't proved: that no closed set is empty, and that a version is no longer stored once it's out of use.
 
-**Only tested:** the rest. That includes accepting good requests, expiring and forgetting sets on time, the protocol and how a delivery is written, that a delivery skips and repeats no part, `late_for`, telling a retry of `put` from a `conflict`, which code an amendment is refused with, `stats`, the order of the queues, waiting, signing in, the limits, which characters an id may have, and all that's said of memory: that a full server can be emptied (rule 8), and that a lone part gets a reply (rule 14). Assembly, amendments and the queues are compared with a plain model (src/model.tests), under four kinds of recipe, two at a time, that are changed and revised as it runs. Crashes and disk faults are simulated (src/crashes.tests), and test/ runs the built server at its largest sizes, through a kill, and with its memory full while clients crowd it, read slowly or send the costliest parts. slow/ has a case at `1024M`, to run by hand. src/versions.tests and src/part.tests open data that earlier builds saved.
+**Only tested:** the rest. That includes accepting good requests, expiring and forgetting sets on time, the protocol and how a delivery is written, that a delivery skips and repeats no part, `late_for`, telling a retry of `put` from a `conflict`, which code an amendment is refused with, `stats`, the order of the queues, waiting, signing in, the limits, which characters an id may have, and all that's said of memory: that a full server can be emptied (rule 8), that a lone part gets a reply (rule 14), and that a shortage doesn't change an amendment's refusal (rule 15). Assembly, amendments and the queues are compared with a plain model (src/model.tests), under four kinds of recipe, two at a time, that are changed and revised as it runs. Crashes and disk faults are simulated (src/crashes.tests), and test/ runs the built server at its largest sizes, through a kill, and with its memory full while clients crowd it, read slowly or send the costliest parts. slow/ has a case at `1024M`, and one at `48M` that needs an optimized build, to run by hand. src/versions.tests and src/part.tests open data that earlier builds saved.
 
 ## The code
 - **recipe**, **part**, **tally** and **delivery** have the rules, on plain values.
