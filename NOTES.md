@@ -19,7 +19,7 @@ None.
 13. **An amendment never takes away a count that its set needs.**
 14. **A part that's sent alone always gets a reply.**
 15. **An amendment that's refused for its own fault gets that same refusal when memory is short,** unless there's no memory even to read or check it.
-16. **A refused amendment changes nothing.**
+16. **A refused amendment changes nothing.** After `unavailable`, it isn't known whether it was saved.
 
 These hold across revisions, amendments, merges and crashes.
 
