@@ -137,7 +137,7 @@ Advice for operators:
 On a 4-core machine, 32 producers that send without waiting for each reply put 12,000 to 23,000 small parts a second. Sets expire more slowly than that, so if most of them expire, they reach their queue late.
 
 ## What's proved
-These hold for every request and timer, including any that's added later. The numbers are those of the rules in NOTES.md.
+These hold for every request and timer, including any that's added later.
 1. Each stored part is in exactly one set, which is either open or closed. Its body is kept until that set is acknowledged, and its id and keys for `remember_ms` after that. Only its counts and body can be changed, and only while its set is open and before the deadline.
 2. When a set is released, its stored parts satisfy its version of the recipe, with every count that this version asks of them. No set stays open once they do.
 3. Latecomers aside, a recipe's parts that share a key are in the same set.
@@ -146,16 +146,16 @@ These hold for every request and timer, including any that's added later. The nu
 6. A set that's leased can't be leased again until the lease has run out or the set has been given back. It's only acknowledged under its latest receipt, and that's final.
 7. A set only expires once its first part has waited for all of its version's `timeout_ms`, and is only released before then. Its report lists just the needs that have too few of its stored parts, too many, or a count that isn't known, each with the right `kinds`, `have` and `needed`.
 
-For rules 9 and 10:
+So do these, about versions:
 - Each new part records the version that's current, and a set follows the oldest that its parts record. Version numbers only go up, and a version is kept unchanged while it has open sets.
 - When a set is released, each part that its version asks for a count has given it.
 
 These are proved of the functions that carry out today's requests:
 - `declare` and `revise` store the needs and times that were asked for, and never accept two needs with the same name or kind. They change no open set, nor the version that it follows. A revision never leaves more than 8 versions stored.
 - `put` stores a new part with its keys, counts and body, and only if one stored version lists its kind and asks it for just the counts that it gives. A retry stores nothing. The part starts a set or joins one that has one of its keys, no part moves unless its set has one of those keys, and the status is that of the part's set.
-- `amend` stores the counts and body that were sent, and only if the keys are the part's own, the counts fit a stored version and the set hasn't closed. So no consumer has had the mistaken part (rule 11). The status is that of the part's set.
-- An amendment changes nothing else about any part, nor any set's version or deadline. So the part counts once, with its latest counts (rule 12). One that's refused for its own fault or the quota, or is a duplicate, changes nothing. One that's refused for lack of memory is undone by the store, which is only tested (rule 16).
-- After an amendment, each part of an open set still has every count that it had and that the set's version asks of it (rule 13).
+- `amend` stores the counts and body that were sent, and only if the keys are the part's own, the counts fit a stored version and the set hasn't closed. So no consumer has had the mistaken part. The status is that of the part's set.
+- An amendment changes nothing else about any part, nor any set's version or deadline. So the part counts once, with its latest counts. One that's refused for its own fault or the quota, or is a duplicate, changes nothing. One that's refused for lack of memory is undone by the store, which is only tested.
+- After an amendment, each part of an open set still has every count that it had and that the set's version asks of it.
 - An amendment is a duplicate exactly when its keys, its counts and its body's SHA-256 match those stored for the part. That `put` stores the right SHA-256 is only tested.
 - No other request, and no timer, replaces a part's counts or body.
 - `take` leases a set from the recipe and queue that were asked for, for the time that was asked for, and gives its stored version. Each part that's read for a delivery is that set's own, and none is read after the acknowledgment. Each excerpt that's read of its report, or of a part's keys or body, is as it's stored. Joining the excerpts into a reply is only tested.
@@ -167,9 +167,9 @@ These are proved of the functions that carry out today's requests:
 - They show that an empty server is valid (src/validity.stet), and that each change keeps it so. Nothing checks that of data that an earlier build saved.
 - They don't show that a good request is accepted, that a timer ever runs, or that a ready set is ever delivered.
 
-**Checked on every change too.** Separate code (src/invariants.stet) refuses to save a change that breaks 1 to 7, 9 or 10 above. It leaves three things to the proofs: that a satisfied set doesn't stay open, what an expired set's report says, and which version a new part records. It also checks two that aren't proved: that no closed set is empty, and that a version is no longer stored once it's out of use.
+**Checked on every change too.** Separate code (src/invariants.stet) refuses to save a change that breaks 1 to 7 above, or those about versions. It leaves three things to the proofs: that a satisfied set doesn't stay open, what an expired set's report says, and which version a new part records. It also checks two that aren't proved: that no closed set is empty, and that a version is no longer stored once it's out of use.
 
-**Only tested:** the rest. That includes accepting good requests, expiring and forgetting sets on time, the protocol and how a delivery is written, that a delivery skips and repeats no part, `late_for`, telling a retry of `put` from a `conflict`, which code an amendment is refused with, `stats`, the order of the queues, waiting, signing in, the limits, which characters an id may have, and all that's said of memory: that a full server can be emptied (rule 8), that a lone part gets a reply (rule 14), and that a shortage doesn't change an amendment's refusal (rule 15). Assembly, amendments and the queues are compared with a plain model (src/model.tests), under four kinds of recipe, two at a time, that are changed and revised as it runs. Crashes and disk faults are simulated (src/crashes.tests), and test/ runs the built server at its largest sizes, through a kill, and with its memory full while clients crowd it, read slowly or send the costliest parts. slow/ has a case at `1024M`, and one at `48M` that needs an optimized build, to run by hand. src/versions.tests and src/part.tests open data that earlier builds saved.
+**Only tested:** the rest. That includes accepting good requests, expiring and forgetting sets on time, the protocol and how a delivery is written, that a delivery skips and repeats no part, `late_for`, telling a retry of `put` from a `conflict`, which code an amendment is refused with, `stats`, the order of the queues, waiting, signing in, the limits, which characters an id may have, and all that's said of memory: that a full server can be emptied, that a lone part gets a reply, and that a shortage doesn't change an amendment's refusal. Assembly, amendments and the queues are compared with a plain model (src/model.tests), under four kinds of recipe, two at a time, that are changed and revised as it runs. Crashes and disk faults are simulated (src/crashes.tests), and test/ runs the built server at its largest sizes, through a kill, and with its memory full while clients crowd it, read slowly or send the costliest parts. slow/ has a case at `1024M`, and one at `48M` that needs an optimized build, to run by hand. src/versions.tests and src/part.tests open data that earlier builds saved.
 
 ## The code
 - **recipe**, **part**, **tally** and **delivery** have the rules, on plain values.
