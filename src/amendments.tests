@@ -5,31 +5,21 @@ import runtime
 import tasks
 import server/scenarios { close, kill, move_clock, start, wait }
 import ./client {
-  ack, amendment, delivered, field, header, header_with, nothing, ok, part, part_names, put,
-  put_order, refusal, send, take_from, versions_in_use, with_body, with_member,
+  Rules, ack, amendment, delivered, field, header, header_need, header_with, line_need, nothing, ok,
+  parcel_need, part, part_names, payment_need, put, put_order, refusal, revise_to, send, take_from,
+  versions_in_use, with_body, with_member, with_server,
 }
-import ./main
 
 with scenarios
 
-const order = `{"op":"declare","recipe":"order","timeout_ms":6000,"needs":[{"name":"header"},`
-  + `{"name":"line","count_from":"header"},{"name":"payment"}]}`
+const paid_order = Rules { timeout_ms: 6_000, needs: [header_need, line_need, payment_need] }
 
 const held = `{"ok":true,"duplicate":false,"status":"held"}`
 const held_already = `{"ok":true,"duplicate":true,"status":"held"}`
 
-// Starts a server that has `first` as its first version, and a quota of 1 MiB.
-fn with_order(first: Str = order, scenario: fn()) {
-  scenarios.run(main.main, settings: ["--listen", "127.0.0.1:8090", "--quota-mb", "1"], () => {
-    expect send("admin", first) == ok
-    scenario()
-  })
-}
-
 // In version 2, a header has to announce parcels too.
-fn revise_to_add_parcels(first: Str = order) {
-  second = first.replace("]", `,{"name":"parcel","count_from":"header"}]`)
-  expect send("admin", with_member(second.replace("declare", "revise"), `"version":2`)) == ok
+fn revise_to_add_parcels(first: Rules = paid_order) {
+  revise_to(Rules { ..first, needs: first.needs + [parcel_need] }, 2)
 }
 
 fn amend(request: Str) -> Text { send("producer", amendment(request)) }
@@ -53,7 +43,7 @@ fn of_each_part(reply: Str, name: Str) -> List<Text> {
 }
 
 test "a wrong body is corrected, and stays so after a restart" {
-  with_order(() => {
+  with_server(paid_order, () => {
     (wrong, right) = (line("1", `{"sku":"tae"}`), line("1", `{"sku":"tea"}`))
     began = Clock.now()
     expect put(wrong) == "held"
@@ -77,7 +67,7 @@ test "a wrong body is corrected, and stays so after a restart" {
 }
 
 test "a corrected count releases its set at once, and the body is replaced too" {
-  with_order(() => {
+  with_server(paid_order, () => {
     expect put(with_body(header("1", ["a"], each(3, 1)), `"rush"`)) == "held"
     for request in [line("1", "1"), line("2", "2"), payment()] { expect put(request) == "held" }
 
@@ -95,7 +85,7 @@ test "a corrected count releases its set at once, and the body is replaced too" 
 }
 
 test "an amendment doesn't move the deadline, and the report has the new count" {
-  with_order(() => {
+  with_server(paid_order, () => {
     for request in [header("1", ["a"], 1), payment()] { expect put(request) == "held" }
     wait(4s)
     expect amend(header("1", ["a"], 2)) == held
@@ -113,7 +103,7 @@ test "an amendment doesn't move the deadline, and the report has the new count" 
 // ## Versions
 
 test "a count that was left out can be given" {
-  with_order(() => {
+  with_server(paid_order, () => {
     expect put(part("line", "z", ["z"])) == "held"
     revise_to_add_parcels()
     for request in [header("1", ["a"], 0), payment()] { expect put(request) == "held" }
@@ -123,7 +113,7 @@ test "a count that was left out can be given" {
 }
 
 test "an amendment in the old format can't take away a count that its set needs" {
-  with_order(() => {
+  with_server(paid_order, () => {
     expect put(part("line", "z", ["z"])) == "held"
     revise_to_add_parcels()
     expect put(header_with("1", ["a"], `{"line":0,"parcel":1}`)) == "held"
@@ -140,7 +130,7 @@ test "an amendment in the old format can't take away a count that its set needs"
 }
 
 test "an amendment may leave out a count that was never given, or that its set ignores" {
-  with_order(() => {
+  with_server(paid_order, () => {
     for kind in ["line", "payment"] { expect put(part(kind, "z", ["z"])) == "held" }
     revise_to_add_parcels()
     expect put(header("b", ["b"], 0)) == "held"
@@ -153,7 +143,7 @@ test "an amendment may leave out a count that was never given, or that its set i
 }
 
 test "an amended set keeps its version, which goes out of use if that was its last" {
-  with_order(() => {
+  with_server(paid_order, () => {
     for request in [header("1", ["a"], 1), payment()] { expect put(request) == "held" }
     revise_to_add_parcels()
     right = header_with("1", ["a"], each(`{"line":0}`, `{"line":0,"parcel":5}`))
@@ -170,7 +160,7 @@ test "an amended set keeps its version, which goes out of use if that was its la
 // ## Refusals
 
 test "an amendment has to name a stored part, have its keys and fit a version" {
-  with_order(() => {
+  with_server(paid_order, () => {
     first = header("1", ["a", "i"], 1)
     expect put(first) == "held"
     expect amend(header("1", ["a"], 1)) == conflict("a part's keys can't be amended")
@@ -179,7 +169,7 @@ test "an amendment has to name a stored part, have its keys and fit a version" {
     expect refusal(amendment(part("header", "1", ["a", "i"]))) == "bad_request"
     expect refusal(amendment(part("parcel", "1", ["a", "i"]))) == "bad_request"
     expect refusal(amendment(with_member(first, `"colour":1`))) == "bad_request"
-    expect refusal(amendment(first.replace("order", "other"))) == "unknown_recipe"
+    expect refusal(amendment(part("header", "1", ["a", "i"], recipe: "other"))) == "unknown_recipe"
 
     expect send("producer", first) == held_already
     expect amend(header("1", ["i", "a"], 2)) == held
@@ -187,7 +177,7 @@ test "an amendment has to name a stored part, have its keys and fit a version" {
 }
 
 test "a bundle's part can't be amended, before it's taken or afterward" {
-  with_order(() => {
+  with_server(paid_order, () => {
     put_order("1")
     too_late = with_body(header("1", ["1"], 0), "1")
     expect amend(too_late) == conflict("the part's set has closed")
@@ -201,7 +191,7 @@ test "a bundle's part can't be amended, before it's taken or afterward" {
 }
 
 test "an amendment can't save a set after its deadline, even if the timer is behind" {
-  with_order(() => {
+  with_server(paid_order, () => {
     for request in [header("1", ["a"], 1), payment()] { expect put(request) == "held" }
     move_clock(6s)
     expect refusal(amendment(header("1", ["a"], 0))) == "conflict"
@@ -213,7 +203,7 @@ test "an amendment can't save a set after its deadline, even if the timer is beh
 }
 
 test "a latecomer can't be amended" {
-  with_order(() => {
+  with_server(paid_order, () => {
     put_order("a")
     expect put(line("1", "1")) == "late"
     expect amend(line("1", "2")) == conflict("a latecomer can't be amended")
@@ -225,7 +215,7 @@ test "a latecomer can't be amended" {
 fn text_of(letter: Str, count: Size) -> Text { json.quote(letter.repeat(count)) }
 
 test "the quota counts the new weight in place of the old" {
-  with_order(() => {
+  with_server(paid_order, flags: ["--quota-mb", "1"], () => {
     expect put(line("1", `"ab"`)) == "held" and weight() == "516"
     expect amend(line("1", `"abcdef"`)) == held and weight() == "520"
     expect put(line("2", text_of("x", 600_000))) == "held" and weight() == "601034"
@@ -261,8 +251,8 @@ fn amend_without_and_with_room(request: Str) -> Text {
 // Each round has just a few ids and keys, so that its parts often share them.
 fn random_part(edit rng: random.Rng, round: Int) -> Text {
   keys = List.filled_by(1 + rng.below(3), _ => "{round}.{rng.below(4)}")
-  request = part(["header", "line", "payment"][rng.below(3)], "{round}.{rng.below(2)}", keys)
-  if rng.below(20) == 0 { request.replace("order", "other") } else { request }
+  (kind, id) = (["header", "line", "payment"][rng.below(3)], "{round}.{rng.below(2)}")
+  part(kind, id, keys, recipe: if rng.below(20) == 0 { "other" } else { "order" })
 }
 
 // The counts may fit either version or neither, and the body may be too much for the quota.
@@ -276,8 +266,8 @@ fn with_random_content(edit rng: random.Rng, request: Str) -> Text {
 // test/amendments.py has `too_large`, which takes a set of 16 MiB.
 test "lack of memory is the last reason to refuse an amendment" {
   set_time_limit(120s)
-  lasting_order = order.replace("6000", "3600000")
-  with_order(lasting_order, () => {
+  lasting_order = Rules { ..paid_order, timeout_ms: 3_600_000 }
+  with_server(lasting_order, flags: ["--quota-mb", "1"], () => {
     expect put(line("1", text_of("x", 750_000))) == "held"
     revise_to_add_parcels(lasting_order)
 
@@ -319,7 +309,7 @@ fn race(requests: [Text]) -> List<Text> {
 }
 
 test "when an amendment races the last part, the bundle has it exactly if it was confirmed" {
-  with_order(() => {
+  with_server(paid_order, () => {
     wrong = line("1", `"wrong"`)
     for request in [header("1", ["a"], 1), wrong] { expect put(request) == "held" }
     requests = [amendment(line("1", `"right"`)), wrong, payment()]
@@ -333,7 +323,7 @@ test "when an amendment races the last part, the bundle has it exactly if it was
 }
 
 test "when two amendments race, the part has one of them whole, and counts once" {
-  with_order(() => {
+  with_server(paid_order, () => {
     for request in [header("1", ["a"], 1), payment()] { expect put(request) == "held" }
     requests = [2, 3].map(count => amendment(with_body(header("1", ["a"], count), "{count}")))
     expect race(requests) == [held, held]

@@ -4,8 +4,8 @@ import tasks
 import server/scenarios
 import server/scenarios { wait }
 import ./client {
-  ack, delivered, nothing, part_names, put_order, take_from, field, header, ok, order_recipe, part,
-  put, refusal, send, with_member, with_server,
+  Rules, ack, declaration, declare, delivered, field, header, nothing, ok, order, part, part_names,
+  put, put_order, refusal, send, take_from, with_member, with_server,
 }
 
 with scenarios
@@ -41,16 +41,16 @@ test "a merged set keeps the keys of both" {
 
 test "recipes don't share keys or ids" {
   with_server(() => {
-    expect send("admin", order_recipe.replace("order", "refund")) == ok
+    declare(Rules { ..order, recipe: "refund" })
     expect put(header("1", ["k"], 0)) == "held"
-    expect put(part("payment", "1", ["k"]).replace("order", "refund")) == "held"
+    expect put(part("payment", "1", ["k"], recipe: "refund")) == "held"
     expect put(part("payment", "1", ["k"])) == "complete"
   })
 }
 
 test "a part that doesn't fit its recipe is refused" {
   with_server(() => {
-    expect refusal(part("line", "1", ["k"]).replace("order", "other")) == "unknown_recipe"
+    expect refusal(part("line", "1", ["k"], recipe: "other")) == "unknown_recipe"
     expect refusal(part("funding", "1", ["k"])) == "bad_request"
     expect refusal(part("line", "1", [])) == "bad_request"
     expect refusal(part("line", "1", [""])) == "bad_request"
@@ -62,12 +62,12 @@ test "a part that doesn't fit its recipe is refused" {
 
 test "a recipe can only be changed while it has no open sets" {
   with_server(() => {
-    slower = order_recipe.replace("60000", "70000")
+    slower = Rules { ..order, timeout_ms: 70_000 }
     expect put(header("1", ["k"], 0)) == "held"
-    expect send("admin", order_recipe) == ok
-    expect refusal(slower) == "conflict"
+    declare(order)
+    expect refusal(declaration(slower)) == "conflict"
     expect put(part("payment", "1", ["k"])) == "complete"
-    expect send("admin", slower) == ok
+    declare(slower)
   })
 }
 
@@ -186,7 +186,7 @@ fn with_large_body(request: Str) -> Text {
 }
 
 test "a recipe that has used up its quota stops only its own new parts, until some are acknowledged" {
-  with_server(() => {
+  with_server(flags: ["--quota-mb", "1"], () => {
     for id in 1..=4 {
       expect put(with_large_body(part("line", "{id}", ["k"]))) == "held"
     }
@@ -194,8 +194,8 @@ test "a recipe that has used up its quota stops only its own new parts, until so
     expect refusal(part("line", "5", ["j"])) == "full"
     expect put(with_large_body(part("line", "4", ["k"]))) == "held"
 
-    expect send("admin", order_recipe.replace("order", "refund")) == ok
-    expect put(part("line", "5", ["j"]).replace("order", "refund")) == "held"
+    declare(Rules { ..order, recipe: "refund" })
+    expect put(part("line", "5", ["j"], recipe: "refund")) == "held"
 
     wait(61s)
     expect ack(take_from("expired")) == ok

@@ -1,27 +1,85 @@
 // A client for the tests that run the real main on a simulated network, disk and clock.
 import json
-import server/scenarios { write_bytes }
+import server/scenarios { move_clock, start, write_bytes }
 import ./main
 
 pub const ok = `{"ok":true}`
 
-// The recipe from SPEC.md. Its sets expire after a minute.
-pub const order_recipe = `{"op":"declare","recipe":"order","timeout_ms":60000,"needs":[`
-  + `{"name":"header"},{"name":"line","count_from":"header"},`
-  + `{"name":"funding","kinds":["payment","approval"],"or_more":true}]}`
+// ## Recipes
 
-// Starts a server that has the order recipe and a quota of 1 MiB, and runs `scenario` against it.
-pub fn with_server(scenario: fn()) {
-  scenarios.run(main.main, settings: ["--listen", "127.0.0.1:8090", "--quota-mb", "1"], () => {
-    expect send("admin", order_recipe) == ok
+// What a declaration or a revision says. Each need is written in JSON.
+pub data Rules {
+  recipe: Text = "order",
+  timeout_ms: Int,
+  remember_ms: Int? = none,
+  needs: List<Text>,
+}
+
+pub const header_need = `{"name":"header"}`
+pub const line_need = `{"name":"line","count_from":"header"}`
+pub const parcel_need = `{"name":"parcel","count_from":"header"}`
+pub const payment_need = `{"name":"payment"}`
+pub const funding_need = `{"name":"funding","kinds":["payment","approval"],"or_more":true}`
+
+// The recipe from SPEC.md.
+pub const order = Rules { timeout_ms: 60_000, needs: [header_need, line_need, funding_need] }
+
+pub fn declaration(rules: Rules) -> Text { request_with("declare", rules).finish() }
+
+pub fn revision(rules: Rules, version: Int) -> Text {
+  request_with("revise", rules).put("version", version).finish()
+}
+
+pub fn request_with(op: Str, rules: Rules) -> json.Writer {
+  request = json.object()
+    .put("op", op)
+    .put("recipe", rules.recipe)
+    .put("timeout_ms", rules.timeout_ms)
+    .raw_list("needs", rules.needs)
+  if rules.remember_ms is some(ms) { request.put("remember_ms", ms) } else { request }
+}
+
+pub fn declare(rules: Rules) { expect send("admin", declaration(rules)) == ok }
+
+pub fn revise_to(rules: Rules, version: Int) {
+  expect send("admin", revision(rules, version)) == ok
+}
+
+// ## Servers
+
+pub const listen: List<Str> = ["--listen", "127.0.0.1:8090"]
+
+// Starts a server, declares its first recipe, and runs `scenario` against it.
+pub fn with_server(rules: Rules = order, flags: [Str] = [], scenario: fn()) {
+  scenarios.run(main.main, settings: listen + flags, () => {
+    declare(rules)
     scenario()
   })
 }
 
+// Starts a server on a journal that an earlier build saved, at the time that it was saved.
+pub fn with_old_data(journal: [u8], saved_at: Moment, scenario: fn()) {
+  files: List<(Str, [u8])> = [("data/state.1", journal)]
+  scenarios.run(main.main, autostart: false, settings: listen, files: files, () => {
+    move_clock(saved_at - Clock.now())
+    start([])
+    scenario()
+  })
+}
+
+// ## Requests and replies
+
 // Sends a request on the named connection, which stays open. Returns the reply, which is empty if
-// there wasn't one.
-pub fn send(connection: Str, request: Str) -> Text {
-  write_bytes(connection, "{request}\n", 10s).bytes().utf8_lossy().trim_end()
+// there wasn't one in time.
+pub fn send(connection: Str, request: Str, timeout: Duration = 10s) -> Text {
+  exchange(connection, "{request}\n", timeout)
+}
+
+// Goes on waiting for a reply.
+pub fn receive(connection: Str, timeout: Duration) -> Text { exchange(connection, "", timeout) }
+
+fn exchange(connection: Str, text: Str, timeout: Duration) -> Text {
+  write_bytes(connection, text, timeout).bytes().utf8_lossy().trim_end()
 }
 
 // Returns a text field of a reply, or else the whole reply, so that a failed test shows it.
@@ -30,11 +88,11 @@ pub fn field(reply: Str, name: Str) -> Text {
   document.at(name).as_text() else reply
 }
 
-// A request to put a part of an order, with an empty body.
-pub fn part(kind: Str, id: Str, keys: [Str]) -> Text {
+// A request to put a part, with an empty body.
+pub fn part(kind: Str, id: Str, keys: [Str], recipe: Str = "order") -> Text {
   json.object()
     .put("op", "put")
-    .put("recipe", "order")
+    .put("recipe", recipe)
     .put("kind", kind)
     .put("id", id)
     .put("keys", keys)

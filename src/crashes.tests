@@ -3,16 +3,19 @@
 import tasks
 import server/scenarios { close, move_clock, power_loss, start, wait }
 import ./client {
-  ack, amendment, delivered, field, header, nothing, ok, order_recipe, take_request, with_member,
-  part, part_names, put, put_order, send, take_from, versions_in_use, with_body, with_server,
+  Rules, ack, amendment, declare, delivered, field, header, header_need, line_need, nothing, ok,
+  order, part, part_names, put, put_order, revision, send, take_from, take_request, versions_in_use,
+  with_body, with_member, with_server,
 }
 
 with scenarios
 
+// After a disk fault, the simulation waits a minute, so a set needs longer than that.
+const lasting_order = Rules { ..order, timeout_ms: 3_600_000 }
+
 test "whatever fails during a merge, producers that retry get one whole bundle" {
   with_server(() => {
-    // After a disk fault, the simulation waits a minute, so the set needs longer than that.
-    expect send("admin", order_recipe.replace("60000", "3600000")) == ok
+    declare(lasting_order)
     expect put(part("line", "1", ["a"])) == "held"
     requests = [part("payment", "1", ["b"]), header("1", ["a", "b"], 1)]
     first_replies = simulate(() => tasks.map_index(2, i => send("first-{i}", requests[i])))
@@ -70,14 +73,13 @@ test "whatever fails at the deadline, the last part is in a bundle or is late, a
 
 test "whatever fails during a revision and a merge across it, the old order keeps its version" {
   with_server(() => {
-    first = order_recipe.replace("60000", "3600000")
-    second =
-      with_member(first.replace("declare", "revise").replace("approval", "voucher"), `"version":3`)
-    expect send("admin", first) == ok
+    vouchers = `{"name":"funding","kinds":["payment","voucher"],"or_more":true}`
+    no_approvals = Rules { ..lasting_order, needs: [header_need, line_need, vouchers] }
+    declare(lasting_order)
     expect put(part("line", "1", ["a"])) == "held"
 
     // Either may be saved first, so the approval's set may begin under either version.
-    requests = [second, part("approval", "1", ["b"])]
+    requests = [revision(no_approvals, 3), part("approval", "1", ["b"])]
     link = header("1", ["a", "b"], 1)
     first_replies = simulate(() => {
       replies = tasks.map_index(2, i => send("first-{i}", requests[i]))
@@ -101,7 +103,7 @@ test "whatever fails during a revision and a merge across it, the old order keep
 
 test "whatever fails during an amendment, the part is all old or all new, and new if confirmed" {
   with_server(() => {
-    expect send("admin", order_recipe.replace("60000", "3600000")) == ok
+    declare(lasting_order)
     expect put(with_body(header("1", ["k"], 1), `"wrong"`)) == "held"
     expect put(part("payment", "1", ["k"])) == "held"
 

@@ -28,7 +28,10 @@ fn at(time: Duration) -> Moment { Moment.epoch() + time }
 // There's one bundle, and one order that lacks only its payment. Both began at the epoch.
 fn two_orders() -> State {
   var tables = State {}, tx = saved_state.fake_tx("", at(0s))
-  tables.recipes.put("order", json.decode<Declaration>(client.order_recipe).to_recipe())
+  tables.recipes.put(
+    "order",
+    json.decode<Declaration>(client.declaration(client.order)).to_recipe(),
+  )
   submit(edit tables, edit tx, client.header("bundled", ["bundled"], 0))
   submit(edit tables, edit tx, client.part("payment", "bundled", ["bundled"]))
   submit(edit tables, edit tx, client.header("open", ["open"], 1))

@@ -1,22 +1,23 @@
 // Connections, malformed requests and shutting down.
 import server/scenarios { checkpoint, send_sigterm, set_disk_fault, write_bytes }
-import ./client { field, ok, order_recipe, send, with_server }
+import ./client { Rules, declaration, field, ok, order, send, with_server }
 
 with scenarios
 
 test "a malformed request is explained, and the connection stays open" {
   with_server(() => {
-    expect send("a", order_recipe.replace("60000", "0"))
+    expect send("a", declaration(Rules { ..order, timeout_ms: 0 }))
       == `{"ok":false,"error":"bad_request","message":"\"timeout_ms\": must be 1 to 31622400000"}`
-    expect field(send("a", order_recipe.replace("or_more", "or_less")), "error") == "bad_request"
+    misspelled = Rules { ..order, needs: [`{"name":"funding","or_less":true}`] }
+    expect field(send("a", declaration(misspelled)), "error") == "bad_request"
     expect field(send("a", `{"op":"dance"}`), "error") == "bad_request"
-    expect send("a", order_recipe) == ok
+    expect send("a", declaration(order)) == ok
   })
 }
 
 test "a line that isn't JSON closes the connection, and the lines after it aren't run" {
   with_server(() => {
-    reply = write_bytes("a", "HELLO\n{order_recipe}\n", 1s)
+    reply = write_bytes("a", "HELLO\n{declaration(order)}\n", 1s)
     expect reply.bytes()
       == `{"ok":false,"error":"bad_request","message":"the line isn't JSON"}` + "\n"
     expect reply.is_closed()
@@ -25,7 +26,7 @@ test "a line that isn't JSON closes the connection, and the lines after it aren'
 
 test "a full disk refuses a change until there's room again" {
   with_server(() => {
-    other_recipe = order_recipe.replace("order", "other")
+    other_recipe = declaration(Rules { ..order, recipe: "other" })
     set_disk_fault(:full)
     expect field(send("a", other_recipe), "error") == "full"
     set_disk_fault(:ok)

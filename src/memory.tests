@@ -58,12 +58,12 @@ test "a waiting consumer doesn't hold up long lines, and a stalled producer only
     runtime.simulate_memory_shortage(true)
 
     padded_take = client.with_member(take_request("late"), `"wait_ms":600000` + " ".repeat(5_000))
-    expect write_bytes("waiting", "{padded_take}\n", 1s).bytes() == ""
+    expect send("waiting", padded_take, 1s) == ""
     expect send("producer", long_part).contains(`"duplicate":true`)
 
     expect write_bytes("stalled", long_part.first_bytes(9_000), 1s).bytes() == ""
     expect client.refusal(part("line", "1", ["1"])) == "full"  // A short line doesn't wait.
     expect send("producer", long_part) == ""
-    expect field(write_bytes("producer", "", 30s).bytes().utf8_lossy(), "status") == "held"
+    expect field(client.receive("producer", 30s), "status") == "held"
   })
 }

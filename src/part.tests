@@ -1,8 +1,7 @@
 // Ids and keys, against the real main.
 import json
-import server/scenarios { move_clock, start }
-import ./client { ack, amendment, ok, put, refusal, send, with_server }
-import ./main
+import server/scenarios
+import ./client { ack, amendment, ok, put, refusal, send, with_old_data, with_server }
 
 with scenarios
 
@@ -28,24 +27,15 @@ test "an id or a key with a control character is refused" {
 // has `odd` as its id and its key.
 const odd = "x\u{7f}\u{85}"
 const old_journal: [u8] = embed "../test/with_control_characters.journal"
-const old_journal_saved_at = 1_799_293_585_000
+const old_journal_saved_at = Moment.from_ms(1_799_293_585_000)
 
 test "a part that was saved with control characters is delivered unchanged" {
-  files: List<(Str, [u8])> = [("data/state.1", old_journal)]
-  scenarios.run(
-    main.main,
-    autostart: false,
-    settings: ["--listen", "127.0.0.1:8090"],
-    files: files,
-    () => {
-      move_clock(Moment.from_ms(old_journal_saved_at) - Clock.now())
-      start([])
-      bundle = send("consumer", `{"op":"take","recipe":"x"}`)
-      document = json.parse(bundle)
-      parts = document.at("delivery").at("parts").items().list()
-      expect parts.map(part => part.at("id").text()) == [odd]
-      expect parts[0].at("keys").items().map(key => key.text()) == [odd]
-      expect ack(bundle) == ok
-    },
-  )
+  with_old_data(old_journal, old_journal_saved_at, () => {
+    bundle = send("consumer", `{"op":"take","recipe":"x"}`)
+    document = json.parse(bundle)
+    parts = document.at("delivery").at("parts").items().list()
+    expect parts.map(part => part.at("id").text()) == [odd]
+    expect parts[0].at("keys").items().map(key => key.text()) == [odd]
+    expect ack(bundle) == ok
+  })
 }

@@ -1,5 +1,5 @@
 import server/scenarios { checkpoint, start, wait, write_bytes }
-import ./client { field, ok, order_recipe, send }
+import ./client { declaration, field, listen, ok, order, send }
 import ./main
 
 with scenarios
@@ -7,11 +7,7 @@ with scenarios
 const token = "0123456789abcdef0123456789abcdef"
 
 fn with_tokens(scenario: fn()) {
-  scenarios.run(
-    main.main,
-    settings: ["--listen", "127.0.0.1:8090", "TOKENS=shop:{token}"],
-    scenario,
-  )
+  scenarios.run(main.main, settings: listen + ["TOKENS=shop:{token}"], scenario)
 }
 
 fn auth(given: Str) -> Text { json.object().put("op", "auth").put("token", given).finish() }
@@ -21,15 +17,15 @@ test "a client with a token may make requests, and the token isn't logged" {
     since = checkpoint()
     expect send("a", auth(token)) == ok
     wait(1m)
-    expect send("a", order_recipe) == ok
+    expect send("a", declaration(order)) == ok
     expect since.places_reached(token) == []
   })
 }
 
 test "any other first line closes the connection, and nothing after it is run" {
   with_tokens(() => {
-    first_line = each(order_recipe, auth("guess"), auth(""))
-    reply = write_bytes("a", "{first_line}\n{auth(token)}\n{order_recipe}\n", 1s)
+    first_line = each(declaration(order), auth("guess"), auth(""))
+    reply = write_bytes("a", "{first_line}\n{auth(token)}\n{declaration(order)}\n", 1s)
     expect field(reply.bytes().utf8_lossy(), "error") == "denied"
     expect reply.is_closed()
 

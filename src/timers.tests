@@ -1,8 +1,8 @@
 // What happens as time passes, against the real main.
 import server/scenarios { close, kill, move_clock, start, stored_rows, wait }
 import ./client {
-  ack, delivered, header, nothing, ok, order_recipe, send, with_member, part, part_names, put,
-  put_order, take_from, with_server,
+  Rules, ack, declare, delivered, header, nothing, ok, order, part, part_names, put, put_order,
+  take_from, with_server,
 }
 
 with scenarios
@@ -95,7 +95,7 @@ test "a set that's forgotten in batches is still whole just before its time, and
       part("line", id, keys.map(key => key[..]))
     })
 
-    expect send("admin", with_member(order_recipe, `"remember_ms":10000`)) == ok
+    declare(Rules { ..order, remember_ms: 10_000 })
     for line in lines { expect put(line) == "held" }
     expect put(header("1", ["k"], 3)) == "held"
     expect put(part("payment", "1", ["k"])) == "complete"

@@ -2,41 +2,27 @@
 import tasks
 import server/scenarios { close, kill, move_clock, start, wait }
 import ./client {
-  ack, delivered, field, nothing, refusal, with_member, header, header_with, ok, order_recipe, part,
-  part_names, put, put_order, send, take_from, versions_in_use, with_server,
+  Rules, ack, declaration, delivered, field, funding_need, header, header_need, header_with,
+  line_need, nothing, ok, order, parcel_need, part, part_names, payment_need, put, put_order,
+  refusal, request_with, revise_to, revision, send, take_from, versions_in_use, with_member,
+  with_old_data, with_server,
 }
-import ./main
 
 with scenarios
 
 // Two sets of rules for an order. The second drops approvals, and adds parcels and a check.
-const one = `"timeout_ms":6000,"needs":[{"name":"header"},{"name":"line","count_from":"header"},`
-  + `{"name":"funding","kinds":["payment","approval"],"or_more":true}]`
+const one = Rules { ..order, timeout_ms: 6_000 }
 
-const two = `"timeout_ms":2000,"remember_ms":0,"needs":[{"name":"header"},`
-  + `{"name":"line","count_from":"header"},{"name":"parcel","count_from":"header"},`
-  + `{"name":"payment"},{"name":"check"}]`
-
-fn declaration(rules: Str) -> Text { with_member(`{"op":"declare","recipe":"order"}`, rules) }
-
-fn revision(rules: Str, version: Int) -> Text {
-  with_member(`{"op":"revise","recipe":"order"}`, "\"version\":{version},{rules}")
-}
-
-fn revise_to(rules: Str, version: Int) { expect send("admin", revision(rules, version)) == ok }
-
-// Starts a server whose first version of the order recipe is `one`.
-fn with_one(scenario: fn()) {
-  scenarios.run(main.main, settings: ["--listen", "127.0.0.1:8090"], () => {
-    expect send("admin", declaration(one)) == ok
-    scenario()
-  })
+const two = Rules {
+  timeout_ms: 2_000,
+  remember_ms: 0,
+  needs: [header_need, line_need, parcel_need, payment_need, `{"name":"check"}`],
 }
 
 // ## Which version a set follows
 
 test "an old order finishes under its own version, even after a restart" {
-  with_one(() => {
+  with_server(one, () => {
     expect put(header("1", ["a"], 1)) == "held"
     revise_to(two, 2)
     expect versions_in_use() == `[{"version":1,"open":1},{"version":2,"open":0}]`
@@ -56,7 +42,7 @@ test "an old order finishes under its own version, even after a restart" {
 }
 
 test "a new order follows the new rules" {
-  with_one(() => {
+  with_server(one, () => {
     revise_to(two, 2)
     expect put(header_with("1", ["a"], `{"line":1,"parcel":0}`)) == "held"
     for kind in ["line", "payment"] { expect put(part(kind, "1", ["a"])) == "held" }
@@ -66,7 +52,7 @@ test "a new order follows the new rules" {
 }
 
 test "linked sets follow the oldest of their versions, and are remembered by it" {
-  with_one(() => {
+  with_server(one, () => {
     expect put(part("line", "1", ["a"])) == "held"
     revise_to(two, 2)
     for kind in ["payment", "check"] { expect put(part(kind, "1", ["i"])) == "held" }
@@ -92,7 +78,7 @@ test "linked sets follow the oldest of their versions, and are remembered by it"
 }
 
 test "the old deadline stands" {
-  with_one(() => {
+  with_server(one, () => {
     expect put(part("line", "1", ["a"])) == "held"
     revise_to(two, 2)
     expect put(part("payment", "1", ["i"])) == "held"
@@ -112,9 +98,9 @@ test "the old deadline stands" {
 }
 
 test "the old deadline stands even if the clock was set back before a newer set began" {
-  with_one(() => {
+  with_server(one, () => {
     expect put(part("line", "1", ["a"])) == "held"
-    revise_to(one.replace("6000", "600000"), 2)
+    revise_to(Rules { ..one, timeout_ms: 600_000 }, 2)
     move_clock(-1m)
     expect put(part("payment", "1", ["i"])) == "held"
 
@@ -125,7 +111,7 @@ test "the old deadline stands even if the clock was set back before a newer set 
 }
 
 test "a set isn't released on a count that was never given" {
-  with_one(() => {
+  with_server(one, () => {
     expect put(part("line", "z", ["z"])) == "held"
     revise_to(two, 2)
     expect put(header("1", ["a"], 1)) == "held"
@@ -143,9 +129,11 @@ test "a set isn't released on a count that was never given" {
 }
 
 test "a part's kind and counts have to fit the same version" {
-  with_one(() => {
+  with_server(one, () => {
     expect put(part("line", "1", ["a"])) == "held"
-    revise_to(two.replace(`{"name":"header"}`, `{"name":"header","kinds":["cover"]}`), 2)
+    var covers = two
+    covers.needs[0] = `{"name":"header","kinds":["cover"]}`
+    revise_to(covers, 2)
     expect refusal(header_with("1", ["a"], `{"line":1,"parcel":0}`)) == "bad_request"
     expect refusal(with_member(part("cover", "1", ["a"]), `"counts":{"line":1}`)) == "bad_request"
   })
@@ -154,7 +142,7 @@ test "a part's kind and counts have to fit the same version" {
 // ## Numbers
 
 test "a revision takes the next number, or repeats the current one" {
-  with_one(() => {
+  with_server(one, () => {
     expect put(part("line", "1", ["a"])) == "held"
     for version in [3, 0, -1, Int.max_value()] {
       expect refusal(revision(two, version)) == "conflict"
@@ -162,28 +150,31 @@ test "a revision takes the next number, or repeats the current one" {
 
     for _ in 0..2 { revise_to(two, 2) }
     for version in [2, 1] { expect refusal(revision(one, version)) == "conflict" }
-    expect send("admin", declaration(two)) == ok
+    client.declare(two)
     expect refusal(declaration(one)) == "conflict"
     revise_to(one, 3)
     expect versions_in_use() == `[{"version":1,"open":1},{"version":3,"open":0}]`
-    expect refusal(revision(one, 1).replace("order", "other")) == "unknown_recipe"
+    expect refusal(revision(Rules { ..one, recipe: "other" }, 1)) == "unknown_recipe"
   })
 }
 
 test "a revision is checked as a declaration is, and has to have a version" {
-  with_one(() => {
-    expect send("admin", revision(one.replace("6000", "0"), 2))
-      == send("admin", declaration(one.replace("6000", "0")))
-    expect refusal(revision(one.replace(`"line"`, `"header"`), 2)) == "bad_request"
+  with_server(one, () => {
+    no_time = Rules { ..one, timeout_ms: 0 }
+    expect send("admin", revision(no_time, 2)) == send("admin", declaration(no_time))
+
+    second_header = `{"name":"header","count_from":"header"}`
+    ambiguous = Rules { ..one, needs: [header_need, second_header, funding_need] }
+    expect refusal(revision(ambiguous, 2)) == "bad_request"
     expect refusal(with_member(revision(two, 2), `"colour":1`)) == "bad_request"
-    expect refusal(declaration(two).replace("declare", "revise")) == "bad_request"
-    expect refusal(revision(two, 2).replace("revise", "declare")) == "bad_request"
+    expect refusal(request_with("revise", two).finish()) == "bad_request"
+    expect refusal(with_member(declaration(two), `"version":2`)) == "bad_request"
     expect versions_in_use() == `[{"version":1,"open":0}]`
   })
 }
 
 test "when two revisions race for a number, exactly one gets it" {
-  with_one(() => {
+  with_server(one, () => {
     requests = [revision(one, 2), revision(two, 2)]
     replies = simulate(only: [], () => tasks.map_index(2, i => send("admin-{i}", requests[i])))
     expect replies.map(reply => field(reply, "error")).sorted() == ["conflict", ok]
@@ -192,7 +183,7 @@ test "when two revisions race for a number, exactly one gets it" {
 }
 
 test "at most eight versions are in use" {
-  with_one(() => {
+  with_server(one, () => {
     for version in 1..=8 {
       revise_to(one, version)
       expect put(part("line", "{version}", ["k{version}"])) == "held"
@@ -213,10 +204,7 @@ test "at most eight versions are in use" {
 test "a change by declare takes the next number, and a closed set keeps its own" {
   with_server(() => {
     put_order("1")
-    for _ in 0..2 {
-      expect send("admin", order_recipe.replace("60000", "5000")) == ok
-    }
-
+    for _ in 0..2 { client.declare(Rules { ..order, timeout_ms: 5_000 }) }
     expect put(header("2", ["2"], 0)) == "held"
     expect versions_in_use() == `[{"version":2,"open":1}]`
 
@@ -234,26 +222,17 @@ test "a change by declare takes the next number, and a closed set keeps its own"
 // The last build without versions saved this, with an order recipe whose sets have ten minutes. It
 // has a bundle, and an open set with only a header, whose key is "a" and which announces no lines.
 const old_journal: [u8] = embed "../test/before_versions.journal"
-const old_journal_saved_at = 1_799_230_942_000
+const old_journal_saved_at = Moment.from_ms(1_799_230_942_000)
 
 test "data that was saved before there were versions is all version 1" {
-  files: List<(Str, [u8])> = [("data/state.1", old_journal)]
-  scenarios.run(
-    main.main,
-    autostart: false,
-    settings: ["--listen", "127.0.0.1:8090"],
-    files: files,
-    () => {
-      move_clock(Moment.from_ms(old_journal_saved_at) - Clock.now())
-      start([])
-      expect versions_in_use() == `[{"version":1,"open":1}]`
-      first = take_from("bundles")
-      expect delivered(first, "version") == "1" and ack(first) == ok
+  with_old_data(old_journal, old_journal_saved_at, () => {
+    expect versions_in_use() == `[{"version":1,"open":1}]`
+    first = take_from("bundles")
+    expect delivered(first, "version") == "1" and ack(first) == ok
 
-      revise_to(two, 2)
-      expect put(part("approval", "2", ["a"])) == "complete"
-      second = take_from("bundles")
-      expect delivered(second, "version") == "1" and part_names(second) == "approval/2 header/2"
-    },
-  )
+    revise_to(two, 2)
+    expect put(part("approval", "2", ["a"])) == "complete"
+    second = take_from("bundles")
+    expect delivered(second, "version") == "1" and part_names(second) == "approval/2 header/2"
+  })
 }
