@@ -1,8 +1,8 @@
 #!/usr/bin/env python3
 """An amendment that's refused for its own fault gets the same refusal when memory is short."""
 from harness import (
-    Client, consume, declaration, declare_x, fill, heavy_line, key, open_until_turned_away, part_of_x, put,
-    server, status,
+    Client, Server, consume, declaration, declare_x, fill, heavy_line, key, open_until_turned_away, part_of_x, put,
+    status,
 )
 
 ORDER = [{"name": "header"}, {"name": "line", "count_from": "header"}, {"name": "payment"}]
@@ -21,10 +21,10 @@ def amend(part, **changes):
 
 def refusal(client, request):
     """Returns the code and the message of a refusal, which has to change nothing."""
-    before = client.expect_ok(op="stats", recipe="o")
+    before = client.stats("o")
     reply = client.call(**request)
     assert not reply["ok"], reply
-    assert client.expect_ok(op="stats", recipe="o") == before
+    assert client.stats("o") == before
     return reply["error"], reply["message"]
 
 
@@ -42,7 +42,7 @@ def fill_to_the_brim(client):
 
 def a_missing_header_names_heavy_sets(megabytes):
     """There's room for the lines, but not to link them."""
-    with server(megabytes):
+    with Server(megabytes):
         client = client_with_order()
         assert [status(client, heavy_line(i)) for i in range(48)] == ["held"] * 48
         header = dict(HEADER, keys=[key(i, 0) for i in range(48)], counts={"line": 48})
@@ -52,7 +52,7 @@ def a_missing_header_names_heavy_sets(megabytes):
 
 
 def an_ordinary_order_is_amended():
-    with server(64):
+    with Server(64):
         client = client_with_order()
         assert status(client, LINE) == status(client, PAYMENT) == "held"
         fill_to_the_brim(client)
@@ -73,7 +73,7 @@ def an_ordinary_order_is_amended():
 
 
 def a_closed_set_is_amended():
-    with server(64):
+    with Server(64):
         client, header = client_with_order(), dict(HEADER, counts={"line": 0})
         assert status(client, PAYMENT) == "held" and status(client, header) == "complete"
         fill_to_the_brim(client)
@@ -82,7 +82,7 @@ def a_closed_set_is_amended():
 
 
 def a_set_would_be_too_heavy():
-    with server(64):
+    with Server(64):
         client, last = client_with_order(), put("o", "line", "16", "k")
         for id in range(16):
             assert status(client, put("o", "line", f"{id}", "k", body="x" * 1_000_000)) == "held"
@@ -93,7 +93,7 @@ def a_set_would_be_too_heavy():
 
 def the_longest_amendments_keep_their_refusals():
     """The server is as full as it gets, of both data and idle connections."""
-    with server(64):
+    with Server(64):
         client = client_with_order()
         assert status(client, LINE) == status(client, PAYMENT) == "held"
         many_keys = HEADER["keys"] + [key(0, j) for j in range(998)]

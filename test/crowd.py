@@ -1,12 +1,11 @@
 #!/usr/bin/env python3
 """A full server can be emptied by the clients that it has let in, however many they are."""
-import json
 import time
 from concurrent.futures import ThreadPoolExecutor
 from contextlib import suppress
 
 from harness import (
-    WIDEST, Client, declaration, declare_x, fill, open_until_turned_away, part_of_x, put, server,
+    WIDEST, Client, Server, declaration, declare_x, encode, fill, open_until_turned_away, part_of_x, put,
     wait_until_none_is_open,
 )
 
@@ -23,11 +22,11 @@ def empty(clients, bundles):
         for client, receipt in leases:
             client.expect_ok(op="ack", receipt=receipt)
         bundles -= len(leases)
-    assert clients[0].expect_ok(op="stats", recipe="x")["stats"]["bundles"] == 0
+    assert clients[0].stats("x")["bundles"] == 0
 
 
 def an_idle_crowd_empties_it(megabytes, most):
-    with server(megabytes):
+    with Server(megabytes):
         producer = Client()
         declare_x(producer)
         bundles = fill(producer, lambda number: part_of_x(number, 20_000))
@@ -62,7 +61,7 @@ def retry_a_large_part(client):
 
 def a_busy_crowd_lets_it_be_emptied(megabytes, act):
     """The data is large parts, for which the least is kept back."""
-    with server(megabytes):
+    with Server(megabytes):
         consumer = Client()
         declare_x(consumer)
         bundles = fill(consumer, lambda number: part_of_x(number, 200_000))
@@ -84,7 +83,7 @@ def a_crowd_takes_and_acknowledges_all_at_once():
         assert all(reply["ok"] for reply in replies), [reply for reply in replies if not reply["ok"]][0]
         return replies
 
-    with server(64):
+    with Server(64):
         producer = Client()
         producer.expect_ok(**declaration("x", WIDEST, timeout_ms=1))
         sets = fill(producer, lambda number: put("x", "line", f"{number}", f"{number}"))
@@ -101,7 +100,7 @@ def consumers_outlast_costly_producers():
     """Checking a dense body takes more memory than is kept for it, and so would joining heavy sets."""
 
     def pester(client, request):
-        line = json.dumps(request, separators=(",", ":")).encode() + b"\n"
+        line = encode(request) + b"\n"
         with suppress(ConnectionError):  # The README allows this when many large requests come at once.
             while time.monotonic() < end:
                 client.write(line)
@@ -112,7 +111,7 @@ def consumers_outlast_costly_producers():
             if delivery := client.expect_ok(op="take", recipe="x", queue="expired", wait_ms=500)["delivery"]:
                 client.expect_ok(op="nack", receipt=delivery["receipt"])
 
-    with server(64):
+    with Server(64):
         producer = Client()
         producer.expect_ok(**declaration("o", [{"name": "a", "count": 99}], timeout_ms=600_000))
         for i in range(30):

@@ -1,4 +1,4 @@
-"""What the scripts that fill the built server's memory have in common."""
+"""What the scripts that run the built server have in common."""
 import itertools
 import json
 import os
@@ -8,8 +8,8 @@ import subprocess
 import tempfile
 import time
 from concurrent.futures import ThreadPoolExecutor
-from contextlib import contextmanager
 
+PROGRAM = os.path.abspath(os.environ["PROGRAM"])
 PORT = int(os.environ["PORT"])
 CLIENTS = 32
 
@@ -33,6 +33,10 @@ def needs_of_size(count, kinds, name_size):
 WIDEST = needs_of_size(64, 16, 64)
 
 
+def encode(request):
+    return json.dumps(request, separators=(",", ":")).encode()
+
+
 class Client:
     def __init__(self, *options):
         """Each option is the arguments for a call of setsockopt."""
@@ -48,10 +52,13 @@ class Client:
         self.file.flush()
 
     def send(self, **request):
-        self.write(json.dumps(request, separators=(",", ":")).encode() + b"\n")
+        self.write(encode(request) + b"\n")
 
     def receive(self):
-        return json.loads(self.file.readline())
+        line = self.file.readline()
+        if not line.endswith(b"\n"):
+            raise ConnectionError("the server closed the connection")
+        return json.loads(line)
 
     def call(self, **request):
         self.send(**request)
@@ -62,19 +69,40 @@ class Client:
         assert reply["ok"], (request["op"], reply)
         return reply
 
+    def stats(self, recipe):
+        return self.expect_ok(op="stats", recipe=recipe)["stats"]
 
-@contextmanager
-def server(megabytes, data=None):
-    data = data or tempfile.mkdtemp(dir=".")
-    command = [os.environ["PROGRAM"], "--listen", f"127.0.0.1:{PORT}", "--data", data]
-    environment = dict(os.environ, STET_MEMORY=f"{megabytes}M")
-    process = subprocess.Popen(command, stdout=subprocess.PIPE, env=environment)
-    try:
-        assert process.stdout.readline().startswith(b"listening")
-        yield
-    finally:
-        process.kill()
-        process.wait()
+
+class Server:
+    """Runs the built server in a new folder, for as long as a `with` lasts."""
+
+    def __init__(self, megabytes=None, flags=()):
+        self.megabytes, self.flags, self.folder = megabytes, flags, tempfile.mkdtemp(dir=".")
+
+    def __enter__(self):
+        self.start()
+        return self
+
+    def __exit__(self, *_):
+        self.kill()
+
+    def start(self):
+        command = [PROGRAM, "--listen", f"127.0.0.1:{PORT}", *self.flags]
+        limit = {"STET_MEMORY": f"{self.megabytes}M"} if self.megabytes else {}
+        self.process = subprocess.Popen(command, cwd=self.folder, stdout=subprocess.PIPE, env=os.environ | limit)
+        assert self.process.stdout.readline().startswith(b"listening")
+
+    def kill(self):
+        self.process.kill()
+        self.process.wait()
+
+    def kill_and_restart(self):
+        self.kill()
+        self.start()
+
+    def shut_down(self):
+        self.process.terminate()
+        assert self.process.wait(30) == 0
 
 
 def together(work):
@@ -100,8 +128,8 @@ def send_until_full(request_for, limit=1_000_000):
     return together(send)
 
 
-def declaration(recipe, needs, timeout_ms=4_000):
-    return dict(op="declare", recipe=recipe, needs=needs, timeout_ms=timeout_ms)
+def declaration(recipe, needs, timeout_ms=4_000, **more):
+    return dict(op="declare", recipe=recipe, needs=needs, timeout_ms=timeout_ms, **more)
 
 
 def put(recipe, kind, id, key, **more):
@@ -159,6 +187,6 @@ def open_until_turned_away(most=10_000):
 
 def wait_until_none_is_open(recipe):
     deadline = time.monotonic() + 45
-    while count := Client().expect_ok(op="stats", recipe=recipe)["stats"]["open"]:
+    while count := Client().stats(recipe)["open"]:
         assert time.monotonic() < deadline, f"{count} sets never expired"
         time.sleep(0.1)

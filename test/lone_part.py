@@ -1,15 +1,15 @@
 #!/usr/bin/env python3
 """A part that's sent alone always gets a reply, however little memory is left."""
 from harness import (
-    Client, consume, declaration, declare_x, fill, heavy_line, key, open_until_turned_away, part_of_x, put,
-    send_until_full, server, status,
+    Client, Server, consume, declaration, declare_x, fill, heavy_line, key, open_until_turned_away, part_of_x, put,
+    send_until_full, status,
 )
 
 ORDER = [{"name": "header"}, {"name": "line", "count_from": "header"}]
 
 
 def a_large_part_is_answered(megabytes):
-    with server(megabytes):
+    with Server(megabytes):
         client = Client()
         declare_x(client)
         count = fill(client, lambda number: part_of_x(number, 1_000_000))
@@ -23,13 +23,14 @@ def a_large_part_is_answered(megabytes):
 
 def a_server_that_is_over_full_answers():
     """Its data was saved under a higher limit, and leaves no room to read a large part."""
-    with server(128, data="over_full"):
+    with Server(128) as server:
         client = Client()
         declare_x(client)
         for number in range(150):
             client.expect_ok(**part_of_x(number, 300_000))
 
-    with server(64, data="over_full"):
+        server.megabytes = 64
+        server.kill_and_restart()
         client = Client()
         assert status(client, part_of_x(150, 1_000_000)) == "full"
         assert consume(client, "x") == [1] * 150
@@ -37,19 +38,19 @@ def a_server_that_is_over_full_answers():
 
 def expect_linked_or_full(client, lines):
     """Puts a header that links the lines' sets, and returns its status."""
-    before = client.expect_ok(op="stats", recipe="o")
+    before = client.stats("o")
     keys = sorted({line["keys"][0] for line in lines})
     header = dict(put("o", "header", "h", ""), keys=keys, counts={"line": len(lines)})
     answer = status(client, header)
     if answer == "full":
-        assert client.expect_ok(op="stats", recipe="o") == before
+        assert client.stats("o") == before
     else:
         assert answer == "complete" and consume(client, "o") == [len(lines) + 1], answer
     return answer
 
 
 def a_linking_part_is_answered():
-    with server(48):
+    with Server(48):
         client, lines = Client(), [heavy_line(i) for i in range(48)]
         client.expect_ok(**declaration("o", ORDER, timeout_ms=600_000))
         statuses = [status(client, line) for line in lines]
@@ -73,7 +74,7 @@ def any_part_is_answered(megabytes):
     def line(id, body):
         return put("o", "line", f"{id}", f"{id}", body=body)
 
-    with server(megabytes):
+    with Server(megabytes):
         client = Client()
         client.expect_ok(**declaration("o", ORDER, timeout_ms=600_000))
         parts = [line(id, body) for id, body in enumerate(LARGE_BODIES)] + [heavy_line(9)]
@@ -84,18 +85,18 @@ def any_part_is_answered(megabytes):
         declare_x(client)
         fill(client, lambda number: part_of_x(number, 50_000))
         _crowd = open_until_turned_away()
-        before = client.expect_ok(op="stats", recipe="o")
+        before = client.stats("o")
         for part in stored:
             assert status(client, part) == status(client, dict(part, op="amend")) == "duplicate"
         for body in LARGE_BODIES:
             assert status(client, line("new", body)) == "full"
             assert status(client, dict(line(0, [body]), op="amend")) == "full"
-        assert client.expect_ok(op="stats", recipe="o") == before
+        assert client.stats("o") == before
 
 
 def any_link_is_answered(megabytes, line_count, line_for):
     """The header is sent again as the server is emptied, until there's room for all that it moves."""
-    with server(megabytes):
+    with Server(megabytes):
         client, lines = Client(), [line_for(i) for i in range(line_count)]
         client.expect_ok(**declaration("o", ORDER, timeout_ms=600_000))
         assert len(send_until_full(lines.__getitem__, limit=line_count)) == line_count

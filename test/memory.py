@@ -1,7 +1,7 @@
 #!/usr/bin/env python3
 """Fills the built server's memory. Whatever it accepted, consumers have to be able to finish with."""
 from harness import (
-    WIDEST, Client, declaration, needs_of_size, put, send_until_full, server, together, wait_until_none_is_open,
+    WIDEST, Client, Server, declaration, needs_of_size, put, send_until_full, together, wait_until_none_is_open,
 )
 
 ORDER = [
@@ -40,7 +40,7 @@ def expect_consumed(recipe, parts):
 
 def small_sets_are_consumed(needs, key_for=str):
     """Such sets grow the most once they're accepted, and free next to nothing when they're done."""
-    with server(64):
+    with Server(64):
         recipe = declaration("small", needs)
         Client().expect_ok(**recipe)
         parts = send_until_full(lambda number: put("small", "line", f"{number}", key_for(number)))
@@ -54,7 +54,7 @@ def small_sets_are_consumed(needs, key_for=str):
 
 
 def other_data_leaves_room_for_sets_to_expire(filler_for):
-    with server(64):
+    with Server(64):
         Client().expect_ok(**declaration("wide", WIDEST))
         parts = send_until_full(lambda number: put("wide", "line", f"{number}", f"{number}"), limit=150)
         assert len(parts) == 150
@@ -74,7 +74,7 @@ def sets_that_outlast_a_revision_have_room_to_expire():
         assert len(parts) == 150
         return parts
 
-    with server(64):
+    with Server(64):
         Client().expect_ok(**declaration("wide", WIDEST))
         parts = put_lines("old", "a")
         Client().expect_ok(**revision("wide", 2, [{"name": "line", "count": 9}], timeout_ms=4_000))
@@ -85,7 +85,7 @@ def sets_that_outlast_a_revision_have_room_to_expire():
 
 def the_set_with_most_parts_is_consumed():
     recipe, kind = "r" * 64, "k" * 64
-    with server(96):
+    with Server(96):
         Client().expect_ok(**declaration(recipe, [{"name": kind, "count": 10_000}], timeout_ms=600_000))
         parts = send_until_full(lambda number: put(recipe, kind, f"{number:0128}", "k"), limit=10_000)
         assert len(parts) == 10_000
@@ -97,7 +97,7 @@ def the_set_with_most_parts_is_consumed():
 
 def a_revision_is_refused_when_it_has_no_room():
     """Each revision replaces a small recipe with the largest, while an order is under way."""
-    with server(64):
+    with Server(64):
         client, names = Client(), [f"r{number}" for number in range(500)]
         for name in names:
             client.expect_ok(**declaration(name, ORDER, timeout_ms=600_000))
@@ -107,12 +107,12 @@ def a_revision_is_refused_when_it_has_no_room():
             if not (reply := client.call(**revision(name, 2, WIDEST, 600_000)))["ok"]:
                 break
         assert reply.get("error") == "full" and name != names[0], reply
-        assert client.expect_ok(op="stats", recipe=name)["stats"]["versions"] == [{"version": 1, "open": 1}]
+        assert client.stats(name)["versions"] == [{"version": 1, "open": 1}]
         client.expect_ok(**revision(names[0], 2, WIDEST, 600_000))  # A repeat adds nothing.
 
 
 def amendments_leave_room_for_sets_to_expire():
-    with server(64):
+    with Server(64):
         Client().expect_ok(**declaration("wide", WIDEST))
         parts = send_until_full(lambda number: put("wide", "line", f"{number}", f"{number}"), limit=150)
         Client().expect_ok(**declaration("filler", ORDER, timeout_ms=600_000))

@@ -1,43 +1,18 @@
 #!/usr/bin/env python3
 """Runs the largest requests and sets that the limits allow through the built server."""
-import json
-import os
-import socket
-import subprocess
 import time
 from concurrent.futures import ThreadPoolExecutor
 
-PORT = int(os.environ["PORT"])
+from harness import Client, Server, declaration, encode
+
 MAX_LINE = 1 << 20
 MAX_PARTS = 10_000
 MAX_WEIGHT = 16 << 20
 ITEM_WEIGHT = 256
 
 
-class Client:
-    def __init__(self):
-        self.file = socket.create_connection(("127.0.0.1", PORT), timeout=60).makefile("rwb")
-
-    def call(self, **request):
-        self.file.write(encode(request) + b"\n")
-        self.file.flush()
-        return json.loads(self.file.readline())
-
-
-def encode(value):
-    return json.dumps(value, separators=(",", ":")).encode()
-
-
-def start():
-    command = [os.environ["PROGRAM"], "--listen", f"127.0.0.1:{PORT}"]
-    server = subprocess.Popen(command, stdout=subprocess.PIPE)
-    assert server.stdout.readline().startswith(b"listening")
-    return server
-
-
 def declare(recipe, needs):
-    reply = Client().call(op="declare", recipe=recipe, needs=needs, timeout_ms=600_000, remember_ms=0)
-    assert reply["ok"], reply
+    Client().expect_ok(**declaration(recipe, needs, timeout_ms=600_000, remember_ms=0))
 
 
 def put(part):
@@ -74,7 +49,7 @@ def consume(recipe, parts, left_over=0):
     assert contents(delivery["parts"]) == contents(parts)
     assert client.call(op="ack", receipt=delivery["receipt"])["ok"]
     for _ in range(600):
-        if client.call(op="stats", recipe=recipe)["stats"]["weight"] == left_over:
+        if client.stats(recipe)["weight"] == left_over:
             return
         time.sleep(0.05)
     raise AssertionError("the set wasn't forgotten")
@@ -169,7 +144,7 @@ def most_to_count_again():
     hold_all(many)
     link = part("link", [f"{version}" for version in range(1, 9)], kind=name(0, 0), counts={name(1): 0})
     assert put(link) == "complete"
-    assert Client().call(op="stats", recipe="revised")["stats"]["versions"] == [{"version": 8, "open": 0}]
+    assert Client().stats("revised")["versions"] == [{"version": 8, "open": 0}]
     return "revised", parts + many + [link]
 
 
@@ -212,17 +187,10 @@ def most_bytes_amended():
     return "grown", pages + [page(15, room - overhead), page(16, 0)]
 
 
-server = start()
-try:
+with Server() as server:
     bundles = [build() for build in (most_parts, most_keys, most_bytes, largest_recipe, most_to_count_again)]
     bundles += [most_parts_amended(), most_bytes_amended()]
-    server.kill()
-    server.wait()
-    server = start()
+    server.kill_and_restart()
     for bundle in bundles:
         consume(*bundle)
-
-    server.terminate()
-    assert server.wait(30) == 0
-finally:
-    server.kill()
+    server.shut_down()

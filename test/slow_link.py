@@ -5,7 +5,7 @@ import time
 from concurrent.futures import ThreadPoolExecutor
 
 from harness import (
-    ETHERNET, SMALL_WINDOW, WIDEST, Client, declaration, declare_x, fill, part_of_x, put, server,
+    ETHERNET, SMALL_WINDOW, WIDEST, Client, Server, declaration, declare_x, fill, part_of_x, put,
     wait_until_none_is_open,
 )
 
@@ -33,7 +33,7 @@ def slow_consumers_get_their_bundles(megabytes, consumers, least_bundles):
         client.expect_ok(op="ack", receipt=delivery["receipt"])
         return 1
 
-    with server(megabytes):
+    with Server(megabytes):
         producer = Client()
         declare_x(producer, count=2)
         bundles = fill(producer, lambda number: part_of_x(number, 1_000_000, count=2)) // 2
@@ -81,7 +81,7 @@ def many_missed_sets(producer):
 
 def every_delivery_can_be_under_way_at_once(fill_up):
     """No consumer reads anything until all have asked, and those that are still waiting hold up nobody."""
-    with server(64):
+    with Server(64):
         queue, count, is_whole = fill_up(Client())
         assert count >= 40, count
         clients = [Client(ETHERNET, SMALL_WINDOW) for _ in range(min(count, 400))]
