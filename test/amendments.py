@@ -1,22 +1,16 @@
 #!/usr/bin/env python3
 """An amendment that's refused for its own fault gets the same refusal when memory is short."""
 from harness import (
-    Client, Server, consume, declaration, declare_x, fill, heavy_line, key, open_until_turned_away, part_of_x, put,
-    status,
+    PAID_ORDER, Client, Server, amendment, consume, declaration, declare_x, fill, heavy_line, longest_key,
+    open_until_turned_away, part_of_x, put_request, status,
 )
-
-ORDER = [{"name": "header"}, {"name": "line", "count_from": "header"}, {"name": "payment"}]
 
 NO_HEADER = ("conflict", "no header has that id")
 NO_ROOM = ("full", "the server has no room for more data")
 
-LINE = put("o", "line", "1", "order")
-PAYMENT = put("o", "payment", "1", "invoice")
-HEADER = dict(put("o", "header", "h", ""), keys=["order", "invoice"], counts={"line": 1})
-
-
-def amend(part, **changes):
-    return dict(part, op="amend", **changes)
+LINE = put_request("o", "line", "1", ["order"])
+PAYMENT = put_request("o", "payment", "1", ["invoice"])
+HEADER = put_request("o", "header", "h", ["order", "invoice"], counts={"line": 1})
 
 
 def refusal(client, request):
@@ -30,14 +24,14 @@ def refusal(client, request):
 
 def client_with_order():
     client = Client()
-    client.expect_ok(**declaration("o", ORDER, timeout_ms=600_000))
+    client.expect_ok(**declaration("o", PAID_ORDER, timeout_ms=600_000))
     return client
 
 
 def fill_to_the_brim(client):
     declare_x(client)
     count = fill(client, lambda number: part_of_x(number, 20_000))
-    fill(client, lambda number: put("x", "a", f"{count + number}", f"{count + number}"))
+    fill(client, lambda number: put_request("x", "a", f"{count + number}", [f"{count + number}"]))
 
 
 def a_missing_header_names_heavy_sets(megabytes):
@@ -45,8 +39,8 @@ def a_missing_header_names_heavy_sets(megabytes):
     with Server(megabytes):
         client = client_with_order()
         assert [status(client, heavy_line(i)) for i in range(48)] == ["held"] * 48
-        header = dict(HEADER, keys=[key(i, 0) for i in range(48)], counts={"line": 48})
-        assert refusal(client, amend(header)) == NO_HEADER
+        header = dict(HEADER, keys=[longest_key(i, 0) for i in range(48)], counts={"line": 48})
+        assert refusal(client, amendment(header)) == NO_HEADER
         assert refusal(client, header) == NO_ROOM
         assert status(client, PAYMENT) == "held"
 
@@ -56,16 +50,16 @@ def an_ordinary_order_is_amended():
         client = client_with_order()
         assert status(client, LINE) == status(client, PAYMENT) == "held"
         fill_to_the_brim(client)
-        assert refusal(client, amend(HEADER)) == NO_HEADER
-        assert refusal(client, amend(HEADER, keys=["order"])) == NO_HEADER
+        assert refusal(client, amendment(HEADER)) == NO_HEADER
+        assert refusal(client, amendment(HEADER, keys=["order"])) == NO_HEADER
 
-        assert refusal(client, amend(HEADER, recipe="none"))[0] == "unknown_recipe"
+        assert refusal(client, amendment(HEADER, recipe="none"))[0] == "unknown_recipe"
         no_counts = {name: value for name, value in HEADER.items() if name != "counts"}
-        for request in (amend(no_counts), no_counts):
+        for request in (amendment(no_counts), no_counts):
             assert refusal(client, request) == ("bad_request", "a part of kind header must give a count for line")
-        assert refusal(client, amend(LINE, keys=HEADER["keys"])) == ("conflict", "a part's keys can't be amended")
+        assert refusal(client, amendment(LINE, keys=HEADER["keys"])) == ("conflict", "a part's keys can't be amended")
 
-        good = amend(LINE, body="x" * 1_000_000)
+        good = amendment(LINE, body="x" * 1_000_000)
         assert refusal(client, good) == NO_ROOM
         consume(client, "x")
         assert status(client, good) == "held"
@@ -77,18 +71,18 @@ def a_closed_set_is_amended():
         client, header = client_with_order(), dict(HEADER, counts={"line": 0})
         assert status(client, PAYMENT) == "held" and status(client, header) == "complete"
         fill_to_the_brim(client)
-        assert refusal(client, amend(header, counts={"line": 1})) == ("conflict", "the part's set has closed")
-        assert status(client, amend(header)) == "duplicate"
+        assert refusal(client, amendment(header, counts={"line": 1})) == ("conflict", "the part's set has closed")
+        assert status(client, amendment(header)) == "duplicate"
 
 
 def a_set_would_be_too_heavy():
     with Server(64):
-        client, last = client_with_order(), put("o", "line", "16", "k")
+        client, last = client_with_order(), put_request("o", "line", "16", ["k"])
         for id in range(16):
-            assert status(client, put("o", "line", f"{id}", "k", body="x" * 1_000_000)) == "held"
+            assert status(client, put_request("o", "line", f"{id}", ["k"], body="x" * 1_000_000)) == "held"
         assert status(client, last) == "held"
         fill_to_the_brim(client)
-        assert refusal(client, amend(last, body="x" * 1_000_000))[0] == "too_large"
+        assert refusal(client, amendment(last, body="x" * 1_000_000))[0] == "too_large"
 
 
 def the_longest_amendments_keep_their_refusals():
@@ -96,9 +90,9 @@ def the_longest_amendments_keep_their_refusals():
     with Server(64):
         client = client_with_order()
         assert status(client, LINE) == status(client, PAYMENT) == "held"
-        many_keys = HEADER["keys"] + [key(0, j) for j in range(998)]
+        many_keys = HEADER["keys"] + [longest_key(0, j) for j in range(998)]
         requests = [
-            amend(part, recipe=recipe, **size)
+            amendment(part, recipe=recipe, **size)
             for part in (HEADER, dict(HEADER, counts={}), LINE)
             for recipe in ("o", "none")
             for size in (dict(keys=HEADER["keys"], body="x" * 1_048_000), dict(keys=many_keys, body="x" * 917_000))

@@ -5,8 +5,8 @@ from concurrent.futures import ThreadPoolExecutor
 from contextlib import suppress
 
 from harness import (
-    WIDEST, Client, Server, declaration, declare_x, encode, fill, open_until_turned_away, part_of_x, put,
-    wait_until_none_is_open,
+    WIDEST, Client, Server, declaration, declare_x, encode, fill, lone_line, open_until_turned_away, part_of_x,
+    put_request, wait_until_none_is_open,
 )
 
 
@@ -86,7 +86,7 @@ def a_crowd_takes_and_acknowledges_all_at_once():
     with Server(64):
         producer = Client()
         producer.expect_ok(**declaration("x", WIDEST, timeout_ms=1))
-        sets = fill(producer, lambda number: put("x", "line", f"{number}", f"{number}"))
+        sets = fill(producer, lambda number: lone_line("x", number))
         wait_until_none_is_open("x")
         clients = open_until_turned_away()
         replies = ask_all(clients, [dict(op="take", recipe="x", queue="expired")] * len(clients))
@@ -106,7 +106,7 @@ def consumers_outlast_costly_producers():
                 client.write(line)
                 client.file.readline()
 
-    def consume(client):
+    def take_and_give_back(client):
         while time.monotonic() < end:
             if delivery := client.expect_ok(op="take", recipe="x", queue="expired", wait_ms=500)["delivery"]:
                 client.expect_ok(op="nack", receipt=delivery["receipt"])
@@ -115,16 +115,16 @@ def consumers_outlast_costly_producers():
         producer = Client()
         producer.expect_ok(**declaration("o", [{"name": "a", "count": 99}], timeout_ms=600_000))
         for i in range(30):
-            producer.expect_ok(**dict(put("o", "a", f"{i}", ""), keys=[f"{i}.{j:0120}" for j in range(1000)]))
+            producer.expect_ok(**put_request("o", "a", f"{i}", [f"{i}.{j:0120}" for j in range(1000)]))
         producer.expect_ok(**declaration("x", WIDEST, timeout_ms=1))
-        assert fill(producer, lambda number: put("x", "line", f"{number}", f"{number}")) >= 50
+        assert fill(producer, lambda number: lone_line("x", number)) >= 50
 
-        link = dict(put("o", "a", "link", ""), keys=[f"{i}.{0:0120}" for i in range(30)])
-        requests = [link, put("o", "a", "dense", "k", body=[0] * 500_000)] * 5
+        link = put_request("o", "a", "link", [f"{i}.{0:0120}" for i in range(30)])
+        requests = [link, put_request("o", "a", "dense", ["k"], body=[0] * 500_000)] * 5
         clients, end = open_until_turned_away(), time.monotonic() + 5
         with ThreadPoolExecutor(len(clients)) as pool:
             producers = pool.map(pester, clients, requests)
-            list(pool.map(consume, clients[len(requests):]))
+            list(pool.map(take_and_give_back, clients[len(requests):]))
             list(producers)
 
 

@@ -11,13 +11,19 @@ from concurrent.futures import ThreadPoolExecutor
 
 PROGRAM = os.path.abspath(os.environ["PROGRAM"])
 PORT = int(os.environ["PORT"])
-CLIENTS = 32
 
 ETHERNET = (socket.IPPROTO_TCP, socket.TCP_MAXSEG, 1460)
 SMALL_WINDOW = (socket.SOL_SOCKET, socket.SO_RCVBUF, 4096)
 
 _, most_files = resource.getrlimit(resource.RLIMIT_NOFILE)
 resource.setrlimit(resource.RLIMIT_NOFILE, (most_files, most_files))
+
+
+# ## Recipes and requests
+
+HEADER_AND_LINES = [{"name": "header"}, {"name": "line", "count_from": "header"}]
+PAID_ORDER = HEADER_AND_LINES + [{"name": "payment"}]
+FUNDED_ORDER = HEADER_AND_LINES + [{"name": "funding", "kinds": ["payment", "approval"], "or_more": True}]
 
 
 def needs_of_size(count, kinds, name_size):
@@ -33,8 +39,46 @@ def needs_of_size(count, kinds, name_size):
 WIDEST = needs_of_size(64, 16, 64)
 
 
+def declaration(recipe, needs, timeout_ms=4_000, **more):
+    return dict(op="declare", recipe=recipe, needs=needs, timeout_ms=timeout_ms, **more)
+
+
+def revision(recipe, version, needs, timeout_ms):
+    return dict(op="revise", recipe=recipe, version=version, needs=needs, timeout_ms=timeout_ms)
+
+
+def put_request(recipe, kind, id, keys, **more):
+    return dict(op="put", recipe=recipe, kind=kind, id=id, keys=keys, **more)
+
+
+def amendment(request, **changes):
+    return dict(request, op="amend", **changes)
+
+
+def lone_line(recipe, id, **more):
+    """A line whose id is its only key, so that it starts a set."""
+    return put_request(recipe, "line", f"{id}", [f"{id}"], **more)
+
+
+def part_of_x(number, size, count=1):
+    """A part for the recipe of `declare_x`. Each run of `count` numbers makes a bundle."""
+    return put_request("x", "a", f"{number}", [f"{number // count}"], body="x" * size)
+
+
+def longest_key(i, j):
+    return f"{i}.{j}".ljust(128, "k")
+
+
+def heavy_line(i):
+    """A line with the most keys that a part may have, and the longest."""
+    return put_request("o", "line", f"{i}", [longest_key(i, j) for j in range(1000)])
+
+
 def encode(request):
     return json.dumps(request, separators=(",", ":")).encode()
+
+
+# ## Clients and the server
 
 
 class Client:
@@ -105,10 +149,13 @@ class Server:
         assert self.process.wait(30) == 0
 
 
-def together(work):
+# ## What clients do
+
+
+def together(work, clients=32):
     """Has many clients do the work at once, and joins the lists that they return."""
-    with ThreadPoolExecutor(CLIENTS) as pool:
-        return [item for share in pool.map(lambda _: work(Client()), range(CLIENTS)) for item in share]
+    with ThreadPoolExecutor(clients) as pool:
+        return [item for share in pool.map(lambda _: work(Client()), range(clients)) for item in share]
 
 
 def send_until_full(request_for, limit=1_000_000):
@@ -128,37 +175,21 @@ def send_until_full(request_for, limit=1_000_000):
     return together(send)
 
 
-def declaration(recipe, needs, timeout_ms=4_000, **more):
-    return dict(op="declare", recipe=recipe, needs=needs, timeout_ms=timeout_ms, **more)
-
-
-def put(recipe, kind, id, key, **more):
-    return dict(op="put", recipe=recipe, kind=kind, id=id, keys=[key], **more)
-
-
 def declare_x(client, count=1):
     client.expect_ok(**declaration("x", [{"name": "a", "count": count}], timeout_ms=600_000))
 
 
-def part_of_x(number, size, count=1):
-    return put("x", "a", f"{number}", f"{number // count}", body="x" * size)
-
-
-def key(i, j):
-    return f"{i}.{j}".ljust(128, "k")
-
-
-def heavy_line(i):
-    return dict(put("o", "line", f"{i}", ""), keys=[key(i, j) for j in range(1000)])
+def names(parts):
+    return sorted((part["kind"], part["id"]) for part in parts)
 
 
 def consume(client, recipe):
-    """Acknowledges every bundle, and returns how many parts each had."""
-    sizes = []
-    while delivery := client.expect_ok(op="take", recipe=recipe)["delivery"]:
-        sizes.append(len(delivery["parts"]))
-        client.expect_ok(op="ack", receipt=delivery["receipt"])
-    return sizes
+    """Takes and acknowledges bundles until none is ready, and returns the names of each one's parts."""
+    bundles = []
+    while delivery := client.expect_ok(op="take", recipe=recipe, lease_ms=600_000)["delivery"]:
+        bundles.append(names(delivery["parts"]))
+        assert client.call(op="ack", receipt=delivery["receipt"]) == {"ok": True}
+    return bundles
 
 
 def status(client, request):

@@ -4,9 +4,7 @@ import random
 import time
 from concurrent.futures import ThreadPoolExecutor
 
-from harness import Client, Server, declaration
-
-NEEDS = [{"name": "header"}, {"name": "line", "count_from": "header"}, {"name": "payment"}]
+from harness import PAID_ORDER, Client, Server, consume, declaration, names, put_request, together
 
 
 class RetryingClient:
@@ -26,35 +24,20 @@ class RetryingClient:
 
 
 def declare(recipe, remember_ms=3_600_000):
-    Client().expect_ok(**declaration(recipe, NEEDS, timeout_ms=3_600_000, remember_ms=remember_ms))
+    Client().expect_ok(**declaration(recipe, PAID_ORDER, timeout_ms=3_600_000, remember_ms=remember_ms))
 
 
 def order(number, lines, body=None):
     """Only the header links the lines to the payment."""
     cart, invoice = f"cart:{number}", f"invoice:{number}"
-    part = dict(op="put", recipe="order", body=body)
-    return [dict(part, kind="line", id=f"{number}/{i}", keys=[cart]) for i in range(lines)] + [
-        dict(part, kind="payment", id=f"{number}", keys=[invoice]),
-        dict(part, kind="header", id=f"{number}", keys=[cart, invoice], counts={"line": lines}),
+    return [put_request("order", "line", f"{number}/{i}", [cart], body=body) for i in range(lines)] + [
+        put_request("order", "payment", f"{number}", [invoice], body=body),
+        put_request("order", "header", f"{number}", [cart, invoice], body=body, counts={"line": lines}),
     ]
 
 
-def names(parts):
-    return sorted((part["kind"], part["id"]) for part in parts)
-
-
-def consume():
-    """Takes and acknowledges bundles until none is ready, and returns their parts' names."""
-    client, bundles = Client(), []
-    while delivery := client.call(op="take", recipe="order", lease_ms=600_000)["delivery"]:
-        bundles.append(names(delivery["parts"]))
-        assert client.call(op="ack", receipt=delivery["receipt"]) == {"ok": True}
-    return bundles
-
-
 def consume_together():
-    with ThreadPoolExecutor(8) as pool:
-        return sorted(bundle for share in pool.map(lambda _: consume(), range(8)) for bundle in share)
+    return sorted(together(lambda client: consume(client, "order"), clients=8))
 
 
 def each_order_comes_once_despite_a_kill():
@@ -99,7 +82,7 @@ def a_large_set_is_forgotten_when_memory_is_full():
                 break
         assert reply["error"] == "full", reply
 
-        assert consume() == [names(parts)]
+        assert consume(client, "order") == [names(parts)]
         deadline = time.monotonic() + 30
         while client.stats("order")["weight"] > 0:
             assert time.monotonic() < deadline, "the set wasn't forgotten"

@@ -1,11 +1,13 @@
 #!/usr/bin/env python3
 """A part that's sent alone always gets a reply, however little memory is left."""
 from harness import (
-    Client, Server, consume, declaration, declare_x, fill, heavy_line, key, open_until_turned_away, part_of_x, put,
-    send_until_full, status,
+    HEADER_AND_LINES, Client, Server, amendment, consume, declaration, declare_x, fill, heavy_line, lone_line,
+    longest_key, open_until_turned_away, part_of_x, put_request, send_until_full, status,
 )
 
-ORDER = [{"name": "header"}, {"name": "line", "count_from": "header"}]
+
+def sizes(bundles):
+    return [len(bundle) for bundle in bundles]
 
 
 def a_large_part_is_answered(megabytes):
@@ -17,7 +19,7 @@ def a_large_part_is_answered(megabytes):
         assert set(retries) <= {"full", "complete", "duplicate"}, retries  # The journal's buffers come and go.
         count += "complete" in retries
         assert status(client, part_of_x(0, 1_000_000)) == "duplicate"
-        assert consume(client, "x") == [1] * count
+        assert sizes(consume(client, "x")) == [1] * count
         assert status(client, part_of_x(count, 1_000_000)) == "complete"
 
 
@@ -33,26 +35,26 @@ def a_server_that_is_over_full_answers():
         server.kill_and_restart()
         client = Client()
         assert status(client, part_of_x(150, 1_000_000)) == "full"
-        assert consume(client, "x") == [1] * 150
+        assert sizes(consume(client, "x")) == [1] * 150
 
 
 def expect_linked_or_full(client, lines):
     """Puts a header that links the lines' sets, and returns its status."""
     before = client.stats("o")
     keys = sorted({line["keys"][0] for line in lines})
-    header = dict(put("o", "header", "h", ""), keys=keys, counts={"line": len(lines)})
+    header = put_request("o", "header", "h", keys, counts={"line": len(lines)})
     answer = status(client, header)
     if answer == "full":
         assert client.stats("o") == before
     else:
-        assert answer == "complete" and consume(client, "o") == [len(lines) + 1], answer
+        assert answer == "complete" and sizes(consume(client, "o")) == [len(lines) + 1], answer
     return answer
 
 
 def a_linking_part_is_answered():
     with Server(48):
         client, lines = Client(), [heavy_line(i) for i in range(48)]
-        client.expect_ok(**declaration("o", ORDER, timeout_ms=600_000))
+        client.expect_ok(**declaration("o", HEADER_AND_LINES, timeout_ms=600_000))
         statuses = [status(client, line) for line in lines]
         assert set(statuses) <= {"held", "full"}, statuses
         expect_linked_or_full(client, [line for line, answer in zip(lines, statuses) if answer == "held"])
@@ -70,14 +72,10 @@ LARGE_BODIES = [
 
 def any_part_is_answered(megabytes):
     """The server is as full as it gets, of both data and idle connections."""
-
-    def line(id, body):
-        return put("o", "line", f"{id}", f"{id}", body=body)
-
     with Server(megabytes):
         client = Client()
-        client.expect_ok(**declaration("o", ORDER, timeout_ms=600_000))
-        parts = [line(id, body) for id, body in enumerate(LARGE_BODIES)] + [heavy_line(9)]
+        client.expect_ok(**declaration("o", HEADER_AND_LINES, timeout_ms=600_000))
+        parts = [lone_line("o", id, body=body) for id, body in enumerate(LARGE_BODIES)] + [heavy_line(9)]
         statuses = [status(client, part) for part in parts]
         assert statuses[0] == "held" and set(statuses) <= {"held", "full"}, statuses
         stored = [part for part, answer in zip(parts, statuses) if answer == "held"]
@@ -87,10 +85,10 @@ def any_part_is_answered(megabytes):
         _crowd = open_until_turned_away()
         before = client.stats("o")
         for part in stored:
-            assert status(client, part) == status(client, dict(part, op="amend")) == "duplicate"
+            assert status(client, part) == status(client, amendment(part)) == "duplicate"
         for body in LARGE_BODIES:
-            assert status(client, line("new", body)) == "full"
-            assert status(client, dict(line(0, [body]), op="amend")) == "full"
+            assert status(client, lone_line("o", "new", body=body)) == "full"
+            assert status(client, amendment(lone_line("o", 0, body=[body]))) == "full"
         assert client.stats("o") == before
 
 
@@ -98,7 +96,7 @@ def any_link_is_answered(megabytes, line_count, line_for):
     """The header is sent again as the server is emptied, until there's room for all that it moves."""
     with Server(megabytes):
         client, lines = Client(), [line_for(i) for i in range(line_count)]
-        client.expect_ok(**declaration("o", ORDER, timeout_ms=600_000))
+        client.expect_ok(**declaration("o", HEADER_AND_LINES, timeout_ms=600_000))
         assert len(send_until_full(lines.__getitem__, limit=line_count)) == line_count
         declare_x(client)
         fill(client, lambda number: part_of_x(number, 500_000))
@@ -108,7 +106,7 @@ def any_link_is_answered(megabytes, line_count, line_for):
 
 
 def light_line(i):
-    return put("o", "line", f"{i}".ljust(128, "i"), key(i % 1000, 0))
+    return put_request("o", "line", f"{i}".ljust(128, "i"), [longest_key(i % 1000, 0)])
 
 
 if __name__ == "__main__":

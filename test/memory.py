@@ -1,22 +1,13 @@
 #!/usr/bin/env python3
 """Fills the built server's memory. Whatever it accepted, consumers have to be able to finish with."""
 from harness import (
-    WIDEST, Client, Server, declaration, needs_of_size, put, send_until_full, together, wait_until_none_is_open,
+    FUNDED_ORDER, WIDEST, Client, Server, amendment, declaration, lone_line, needs_of_size, put_request, revision,
+    send_until_full, together, wait_until_none_is_open,
 )
-
-ORDER = [
-    {"name": "header"},
-    {"name": "line", "count_from": "header"},
-    {"name": "funding", "kinds": ["payment", "approval"], "or_more": True},
-]
-
-
-def revision(recipe, version, needs, timeout_ms):
-    return dict(declaration(recipe, needs, timeout_ms), op="revise", version=version)
 
 
 def filler_part(number):
-    return put("filler", "line", f"{number}", f"{number}", body="x" * 20_000)
+    return lone_line("filler", number, body="x" * 20_000)
 
 
 def expect_consumed(recipe, parts):
@@ -43,7 +34,7 @@ def small_sets_are_consumed(needs, key_for=str):
     with Server(64):
         recipe = declaration("small", needs)
         Client().expect_ok(**recipe)
-        parts = send_until_full(lambda number: put("small", "line", f"{number}", key_for(number)))
+        parts = send_until_full(lambda number: put_request("small", "line", f"{number}", [key_for(number)]))
         assert len(parts) >= 100, "too little was accepted"
 
         # Neither of these adds anything.
@@ -56,9 +47,9 @@ def small_sets_are_consumed(needs, key_for=str):
 def other_data_leaves_room_for_sets_to_expire(filler_for):
     with Server(64):
         Client().expect_ok(**declaration("wide", WIDEST))
-        parts = send_until_full(lambda number: put("wide", "line", f"{number}", f"{number}"), limit=150)
+        parts = send_until_full(lambda number: lone_line("wide", number), limit=150)
         assert len(parts) == 150
-        Client().expect_ok(**declaration("filler", ORDER, timeout_ms=600_000))
+        Client().expect_ok(**declaration("filler", FUNDED_ORDER, timeout_ms=600_000))
         send_until_full(filler_for)
         expect_consumed("wide", parts)
 
@@ -68,7 +59,7 @@ def sets_that_outlast_a_revision_have_room_to_expire():
 
     def put_lines(id, *keys):
         def line(number):
-            return dict(put("wide", "line", f"{id}{number}", ""), keys=[f"{key}{number}" for key in keys])
+            return put_request("wide", "line", f"{id}{number}", [f"{key}{number}" for key in keys])
 
         parts = send_until_full(line, limit=150)
         assert len(parts) == 150
@@ -87,10 +78,10 @@ def the_set_with_most_parts_is_consumed():
     recipe, kind = "r" * 64, "k" * 64
     with Server(96):
         Client().expect_ok(**declaration(recipe, [{"name": kind, "count": 10_000}], timeout_ms=600_000))
-        parts = send_until_full(lambda number: put(recipe, kind, f"{number:0128}", "k"), limit=10_000)
+        parts = send_until_full(lambda number: put_request(recipe, kind, f"{number:0128}", ["k"]), limit=10_000)
         assert len(parts) == 10_000
 
-        Client().expect_ok(**declaration("filler", ORDER, timeout_ms=600_000))
+        Client().expect_ok(**declaration("filler", FUNDED_ORDER, timeout_ms=600_000))
         send_until_full(filler_part)
         expect_consumed(recipe, parts)
 
@@ -98,34 +89,34 @@ def the_set_with_most_parts_is_consumed():
 def a_revision_is_refused_when_it_has_no_room():
     """Each revision replaces a small recipe with the largest, while an order is under way."""
     with Server(64):
-        client, names = Client(), [f"r{number}" for number in range(500)]
-        for name in names:
-            client.expect_ok(**declaration(name, ORDER, timeout_ms=600_000))
-            client.expect_ok(**put(name, "line", "1", "k"))
+        client, recipes = Client(), [f"r{number}" for number in range(500)]
+        for name in recipes:
+            client.expect_ok(**declaration(name, FUNDED_ORDER, timeout_ms=600_000))
+            client.expect_ok(**put_request(name, "line", "1", ["k"]))
 
-        for name in names:
+        for name in recipes:
             if not (reply := client.call(**revision(name, 2, WIDEST, 600_000)))["ok"]:
                 break
-        assert reply.get("error") == "full" and name != names[0], reply
+        assert reply.get("error") == "full" and name != recipes[0], reply
         assert client.stats(name)["versions"] == [{"version": 1, "open": 1}]
-        client.expect_ok(**revision(names[0], 2, WIDEST, 600_000))  # A repeat adds nothing.
+        client.expect_ok(**revision(recipes[0], 2, WIDEST, 600_000))  # A repeat adds nothing.
 
 
 def amendments_leave_room_for_sets_to_expire():
     with Server(64):
         Client().expect_ok(**declaration("wide", WIDEST))
-        parts = send_until_full(lambda number: put("wide", "line", f"{number}", f"{number}"), limit=150)
-        Client().expect_ok(**declaration("filler", ORDER, timeout_ms=600_000))
+        parts = send_until_full(lambda number: lone_line("wide", number), limit=150)
+        Client().expect_ok(**declaration("filler", FUNDED_ORDER, timeout_ms=600_000))
         fillers = send_until_full(lambda number: dict(filler_part(number), body=None), limit=1_000)
         assert (len(parts), len(fillers)) == (150, 1_000)
 
-        grown = send_until_full(lambda number: dict(fillers[number], op="amend", body="x" * 50_000), limit=1_000)
+        grown = send_until_full(lambda number: amendment(fillers[number], body="x" * 50_000), limit=1_000)
         assert 0 < len(grown) < len(fillers)
         assert Client().expect_ok(**grown[0])["duplicate"]  # A repeat adds nothing.
         expect_consumed("wide", parts)
 
 
-for each_recipe in (ORDER, needs_of_size(64, 16, 5), WIDEST):
+for each_recipe in (FUNDED_ORDER, needs_of_size(64, 16, 5), WIDEST):
     small_sets_are_consumed(each_recipe)  # These expire.
 small_sets_are_consumed([{"name": "line"}])  # These are bundles.
 small_sets_are_consumed([{"name": "line"}], key_for=lambda _: "k")  # All but the first are late.

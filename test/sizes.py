@@ -3,7 +3,9 @@
 import time
 from concurrent.futures import ThreadPoolExecutor
 
-from harness import Client, Server, declaration, encode
+from harness import (
+    HEADER_AND_LINES, Client, Server, amendment, declaration, encode, lone_line, put_request, revision, status,
+)
 
 MAX_LINE = 1 << 20
 MAX_PARTS = 10_000
@@ -15,30 +17,23 @@ def declare(recipe, needs):
     Client().expect_ok(**declaration(recipe, needs, timeout_ms=600_000, remember_ms=0))
 
 
-def put(part):
-    reply = Client().call(op="put", **part)
-    return reply.get("status") or reply["error"]
+def answer(request):
+    return status(Client(), request)
 
 
-def amend(part):
-    reply = Client().call(op="amend", **part)
-    return reply.get("status") or reply["error"]
-
-
-def hold_all(parts, op="put"):
-    """Sends the parts from 50 producers at once."""
+def hold_all(requests):
+    """Sends the requests from 50 producers at once."""
 
     def hold(share):
         client = Client()
-        for part in share:
-            reply = client.call(op=op, **part)
-            assert reply.get("status") == "held", reply
+        for request in share:
+            assert status(client, request) == "held"
 
     with ThreadPoolExecutor(50) as pool:
-        list(pool.map(hold, [parts[i::50] for i in range(50)]))
+        list(pool.map(hold, [requests[i::50] for i in range(50)]))
 
 
-def consume(recipe, parts, left_over=0):
+def expect_one_bundle(recipe, parts, left_over=0):
     """Expects one bundle of exactly these parts, and waits until the server has forgotten it."""
     client = Client()
     delivery = client.call(op="take", recipe=recipe)["delivery"]
@@ -57,15 +52,14 @@ def consume(recipe, parts, left_over=0):
 
 def most_parts():
     """The last part links 999 sets, which then have as many parts as one set may."""
-    declare("many", [{"name": "header"}, {"name": "line", "count_from": "header"}])
-    line = dict(recipe="many", kind="line")
-    lines = [dict(line, id=f"{i}", keys=[f"{i % 999}"], body=i) for i in range(MAX_PARTS - 1)]
-    hold_all(lines + [dict(line, id="extra", keys=["extra"])])
+    declare("many", HEADER_AND_LINES)
+    lines = [put_request("many", "line", f"{i}", [f"{i % 999}"], body=i) for i in range(MAX_PARTS - 1)]
+    hold_all(lines + [lone_line("many", "extra")])
 
     keys = [f"{i}" for i in range(999)]
-    header = dict(recipe="many", kind="header", id="h", keys=keys, counts={"line": len(lines)})
-    assert put(dict(header, keys=keys + ["extra"])) == "too_large"
-    assert put(header) == "complete"
+    header = put_request("many", "header", "h", keys, counts={"line": len(lines)})
+    assert answer(dict(header, keys=keys + ["extra"])) == "too_large"
+    assert answer(header) == "complete"
     return "many", lines + [header], 2 * ITEM_WEIGHT + len("null")  # The extra line stays open.
 
 
@@ -76,12 +70,12 @@ def most_keys():
     declare(recipe, [{"name": kind, "count": count + 1}])
 
     def part(name, keys):
-        return dict(recipe=recipe, kind=kind, id=name.ljust(128, '"'), keys=[key.ljust(128, '"') for key in keys])
+        return put_request(recipe, kind, name.ljust(128, '"'), [key.ljust(128, '"') for key in keys])
 
     parts = [part(f"{i}", [f"{i}.{j}" for j in range(1000)]) for i in range(count)]
     hold_all(parts)
     link = part("link", [f"{i}.0" for i in range(count)])
-    assert put(link) == "complete"
+    assert answer(link) == "complete"
     return recipe, parts + [link]
 
 
@@ -90,16 +84,16 @@ def most_bytes():
     declare("heavy", [{"name": "page", "count": 16}])
 
     def page(number, size):
-        return dict(recipe="heavy", kind="page", id=f"{number:02}", keys=["k"], body="x" * size)
+        return put_request("heavy", "page", f"{number:02}", ["k"], body="x" * size)
 
-    longest = MAX_LINE - len(encode(dict(page(0, 0), op="put")))
+    longest = MAX_LINE - len(encode(page(0, 0)))
     pages = [page(number, longest) for number in range(15)]
     hold_all(pages)
 
     overhead = 2 * ITEM_WEIGHT + len('""')
     room = MAX_WEIGHT - 15 * (longest + overhead) - overhead
-    assert put(page(15, room + 1)) == "too_large"
-    assert put(page(15, room)) == "complete"
+    assert answer(page(15, room + 1)) == "too_large"
+    assert answer(page(15, room)) == "complete"
     return "heavy", pages + [page(15, room)]
 
 
@@ -108,8 +102,8 @@ def largest_recipe():
     needs = [{"name": f"n{i}", "kinds": [f"{i}.{j}".ljust(64, "k") for j in range(16)]} for i in range(64)]
     declare("wide", needs[:1] + [dict(need, count_from="n0") for need in needs[1:]])
     counts = {need["name"]: 0 for need in needs[1:]}
-    part = dict(recipe="wide", kind=needs[0]["kinds"][15], id="1", keys=["k"], counts=counts)
-    assert put(part) == "complete"
+    part = put_request("wide", needs[0]["kinds"][15], "1", ["k"], counts=counts)
+    assert answer(part) == "complete"
     return "wide", [part]
 
 
@@ -126,39 +120,38 @@ def most_to_count_again():
         return lines[:1] + [dict(need, count_from=name(i), or_more=True) for i, need in enumerate(lines[1:])]
 
     def part(id, keys, kind=name(63, 15), **more):
-        return dict(recipe="revised", kind=kind, id=id, keys=keys, **more)
+        return put_request("revised", kind, id, keys, **more)
 
     def revise(version):
-        request = dict(recipe="revised", version=version, needs=needs(version), timeout_ms=600_000)
-        return Client().call(op="revise", **request).get("error")
+        return Client().call(**revision("revised", version, needs(version), timeout_ms=600_000)).get("error")
 
     declare("revised", needs(1))
     parts = []
     for version in range(1, 9):
         assert version == 1 or revise(version) is None
         parts.append(part(f"first{version}", [f"{version}"], kind=name("version", max(version - 1, 1))))
-        assert put(parts[-1]) == "held"
+        assert answer(parts[-1]) == "held"
     assert revise(9) == "full"
 
     many = [part(f"{i}", ["8"]) for i in range(MAX_PARTS - 9)]
     hold_all(many)
     link = part("link", [f"{version}" for version in range(1, 9)], kind=name(0, 0), counts={name(1): 0})
-    assert put(link) == "complete"
+    assert answer(link) == "complete"
     assert Client().stats("revised")["versions"] == [{"version": 8, "open": 0}]
     return "revised", parts + many + [link]
 
 
 def most_parts_amended():
     """Each part of a set that can take no more is amended, and the last of them releases it."""
-    declare("mended", [{"name": "header"}, {"name": "line", "count_from": "header"}])
+    declare("mended", HEADER_AND_LINES)
     keys = [f"{i}".ljust(128, '"') for i in range(1000)]
-    header = dict(recipe="mended", kind="header", id="h", keys=keys, counts={"line": MAX_PARTS})
-    lines = [dict(recipe="mended", kind="line", id=f"{i}", keys=keys[:1]) for i in range(MAX_PARTS - 1)]
+    header = put_request("mended", "header", "h", keys, counts={"line": MAX_PARTS})
+    lines = [put_request("mended", "line", f"{i}", keys[:1]) for i in range(MAX_PARTS - 1)]
     hold_all([header] + lines)
 
     lines = [dict(line, body=line["id"]) for line in lines]
-    hold_all(lines, op="amend")
-    assert amend(dict(header, keys=keys[::-1], counts={"line": len(lines)})) == "complete"
+    hold_all([amendment(line) for line in lines])
+    assert answer(amendment(header, keys=keys[::-1], counts={"line": len(lines)})) == "complete"
     return "mended", lines + [header]
 
 
@@ -167,23 +160,23 @@ def most_bytes_amended():
     declare("grown", [{"name": "page", "count": 17}])
 
     def page(number, size, letter="x"):
-        return dict(recipe="grown", kind="page", id=f"{number:02}", keys=["k"], body=letter * size)
+        return put_request("grown", "page", f"{number:02}", ["k"], body=letter * size)
 
     hold_all([page(number, 1) for number in range(16)])
-    longest = MAX_LINE - len(encode(dict(page(0, 0), op="amend")))
+    longest = MAX_LINE - len(encode(amendment(page(0, 0))))
     pages = [page(number, longest) for number in range(15)]
-    hold_all(pages, op="amend")
+    hold_all([amendment(each) for each in pages])
 
     overhead = 2 * ITEM_WEIGHT + len('""')
     room = MAX_WEIGHT - 15 * (longest + overhead) - overhead
-    assert amend(page(15, room + 1)) == "too_large"
-    assert amend(page(15, room)) == "held"
-    assert amend(page(15, room, "y")) == "held"
-    assert put(page(16, 0)) == "too_large"
+    assert answer(amendment(page(15, room + 1))) == "too_large"
+    assert answer(amendment(page(15, room))) == "held"
+    assert answer(amendment(page(15, room, "y"))) == "held"
+    assert answer(page(16, 0)) == "too_large"
 
-    assert amend(page(15, room - overhead)) == "held"
-    assert put(page(16, 1)) == "too_large"
-    assert put(page(16, 0)) == "complete"
+    assert answer(amendment(page(15, room - overhead))) == "held"
+    assert answer(page(16, 1)) == "too_large"
+    assert answer(page(16, 0)) == "complete"
     return "grown", pages + [page(15, room - overhead), page(16, 0)]
 
 
@@ -192,5 +185,5 @@ with Server() as server:
     bundles += [most_parts_amended(), most_bytes_amended()]
     server.kill_and_restart()
     for bundle in bundles:
-        consume(*bundle)
+        expect_one_bundle(*bundle)
     server.shut_down()

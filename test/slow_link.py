@@ -5,7 +5,7 @@ import time
 from concurrent.futures import ThreadPoolExecutor
 
 from harness import (
-    ETHERNET, SMALL_WINDOW, WIDEST, Client, Server, declaration, declare_x, fill, part_of_x, put,
+    ETHERNET, SMALL_WINDOW, WIDEST, Client, Server, declaration, declare_x, fill, lone_line, part_of_x, put_request,
     wait_until_none_is_open,
 )
 
@@ -23,7 +23,7 @@ def receive_slowly(client):
 
 
 def slow_consumers_get_their_bundles(megabytes, consumers, least_bundles):
-    def consume(client):
+    def take_slowly(client):
         client.send(op="take", recipe="x")
         delivery = receive_slowly(client)["delivery"]
         if delivery is None:
@@ -41,7 +41,7 @@ def slow_consumers_get_their_bundles(megabytes, consumers, least_bundles):
 
         clients = [Client(ETHERNET) for _ in range(consumers)]
         with ThreadPoolExecutor(consumers) as pool:
-            assert sum(pool.map(consume, clients)) == min(bundles, consumers)
+            assert sum(pool.map(take_slowly, clients)) == min(bundles, consumers)
 
 
 # Each of these fills the server with sets that are large in one of the ways that a delivery can be.
@@ -66,7 +66,7 @@ def many_keys(producer):
 
 def long_reports(producer):
     producer.expect_ok(**declaration("x", WIDEST, timeout_ms=1))
-    count = fill(producer, lambda number: put("x", "line", f"{number}", f"{number}"))
+    count = fill(producer, lambda number: lone_line("x", number))
     wait_until_none_is_open("x")
     missing = [dict(need=need["name"], kinds=need["kinds"], have=0, needed=1) for need in WIDEST[1:]]
     return "expired", count, lambda delivery: delivery["missing"] == missing
@@ -75,7 +75,7 @@ def long_reports(producer):
 def many_missed_sets(producer):
     declare_x(producer)
     sets = sorted(producer.expect_ok(**part_of_x(number, 0))["set"] for number in range(1000))
-    count = fill(producer, lambda number: dict(put("x", "a", f"late{number}", ""), keys=[f"{i}" for i in range(1000)]))
+    count = fill(producer, lambda number: put_request("x", "a", f"late{number}", [f"{i}" for i in range(1000)]))
     return "late", count, lambda delivery: sorted(missed["set"] for missed in delivery["late_for"]) == sets
 
 
