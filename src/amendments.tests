@@ -5,17 +5,15 @@ import runtime
 import tasks
 import server/scenarios { close, kill, move_clock, start, wait }
 import ./client {
-  Rules, ack, amendment, delivered, field, header, header_need, header_with, line_need, nothing, ok,
-  parcel_need, part, part_names, payment_need, put, put_order, refusal, revise_to, send, take_from,
-  versions_in_use, with_body, with_member, with_server,
+  Rules, ack, amendment, delivered, field, header, header_and_lines, header_need, header_with, held,
+  held_already, line_need, nothing, ok, parcel_need, part, part_names, payment_need, put, put_order,
+  refusal, refused, revise_to, send, stat, stats, take_from, versions_in_use, with_body,
+  with_member, with_server,
 }
 
 with scenarios
 
 const paid_order = Rules { timeout_ms: 6_000, needs: [header_need, line_need, payment_need] }
-
-const held = `{"ok":true,"duplicate":false,"status":"held"}`
-const held_already = `{"ok":true,"duplicate":true,"status":"held"}`
 
 // In version 2, a header has to announce parcels too.
 fn revise_to_add_parcels(first: Rules = paid_order) {
@@ -28,13 +26,9 @@ fn line(id: Str, body: Str) -> Text { with_body(part("line", id, ["a"]), body) }
 
 fn payment() -> Text { part("payment", "1", ["a"]) }
 
-fn conflict(message: Str) -> Text {
-  `{"ok":false,"error":"conflict","message":` + json.quote(message) + "}"
-}
+fn conflict(message: Str) -> Text { refused("conflict", message) }
 
-fn stats() -> Text { send("admin", `{"op":"stats","recipe":"order"}`) }
-
-fn weight() -> Text { json.parse(stats()).at("stats").at("weight").json() }
+fn weight() -> Text { stat("weight") }
 
 // Returns a member of each of a delivery's parts, as JSON.
 fn of_each_part(reply: Str, name: Str) -> List<Text> {
@@ -226,6 +220,20 @@ test "the quota counts the new weight in place of the old" {
     expect refusal(amendment(line("1", text_of("x", longest + 1)))) == "full"
     expect amend(line("1", text_of("x", longest))) == held and weight() == "{1 << 20}"
     expect amend(line("2", `"ab"`)) == held and weight() == "{(1 << 20) - 599_998}"
+  })
+}
+
+test "under a lowered quota, an amendment has to be a duplicate or get back within it" {
+  with_server(header_and_lines, flags: ["--quota-mb", "2"], () => {
+    for id in ["1", "2"] { expect put(line(id, text_of("x", 600_000))) == "held" }
+    expect weight() == "1201028"
+
+    kill()
+    for connection in ["admin", "producer"] { close(connection) }
+    start(client.listen + ["--quota-mb", "1"])
+    expect amend(line("1", text_of("x", 600_000))) == held_already
+    expect amend(line("1", text_of("x", 500_000))) == refused("full", "order has used up its quota")
+    expect amend(part("line", "1", ["a"])) == held and weight() == "601030"
   })
 }
 

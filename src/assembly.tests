@@ -4,8 +4,9 @@ import tasks
 import server/scenarios
 import server/scenarios { wait }
 import ./client {
-  Rules, ack, declaration, declare, delivered, field, header, nothing, ok, order, part, part_names,
-  put, put_order, refusal, send, take_from, with_member, with_server,
+  Rules, ack, declaration, declare, delivered, field, header, header_and_lines, held, held_already,
+  nothing, ok, order, part, part_names, put, put_order, refusal, refused, send, take_from,
+  with_body, with_member, with_server,
 }
 
 with scenarios
@@ -175,6 +176,18 @@ test "an id can't be used for a different part" {
     expect refusal(with_member(header("1", ["k"], 1), `"body":[1,3]`)) == "conflict"
     expect refusal(with_member(header("1", ["k"], 2), `"body":[1,2]`)) == "conflict"
     expect refusal(with_member(header("1", ["j"], 1), `"body":[1,2]`)) == "conflict"
+  })
+}
+
+test "only white space may differ in a retry's body, in a short line or a long one" {
+  padding = " ".repeat(each(0, 5_000))
+  with_server(header_and_lines, () => {
+    replies = [`{"a":1,"b":2}`, `{ "a": 1, "b": 2 }`, `{"b":2,"a":1}`, `{"a":1,"a":2}`].map(
+      body => send("producer", with_body(part("line", "1", ["k"]), "{body}{padding}"))
+    )
+    expect replies[0] == held and replies[1] == held_already
+    expect replies[2] == refused("conflict", "a different line already has that id")
+    expect field(replies[3], "error") == "bad_request"
   })
 }
 

@@ -24,6 +24,8 @@ pub const funding_need = `{"name":"funding","kinds":["payment","approval"],"or_m
 // The recipe from SPEC.md.
 pub const order = Rules { timeout_ms: 60_000, needs: [header_need, line_need, funding_need] }
 
+pub const header_and_lines = Rules { timeout_ms: 600_000, needs: [header_need, line_need] }
+
 pub fn declaration(rules: Rules) -> Text { request_with("declare", rules).finish() }
 
 pub fn revision(rules: Rules, version: Int) -> Text {
@@ -47,10 +49,10 @@ pub fn revise_to(rules: Rules, version: Int) {
 
 // ## Servers
 
-pub const listen: List<Str> = ["--listen", "127.0.0.1:8090"]
+pub const listen: List<Text> = ["--listen", "127.0.0.1:8090"]
 
 // Starts a server, declares its first recipe, and runs `scenario` against it.
-pub fn with_server(rules: Rules = order, flags: [Str] = [], scenario: fn()) {
+pub fn with_server(rules: Rules = order, flags: [Text] = [], scenario: fn()) {
   scenarios.run(main.main, settings: listen + flags, () => {
     declare(rules)
     scenario()
@@ -131,6 +133,14 @@ pub fn take_request(queue: Str) -> Text { `{"op":"take","recipe":"order","queue"
 
 pub fn take_from(queue: Str) -> Text { send("consumer", take_request(queue)) }
 
+pub const held = `{"ok":true,"duplicate":false,"status":"held"}`
+pub const held_already = `{"ok":true,"duplicate":true,"status":"held"}`
+
+// The whole reply to a request that's refused.
+pub fn refused(code: Str, message: Str) -> Text {
+  json.object().put("ok", false).put("error", code).put("message", message).finish()
+}
+
 pub const nothing = `{"ok":true,"delivery":null}`
 
 // Returns a member of the delivery in a reply to `take`, as JSON.
@@ -156,8 +166,12 @@ pub fn about(op: Str, reply: Str) -> Text {
 
 pub fn ack(reply: Str) -> Text { send("consumer", about("ack", reply)) }
 
-// Returns the `versions` in the order recipe's stats, as JSON.
-pub fn versions_in_use() -> Text {
-  reply = send("admin", `{"op":"stats","recipe":"order"}`)
-  json.parse(reply).at("stats").at("versions").json() catch _ { reply }
+pub fn stats() -> Text { send("admin", `{"op":"stats","recipe":"order"}`) }
+
+// Returns a member of the order recipe's stats, as JSON.
+pub fn stat(name: Str) -> Text {
+  reply = stats()
+  json.parse(reply).at("stats").at(name).json() catch _ { reply }
 }
+
+pub fn versions_in_use() -> Text { stat("versions") }

@@ -17,7 +17,8 @@ test "a malformed request is explained, and the connection stays open" {
 
 test "a line that isn't JSON closes the connection, and the lines after it aren't run" {
   with_server(() => {
-    reply = write_bytes("a", "HELLO\n{declaration(order)}\n", 1s)
+    line = each(Text("HELLO"), "x".repeat(5_000))
+    reply = write_bytes("a", "{line}\n{declaration(order)}\n", 1s)
     expect reply.bytes()
       == `{"ok":false,"error":"bad_request","message":"the line isn't JSON"}` + "\n"
     expect reply.is_closed()

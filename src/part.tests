@@ -1,7 +1,10 @@
-// Ids and keys, against the real main.
+// Ids, keys and receipts, against the real main.
 import json
 import server/scenarios
-import ./client { ack, amendment, ok, put, refusal, send, with_old_data, with_server }
+import ./client {
+  ack, amendment, field, header_and_lines, ok, part, put, refusal, refused, send, with_old_data,
+  with_server,
+}
 
 with scenarios
 
@@ -23,8 +26,41 @@ test "an id or a key with a control character is refused" {
   })
 }
 
-// The last build that accepted them saved this. It has a bundle of the recipe `x`, whose one part
-// has `odd` as its id and its key.
+const rule = "must be 1 to 128 bytes, with no control characters"
+
+test "an id or a key is measured in bytes" {
+  with_server(header_and_lines, () => {
+    longest = "é".repeat(64)
+    expect put(part("line", longest, [longest])) == "held"
+    for too_long in [part("line", "{longest}x", [longest]), part("line", longest, ["{longest}x"])] {
+      reply = send("producer", too_long)
+      expect field(reply, "error") == "bad_request" and field(reply, "message").ends_with(rule)
+    }
+  })
+}
+
+test "an id that's empty or has any control character is refused in the same words" {
+  with_server(() => {
+    expect send("producer", line(each("", `x\u0001`, `x\u007f`), "x"))
+      == refused("bad_request", "\"id\": {rule}")
+  })
+}
+
+test "a receipt is only malformed if it has a control character below U+0020, or the wrong size" {
+  with_server(header_and_lines, () => {
+    (op, more) = each(("ack", ""), ("nack", ""), ("extend", `,"lease_ms":1`))
+    replies = [Text(`x\u007f`), "x".repeat(128), `x\u0001`, "x".repeat(129), ""].map(
+      receipt => send("consumer", `{"op":"` + op + `","receipt":"` + receipt + "\"{more}}")
+    )
+    for reply in replies[..2] { expect field(reply, "error") == "stale_receipt" }
+    for reply in replies[2..] {
+      expect reply == refused("bad_request", "\"receipt\": {rule}")
+    }
+  })
+}
+
+// The last build that accepted control characters saved this. It has a bundle of the recipe `x`,
+// whose one part has `odd` as its id and its key.
 const odd = "x\u{7f}\u{85}"
 const old_journal: [u8] = embed "../test/with_control_characters.journal"
 const old_journal_saved_at = Moment.from_ms(1_799_293_585_000)

@@ -1,9 +1,9 @@
 // Consumers' requests, against the real main.
 import tasks
-import server/scenarios { wait }
+import server/scenarios { close, wait }
 import ./client {
-  about, ack, delivered, field, header, nothing, ok, part_names, put, put_order, refusal, send,
-  take_from, take_request, with_member, with_server,
+  about, ack, delivered, field, header, header_and_lines, nothing, ok, part_names, put, put_order,
+  refusal, send, take_from, take_request, with_member, with_server,
 }
 
 with scenarios
@@ -39,6 +39,19 @@ test "bundles are delivered in the order that they were completed" {
     expect part_names(take_from("bundles")) == "header/2 payment/2"
     expect part_names(take_from("bundles")) == "header/1 payment/1"
     expect take_from("bundles") == nothing
+  })
+}
+
+test "a bundle's parts are in order as text, and its lease outlasts its connection" {
+  with_server(header_and_lines, () => {
+    for id in ["2", "10", "a", "B"] { expect put(client.part("line", id, ["k"])) == "held" }
+    expect put(header("h", ["k"], 4)) == "complete"
+    bundle = send("first", take_request("bundles"))
+    expect part_names(bundle) == "header/h line/10 line/2 line/B line/a"
+
+    close("first")
+    expect take_from("bundles") == nothing
+    expect ack(bundle) == ok
   })
 }
 

@@ -1,7 +1,10 @@
 // Large deliveries, against the real main.
 import json
 import server/scenarios { wait, write_bytes }
-import ./client { ack, header, ok, part_names, put, take_request, with_member, with_server }
+import ./client {
+  ack, header, header_and_lines, nothing, ok, part_names, put, send, stat, take_request,
+  with_member, with_server,
+}
 
 with scenarios
 
@@ -36,6 +39,28 @@ test "a slow consumer gets all of a bundle, unless another acknowledges it first
     } else {
       expect client.delivered(first, "parts") == client.delivered(second, "parts")
     }
+  })
+}
+
+// slow/stalled_consumer.py does this on a real clock.
+test "a consumer that reads nothing is reset after a minute, and keeps its lease" {
+  set_time_limit(120s)
+  (silence, is_reset) = each((55s, false), (65s, true))
+  with_server(header_and_lines, () => {
+    request = with_member(take_request("bundles"), `"lease_ms":600000,"wait_ms":600000`)
+    expect send("stalled", request, 1s) == ""
+
+    body = json.quote("x".repeat(1_000_000))
+    for id in 0..16 {
+      expect put(client.with_body(client.part("line", "{id}", ["k"]), body)) == "held"
+    }
+
+    expect put(header("h", ["k"], 16)) == "complete"
+    wait(silence)
+
+    reply = write_bytes("stalled", "", 5s)
+    expect reply.is_closed() == is_reset and reply.bytes().ends_with("\n") != is_reset
+    expect client.take_from("bundles") == nothing and stat("bundles") == "1"
   })
 }
 

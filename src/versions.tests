@@ -2,10 +2,10 @@
 import tasks
 import server/scenarios { close, kill, move_clock, start, wait }
 import ./client {
-  Rules, ack, declaration, delivered, field, funding_need, header, header_need, header_with,
-  line_need, nothing, ok, order, parcel_need, part, part_names, payment_need, put, put_order,
-  refusal, request_with, revise_to, revision, send, take_from, versions_in_use, with_member,
-  with_old_data, with_server,
+  Rules, ack, declaration, delivered, field, funding_need, header, header_and_lines, header_need,
+  header_with, line_need, nothing, ok, order, parcel_need, part, part_names, payment_need, put,
+  put_order, refusal, refused, request_with, revise_to, revision, send, take_from, versions_in_use,
+  with_member, with_old_data, with_server,
 }
 
 with scenarios
@@ -136,6 +136,15 @@ test "a part's kind and counts have to fit the same version" {
     revise_to(covers, 2)
     expect refusal(header_with("1", ["a"], `{"line":1,"parcel":0}`)) == "bad_request"
     expect refusal(with_member(part("cover", "1", ["a"]), `"counts":{"line":1}`)) == "bad_request"
+  })
+}
+
+test "a part that fits no version is told why it doesn't fit the current one" {
+  with_server(header_and_lines, () => {
+    expect put(part("line", "1", ["k"])) == "held"
+    revise_to(Rules { ..header_and_lines, needs: [header_need, line_need, parcel_need] }, 2)
+    expect send("producer", header_with("h", ["k"], `{"line":0,"box":1}`))
+      == refused("bad_request", "a part of kind header must give a count for parcel")
   })
 }
 

@@ -35,6 +35,20 @@ def an_idle_crowd_empties_it(megabytes, most):
         empty(clients, bundles)
 
 
+def a_place_comes_free():
+    with Server(64):
+        clients = [Client()]
+        declare_x(clients[0])
+        clients += open_until_turned_away()
+        assert len(clients) == 416, len(clients)
+        refusal = {"ok": False, "error": "full", "message": "the server has no room for this connection"}
+        assert Client().call(op="stats", recipe="x") == refusal
+
+        clients.pop().close()
+        time.sleep(1)
+        Client().stats("x")
+
+
 # Each of these is something that every client but one does, while that one empties the server.
 
 
@@ -129,6 +143,7 @@ def consumers_outlast_costly_producers():
 
 
 if __name__ == "__main__":
+    a_place_comes_free()
     an_idle_crowd_empties_it(64, most=1_200)
     an_idle_crowd_empties_it(128, most=3_500)
     for each_act in (wait, ask_without_reading, pause_in_a_part, retry_a_large_part):

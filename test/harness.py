@@ -84,12 +84,16 @@ def encode(request):
 class Client:
     def __init__(self, *options):
         """Each option is the arguments for a call of setsockopt."""
-        connection = socket.socket()
+        self.socket = socket.socket()
         for option in options:
-            connection.setsockopt(*option)
-        connection.settimeout(60)
-        connection.connect(("127.0.0.1", PORT))
-        self.file = connection.makefile("rwb")
+            self.socket.setsockopt(*option)
+        self.socket.settimeout(60)
+        self.socket.connect(("127.0.0.1", PORT))
+        self.file = self.socket.makefile("rwb")
+
+    def close(self):
+        self.file.close()
+        self.socket.close()
 
     def write(self, data):
         self.file.write(data)
