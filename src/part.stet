@@ -8,15 +8,18 @@ import ./tally { Contribution }
 const max_keys = 1_000
 const item_weight = 256  // for the part itself, and for each of its keys and counts
 
-// A part's id, or a key that links parts. One that an earlier build saved may have a control
-// character from U+007F to U+009F.
-pub type Identifier = Text
-  where 1 <= it.size <= 128 and it.bytes.all(byte => byte >= ' '),
-    "must be 1 to 128 bytes, with no control characters"
+// A part's id, or a key that links parts, as it's stored. Earlier builds accepted the control
+// characters from U+007F to U+009F, so this has to go on letting those in.
+pub type Identifier = Text where is_storable(it)
+
+fn is_storable(text: Str) -> Bool {
+  1 <= text.size <= 128 and text.bytes.all(byte => byte >= ' ')
+}
 
 // An id or a key as a producer may send it.
-pub type SentIdentifier = Identifier
-  where not it.has_controls(), "must be 1 to 128 bytes, with no control characters"
+pub type SentIdentifier = Text
+  where is_storable(it) and not it.has_controls(),
+    "must be 1 to 128 bytes, with no control characters"
 
 pub type Keys = List<SentIdentifier> where 1 <= it.size <= max_keys, "must have 1 to 1000 keys"
 
@@ -41,7 +44,7 @@ pub fn Submission.contribution(self) -> Contribution {
 pub fn Submission.distinct_keys(self) -> List<Identifier> {
   claim every key: Identifier { result.has(key) == @keys.any(own => own == key) }
 
-  Set.of(@keys).keys().sorted()
+  Set.of(@keys).map(key => Identifier(key)).sorted()
 }
 
 // The body as it was written, less any white space between its tokens.

@@ -3,11 +3,16 @@
 import json { Json }
 import server/saved_state { Tx }
 import ./delivery { Delivery, Receipt }
-import ./part { Identifier }
 import ./recipe { Milliseconds, Name, PositiveMilliseconds, Version }
 import ./refusal { Refusal }
 import ./state { ClosedSet, Queue, SetId, State }
 import ./validity { amends_no_part, keeps_valid }
+
+// A receipt as a consumer may send it. Clients already know this message, though it says more than
+// the rule does: a receipt with U+007F to U+009F in it is let in, and then refused as stale.
+pub type SentReceipt = Text
+  where 1 <= it.size <= 128 and it.bytes.all(byte => byte >= ' '),
+    "must be 1 to 128 bytes, with no control characters"
 
 pub data Take is Json {
   recipe: Name,
@@ -16,11 +21,11 @@ pub data Take is Json {
   wait_ms: Milliseconds = 0,
 }
 
-pub data Ack is Json { receipt: Identifier }
+pub data Ack is Json { receipt: SentReceipt }
 
-pub data Nack is Json { receipt: Identifier, delay_ms: Milliseconds = 0 }
+pub data Nack is Json { receipt: SentReceipt, delay_ms: Milliseconds = 0 }
 
-pub data Extend is Json { receipt: Identifier, lease_ms: PositiveMilliseconds }
+pub data Extend is Json { receipt: SentReceipt, lease_ms: PositiveMilliseconds }
 
 pub data Stats is Json { recipe: Name }
 
