@@ -569,9 +569,11 @@ fn World.check_report(self, parcel: Parcel, set: Closed) {
 
   if set.queue is :expired {
     (missing, surplus) = set.shape.faults(set.messages)
-    expect read_all(start => reading.missing_from(@tables, parcel.set, start)).map(as_fault)
+    expect read_all(start => reading.mismatches_from(@tables, parcel.set, :missing, start))
+        .map(as_fault)
       == missing
-    expect read_all(start => reading.surplus_from(@tables, parcel.set, start)).map(as_fault)
+    expect read_all(start => reading.mismatches_from(@tables, parcel.set, :surplus, start))
+        .map(as_fault)
       == surplus
   }
 

@@ -42,7 +42,7 @@ pub data Backlog is Json {
 pub data VersionInUse is Json { version: Version, open: Int }
 
 // What a consumer is told about a set, before its report and its parts.
-pub data Parcel is Json {
+pub data Parcel {
   set: SetId,
   receipt: Receipt,
   attempt: Size,

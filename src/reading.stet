@@ -1,4 +1,9 @@
 // Reads a closed set a little at a time, so that a delivery never has a copy of anything large.
+//
+// Another consumer may acknowledge the set between two reads. Its parts can't be read from then on,
+// since their bodies are dropped. Its report is in the set's own row, which doesn't change, so that
+// can be read until the set is forgotten. A delivery ends with its parts, so it's cut off either
+// way.
 import ./part { Identifier, PartKey }
 import ./recipe { Count, Name }
 import ./state { MissedSet, SetId, State }
@@ -15,6 +20,8 @@ pub data Excerpt<T> { content: T, next: Size? }
 
 // All of a part but its keys and its body.
 pub data DeliveredPart { key: PartKey, counts: Map<Name, Count>, received_at: Moment }
+
+// ## A set's parts
 
 // Returns a closed set's next part, or none after the last.
 pub fn part_after(state: State, id: SetId, last: PartKey?) -> DeliveredPart?
@@ -74,34 +81,44 @@ pub fn body_from(
   }) else panic("a body is kept until its set is acknowledged")
 }
 
-pub fn missing_from(state: State, id: SetId, start: Size) -> Excerpt<List<Mismatch>>
-    fails AlreadyAcknowledged {
-  claim if succeeds {
-    state.closed_sets.row(id)?.outcome is some(:expired(report))
-      and is_excerpt(result, report.missing, start)
-  }
+// Once a set is acknowledged it may be forgotten, and its parts' ids given to others.
+fn check_unacknowledged(state: State, id: SetId) fails AlreadyAcknowledged {
+  claim succeeds == is_unacknowledged(state, id)
 
-  state.closed_sets.read(id, set => {
-    :expired(report) = set.outcome else panic("the set has expired")
-    excerpt(report.missing, start, lines_per_excerpt)
-  }) else fail AlreadyAcknowledged {}
+  if state.closed_sets.read(id, set => set.delivery.is_acknowledged()) != false {
+    fail AlreadyAcknowledged {}
+  }
 }
 
-pub fn surplus_from(state: State, id: SetId, start: Size) -> Excerpt<List<Mismatch>>
-    fails AlreadyAcknowledged {
+// ## A set's report
+
+// The two lists in an expired set's report. A delivery gives them in this order, under these names.
+pub type Mismatches = missing | surplus
+
+pub fn mismatches_from(
+  state: State,
+  id: SetId,
+  list: Mismatches,
+  start: Size,
+) -> Excerpt<List<Mismatch>> fails AlreadyAcknowledged {
+  claim fails == is_forgotten(state, id)
   claim if succeeds {
     state.closed_sets.row(id)?.outcome is some(:expired(report))
-      and is_excerpt(result, report.surplus, start)
+      and is_excerpt(result, if list is :missing { report.missing } else { report.surplus }, start)
   }
 
   state.closed_sets.read(id, set => {
     :expired(report) = set.outcome else panic("the set has expired")
-    excerpt(report.surplus, start, lines_per_excerpt)
+    match list {
+      :missing => excerpt(report.missing, start, lines_per_excerpt)
+      :surplus => excerpt(report.surplus, start, lines_per_excerpt)
+    }
   }) else fail AlreadyAcknowledged {}
 }
 
 pub fn late_for_from(state: State, id: SetId, start: Size) -> Excerpt<List<MissedSet>>
     fails AlreadyAcknowledged {
+  claim fails == is_forgotten(state, id)
   claim if succeeds {
     state.closed_sets.row(id)?.outcome is some(:late(missed)) and is_excerpt(result, missed, start)
   }
@@ -112,14 +129,7 @@ pub fn late_for_from(state: State, id: SetId, start: Size) -> Excerpt<List<Misse
   }) else fail AlreadyAcknowledged {}
 }
 
-// Once a set is acknowledged it may be forgotten, and its parts' ids given to others.
-fn check_unacknowledged(state: State, id: SetId) fails AlreadyAcknowledged {
-  claim succeeds == is_unacknowledged(state, id)
-
-  if state.closed_sets.read(id, set => set.delivery.is_acknowledged()) != false {
-    fail AlreadyAcknowledged {}
-  }
-}
+// ## Excerpts
 
 fn excerpt<T: Copy + Owned + Equal>(items: [T], start: Size, count: Size) -> Excerpt<List<T>> {
   claim is_excerpt(result, items, start)
@@ -137,6 +147,8 @@ fn start_of_rest(end: Size, size: Size) -> Size? {
 spec fn is_unacknowledged(state: State, id: SetId) -> Bool {
   state.closed_sets.row(id) is some(set) and set.delivery.custody is not :acknowledged(_, _)
 }
+
+spec fn is_forgotten(state: State, id: SetId) -> Bool { state.closed_sets.row(id) is none }
 
 // So a caller that follows `next` from 0 gets each item once, and in order.
 spec fn is_excerpt<T: Copy + Owned + Equal>(

@@ -4,7 +4,7 @@ import json { Json }
 import server/listener
 import ./part { PartKey }
 import ./queues { Parcel }
-import ./reading { AlreadyAcknowledged, Excerpt }
+import ./reading { AlreadyAcknowledged, Excerpt, Mismatches }
 import ./state { Queue, SetId, State, database }
 
 const piece_size = 8 << 10
@@ -12,7 +12,8 @@ const piece_size = 8 << 10
 // Returns the end of the reply, for the caller to send, which for a small set is all of it. Each
 // piece is read from the latest state, so that a slow consumer doesn't keep an old one in memory.
 pub fn stream_delivery(edit connection: listener.Connection, parcel: Parcel, queue: Queue) -> Text {
-  var reply = Reply { unsent: `{"ok":true,"delivery":` + json.encode(parcel).trim_suffix("}") }
+  var reply = Reply { unsent: `{"ok":true,"delivery":` }
+  reply.open_delivery(parcel)
   {
     reply.add_report(edit connection, parcel.set, queue)
     reply.add_parts(edit connection, parcel.set)
@@ -26,12 +27,24 @@ pub fn stream_delivery(edit connection: listener.Connection, parcel: Parcel, que
 
 type Reply { unsent: Text }
 
+// The delivery's object is left open, since the report and the parts are members of it too.
+fn Reply.open_delivery(edit self, parcel: Parcel) {
+  @unsent.add(`{"set":` + json.quote(parcel.set))
+  @add_member("receipt", parcel.receipt)
+  @add_member("attempt", parcel.attempt)
+  @add_member("closed_at", parcel.closed_at)
+  if parcel.version is some(version) { @add_member("version", version) }
+}
+
 fn Reply.add_report(edit self, edit connection: listener.Connection, set: SetId, queue: Queue) {
   match queue {
     :bundles => {}
-    :expired => {
-      @add_list(edit connection, "missing", (state, at) => reading.missing_from(state, set, at))
-      @add_list(edit connection, "surplus", (state, at) => reading.surplus_from(state, set, at))
+    :expired => for list in Mismatches.all {
+      @add_list(
+        edit connection,
+        list.name,
+        (state, at) => reading.mismatches_from(state, set, list, at),
+      )
     }
     :late =>
       @add_list(edit connection, "late_for", (state, at) => reading.late_for_from(state, set, at))
