@@ -5,6 +5,7 @@ part assembly_proofs
 import server/saved_state { Tx }
 import ./counting { all_members, contents, contributions, members }
 import ./delivery { Delivery }
+import ./expiring
 import ./memory
 import ./part { Identifier, PartKey, Submission }
 import ./recipe { Name, Recipe, Version, max_set_parts }
@@ -18,8 +19,6 @@ import ./versions
 
 // This keeps a merge within what one change may write.
 const max_set_weight = 16 << 20
-
-const keys_per_batch = 500
 
 // Where a part is now. An open set's id isn't given out, since a merge may end it.
 pub type Placement = held | complete(SetId) | expired(SetId) | late(SetId)
@@ -266,7 +265,7 @@ fn place(edit state: State, edit tx: Tx, submission: Submission, current: Recipe
 
   // The timer may be behind, as after a restart, and that mustn't let a part in after the deadline.
   linked = linked_sets(state, submission)
-  expire_those_due(edit state, linked, tx.now)
+  expiring.expire_those_due(edit state, linked, tx.now)
   missed = linked.filter_map(id => missed_set(state, id))
   prove missed.is_empty() == every id in linked { state.closed_sets.row(id) is none }
   prove missed.is_empty() == every id in linked { not has_ended(old state, id, tx.now) }
@@ -524,72 +523,14 @@ fn placement(state: State, id: SetId) -> Placement {
   }
 }
 
-fn expire_those_due(edit state: State, sets: [SetId], now: Moment) {
-  claim keeps_valid(old state, state)
-  claim keeps_closed_sets(old state, state)
-  claim only_expires(old state, state, sets, now) and versions.only_retires(old state, state)
-  claim if every id in sets { not has_ended(old state, id, now) } { identical(state, old state) }
-
-  claim closes_rightly(old state, state, now)
-
-  for id in sets {
-    invariant keeps_valid(old state, state) and keeps_closed_sets(old state, state)
-    invariant if every other in sets { not has_ended(old state, other, now) } {
-      identical(state, old state)
-    }
-
-    expire_if_due(edit state, id, now)
-  }
-}
-
-// Moves an open set to the expired queue, if its deadline has come.
-pub fn expire_if_due(edit state: State, id: SetId, now: Moment) {
-  claim keeps_valid(old state, state) and amends_no_part(old state, state)
-  claim keeps_closed_sets(old state, state)
-  claim only_expires(old state, state, [id], now) and versions.only_retires(old state, state)
-  claim closes_rightly(old state, state, now)
-
-  set = state.open_sets.get(id) else return
-  if now < set.deadline { return }
-  recipe = version_in_use(state, set.recipe, set.version)
-  state.open_sets.remove(id)
-  close(edit state, id, set.recipe, recipe, :expired(set.tally.shortfall(recipe)), now)
-  versions.retire_if_unused(edit state, set.recipe, set.version)
-}
-
-// Frees a closed set's keys and its parts' ids, if it has been remembered for long enough. A large
-// set takes several calls, since this has to work when memory is short.
-pub fn forget_if_due(edit state: State, id: SetId, now: Moment) {
-  claim keeps_valid(old state, state) and amends_no_part(old state, state)
-
-  var set = state.closed_sets.get(id) else return
-  forget_at = set.forget_at() else return
-  if now < forget_at { return }
-
-  for key in next_batch(state, id) { state.parts.remove(key) }
-  proof if is_valid(old state) { validity.other_tallies_stay_right(old state, state, id) }
-  if state.parts.count_by(it => it.set, id) == 0 { return state.closed_sets.remove(id) }
-
-  set.remember_ms += 1  // A timer's step has to move its row's time.
-  state.closed_sets.put(id, set)
-}
-
-fn next_batch(state: State, id: SetId) -> List<PartKey> {
-  claim every key in result { state.parts.row(key)?.set == id }
-
-  var batch = List<PartKey>(), key_count = 0
-  for row in state.parts.all_with_key(it => it.set, id) {
-    invariant every key in batch { state.parts.row(key)?.set == id }
-
-    batch.push(row.key())
-    key_count += row.value().keys.size
-    if key_count >= keys_per_batch { break }
-  }
-
-  batch
-}
-
-fn close(edit state: State, id: SetId, name: Name, recipe: Recipe, outcome: Outcome, now: Moment) {
+pub fn close(
+  edit state: State,
+  id: SetId,
+  name: Name,
+  recipe: Recipe,
+  outcome: Outcome,
+  now: Moment,
+) {
   state.closed_sets.insert(id, ClosedSet {
     recipe: name,
     outcome,
@@ -600,7 +541,7 @@ fn close(edit state: State, id: SetId, name: Name, recipe: Recipe, outcome: Outc
   })
 }
 
-fn version_in_use(state: State, name: Name, version: Version) -> Recipe {
+pub fn version_in_use(state: State, name: Name, version: Version) -> Recipe {
   recipe = state.version(name, version) else panic("a version with open sets is kept")
   if recipe.version != version { panic("a version is kept under its own number") }
   recipe

@@ -3,23 +3,9 @@ part of assembly
 
 // ## Terms
 
-spec fn keeps_closed_sets(before: State, after: State) -> Bool {
+pub spec fn keeps_closed_sets(before: State, after: State) -> Bool {
   every id: SetId {
     if before.closed_sets.row(id) is some(set) { after.closed_sets.row(id) == set }
-  }
-}
-
-// Those of `sets` whose deadline has come have expired, and nothing else has changed.
-spec fn only_expires(before: State, after: State, sets: [SetId], now: Moment) -> Bool {
-  identical(after.parts, before.parts) and every id: SetId {
-    if sets.has(id) and before.open_sets.row(id) is some(was) and now >= was.deadline {
-      after.open_sets.row(id) is none
-        and after.closed_sets.row(id) is some(set)
-        and set.outcome is :expired(_)
-    } else {
-      after.open_sets.row(id) == before.open_sets.row(id)
-        and after.closed_sets.row(id) == before.closed_sets.row(id)
-    }
   }
 }
 

@@ -5,6 +5,8 @@ import server/saved_state { Tx }
 import ./assembly
 import ./client
 import ./delivery { Delivery }
+import ./expiring
+import ./forgetting
 import ./part { PartKey, Submission }
 import ./queues
 import ./recipe { Declaration }
@@ -318,7 +320,7 @@ test "an acknowledged set's parts can't go, one or all, until its time is up" {
   expect rule_broken_at(time, acknowledged(), (tables, _) => tables.parts.remove(bundled_header))
     == rule
   expect rule_broken_at(time, acknowledged(), (tables, _) => {
-    assembly.forget_if_due(edit tables, set_of(tables, bundled_header), at(24h))
+    forgetting.forget_if_due(edit tables, set_of(tables, bundled_header), at(24h))
   }) == rule
 }
 
@@ -354,7 +356,7 @@ fn with_stored_deadline(deadline: Duration) -> State {
 test "a wrong deadline can't expire a set early" {
   (time, rule) = each((1m - 1ms, deadline_rule), (1m, "none"))
   expect rule_broken_at(time, with_stored_deadline(1s), (tables, tx) => {
-    assembly.expire_if_due(edit tables, set_of(tables, open_header), tx.now)
+    expiring.expire_if_due(edit tables, set_of(tables, open_header), tx.now)
   }) == rule
 }
 

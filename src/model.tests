@@ -4,6 +4,8 @@ import json
 import random
 import server/saved_state
 import ./assembly
+import ./expiring
+import ./forgetting
 import ./part { Submission }
 import ./queues { Parcel }
 import ./reading { Excerpt }
@@ -504,8 +506,8 @@ fn World.run_timers(edit self) {
     set => not (set.acknowledged_at is some(at) and now >= at + set.shape.remember)
   )
   @change((tables, tx) => {
-    for id in tables.open_sets.all().keys() { assembly.expire_if_due(edit tables, id, tx.now) }
-    for id in tables.closed_sets.all().keys() { assembly.forget_if_due(edit tables, id, tx.now) }
+    for id in tables.open_sets.all().keys() { expiring.expire_if_due(edit tables, id, tx.now) }
+    for id in tables.closed_sets.all().keys() { forgetting.forget_if_due(edit tables, id, tx.now) }
   })
 }
 

@@ -1,7 +1,8 @@
 // The changes that happen by themselves, when their time comes.
 import tasks
 import server/jobs
-import ./assembly
+import ./expiring
+import ./forgetting
 import ./state { database }
 
 pub fn run() { _ = tasks.all(expire_sets, forget_sets) }
@@ -12,7 +13,7 @@ fn expire_sets() {
     state => state.open_sets.times(it => it.expires),
     (state, tx, id) => {
       tx.allow_when_full()  // A set's room can't be freed until it has expired.
-      assembly.expire_if_due(edit state, id, tx.now)
+      expiring.expire_if_due(edit state, id, tx.now)
     },
   )
 }
@@ -23,7 +24,7 @@ fn forget_sets() {
     state => state.closed_sets.times(it => it.forgotten),
     (state, tx, id) => {
       tx.allow_when_full()
-      assembly.forget_if_due(edit state, id, tx.now)
+      forgetting.forget_if_due(edit state, id, tx.now)
     },
   )
 }
