@@ -1,4 +1,4 @@
-// Puts parts into sets, amends them, and closes the sets. Each public function is one change to the
+// Puts parts into sets, and closes the sets. Each public function is one change to the
 // store, which is discarded if it fails.
 part assembly_proofs
 
@@ -76,68 +76,6 @@ pub fn add_part(edit state: State, edit tx: Tx, submission: Submission, quota: S
   Answer { placement: placement(state, set), is_duplicate: false }
 }
 
-// Replaces a stored part's body and counts, and releases its set if that satisfies it.
-pub fn amend_part(edit state: State, amendment: Submission, quota: Size, now: Moment) -> Answer
-    fails Refusal {
-  claim if succeeds { keeps_promises(old state, state, now) }
-  claim keeps_closed_sets(old state, state) and versions.only_retires(old state, state)
-  claim if fails or result.is_duplicate { identical(state, old state) }
-
-  // A duplicate is always confirmed, and nothing else is called one.
-  claim (succeeds and result.is_duplicate) == has_content(old state, amendment)
-
-  // Whenever a producer is told that its part is corrected, it is. So a repeat is a duplicate.
-  claim if succeeds { has_content(state, amendment) }
-
-  claim if succeeds and not result.is_duplicate {
-    only_amends(old state, state, amendment) and fits_a_version(old state, amendment)
-  }
-
-  // No consumer can have had the mistaken part, since only closed sets are delivered.
-  claim if succeeds and not result.is_duplicate {
-    state.parts.row(amendment.key()) is some(row) and not has_ended(old state, row.set, now)
-  }
-
-  // No amendment buys an order more time, or other rules.
-  claim keeps_terms(old state, state)
-
-  // Nor does one cost it a count that it needs. No other change replaces a part's counts.
-  claim keeps_needed_counts(old state, state)
-
-  claim if succeeds {
-    state.parts.row(amendment.key()) is some(row)
-      and is_placement_of(state, row.set, result.placement)
-  }
-
-  // A repeat is recognized first, since the amendment itself may have closed the set.
-  if answer_to_repeat(state, amendment) is some(answer) { return answer }
-
-  check_fits_a_version(state, amendment, state.recipe(amendment.recipe))
-  earlier =
-    state.parts.get(amendment.key()) else fail Refusal(:conflict, "no {amendment.kind} has that id")
-  if amendment.distinct_keys() != earlier.keys {
-    fail Refusal(:conflict, "a part's keys can't be amended")
-  }
-
-  if earlier.is_late { fail Refusal(:conflict, "a latecomer can't be amended") }
-  if state.closed_sets.has(earlier.set) { fail Refusal(:conflict, "the part's set has closed") }
-
-  // The timer may be behind.
-  set = open_set(state, earlier.set)
-  if now >= set.deadline {
-    fail Refusal(:conflict, "the part's set has reached its deadline")
-  }
-
-  check_keeps_counts(version_in_use(state, set.recipe, set.version), earlier, amendment)
-
-  growth = amendment.weight() - stored_weight(state, amendment.key(), earlier)
-  check_quota(state, amendment.recipe, growth, quota)
-  check_set_size(set.part_count, set.weight + growth)
-
-  replace_part(edit state, amendment, earlier, OpenSet { ..set, weight: set.weight + growth }, now)
-  Answer { placement: placement(state, earlier.set), is_duplicate: false }
-}
-
 // Returns none unless a stored part already has the submission's keys, counts and body.
 pub fn answer_to_repeat(state: State, submission: Submission) -> Answer? {
   stored = try state.parts.get(submission.key())
@@ -145,78 +83,7 @@ pub fn answer_to_repeat(state: State, submission: Submission) -> Answer? {
   Answer { placement: placement(state, stored.set), is_duplicate: true }
 }
 
-// An amendment may be written for another version than its set's, which is `recipe`.
-fn check_keeps_counts(recipe: Recipe, earlier: Part, amendment: Submission) fails Refusal {
-  claim succeeds == every need in recipe.needs {
-    if tally.asks(recipe, need, amendment.kind) and earlier.counts.has(need.name) {
-      amendment.counts.has(need.name)
-    }
-  }
-
-  for need in recipe.needs {
-    is_dropped = earlier.counts.has(need.name) and not amendment.counts.has(need.name)
-    if is_dropped and tally.is_announcer(recipe, need, amendment.kind) {
-      fail Refusal(:conflict, "the part's set needs its count for {need.name}")
-    }
-  }
-}
-
-// Stores a part's new content, and judges its set again.
-fn replace_part(
-  edit state: State,
-  amendment: Submission,
-  earlier: Part,
-  set: OpenSet,
-  now: Moment,
-) {
-  proved require identical(state.parts.row(amendment.key()), some(earlier))
-  proved require state.open_sets.row(earlier.set) is some(was)
-    and identical(set, OpenSet { ..was, weight: set.weight })
-    and now < set.deadline
-  claim keeps_promises(old state, state, now)
-  claim keeps_closed_sets(old state, state) and versions.only_retires(old state, state)
-  claim only_amends(old state, state, amendment) and keeps_terms(old state, state)
-
-  (key, id) = (amendment.key(), earlier.set)
-  recipe = version_in_use(state, set.recipe, set.version)
-  total = set.tally.replaced(recipe, contribution_of(state, key), amendment.contribution())
-
-  state.parts.put(key, Part {
-    ..earlier,
-    counts: amendment.counts,
-    body_hash: amendment.body_hash(),
-  })
-
-  state.bodies.put(key, Body { json: amendment.body_text() })
-  proof if is_valid(old state) {
-    counting.tally_fits_amendment(recipe, set.tally, total, old state.parts, state.parts, key, id)
-    tally.complete_means_satisfied(recipe, total, contents(state.parts, id))
-  }
-
-  if total.is_complete(recipe) {
-    state.open_sets.remove(id)
-    close(edit state, id, set.recipe, recipe, :complete, now)
-  } else {
-    state.open_sets.put(id, OpenSet { ..set, tally: total })
-  }
-
-  prove if is_valid(old state) { validity.each_part_has_one_set(state) }
-  prove if is_valid(old state) { validity.related_parts_are_together(state) }
-  prove if is_valid(old state) { validity.deadlines_are_right(state) }
-  prove if is_valid(old state) { validity.tallies_are_right(state) } by {
-    validity.other_tallies_stay_right(old state, state, id)
-  }
-
-  versions.retire_if_unused(edit state, set.recipe, set.version)
-}
-
-fn stored_weight(state: State, key: PartKey, stored: Part) -> Size {
-  body_size =
-    state.bodies.read(key, body => body.json.size) else panic("an open set has its bodies")
-  body_size + part.overhead(stored.keys, stored.counts)
-}
-
-fn check_quota(state: State, recipe: Name, growth: Int, quota: Size) fails Refusal {
+pub fn check_quota(state: State, recipe: Name, growth: Int, quota: Size) fails Refusal {
   if state.weight_of(recipe) + growth > quota {
     fail Refusal(:full, "{recipe} has used up its quota")
   }
@@ -362,7 +229,7 @@ fn join_sets(
 
   prove tx.now < set.deadline
   if set.tally.is_complete(recipe) {
-    close(edit state, id, set.recipe, recipe, :complete, tx.now)
+    close_set(edit state, id, set.recipe, recipe, :complete, tx.now)
   } else {
     state.open_sets.insert(id, set)
   }
@@ -457,7 +324,7 @@ fn tally_under(state: State, recipe: Recipe, id: SetId, set: OpenSet) -> Tally {
   afresh
 }
 
-fn contribution_of(state: State, key: PartKey) -> Contribution {
+pub fn contribution_of(state: State, key: PartKey) -> Contribution {
   claim identical(result, counting.contribution(state.parts, key))
 
   stored = state.parts.get(key) else panic("an indexed part exists")
@@ -498,7 +365,7 @@ fn report_latecomer(
 
   id = new_set_id(state, edit tx)
   save_part(edit state, submission, id, current.version, tx.now, is_late: true)
-  close(edit state, id, submission.recipe, current, :late(missed), tx.now)
+  close_set(edit state, id, submission.recipe, current, :late(missed), tx.now)
   proof if is_valid(old state) { validity.other_tallies_stay_right(old state, state, id) }
   id
 }
@@ -514,7 +381,7 @@ fn missed_set(state: State, id: SetId) -> MissedSet? {
   MissedSet { set: id, queue: set.outcome.queue(), closed_at: set.closed_at }
 }
 
-fn placement(state: State, id: SetId) -> Placement {
+pub fn placement(state: State, id: SetId) -> Placement {
   set = state.closed_sets.get(id) else return :held
   match set.outcome {
     :complete => :complete(id)
@@ -523,7 +390,7 @@ fn placement(state: State, id: SetId) -> Placement {
   }
 }
 
-pub fn close(
+pub fn close_set(
   edit state: State,
   id: SetId,
   name: Name,
@@ -554,7 +421,7 @@ fn linked_sets(state: State, submission: Submission) -> List<SetId> {
   Set.of(submission.keys.filter_map(key => state.set_with_key(submission.recipe, key))).keys()
 }
 
-fn open_set(state: State, id: SetId) -> OpenSet {
+pub fn open_set(state: State, id: SetId) -> OpenSet {
   state.open_sets.get(id) else panic("a part's set is open if it isn't closed")
 }
 

@@ -60,7 +60,7 @@ spec fn is_stored(state: State, submission: Submission, now: Moment) -> Bool {
     and state.bodies.row(submission.key())?.json == submission.body_text()
 }
 
-spec fn is_placement_of(state: State, id: SetId, told: Placement) -> Bool {
+pub spec fn is_placement_of(state: State, id: SetId, told: Placement) -> Bool {
   outcome = state.closed_sets.row(id)?.outcome
   match told {
     :held => outcome is none
@@ -122,7 +122,7 @@ spec fn is_stored_version(state: State, submission: Submission, recipe: Recipe) 
   identical(validity.stored_version(state, submission.recipe, recipe.version), some(recipe))
 }
 
-spec fn fits_a_version(state: State, submission: Submission) -> Bool {
+pub spec fn fits_a_version(state: State, submission: Submission) -> Bool {
   (state.recipes.row(submission.recipe) is some(current)
       and part.fits(submission.contribution(), current))
     or any version: Version {
@@ -223,58 +223,6 @@ spec fn are_first(
     }
     and ((version == current.version and deadline == own)
       or any set in sets { set.version == version and set.deadline == deadline })
-}
-
-// The body is compared by its hash, which is all that's left of it after an acknowledgment.
-spec fn has_content(state: State, submission: Submission) -> Bool {
-  state.parts.row(submission.key()) is some(part)
-    and part.keys == submission.distinct_keys()
-    and part.counts == submission.counts
-    and part.body_hash == submission.body_hash()
-}
-
-// One part has the amendment's counts and body, and nothing else about any part has changed.
-spec fn only_amends(before: State, after: State, amendment: Submission) -> Bool {
-  key = amendment.key()
-  before.parts.row(key) is some(was)
-    and identical(
-      after.parts.row(key),
-      some(Part { ..was, counts: amendment.counts, body_hash: amendment.body_hash() }),
-    )
-    and after.bodies.row(key)?.json == amendment.body_text()
-    and after.parts.differs_only_at(before.parts, key)
-    and after.bodies.differs_only_at(before.bodies, key)
-}
-
-// Each part of an open set still has every count that it had, and that the set's version asks of
-// it.
-spec fn keeps_needed_counts(before: State, after: State) -> Bool {
-  every key: PartKey {
-    if before.parts.row(key) is some(was)
-        and before.open_sets.row(was.set) is some(set)
-        and validity.stored_version(before, set.recipe, set.version) is some(recipe) {
-      after.parts.row(key) is some(now) and every need in recipe.needs {
-        if tally.asks(recipe, need, key.1) and was.counts.has(need.name) {
-          now.counts.has(need.name)
-        }
-      }
-    }
-  }
-}
-
-// Each set that was open has its version still, and its deadline unless it has been released.
-spec fn keeps_terms(before: State, after: State) -> Bool {
-  every id: SetId {
-    if before.open_sets.row(id) is some(was) {
-      if after.open_sets.row(id) is some(set) {
-        set.version == was.version and set.deadline == was.deadline
-      } else {
-        after.closed_sets.row(id) is some(bundle)
-          and bundle.version == was.version
-          and bundle.outcome is :complete
-      }
-    }
-  }
 }
 
 // ## Lemmas

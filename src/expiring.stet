@@ -1,6 +1,6 @@
 // Closes the open sets whose deadline has come. A timer does that, and so does a new part that
 // finds the timer behind.
-import ./assembly { close, keeps_closed_sets, version_in_use }
+import ./assembly { close_set, keeps_closed_sets, version_in_use }
 import ./state { SetId, State }
 import ./validity { amends_no_part, closes_rightly, has_ended, keeps_valid }
 import ./versions
@@ -16,7 +16,7 @@ pub fn expire_if_due(edit state: State, id: SetId, now: Moment) {
   if now < set.deadline { return }
   recipe = version_in_use(state, set.recipe, set.version)
   state.open_sets.remove(id)
-  close(edit state, id, set.recipe, recipe, :expired(set.tally.shortfall(recipe)), now)
+  close_set(edit state, id, set.recipe, recipe, :expired(set.tally.shortfall(recipe)), now)
   versions.retire_if_unused(edit state, set.recipe, set.version)
 }
 

@@ -3,6 +3,7 @@
 import json
 import random
 import server/saved_state
+import ./amending
 import ./assembly
 import ./expiring
 import ./forgetting
@@ -473,7 +474,7 @@ fn World.amend(edit self, message: Message) {
   expected = @model.amend(message)
   @amendment_outcomes.add(expected)
   answer = @change(
-    (tables, tx) => assembly.amend_part(edit tables, amendment, 1 << 30, tx.now)
+    (tables, tx) => amending.amend_part(edit tables, amendment, 1 << 30, tx.now)
   ) catch e {
     expect e.code.name == expected
     return

@@ -6,6 +6,7 @@ import server/config
 import server/listener
 import server/rules
 import server/saved_state
+import ./amending
 import ./assembly
 import ./delivery { Receipt }
 import ./lines
@@ -165,7 +166,7 @@ fn save_part(submission: Submission, quota: Size) -> assembly.Answer {
 // it's saved. It's judged before its room is, since `full` tells a producer to send it again.
 fn save_amendment(amendment: Submission, quota: Size) -> assembly.Answer {
   memory.with_room(memory.room_for(amendment), 0, has_room => change((state, tx) => {
-    answer = assembly.amend_part(edit state, amendment, quota, tx.now)
+    answer = amending.amend_part(edit state, amendment, quota, tx.now)
     if not has_room and not answer.is_duplicate { fail no_room() }
     answer
   }))
