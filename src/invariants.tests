@@ -2,12 +2,12 @@
 import json
 import sha256
 import server/saved_state { Tx }
-import ./assembly
 import ./client
 import ./delivery { Delivery }
 import ./expiring
 import ./forgetting
 import ./part { PartKey, Submission }
+import ./putting
 import ./queues
 import ./recipe { Declaration }
 import ./tally
@@ -18,7 +18,7 @@ const open_line: PartKey = ("order", "line", "open")
 const bundled_header: PartKey = ("order", "header", "bundled")
 
 fn submit(edit tables: State, edit tx: Tx, request: Str) {
-  _ = assembly.add_part(edit tables, edit tx, json.decode<Submission>(request), 1 << 30)
+  _ = putting.add_part(edit tables, edit tx, json.decode<Submission>(request), 1 << 30)
 }
 
 fn set_of(tables: State, key: PartKey) -> SetId {

@@ -8,6 +8,7 @@ import ./assembly
 import ./expiring
 import ./forgetting
 import ./part { Submission }
+import ./putting
 import ./queues { Parcel }
 import ./reading { Excerpt }
 import ./recipe { Declaration, Recipe }
@@ -457,7 +458,7 @@ fn World.put(edit self, message: Message) {
   expected =
     @model.put(Message { ..message, sent_at: @model.now, version: @model.current(message.team) })
   answer = @change(
-    (tables, tx) => assembly.add_part(edit tables, edit tx, submission, 1 << 30)
+    (tables, tx) => putting.add_part(edit tables, edit tx, submission, 1 << 30)
   ) catch e {
     expect e.code.name == expected
     return

@@ -13,6 +13,7 @@ import ./lines
 import ./memory
 import ./part { Submission }
 import ./protocol { NotJson, Request }
+import ./putting
 import ./queues { Parcel, Take }
 import ./recipe { Recipe }
 import ./refusal { Refusal, no_room }
@@ -156,7 +157,7 @@ fn save_part(submission: Submission, quota: Size) -> assembly.Answer {
       fail no_room()
     }
 
-    answer = assembly.add_part(edit state, edit tx, submission, quota)
+    answer = putting.add_part(edit state, edit tx, submission, quota)
     if not has_room and not answer.is_duplicate { fail no_room() }
     answer
   }))

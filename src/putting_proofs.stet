@@ -1,13 +1,7 @@
-// The terms that assembly's claims use, and the lemmas behind them. None of this runs.
-part of assembly
+// The terms that putting's claims use, and the lemmas behind them. None of this runs.
+part of putting
 
 // ## Terms
-
-pub spec fn keeps_closed_sets(before: State, after: State) -> Bool {
-  every id: SetId {
-    if before.closed_sets.row(id) is some(set) { after.closed_sets.row(id) == set }
-  }
-}
 
 // Each part that was added or moved is in a set that wasn't closed, and didn't come from one that
 // was.
@@ -60,16 +54,6 @@ spec fn is_stored(state: State, submission: Submission, now: Moment) -> Bool {
     and state.bodies.row(submission.key())?.json == submission.body_text()
 }
 
-pub spec fn is_placement_of(state: State, id: SetId, told: Placement) -> Bool {
-  outcome = state.closed_sets.row(id)?.outcome
-  match told {
-    :held => outcome is none
-    :complete(set) => set == id and outcome is some(:complete)
-    :expired(set) => set == id and outcome is some(:expired(_))
-    :late(set) => set == id and outcome is some(:late(_))
-  }
-}
-
 // Whether a set has one of the part's keys.
 spec fn is_linked(state: State, submission: Submission, id: SetId) -> Bool {
   any other: PartKey {
@@ -120,15 +104,6 @@ spec fn is_new_part(state: State, submission: Submission, recipe: Recipe) -> Boo
 
 spec fn is_stored_version(state: State, submission: Submission, recipe: Recipe) -> Bool {
   identical(validity.stored_version(state, submission.recipe, recipe.version), some(recipe))
-}
-
-pub spec fn fits_a_version(state: State, submission: Submission) -> Bool {
-  (state.recipes.row(submission.recipe) is some(current)
-      and part.fits(submission.contribution(), current))
-    or any version: Version {
-      state.earlier_versions.row((submission.recipe, version)) is some(earlier)
-        and part.fits(submission.contribution(), earlier)
-    }
 }
 
 // One part is now in `set`, and no other has come or gone.

@@ -1,7 +1,6 @@
-// Producers' requests, against the real main.
+// Putting parts, against the real main.
 import json
 import tasks
-import server/scenarios
 import server/scenarios { wait }
 import ./client {
   Rules, ack, declaration, declare, delivered, field, header, header_and_lines, held, held_already,
