@@ -7,8 +7,8 @@ import serving
 import tasks
 import server/listener
 import server/slots
-import ./assembly
 import ./delivery { Receipt }
+import ./linking
 import ./part { Submission }
 import ./protocol { max_line_size }
 import ./recipe { Name, Recipe, max_set_parts }
@@ -48,25 +48,15 @@ pub fn room_for(submission: Submission) -> Size {
   2 * submission.weight() + report + room_per_set + room_per_acked_part
 }
 
-// What it takes to join the sets that a new part links. The parts of all but the largest are
-// rewritten, and their old rows stay until that's saved.
-pub fn room_to_link(submission: Submission) -> Size {
+// What it takes to join the sets that a new part links, or none if it would move no parts. Those
+// that move are rewritten, and their old rows stay until that's saved.
+pub fn room_to_link(submission: Submission) -> Size? {
   state = database.state()
-  if submission.keys.size == 1 or state.parts.has(submission.key()) { return 0 }
-
-  linked =
-    Set.of(submission.keys.filter_map(key => state.set_with_key(submission.recipe, key))).keys()
-  sets = linked.filter_map(id => state.open_sets.read(id, set => (set.part_count, set.weight)))
-  if sets.size < max(linked.size, 2) { return 0 }  // The part is late, or it links nothing.
-
-  // A set that would be too large is refused before anything moves.
-  (part_count, weight) = (sets.sum(set => set.0), sets.sum(set => set.1))
-  assembly.check_set_size(part_count + 1, weight + submission.weight()) catch _ { return 0 }
-
-  heir = sets.find_max_by(set => set.0) else panic("there are sets")
-  linked
-    .filter(id => id != linked[heir])
-    .sum(id => state.parts.all_with_key(it => it.set, id).map(row => row.read(room_to_move)).sum())
+  sets = linking.sets_to_move(state, submission)
+  if sets.is_empty() { return none }
+  sets.sum(
+    id => state.parts.all_with_key(it => it.set, id).map(row => row.read(room_to_move)).sum()
+  )
 }
 
 // A key is in the new row, and twice on its way to the journal.

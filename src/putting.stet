@@ -4,12 +4,12 @@ part putting_proofs
 
 import server/saved_state { Tx }
 import ./assembly {
-  Answer, answer_to_repeat, check_fits_a_version, check_quota, check_set_size, close_set,
-  contribution_of, fits_a_version, is_placement_of, keeps_closed_sets, open_set, placement,
-  version_in_use,
+  Answer, answer_to_repeat, check_fits_a_version, check_quota, close_set, contribution_of,
+  fits_a_version, is_placement_of, keeps_closed_sets, open_set, placement, version_in_use,
 }
 import ./counting { all_members, contents, contributions }
 import ./expiring
+import ./linking { are_linked_sets, is_linked, linked_sets }
 import ./memory
 import ./part { PartKey, Submission }
 import ./recipe { Recipe, Version }
@@ -112,13 +112,6 @@ fn place(edit state: State, edit tx: Tx, submission: Submission, current: Recipe
   id
 }
 
-// Returns each set that has one of the part's keys, once.
-fn linked_sets(state: State, submission: Submission) -> List<SetId> {
-  claim are_linked_sets(state, submission, result)
-
-  Set.of(submission.keys.filter_map(key => state.set_with_key(submission.recipe, key))).keys()
-}
-
 fn insert_part(
   edit state: State,
   submission: Submission,
@@ -210,15 +203,9 @@ fn join_sets(
     only_adds(old state, state, submission.key(), result, is_late: false)
   }
 
-  sets = linked.map(id => open_set(state, id))
-
-  // The largest set keeps its id, so a part moves at most log2(max_set_parts) times.
-  id = if sets.find_max_by(set => set.part_count) is some(at) {
-    linked[at]
-  } else {
-    new_set_id(state, edit tx)
-  }
-
+  plan = linking.plan_merger(state, submission, linked)
+  id = plan.heir else new_set_id(state, edit tx)
+  sets = linked.map(other => open_set(state, other))
   (version, deadline) = terms_of_first(current, sets, tx.now)
   recipe = if version == current.version {
     current
@@ -226,7 +213,15 @@ fn join_sets(
     version_in_use(state, submission.recipe, version)
   }
 
-  set = joined(state, submission, recipe, linked, sets, deadline)
+  set = OpenSet {
+    recipe: submission.recipe,
+    tally: joint_tally(state, submission, recipe, linked, sets),
+    part_count: plan.part_count,
+    weight: plan.weight,
+    deadline,
+    report_size: memory.report_size(recipe),
+    version: recipe.version,
+  }
 
   prove state.closed_sets.row(id) is none
   dissolve(edit state, linked, id)
@@ -286,26 +281,17 @@ fn terms_of_first(current: Recipe, sets: [OpenSet], now: Moment) -> (Version, Mo
   (version, deadline)
 }
 
-// Returns the set that a part makes with the open sets that it links, as judged by `recipe`.
-fn joined(
+// Counts a part and the open sets that it links, as judged by `recipe`. Their plan has to be made
+// first, since its limit on size is what limits how many parts may have to be counted again.
+fn joint_tally(
   state: State,
   submission: Submission,
   recipe: Recipe,
   linked: [SetId],
   sets: [OpenSet],
-  deadline: Moment,
-) -> OpenSet fails Refusal {
+) -> Tally {
   proved require are_rows_of(state, linked, sets)
-  claim if succeeds { counts_all(result.tally, state, submission, recipe, linked) }
-  claim if succeeds {
-    (result.recipe, result.version, result.deadline)
-      == (submission.recipe, recipe.version, deadline)
-  }
-
-  // This comes first, since it limits how many parts may have to be counted again.
-  part_count = 1 + sets.sum(set => set.part_count)
-  weight = submission.weight() + sets.sum(set => set.weight)
-  check_set_size(part_count, weight)
+  claim counts_all(result, state, submission, recipe, linked)
 
   var total = Tally.of(recipe, [submission.contribution()])
   for done, id in linked {
@@ -317,15 +303,7 @@ fn joined(
     total = total.plus(next)
   }
 
-  OpenSet {
-    recipe: submission.recipe,
-    tally: total,
-    part_count,
-    weight,
-    deadline,
-    report_size: memory.report_size(recipe),
-    version: recipe.version,
-  }
+  total
 }
 
 // A stored tally only makes sense under its set's own version. A set only ever moves to an older

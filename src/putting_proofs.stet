@@ -54,39 +54,12 @@ spec fn is_stored(state: State, submission: Submission, now: Moment) -> Bool {
     and state.bodies.row(submission.key())?.json == submission.body_text()
 }
 
-// Whether a set has one of the part's keys.
-spec fn is_linked(state: State, submission: Submission, id: SetId) -> Bool {
-  any other: PartKey {
-    state.parts.row(other)?.set == id
-      and any key in submission.keys { state.has_link(other, submission.recipe, key) }
-  }
-}
-
 spec fn is_unused(state: State, id: SetId) -> Bool {
   state.open_sets.row(id) is none and state.closed_sets.row(id) is none
 }
 
 spec fn is_linked_or_new(state: State, submission: Submission, id: SetId) -> Bool {
   is_linked(state, submission, id) or is_unused(state, id)
-}
-
-// Whether these are the sets that have the part's keys, each listed once.
-spec fn are_linked_sets(state: State, submission: Submission, sets: [SetId]) -> Bool {
-  sets.all_distinct(id => id)
-    and every id in sets { is_linked(state, submission, id) }
-    and if validity.related_parts_are_together(state) {
-      has_each_linked_set(state, submission, sets)
-    }
-}
-
-spec fn has_each_linked_set(state: State, submission: Submission, sets: [SetId]) -> Bool {
-  every other: PartKey {
-    every key in submission.keys {
-      if state.has_link(other, submission.recipe, key) and state.parts.row(other) is some(part) {
-        sets.has(part.set)
-      }
-    }
-  }
 }
 
 spec fn only_moves_linked_parts(before: State, after: State, submission: Submission) -> Bool {

@@ -149,7 +149,7 @@ fn save_recipe(recipe: Recipe, save: fn(edit State) -> Bool fails Refusal) {
 }
 
 fn save_part(submission: Submission, quota: Size) -> assembly.Answer {
-  (bytes, working) = (memory.room_for(submission), memory.room_to_link(submission))
+  (bytes, working) = (memory.room_for(submission), memory.room_to_link(submission) else 0)
   memory.with_room(bytes, working, has_room => change((state, tx) => {
     // To join sets and then undo that would take the very memory that's missing.
     if not has_room and working > 0 and not state.parts.has(submission.key()) {
