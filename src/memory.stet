@@ -185,9 +185,3 @@ pub fn contained<T: Copy + Owned, E: Copy>(work: concurrent fn() -> T fails E | 
     fail if report.had_side_effect { refusal.unknown_outcome() } else { refusal.no_room() }
   }
 }
-
-// Long lines that can't borrow their room are handled one at a time. They wait apart from changes,
-// since a producer may be slow to send one.
-pub fn in_turn_for_line<T, E>(handle: fn() -> T fails E) -> T {
-  slots.run_when_free("lines", () => 1, forever, f: handle) else fail listener.EndReason.aborted
-}

@@ -34,12 +34,6 @@ pub fn parse(line: [u8]) -> Request fails Refusal | NotJson {
   }
 }
 
-// Reads a `put` or an `amend` in little memory, by checking only the syntax of its body.
-pub fn parse_unchecked_part(line: [u8]) -> Submission? {
-  request = json.decode<Request>(line) catch _ { return none }
-  if request is :put(submission) | :amend(submission) { submission } else { none }
-}
-
 pub const ok = `{"ok":true}`
 
 pub fn placed(answer: Answer) -> Text {

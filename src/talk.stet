@@ -12,7 +12,7 @@ import ./delivery { Receipt }
 import ./lines
 import ./memory
 import ./part { Submission }
-import ./protocol { NotJson, Request }
+import ./protocol { NotJson }
 import ./putting
 import ./queues { Parcel, Take }
 import ./recipe { Recipe }
@@ -78,7 +78,7 @@ pub fn handle_connection(
 
 // Reads a request, and returns its reply, or what's left of that to send.
 fn respond(edit connection: listener.Connection, edit waiter: Waiter, quota: Size) -> Text {
-  match lines.with_next(edit connection, line => handle_line(line, quota)) {
+  match lines.with_next(edit connection, incoming => carry_out(incoming, quota)) {
     :done(reply) => reply
     :to_take(wanted) => {
       parcel = take_or_wait(edit connection, edit waiter, wanted) else return protocol.no_delivery
@@ -90,23 +90,12 @@ fn respond(edit connection: listener.Connection, edit waiter: Waiter, quota: Siz
 // A take may last for hours, so it only begins once its line's room has been given back.
 type Progress = done(Text) | to_take(Take)
 
-// A long line of many small values takes over ten times its size to check.
-fn handle_line(line: [u8], quota: Size) -> Progress {
-  if line.size <= lines.max_short_size { return carry_out(protocol.parse(line), quota) }
-  request = memory.contained(() => protocol.parse(line)) catch Refusal { code: :full, .. } {
-    return :done(protocol.placed(memory.contained(() => recognize_retry(line))))
+fn carry_out(incoming: lines.Incoming, quota: Size) -> Progress {
+  request = match incoming {
+    :request(request) => request
+    :repeat(answer) => return :done(protocol.placed(answer))
   }
 
-  carry_out(request, quota)
-}
-
-// A body that's the same as a stored one has been checked already.
-fn recognize_retry(line: [u8]) -> assembly.Answer {
-  submission = protocol.parse_unchecked_part(line) else fail no_room()
-  assembly.answer_to_repeat(database.state(), submission) else fail no_room()
-}
-
-fn carry_out(request: Request, quota: Size) -> Progress {
   reply: Text = match request {
     :declare(declaration) => {
       recipe = declaration.to_recipe()
