@@ -1,30 +1,27 @@
 // Handles one connection. A request is answered only once its change is on disk.
 import error
 import net
-import tasks
 import server/config
 import server/listener
-import server/rules
-import server/saved_state
 import ./amending
 import ./assembly
-import ./delivery { Receipt }
+import ./consumers
 import ./lines
 import ./memory
 import ./part { Submission }
 import ./protocol { NotJson }
 import ./putting
-import ./queues { Parcel, Take }
+import ./queues { Take }
 import ./recipe { Recipe }
 import ./refusal { Refusal, no_room }
 import ./sending
 import ./sign_in
 import ./state { State, database }
+import ./storage
 import ./versions
 import ./waiting { Waiter }
 
 const max_held_back_bytes = 4 << 10
-const max_shortage = 5s
 
 pub fn options() -> listener.Options {
   listener.Options {
@@ -60,7 +57,7 @@ pub fn handle_connection(
         // The client's later lines mustn't run as requests.
         NotJson(_) => return connection.send(refusal_line(:bad_request, "the line isn't JSON"))
         Refusal(refusal) => protocol.refused(refusal)
-        error.Error(failure) => protocol.refused(storage_refusal(failure))
+        error.Error(failure) => protocol.refused(storage.refusal_for(failure))
         listener.EndReason(reason) => fail reason
       }
     }
@@ -81,7 +78,8 @@ fn respond(edit connection: listener.Connection, edit waiter: Waiter, quota: Siz
   match lines.with_next(edit connection, incoming => carry_out(incoming, quota)) {
     :done(reply) => reply
     :to_take(wanted) => {
-      parcel = take_or_wait(edit connection, edit waiter, wanted) else return protocol.no_delivery
+      parcel = consumers.take_or_wait(edit connection, edit waiter, wanted)
+        else return protocol.no_delivery
       sending.stream_delivery(edit connection, parcel, wanted.queue)
     }
   }
@@ -112,15 +110,21 @@ fn carry_out(incoming: lines.Incoming, quota: Size) -> Progress {
     :amend(amendment) => protocol.placed(save_amendment(amendment, quota))
     :take_next(wanted) => return :to_take(wanted)
     :ack(ack) => {
-      settle(ack.receipt, (state, tx) => queues.acknowledge(edit state, edit tx, ack.receipt))
+      consumers.settle(
+        ack.receipt,
+        (state, tx) => queues.acknowledge(edit state, edit tx, ack.receipt),
+      )
       protocol.ok
     }
     :nack(nack) => {
-      settle(nack.receipt, (state, tx) => queues.give_back(edit state, edit tx, nack))
+      consumers.settle(nack.receipt, (state, tx) => queues.give_back(edit state, edit tx, nack))
       protocol.ok
     }
     :extend(extension) => {
-      settle(extension.receipt, (state, tx) => queues.extend(edit state, edit tx, extension))
+      consumers.settle(
+        extension.receipt,
+        (state, tx) => queues.extend(edit state, edit tx, extension),
+      )
       protocol.ok
     }
     :stats(stats) => protocol.counted(queues.backlog(database.state(), stats.recipe))
@@ -131,7 +135,7 @@ fn carry_out(incoming: lines.Incoming, quota: Size) -> Progress {
 
 // `save` returns false for a repeat, which needs no room.
 fn save_recipe(recipe: Recipe, save: fn(edit State) -> Bool fails Refusal) {
-  memory.with_room(memory.report_size(recipe), 0, has_room => change((state, _) => {
+  memory.with_room(memory.report_size(recipe), 0, has_room => storage.save((state, _) => {
     is_new = save(edit state)
     if is_new and not has_room { fail no_room() }
   }))
@@ -139,7 +143,7 @@ fn save_recipe(recipe: Recipe, save: fn(edit State) -> Bool fails Refusal) {
 
 fn save_part(submission: Submission, quota: Size) -> assembly.Answer {
   (bytes, working) = (memory.room_for(submission), memory.room_to_link(submission) else 0)
-  memory.with_room(bytes, working, has_room => change((state, tx) => {
+  memory.with_room(bytes, working, has_room => storage.save((state, tx) => {
     // To join sets and then undo that would take the very memory that's missing.
     if not has_room and working > 0 and not state.parts.has(submission.key()) {
       assembly.check_fits_a_version(state, submission, state.recipe(submission.recipe))
@@ -155,65 +159,11 @@ fn save_part(submission: Submission, quota: Size) -> assembly.Answer {
 // An amendment links no sets, but needs room for all of its part, since the old content stays until
 // it's saved. It's judged before its room is, since `full` tells a producer to send it again.
 fn save_amendment(amendment: Submission, quota: Size) -> assembly.Answer {
-  memory.with_room(memory.room_for(amendment), 0, has_room => change((state, tx) => {
+  memory.with_room(memory.room_for(amendment), 0, has_room => storage.save((state, tx) => {
     answer = amending.amend_part(edit state, amendment, quota, tx.now)
     if not has_room and not answer.is_duplicate { fail no_room() }
     answer
   }))
-}
-
-fn take_or_wait(
-  edit connection: listener.Connection,
-  edit waiter: Waiter,
-  request: Take,
-) -> Parcel? {
-  deadline = Clock.monotonic() + Duration.from_ms(request.wait_ms)
-  loop {
-    parcel = take_now(request)
-    if parcel is not none or not waiter.until_ready(edit connection, request, deadline) {
-      return parcel
-    }
-  }
-}
-
-// The lease begins in the change, so none of it is spent waiting for a turn.
-fn take_now(request: Take) -> Parcel? {
-  change_for_consumer(
-    memory.room_to_lease(request.queue),
-    (state, tx) => queues.take_next(edit state, edit tx, request),
-  )
-}
-
-fn settle(receipt: Receipt, apply: saved_state.Edit<State, (), Refusal>) {
-  change_for_consumer(memory.room_to_settle(receipt), apply)
-}
-
-// Room is kept for these, but a producer's request may use it up for a moment, as when a dense body
-// is checked. So a consumer is only refused if the shortage lasts.
-fn change_for_consumer<T: Copy + Owned>(
-  bytes: Size,
-  apply: saved_state.Edit<State, T, Refusal>,
-) -> T {
-  deadline = Clock.monotonic() + max_shortage
-  loop {
-    return memory.in_turn(bytes, () => change(apply)) catch Refusal { code: :full, .. } {
-      if Clock.monotonic() >= deadline or tasks.sleep(50ms) is not :woke { fail no_room() }
-      continue
-    }
-  }
-}
-
-fn change<T: Copy + Owned>(apply: saved_state.Edit<State, T, Refusal>) -> T {
-  database.change(rules.no_caller(), apply) catch error.Error(failure) {
-    fail storage_refusal(failure)
-  }
-}
-
-fn storage_refusal(failure: error.Error) -> Refusal {
-  if failure.status == 507 and failure.had_no_effect() { return no_room() }
-
-  Log.line("can't save a change: {failure}")
-  refusal.unknown_outcome()
 }
 
 fn refusal_line(code: refusal.Code, message: Str) -> Text {
