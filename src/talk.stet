@@ -3,22 +3,17 @@ import error
 import net
 import server/config
 import server/listener
-import ./amending
-import ./assembly
+import ./admission
 import ./consumers
 import ./lines
 import ./memory
-import ./part { Submission }
 import ./protocol { NotJson }
-import ./putting
 import ./queues { Take }
-import ./recipe { Recipe }
-import ./refusal { Refusal, no_room }
+import ./refusal { Refusal }
 import ./sending
 import ./sign_in
-import ./state { State, database }
+import ./state { database }
 import ./storage
-import ./versions
 import ./waiting { Waiter }
 
 const max_held_back_bytes = 4 << 10
@@ -96,18 +91,15 @@ fn carry_out(incoming: lines.Incoming, quota: Size) -> Progress {
 
   reply: Text = match request {
     :declare(declaration) => {
-      recipe = declaration.to_recipe()
-      save_recipe(recipe, state => versions.declare(edit state, declaration.recipe, recipe))
+      admission.declare(declaration)
       protocol.ok
     }
     :revise(revision) => {
-      declaration = revision.declaration.value
-      recipe = Recipe { ..declaration.to_recipe(), version: revision.version }
-      save_recipe(recipe, state => versions.revise(edit state, declaration.recipe, recipe))
+      admission.revise(revision)
       protocol.ok
     }
-    :put(submission) => protocol.placed(save_part(submission, quota))
-    :amend(amendment) => protocol.placed(save_amendment(amendment, quota))
+    :put(submission) => protocol.placed(admission.put(submission, quota))
+    :amend(amendment) => protocol.placed(admission.amend(amendment, quota))
     :take_next(wanted) => return :to_take(wanted)
     :ack(ack) => {
       consumers.settle(
@@ -131,39 +123,6 @@ fn carry_out(incoming: lines.Incoming, quota: Size) -> Progress {
   }
 
   :done(reply)
-}
-
-// `save` returns false for a repeat, which needs no room.
-fn save_recipe(recipe: Recipe, save: fn(edit State) -> Bool fails Refusal) {
-  memory.with_room(memory.report_size(recipe), 0, has_room => storage.save((state, _) => {
-    is_new = save(edit state)
-    if is_new and not has_room { fail no_room() }
-  }))
-}
-
-fn save_part(submission: Submission, quota: Size) -> assembly.Answer {
-  (bytes, working) = (memory.room_for(submission), memory.room_to_link(submission) else 0)
-  memory.with_room(bytes, working, has_room => storage.save((state, tx) => {
-    // To join sets and then undo that would take the very memory that's missing.
-    if not has_room and working > 0 and not state.parts.has(submission.key()) {
-      assembly.check_fits_a_version(state, submission, state.recipe(submission.recipe))
-      fail no_room()
-    }
-
-    answer = putting.add_part(edit state, edit tx, submission, quota)
-    if not has_room and not answer.is_duplicate { fail no_room() }
-    answer
-  }))
-}
-
-// An amendment links no sets, but needs room for all of its part, since the old content stays until
-// it's saved. It's judged before its room is, since `full` tells a producer to send it again.
-fn save_amendment(amendment: Submission, quota: Size) -> assembly.Answer {
-  memory.with_room(memory.room_for(amendment), 0, has_room => storage.save((state, tx) => {
-    answer = amending.amend_part(edit state, amendment, quota, tx.now)
-    if not has_room and not answer.is_duplicate { fail no_room() }
-    answer
-  }))
 }
 
 fn refusal_line(code: refusal.Code, message: Str) -> Text {
