@@ -4,7 +4,7 @@ import tasks
 import server/listener
 import ./delivery { Receipt }
 import ./memory
-import ./queues { Parcel, Take }
+import ./queues { Extend, Nack, Parcel, Take }
 import ./refusal { Refusal, no_room }
 import ./storage { Change }
 import ./waiting { Waiter }
@@ -35,8 +35,20 @@ fn take_now(request: Take) -> Parcel? {
   )
 }
 
+pub fn acknowledge(receipt: Receipt) {
+  settle(receipt, (state, tx) => queues.acknowledge(edit state, edit tx, receipt))
+}
+
+pub fn give_back(request: Nack) {
+  settle(request.receipt, (state, tx) => queues.give_back(edit state, edit tx, request))
+}
+
+pub fn extend(request: Extend) {
+  settle(request.receipt, (state, tx) => queues.extend(edit state, edit tx, request))
+}
+
 // Saves a change to the set that has this receipt.
-pub fn settle(receipt: Receipt, change: Change<()>) {
+fn settle(receipt: Receipt, change: Change<()>) {
   save_despite_shortage(memory.room_to_settle(receipt), change)
 }
 

@@ -1,5 +1,6 @@
-// Sends a delivery in small pieces. Consumers have to be served even when memory is full, since
-// it's they who free it, so one that's slow to read mustn't keep more than a piece waiting.
+// Sends replies, and a delivery in small pieces. Consumers have to be served even when memory is
+// full, since it's they who free it, so one that's slow to read mustn't keep more than a piece
+// waiting.
 import json { Json }
 import server/listener
 import ./part { PartKey }
@@ -8,10 +9,32 @@ import ./reading { AlreadyAcknowledged, Excerpt, Mismatches }
 import ./state { Queue, SetId, State, database }
 
 const piece_size = 8 << 10
+const max_held_back_bytes = 4 << 10
 
-// Returns the end of the reply, for the caller to send, which for a small set is all of it. Each
-// piece is read from the latest state, so that a slow consumer doesn't keep an old one in memory.
-pub fn stream_delivery(edit connection: listener.Connection, parcel: Parcel, queue: Queue) -> Text {
+// Each connection has one. The listener would hold back 64 KB of replies to a client that sends
+// without waiting, which is more than a connection has room for.
+pub type Sender { held_back: Int = 0 }
+
+pub fn Sender.new() -> Sender { Sender {} }
+
+// Sends some text, and ends the line.
+pub fn Sender.send(edit self, edit connection: listener.Connection, text: Str) {
+  connection.send("{text}\n")
+  @held_back += text.size
+  if @held_back > max_held_back_bytes {
+    connection.flush()
+    @held_back = 0
+  }
+}
+
+// Each piece is read from the latest state, so that a slow consumer doesn't keep an old one in
+// memory.
+pub fn Sender.send_delivery(
+  edit self,
+  edit connection: listener.Connection,
+  parcel: Parcel,
+  queue: Queue,
+) {
   var reply = Reply { unsent: `{"ok":true,"delivery":` }
   reply.open_delivery(parcel)
   {
@@ -22,8 +45,11 @@ pub fn stream_delivery(edit connection: listener.Connection, parcel: Parcel, que
     fail listener.EndReason.aborted
   }
 
-  reply.unsent + "}}"
+  reply.unsent.add("}}")
+  @send(edit connection, reply.unsent)
 }
+
+// ## Writing a delivery
 
 type Reply { unsent: Text }
 

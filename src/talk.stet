@@ -3,20 +3,16 @@ import error
 import net
 import server/config
 import server/listener
-import ./admission
 import ./consumers
 import ./lines
 import ./memory
 import ./protocol { NotJson }
-import ./queues { Take }
 import ./refusal { Refusal }
-import ./sending
+import ./requests
+import ./sending { Sender }
 import ./sign_in
-import ./state { database }
 import ./storage
 import ./waiting { Waiter }
-
-const max_held_back_bytes = 4 << 10
 
 pub fn options() -> listener.Options {
   listener.Options {
@@ -44,85 +40,38 @@ pub fn handle_connection(
 
   connection.evict_when_full = :never  // Only a client that hasn't signed in can lose its place.
 
-  var waiter = Waiter(), held_back = 0
+  var waiter = Waiter(), sender = Sender()
   loop {
     connection.mark_idle()  // A shutdown doesn't wait for a connection that is between requests.
-    reply = respond(edit connection, edit waiter, quota) catch e {
-      match e {
+    respond(edit connection, edit waiter, edit sender, quota) catch e {
+      refused: Refusal = match e {
         // The client's later lines mustn't run as requests.
         NotJson(_) => return connection.send(refusal_line(:bad_request, "the line isn't JSON"))
-        Refusal(refusal) => protocol.refused(refusal)
-        error.Error(failure) => protocol.refused(storage.refusal_for(failure))
+        Refusal(refusal) => refusal
+        error.Error(failure) => storage.refusal_for(failure)
         listener.EndReason(reason) => fail reason
       }
-    }
 
-    connection.send("{reply}\n")
-
-    // The listener would hold back 64 KB of replies to a client that sends without waiting.
-    held_back += reply.size
-    if held_back > max_held_back_bytes {
-      connection.flush()
-      held_back = 0
+      sender.send(edit connection, protocol.refused(refused))
     }
   }
 }
 
-// Reads a request, and returns its reply, or what's left of that to send.
-fn respond(edit connection: listener.Connection, edit waiter: Waiter, quota: Size) -> Text {
-  match lines.with_next(edit connection, incoming => carry_out(incoming, quota)) {
-    :done(reply) => reply
-    :to_take(wanted) => {
-      parcel = consumers.take_or_wait(edit connection, edit waiter, wanted)
-        else return protocol.no_delivery
-      sending.stream_delivery(edit connection, parcel, wanted.queue)
+// Reads a request, carries it out and sends its reply. If it's refused, this fails and sends
+// nothing.
+fn respond(
+  edit connection: listener.Connection,
+  edit waiter: Waiter,
+  edit sender: Sender,
+  quota: Size,
+) {
+  match lines.with_next(edit connection, incoming => requests.handle(incoming, quota)) {
+    :reply(reply) => sender.send(edit connection, reply)
+    :begin_take(wanted) => match consumers.take_or_wait(edit connection, edit waiter, wanted) {
+      some(parcel) => sender.send_delivery(edit connection, parcel, wanted.queue)
+      none => sender.send(edit connection, protocol.no_delivery)
     }
   }
-}
-
-// A take may last for hours, so it only begins once its line's room has been given back.
-type Progress = done(Text) | to_take(Take)
-
-fn carry_out(incoming: lines.Incoming, quota: Size) -> Progress {
-  request = match incoming {
-    :request(request) => request
-    :repeat(answer) => return :done(protocol.placed(answer))
-  }
-
-  reply: Text = match request {
-    :declare(declaration) => {
-      admission.declare(declaration)
-      protocol.ok
-    }
-    :revise(revision) => {
-      admission.revise(revision)
-      protocol.ok
-    }
-    :put(submission) => protocol.placed(admission.put(submission, quota))
-    :amend(amendment) => protocol.placed(admission.amend(amendment, quota))
-    :take_next(wanted) => return :to_take(wanted)
-    :ack(ack) => {
-      consumers.settle(
-        ack.receipt,
-        (state, tx) => queues.acknowledge(edit state, edit tx, ack.receipt),
-      )
-      protocol.ok
-    }
-    :nack(nack) => {
-      consumers.settle(nack.receipt, (state, tx) => queues.give_back(edit state, edit tx, nack))
-      protocol.ok
-    }
-    :extend(extension) => {
-      consumers.settle(
-        extension.receipt,
-        (state, tx) => queues.extend(edit state, edit tx, extension),
-      )
-      protocol.ok
-    }
-    :stats(stats) => protocol.counted(queues.backlog(database.state(), stats.recipe))
-  }
-
-  :done(reply)
 }
 
 fn refusal_line(code: refusal.Code, message: Str) -> Text {
