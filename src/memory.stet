@@ -15,23 +15,39 @@ import ./recipe { Name, Recipe, max_set_parts }
 import ./refusal { Refusal }
 import ./state { Part, Queue, State, database }
 
-// These bytes were measured and rounded up, and the scripts in test/ check that they're enough.
+// ## Figures that depend on the toolchain
+//
+// These follow from how the runtime and the store lay out, copy and save values, and were measured
+// and rounded up. After upgrading Stet, run slow/memory_figures.py on the program from
+// `stet build`, and raise any figure that a measurement has passed. Then run
+// `stet test --thorough --scripts`, whose scripts check that the figures are enough together.
+const room_per_weight = 2  // since a row may take twice its data
 const room_per_set = 256  // to close it, and to store and index its receipt
 const room_per_need = 128  // for its line of a report
-const room_per_name = 64  // in a report, besides its text
+const room_per_name = 64  // in a report or a part's counts, besides its text
+const room_per_key = 24  // for its pointer, size and capacity, besides its text
 const room_per_acked_part = 3_072  // while the change that drops its body is being made
 const room_per_moved_part = 4_096  // besides its keys and counts, until the change is saved
+const copies_of_moved_key = 3  // one in the new row, and two on the way to the journal
 const room_per_change = 64 << 10  // until it's saved
 const room_per_copied_report = 512 << 10  // while a change to its set's delivery is being made
 const room_per_line_byte = 5  // to read and parse a request, and to hash its body
 pub const room_per_connection = 22 << 10  // while it waits for a set, a turn or its client
 const room_per_connection_buffer = 5 << 10  // on top of that, which the store doesn't count
 
+// From 78%, the store refuses even a take or an acknowledgment. If an upgrade lowers that, the
+// consumers in test/memory.py are refused, and this has to come down until they aren't.
+const max_lasting_percent = 77
+
+// ## Figures that were chosen
+
 // What changes share when there's nothing to spare.
 const room_for_changes = 2 << 20
 
-// From 78%, the store refuses even a take or an acknowledgment.
-const max_lasting_percent = 77
+// Operators are promised this many, and README.md gives the limit. The spare ones let a few other
+// clients connect when a crowd of that size already has.
+const connections_per_64_mib = 400
+const spare_connections = 16
 
 // ## What things take
 
@@ -42,10 +58,10 @@ pub fn report_size(recipe: Recipe) -> Size {
 
 fn name_size(name: Name) -> Size { room_per_name + name.size }
 
-// The most that a part can add, if it starts a set. A row may take twice its data.
+// The most that a part can add, if it starts a set.
 pub fn room_for(submission: Submission) -> Size {
   report = database.state().recipes.read(submission.recipe, report_size) else 0
-  2 * submission.weight() + report + room_per_set + room_per_acked_part
+  room_per_weight * submission.weight() + report + room_per_set + room_per_acked_part
 }
 
 // What it takes to join the sets that a new part links, or none if it would move no parts. Those
@@ -59,10 +75,10 @@ pub fn room_to_link(submission: Submission) -> Size? {
   )
 }
 
-// A key is in the new row, and twice on its way to the journal.
 fn room_to_move(part: Part) -> Size {
-  room_per_moved_part
-    + 3 * (part.keys.sum(key => 24 + key.size) + part.counts.keys().sum(name_size))
+  keys = part.keys.sum(key => room_per_key + key.size)
+  counts = part.counts.keys().sum(name_size)
+  room_per_moved_part + copies_of_moved_key * (keys + counts)
 }
 
 pub fn room_for_line(size: Size) -> Size { size * room_per_line_byte }
@@ -83,11 +99,14 @@ pub fn room_to_settle(receipt: Receipt) -> Size {
 
 // ## What fits
 
-// Returns 400 for each 64 MiB and a few more, or none if there's no limit on memory. Room is kept
-// for all of them even while they're away, since a full server needs its consumers.
+// Returns none if there's no limit on memory. Room is kept for all of them even while they're away,
+// since a full server needs its consumers.
 pub fn max_connections() -> Int? { runtime.read(:memory_limit).map(connections_within) }
 
-fn connections_within(limit: Int) -> Int { 16 + limit.ceil_div(1 << 20) * 400 / 64 }
+fn connections_within(limit: Int) -> Int {
+  mebibytes = limit.ceil_div(1 << 20)
+  mebibytes * connections_per_64_mib / 64 + spare_connections
+}
 
 // Whether `bytes` more would still leave all the room that's kept back, and room for a change that
 // takes `working` while it's being made.
@@ -107,7 +126,7 @@ fn fits(bytes: Int, working: Size = 0) -> Bool {
 }
 
 // Data that was saved by an earlier build, or under a higher limit, may leave no room for the
-// longest.
+// longest line.
 pub fn longest_line_that_fits() -> Int {
   limit = runtime.read(:memory_limit) else return max_line_size
   min(room_for_one_task(limit, 0) / room_per_line_byte, max_line_size)
