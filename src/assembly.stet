@@ -19,7 +19,11 @@ pub data Answer { placement: Placement, is_duplicate: Bool }
 
 // Returns none unless a stored part already has the submission's keys, counts and body.
 pub fn answer_to_repeat(state: State, submission: Submission) -> Answer? {
-  stored = try state.parts.get(submission.key())
+  answer_if_same(state, submission, try state.parts.get(submission.key()))
+}
+
+// `stored` is the part that has the submission's id.
+pub fn answer_if_same(state: State, submission: Submission, stored: Part) -> Answer? {
   if not repeats(submission, stored) { return none }
   Answer { placement: placement(state, stored.set), is_duplicate: true }
 }

@@ -4,7 +4,7 @@ part putting_proofs
 
 import server/saved_state { Tx }
 import ./assembly {
-  Answer, answer_to_repeat, check_fits_a_version, check_quota, close_set, contribution_of,
+  Answer, answer_if_same, check_fits_a_version, check_quota, close_set, contribution_of,
   fits_a_version, is_placement_of, keeps_closed_sets, open_set, placement, version_in_use,
 }
 import ./counting { all_members, contents, contributions }
@@ -68,8 +68,8 @@ pub fn add_part(edit state: State, edit tx: Tx, submission: Submission, quota: S
 
 // Returns none if the part's id is free. A part never replaces another that has its id.
 pub fn answer_to_retry(state: State, submission: Submission) -> Answer? fails Refusal {
-  if not state.parts.has(submission.key()) { return none }
-  answer_to_repeat(state, submission)
+  stored = try state.parts.get(submission.key())
+  answer_if_same(state, submission, stored)
     else fail Refusal(:conflict, "a different {submission.kind} already has that id")
 }
 
