@@ -45,6 +45,7 @@ These are the ones that neither SPEC.md nor README.md gives.
 ### Deliveries
 - A bundle's parts are in the order of their kinds and then their ids, as text. Keys are sorted, without repeats. A body is passed on as it was written, less its white space.
 - A lease doesn't end when its connection does, and any connection may use its receipt. A receipt still works after its lease, until someone else takes the set.
+- A receipt that's empty, is over 128 bytes or has a character below U+0020 is a `bad_request`. Any other that isn't known is a `stale_receipt`.
 - A set is redelivered without limit, behind those that were ready before it. `attempt` lets a consumer give up on one.
 - A waiting `take` ends with no delivery if the client closes its sending side, or the server shuts down. Waiting consumers aren't served in any particular order.
 - If a set is acknowledged while a slow consumer, whose lease has run out, is still being sent it, that consumer's connection is reset.

@@ -1,36 +1,78 @@
 # Matching Message Assembler
-A TCP queue that holds related messages from different producers until a declared set is complete, and then delivers them as one acknowledged bundle. Sets that don't complete in time go to a second queue with a list of what's missing, and latecomers go to a third. Every change is on disk before it's confirmed.
+This server is a queue for work that can't begin until several messages have arrived. For example, an order needs its header, its lines and a payment, and each comes from a different service.
 
-    stet build
-    tmp/main --listen 127.0.0.1:7400 --data data
+A team declares a *recipe*, which says what makes a complete *set*. Producers send *parts* over TCP, in any order, and the server links them by the *keys* that they share. Once a set is complete, a consumer takes it as one *bundle*, and acknowledges it. A set that isn't complete in time goes to a second queue with a list of what's missing, and a part that comes too late goes to a third. Every change is on disk before it's confirmed.
 
-For production, build with `stet release`, which writes the program to out/.
+## A first order
+Build the server and start it:
+
+```sh
+stet build
+tmp/main --listen 127.0.0.1:7400 --data data
+```
+
+Each request and each reply is one JSON object on one line. Save this client as order.py, and run `python3 order.py` in another terminal:
+
+```python
+import json
+import socket
+
+server = socket.create_connection(("127.0.0.1", 7400)).makefile("rw")
+
+def call(**request):
+    print(json.dumps(request), file=server, flush=True)
+    return json.loads(server.readline())
+
+def put(**part):
+    print(part["kind"], call(op="put", recipe="order", **part)["status"])
+
+# An order needs its header, as many lines as that announces, and a payment or a credit approval.
+call(op="declare", recipe="order", timeout_ms=60000, needs=[
+    {"name": "header"},
+    {"name": "line", "count_from": "header"},
+    {"name": "funding", "kinds": ["payment", "approval"], "or_more": True},
+])
+
+# The line and the payment have no key in common. The header comes last, and links them.
+put(kind="line", id="17/1", keys=["order:17"], body={"sku": "tea"})
+put(kind="payment", id="p9", keys=["invoice:9"], body={"cents": 450})
+put(kind="header", id="17", keys=["order:17", "invoice:9"], counts={"line": 1})
+
+# A consumer takes each bundle, and acknowledges it with the receipt that came with it.
+while bundle := call(op="take", recipe="order")["delivery"]:
+    print("took", [(part["id"], part["body"]) for part in bundle["parts"]])
+    print("acknowledged", call(op="ack", receipt=bundle["receipt"]))
+```
+
+It prints this:
+
+```text
+line held
+payment held
+header complete
+took [('17', None), ('17/1', {'sku': 'tea'}), ('p9', {'cents': 450})]
+acknowledged {'ok': True}
+```
+
+If you run it again, the server knows the parts for retries, so there's no second bundle.
+
+## Running the server
+For production, build with `stet release`, which writes the program to out/. `--listen` is the address to listen on, and `--data` is the folder to keep the queues in, which is `data` by default. `--quota-mb` and `STET_MEMORY` are described under [Limits](#limits).
 
 To listen where other machines can connect, set `TOKENS=shop:SECRET,billing:SECRET`, with 16 or more random bytes in each secret. A connection's first line must then be `{"op":"auth","token":"SECRET"}`. Any client that's let in may use every recipe. There's no TLS, so use a private network or a tunnel.
 
-## An order
-Each request and each reply is one JSON object on one line, so any line-based TCP client will do. An order needs its header, as many lines as the header announces, and a payment or a credit approval:
+| Exit code | What it means |
+|-|-|
+| 0 | The server was shut down by SIGTERM. |
+| 1 | It failed for a reason that isn't listed here, such as a port that's in use. |
+| 2 | An option is missing or wrong, or the address needs `TOKENS`. |
+| 3 | Another server is using the data. |
+| 4 | The data is damaged. |
 
-    > {"op":"declare","recipe":"order","timeout_ms":60000,"needs":[{"name":"header"},{"name":"line","count_from":"header"},{"name":"funding","kinds":["payment","approval"],"or_more":true}]}
-    < {"ok":true}
+## Latecomers and expired sets
+This section and the next two go on from the first order, and show the lines themselves. A request follows `>`, its reply follows `<`, and `…` stands for what's left out.
 
-The line and the payment have no key in common. The header comes last, and links them:
-
-    > {"op":"put","recipe":"order","kind":"line","id":"17/1","keys":["order:17"],"body":{"sku":"tea"}}
-    < {"ok":true,"duplicate":false,"status":"held"}
-    > {"op":"put","recipe":"order","kind":"payment","id":"p9","keys":["invoice:9"],"body":{"cents":450}}
-    < {"ok":true,"duplicate":false,"status":"held"}
-    > {"op":"put","recipe":"order","kind":"header","id":"17","keys":["order:17","invoice:9"],"counts":{"line":1}}
-    < {"ok":true,"duplicate":false,"status":"complete","set":"…"}
-
-A consumer takes the bundle, and acknowledges it with the receipt that it was given:
-
-    > {"op":"take","recipe":"order","wait_ms":5000}
-    < {"ok":true,"delivery":{"set":"…","receipt":"…","attempt":1,"closed_at":"…","version":1,"parts":[{"kind":"header","id":"17","keys":["invoice:9","order:17"],"counts":{"line":1},"received_at":"…","body":null},…]}}
-    > {"op":"ack","receipt":"RECEIPT"}
-    < {"ok":true}
-
-An approval for that order is now late:
+An approval for order 17 is now late:
 
     > {"op":"put","recipe":"order","kind":"approval","id":"a3","keys":["order:17"]}
     < {"ok":true,"duplicate":false,"status":"late","set":"…"}
@@ -101,15 +143,17 @@ Update in this order:
 | `extend` | `receipt`, `lease_ms` | Makes the lease end that long from now |
 | `stats` | `recipe` | Counts the open sets and those in each queue, and gives the stored weight and the `versions` in use |
 
+**Deliveries.** A delivery has its `set`, a `receipt`, the number of this `attempt`, `closed_at`, its `version` and its `parts`. Each part has its `kind`, `id`, `keys`, `counts`, `received_at` and `body`. An expired set also has `missing` and `surplus`, and a latecomer has `late_for` in place of `version`.
+
 **Needs.** A need has a `name`, and takes parts of any of its `kinds`, which default to its name. It takes exactly `count` parts (1 by default), or at least that many with `or_more`. With `count_from`, each part of that earlier need has to give a number for it in `counts`. Those numbers add up, so a manifest can announce its pallets, and each pallet its boxes.
 
 **Linking.** Within a recipe, parts that share a key are in one set, directly or through other parts. A set's deadline is `timeout_ms` after its first part arrived. In `missing`, `needed` is left out while some of the parts that announce it haven't come, or if one came without that count.
 
-**Versions.** A set follows the version that was current when its first part arrived, and takes its needs, `timeout_ms` and `remember_ms` from it. Linked sets follow the oldest of their versions. A version is *in use* while it's current or has open sets, and a new part's kind and counts have to fit one that is. A set's own version ignores the kinds that it doesn't list and the counts that it doesn't ask for, though they're delivered. If it asks for a count that wasn't given, the set isn't released. A recipe's versions share its ids, keys, queues and quota. Data from a build without versions opens as version 1, but that build can't open it again afterward.
+**Versions.** A set follows the version that was current when its first part arrived, and takes its needs, `timeout_ms` and `remember_ms` from it. Linked sets follow the oldest of their versions. A version is *in use* while it's current or has open sets, and a new part's kind and counts have to fit one that is. A set's own version ignores the kinds that it doesn't list and the counts that it doesn't ask for, though they're delivered and count toward the limits. If it asks for a count that wasn't given, the set isn't released. A recipe's versions share its ids, keys, queues and quota. Data from a build without versions opens as version 1, but that build can't open it again afterward.
 
 **Retries.** A part is known by its recipe, kind and id. If you get no reply, send the same part again: it counts once, and the reply says `"duplicate":true`. Give a part the same id each time, or it will count twice. It also counts twice if its set has been acknowledged and forgotten meanwhile, so keep `remember_ms` longer than any producer goes on retrying.
 
-**Amendments.** The part keeps its `received_at`, and its set keeps its version and deadline. The kind and the new counts have to fit a version in use. It's a `conflict` if the id isn't known, the keys aren't the part's own (in any order), the part was late, or its set has been released or has reached its deadline. It's also a `conflict`, whose message names the count, if it leaves out a count that the part now has and that its set's version asks of it. If the part already has that content, nothing changes and the reply says `"duplicate":true`, even once its set has closed. So repeat an amendment that gets no reply, and wait for the reply before you amend that part again, since the last to arrive wins. `put` never replaces a part: afterward, the corrected content is a retry, and the earlier content is a `conflict`.
+**Amendments.** The part keeps its `received_at`, and its set keeps its version and deadline, and is released at once if it's then satisfied. The kind and the new counts have to fit a version in use. It's a `conflict` if the id isn't known, the keys aren't the part's own (in any order), the part was late, or its set has been released or has reached its deadline. It's also a `conflict`, whose message names the count, if it leaves out a count that the part now has and that its set's version asks of it. If the part already has that content, nothing changes and the reply says `"duplicate":true`, even once its set has closed or its version is out of use. So repeat an amendment that gets no reply, and wait for the reply before you amend that part again, since the last to arrive wins. `put` never replaces a part: afterward, the corrected content is a retry, and the earlier content is a `conflict`.
 
 An amendment that isn't a duplicate is refused for the first of these that applies: `unknown_recipe`, `bad_request`, `conflict`, `full` for the quota, `too_large`, and `full` for the memory. So one that's at fault gets the same refusal when memory is short. There's one exception: a request that there's no memory even to read or check may be `full`, whatever else is wrong with it.
 
@@ -121,7 +165,7 @@ An amendment that isn't a duplicate is refused for the first of these that appli
 - A line has at most 1 MiB. Names have at most 64 bytes, and ids and keys 128. Times go up to 366 days.
 - An id or a key can't have a control character, which is U+0000 to U+001F or U+007F to U+009F. A `put` or `amend` with one is a `bad_request`. Parts that an earlier build stored with them are delivered unchanged.
 - There can be 10,000 recipes, each with 8 versions in use, of 64 needs of 16 kinds. A part has 1 to 1,000 keys.
-- A part's *weight* is its body's bytes, plus 256 for itself and for each key and count. A set has at most 10,000 parts, and weighs at most 16 MiB. An amended part's new weight counts in place of its old one, here and in the quota.
+- A part's *weight* is its body's bytes, plus 256 for itself and for each key and count. A set has at most 10,000 parts, and weighs at most 16 MiB, and a part that would take it past either is `too_large`. An amended part's new weight counts in place of its old one, here and in the quota.
 - A recipe may store a weight of 1,024 MiB, or what `--quota-mb` says. Acknowledged parts still count, without their bodies, for `remember_ms`, so declare a busy recipe with a low one.
 - Everything is kept in memory too. A part takes about its weight. An expired set's report takes more, which no quota counts: under 1 KB for the order above, and up to 150 KB for the largest recipe.
 - When a quota or the memory is full, a new part is refused with `full`, and consumers carry on. An amendment, or a new, changed or revised recipe, is refused then too.
