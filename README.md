@@ -178,7 +178,12 @@ Advice for operators:
 - **A full quota also refuses the parts that open sets are waiting for,** so those sets may expire. Raise the quota before `weight` in `stats` reaches it.
 - **`timeout_ms` should outlast an outage.** Time that the server is down counts toward deadlines.
 
-On a 4-core machine, 32 producers that send without waiting for each reply put 12,000 to 23,000 small parts a second. Sets expire more slowly than that, so if most of them expire, they reach their queue late.
+## Speed
+The server takes about 9,700 small parts a second. That's the median of 15 runs, which ranged from 8,300 to 10,700, on a virtual machine whose four cores were shared with the producers.
+
+slow/throughput.py does the measuring. In each run it starts the program from `stet build` on empty data, and 32 producers each send 1,000 orders of three parts over loopback, without waiting for each reply. The time runs from the first request to the last reply, and nothing is consumed meanwhile.
+
+Expiry doesn't keep up with producers at that pace. So if most of their sets expire, those reach their queue late.
 
 ## What's proved
 These hold for every request and timer, including any that's added later.
