@@ -186,44 +186,50 @@ slow/throughput.py does the measuring. In each run it starts the program from `s
 Expiry doesn't keep up with producers at that pace. So if most of their sets expire, those reach their queue late.
 
 ## What's proved
-These hold for every request and timer, including any that's added later.
-1. Each stored part is in exactly one set, which is either open or closed. Its body is kept until that set is acknowledged, and its id and keys for `remember_ms` after that. Only its counts and body can be changed, and only while its set is open and before the deadline.
-2. When a set is released, its stored parts satisfy its version of the recipe, with every count that this version asks of them. No set stays open once they do.
-3. Latecomers aside, a recipe's parts that share a key are in the same set.
-4. Nothing joins a closed set or moves out of it, and its queue and its report never change.
-5. A new part is late exactly when one of its keys belongs to a set that has closed, or whose deadline has come. It's then alone in a new entry of the late queue, and no set is opened or grows.
-6. A set that's leased can't be leased again until the lease has run out or the set has been given back. It's only acknowledged under its latest receipt, and that's final.
-7. A set only expires once its first part has waited for all of its version's `timeout_ms`, and is only released before then. Its report lists just the needs that have too few of its stored parts, too many, or a count that isn't known, each with the right `kinds`, `have` and `needed`.
+The proofs rule out the mistakes below. They don't show that a good request is accepted, that a timer runs or that a bundle is ever delivered, which is only tested.
 
-So do these, about versions:
-- Each new part records the version that's current, and a set follows the oldest that its parts record. Version numbers only go up, and a version is kept unchanged while it has open sets.
-- When a set is released, each part that its version asks for a count has given it.
+A set is *open* until it's released as a bundle or expires, and then it's *closed*. These are proved of every change to the data, including any that's added later:
+- **No stored part is lost or doubled.** Each is in exactly one set. Its body is kept until that set is acknowledged, and its id and keys for `remember_ms` after that.
+- **No bundle is incomplete.** When a set is released, its parts satisfy its version of the recipe, and have given every count that this version asks of them. No set stays open once they do.
+- **Related parts stay together.** Latecomers aside, a recipe's parts that share a key are in the same set.
+- **A closed set is final.** No part joins it or moves to another set, and its queue and its report never change. Only a part's counts and body can ever be replaced, and only while its set is open and before the deadline.
+- **Latecomers are kept apart.** A new part is late exactly when one of its keys belongs to a set that has closed, or whose deadline has come. It's then alone in a new entry of the late queue, and no set is opened or grows.
+- **A set has one consumer at a time.** It can't be leased again until its lease has run out or it has been given back. It's only acknowledged under its latest receipt, and that's final.
+- **No set expires early, or is released late.** A set only expires once its first part has waited for all of `timeout_ms`, and is only released before then.
+- **An expired set's report is exact.** It lists just the needs that have too few parts, too many, or a count that isn't known, each with the right `kinds`, `have` and `needed`.
+- **A set follows the version that it began under.** That's the oldest version that was current when any of its parts arrived, and it's kept unchanged while it has open sets.
 
 These are proved of the functions that carry out today's requests:
-- `declare` and `revise` store the needs and times that were asked for, and never accept two needs with the same name or kind. They change no open set, nor the version that it follows. A revision never leaves more than 8 versions stored.
-- `put` stores a new part with its keys, counts and body, and only if one stored version lists its kind and asks it for just the counts that it gives. A retry stores nothing. The part starts a set or joins one that has one of its keys, no part moves unless its set has one of those keys, and the status is that of the part's set.
-- `amend` stores the counts and body that were sent, and only if the keys are the part's own, the counts fit a stored version and the set hasn't closed. So no consumer has had the mistaken part. The status is that of the part's set.
-- An amendment changes nothing else about any part, nor any set's version or deadline. So the part counts once, with its latest counts. One that's refused for its own fault or the quota, or is a duplicate, changes nothing. One that's refused for lack of memory is undone by the store, which is only tested.
-- After an amendment, each part of an open set still has every count that it had and that the set's version asks of it.
-- An amendment is a duplicate exactly when its keys, its counts and its body's SHA-256 match those stored for the part. That `put` stores the right SHA-256 is only tested.
-- No other request, and no timer, replaces a part's counts or body.
-- `take` leases a set from the recipe and queue that were asked for, for the time that was asked for, and gives its stored version. Each part that's read for a delivery is that set's own, and none is read after the acknowledgment. Each excerpt that's read of its report, or of a part's keys or body, is as it's stored. Joining the excerpts into a reply is only tested.
-- `ack`, `nack` and `extend` change no set but the one that's leased under the receipt that was given. If they succeed, that set is acknowledged, given back with the delay that was asked for, or leased for the time that was asked for.
+- **`declare` and `revise`** store the needs and times that were asked for, and never accept two needs with the same name or kind. They change no open set, nor the version that it follows. A revision never leaves more than 8 versions stored.
+- **`put`** stores a new part with its keys, counts and body, and only if its kind and counts fit one stored version. A retry stores nothing. The part starts a set or joins one that has one of its keys, and no other part moves unless its set has one of those keys. The status is that of the part's set.
+- **`amend`** stores the counts and body that were sent, and only if the keys are the part's own, the counts fit a stored version and the set is still open. So no consumer has had the mistaken part. It changes nothing else about any part, nor any set's version or deadline, and it never takes away a count that the set's version asks of the part. The status is that of the part's set. No other request, and no timer, replaces a part's counts or body.
+- **An amendment is a duplicate** exactly when its keys, its counts and its body's SHA-256 match those that are stored. A duplicate changes nothing, and nor does an amendment that's refused for its own fault or the quota.
+- **`take`** leases a set from the recipe and queue that were asked for, for the time that was asked for, and gives its stored version. Each part that's read for the delivery is that set's own, and none is read after the acknowledgment. Each piece that's read of a report, or of a part's keys or body, is as it's stored.
+- **`ack`, `nack` and `extend`** change no set but the one that's leased under the receipt that was given. If they succeed, that set is acknowledged, given back with the delay that was asked for, or leased for the time that was asked for.
 
-**Where the proofs stop.**
+The proofs stop here:
 - They only cover a part until it's forgotten, `remember_ms` after its set's acknowledgment. A retry or a latecomer that comes later is a new part, even if it has a mistake that was amended. Nor do they stop a delayed amendment from undoing a later one.
-- They don't cover parsing a request, turning its body into the text that's stored, handing it to the right function or writing the reply. They take the store's word for how its tables behave and survive a crash, and the machine's for the time.
-- They show that an empty server is valid (src/validity.stet), and that each change keeps it so. Nothing checks that of data that an earlier build saved.
-- They don't show that a good request is accepted, that a timer ever runs, or that a ready set is ever delivered.
+- They take the store's word for how its tables behave and survive a crash, and the machine's for the time.
+- They show that an empty server's data is right, and that each change keeps it so. Nothing checks that of data that an earlier build saved.
 
-**Checked on every change too.** Separate code (src/invariants.stet) refuses to save a change that breaks 1 to 7 above, or those about versions. It leaves three things to the proofs: that a satisfied set doesn't stay open, what an expired set's report says, and which version a new part records. It also checks two that aren't proved: that no closed set is empty, and that a version is no longer stored once it's out of use.
+As a second line of defense, separate code checks most of the first list again on every change, and refuses to save one that fails. It also checks two things that aren't proved: that no closed set is empty, and that a version is no longer stored once it's out of use.
 
-**Only tested:** the rest. That includes accepting good requests, expiring and forgetting sets on time, the protocol and how a delivery is written, that a delivery skips and repeats no part, `late_for`, telling a retry of `put` from a `conflict`, which code an amendment is refused with, `stats`, the order of the queues, waiting, signing in, the limits, which characters an id may have, and all that's said of memory: that a full server can be emptied, that a lone part gets a reply, and that a shortage doesn't change an amendment's refusal. Assembly, amendments and the queues are compared with a plain model (src/model.tests), under four kinds of recipe, two at a time, that are changed and revised as it runs. Crashes and disk faults are simulated (src/crashes.tests), and test/ runs the built server at its largest sizes, through a kill, and with its memory full while clients crowd it, read slowly or send the costliest parts. slow/ has a case at `1024M`, and one at `48M` that needs an optimized build, to run by hand. src/versions.tests and src/part.tests open data that earlier builds saved.
+## What's only tested
+Everything else is only tested, and that includes these:
+- **The protocol.** A request is parsed, its body is turned into the text that's stored, and it's handed to the right function. The reply is written correctly, a delivery skips and repeats no part, and `late_for` and `stats` are right.
+- **Progress.** Good requests are accepted, sets expire and are forgotten on time, and ready sets are delivered, in order, to consumers that may be waiting.
+- **Refusals.** Each has the right code, and signing in, the limits and the rule on an id's characters are enforced. `put` stores the right SHA-256, and tells a retry from a `conflict`.
+- **All that's said of memory.** A full server can be emptied, a part that's sent alone gets a reply, a shortage doesn't change why an amendment is refused, and a change that's refused for lack of memory is undone.
+
+Most tests run the real server on a simulated network, disk and clock, where src/crashes.tests adds crashes and disk faults. src/model.tests compares putting, amending and the queues with a plain model, while recipes are changed and revised. src/versions.tests and src/part.tests open data that earlier builds saved. The scripts in test/ run the built server at its largest sizes, through a kill, and with its memory full while clients crowd it, read slowly or send the costliest parts.
+
+To check all of this, run `stet prove --thorough` and then `stet test --thorough --scripts`. The scripts in slow/ are run by hand, and each says how. They have the longest cases, and the measurements of speed and memory.
 
 ## The code
-- **recipe**, **part**, **tally** and **delivery** have the rules, on plain values.
-- **state** has the stored tables, and **invariants** what every change to them must keep.
-- **validity** says what's proved of those tables, and **counting** and **assembly_proofs** have the lemmas. None of the three runs.
-- **versions**, **assembly** and **queues** are the changes that teams, producers and consumers make, and **timers** runs those that time makes. **reading** reads a closed set for its delivery.
-- **memory** decides how many connections and how much data fit, and has requests take turns when there's little room.
-- **main**, **talk**, **lines**, **protocol**, **refusal**, **sign_in**, **waiting** and **sending** handle connections.
+The modules are in src/. A request passes through the first three groups in order.
+- **Connections.** **main** reads the options and listens. **talk** is one connection's loop, and **sign_in** checks its token. **lines** reads a request, however long, and **requests** hands it on. **sending** writes the reply. **protocol** has the wire format, and **refusal** the error codes.
+- **Finding room.** **admission** lets in the requests that add data, and **consumers** those that take and settle sets. Both ask **memory** what fits, and save through **storage**. **waiting** lets a `take` wait for a set.
+- **Changes.** **versions**, **putting**, **amending** and **queues** are the changes that requests make. **expiring** and **forgetting** are those that time makes, and **timers** runs them. **assembly** has the helpers that putting, amending and expiring share. **linking** works out which sets a part joins, and **reading** reads a closed set for its delivery.
+- **Rules on plain values.** These are in **recipe**, **part**, **tally** and **delivery**.
+- **The data.** **state** has the stored tables, and **invariants** checks every change to them.
+- **Proofs.** **validity** says what's proved of the tables, and **counting** and **putting_proofs** have the lemmas. None of the three runs.
