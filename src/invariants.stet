@@ -1,5 +1,5 @@
 // The rules that every change to the store has to follow. A change that breaks one isn't saved.
-// They look only at the rows, and share no code with assembly or the tally, so that one mistake
+// They look only at the rows, and share no code with the changes or the tally, so that one mistake
 // can't be in both.
 import sha256
 import ./delivery { Delivery }

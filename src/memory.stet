@@ -13,7 +13,7 @@ import ./part { Submission }
 import ./protocol { max_line_size }
 import ./recipe { Name, Recipe, max_set_parts }
 import ./refusal { Refusal }
-import ./state { Part, Queue, State, database }
+import ./state { Part, Queue, database }
 
 // ## Figures that depend on the toolchain
 //

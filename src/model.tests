@@ -1,4 +1,4 @@
-// Compares assembly and the queues with a slow model, which is written from SPEC.md and README.md.
+// Compares the changes to the store with a slow model, which is written from SPEC.md and README.md.
 // The model keeps no open sets, and searches the waiting parts for links at each step.
 import json
 import random
